@@ -1,0 +1,1 @@
+// Pursues a meeting time across busy calendars.
