@@ -1,0 +1,24 @@
+// What the service has said about one person's time.
+
+import ./span { Span, merged }
+
+pub type Calendar { pub readonly free: List<Span>, pub readonly protected: List<Span> }
+
+// The spans may be in any order, and may overlap. Free spans that touch count as one.
+pub fn Calendar.new(free: [Span], protected: [Span]) -> Calendar {
+  claim result.protected == protected
+
+  Calendar { free: merged(free), protected }
+}
+
+// Whether the person may be offered this time. Protected time wins over free time.
+pub fn Calendar.allows(self, time: Span) -> Bool {
+  claim if result { not @protects(time) }
+
+  @free.any(span => span.contains(time)) and not @protected.any(span => span.overlaps(time))
+}
+
+// Whether any part of this time is protected.
+pub spec fn Calendar.protects(self, time: Span) -> Bool {
+  any span in @protected { max(span.start, time.start) < min(span.end, time.end) }
+}

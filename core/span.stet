@@ -1,0 +1,32 @@
+// Stretches of time.
+
+// The time from `start` up to `end`, which is left out so that meetings can be back to back.
+pub data Span { start: Moment, end: Moment }
+
+pub fn Span.is_empty(self) -> Bool { @end <= @start }
+
+pub fn Span.overlaps(self, other: Span) -> Bool {
+  claim result == any moment: Moment { @has(moment) and other.has(moment) }
+
+  spec first = max(@start, other.start)
+  prove if first < min(@end, other.end) { @has(first) and other.has(first) }
+  max(@start, other.start) < min(@end, other.end)
+}
+
+pub fn Span.contains(self, other: Span) -> Bool { @start <= other.start and other.end <= @end }
+
+pub spec fn Span.has(self, moment: Moment) -> Bool { @start <= moment < @end }
+
+// Returns the same time as spans that are in order, and that neither overlap nor touch.
+pub fn merged(spans: [Span]) -> List<Span> {
+  var runs = List<Span>()
+  for span in spans.sorted_by(span => span.start) {
+    if edit runs.last() is some(run) and span.start <= run.end {
+      run.end = max(run.end, span.end)
+    } else {
+      runs.push(span)
+    }
+  }
+
+  runs
+}
