@@ -1,0 +1,33 @@
+// A time that's on people's calendars, and the instructions that put it there and take it off.
+
+import ./request { Seat }
+import ./span { Span }
+
+pub data Guest { person: Text, has_accepted: Bool = false }
+
+// No two holds ever share a number, so a late reply can't count for another time.
+pub data Hold { number: Int, time: Span, guests: List<Guest> }
+
+pub type Action = invite | remind | confirm | release
+
+// One thing for the service to do, on one person's calendar.
+pub data Instruction { action: Action, meeting: Text, hold: Int, person: Text, time: Span }
+
+pub fn Hold.has_guest(self, person: Str) -> Bool { @guests.any(guest => guest.person == person) }
+
+pub fn Hold.fills(self, seat: Seat) -> Bool { @guests.any(guest => seat.admits(guest.person)) }
+
+pub fn Hold.is_agreed(self, required: [Seat]) -> Bool {
+  claim if result { @is_accepted_for(required) }
+
+  @guests.all(guest => guest.has_accepted) and required.all(seat => @fills(seat))
+}
+
+// Whether each required person, or one of their delegates, has accepted this hold.
+pub spec fn Hold.is_accepted_for(self, required: [Seat]) -> Bool {
+  every seat in required {
+    any guest in @guests {
+      guest.has_accepted and (guest.person == seat.person or seat.delegates.has(guest.person))
+    }
+  }
+}

@@ -1,0 +1,101 @@
+// One meeting's holds and booking. Each method that changes what's on a calendar returns the
+// instructions for that change, so the service's calendars follow this state.
+
+import ./hold { Action, Guest, Hold, Instruction }
+import ./request { Request }
+import ./span { Span }
+
+// A time that someone has turned down.
+pub data Refusal { person: Text, time: Span }
+
+pub type Meeting {
+  pub readonly request: Request,
+  pub readonly max_holds: Size,
+  // The hold that was confirmed.
+  pub readonly booking: Hold? = none,
+  pub readonly holds: List<Hold> = [],
+  pub readonly refusals: List<Refusal> = [],
+}
+  claim @holds.size <= @max_holds
+  claim if @booking is some(booking) { booking.is_accepted_for(@request.required) }
+
+pub fn Meeting.new(take request: Request, max_holds: Size) -> Meeting {
+  Meeting { request, max_holds }
+}
+
+pub fn Meeting.has_room(self) -> Bool { @holds.size < @max_holds }
+
+pub fn Meeting.find_agreed_hold(self) -> Int? {
+  @holds.find_where(hold => hold.is_agreed(@request.required))
+}
+
+pub fn Meeting.place_hold(edit self, number: Int, time: Span, people: [Text]) -> List<Instruction> {
+  require @has_room()
+
+  hold = Hold { number, time, guests: people.map(person => Guest { person }) }
+  invitations = @tell_all(:invite, hold)
+  @holds.push(hold)
+  invitations
+}
+
+pub fn Meeting.accept(edit self, at: Int, person: Str) {
+  require 0 <= at < @holds.size
+
+  for edit guest in @holds[at].guests {
+    if guest.person == person { guest.has_accepted = true }
+  }
+}
+
+// Remembers not to ask this person about this time again.
+pub fn Meeting.rule_out(edit self, person: Str, time: Span) {
+  @refusals.push(Refusal { person, time })
+}
+
+// Takes one guest off a hold. The other guests' answers stand.
+pub fn Meeting.dismiss(edit self, at: Int, person: Str) -> Instruction {
+  require 0 <= at < @holds.size
+
+  @holds[at].guests.retain(guest => guest.person != person)
+  @tell(:release, @holds[at], person)
+}
+
+pub fn Meeting.release_hold(edit self, at: Int) -> List<Instruction> {
+  require 0 <= at < @holds.size
+
+  hold = @holds.remove(at)
+  @tell_all(:release, hold)
+}
+
+pub fn Meeting.release_holds(edit self) -> List<Instruction> {
+  var releases = List<Instruction>()
+  for hold in @holds { releases += @tell_all(:release, hold) }
+
+  @holds.clear()
+  releases
+}
+
+// Books an agreed hold, and releases the others.
+pub fn Meeting.confirm(edit self, at: Int) -> List<Instruction> {
+  require 0 <= at < @holds.size, @holds[at].is_agreed(@request.required)
+
+  chosen = @holds.remove(at)
+  instructions = @tell_all(:confirm, chosen) + @release_holds()
+  @booking = chosen
+  instructions
+}
+
+// Takes all of the meeting off the calendars.
+pub fn Meeting.abandon(edit self) -> List<Instruction> { @release_holds() + @release_booking() }
+
+fn Meeting.release_booking(edit self) -> List<Instruction> {
+  booking = @booking.take() else return []
+  @tell_all(:release, booking)
+}
+
+fn Meeting.tell(self, action: Action, hold: Hold, person: Str) -> Instruction {
+  Instruction { action, meeting: @request.id, hold: hold.number, person, time: hold.time }
+}
+
+fn Meeting.tell_all(self, action: Action, hold: Hold) -> List<Instruction> {
+  hold.guests.map(guest => @tell(action, hold, guest.person))
+}
