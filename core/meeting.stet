@@ -5,12 +5,14 @@ import ./hold { Action, Guest, Hold, Instruction }
 import ./request { Request }
 import ./span { Span }
 
+pub type HoldLimit = Int where it >= 1
+
 // A time that someone has turned down.
 pub data Refusal { person: Text, time: Span }
 
 pub type Meeting {
   pub readonly request: Request,
-  pub readonly max_holds: Size,
+  pub readonly max_holds: HoldLimit,
   // The hold that was confirmed.
   pub readonly booking: Hold? = none,
   pub readonly holds: List<Hold> = [],
@@ -19,11 +21,18 @@ pub type Meeting {
   claim @holds.size <= @max_holds
   claim if @booking is some(booking) { booking.is_accepted_for(@request.required) }
 
-pub fn Meeting.new(take request: Request, max_holds: Size) -> Meeting {
+pub fn Meeting.new(take request: Request, max_holds: HoldLimit) -> Meeting {
   Meeting { request, max_holds }
 }
 
 pub fn Meeting.has_room(self) -> Bool { @holds.size < @max_holds }
+
+// The times that the meeting holds or has booked.
+pub fn Meeting.times(self) -> List<Span> {
+  var times = @holds.map(hold => hold.time)
+  if @booking is some(booking) { times.push(booking.time) }
+  times
+}
 
 pub fn Meeting.find_agreed_hold(self) -> Int? {
   @holds.find_where(hold => hold.is_agreed(@request.required))

@@ -1,0 +1,14 @@
+// How hard the library pushes.
+
+pub data Policy {
+  // The most times that one meeting may hold at once.
+  max_holds: Int = 3,
+  // Meetings are offered to start at a multiple of this, counted from midnight on 1970-01-01, UTC.
+  step: Duration = 30m,
+  // No time is offered that starts sooner than this.
+  notice: Duration = 1h,
+}
+
+pub fn Policy.is_valid(self) -> Bool { @max_holds >= 1 and @step > 0s and @notice >= 0s }
+
+pub type ValidPolicy = Policy where it.is_valid()
