@@ -1,1 +1,75 @@
-// Pursues a meeting time across busy calendars.
+// Pursues a meeting time across busy calendars. The service reports each event with the time, and
+// carries out the instructions that come back. Nothing here reads a clock or sends anything.
+
+part core/events, core/pursuit
+
+// A panic would cost the service every negotiation that's under way.
+must only panic explicitly
+
+import ./core/calendar { Calendar }
+import ./core/hold { Hold, Instruction }
+import ./core/meeting { Meeting }
+import ./core/policy { Policy, ValidPolicy }
+import ./core/request { Request }
+import ./core/search { Board, Proposal }
+import ./core/span { Span }
+
+// All of one person's time. `free` counts the library's own holds and meetings as free.
+pub data Availability { person: Text, free: List<Span>, protected: List<Span> = [] }
+
+pub type Answer = accept | decline
+pub data Reply { hold: Int, person: Text, answer: Answer }
+
+pub type Event =
+  // Replaces what was last reported of this person.
+  | availability(Availability)
+  | request(Request)
+  | reply(Reply)
+  // Gives up the meeting with this id, whether or not it's confirmed.
+  | abandon(Text)
+  // Only time has passed.
+  | tick
+
+pub data Outcome {
+  // To be carried out in order.
+  instructions: List<Instruction>,
+  // The ids of the meetings that were given up because their windows ran out.
+  expired: List<Text>,
+}
+
+pub type Problem =
+  | invalid_policy
+  | invalid_span
+  | invalid_request
+  | duplicate_meeting
+  | unknown_meeting
+  | not_invited
+  | already_confirmed
+
+pub type Negotiator {
+  policy: ValidPolicy,
+  calendars: Map<Text, Calendar> = Map(),
+  // In the order that they were reported. `at` is a position here, and lasts for one call.
+  meetings: List<Meeting> = [],
+  holds_placed: Size = 0,
+}
+
+export fn Negotiator.new(policy: Policy) -> Negotiator fails Problem {
+  if not policy.is_valid() { fail :invalid_policy }
+  Negotiator { policy }
+}
+
+// Takes in one event, and does all that's due. An event that's refused changes nothing.
+export fn Negotiator.report(edit self, now: Moment, event: Event) -> Outcome fails Problem {
+  var instructions = @apply(event)
+  instructions += @advance(now)
+  Outcome { instructions, expired: @forget_finished(now) }
+}
+
+fn Negotiator.board(self, now: Moment) -> Board {
+  Board { policy: @policy, calendars: @calendars, meetings: @meetings, now }
+}
+
+fn Negotiator.find_meeting(self, id: Str) -> Int? {
+  @meetings.find_where(meeting => meeting.request.id == id)
+}

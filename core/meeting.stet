@@ -1,6 +1,8 @@
 // One meeting's holds and booking. Each method that changes what's on a calendar returns the
-// instructions for that change, so the service's calendars follow this state.
+// instructions for that change, so the service's calendars follow this state. A `place` is a
+// position in `holds`.
 
+import ./calendar { Calendar }
 import ./hold { Action, Guest, Hold, Instruction }
 import ./request { Request }
 import ./span { Span }
@@ -38,6 +40,10 @@ pub fn Meeting.find_agreed_hold(self) -> Int? {
   @holds.find_where(hold => hold.is_agreed(@request.required))
 }
 
+pub fn Meeting.find_hold_with_empty_seat(self) -> Int? {
+  @holds.find_where(hold => not @request.required.all(seat => hold.fills(seat)))
+}
+
 pub fn Meeting.place_hold(edit self, number: Int, time: Span, people: [Text]) -> List<Instruction> {
   require @has_room()
 
@@ -47,10 +53,10 @@ pub fn Meeting.place_hold(edit self, number: Int, time: Span, people: [Text]) ->
   invitations
 }
 
-pub fn Meeting.accept(edit self, at: Int, person: Str) {
-  require 0 <= at < @holds.size
+pub fn Meeting.accept(edit self, place: Int, person: Str) {
+  require 0 <= place < @holds.size
 
-  for edit guest in @holds[at].guests {
+  for edit guest in @holds[place].guests {
     if guest.person == person { guest.has_accepted = true }
   }
 }
@@ -61,18 +67,39 @@ pub fn Meeting.rule_out(edit self, person: Str, time: Span) {
 }
 
 // Takes one guest off a hold. The other guests' answers stand.
-pub fn Meeting.dismiss(edit self, at: Int, person: Str) -> Instruction {
-  require 0 <= at < @holds.size
+pub fn Meeting.dismiss(edit self, place: Int, person: Str) -> Instruction {
+  require 0 <= place < @holds.size
 
-  @holds[at].guests.retain(guest => guest.person != person)
-  @tell(:release, @holds[at], person)
+  @holds[place].guests.retain(guest => guest.person != person)
+  @tell(:release, @holds[place], person)
 }
 
-pub fn Meeting.release_hold(edit self, at: Int) -> List<Instruction> {
-  require 0 <= at < @holds.size
+// Takes a person off each hold that their new calendar doesn't allow.
+pub fn Meeting.dismiss_where_busy(edit self, person: Str, calendar: Calendar) -> List<Instruction> {
+  var releases = List<Instruction>()
+  for place in 0..@holds.size {
+    if @holds[place].has_guest(person) and not calendar.allows(@holds[place].time) {
+      releases.push(@dismiss(place, person))
+    }
+  }
 
-  hold = @holds.remove(at)
+  releases
+}
+
+pub fn Meeting.release_hold(edit self, place: Int) -> List<Instruction> {
+  require 0 <= place < @holds.size
+
+  hold = @holds.remove(place)
   @tell_all(:release, hold)
+}
+
+pub fn Meeting.release_begun_holds(edit self, now: Moment) -> List<Instruction> {
+  var releases = List<Instruction>()
+  while @holds.find_where(hold => hold.time.start <= now) is some(place) {
+    releases += @release_hold(place)
+  }
+
+  releases
 }
 
 pub fn Meeting.release_holds(edit self) -> List<Instruction> {
@@ -84,10 +111,11 @@ pub fn Meeting.release_holds(edit self) -> List<Instruction> {
 }
 
 // Books an agreed hold, and releases the others.
-pub fn Meeting.confirm(edit self, at: Int) -> List<Instruction> {
-  require 0 <= at < @holds.size, @holds[at].is_agreed(@request.required)
+pub fn Meeting.confirm(edit self, place: Int) -> List<Instruction> {
+  require 0 <= place < @holds.size
+  proved require @holds[place].is_accepted_for(@request.required)
 
-  chosen = @holds.remove(at)
+  chosen = @holds.remove(place)
   instructions = @tell_all(:confirm, chosen) + @release_holds()
   @booking = chosen
   instructions

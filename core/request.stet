@@ -19,3 +19,16 @@ pub data Request {
   window: Span,
   required: List<Seat>,
 }
+
+pub fn Request.is_valid(self) -> Bool {
+  not @required.is_empty() and 0s < @length <= @window.end - @window.start
+}
+
+// The first time from `earliest` on that starts on a step and fits the window.
+pub fn Request.first_time(self, earliest: Moment, step: Duration) -> Span? {
+  require step > 0s
+
+  start = max(earliest, @window.start).round_up(step)
+  if @window.end - start < @length { return none }
+  Span { start, end: start + @length }
+}

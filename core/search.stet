@@ -40,14 +40,6 @@ pub fn Board.best_open(self, meeting: Meeting) -> Proposal? {
   best
 }
 
-// The first time from `earliest` on that could be offered, were everyone free.
-pub fn Board.first_time(self, meeting: Meeting, earliest: Moment) -> Span? {
-  request = meeting.request
-  start = max(earliest, max(request.window.start, @now + @policy.notice)).round_up(@policy.step)
-  if request.window.end - start < request.length { return none }
-  Span { start, end: start + request.length }
-}
-
 // A time can only be better than the one a step before it if free time has begun or something has
 // ended between them. So only those times are tried, and a wide window costs nothing.
 fn Board.times_to_try(self, meeting: Meeting, benches: [Bench]) -> List<Span> {
@@ -63,7 +55,8 @@ fn Board.times_to_try(self, meeting: Meeting, benches: [Bench]) -> List<Span> {
   }
 
   edges.sort_by_int(edge => edge.micros())
-  var times = edges.filter_map(edge => @first_time(meeting, edge))
+  soonest = @now + @policy.notice
+  var times = edges.filter_map(edge => meeting.request.first_time(max(edge, soonest), @policy.step))
   times.dedup()
   times.retain(time => not own_times.any(own => own.overlaps(time)))
   times

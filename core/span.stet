@@ -3,7 +3,7 @@
 // The time from `start` up to `end`, which is left out so that meetings can be back to back.
 pub data Span { start: Moment, end: Moment }
 
-pub fn Span.is_empty(self) -> Bool { @end <= @start }
+pub fn Span.is_backward(self) -> Bool { @end < @start }
 
 pub fn Span.overlaps(self, other: Span) -> Bool {
   claim result == any moment: Moment { @has(moment) and other.has(moment) }

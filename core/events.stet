@@ -1,0 +1,70 @@
+// Checks what the service reports, and records it.
+
+part of negotiator
+
+fn Negotiator.apply(edit self, event: Event) -> List<Instruction> fails Problem {
+  match event {
+    :availability(availability) => @set_availability(availability)
+    :request(request) => @add_request(request)
+    :reply(reply) => @record_reply(reply)
+    :abandon(id) => @abandon(id)
+    :tick => []
+  }
+}
+
+fn Negotiator.set_availability(edit self, availability: Availability) -> List<Instruction>
+    fails Problem {
+  Availability { person, free, protected } = availability
+  if free.any(span => span.is_backward()) or protected.any(span => span.is_backward()) {
+    fail :invalid_span
+  }
+
+  calendar = Calendar.new(free, protected)
+  var releases = List<Instruction>()
+  for edit meeting in @meetings { releases += meeting.dismiss_where_busy(person, calendar) }
+
+  @calendars[person] = calendar
+  releases
+}
+
+fn Negotiator.add_request(edit self, request: Request) -> List<Instruction> fails Problem {
+  if not request.is_valid() { fail :invalid_request }
+  if @find_meeting(request.id) is not none { fail :duplicate_meeting }
+  @meetings.push(Meeting.new(request, @policy.max_holds))
+  []
+}
+
+fn Negotiator.record_reply(edit self, reply: Reply) -> List<Instruction> fails Problem {
+  for edit meeting in @meetings {
+    if meeting.booking is some(booking) and is_reply_to(reply, booking) {
+      // Mail may deliver an acceptance twice.
+      if reply.answer == :accept { return [] }
+      fail :already_confirmed
+    }
+
+    place = meeting.holds.find_where(hold => is_reply_to(reply, hold)) else continue
+    match reply.answer {
+      :accept => {
+        meeting.accept(place, reply.person)
+        return []
+      }
+      :decline => {
+        release = meeting.dismiss(place, reply.person)
+        meeting.rule_out(reply.person, release.time)
+        return [release]
+      }
+    }
+  }
+
+  fail :not_invited
+}
+
+fn is_reply_to(reply: Reply, hold: Hold) -> Bool {
+  reply.hold == hold.number and hold.has_guest(reply.person)
+}
+
+fn Negotiator.abandon(edit self, id: Str) -> List<Instruction> fails Problem {
+  at = @find_meeting(id) else fail :unknown_meeting
+  var meeting = @meetings.remove(at)
+  meeting.abandon()
+}

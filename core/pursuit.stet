@@ -1,0 +1,92 @@
+// Takes each meeting as far as it can go after an event.
+
+part of negotiator
+
+// Whatever frees time comes before whatever takes it.
+fn Negotiator.advance(edit self, now: Moment) -> List<Instruction> {
+  var instructions = List<Instruction>()
+  for edit meeting in @meetings { instructions += meeting.release_begun_holds(now) }
+
+  order = @most_important_first()
+  for at in order { instructions += @confirm_if_agreed(at) }
+  for at in order { instructions += @mend_holds(at) }
+  for at in order { instructions += @pursue(at, now) }
+
+  instructions
+}
+
+// Meetings of the same priority go in the order that they were reported.
+fn Negotiator.most_important_first(self) -> List<Size> {
+  claim every at in result { at < @meetings.size }
+
+  var order = List<Size>()
+  for at in 0..@meetings.size { order.push(at) }
+
+  order.sort_with((a, b) => @priority_at(a) > @priority_at(b))
+  order
+}
+
+fn Negotiator.priority_at(self, at: Int) -> Int {
+  meeting = @meetings.get(at) else panic("a position comes from the list of meetings")
+  meeting.request.priority
+}
+
+fn Negotiator.confirm_if_agreed(edit self, at: Size) -> List<Instruction> {
+  proved require at < @meetings.size
+
+  place = @meetings[at].find_agreed_hold() else return []
+  @meetings[at].confirm(place)
+}
+
+// A hold that has lost someone can't be agreed.
+fn Negotiator.mend_holds(edit self, at: Size) -> List<Instruction> {
+  proved require at < @meetings.size
+
+  edit meeting = @meetings[at]
+  var instructions = List<Instruction>()
+  while meeting.find_hold_with_empty_seat() is some(place) {
+    instructions += meeting.release_hold(place)
+  }
+
+  instructions
+}
+
+fn Negotiator.pursue(edit self, at: Size, now: Moment) -> List<Instruction> {
+  proved require at < @meetings.size
+
+  if @meetings[at].booking is not none or @awaits_calendars(@meetings[at]) { return [] }
+
+  var instructions = List<Instruction>()
+  while @meetings[at].has_room() and @board(now).best_open(@meetings[at]) is some(proposal) {
+    instructions += @place(at, proposal)
+  }
+
+  instructions
+}
+
+// Without this wait, a delegate would be invited just because their calendar came in first.
+fn Negotiator.awaits_calendars(self, meeting: Meeting) -> Bool {
+  meeting.request.required.any(seat => not @calendars.has(seat.person))
+}
+
+fn Negotiator.place(edit self, at: Size, proposal: Proposal) -> List<Instruction> {
+  proved require at < @meetings.size, @meetings[at].has_room()
+
+  @holds_placed += 1
+  @meetings[at].place_hold(@holds_placed, proposal.time, proposal.people)
+}
+
+// Drops the meetings that are over or no longer fit their windows, and returns the latter's ids.
+fn Negotiator.forget_finished(edit self, now: Moment) -> List<Text> {
+  var expired = List<Text>()
+  @meetings.retain(meeting => {
+    if not meeting.holds.is_empty() { return true }
+    if meeting.booking is some(booking) { return now < booking.time.end }
+
+    has_time_left = meeting.request.first_time(now + @policy.notice, @policy.step) is not none
+    if not has_time_left { expired.push(meeting.request.id) }
+    has_time_left
+  })
+
+  expired
+}

@@ -1,0 +1,112 @@
+import ./core/samples { ask, said }
+import ./core/times { at, hours }
+
+// Everyone is free from 9 to 17, and a meeting may have two holds.
+fn office(max_holds: Int = 2) -> Negotiator {
+  var negotiator = Negotiator.new(Policy { max_holds, step: 1h })
+  for person in ["ann", "bob", "cy", "dee", "eve"] {
+    expect negotiator.hears(free(person, hours(9, 17))) == ""
+  }
+
+  negotiator
+}
+
+fn Negotiator.hears(edit self, event: Event, hour: Int = 0) -> Text {
+  said(@report(at(hour), event).instructions)
+}
+
+fn free(person: Str, span: Span, protected: [Span] = []) -> Event {
+  :availability(Availability { person, free: [span], protected })
+}
+
+fn wants(id: Str, people: Str, window: Span = hours(9, 17), priority: Int = 1) -> Event {
+  :request(ask(id, people, window, priority))
+}
+
+fn yes(hold: Int, person: Str) -> Event { :reply(Reply { hold, person, answer: :accept }) }
+fn no(hold: Int, person: Str) -> Event { :reply(Reply { hold, person, answer: :decline }) }
+
+test "the first time that everyone accepts is confirmed, and the other is released" {
+  var desk = office()
+  expect desk.hears(wants("board", "ann bob")) == "invite board 9 ann bob; invite board 10 ann bob"
+  expect desk.hears(yes(1, "ann")) == ""
+  expect desk.hears(yes(2, "bob")) == ""
+  expect desk.hears(yes(2, "ann")) == "confirm board 10 ann bob; release board 9 ann bob"
+
+  expect desk.hears(yes(2, "ann")) == ""
+  expect desk.hears(no(2, "ann")) fails :already_confirmed
+  expect desk.hears(yes(1, "bob")) fails :not_invited
+  expect desk.hears(:abandon("board")) == "release board 10 ann bob"
+}
+
+test "a declined time makes way for the next, even if it was accepted first" {
+  var desk = office()
+  _ = desk.hears(wants("board", "ann bob"))
+  _ = desk.hears(yes(1, "ann"))
+  expect desk.hears(no(1, "ann")) == "release board 9 ann bob; invite board 11 ann bob"
+  expect desk.hears(:abandon("board")) == "release board 10 ann bob; release board 11 ann bob"
+}
+
+test "nothing is offered until each required person's calendar is in" {
+  var desk = office(1)
+  expect desk.hears(wants("board", "zoe/dee ann")) == ""
+  expect desk.hears(free("zoe", hours(9, 17), [hours(9, 12)])) == "invite board 12 zoe ann"
+}
+
+test "a hold is released when its time becomes protected or busy" (is_protected: Bool) {
+  var desk = office(1)
+  _ = desk.hears(wants("board", "ann bob"))
+  _ = desk.hears(yes(1, "ann"))
+  news = if is_protected {
+    free("ann", hours(9, 17), [hours(9, 10)])
+  } else {
+    free("ann", hours(10, 17))
+  }
+
+  expect desk.hears(news) == "release board 9 ann bob; invite board 10 ann bob"
+}
+
+test "the more important meeting has first pick of new time, and then the one that asked first" {
+  var desk = office(1)
+  _ = desk.hears(wants("first", "zoe"))
+  _ = desk.hears(wants("second", "zoe"))
+  _ = desk.hears(wants("urgent", "zoe", priority: 2))
+  expect desk.hears(free("zoe", hours(9, 11))) == "invite urgent 9 zoe; invite first 10 zoe"
+}
+
+test "an acceptance that comes after the start is too late, and the meeting then expires" {
+  var desk = office()
+  _ = desk.hears(wants("board", "ann", hours(9, 11)))
+  expect desk.hears(yes(1, "ann"), 9) == "release board 9 ann"
+
+  outcome = desk.report(at(10), :tick)
+  expect said(outcome.instructions) == "release board 10 ann" and outcome.expired == ["board"]
+  expect desk.hears(:abandon("board"), 10) fails :unknown_meeting
+}
+
+test "a meeting that's over is forgotten without a word" {
+  var desk = office(1)
+  _ = desk.hears(wants("board", "ann"))
+  _ = desk.hears(yes(1, "ann"))
+  expect desk.report(at(10), :tick) == Outcome { instructions: [], expired: [] }
+  expect desk.hears(wants("board", "ann"), 10) == "invite board 11 ann"
+}
+
+test "bad reports are refused" {
+  var desk = office()
+  _ = desk.hears(wants("board", "ann/dee"))
+  expect desk.hears(wants("board", "bob")) fails :duplicate_meeting
+  expect desk.hears(wants("nobody", "")) fails :invalid_request
+  expect desk.hears(wants("no room", "bob", hours(9, 9))) fails :invalid_request
+  expect desk.hears(:request(Request {
+    ..ask("instant", "bob", hours(9, 17)),
+    length: 0s,
+  })) fails :invalid_request
+
+  expect desk.hears(free("ann", hours(17, 9))) fails :invalid_span
+  expect desk.hears(free("ann", hours(9, 17), [hours(13, 12)])) fails :invalid_span
+  expect desk.hears(yes(1, each("bob", "dee"))) fails :not_invited
+  expect Negotiator.new(
+    each(Policy { max_holds: 0 }, Policy { step: 0s }, Policy { notice: -1s })
+  ) fails :invalid_policy
+}
