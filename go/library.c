@@ -1,0 +1,2 @@
+#include "lib/negotiator_rt.c"
+#include "lib/negotiator_try.c"

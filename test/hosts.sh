@@ -1,0 +1,8 @@
+#!/bin/sh
+# Builds the library for Go, and runs Go's tests against it. It runs in the project's folder.
+set -e
+
+stet build --lib c negotiator.stet -o go/lib
+cd go
+go vet ./...
+go test -race -count=1 ./...
