@@ -47,6 +47,24 @@ test "a declined time makes way for the next, even if it was accepted first" {
   expect desk.hears(:abandon("board")) == "release board 10 ann bob; release board 11 ann bob"
 }
 
+test "delegates are asked in turn for the same time, and the others' answers stand" {
+  var desk = office(1)
+  _ = desk.hears(wants("board", "ann/cy/dee/eve bob"))
+  _ = desk.hears(free("cy", hours(9, 17), [hours(9, 10)]))
+  _ = desk.hears(yes(1, "bob"))
+  expect desk.hears(no(1, "ann")) == "release board 9 ann; invite board 9 dee"
+  expect desk.hears(no(1, "dee")) == "release board 9 dee; invite board 9 eve"
+  expect desk.hears(yes(1, "eve")) == "confirm board 9 bob eve"
+}
+
+test "a delegate who has accepted for one person doesn't cut short the wait for another" {
+  var desk = office(1)
+  _ = desk.hears(free("ann", hours(0, 0)))
+  expect desk.hears(wants("board", "ann/dee bob/dee")) == "invite board 9 dee bob"
+  expect desk.hears(yes(1, "dee")) == ""
+  expect desk.hears(no(1, "bob")) == "release board 9 bob; confirm board 9 dee"
+}
+
 test "nothing is offered until each required person's calendar is in" {
   var desk = office(1)
   expect desk.hears(wants("board", "zoe/dee ann")) == ""

@@ -4,7 +4,7 @@
 
 import ./calendar { Calendar }
 import ./hold { Action, Guest, Hold, Instruction }
-import ./request { Request }
+import ./request { Request, Seat }
 import ./span { Span }
 
 pub type HoldLimit = Int where it >= 1
@@ -40,8 +40,10 @@ pub fn Meeting.find_agreed_hold(self) -> Int? {
   @holds.find_where(hold => hold.is_agreed(@request.required))
 }
 
-pub fn Meeting.find_hold_with_empty_seat(self) -> Int? {
-  @holds.find_where(hold => not @request.required.all(seat => hold.fills(seat)))
+pub fn Meeting.empty_seats(self, place: Size) -> List<Seat> {
+  require place < @holds.size
+
+  @request.required.filter(seat => not @holds[place].fills(seat))
 }
 
 pub fn Meeting.place_hold(edit self, number: Int, time: Span, people: [Text]) -> List<Instruction> {
@@ -51,6 +53,13 @@ pub fn Meeting.place_hold(edit self, number: Int, time: Span, people: [Text]) ->
   invitations = @tell_all(:invite, hold)
   @holds.push(hold)
   invitations
+}
+
+pub fn Meeting.invite(edit self, place: Int, person: Str) -> Instruction {
+  require 0 <= place < @holds.size
+
+  @holds[place].guests.push(Guest { person })
+  @tell(:invite, @holds[place], person)
 }
 
 pub fn Meeting.accept(edit self, place: Int, person: Str) {

@@ -9,7 +9,7 @@ fn Negotiator.advance(edit self, now: Moment) -> List<Instruction> {
 
   order = @most_important_first()
   for at in order { instructions += @confirm_if_agreed(at) }
-  for at in order { instructions += @mend_holds(at) }
+  for at in order { instructions += @mend_holds(at, now) }
   for at in order { instructions += @pursue(at, now) }
 
   instructions
@@ -38,17 +38,36 @@ fn Negotiator.confirm_if_agreed(edit self, at: Size) -> List<Instruction> {
   @meetings[at].confirm(place)
 }
 
-// A hold that has lost someone can't be agreed.
-fn Negotiator.mend_holds(edit self, at: Size) -> List<Instruction> {
+// Where a hold has lost someone, invites a stand-in for the same time, so that the others' answers
+// aren't wasted. Releases the hold if there's none.
+fn Negotiator.mend_holds(edit self, at: Size, now: Moment) -> List<Instruction> {
   proved require at < @meetings.size
 
-  edit meeting = @meetings[at]
   var instructions = List<Instruction>()
-  while meeting.find_hold_with_empty_seat() is some(place) {
-    instructions += meeting.release_hold(place)
+  var place: Size = 0
+  while place < @meetings[at].holds.size {
+    if @stand_ins(@meetings[at], place, now) is some(people) {
+      for person in people { instructions.push(@meetings[at].invite(place, person)) }
+
+      place += 1
+    } else {
+      instructions += @meetings[at].release_hold(place)
+    }
   }
 
   instructions
+}
+
+// Returns who could fill the hold's empty seats, or none if one of them can't be filled.
+fn Negotiator.stand_ins(self, meeting: Meeting, place: Size, now: Moment) -> List<Text>? {
+  proved require place < meeting.holds.size
+
+  var people = List<Text>()
+  for seat in meeting.empty_seats(place) {
+    people.push_unique(try @board(now).first_open(meeting, seat, meeting.holds[place].time))
+  }
+
+  people
 }
 
 fn Negotiator.pursue(edit self, at: Size, now: Moment) -> List<Instruction> {

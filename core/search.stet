@@ -40,6 +40,13 @@ pub fn Board.best_open(self, meeting: Meeting) -> Proposal? {
   best
 }
 
+// Returns the first person who could take this seat at this time.
+pub fn Board.first_open(self, meeting: Meeting, seat: Seat, time: Span) -> Text? {
+  bench = @bench(meeting, seat)
+  agenda = try bench.agendas.first_where(agenda => agenda.is_open(time))
+  agenda.person
+}
+
 // A time can only be better than the one a step before it if free time has begun or something has
 // ended between them. So only those times are tried, and a wide window costs nothing.
 fn Board.times_to_try(self, meeting: Meeting, benches: [Bench]) -> List<Span> {
