@@ -1,9 +1,9 @@
 import ./core/samples { ask, said }
 import ./core/times { at, hours }
 
-// Everyone is free from 9 to 17, and a meeting may have two holds.
-fn office(max_holds: Int = 2) -> Negotiator {
-  var negotiator = Negotiator.new(Policy { max_holds, step: 1h })
+// Everyone is free from 9 to 17.
+fn office(max_holds: Int = 2, patience: Duration = 24h) -> Negotiator {
+  var negotiator = Negotiator.new(Policy { max_holds, step: 1h, patience })
   for person in ["ann", "bob", "cy", "dee", "eve"] {
     expect negotiator.hears(free(person, hours(9, 17))) == ""
   }
@@ -65,6 +65,28 @@ test "a delegate who has accepted for one person doesn't cut short the wait for 
   expect desk.hears(no(1, "bob")) == "release board 9 bob; confirm board 9 dee"
 }
 
+test "whoever hasn't answered is reminded twice, and then counts as having declined" {
+  var desk = office(1, patience: 2h)
+  _ = desk.hears(wants("board", "ann/dee bob cy"))
+  expect desk.hears(yes(1, "bob"), 1) == ""
+  expect desk.hears(:tick, 2) == "remind board 9 ann cy"
+  expect desk.hears(:tick, 3) == ""
+  expect desk.hears(yes(1, "cy"), 4) == "remind board 9 ann"
+  expect desk.hears(:tick, 6) == "release board 9 ann; invite board 9 dee"
+  expect desk.hears(yes(1, "ann"), 6) fails :not_invited
+  expect desk.hears(yes(1, "dee"), 6) == "confirm board 9 bob cy dee"
+}
+
+test "a long gap between calls costs nobody their reminders" {
+  var desk = office(1, patience: 1h)
+  _ = desk.hears(wants("board", "ann", hours(15, 17)))
+  expect desk.hears(:tick, 10) == "remind board 15 ann"
+  expect desk.hears(:tick, 10) == ""
+  expect desk.hears(:tick, 3) == ""  // The clock may even go back.
+  expect desk.hears(:tick, 12) == "remind board 15 ann"
+  expect desk.hears(:tick, 13) == "release board 15 ann; invite board 16 ann"
+}
+
 test "nothing is offered until each required person's calendar is in" {
   var desk = office(1)
   expect desk.hears(wants("board", "zoe/dee ann")) == ""
@@ -124,7 +146,16 @@ test "bad reports are refused" {
   expect desk.hears(free("ann", hours(17, 9))) fails :invalid_span
   expect desk.hears(free("ann", hours(9, 17), [hours(13, 12)])) fails :invalid_span
   expect desk.hears(yes(1, each("bob", "dee"))) fails :not_invited
-  expect Negotiator.new(
-    each(Policy { max_holds: 0 }, Policy { step: 0s }, Policy { notice: -1s })
-  ) fails :invalid_policy
+}
+
+test "a policy that can't work is refused" {
+  policy = each(
+    Policy { max_holds: 0 },
+    Policy { step: 0s },
+    Policy { notice: -1s },
+    Policy { patience: 0s },
+    Policy { max_reminders: -1 },
+  )
+
+  expect Negotiator.new(policy) fails :invalid_policy
 }

@@ -1,9 +1,10 @@
 // A time that's on people's calendars, and the instructions that put it there and take it off.
 
+import ./policy { Policy }
 import ./request { Seat }
 import ./span { Span }
 
-pub data Guest { person: Text, has_accepted: Bool = false }
+pub data Guest { person: Text, last_asked: Moment, reminders: Size = 0, has_accepted: Bool = false }
 
 // No two holds ever share a number, so a late reply can't count for another time.
 pub data Hold { number: Int, time: Span, guests: List<Guest> }
@@ -12,6 +13,18 @@ pub type Action = invite | remind | confirm | release
 
 // One thing for the service to do, on one person's calendar.
 pub data Instruction { action: Action, meeting: Text, hold: Int, person: Text, time: Span }
+
+fn Guest.is_late(self, policy: Policy, now: Moment) -> Bool {
+  not @has_accepted and now - @last_asked >= policy.patience
+}
+
+pub fn Guest.needs_reminder(self, policy: Policy, now: Moment) -> Bool {
+  @is_late(policy, now) and @reminders < policy.max_reminders
+}
+
+pub fn Guest.has_lapsed(self, policy: Policy, now: Moment) -> Bool {
+  @is_late(policy, now) and @reminders >= policy.max_reminders
+}
 
 pub fn Hold.has_guest(self, person: Str) -> Bool { @guests.any(guest => guest.person == person) }
 

@@ -4,6 +4,7 @@
 
 import ./calendar { Calendar }
 import ./hold { Action, Guest, Hold, Instruction }
+import ./policy { Policy }
 import ./request { Request, Seat }
 import ./span { Span }
 
@@ -46,20 +47,47 @@ pub fn Meeting.empty_seats(self, place: Size) -> List<Seat> {
   @request.required.filter(seat => not @holds[place].fills(seat))
 }
 
-pub fn Meeting.place_hold(edit self, number: Int, time: Span, people: [Text]) -> List<Instruction> {
+pub fn Meeting.place_hold(
+  edit self,
+  number: Int,
+  time: Span,
+  people: [Text],
+  now: Moment,
+) -> List<Instruction> {
   require @has_room()
 
-  hold = Hold { number, time, guests: people.map(person => Guest { person }) }
+  hold = Hold { number, time, guests: people.map(person => Guest { person, last_asked: now }) }
   invitations = @tell_all(:invite, hold)
   @holds.push(hold)
   invitations
 }
 
-pub fn Meeting.invite(edit self, place: Int, person: Str) -> Instruction {
+pub fn Meeting.invite(edit self, place: Int, person: Str, now: Moment) -> Instruction {
   require 0 <= place < @holds.size
 
-  @holds[place].guests.push(Guest { person })
+  @holds[place].guests.push(Guest { person, last_asked: now })
   @tell(:invite, @holds[place], person)
+}
+
+// Each reminder starts a new wait, so after a long gap between calls nobody gets several at once.
+pub fn Meeting.remind(edit self, policy: Policy, now: Moment) -> List<Instruction> {
+  var reminders = List<Instruction>()
+  for hold in @holds {
+    for guest in hold.guests {
+      if guest.needs_reminder(policy, now) { reminders.push(@tell(:remind, hold, guest.person)) }
+    }
+  }
+
+  for edit hold in @holds {
+    for edit guest in hold.guests {
+      if guest.needs_reminder(policy, now) {
+        guest.reminders += 1
+        guest.last_asked = now
+      }
+    }
+  }
+
+  reminders
 }
 
 pub fn Meeting.accept(edit self, place: Int, person: Str) {
@@ -89,6 +117,19 @@ pub fn Meeting.dismiss_where_busy(edit self, person: Str, calendar: Calendar) ->
   for place in 0..@holds.size {
     if @holds[place].has_guest(person) and not calendar.allows(@holds[place].time) {
       releases.push(@dismiss(place, person))
+    }
+  }
+
+  releases
+}
+
+// Treats each guest who has ignored their last reminder as having declined.
+pub fn Meeting.dismiss_silent(edit self, policy: Policy, now: Moment) -> List<Instruction> {
+  var releases = List<Instruction>()
+  for place in 0..@holds.size {
+    for guest in @holds[place].guests.filter(guest => guest.has_lapsed(policy, now)) {
+      @rule_out(guest.person, @holds[place].time)
+      releases.push(@dismiss(place, guest.person))
     }
   }
 

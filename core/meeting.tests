@@ -1,10 +1,12 @@
 import ./samples { ask, said }
-import ./times { hours }
+import ./times { at, hours }
 
 fn held_twice() -> Meeting {
   var meeting = Meeting.new(ask("board", "ann/dee bob", hours(9, 17)), 2)
-  expect said(meeting.place_hold(1, hours(9, 10), ["ann", "bob"])) == "invite board 9 ann bob"
-  expect said(meeting.place_hold(2, hours(10, 11), ["dee", "bob"])) == "invite board 10 dee bob"
+  expect said(meeting.place_hold(1, hours(9, 10), ["ann", "bob"], at(0)))
+    == "invite board 9 ann bob"
+  expect said(meeting.place_hold(2, hours(10, 11), ["dee", "bob"], at(0)))
+    == "invite board 10 dee bob"
   meeting
 }
 

@@ -7,8 +7,14 @@ pub data Policy {
   step: Duration = 30m,
   // No time is offered that starts sooner than this.
   notice: Duration = 1h,
+  // How long to wait for an answer after an invitation or a reminder.
+  patience: Duration = 24h,
+  // Silence after this many reminders counts as declining.
+  max_reminders: Int = 2,
 }
 
-pub fn Policy.is_valid(self) -> Bool { @max_holds >= 1 and @step > 0s and @notice >= 0s }
+pub fn Policy.is_valid(self) -> Bool {
+  @max_holds >= 1 and @step > 0s and @notice >= 0s and @patience > 0s and @max_reminders >= 0
+}
 
 pub type ValidPolicy = Policy where it.is_valid()

@@ -5,12 +5,16 @@ part of negotiator
 // Whatever frees time comes before whatever takes it.
 fn Negotiator.advance(edit self, now: Moment) -> List<Instruction> {
   var instructions = List<Instruction>()
-  for edit meeting in @meetings { instructions += meeting.release_begun_holds(now) }
+  for edit meeting in @meetings {
+    instructions += meeting.release_begun_holds(now)
+    instructions += meeting.dismiss_silent(@policy, now)
+  }
 
   order = @most_important_first()
   for at in order { instructions += @confirm_if_agreed(at) }
   for at in order { instructions += @mend_holds(at, now) }
   for at in order { instructions += @pursue(at, now) }
+  for edit meeting in @meetings { instructions += meeting.remind(@policy, now) }
 
   instructions
 }
@@ -47,7 +51,7 @@ fn Negotiator.mend_holds(edit self, at: Size, now: Moment) -> List<Instruction> 
   var place: Size = 0
   while place < @meetings[at].holds.size {
     if @stand_ins(@meetings[at], place, now) is some(people) {
-      for person in people { instructions.push(@meetings[at].invite(place, person)) }
+      for person in people { instructions.push(@meetings[at].invite(place, person, now)) }
 
       place += 1
     } else {
@@ -77,7 +81,7 @@ fn Negotiator.pursue(edit self, at: Size, now: Moment) -> List<Instruction> {
 
   var instructions = List<Instruction>()
   while @meetings[at].has_room() and @board(now).best_open(@meetings[at]) is some(proposal) {
-    instructions += @place(at, proposal)
+    instructions += @place(at, proposal, now)
   }
 
   instructions
@@ -88,11 +92,11 @@ fn Negotiator.awaits_calendars(self, meeting: Meeting) -> Bool {
   meeting.request.required.any(seat => not @calendars.has(seat.person))
 }
 
-fn Negotiator.place(edit self, at: Size, proposal: Proposal) -> List<Instruction> {
+fn Negotiator.place(edit self, at: Size, proposal: Proposal, now: Moment) -> List<Instruction> {
   proved require at < @meetings.size, @meetings[at].has_room()
 
   @holds_placed += 1
-  @meetings[at].place_hold(@holds_placed, proposal.time, proposal.people)
+  @meetings[at].place_hold(@holds_placed, proposal.time, proposal.people, now)
 }
 
 // Drops the meetings that are over or no longer fit their windows, and returns the latter's ids.

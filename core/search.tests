@@ -71,7 +71,7 @@ test "the search agrees with trying every step" (gaps: List<Gap>) {
     calendars[person.name] = Calendar.new(free, protected)
     for gap in own {
       if gap.cause == :refused { meeting.rule_out(person.name, gap.span()) }
-      if gap.cause == :held_elsewhere { _ = other.place_hold(1, gap.span(), [person.name]) }
+      if gap.cause == :held_elsewhere { _ = other.place_hold(1, gap.span(), [person.name], at(0)) }
     }
   }
 

@@ -116,9 +116,11 @@ func encodeDuration(d time.Duration) C.negotiator_Duration {
 
 func encodePolicy(p Policy) C.negotiator_Policy {
 	return C.negotiator_Policy{
-		max_holds: C.int64_t(p.MaxHolds),
-		step:      encodeDuration(p.Step),
-		notice:    encodeDuration(p.Notice),
+		max_holds:     C.int64_t(p.MaxHolds),
+		step:          encodeDuration(p.Step),
+		notice:        encodeDuration(p.Notice),
+		patience:      encodeDuration(p.Patience),
+		max_reminders: C.int64_t(p.MaxReminders),
 	}
 }
 

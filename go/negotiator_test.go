@@ -70,6 +70,16 @@ func TestAMeetingIsArranged(t *testing.T) {
 	expect(t, n, 1, Abandon{"board"}, "release board 11 ann, release board 11 bob")
 }
 
+func TestSilenceIsChasedAndThenADelegateIsAsked(t *testing.T) {
+	n := office(t, 1)
+	expect(t, n, 0, ask("board", 1, hours(100, 101), ann), "invite board 100 ann")
+	expect(t, n, 23, Tick{}, "")
+	expect(t, n, 24, Tick{}, "remind board 100 ann")
+	expect(t, n, 48, Tick{}, "remind board 100 ann")
+	expect(t, n, 72, Tick{}, "release board 100 ann, invite board 100 zoë")
+	expect(t, n, 73, Accept{1, "zoë"}, "confirm board 100 zoë")
+}
+
 func TestAMeetingExpires(t *testing.T) {
 	n := office(t, 1)
 	expect(t, n, 0, ask("board", 1, hours(0, 5), bob), "")

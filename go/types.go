@@ -7,14 +7,16 @@ import (
 
 // Policy says how hard the library pushes.
 type Policy struct {
-	MaxHolds int           // The most times that one meeting may hold at once.
-	Step     time.Duration // Offers start at a multiple of this, counted from the Unix epoch.
-	Notice   time.Duration // No time is offered that starts sooner than this.
+	MaxHolds     int           // The most times that one meeting may hold at once.
+	Step         time.Duration // Offers start at a multiple of this, counted from the Unix epoch.
+	Notice       time.Duration // No time is offered that starts sooner than this.
+	Patience     time.Duration // How long to wait for an answer after an invitation or a reminder.
+	MaxReminders int           // Silence after this many reminders counts as declining.
 }
 
 // DefaultPolicy suits meetings that are arranged some days ahead.
 func DefaultPolicy() Policy {
-	return Policy{MaxHolds: 3, Step: 30 * time.Minute, Notice: time.Hour}
+	return Policy{MaxHolds: 3, Step: 30 * time.Minute, Notice: time.Hour, Patience: 24 * time.Hour, MaxReminders: 2}
 }
 
 // Span is the time from Start up to End, which is left out. Times are kept to the microsecond.
@@ -90,7 +92,7 @@ type Outcome struct {
 
 // A call that returns one of these has changed nothing.
 var (
-	ErrInvalidPolicy    = errors.New("negotiator: MaxHolds or Step isn't positive, or Notice is negative")
+	ErrInvalidPolicy    = errors.New("negotiator: a policy needs a positive MaxHolds, Step and Patience, and nothing negative")
 	ErrInvalidSpan      = errors.New("negotiator: a span ends before it starts")
 	ErrInvalidRequest   = errors.New("negotiator: a request needs someone, and a length that fits its window")
 	ErrDuplicateMeeting = errors.New("negotiator: there's already a meeting with that ID")
