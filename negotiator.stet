@@ -7,7 +7,7 @@ part core/events, core/pursuit
 must only panic explicitly
 
 import ./core/calendar { Calendar }
-import ./core/hold { Hold, Instruction }
+import ./core/hold { Hold, Instruction, reported_slot }
 import ./core/meeting { Meeting }
 import ./core/policy { Policy, ValidPolicy }
 import ./core/request { Request }
@@ -17,6 +17,9 @@ import ./core/span { Span }
 // All of one person's time. `free` counts the library's own holds and meetings as free.
 pub data Availability { person: Text, free: List<Span>, protected: List<Span> = [] }
 
+// A meeting that's already on its required people's calendars. It may move within its window.
+pub data Existing { request: Request, start: Moment }
+
 pub type Answer = accept | decline
 pub data Reply { hold: Int, person: Text, answer: Answer }
 
@@ -24,6 +27,7 @@ pub type Event =
   // Replaces what was last reported of this person.
   | availability(Availability)
   | request(Request)
+  | existing(Existing)
   | reply(Reply)
   // Gives up the meeting with this id, whether or not it's confirmed.
   | abandon(Text)

@@ -23,6 +23,16 @@ fn wants(id: Str, people: Str, window: Span = hours(9, 17), priority: Int = 1) -
   :request(ask(id, people, window, priority))
 }
 
+fn booked(
+  id: Str,
+  people: Str,
+  hour: Int,
+  window: Span = hours(9, 17),
+  priority: Int = 1,
+) -> Event {
+  :existing(Existing { request: ask(id, people, window, priority), start: at(hour) })
+}
+
 fn yes(hold: Int, person: Str) -> Event { :reply(Reply { hold, person, answer: :accept }) }
 fn no(hold: Int, person: Str) -> Event { :reply(Reply { hold, person, answer: :decline }) }
 
@@ -104,6 +114,20 @@ test "a hold is released when its time becomes protected or busy" (is_protected:
   }
 
   expect desk.hears(news) == "release board 9 ann bob; invite board 10 ann bob"
+}
+
+test "an existing meeting is worked around, and a hold gives way to one that's reported late" {
+  var desk = office(1)
+  expect desk.hears(booked("sync", "ann cy", 9)) == ""
+  expect desk.hears(booked("clash", "ann", 9)) == ""
+  expect desk.hears(wants("board", "ann bob")) == "invite board 10 ann bob"
+  expect desk.hears(booked("lunch", "cy", 10)) == ""
+  expect desk.hears(booked("call", "bob", 10))
+    == "release board 10 bob ann; invite board 11 ann bob"
+
+  expect desk.hears(booked("sync", "bob", 15)) fails :duplicate_meeting
+  expect desk.hears(yes(0, "ann")) fails :not_invited
+  expect desk.hears(:abandon("sync")) == "release sync 9 ann cy"
 }
 
 test "the more important meeting has first pick of new time, and then the one that asked first" {

@@ -6,6 +6,7 @@ fn Negotiator.apply(edit self, event: Event) -> List<Instruction> fails Problem 
   match event {
     :availability(availability) => @set_availability(availability)
     :request(request) => @add_request(request)
+    :existing(existing) => @add_existing(existing)
     :reply(reply) => @record_reply(reply)
     :abandon(id) => @abandon(id)
     :tick => []
@@ -21,17 +22,41 @@ fn Negotiator.set_availability(edit self, availability: Availability) -> List<In
 
   calendar = Calendar.new(free, protected)
   var releases = List<Instruction>()
-  for edit meeting in @meetings { releases += meeting.dismiss_where_busy(person, calendar) }
+  for edit meeting in @meetings {
+    releases += meeting.dismiss_where_busy(person, time => not calendar.allows(time))
+  }
 
   @calendars[person] = calendar
   releases
 }
 
 fn Negotiator.add_request(edit self, request: Request) -> List<Instruction> fails Problem {
-  if not request.is_valid() { fail :invalid_request }
-  if @find_meeting(request.id) is not none { fail :duplicate_meeting }
+  @check_new(request)
   @meetings.push(Meeting.new(request, @policy.max_holds))
   []
+}
+
+// Real calendars have clashes, so this is taken even if it overlaps another booking. Holds give
+// way.
+fn Negotiator.add_existing(edit self, existing: Existing) -> List<Instruction> fails Problem {
+  Existing { request, start } = existing
+  @check_new(request)
+
+  slot = Span { start, end: start + request.length }
+  var releases = List<Instruction>()
+  for edit meeting in @meetings {
+    for seat in request.required {
+      releases += meeting.dismiss_where_busy(seat.person, time => time.overlaps(slot))
+    }
+  }
+
+  @meetings.push(Meeting.existing(request, @policy.max_holds, slot))
+  releases
+}
+
+fn Negotiator.check_new(self, request: Request) fails Problem {
+  if not request.is_valid() { fail :invalid_request }
+  if @find_meeting(request.id) is not none { fail :duplicate_meeting }
 }
 
 fn Negotiator.record_reply(edit self, reply: Reply) -> List<Instruction> fails Problem {
@@ -60,7 +85,7 @@ fn Negotiator.record_reply(edit self, reply: Reply) -> List<Instruction> fails P
 }
 
 fn is_reply_to(reply: Reply, hold: Hold) -> Bool {
-  reply.hold == hold.number and hold.has_guest(reply.person)
+  reply.hold != reported_slot and reply.hold == hold.number and hold.has_guest(reply.person)
 }
 
 fn Negotiator.abandon(edit self, id: Str) -> List<Instruction> fails Problem {

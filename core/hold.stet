@@ -6,7 +6,10 @@ import ./span { Span }
 
 pub data Guest { person: Text, last_asked: Moment, reminders: Size = 0, has_accepted: Bool = false }
 
-// No two holds ever share a number, so a late reply can't count for another time.
+// The number of an existing meeting's slot, which the library never offered.
+pub const reported_slot = 0
+
+// No two offers ever share a number, so a late reply can't count for another time.
 pub data Hold { number: Int, time: Span, guests: List<Guest> }
 
 pub type Action = invite | remind | confirm | release

@@ -2,8 +2,7 @@
 // instructions for that change, so the service's calendars follow this state. A `place` is a
 // position in `holds`.
 
-import ./calendar { Calendar }
-import ./hold { Action, Guest, Hold, Instruction }
+import ./hold { Action, Guest, Hold, Instruction, reported_slot }
 import ./policy { Policy }
 import ./request { Request, Seat }
 import ./span { Span }
@@ -26,6 +25,16 @@ pub type Meeting {
 
 pub fn Meeting.new(take request: Request, max_holds: HoldLimit) -> Meeting {
   Meeting { request, max_holds }
+}
+
+// The service vouches that each required person has accepted a meeting that's already arranged.
+pub fn Meeting.existing(take request: Request, max_holds: HoldLimit, time: Span) -> Meeting {
+  var guests = List<Guest>()
+  for seat in request.required {
+    guests.push_unique(Guest { person: seat.person, last_asked: time.start, has_accepted: true })
+  }
+
+  Meeting { request, max_holds, booking: Hold { number: reported_slot, time, guests } }
 }
 
 pub fn Meeting.has_room(self) -> Bool { @holds.size < @max_holds }
@@ -111,11 +120,15 @@ pub fn Meeting.dismiss(edit self, place: Int, person: Str) -> Instruction {
   @tell(:release, @holds[place], person)
 }
 
-// Takes a person off each hold that their new calendar doesn't allow.
-pub fn Meeting.dismiss_where_busy(edit self, person: Str, calendar: Calendar) -> List<Instruction> {
+// Takes a person off each hold whose time they can no longer make.
+pub fn Meeting.dismiss_where_busy(
+  edit self,
+  person: Str,
+  is_busy: fn(Span) -> Bool,
+) -> List<Instruction> {
   var releases = List<Instruction>()
   for place in 0..@holds.size {
-    if @holds[place].has_guest(person) and not calendar.allows(@holds[place].time) {
+    if @holds[place].has_guest(person) and is_busy(@holds[place].time) {
       releases.push(@dismiss(place, person))
     }
   }

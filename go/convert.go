@@ -146,6 +146,11 @@ func (a Abandon) encode(e *encoder) cEvent {
 }
 func (Tick) encode(*encoder) cEvent { return cEvent{kind: C.negotiator_Event_tick} }
 
+func (x Existing) encode(e *encoder) cEvent {
+	existing := C.negotiator_Existing{request: e.request(x.Request), start: e.moment(x.Start)}
+	return newEvent(C.negotiator_Event_existing, existing)
+}
+
 func (e *encoder) reply(to Accept, answer C.negotiator_Answer) cEvent {
 	reply := C.negotiator_Reply{hold: C.int64_t(to.Hold), person: e.text(to.Person), answer: answer}
 	return newEvent(C.negotiator_Event_reply, reply)

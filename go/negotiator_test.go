@@ -80,6 +80,13 @@ func TestSilenceIsChasedAndThenADelegateIsAsked(t *testing.T) {
 	expect(t, n, 73, Accept{1, "zoë"}, "confirm board 100 zoë")
 }
 
+func TestAnExistingMeetingIsWorkedAround(t *testing.T) {
+	n := office(t, 1)
+	expect(t, n, 0, Existing{ask("sync", 1, hours(0, 24), bob), at(9)}, "")
+	expect(t, n, 0, ask("board", 2, hours(0, 24), bob), "invite board 10 bob")
+	expectEqual(t, expect(t, n, 0, Abandon{"sync"}, "release sync 9 bob").Instructions[0].Hold, int64(0))
+}
+
 func TestAMeetingExpires(t *testing.T) {
 	n := office(t, 1)
 	expect(t, n, 0, ask("board", 1, hours(0, 5), bob), "")

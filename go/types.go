@@ -50,6 +50,13 @@ type Request struct {
 	Required []Seat
 }
 
+// Existing is an Event that reports a meeting that's already on its required people's calendars.
+// It may be moved within its Window.
+type Existing struct {
+	Request Request
+	Start   time.Time
+}
+
 // Accept is an Event that reports a yes to an invitation.
 type Accept struct {
 	Hold   int64
@@ -79,7 +86,7 @@ const (
 type Instruction struct {
 	Action  Action
 	Meeting string
-	Hold    int64 // A reply has to quote this.
+	Hold    int64 // A reply has to quote this. It's 0 for the slot of an Existing meeting.
 	Person  string
 	Time    Span
 }
