@@ -1,7 +1,7 @@
 // Pursues a meeting time across busy calendars. The service reports each event with the time, and
 // carries out the instructions that come back. Nothing here reads a clock or sends anything.
 
-part core/events, core/pursuit
+part core/events, core/pursuit, core/moves
 
 // A panic would cost the service every negotiation that's under way.
 must only panic explicitly
@@ -76,4 +76,10 @@ fn Negotiator.board(self, now: Moment) -> Board {
 
 fn Negotiator.find_meeting(self, id: Str) -> Int? {
   @meetings.find_where(meeting => meeting.request.id == id)
+}
+
+fn Negotiator.position_of(self, id: Str) -> Size {
+  claim result < @meetings.size
+
+  @find_meeting(id) else panic("a plan only names meetings that exist")
 }

@@ -183,3 +183,123 @@ test "a policy that can't work is refused" {
 
   expect Negotiator.new(policy) fails :invalid_policy
 }
+
+// The board can only meet at 9, when ann has a lesser meeting with cy.
+fn office_with_a_move() -> Negotiator {
+  var desk = office()
+  _ = desk.hears(booked("sync", "ann cy", 9, hours(9, 12)))
+  invitations = desk.report(at(0), wants("board", "ann/zoe bob", hours(9, 10), 2)).instructions
+  expect said(invitations) == "invite board 9 ann bob; invite sync 10 ann cy"
+  expect invitations[0].displaces == ["sync"] and invitations[0].moves_from is none
+  expect invitations[2].displaces == [] and invitations[2].moves_from == hours(9, 10)
+  desk
+}
+
+test "a meeting keeps its slot until both times are agreed, whoever answers last" {
+  var desk = office_with_a_move()
+  var replies: List<Event> = [yes(1, "ann"), yes(1, "bob"), yes(2, "ann"), yes(2, "cy")]
+  last = replies.remove(each(0..4))
+  for reply in replies { expect desk.hears(reply) == "" }
+
+  expect desk.hears(last)
+    == "confirm sync 10 ann cy; release sync 9 ann cy; confirm board 9 ann bob"
+}
+
+test "a meeting that declines every new time stays where it is" {
+  var desk = office_with_a_move()
+  expect desk.hears(no(2, "cy")) == "release sync 10 cy ann; invite sync 11 ann cy"
+  expect desk.hears(no(3, "cy")) == "release sync 11 cy ann; release board 9 ann bob"
+  expect desk.hears(:tick) == ""
+  expect desk.hears(:abandon("sync")) == "release sync 9 ann cy; invite board 9 ann bob"
+}
+
+test "an agreed move is called off once it's no longer needed" {
+  var desk = office_with_a_move()
+  _ = desk.hears(yes(2, "ann"))
+  _ = desk.hears(yes(2, "cy"))
+  (event, first) = each(
+    (Event.abandon("board"), "release board 9 ann bob"),
+    (no(1, "bob"), "release board 9 bob ann"),
+    (free("zoe", hours(9, 10)), "release board 9 ann bob; invite board 9 zoe bob"),
+  )
+
+  expect desk.hears(event) == "{first}; release sync 10 ann cy"
+}
+
+test "a meeting that's abandoned is no longer waited for" {
+  var desk = office_with_a_move()
+  _ = desk.hears(yes(1, "ann"))
+  _ = desk.hears(yes(1, "bob"))
+  expect desk.hears(:abandon("sync"))
+    == "release sync 10 ann cy; release sync 9 ann cy; confirm board 9 ann bob"
+}
+
+test "an open time ends a request to move" {
+  var desk = office(1)
+  _ = desk.hears(free("bob", hours(9, 10)))
+  _ = desk.hears(booked("sync", "ann", 9))
+  expect desk.hears(wants("board", "ann bob", priority: 2))
+    == "invite board 9 ann bob; invite sync 10 ann"
+  expect desk.hears(free("bob", hours(9, 17)))
+    == "release board 9 ann bob; invite board 11 ann bob; release sync 10 ann"
+}
+
+test "a meeting isn't asked to move if it's as important, has nowhere to go or is about to start" {
+  var desk = office()
+  (existing, hour) = each(
+    (booked("sync", "ann", 9, priority: 2), 0),
+    (booked("sync", "ann", 9, hours(9, 10)), 0),
+    (
+      :existing(Existing {
+        request: Request { ..ask("sync", "ann", hours(8, 17)), length: 2h },
+        start: at(8),
+      }),
+      8,
+    ),
+  )
+
+  _ = desk.hears(existing)
+  expect desk.hears(wants("board", "ann", hours(9, 10), 2), hour) == ""
+}
+
+test "a meeting that has begun isn't moved by a late acceptance" {
+  var desk = office()
+  long = Request { ..ask("sync", "ann", hours(9, 17)), length: 2h }
+  _ = desk.hears(:existing(Existing { request: long, start: at(9) }))
+  expect desk.hears(wants("board", "ann", hours(10, 11), 2))
+    == "invite board 10 ann; invite sync 11 ann"
+  _ = desk.hears(yes(1, "ann"))
+  expect desk.hears(yes(2, "ann"), 9) == "release sync 11 ann; release board 10 ann"
+}
+
+test "the least important meeting is asked first, and the next if that one is silent" {
+  var desk = office(patience: 1h)
+  _ = desk.hears(booked("review", "ann bob", 9, priority: 2))
+  _ = desk.hears(booked("sync", "ann cy", 10))
+  expect desk.hears(wants("board", "ann", hours(9, 11), 3))
+    == "invite board 10 ann; invite sync 11 ann cy"
+  _ = desk.hears(yes(1, "ann"))
+  _ = desk.hears(yes(2, "ann"))
+  for hour in 1..=2 { expect desk.hears(:tick, hour) == "remind sync 11 cy" }
+
+  expect desk.hears(:tick, 3)
+    == "release sync 11 cy ann; release board 10 ann; invite board 9 ann; invite review 11 ann bob"
+}
+
+test "two meetings aren't sent to the same new time" {
+  var desk = office()
+  _ = desk.hears(booked("first", "ann", 9, hours(9, 13)))
+  _ = desk.hears(booked("second", "ann", 10, hours(9, 12)))
+  _ = desk.hears(free("ann", hours(9, 12)))
+  expect desk.hears(:request(Request { ..ask("board", "ann", hours(9, 11), 2), length: 2h })) == ""
+  expect desk.hears(free("ann", hours(9, 13)))
+    == "invite board 9 ann; invite second 11 ann; invite first 12 ann"
+}
+
+test "a delegate's meeting is moved if the required person's has nowhere to go" {
+  var desk = office()
+  _ = desk.hears(booked("fixed", "ann", 9, hours(9, 10)))
+  _ = desk.hears(booked("sync", "dee", 9))
+  expect desk.hears(wants("board", "ann/dee", hours(9, 10), 2))
+    == "invite board 9 dee; invite sync 10 dee"
+}

@@ -10,12 +10,28 @@ pub data Guest { person: Text, last_asked: Moment, reminders: Size = 0, has_acce
 pub const reported_slot = 0
 
 // No two offers ever share a number, so a late reply can't count for another time.
-pub data Hold { number: Int, time: Span, guests: List<Guest> }
+pub data Hold {
+  number: Int,
+  time: Span,
+  guests: List<Guest>,
+  // The ids of the lesser meetings that have to move before this can be confirmed.
+  displaces: List<Text> = [],
+}
 
 pub type Action = invite | remind | confirm | release
 
 // One thing for the service to do, on one person's calendar.
-pub data Instruction { action: Action, meeting: Text, hold: Int, person: Text, time: Span }
+pub data Instruction {
+  action: Action,
+  meeting: Text,
+  hold: Int,
+  person: Text,
+  time: Span,
+  // The ids of the meetings that are being asked to move out of this time.
+  displaces: List<Text>,
+  // If this time would replace the meeting's present slot, that slot.
+  moves_from: Span?,
+}
 
 fn Guest.is_late(self, policy: Policy, now: Moment) -> Bool {
   not @has_accepted and now - @last_asked >= policy.patience
@@ -30,6 +46,10 @@ pub fn Guest.has_lapsed(self, policy: Policy, now: Moment) -> Bool {
 }
 
 pub fn Hold.has_guest(self, person: Str) -> Bool { @guests.any(guest => guest.person == person) }
+
+pub fn Hold.clashes(self, other: Hold) -> Bool {
+  @time.overlaps(other.time) and @guests.any(guest => other.has_guest(guest.person))
+}
 
 pub fn Hold.fills(self, seat: Seat) -> Bool { @guests.any(guest => seat.admits(guest.person)) }
 

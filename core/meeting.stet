@@ -39,15 +39,21 @@ pub fn Meeting.existing(take request: Request, max_holds: HoldLimit, time: Span)
 
 pub fn Meeting.has_room(self) -> Bool { @holds.size < @max_holds }
 
-// The times that the meeting holds or has booked.
-pub fn Meeting.times(self) -> List<Span> {
-  var times = @holds.map(hold => hold.time)
+// The times that a new hold has to keep clear of. It would replace a hold that displaces others.
+pub fn Meeting.kept_times(self) -> List<Span> {
+  var times = @holds.filter_map(hold => if hold.displaces.is_empty() { hold.time } else { none })
   if @booking is some(booking) { times.push(booking.time) }
   times
 }
 
 pub fn Meeting.find_agreed_hold(self) -> Int? {
   @holds.find_where(hold => hold.is_agreed(@request.required))
+}
+
+pub fn Meeting.is_displacing(self) -> Bool { @holds.any(hold => not hold.displaces.is_empty()) }
+
+pub fn Meeting.is_in_the_way_of(self, hold: Hold) -> Bool {
+  @booking is some(booking) and booking.clashes(hold)
 }
 
 pub fn Meeting.empty_seats(self, place: Size) -> List<Seat> {
@@ -62,10 +68,12 @@ pub fn Meeting.place_hold(
   time: Span,
   people: [Text],
   now: Moment,
+  displaces: [Text] = [],
 ) -> List<Instruction> {
   require @has_room()
 
-  hold = Hold { number, time, guests: people.map(person => Guest { person, last_asked: now }) }
+  guests = people.map(person => Guest { person, last_asked: now })
+  hold = Hold { number, time, guests, displaces }
   invitations = @tell_all(:invite, hold)
   @holds.push(hold)
   invitations
@@ -107,6 +115,12 @@ pub fn Meeting.accept(edit self, place: Int, person: Str) {
   }
 }
 
+pub fn Meeting.set_displaced(edit self, place: Size, take ids: List<Text>) {
+  require place < @holds.size
+
+  @holds[place].displaces = ids
+}
+
 // Remembers not to ask this person about this time again.
 pub fn Meeting.rule_out(edit self, person: Str, time: Span) {
   @refusals.push(Refusal { person, time })
@@ -136,12 +150,13 @@ pub fn Meeting.dismiss_where_busy(
   releases
 }
 
-// Treats each guest who has ignored their last reminder as having declined.
+// Treats each guest who has ignored their last reminder as having declined. Whoever ignores a
+// request to move isn't asked again, or they could keep a more important meeting waiting for good.
 pub fn Meeting.dismiss_silent(edit self, policy: Policy, now: Moment) -> List<Instruction> {
   var releases = List<Instruction>()
   for place in 0..@holds.size {
     for guest in @holds[place].guests.filter(guest => guest.has_lapsed(policy, now)) {
-      @rule_out(guest.person, @holds[place].time)
+      @rule_out(guest.person, if @booking is none { @holds[place].time } else { @request.window })
       releases.push(@dismiss(place, guest.person))
     }
   }
@@ -156,13 +171,17 @@ pub fn Meeting.release_hold(edit self, place: Int) -> List<Instruction> {
   @tell_all(:release, hold)
 }
 
-pub fn Meeting.release_begun_holds(edit self, now: Moment) -> List<Instruction> {
+pub fn Meeting.release_where(edit self, is_unwanted: fn(Hold) -> Bool) -> List<Instruction> {
   var releases = List<Instruction>()
-  while @holds.find_where(hold => hold.time.start <= now) is some(place) {
-    releases += @release_hold(place)
-  }
+  while @holds.find_where(is_unwanted) is some(place) { releases += @release_hold(place) }
 
   releases
+}
+
+// It's too late to confirm a time that has begun, or to move a meeting that has.
+pub fn Meeting.release_begun_holds(edit self, now: Moment) -> List<Instruction> {
+  has_begun = @booking is some(booking) and booking.time.start <= now
+  @release_where(hold => has_begun or hold.time.start <= now)
 }
 
 pub fn Meeting.release_holds(edit self) -> List<Instruction> {
@@ -173,14 +192,14 @@ pub fn Meeting.release_holds(edit self) -> List<Instruction> {
   releases
 }
 
-// Books an agreed hold, and releases the others.
+// Books an agreed hold. Only then does it release the others, and the slot that it had before.
 pub fn Meeting.confirm(edit self, place: Int) -> List<Instruction> {
   require 0 <= place < @holds.size
   proved require @holds[place].is_accepted_for(@request.required)
 
   chosen = @holds.remove(place)
-  instructions = @tell_all(:confirm, chosen) + @release_holds()
-  @booking = chosen
+  instructions = @tell_all(:confirm, chosen) + @abandon()
+  @booking = Hold { ..chosen, displaces: [] }
   instructions
 }
 
@@ -193,7 +212,15 @@ fn Meeting.release_booking(edit self) -> List<Instruction> {
 }
 
 fn Meeting.tell(self, action: Action, hold: Hold, person: Str) -> Instruction {
-  Instruction { action, meeting: @request.id, hold: hold.number, person, time: hold.time }
+  Instruction {
+    action,
+    meeting: @request.id,
+    hold: hold.number,
+    person,
+    time: hold.time,
+    displaces: hold.displaces,
+    moves_from: @booking?.time,
+  }
 }
 
 fn Meeting.tell_all(self, action: Action, hold: Hold) -> List<Instruction> {

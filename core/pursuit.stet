@@ -12,8 +12,9 @@ fn Negotiator.advance(edit self, now: Moment) -> List<Instruction> {
 
   order = @most_important_first()
   for at in order { instructions += @confirm_if_agreed(at) }
+  for at in order { @update_displaced(at) }
   for at in order { instructions += @mend_holds(at, now) }
-  for at in order { instructions += @pursue(at, now) }
+  instructions += @pursue_all(order, now)
   for edit meeting in @meetings { instructions += meeting.remind(@policy, now) }
 
   instructions
@@ -35,11 +36,25 @@ fn Negotiator.priority_at(self, at: Int) -> Int {
   meeting.request.priority
 }
 
+// A meeting that's moving isn't confirmed by itself, but along with the one that it makes room for.
 fn Negotiator.confirm_if_agreed(edit self, at: Size) -> List<Instruction> {
   proved require at < @meetings.size
 
+  if @meetings[at].booking is not none { return [] }
   place = @meetings[at].find_agreed_hold() else return []
-  @meetings[at].confirm(place)
+  hold = copy @meetings[at].holds[place]
+  if @meetings.any(other => other.is_in_the_way_of(hold) and other.find_agreed_hold() is none) {
+    return []
+  }
+
+  var instructions = List<Instruction>()
+  for edit other in @meetings {
+    if other.is_in_the_way_of(hold) and other.find_agreed_hold() is some(new_time) {
+      instructions += other.confirm(new_time)
+    }
+  }
+
+  instructions + @meetings[at].confirm(place)
 }
 
 // Where a hold has lost someone, invites a stand-in for the same time, so that the others' answers
@@ -74,29 +89,50 @@ fn Negotiator.stand_ins(self, meeting: Meeting, place: Size, now: Moment) -> Lis
   people
 }
 
+// Time that one meeting releases may suit a more important one, so that starts a new round.
+fn Negotiator.pursue_all(edit self, order: [Size], now: Moment) -> List<Instruction> {
+  proved require every at in order { at < @meetings.size }
+
+  var instructions = List<Instruction>()
+  loop {
+    instructions += @tend_moves(now)
+    var has_released = false
+    for at in order {
+      step = @pursue(at, now)
+      has_released = step.any(instruction => instruction.action == :release)
+      instructions += step
+      if has_released { break }
+    }
+
+    if not has_released { return instructions }
+  }
+}
+
 fn Negotiator.pursue(edit self, at: Size, now: Moment) -> List<Instruction> {
   proved require at < @meetings.size
 
-  if @meetings[at].booking is not none or @awaits_calendars(@meetings[at]) { return [] }
+  if @meetings[at].booking is not none { return [] }
 
   var instructions = List<Instruction>()
+  if @meetings[at].is_displacing() {
+    // As soon as there's an open time, nobody needs to move.
+    if @board(now).best_open(@meetings[at]) is none { return [] }
+    instructions += @meetings[at].release_holds()
+  }
+
   while @meetings[at].has_room() and @board(now).best_open(@meetings[at]) is some(proposal) {
     instructions += @place(at, proposal, now)
   }
 
+  if @meetings[at].holds.is_empty() { instructions += @make_room(at, now) }
   instructions
-}
-
-// Without this wait, a delegate would be invited just because their calendar came in first.
-fn Negotiator.awaits_calendars(self, meeting: Meeting) -> Bool {
-  meeting.request.required.any(seat => not @calendars.has(seat.person))
 }
 
 fn Negotiator.place(edit self, at: Size, proposal: Proposal, now: Moment) -> List<Instruction> {
   proved require at < @meetings.size, @meetings[at].has_room()
 
   @holds_placed += 1
-  @meetings[at].place_hold(@holds_placed, proposal.time, proposal.people, now)
+  @meetings[at].place_hold(@holds_placed, proposal.time, proposal.people, now, proposal.displaces)
 }
 
 // Drops the meetings that are over or no longer fit their windows, and returns the latter's ids.

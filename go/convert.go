@@ -172,13 +172,19 @@ func decodeSpan(s C.negotiator_Span) Span {
 }
 
 func decodeInstruction(i C.negotiator_Instruction) Instruction {
-	return Instruction{
-		Action:  actions[i.action],
-		Meeting: decodeText(i.meeting),
-		Hold:    int64(i.hold),
-		Person:  decodeText(i.person),
-		Time:    decodeSpan(i.time),
+	instruction := Instruction{
+		Action:    actions[i.action],
+		Meeting:   decodeText(i.meeting),
+		Hold:      int64(i.hold),
+		Person:    decodeText(i.person),
+		Time:      decodeSpan(i.time),
+		Displaces: decodeList(i.displaces.data, i.displaces.size, decodeText),
 	}
+	if i.moves_from.is_some {
+		slot := decodeSpan(i.moves_from.value)
+		instruction.MovesFrom = &slot
+	}
+	return instruction
 }
 
 func decodeOutcome(o *C.negotiator_Outcome) Outcome {

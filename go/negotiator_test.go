@@ -87,6 +87,19 @@ func TestAnExistingMeetingIsWorkedAround(t *testing.T) {
 	expectEqual(t, expect(t, n, 0, Abandon{"sync"}, "release sync 9 bob").Instructions[0].Hold, int64(0))
 }
 
+func TestALesserMeetingIsMoved(t *testing.T) {
+	n := office(t, 3)
+	slot := hours(9, 10)
+	expect(t, n, 0, Existing{ask("sync", 1, hours(0, 24), bob), slot.Start}, "")
+	expectEqual(t, expect(t, n, 0, ask("board", 2, slot, bob), "invite board 9 bob, invite sync 10 bob").Instructions,
+		[]Instruction{
+			{Action: Invite, Meeting: "board", Hold: 1, Person: "bob", Time: slot, Displaces: []string{"sync"}},
+			{Action: Invite, Meeting: "sync", Hold: 2, Person: "bob", Time: hours(10, 11), MovesFrom: &slot},
+		})
+	expect(t, n, 0, Accept{1, "bob"}, "")
+	expect(t, n, 0, Accept{2, "bob"}, "confirm sync 10 bob, release sync 9 bob, confirm board 9 bob")
+}
+
 func TestAMeetingExpires(t *testing.T) {
 	n := office(t, 1)
 	expect(t, n, 0, ask("board", 1, hours(0, 5), bob), "")

@@ -89,6 +89,10 @@ type Instruction struct {
 	Hold    int64 // A reply has to quote this. It's 0 for the slot of an Existing meeting.
 	Person  string
 	Time    Span
+	// Displaces lists the lesser meetings that are being asked to move out of this time.
+	Displaces []string
+	// MovesFrom is the meeting's present slot, if this time would replace it.
+	MovesFrom *Span
 }
 
 // Outcome is what follows from an Event.

@@ -1,0 +1,73 @@
+// Asks lesser meetings to move. A meeting that's in the way of a hold keeps its booking, and gets
+// one hold of its own, for a new time.
+
+part of negotiator
+
+fn Negotiator.make_room(edit self, at: Size, now: Moment) -> List<Instruction> {
+  proved require at < @meetings.size, @meetings[at].has_room()
+
+  plan = @board(now).best_plan(@meetings[at]) else return []
+  var instructions = @place(at, plan.proposal, now)
+  for move in plan.moves {
+    moving = @position_of(move.meeting)
+    if not @meetings[moving].has_room() { panic("a plan only moves meetings that have no holds") }
+    instructions += @place(moving, move.to, now)
+  }
+
+  instructions
+}
+
+// A meeting is no longer in a hold's way once it has moved or gone, or the guests have changed.
+fn Negotiator.update_displaced(edit self, at: Size) {
+  proved require at < @meetings.size
+
+  for place in 0..@meetings[at].holds.size {
+    hold = @meetings[at].holds[place]
+    if hold.displaces.is_empty() { continue }
+    ids = hold.displaces.filter(id => {
+      @meetings.any(other => other.request.id == id and other.is_in_the_way_of(hold))
+    })
+
+    @meetings[at].set_displaced(place, ids)
+  }
+}
+
+// Finds another time for each move that has lost its hold, or else releases what waits for it.
+fn Negotiator.tend_moves(edit self, now: Moment) -> List<Instruction> {
+  var instructions = @call_off_needless_moves()
+  for id in @displaced() {
+    at = @position_of(id)
+    if not @meetings[at].holds.is_empty() { continue }
+    if @board(now).best_move(@meetings[at]) is some(proposal) {
+      instructions += @place(at, proposal, now)
+    } else {
+      for edit meeting in @meetings {
+        instructions += meeting.release_where(hold => hold.displaces.has(id))
+      }
+    }
+  }
+
+  instructions + @call_off_needless_moves()
+}
+
+fn Negotiator.call_off_needless_moves(edit self) -> List<Instruction> {
+  displaced = @displaced()
+  var releases = List<Instruction>()
+  for edit meeting in @meetings {
+    if meeting.booking is not none and not displaced.has(meeting.request.id) {
+      releases += meeting.release_holds()
+    }
+  }
+
+  releases
+}
+
+// The ids of the meetings that some hold is waiting for.
+fn Negotiator.displaced(self) -> Set<Text> {
+  var ids = Set<Text>()
+  for meeting in @meetings {
+    for hold in meeting.holds { ids.extend(hold.displaces) }
+  }
+
+  ids
+}
