@@ -303,3 +303,22 @@ test "a delegate's meeting is moved if the required person's has nowhere to go" 
   expect desk.hears(wants("board", "ann/dee", hours(9, 10), 2))
     == "invite board 9 dee; invite sync 10 dee"
 }
+
+test "a lesser meeting's hold is bumped before a booking is moved" {
+  var desk = office(1)
+  _ = desk.hears(booked("sync", "ann", 9))
+  expect desk.hears(wants("chat", "ann cy")) == "invite chat 10 ann cy"
+  expect desk.hears(wants("peer", "ann", hours(10, 11))) == ""
+  expect desk.hears(wants("board", "ann", hours(9, 11), 2))
+    == "release chat 10 ann cy; invite board 10 ann; invite chat 11 ann cy"
+}
+
+test "a more important meeting takes over a move that's under way" {
+  var desk = office_with_a_move()
+  _ = desk.hears(yes(2, "ann"))
+  _ = desk.hears(yes(2, "cy"))
+  expect desk.hears(wants("crisis", "ann", hours(9, 10), 3))
+    == "release board 9 ann bob; invite crisis 9 ann"
+  expect desk.hears(yes(3, "ann"))
+    == "confirm sync 10 ann cy; release sync 9 ann cy; confirm crisis 9 ann"
+}

@@ -1,4 +1,5 @@
-// Finds a time for a meeting that has none open, by moving lesser meetings.
+// Finds a time for a meeting that has none open, by bumping lesser meetings' holds or by moving
+// their bookings.
 
 part of search
 
@@ -58,7 +59,7 @@ fn draft_at(benches: [Bench], time: Span, pinned: [Text]) -> Draft? {
   var whole = Draft { proposal: Proposal { time }, pinned }
   for bench in benches {
     choices = bench.agendas.filter_map(agenda => agenda.clearing(time, pinned))
-    choice = try choices.min_by(choice => choice.in_the_way.size)
+    choice = try choices.min_by(choice => (choice.in_the_way.size, choice.bumps))
     whole.proposal.fill(bench.seat, choice.person)
     for meeting in choice.in_the_way {
       if not whole.proposal.displaces.has(meeting.request.id) {
@@ -71,8 +72,8 @@ fn draft_at(benches: [Bench], time: Span, pinned: [Text]) -> Draft? {
   whole
 }
 
-// What would have to move for one person to attend.
-data Clearing { person: Str, in_the_way: List<read Meeting> = [] }
+// What would have to give way for one person to attend.
+data Clearing { person: Str, in_the_way: List<read Meeting> = [], bumps: Bool = false }
 
 fn Agenda.clearing(self, time: Span, pinned: [Text]) -> Clearing? {
   if not @calendar.allows(time) { return none }
@@ -82,6 +83,7 @@ fn Agenda.clearing(self, time: Span, pinned: [Text]) -> Clearing? {
     if not obstacle.time.overlaps(time) { continue }
     match obstacle.remedy {
       :immovable => return none
+      :bump => clearing.bumps = true
       :move(meeting) => {
         if pinned.has(meeting.request.id) { return none }
         clearing.in_the_way.push(meeting)

@@ -7,7 +7,8 @@ fn Negotiator.make_room(edit self, at: Size, now: Moment) -> List<Instruction> {
   proved require at < @meetings.size, @meetings[at].has_room()
 
   plan = @board(now).best_plan(@meetings[at]) else return []
-  var instructions = @place(at, plan.proposal, now)
+  var instructions = @bump_holds(plan.proposal)
+  instructions += @place(at, plan.proposal, now)
   for move in plan.moves {
     moving = @position_of(move.meeting)
     if not @meetings[moving].has_room() { panic("a plan only moves meetings that have no holds") }
@@ -15,6 +16,17 @@ fn Negotiator.make_room(edit self, at: Size, now: Moment) -> List<Instruction> {
   }
 
   instructions
+}
+
+fn Negotiator.bump_holds(edit self, proposal: Proposal) -> List<Instruction> {
+  var releases = List<Instruction>()
+  for edit meeting in @meetings {
+    releases += meeting.release_where(hold => {
+      hold.time.overlaps(proposal.time) and proposal.people.any(person => hold.has_guest(person))
+    })
+  }
+
+  releases
 }
 
 // A meeting is no longer in a hold's way once it has moved or gone, or the guests have changed.

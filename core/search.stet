@@ -29,7 +29,9 @@ pub data Proposal {
 data Agenda { person: Str, calendar: read Calendar, obstacles: List<Obstacle> }
 
 data Obstacle { time: Span, remedy: Remedy = :immovable }
-type Remedy = immovable | move(read Meeting)
+
+// `bump` takes the time from a lesser meeting's tentative hold.
+type Remedy = immovable | bump | move(read Meeting)
 
 // Those who could fill one seat, best first.
 data Bench { seat: read Seat, agendas: List<Agenda> }
@@ -112,16 +114,19 @@ fn Board.agenda(self, meeting: Meeting, person: Str, planned: [Proposal]) -> Age
 
   for other in @meetings {
     if other.request.id == meeting.request.id { continue }
+    is_lesser = other.request.priority < meeting.request.priority
     if other.booking is some(booking) and booking.has_guest(person) {
-      can_move = other.request.priority < meeting.request.priority and @can_still_move(other)
+      can_move = is_lesser and @can_still_move(other)
       obstacles.push(Obstacle {
         time: booking.time,
         remedy: if can_move { :move(other) } else { :immovable },
       })
     }
 
+    // A booked meeting's hold makes room for another, which may be more important than this one.
+    remedy: Remedy = if is_lesser and other.booking is none { :bump } else { :immovable }
     for hold in other.holds {
-      if hold.has_guest(person) { obstacles.push(Obstacle { time: hold.time }) }
+      if hold.has_guest(person) { obstacles.push(Obstacle { time: hold.time, remedy }) }
     }
   }
 
