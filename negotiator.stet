@@ -7,7 +7,7 @@ part core/events, core/pursuit, core/moves
 must only panic explicitly
 
 import ./core/calendar { Calendar }
-import ./core/hold { Hold, Instruction, reported_slot }
+import ./core/hold { Hold, Instruction, reported_slot, without_fleeting_invitations }
 import ./core/meeting { Meeting }
 import ./core/policy { Policy, ValidPolicy }
 import ./core/request { Request }
@@ -67,7 +67,10 @@ export fn Negotiator.new(policy: Policy) -> Negotiator fails Problem {
 export fn Negotiator.report(edit self, now: Moment, event: Event) -> Outcome fails Problem {
   var instructions = @apply(event)
   instructions += @advance(now)
-  Outcome { instructions, expired: @forget_finished(now) }
+  Outcome {
+    instructions: without_fleeting_invitations(instructions),
+    expired: @forget_finished(now),
+  }
 }
 
 fn Negotiator.board(self, now: Moment) -> Board {

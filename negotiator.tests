@@ -322,3 +322,11 @@ test "a more important meeting takes over a move that's under way" {
   expect desk.hears(yes(3, "ann"))
     == "confirm sync 10 ann cy; release sync 9 ann cy; confirm crisis 9 ann"
 }
+
+test "a delegate isn't invited to a hold that falls in the same call" {
+  var desk = office()
+  _ = desk.hears(booked("sync", "ann/dee", 9))
+  expect desk.hears(wants("board", "ann", hours(9, 10), 2))
+    == "invite board 9 ann; invite sync 10 ann"
+  expect desk.hears(free("ann", hours(12, 17))) == "release sync 10 ann; release board 9 ann"
+}

@@ -67,3 +67,23 @@ pub spec fn Hold.is_accepted_for(self, required: [Seat]) -> Bool {
     }
   }
 }
+
+// Leaves out each invitation that's released later in the same list, and that release. That happens
+// when a stand-in is found for a hold, which then falls for another reason.
+pub fn without_fleeting_invitations(instructions: [Instruction]) -> List<Instruction> {
+  var kept = List<Instruction>()
+  for instruction in instructions {
+    if instruction.action == :release
+        and kept.find_where(each => each.is_undone_by(instruction)) is some(at) {
+      _ = kept.remove(at)
+    } else {
+      kept.push(instruction)
+    }
+  }
+
+  kept
+}
+
+fn Instruction.is_undone_by(self, release: Instruction) -> Bool {
+  @action == :invite and @hold == release.hold and @person == release.person
+}

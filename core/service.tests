@@ -1,0 +1,222 @@
+// A stand-in for the calendar service. It knows only what it reported and what it was told to do,
+// and checks the rules in NOTES.md from that. It calls none of the library's code.
+
+import /negotiator { Availability, Event, Outcome }
+import ./hold { Instruction }
+import ./policy { Policy }
+import ./request { Request }
+import ./span { Span }
+
+pub data Entry {
+  meeting: Text,
+  hold: Int,
+  person: Text,
+  time: Span,
+  is_firm: Bool = false,
+  is_accepted: Bool = false,
+}
+
+pub data Service {
+  policy: Policy,
+  now: Moment,
+  calendars: Map<Text, Availability> = Map(),
+  requests: Map<Text, Request> = Map(),
+  entries: List<Entry> = [],
+  // The entries that were declined.
+  refused: List<Entry> = [],
+  moves: Int = 0,
+}
+
+fn overlap(a: Span, b: Span) -> Bool { a.start < b.end and b.start < a.end }
+
+fn clash(a: Entry, b: Entry) -> Bool { a.person == b.person and overlap(a.time, b.time) }
+
+// Takes in an event that the library accepted, and carries out its outcome.
+pub fn Service.follow(edit self, event: Event, outcome: Outcome) {
+  @record(event)
+  before = copy @entries
+  booked = before.filter(entry => entry.is_firm and @requests.has(entry.meeting))
+  for instruction in outcome.instructions {
+    @carry_out(instruction, before)
+
+    // A meeting is never without a slot, even between two instructions.
+    expect booked.all(was => @is_booked(was.meeting))
+  }
+
+  for was in booked {
+    if @entries.has(was) { continue }
+
+    // It only moved because a more important meeting has been confirmed in its place.
+    expect booked.any(
+      slot => slot.meeting == was.meeting and @entries.any(entry => {
+        entry.is_firm and clash(entry, slot) and @outranks(entry.meeting, was.meeting)
+      })
+    )
+
+    @moves += 1
+  }
+
+  for id in outcome.expired {
+    expect not @is_booked(id) and @times_left(@requests[id]).is_empty()
+    @requests.swap_remove(id)
+  }
+
+  for entry in @entries.filter(entry => entry.is_firm and entry.time.end <= @now) {
+    @requests.swap_remove(entry.meeting)
+  }
+
+  @entries.retain(entry => not entry.is_firm or entry.time.end > @now)
+  expect @entries.all(entry => @requests.has(entry.meeting))
+  for _, request in @requests { @check_meeting(request) }
+}
+
+fn Service.record(edit self, event: Event) {
+  match event {
+    :availability(availability) => @calendars[availability.person] = availability
+    :request(request) => @requests[request.id] = request
+    :existing(existing) => {
+      request = existing.request
+      @requests[request.id] = request
+      time = Span { start: existing.start, end: existing.start + request.length }
+      for seat in request.required {
+        @entries.push_unique(Entry {
+          meeting: request.id,
+          hold: 0,
+          person: seat.person,
+          time,
+          is_firm: true,
+          is_accepted: true,
+        })
+      }
+    }
+    :reply(reply) => {
+      at = @entries.find_where(entry => entry.hold == reply.hold and entry.person == reply.person)
+        else panic("a reply was taken from someone who wasn't invited")
+      @entries[at].is_accepted = reply.answer == :accept
+      if reply.answer == :decline { @refused.push(@entries[at]) }
+    }
+    :abandon(id) => {
+      @requests.swap_remove(id)
+      @refused.retain(entry => entry.meeting != id)
+    }
+    :tick => {}
+  }
+}
+
+fn Service.carry_out(edit self, instruction: Instruction, before: [Entry]) {
+  Instruction { action, meeting, hold, person, time, .. } = instruction
+  named = Entry { meeting, hold, person, time }
+  if action != :release { expect @can_attend(person, time) and time.start > @now }
+  if action == :invite {
+    request = @requests[meeting]
+    expect request.required.any(seat => seat.person == person or seat.delegates.has(person))
+    expect request.window.start <= time.start and time.end <= request.window.end
+    expect time.end - time.start == request.length and not @has_refused(named)
+    for other in @entries.filter(other => clash(other, named)) {
+      expect other.is_firm and @outranks(meeting, other.meeting)
+      expect instruction.displaces.has(other.meeting)
+    }
+
+    @entries.push(named)
+    return
+  }
+
+  // Nobody hears of an invitation and its end at once.
+  expect before.any(entry => is_same(entry, named))
+  at = @entries.find_where(entry => is_same(entry, named)) else panic("there's no such entry")
+  match action {
+    :invite | :remind => expect not @entries[at].is_accepted
+    :confirm => {
+      expect @entries[at].is_accepted and not @entries[at].is_firm
+      expect not @entries.any(other => other.is_firm and clash(other, named))
+      @entries[at].is_firm = true
+    }
+    :release => _ = @entries.remove(at)
+  }
+}
+
+fn is_same(a: Entry, b: Entry) -> Bool {
+  a.meeting == b.meeting and a.hold == b.hold and a.person == b.person and a.time == b.time
+}
+
+fn Service.check_meeting(self, request: Request) {
+  own = @entries.filter(entry => entry.meeting == request.id)
+  holds = Set.of(own.filter(entry => not entry.is_firm).map(entry => entry.hold))
+  expect holds.size <= @policy.max_holds
+  expect own.all(entry => entry.is_firm or @can_attend(entry.person, entry.time))
+  for entry in own {
+    // Every hold and booking has someone in each seat, at one time.
+    fellows = own.filter(other => other.hold == entry.hold)
+    expect fellows.all(other => other.time == entry.time and other.is_firm == entry.is_firm)
+    expect request.required.all(seat => {
+      fellows.any(other => other.person == seat.person or seat.delegates.has(other.person))
+    })
+  }
+
+  if own.first_where(entry => entry.is_firm) is some(slot) {
+    expect own.all(entry => not entry.is_firm or entry.hold == slot.hold)
+
+    // A confirmed meeting has a hold just while it's in the way of another.
+    expect holds.is_empty() != own.any(entry => {
+      entry.is_firm and @entries.any(other => not other.is_firm and clash(entry, other))
+    })
+  } else {
+    expect not holds.is_empty() or not @times_left(request).is_empty()
+  }
+}
+
+// Returns the open times of a meeting that either has room for a hold or is displacing another.
+pub fn Service.missed_times(self, request: Request) -> List<Span> {
+  own = @entries.filter(entry => entry.meeting == request.id)
+  is_displacing = own.any(entry => @entries.any(other => other.is_firm and clash(entry, other)))
+  is_full = not is_displacing and Set.of(own.map(entry => entry.hold)).size == @policy.max_holds
+  if is_full
+      or @is_booked(request.id)
+      or request.required.any(seat => not @calendars.has(seat.person)) {
+    return []
+  }
+
+  @times_left(request).filter(time => {
+    (is_displacing or not own.any(entry => overlap(entry.time, time)))
+      and request.required.all(seat => {
+        @is_open(request.id, seat.person, time)
+          or seat.delegates.any(delegate => @is_open(request.id, delegate, time))
+      })
+  })
+}
+
+fn Service.is_open(self, meeting: Str, person: Str, time: Span) -> Bool {
+  wanted = Entry { meeting, hold: 0, person, time }
+  @can_attend(person, time)
+    and not @has_refused(wanted)
+    and not @entries.any(entry => entry.meeting != meeting and clash(entry, wanted))
+}
+
+fn Service.times_left(self, request: Request) -> List<Span> {
+  var times = List<Span>(), start = request.window.start
+  while start + request.length <= request.window.end {
+    if start >= @now + @policy.notice { times.push(Span { start, end: start + request.length }) }
+    start += @policy.step
+  }
+
+  times
+}
+
+// The tests report free spans that don't touch.
+fn Service.can_attend(self, person: Str, time: Span) -> Bool {
+  calendar = @calendars.get(person) else return false
+  calendar.free.any(span => span.start <= time.start and time.end <= span.end)
+    and not calendar.protected.any(span => overlap(span, time))
+}
+
+fn Service.has_refused(self, wanted: Entry) -> Bool {
+  @refused.any(entry => entry.meeting == wanted.meeting and clash(entry, wanted))
+}
+
+fn Service.is_booked(self, id: Str) -> Bool {
+  @entries.any(entry => entry.meeting == id and entry.is_firm)
+}
+
+fn Service.outranks(self, id: Str, other: Str) -> Bool {
+  @requests[id].priority > @requests[other].priority
+}
