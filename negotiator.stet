@@ -6,6 +6,7 @@ part core/events, core/pursuit, core/moves
 // A panic would cost the service every negotiation that's under way.
 must only panic explicitly
 
+import bytes { Bytes }
 import ./core/calendar { Calendar }
 import ./core/hold { Hold, Instruction, reported_slot, without_fleeting_invitations }
 import ./core/meeting { Meeting }
@@ -49,6 +50,7 @@ pub type Problem =
   | unknown_meeting
   | not_invited
   | already_confirmed
+  | invalid_snapshot
 
 pub type Negotiator {
   policy: ValidPolicy,
@@ -57,6 +59,8 @@ pub type Negotiator {
   meetings: List<Meeting> = [],
   holds_placed: Size = 0,
 }
+
+Negotiator is Bytes { is_saved = true }
 
 export fn Negotiator.new(policy: Policy) -> Negotiator fails Problem {
   if not policy.is_valid() { fail :invalid_policy }
@@ -71,6 +75,13 @@ export fn Negotiator.report(edit self, now: Moment, event: Event) -> Outcome fai
     instructions: without_fleeting_invitations(instructions),
     expired: @forget_finished(now),
   }
+}
+
+// A negotiation takes days, so it has to outlast the service's restarts.
+export fn Negotiator.snapshot(self) -> List<u8> { bytes.encode(self) }
+
+export fn Negotiator.restore(snapshot: [u8]) -> Negotiator fails Problem {
+  bytes.try_decode<Negotiator>(snapshot) else fail :invalid_snapshot
 }
 
 fn Negotiator.board(self, now: Moment) -> Board {

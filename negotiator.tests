@@ -330,3 +330,15 @@ test "a delegate isn't invited to a hold that falls in the same call" {
     == "invite board 9 ann; invite sync 10 ann"
   expect desk.hears(free("ann", hours(12, 17))) == "release sync 10 ann; release board 9 ann"
 }
+
+test "a restored negotiator carries on where it left off" {
+  var desk = office_with_a_move()
+  for reply in [yes(1, "ann"), yes(1, "bob"), no(2, "cy"), yes(3, "ann")] { _ = desk.hears(reply) }
+
+  snapshot = desk.snapshot()
+  var restored = Negotiator.restore(snapshot)
+  expect restored == desk
+  expect restored.hears(yes(3, "cy"))
+    == "confirm sync 11 ann cy; release sync 9 ann cy; confirm board 9 ann bob"
+  expect Negotiator.restore(snapshot[..snapshot.size - 1]) fails :invalid_snapshot
+}

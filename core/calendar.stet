@@ -1,8 +1,10 @@
 // What the service has said about one person's time.
 
+import bytes { Bytes }
 import ./span { Span, merged }
 
 pub type Calendar { pub readonly free: List<Span>, pub readonly protected: List<Span> }
+pub Calendar is Bytes
 
 // The spans may be in any order, and may overlap. Free spans that touch count as one.
 pub fn Calendar.new(free: [Span], protected: [Span]) -> Calendar {

@@ -2,6 +2,7 @@
 // instructions for that change, so the service's calendars follow this state. A `place` is a
 // position in `holds`.
 
+import bytes { Bytes }
 import ./hold { Action, Guest, Hold, Instruction, reported_slot }
 import ./policy { Policy }
 import ./request { Request, Seat }
@@ -22,6 +23,8 @@ pub type Meeting {
 }
   claim @holds.size <= @max_holds
   claim if @booking is some(booking) { booking.is_accepted_for(@request.required) }
+
+pub Meeting is Bytes
 
 pub fn Meeting.new(take request: Request, max_holds: HoldLimit) -> Meeting {
   Meeting { request, max_holds }

@@ -69,6 +69,7 @@ fn run_day(seed: Int, do_guests_lapse: Bool) -> Int {
   var negotiator = Negotiator.new(policy), service = Service { policy, now: at(0) }
   for turn in 0..150 {
     service.now += rng.below(10) * 1m
+    if turn % 50 == 49 { negotiator = Negotiator.restore(negotiator.snapshot()) }
     event = some_event(edit rng, service, turn)
     before = copy negotiator
     outcome = negotiator.report(service.now, event) catch _ {

@@ -19,6 +19,7 @@ var problems = map[C.negotiator_Problem]error{
 	C.negotiator_Problem_unknown_meeting:   ErrUnknownMeeting,
 	C.negotiator_Problem_not_invited:       ErrNotInvited,
 	C.negotiator_Problem_already_confirmed: ErrAlreadyConfirmed,
+	C.negotiator_Problem_invalid_snapshot:  ErrInvalidSnapshot,
 }
 
 var actions = map[C.negotiator_Action]Action{

@@ -7,6 +7,7 @@ package negotiator
 import "C"
 
 import (
+	"bytes"
 	_ "embed"
 	"fmt"
 	"runtime"
@@ -34,6 +35,14 @@ func New(policy Policy) (*Negotiator, error) {
 	input := encodePolicy(policy)
 	return open(func(heap *C.negotiator_Heap, result *C.negotiator_NegotiatorOrProblem) status {
 		return C.negotiator_try_Negotiator_new(heap, &input, result)
+	})
+}
+
+// Restore returns the Negotiator that a Snapshot was taken of, with its Policy.
+func Restore(snapshot []byte) (*Negotiator, error) {
+	input := C.negotiator_Bytes{data: (*C.uint8_t)(unsafe.SliceData(snapshot)), size: C.size_t(len(snapshot))}
+	return open(func(heap *C.negotiator_Heap, result *C.negotiator_NegotiatorOrProblem) status {
+		return C.negotiator_try_Negotiator_restore(heap, input, result)
 	})
 }
 
@@ -75,6 +84,19 @@ func (n *Negotiator) Report(now time.Time, event Event) (Outcome, error) {
 	output := member[C.negotiator_Outcome](&result.anon0)
 	outcome := decodeOutcome(output)
 	return outcome, n.call(func() status { return C.negotiator_try_drop_Outcome(n.heap, output) })
+}
+
+// Snapshot returns all of the Negotiator's state. Store it in the same transaction as the last
+// Outcome's instructions, since a restored Negotiator takes those as carried out.
+func (n *Negotiator) Snapshot() ([]byte, error) {
+	n.mutex.Lock()
+	defer n.mutex.Unlock()
+	var list C.negotiator_U8List
+	if err := n.call(func() status { return C.negotiator_try_Negotiator_snapshot(n.heap, &n.state, &list) }); err != nil {
+		return nil, err
+	}
+	snapshot := bytes.Clone(unsafe.Slice((*byte)(list.data), list.size))
+	return snapshot, n.call(func() status { return C.negotiator_try_drop_U8List(n.heap, &list) })
 }
 
 // Close frees the Negotiator's memory. It releases no holds, and may be called twice.

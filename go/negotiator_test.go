@@ -127,6 +127,26 @@ func TestARefusedEventLeavesTheNegotiatorWorking(t *testing.T) {
 	expect(t, n, 0, ask("any time", 1, Span{earliest, latest}, bob), "invite any time 10 bob")
 }
 
+func TestANegotiationOutlastsARestart(t *testing.T) {
+	before := office(t, 1)
+	expect(t, before, 0, ask("board", 1, hours(0, 24), ann, bob), "invite board 9 ann, invite board 9 bob")
+	expect(t, before, 0, Accept{1, "ann"}, "")
+	snapshot, err := before.Snapshot()
+	expectEqual(t, err, nil)
+	before.Close()
+
+	for _, damaged := range [][]byte{nil, snapshot[:len(snapshot)-1]} {
+		_, err = Restore(damaged)
+		expectEqual(t, err, ErrInvalidSnapshot)
+	}
+
+	after, err := Restore(snapshot)
+	expectEqual(t, err, nil)
+	defer after.Close()
+	clear(snapshot)
+	expect(t, after, 0, Accept{1, "bob"}, "confirm board 9 ann, confirm board 9 bob")
+}
+
 func TestNewAndClose(t *testing.T) {
 	_, err := New(Policy{})
 	expectEqual(t, err, ErrInvalidPolicy)

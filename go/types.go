@@ -110,6 +110,7 @@ var (
 	ErrUnknownMeeting   = errors.New("negotiator: there's no meeting with that ID")
 	ErrNotInvited       = errors.New("negotiator: that invitation was released, or never sent")
 	ErrAlreadyConfirmed = errors.New("negotiator: a confirmed meeting can be abandoned, but not declined")
+	ErrInvalidSnapshot  = errors.New("negotiator: that isn't a snapshot that this version can read")
 	ErrInvalidText      = errors.New("negotiator: a name isn't valid UTF-8")
 	ErrTimeOutOfRange   = errors.New("negotiator: a time is over 18,000 years from 1970")
 	ErrClosed           = errors.New("negotiator: closed")
