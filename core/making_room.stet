@@ -19,17 +19,19 @@ data Draft {
 
 // Returns the plan that disturbs least, and of those the earliest.
 pub fn Board.best_plan(self, meeting: Meeting) -> Plan? {
-  benches = try @benches(meeting, [])
-  var drafts = @times_to_try(meeting, benches).filter_map(time => draft_at(benches, time, []))
+  diaries = @diaries(meeting)
+  benches = try benches_for(diaries, meeting, [])
+  times = @times_from(all_edges(benches), meeting)
+  var drafts = times.filter_map(time => @draft(meeting, benches, time, []))
 
   // Looking for the moves is the slow part, so it's only done for the best draft that's left.
   while drafts.find_min_by(each => each.disturbance()) is some(best) {
-    match @plan(drafts[best]) {
+    match @plan(diaries, drafts[best]) {
       :ready(plan) => return plan
       :stuck(id) => {
         // Someone else might fill the seat at the same time, without moving that meeting.
         pinned = drafts[best].pinned + [id]
-        if draft_at(benches, drafts[best].proposal.time, pinned) is some(next) {
+        if @draft(meeting, benches, drafts[best].proposal.time, pinned) is some(next) {
           drafts[best] = next
         } else {
           _ = drafts.remove(best)
@@ -46,6 +48,29 @@ pub fn Board.best_move(self, meeting: Meeting) -> Proposal? {
   if @can_still_move(meeting) { @best_open(meeting) } else { none }
 }
 
+// People get as much notice of a move as of a new meeting.
+fn Board.can_still_move(self, meeting: Meeting) -> Bool {
+  meeting.booking is some(booking) and booking.time.start >= @now + @policy.notice
+}
+
+fn all_edges(benches: [Bench]) -> List<Moment> {
+  var edges = List<Moment>()
+  for bench in benches {
+    for candidate in bench.candidates {
+      for span in candidate.diary.calendar.free { edges.push(span.start) }
+      for span in candidate.diary.calendar.protected { edges.push(span.end) }
+      for span in candidate.closed { edges.push(span.end) }
+      for commitment in candidate.diary.commitments {
+        // Starting with a meeting that moves may leave the time before it for that one to go to.
+        edges.push(commitment.time.start)
+        edges.push(commitment.time.end)
+      }
+    }
+  }
+
+  edges
+}
+
 // Fewest moves first, then the least important meeting moved, then fewest delegates.
 fn Draft.disturbance(self) -> (Int, Int, Int) {
   var top_priority = Int.min_value()
@@ -55,16 +80,16 @@ fn Draft.disturbance(self) -> (Int, Int, Int) {
 }
 
 // Gives each seat to whoever has least in the way at this time.
-fn draft_at(benches: [Bench], time: Span, pinned: [Text]) -> Draft? {
+fn Board.draft(self, meeting: Meeting, benches: [Bench], time: Span, pinned: [Text]) -> Draft? {
   var whole = Draft { proposal: Proposal { time }, pinned }
   for bench in benches {
-    choices = bench.agendas.filter_map(agenda => agenda.clearing(time, pinned))
+    choices = bench.candidates.filter_map(candidate => @clearing(meeting, candidate, time, pinned))
     choice = try choices.min_by(choice => (choice.in_the_way.size, choice.bumps))
     whole.proposal.fill(bench.seat, choice.person)
-    for meeting in choice.in_the_way {
-      if not whole.proposal.displaces.has(meeting.request.id) {
-        whole.proposal.displaces.push(meeting.request.id)
-        whole.in_the_way.push(meeting)
+    for other in choice.in_the_way {
+      if not whole.proposal.displaces.has(other.request.id) {
+        whole.proposal.displaces.push(other.request.id)
+        whole.in_the_way.push(other)
       }
     }
   }
@@ -75,19 +100,28 @@ fn draft_at(benches: [Bench], time: Span, pinned: [Text]) -> Draft? {
 // What would have to give way for one person to attend.
 data Clearing { person: Str, in_the_way: List<read Meeting> = [], bumps: Bool = false }
 
-fn Agenda.clearing(self, time: Span, pinned: [Text]) -> Clearing? {
-  if not @calendar.allows(time) { return none }
+fn Board.clearing(
+  self,
+  meeting: Meeting,
+  candidate: Candidate,
+  time: Span,
+  pinned: [Text],
+) -> Clearing? {
+  if not candidate.diary.calendar.allows(time) { return none }
+  if candidate.closed.any(span => span.overlaps(time)) { return none }
 
-  var clearing = Clearing { person: @person }
-  for obstacle in @obstacles {
-    if not obstacle.time.overlaps(time) { continue }
-    match obstacle.remedy {
-      :immovable => return none
-      :bump => clearing.bumps = true
-      :move(meeting) => {
-        if pinned.has(meeting.request.id) { return none }
-        clearing.in_the_way.push(meeting)
-      }
+  var clearing = Clearing { person: candidate.person }
+  for commitment in candidate.diary.commitments {
+    if not commitment.time.overlaps(time) { continue }
+    other = commitment.meeting
+    if other.request.priority >= meeting.request.priority { return none }
+    if commitment.is_booking {
+      if pinned.has(other.request.id) or not @can_still_move(other) { return none }
+      clearing.in_the_way.push(other)
+    } else {
+      // A booked meeting's hold makes room for another, which may be more important than this one.
+      if other.booking is not none { return none }
+      clearing.bumps = true
     }
   }
 
@@ -97,13 +131,13 @@ fn Agenda.clearing(self, time: Span, pinned: [Text]) -> Clearing? {
 type Attempt = ready(Plan) | stuck(Text)
 
 // Nobody is asked to move unless every meeting in the way has somewhere open to go.
-fn Board.plan(self, draft: Draft) -> Attempt {
+fn Board.plan(self, diaries: Map<Str, Diary>, draft: Draft) -> Attempt {
   var planned: List<Proposal> = [draft.proposal], moves = List<Move>()
 
   // The meeting whose window ends first has the least choice, so it picks first.
   for meeting in draft.in_the_way.sorted_by(each => each.request.window.end) {
     if not meeting.holds.is_empty() { continue }
-    to = @best_open(meeting, planned) else return :stuck(meeting.request.id)
+    to = @best_open_in(diaries, meeting, planned) else return :stuck(meeting.request.id)
     planned.push(to)
     moves.push(Move { meeting: meeting.request.id, to })
   }

@@ -9,6 +9,13 @@ pub fn Seat.admits(self, person: Str) -> Bool {
   person == @person or @delegates.any(delegate => delegate == person)
 }
 
+pub fn Seat.people(self) -> List<Str> {
+  var people: List<Str> = [@person]
+  for delegate in @delegates { people.push(delegate) }
+
+  people
+}
+
 pub data Request {
   // The service's own name for the meeting.
   id: Text,

@@ -3,10 +3,11 @@
 part making_room
 
 import ./calendar { Calendar }
+import ./hold { Hold }
 import ./meeting { Meeting }
 import ./policy { ValidPolicy }
 import ./request { Seat }
-import ./span { Span }
+import ./span { Span, without }
 
 // All that a search looks at.
 pub data Board {
@@ -25,23 +26,44 @@ pub data Proposal {
   displaces: List<Text> = [],
 }
 
-// One person's time, as it bears on one meeting.
-data Agenda { person: Str, calendar: read Calendar, obstacles: List<Obstacle> }
+// One person's time. It's worked out once for a search, and serves for the meetings that it moves.
+data Diary { calendar: read Calendar, commitments: List<Commitment> = [], open: List<Span> = [] }
+data Commitment { time: Span, meeting: read Meeting, is_booking: Bool }
 
-data Obstacle { time: Span, remedy: Remedy = :immovable }
+// Someone who could fill a seat, and the times that this meeting has closed and left open to them.
+data Candidate { person: Str, diary: read Diary, closed: List<Span>, open: List<Span> }
 
-// `bump` takes the time from a lesser meeting's tentative hold.
-type Remedy = immovable | bump | move(read Meeting)
+// The candidates for one seat, best first.
+data Bench { seat: read Seat, candidates: List<Candidate> }
 
-// Those who could fill one seat, best first.
-data Bench { seat: read Seat, agendas: List<Agenda> }
+// Returns the open time that needs the fewest delegates, and of those the earliest.
+pub fn Board.best_open(self, meeting: Meeting) -> Proposal? {
+  @best_open_in(@diaries(meeting), meeting, [])
+}
 
-// Returns the open time that needs the fewest delegates, and of those the earliest. It keeps
-// clear of `planned`, which are holds that are about to be placed.
-pub fn Board.best_open(self, meeting: Meeting, planned: [Proposal] = []) -> Proposal? {
-  benches = try @benches(meeting, planned)
+// Returns the first person who could take this seat at this time.
+pub fn Board.first_open(self, meeting: Meeting, seat: Seat, time: Span) -> Text? {
+  diaries = @diaries(meeting)
+  bench = bench_for(diaries, meeting, seat, [], [])
+  candidate = try bench.candidates.first_where(candidate => candidate.is_open(time))
+  candidate.person
+}
+
+// Keeps clear of `planned`, which are holds that are about to be placed.
+fn Board.best_open_in(
+  self,
+  diaries: Map<Str, Diary>,
+  meeting: Meeting,
+  planned: [Proposal],
+) -> Proposal? {
+  benches = try benches_for(diaries, meeting, planned)
+  var edges = List<Moment>()
+  for bench in benches {
+    for candidate in bench.candidates { edges += candidate.open.map(span => span.start) }
+  }
+
   var best: Proposal? = none
-  for time in @times_to_try(meeting, benches) {
+  for time in @times_from(edges, meeting) {
     proposal = propose_open(benches, time) else continue
     if proposal.stand_ins == 0 { return proposal }
     if best is not some(other) or proposal.stand_ins < other.stand_ins { best = proposal }
@@ -50,103 +72,90 @@ pub fn Board.best_open(self, meeting: Meeting, planned: [Proposal] = []) -> Prop
   best
 }
 
-// Returns the first person who could take this seat at this time.
-pub fn Board.first_open(self, meeting: Meeting, seat: Seat, time: Span) -> Text? {
-  bench = @bench(meeting, seat, [])
-  agenda = try bench.agendas.first_where(agenda => agenda.is_open(time))
-  agenda.person
-}
-
-// A time can only be better than the one a step before it if free time has begun or something has
-// ended between them. So only those times are tried, and a wide window costs nothing.
-fn Board.times_to_try(self, meeting: Meeting, benches: [Bench]) -> List<Span> {
-  own_times = meeting.kept_times()
-  var edges = own_times.map(time => time.end)
-  edges.push(meeting.request.window.start)
-  for bench in benches {
-    for agenda in bench.agendas {
-      for span in agenda.calendar.free { edges.push(span.start) }
-      for span in agenda.calendar.protected { edges.push(span.end) }
-      for obstacle in agenda.obstacles {
-        // Starting with a meeting that moves may leave the time before it for that one to go to.
-        if obstacle.remedy is :move(_) { edges.push(obstacle.time.start) }
-        edges.push(obstacle.time.end)
-      }
-    }
-  }
-
+// A time can only be better than the one a step before it if something changes between them. So
+// only the first time from each such edge is tried, and a wide window costs nothing.
+fn Board.times_from(self, take edges: List<Moment>, meeting: Meeting) -> List<Span> {
   edges.sort_by_int(edge => edge.micros())
   soonest = @now + @policy.notice
   var times = edges.filter_map(edge => meeting.request.first_time(max(edge, soonest), @policy.step))
   times.dedup()
-  times.retain(time => not own_times.any(own => own.overlaps(time)))
   times
+}
+
+// Leaves out the searching meeting's own holds, since it may give one up for the time it finds.
+fn Board.diaries(self, searching: Meeting) -> Map<Str, Diary> {
+  var diaries = Map<Str, Diary>()
+  for person, calendar in @calendars { diaries[person] = Diary { calendar } }
+
+  for meeting in @meetings {
+    if meeting.request.id == searching.request.id { continue }
+    if meeting.booking is some(booking) { enter(edit diaries, meeting, booking, true) }
+    for hold in meeting.holds { enter(edit diaries, meeting, hold, false) }
+  }
+
+  for _, edit diary in diaries {
+    taken = diary.commitments.map(commitment => commitment.time) + diary.calendar.protected
+    diary.open = without(diary.calendar.free, taken)
+  }
+
+  diaries
+}
+
+fn enter(edit diaries: Map<Str, Diary>, meeting: read Meeting, hold: Hold, is_booking: Bool) {
+  from meeting
+
+  for guest in hold.guests {
+    edit diary = diaries.get(guest.person) else continue
+    diary.commitments.push(Commitment { time: hold.time, meeting, is_booking })
+  }
 }
 
 // Returns none until each required person's calendar is in. Without that wait, a delegate would be
 // invited just because their calendar came first.
-fn Board.benches(self, meeting: Meeting, planned: [Proposal]) -> List<Bench>? {
-  if meeting.request.required.any(seat => not @calendars.has(seat.person)) { return none }
-  meeting.request.required.map(seat => @bench(meeting, seat, planned))
+fn benches_for(diaries: Map<Str, Diary>, meeting: Meeting, planned: [Proposal]) -> List<Bench>? {
+  if meeting.request.required.any(seat => not diaries.has(seat.person)) { return none }
+  own_times = meeting.kept_times()
+  meeting.request.required.map(seat => bench_for(diaries, meeting, seat, own_times, planned))
 }
 
-fn Board.bench(self, meeting: Meeting, seat: Seat, planned: [Proposal]) -> Bench {
-  var agendas = List<Agenda>()
-  if @agenda(meeting, seat.person, planned) is some(agenda) { agendas.push(agenda) }
-  for delegate in seat.delegates {
-    if @agenda(meeting, delegate, planned) is some(agenda) { agendas.push(agenda) }
-  }
+// A delegate whose calendar hasn't been reported is left out.
+fn bench_for(
+  diaries: Map<Str, Diary>,
+  meeting: Meeting,
+  seat: Seat,
+  own_times: [Span],
+  planned: [Proposal],
+) -> Bench {
+  from diaries, seat
 
-  Bench { seat, agendas }
-}
-
-// Someone whose calendar hasn't been reported has no agenda, and so is never invited.
-fn Board.agenda(self, meeting: Meeting, person: Str, planned: [Proposal]) -> Agenda? {
-  calendar = try @calendars.get(person)
-  var obstacles = List<Obstacle>()
-  for refusal in meeting.refusals {
-    if refusal.person == person { obstacles.push(Obstacle { time: refusal.time }) }
-  }
-
-  for proposal in planned {
-    if proposal.people.has(person) { obstacles.push(Obstacle { time: proposal.time }) }
-  }
-
-  for other in @meetings {
-    if other.request.id == meeting.request.id { continue }
-    is_lesser = other.request.priority < meeting.request.priority
-    if other.booking is some(booking) and booking.has_guest(person) {
-      can_move = is_lesser and @can_still_move(other)
-      obstacles.push(Obstacle {
-        time: booking.time,
-        remedy: if can_move { :move(other) } else { :immovable },
-      })
+  var candidates = List<Candidate>()
+  for person in seat.people() {
+    diary = diaries.get(person) else continue
+    var closed = copy own_times
+    for refusal in meeting.refusals {
+      if refusal.person == person { closed.push(refusal.time) }
     }
 
-    // A booked meeting's hold makes room for another, which may be more important than this one.
-    remedy: Remedy = if is_lesser and other.booking is none { :bump } else { :immovable }
-    for hold in other.holds {
-      if hold.has_guest(person) { obstacles.push(Obstacle { time: hold.time, remedy }) }
+    for proposal in planned {
+      if proposal.people.has(person) { closed.push(proposal.time) }
     }
+
+    candidates.push(Candidate { person, diary, open: without(diary.open, closed), closed })
   }
 
-  Agenda { person, calendar, obstacles }
+  Bench { seat, candidates }
 }
 
-// People get as much notice of a move as of a new meeting.
-fn Board.can_still_move(self, meeting: Meeting) -> Bool {
-  meeting.booking is some(booking) and booking.time.start >= @now + @policy.notice
-}
-
-fn Agenda.is_open(self, time: Span) -> Bool {
-  @calendar.allows(time) and not @obstacles.any(obstacle => obstacle.time.overlaps(time))
+// `open` already leaves out protected time, but the calendar has the last word on that.
+fn Candidate.is_open(self, time: Span) -> Bool {
+  @open.any(span => span.contains(time)) and @diary.calendar.allows(time)
 }
 
 fn propose_open(benches: [Bench], time: Span) -> Proposal? {
   var proposal = Proposal { time }
   for bench in benches {
-    agenda = try bench.agendas.first_where(agenda => agenda.is_open(time))
-    proposal.fill(bench.seat, agenda.person)
+    candidate = try bench.candidates.first_where(candidate => candidate.is_open(time))
+    proposal.fill(bench.seat, candidate.person)
   }
 
   proposal

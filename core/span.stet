@@ -30,3 +30,21 @@ pub fn merged(spans: [Span]) -> List<Span> {
 
   runs
 }
+
+// Returns what's left of `runs`, which come from `merged`, once the cuts are taken out.
+pub fn without(runs: [Span], cuts: [Span]) -> List<Span> {
+  holes = merged(cuts.filter(cut => cut.start < cut.end))
+  var rest = List<Span>()
+  for run in runs {
+    var start = run.start
+    for hole in holes[holes.partition_point(hole => hole.end <= run.start)..] {
+      if hole.start >= run.end { break }
+      if start < hole.start { rest.push(Span { start, end: hole.start }) }
+      start = hole.end
+    }
+
+    if start < run.end { rest.push(Span { start, end: run.end }) }
+  }
+
+  rest
+}
