@@ -59,6 +59,7 @@ pub type Negotiator {
   meetings: List<Meeting> = [],
   holds_placed: Size = 0,
 }
+  claim every meeting in @meetings { meeting.max_holds == @policy.max_holds }
 
 Negotiator is Bytes { is_saved = true }
 

@@ -87,3 +87,15 @@ pub fn without_fleeting_invitations(instructions: [Instruction]) -> List<Instruc
 fn Instruction.is_undone_by(self, release: Instruction) -> Bool {
   @action == :invite and @hold == release.hold and @person == release.person
 }
+
+// Whether these instructions ask for this action on the calendar of each of the hold's guests.
+pub spec fn tells_all(instructions: [Instruction], action: Action, hold: Hold) -> Bool {
+  every guest in hold.guests {
+    any each in instructions {
+      each.action == action
+        and each.hold == hold.number
+        and each.time == hold.time
+        and each.person == guest.person
+    }
+  }
+}

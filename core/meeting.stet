@@ -3,7 +3,7 @@
 // position in `holds`.
 
 import bytes { Bytes }
-import ./hold { Action, Guest, Hold, Instruction, reported_slot }
+import ./hold { Action, Guest, Hold, Instruction, reported_slot, tells_all }
 import ./policy { Policy }
 import ./request { Request, Seat }
 import ./span { Span }
@@ -24,7 +24,25 @@ pub type Meeting {
   claim @holds.size <= @max_holds
   claim if @booking is some(booking) { booking.is_accepted_for(@request.required) }
 
+  // Nobody counts as having accepted a time unless they did.
+  claim every method except [accept] {
+    every hold in @holds {
+      every guest in hold.guests {
+        if guest.has_accepted { (old self).has_acceptance(hold.time, guest.person) }
+      }
+    }
+  }
+
+  // A meeting keeps its slot until it's confirmed at another time, or given up.
+  claim every method except [confirm, abandon] { @booking == old @booking }
+
 pub Meeting is Bytes
+
+spec fn Meeting.has_acceptance(self, time: Span, person: Str) -> Bool {
+  any hold in @holds {
+    hold.time == time and any guest in hold.guests { guest.person == person and guest.has_accepted }
+  }
+}
 
 pub fn Meeting.new(take request: Request, max_holds: HoldLimit) -> Meeting {
   Meeting { request, max_holds }
@@ -50,6 +68,10 @@ pub fn Meeting.kept_times(self) -> List<Span> {
 }
 
 pub fn Meeting.find_agreed_hold(self) -> Int? {
+  claim if result is some(place) {
+    0 <= place < @holds.size and @holds[place].is_accepted_for(@request.required)
+  }
+
   @holds.find_where(hold => hold.is_agreed(@request.required))
 }
 
@@ -112,6 +134,18 @@ pub fn Meeting.remind(edit self, policy: Policy, now: Moment) -> List<Instructio
 
 pub fn Meeting.accept(edit self, place: Int, person: Str) {
   require 0 <= place < @holds.size
+  spec time = old @holds[place].time
+
+  // An acceptance counts for one person, at one time.
+  claim @has_acceptance(time, person) or not old @holds[place].has_guest(person)
+  claim every hold in @holds {
+    every guest in hold.guests {
+      if guest.has_accepted {
+        (old self).has_acceptance(hold.time, guest.person)
+          or (hold.time == time and guest.person == person)
+      }
+    }
+  }
 
   for edit guest in @holds[place].guests {
     if guest.person == person { guest.has_accepted = true }
@@ -188,8 +222,15 @@ pub fn Meeting.release_begun_holds(edit self, now: Moment) -> List<Instruction> 
 }
 
 pub fn Meeting.release_holds(edit self) -> List<Instruction> {
+  claim @holds.is_empty()
+  claim every hold in old @holds { tells_all(result, :release, hold) }
+
   var releases = List<Instruction>()
-  for hold in @holds { releases += @tell_all(:release, hold) }
+  for place, hold in @holds {
+    invariant every done in @holds[..place] { tells_all(releases, :release, done) }
+
+    releases += @tell_all(:release, hold)
+  }
 
   @holds.clear()
   releases
@@ -199,6 +240,19 @@ pub fn Meeting.release_holds(edit self) -> List<Instruction> {
 pub fn Meeting.confirm(edit self, place: Int) -> List<Instruction> {
   require 0 <= place < @holds.size
   proved require @holds[place].is_accepted_for(@request.required)
+  spec agreed = old @holds[place]
+
+  claim @booking is some(booking)
+    and booking.time == agreed.time
+    and booking.guests == agreed.guests
+  claim tells_all(result, :confirm, agreed)
+  claim every each in result {
+    if each.action == :confirm { each.time == agreed.time }
+  }
+
+  claim @holds.is_empty()
+  claim every other, hold in old @holds { other == place or tells_all(result, :release, hold) }
+  claim if old @booking is some(slot) { tells_all(result, :release, slot) }
 
   chosen = @holds.remove(place)
   instructions = @tell_all(:confirm, chosen) + @abandon()
@@ -207,14 +261,20 @@ pub fn Meeting.confirm(edit self, place: Int) -> List<Instruction> {
 }
 
 // Takes all of the meeting off the calendars.
-pub fn Meeting.abandon(edit self) -> List<Instruction> { @release_holds() + @release_booking() }
+pub fn Meeting.abandon(edit self) -> List<Instruction> {
+  claim @holds.is_empty() and @booking is none
+  claim every hold in old @holds { tells_all(result, :release, hold) }
+  claim if old @booking is some(slot) { tells_all(result, :release, slot) }
 
-fn Meeting.release_booking(edit self) -> List<Instruction> {
-  booking = @booking.take() else return []
-  @tell_all(:release, booking)
+  releases = @release_holds()
+  booking = @booking.take() else return releases
+  releases + @tell_all(:release, booking)
 }
 
+// Every instruction is made here.
 fn Meeting.tell(self, action: Action, hold: Hold, person: Str) -> Instruction {
+  proved require action != :confirm or hold.is_accepted_for(@request.required)
+
   Instruction {
     action,
     meeting: @request.id,
@@ -227,5 +287,8 @@ fn Meeting.tell(self, action: Action, hold: Hold, person: Str) -> Instruction {
 }
 
 fn Meeting.tell_all(self, action: Action, hold: Hold) -> List<Instruction> {
+  proved require action != :confirm or hold.is_accepted_for(@request.required)
+  claim tells_all(result, action, hold)
+
   hold.guests.map(guest => @tell(action, hold, guest.person))
 }

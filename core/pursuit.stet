@@ -48,7 +48,10 @@ fn Negotiator.confirm_if_agreed(edit self, at: Size) -> List<Instruction> {
   }
 
   var instructions = List<Instruction>()
-  for edit other in @meetings {
+  for position in 0..@meetings.size {
+    invariant @meetings[at] == old @meetings[at]
+
+    edit other = @meetings[position]
     if other.is_in_the_way_of(hold) and other.find_agreed_hold() is some(new_time) {
       instructions += other.confirm(new_time)
     }
