@@ -7,8 +7,10 @@ part core/events, core/pursuit, core/moves
 must only panic explicitly
 
 import bytes { Bytes }
-import ./core/calendar { Calendar }
-import ./core/hold { Hold, Instruction, reported_slot, without_fleeting_invitations }
+import ./core/calendar { Calendar, is_unprotected }
+import ./core/hold {
+  Hold, Instruction, only_releases, reported_slot, spares_protected, without_fleeting_invitations,
+}
 import ./core/meeting { Meeting }
 import ./core/policy { Policy, ValidPolicy }
 import ./core/request { Request }
@@ -60,6 +62,7 @@ pub type Negotiator {
   holds_placed: Size = 0,
 }
   claim every meeting in @meetings { meeting.max_holds == @policy.max_holds }
+  claim every meeting in @meetings { meeting.spares_protected(@calendars) }
 
 Negotiator is Bytes { is_saved = true }
 
@@ -70,6 +73,19 @@ export fn Negotiator.new(policy: Policy) -> Negotiator fails Problem {
 
 // Takes in one event, and does all that's due. An event that's refused changes nothing.
 export fn Negotiator.report(edit self, now: Moment, event: Event) -> Outcome fails Problem {
+  claim if succeeds { spares_protected(result.instructions, @calendars) }
+  claim if fails { identical(self, old self) }
+
+  // What's protected is what the service last reported.
+  claim if succeeds and event is :availability(reported) {
+    @calendars.get(reported.person) is some(calendar) and calendar.protected == reported.protected
+  }
+
+  claim every person, calendar in old @calendars {
+    (event is :availability(reported) and reported.person == person)
+      or @calendars.get(person) == calendar
+  }
+
   var instructions = @apply(event)
   instructions += @advance(now)
   Outcome {

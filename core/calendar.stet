@@ -24,3 +24,9 @@ pub fn Calendar.allows(self, time: Span) -> Bool {
 pub spec fn Calendar.protects(self, time: Span) -> Bool {
   any span in @protected { max(span.start, time.start) < min(span.end, time.end) }
 }
+
+// Whether this person's calendar is known, and protects no part of this time.
+pub spec fn is_unprotected(calendars: Map<Text, Calendar>, person: Str, time: Span) -> Bool {
+  opaque
+  calendars.get(person) is some(calendar) and not calendar.protects(time)
+}

@@ -3,6 +3,8 @@
 part of negotiator
 
 fn Negotiator.apply(edit self, event: Event) -> List<Instruction> fails Problem {
+  claim if succeeds { only_releases(result) } else { identical(self, old self) }
+
   match event {
     :availability(availability) => @set_availability(availability)
     :request(request) => @add_request(request)

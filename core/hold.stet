@@ -1,5 +1,6 @@
 // A time that's on people's calendars, and the instructions that put it there and take it off.
 
+import ./calendar { Calendar, is_unprotected }
 import ./policy { Policy }
 import ./request { Seat }
 import ./span { Span }
@@ -71,6 +72,8 @@ pub spec fn Hold.is_accepted_for(self, required: [Seat]) -> Bool {
 // Leaves out each invitation that's released later in the same list, and that release. That happens
 // when a stand-in is found for a hold, which then falls for another reason.
 pub fn without_fleeting_invitations(instructions: [Instruction]) -> List<Instruction> {
+  claim every each in result { instructions.has(each) }
+
   var kept = List<Instruction>()
   for instruction in instructions {
     if instruction.action == :release
@@ -98,4 +101,15 @@ pub spec fn tells_all(instructions: [Instruction], action: Action, hold: Hold) -
         and each.person == guest.person
     }
   }
+}
+
+// Whether nobody is invited to, reminded of or confirmed for time that they have protected.
+pub spec fn spares_protected(instructions: [Instruction], calendars: Map<Text, Calendar>) -> Bool {
+  every each in instructions {
+    each.action == :release or is_unprotected(calendars, each.person, each.time)
+  }
+}
+
+pub spec fn only_releases(instructions: [Instruction]) -> Bool {
+  every each in instructions { each.action == :release }
 }

@@ -9,6 +9,11 @@ pub data Move { meeting: Text, to: Proposal }
 // A time, and a move for each meeting that it displaces and that isn't already moving.
 pub data Plan { proposal: Proposal, moves: List<Move> = [] }
 
+pub spec fn Plan.spares_protected(self, calendars: Map<Text, Calendar>) -> Bool {
+  @proposal.spares_protected(calendars)
+    and every move in @moves { move.to.spares_protected(calendars) }
+}
+
 // A proposal, and the meetings that are in its way.
 data Draft {
   proposal: Proposal,
@@ -19,6 +24,8 @@ data Draft {
 
 // Returns the plan that disturbs least, and of those the earliest.
 pub fn Board.best_plan(self, meeting: Meeting) -> Plan? {
+  claim if result is some(plan) { plan.spares_protected(@calendars) }
+
   diaries = @diaries(meeting)
   benches = try benches_for(diaries, meeting, [])
   times = @times_from(all_edges(benches), meeting)
@@ -26,6 +33,8 @@ pub fn Board.best_plan(self, meeting: Meeting) -> Plan? {
 
   // Looking for the moves is the slow part, so it's only done for the best draft that's left.
   while drafts.find_min_by(each => each.disturbance()) is some(best) {
+    invariant every draft in drafts { draft.proposal.spares_protected(@calendars) }
+
     match @plan(diaries, drafts[best]) {
       :ready(plan) => return plan
       :stuck(id) => {
@@ -45,6 +54,8 @@ pub fn Board.best_plan(self, meeting: Meeting) -> Plan? {
 
 // Returns the best new time for a meeting that's booked.
 pub fn Board.best_move(self, meeting: Meeting) -> Proposal? {
+  claim if result is some(proposal) { proposal.spares_protected(@calendars) }
+
   if @can_still_move(meeting) { @best_open(meeting) } else { none }
 }
 
@@ -81,6 +92,8 @@ fn Draft.disturbance(self) -> (Int, Int, Int) {
 
 // Gives each seat to whoever has least in the way at this time.
 fn Board.draft(self, meeting: Meeting, benches: [Bench], time: Span, pinned: [Text]) -> Draft? {
+  claim if result is some(draft) { draft.proposal.spares_protected(@calendars) }
+
   var whole = Draft { proposal: Proposal { time }, pinned }
   for bench in benches {
     choices = bench.candidates.filter_map(candidate => @clearing(meeting, candidate, time, pinned))
@@ -107,7 +120,9 @@ fn Board.clearing(
   time: Span,
   pinned: [Text],
 ) -> Clearing? {
-  if not candidate.diary.calendar.allows(time) { return none }
+  claim if result is some(clearing) { is_unprotected(@calendars, clearing.person, time) }
+
+  if not @allows(candidate.person, time) { return none }
   if candidate.closed.any(span => span.overlaps(time)) { return none }
 
   var clearing = Clearing { person: candidate.person }
@@ -132,6 +147,9 @@ type Attempt = ready(Plan) | stuck(Text)
 
 // Nobody is asked to move unless every meeting in the way has somewhere open to go.
 fn Board.plan(self, diaries: Map<Str, Diary>, draft: Draft) -> Attempt {
+  proved require draft.proposal.spares_protected(@calendars)
+  claim if result is :ready(plan) { plan.spares_protected(@calendars) }
+
   var planned: List<Proposal> = [draft.proposal], moves = List<Move>()
 
   // The meeting whose window ends first has the least choice, so it picks first.

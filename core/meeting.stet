@@ -3,7 +3,8 @@
 // position in `holds`.
 
 import bytes { Bytes }
-import ./hold { Action, Guest, Hold, Instruction, reported_slot, tells_all }
+import ./calendar { Calendar, is_unprotected }
+import ./hold { Action, Guest, Hold, Instruction, only_releases, reported_slot, tells_all }
 import ./policy { Policy }
 import ./request { Request, Seat }
 import ./span { Span }
@@ -33,14 +34,33 @@ pub type Meeting {
     }
   }
 
+  // Nobody is put on a hold without an invitation.
+  claim every method except [place_hold, invite] {
+    every hold in @holds {
+      every guest in hold.guests { (old self).is_holding(hold.time, guest.person) }
+    }
+  }
+
   // A meeting keeps its slot until it's confirmed at another time, or given up.
   claim every method except [confirm, abandon] { @booking == old @booking }
 
 pub Meeting is Bytes
 
+pub spec fn Meeting.is_holding(self, time: Span, person: Str) -> Bool {
+  any hold in @holds {
+    hold.time == time and any guest in hold.guests { guest.person == person }
+  }
+}
+
 spec fn Meeting.has_acceptance(self, time: Span, person: Str) -> Bool {
   any hold in @holds {
     hold.time == time and any guest in hold.guests { guest.person == person and guest.has_accepted }
+  }
+}
+
+pub spec fn Meeting.spares_protected(self, calendars: Map<Text, Calendar>) -> Bool {
+  every hold in @holds {
+    every guest in hold.guests { is_unprotected(calendars, guest.person, hold.time) }
   }
 }
 
@@ -113,6 +133,8 @@ pub fn Meeting.invite(edit self, place: Int, person: Str, now: Moment) -> Instru
 
 // Each reminder starts a new wait, so after a long gap between calls nobody gets several at once.
 pub fn Meeting.remind(edit self, policy: Policy, now: Moment) -> List<Instruction> {
+  claim every each in result { (old self).is_holding(each.time, each.person) }
+
   var reminders = List<Instruction>()
   for hold in @holds {
     for guest in hold.guests {
@@ -177,6 +199,9 @@ pub fn Meeting.dismiss_where_busy(
   person: Str,
   is_busy: fn(Span) -> Bool,
 ) -> List<Instruction> {
+  claim every hold in @holds { not (hold.has_guest(person) and is_busy(hold.time)) }
+  claim only_releases(result)
+
   var releases = List<Instruction>()
   for place in 0..@holds.size {
     if @holds[place].has_guest(person) and is_busy(@holds[place].time) {
@@ -190,6 +215,8 @@ pub fn Meeting.dismiss_where_busy(
 // Treats each guest who has ignored their last reminder as having declined. Whoever ignores a
 // request to move isn't asked again, or they could keep a more important meeting waiting for good.
 pub fn Meeting.dismiss_silent(edit self, policy: Policy, now: Moment) -> List<Instruction> {
+  claim only_releases(result)
+
   var releases = List<Instruction>()
   for place in 0..@holds.size {
     for guest in @holds[place].guests.filter(guest => guest.has_lapsed(policy, now)) {
@@ -209,6 +236,8 @@ pub fn Meeting.release_hold(edit self, place: Int) -> List<Instruction> {
 }
 
 pub fn Meeting.release_where(edit self, is_unwanted: fn(Hold) -> Bool) -> List<Instruction> {
+  claim only_releases(result)
+
   var releases = List<Instruction>()
   while @holds.find_where(is_unwanted) is some(place) { releases += @release_hold(place) }
 
@@ -217,11 +246,14 @@ pub fn Meeting.release_where(edit self, is_unwanted: fn(Hold) -> Bool) -> List<I
 
 // It's too late to confirm a time that has begun, or to move a meeting that has.
 pub fn Meeting.release_begun_holds(edit self, now: Moment) -> List<Instruction> {
+  claim only_releases(result)
+
   has_begun = @booking is some(booking) and booking.time.start <= now
   @release_where(hold => has_begun or hold.time.start <= now)
 }
 
 pub fn Meeting.release_holds(edit self) -> List<Instruction> {
+  claim only_releases(result)
   claim @holds.is_empty()
   claim every hold in old @holds { tells_all(result, :release, hold) }
 
@@ -247,7 +279,7 @@ pub fn Meeting.confirm(edit self, place: Int) -> List<Instruction> {
     and booking.guests == agreed.guests
   claim tells_all(result, :confirm, agreed)
   claim every each in result {
-    if each.action == :confirm { each.time == agreed.time }
+    each.action == :release or (each.time == agreed.time and agreed.has_guest(each.person))
   }
 
   claim @holds.is_empty()
@@ -262,6 +294,7 @@ pub fn Meeting.confirm(edit self, place: Int) -> List<Instruction> {
 
 // Takes all of the meeting off the calendars.
 pub fn Meeting.abandon(edit self) -> List<Instruction> {
+  claim only_releases(result)
   claim @holds.is_empty() and @booking is none
   claim every hold in old @holds { tells_all(result, :release, hold) }
   claim if old @booking is some(slot) { tells_all(result, :release, slot) }

@@ -5,6 +5,7 @@ part of negotiator
 
 fn Negotiator.make_room(edit self, at: Size, now: Moment) -> List<Instruction> {
   proved require at < @meetings.size, @meetings[at].has_room()
+  claim spares_protected(result, @calendars)
 
   plan = @board(now).best_plan(@meetings[at]) else return []
   var instructions = @bump_holds(plan.proposal)
@@ -19,6 +20,8 @@ fn Negotiator.make_room(edit self, at: Size, now: Moment) -> List<Instruction> {
 }
 
 fn Negotiator.bump_holds(edit self, proposal: Proposal) -> List<Instruction> {
+  claim spares_protected(result, @calendars)
+
   var releases = List<Instruction>()
   for edit meeting in @meetings {
     releases += meeting.release_where(hold => {
@@ -46,6 +49,8 @@ fn Negotiator.update_displaced(edit self, at: Size) {
 
 // Finds another time for each move that has lost its hold, or else releases what waits for it.
 fn Negotiator.tend_moves(edit self, now: Moment) -> List<Instruction> {
+  claim spares_protected(result, @calendars)
+
   var instructions = @call_off_needless_moves()
   for id in @displaced() {
     at = @position_of(id)
@@ -63,6 +68,8 @@ fn Negotiator.tend_moves(edit self, now: Moment) -> List<Instruction> {
 }
 
 fn Negotiator.call_off_needless_moves(edit self) -> List<Instruction> {
+  claim spares_protected(result, @calendars)
+
   displaced = @displaced()
   var releases = List<Instruction>()
   for edit meeting in @meetings {

@@ -4,6 +4,8 @@ part of negotiator
 
 // Whatever frees time comes before whatever takes it.
 fn Negotiator.advance(edit self, now: Moment) -> List<Instruction> {
+  claim spares_protected(result, @calendars)
+
   var instructions = List<Instruction>()
   for edit meeting in @meetings {
     instructions += meeting.release_begun_holds(now)
@@ -39,6 +41,7 @@ fn Negotiator.priority_at(self, at: Int) -> Int {
 // A meeting that's moving isn't confirmed by itself, but along with the one that it makes room for.
 fn Negotiator.confirm_if_agreed(edit self, at: Size) -> List<Instruction> {
   proved require at < @meetings.size
+  claim spares_protected(result, @calendars)
 
   if @meetings[at].booking is not none { return [] }
   place = @meetings[at].find_agreed_hold() else return []
@@ -64,12 +67,21 @@ fn Negotiator.confirm_if_agreed(edit self, at: Size) -> List<Instruction> {
 // aren't wasted. Releases the hold if there's none.
 fn Negotiator.mend_holds(edit self, at: Size, now: Moment) -> List<Instruction> {
   proved require at < @meetings.size
+  claim spares_protected(result, @calendars)
 
   var instructions = List<Instruction>()
   var place: Size = 0
   while place < @meetings[at].holds.size {
+    invariant spares_protected(instructions, @calendars)
+
     if @stand_ins(@meetings[at], place, now) is some(people) {
-      for person in people { instructions.push(@meetings[at].invite(place, person, now)) }
+      spec time = @meetings[at].holds[place].time
+      for person in people {
+        invariant spares_protected(instructions, @calendars)
+        invariant place < @meetings[at].holds.size and @meetings[at].holds[place].time == time
+
+        instructions.push(@meetings[at].invite(place, person, now))
+      }
 
       place += 1
     } else {
@@ -83,6 +95,11 @@ fn Negotiator.mend_holds(edit self, at: Size, now: Moment) -> List<Instruction> 
 // Returns who could fill the hold's empty seats, or none if one of them can't be filled.
 fn Negotiator.stand_ins(self, meeting: Meeting, place: Size, now: Moment) -> List<Text>? {
   proved require place < meeting.holds.size
+  claim if result is some(people) {
+    every person in people {
+      is_unprotected(@calendars, person, meeting.holds[place].time)
+    }
+  }
 
   var people = List<Text>()
   for seat in meeting.empty_seats(place) {
@@ -95,6 +112,7 @@ fn Negotiator.stand_ins(self, meeting: Meeting, place: Size, now: Moment) -> Lis
 // Time that one meeting releases may suit a more important one, so that starts a new round.
 fn Negotiator.pursue_all(edit self, order: [Size], now: Moment) -> List<Instruction> {
   proved require every at in order { at < @meetings.size }
+  claim spares_protected(result, @calendars)
 
   var instructions = List<Instruction>()
   loop {
@@ -113,6 +131,7 @@ fn Negotiator.pursue_all(edit self, order: [Size], now: Moment) -> List<Instruct
 
 fn Negotiator.pursue(edit self, at: Size, now: Moment) -> List<Instruction> {
   proved require at < @meetings.size
+  claim spares_protected(result, @calendars)
 
   if @meetings[at].booking is not none { return [] }
 
@@ -133,6 +152,8 @@ fn Negotiator.pursue(edit self, at: Size, now: Moment) -> List<Instruction> {
 
 fn Negotiator.place(edit self, at: Size, proposal: Proposal, now: Moment) -> List<Instruction> {
   proved require at < @meetings.size, @meetings[at].has_room()
+  proved require proposal.spares_protected(@calendars)
+  claim spares_protected(result, @calendars)
 
   @holds_placed += 1
   @meetings[at].place_hold(@holds_placed, proposal.time, proposal.people, now, proposal.displaces)

@@ -2,7 +2,7 @@
 
 part making_room
 
-import ./calendar { Calendar }
+import ./calendar { Calendar, is_unprotected }
 import ./hold { Hold }
 import ./meeting { Meeting }
 import ./policy { ValidPolicy }
@@ -26,6 +26,10 @@ pub data Proposal {
   displaces: List<Text> = [],
 }
 
+pub spec fn Proposal.spares_protected(self, calendars: Map<Text, Calendar>) -> Bool {
+  every person in @people { is_unprotected(calendars, person, @time) }
+}
+
 // One person's time. It's worked out once for a search, and serves for the meetings that it moves.
 data Diary { calendar: read Calendar, commitments: List<Commitment> = [], open: List<Span> = [] }
 data Commitment { time: Span, meeting: read Meeting, is_booking: Bool }
@@ -38,14 +42,18 @@ data Bench { seat: read Seat, candidates: List<Candidate> }
 
 // Returns the open time that needs the fewest delegates, and of those the earliest.
 pub fn Board.best_open(self, meeting: Meeting) -> Proposal? {
+  claim if result is some(proposal) { proposal.spares_protected(@calendars) }
+
   @best_open_in(@diaries(meeting), meeting, [])
 }
 
 // Returns the first person who could take this seat at this time.
 pub fn Board.first_open(self, meeting: Meeting, seat: Seat, time: Span) -> Text? {
+  claim if result is some(person) { is_unprotected(@calendars, person, time) }
+
   diaries = @diaries(meeting)
   bench = bench_for(diaries, meeting, seat, [], [])
-  candidate = try bench.candidates.first_where(candidate => candidate.is_open(time))
+  candidate = try bench.candidates.first_where(candidate => @is_open(candidate, time))
   candidate.person
 }
 
@@ -56,6 +64,8 @@ fn Board.best_open_in(
   meeting: Meeting,
   planned: [Proposal],
 ) -> Proposal? {
+  claim if result is some(proposal) { proposal.spares_protected(@calendars) }
+
   benches = try benches_for(diaries, meeting, planned)
   var edges = List<Moment>()
   for bench in benches {
@@ -64,7 +74,7 @@ fn Board.best_open_in(
 
   var best: Proposal? = none
   for time in @times_from(edges, meeting) {
-    proposal = propose_open(benches, time) else continue
+    proposal = @propose_open(benches, time) else continue
     if proposal.stand_ins == 0 { return proposal }
     if best is not some(other) or proposal.stand_ins < other.stand_ins { best = proposal }
   }
@@ -147,14 +157,22 @@ fn bench_for(
 }
 
 // `open` already leaves out protected time, but the calendar has the last word on that.
-fn Candidate.is_open(self, time: Span) -> Bool {
-  @open.any(span => span.contains(time)) and @diary.calendar.allows(time)
+fn Board.is_open(self, candidate: Candidate, time: Span) -> Bool {
+  candidate.open.any(span => span.contains(time)) and @allows(candidate.person, time)
 }
 
-fn propose_open(benches: [Bench], time: Span) -> Proposal? {
+fn Board.allows(self, person: Str, time: Span) -> Bool {
+  claim if result { is_unprotected(@calendars, person, time) }
+
+  @calendars.get(person) is some(calendar) and calendar.allows(time)
+}
+
+fn Board.propose_open(self, benches: [Bench], time: Span) -> Proposal? {
+  claim if result is some(proposal) { proposal.spares_protected(@calendars) }
+
   var proposal = Proposal { time }
   for bench in benches {
-    candidate = try bench.candidates.first_where(candidate => candidate.is_open(time))
+    candidate = try bench.candidates.first_where(candidate => @is_open(candidate, time))
     proposal.fill(bench.seat, candidate.person)
   }
 
