@@ -64,6 +64,16 @@ pub type Negotiator {
   claim every meeting in @meetings { meeting.max_holds == @policy.max_holds }
   claim every meeting in @meetings { meeting.spares_protected(@calendars) }
 
+  // Negotiating never leaves a booked meeting without a slot. Only the service, or the meeting's
+  // end, takes it away.
+  claim every method except [report, apply, abandon, forget_finished] {
+    every at, was in old @meetings {
+      at < @meetings.size
+        and @meetings[at].request == was.request
+        and (was.booking is none or @meetings[at].booking is not none)
+    }
+  }
+
 Negotiator is Bytes { is_saved = true }
 
 export fn Negotiator.new(policy: Policy) -> Negotiator fails Problem {
