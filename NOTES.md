@@ -14,3 +14,35 @@
 5. A meeting never has more holds than the limit.
 6. The library never holds or books anyone for two things at once, except that a hold may lie over a meeting that it has asked to move.
 7. A meeting is only asked to move for a more important one that has no open time.
+
+## Other rules
+**Choosing times**
+- Open times are ranked by fewest delegates, and then by earliest start. A meeting's holds don't overlap each other.
+- A higher priority picks first, and then the meeting that was reported first.
+- Nothing is offered until each required person's availability has been reported, even if it's empty. A delegate with none reported isn't asked.
+- Starts are multiples of the step in UTC. The library knows no time zones or working hours, so those go in the free time.
+- Names and meeting ids are compared exactly.
+
+**Replies**
+- If someone declines, stays silent or stops being free, the first of that seat's people who is free is asked for the same time, and the other answers stand. If there's nobody, the hold is released.
+- Someone who declined or ignored a time is never offered one that overlaps it, for that meeting. To start afresh, abandon the meeting and request it again.
+- A person can decline after accepting, until the meeting is confirmed. A repeated acceptance does nothing.
+- Only someone who was invited to a hold can answer it, and everyone who is on it has to accept. The first hold to be agreed wins, even if it has more delegates than another.
+
+**Making room**
+- A meeting with no holds and no open time takes the time that disturbs least: fewest meetings moved, then the least important of them, then fewest delegates, then the earliest. It gets just that one hold until another time opens.
+- It may take the time from a lesser meeting's tentative hold, which moves nothing, but not from a hold that's the new time of a move.
+- Other meetings' holds count as taken, so a move may be proposed while an equal or more important meeting still holds time that it will later release.
+- A meeting is only asked to move if it has an open time in its window, apart from its present slot, and doesn't start within the notice period. It's offered one new time at once, and never displaces another in turn.
+- New times are picked for one meeting after another, earliest window's end first. So a way to move several at once may be missed.
+- Someone who ignores a request to move isn't asked again to move that meeting.
+- A move is called off when an open time appears for the more important meeting, when that meeting's hold falls, or when the meeting that was to move begins.
+
+**Time passing**
+- A hold is released when its time begins. A meeting with no holds expires once its window has no time left that gives notice.
+- A meeting is forgotten when it ends, expires or is abandoned, and its id can then be used again.
+- Each call uses the time that it's given, even one that's earlier than the last.
+
+**Existing meetings**
+- One is accepted even if it clashes with another booking or with protected time. Holds that clash with it give way.
+- If a meeting is moved by hand, report it as existing under a new id, and abandon the old one.
