@@ -236,6 +236,7 @@ pub fn Meeting.release_hold(edit self, place: Int) -> List<Instruction> {
 }
 
 pub fn Meeting.release_where(edit self, is_unwanted: fn(Hold) -> Bool) -> List<Instruction> {
+  claim @holds.size <= old @holds.size
   claim only_releases(result)
 
   var releases = List<Instruction>()
@@ -258,11 +259,7 @@ pub fn Meeting.release_holds(edit self) -> List<Instruction> {
   claim every hold in old @holds { tells_all(result, :release, hold) }
 
   var releases = List<Instruction>()
-  for place, hold in @holds {
-    invariant every done in @holds[..place] { tells_all(releases, :release, done) }
-
-    releases += @tell_all(:release, hold)
-  }
+  for hold in @holds { releases += @tell_all(:release, hold) }
 
   @holds.clear()
   releases

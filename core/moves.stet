@@ -20,6 +20,11 @@ fn Negotiator.make_room(edit self, at: Size, now: Moment) -> List<Instruction> {
 }
 
 fn Negotiator.bump_holds(edit self, proposal: Proposal) -> List<Instruction> {
+  claim @meetings.size == old @meetings.size
+  claim every at, was in old @meetings {
+    if was.has_room() { @meetings[at].has_room() }
+  }
+
   claim spares_protected(result, @calendars)
 
   var releases = List<Instruction>()

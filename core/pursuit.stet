@@ -77,7 +77,6 @@ fn Negotiator.mend_holds(edit self, at: Size, now: Moment) -> List<Instruction> 
     if @stand_ins(@meetings[at], place, now) is some(people) {
       spec time = @meetings[at].holds[place].time
       for person in people {
-        invariant spares_protected(instructions, @calendars)
         invariant place < @meetings[at].holds.size and @meetings[at].holds[place].time == time
 
         instructions.push(@meetings[at].invite(place, person, now))

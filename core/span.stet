@@ -8,8 +8,6 @@ pub fn Span.is_backward(self) -> Bool { @end < @start }
 pub fn Span.overlaps(self, other: Span) -> Bool {
   claim result == any moment: Moment { @has(moment) and other.has(moment) }
 
-  spec first = max(@start, other.start)
-  prove if first < min(@end, other.end) { @has(first) and other.has(first) }
   max(@start, other.start) < min(@end, other.end)
 }
 
