@@ -1,16 +1,13 @@
 # Notes
 
 ## Open questions about the spec
-- **What is a displaced meeting's "replacement"?** It could be its new time, or the meeting that takes its slot. The library waits for both, and then makes both changes in one step.
-- **Whose time is protected?** It's taken to be each person's own. A delegate may be asked to stand in at a time that's protected for the required person, but never at one that's protected for the delegate.
-- **May one person fill two seats?** Yes, if the request approves them for both. That includes a required person who is also someone's delegate.
-- **What if someone withdraws from a confirmed meeting, or protects its time?** The meeting stays, and the withdrawal is refused with an error. Calling it off is left to the service.
+None.
 
 ## Rules that must always hold
 1. A meeting is confirmed only when every required person, or a delegate approved for them, has accepted that same time.
 2. Confirming or abandoning a meeting leaves none of its other holds on anyone's calendar.
-3. A meeting that's asked to move keeps its slot until its replacement is agreed.
-4. Nobody is offered time that they have protected.
+3. A meeting that's asked to move keeps its slot until its replacement is agreed. That means both its new time and the meeting that takes its slot, and the two changes are made in one step.
+4. Nobody is offered time that they have protected. Protected time is each person's own, so a delegate may stand in at a time that's protected for the required person.
 5. A meeting never has more holds than the limit.
 6. The library never holds or books anyone for two things at once, except that a hold may lie over a meeting that it has asked to move.
 7. A meeting is only asked to move for a more important one that has no open time.
@@ -20,6 +17,7 @@
 - Open times are ranked by fewest delegates, and then by earliest start. A meeting's holds don't overlap each other.
 - A higher priority picks first, and then the meeting that was reported first.
 - Nothing is offered until each required person's availability has been reported, even if it's empty. A delegate with none reported isn't asked.
+- One person may fill two seats, if the request approves them for both. That includes a required person who is also someone's delegate.
 - Starts are multiples of the step in UTC. The library knows no time zones or working hours, so those go in the free time.
 - Names and meeting ids are compared exactly.
 
@@ -27,6 +25,7 @@
 - If someone declines, stays silent or stops being free, the first of that seat's people who is free is asked for the same time, and the other answers stand. If there's nobody, the hold is released.
 - Someone who declined or ignored a time is never offered one that overlaps it, for that meeting. To start afresh, abandon the meeting and request it again.
 - A person can decline after accepting, until the meeting is confirmed. A repeated acceptance does nothing.
+- A confirmed meeting stays if someone withdraws from it or protects its time, and the withdrawal is refused with an error. Calling it off is left to the service.
 - Only someone who was invited to a hold can answer it, and everyone who is on it has to accept. The first hold to be agreed wins, even if it has more delegates than another.
 
 **Making room**
