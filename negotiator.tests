@@ -331,6 +331,81 @@ test "a delegate isn't invited to a hold that falls in the same call" {
   expect desk.hears(free("ann", hours(12, 17))) == "release sync 10 ann; release board 9 ann"
 }
 
+// In these tests the hours are Thursday's, and each event comes on the Monday before, at 9.
+const monday = 9 - 3 * 24
+
+fn thursday_with(events: [Event]) -> Negotiator {
+  var desk = Negotiator.new(Policy {})
+  for person in ["ann", "bob", "cyd", "dee"] { _ = desk.hears(free(person, hours(9, 17)), monday) }
+  for event in events { _ = desk.hears(event, monday) }
+
+  desk
+}
+
+// Also checks what `said` leaves out: the minutes, and which meetings the board displaces.
+fn Negotiator.asks_for_board(edit self, displaced: [Text], until: Int = 11) -> Text {
+  outcome = @report(at(monday), wants("board", "ann bob/dee", hours(10, until), 5))
+  for told in outcome.instructions {
+    expect told.time.start == told.time.start.round_down(1h)
+    if told.meeting == "board" { expect told.displaces == displaced }
+  }
+
+  said(outcome.instructions)
+}
+
+test "someone who is freed by a move comes in person, and their delegate is still there to ask" {
+  var desk = thursday_with([booked("sync", "ann bob", 10)])
+  expect desk.asks_for_board(["sync"]) == "invite board 10 ann bob; invite sync 9 ann bob"
+  expect desk.hears(no(1, "bob"), monday) == "release board 10 bob; invite board 10 dee"
+
+  for reply in [yes(1, "ann"), yes(1, "dee"), yes(2, "ann")] {
+    expect desk.hears(reply, monday) == ""
+  }
+
+  expect desk.hears(yes(2, "bob"), monday)
+    == "confirm sync 9 ann bob; release sync 10 ann bob; confirm board 10 ann dee"
+}
+
+test "a delegate who is freed by a move saves a second one" {
+  var desk = thursday_with([booked("sync", "ann dee", 10), booked("chat", "bob", 10)])
+  expect desk.asks_for_board(["sync"]) == "invite board 10 ann dee; invite sync 9 ann dee"
+}
+
+test "a delegate comes if that moves a less important meeting" {
+  var desk = thursday_with([booked("budget", "bob", 10, priority: 4), booked("chat", "dee", 10)])
+  expect desk.asks_for_board(["chat"]) == "invite board 10 ann dee; invite chat 9 dee"
+}
+
+test "a lesser meeting's hold is no reason to send a delegate, once room has to be made" {
+  var desk = thursday_with([booked("sync", "ann cyd", 10)])
+  expect desk.hears(wants("chat", "bob", hours(10, 17)), monday)
+    == "invite chat 10 bob; invite chat 11 bob; invite chat 12 bob"
+  expect desk.asks_for_board(["sync"])
+    == "release chat 10 bob; invite board 10 ann bob; invite sync 9 ann cyd; invite chat 13 bob"
+}
+
+test "a meeting that frees two people counts once against a later time" {
+  var desk = thursday_with([booked("sync", "ann bob", 10), booked("chat", "ann", 11)])
+  expect desk.asks_for_board(["sync"], 12) == "invite board 10 ann bob; invite sync 9 ann bob"
+}
+
+test "a move doesn't free someone's protected time" {
+  protects = free("bob", hours(9, 17), [hours(10, 11)])
+  var desk = thursday_with([booked("sync", "ann bob", 10), protects])
+  expect desk.asks_for_board(["sync"]) == "invite board 10 ann dee; invite sync 9 ann bob"
+}
+
+test "an open time that needs a delegate beats making room" {
+  var desk = thursday_with([booked("chat", "bob", 10)])
+  expect desk.asks_for_board([]) == "invite board 10 ann dee"
+}
+
+test "a meeting starts just late enough to leave room for the one that it displaces" {
+  var desk = thursday_with([booked("sync", "ann", 11, hours(9, 12))])
+  long = Request { ..ask("board", "ann", hours(9, 14), 5), length: 3h }
+  expect desk.hears(:request(long), monday) == "invite board 10 ann; invite sync 9 ann"
+}
+
 test "a restored negotiator carries on where it left off" {
   var desk = office_with_a_move()
   for reply in [yes(1, "ann"), yes(1, "bob"), no(2, "cy"), yes(3, "ann")] { _ = desk.hears(reply) }
