@@ -1,0 +1,239 @@
+// Compares making room with a slow model, which tries every step and every choice of people. The
+// model follows NOTES.md, and calls none of the search's code.
+
+import random
+import ./calendar { Calendar }
+import ./hold { Hold }
+import ./meeting { Meeting }
+import ./policy { Policy }
+import ./request { Request, Seat }
+import ./search { Board, Move, Plan, Proposal }
+import ./span { Span }
+import ./times { at, hours }
+
+fn overlap(a: Span, b: Span) -> Bool { a.start < b.end and b.start < a.end }
+
+fn is_on(hold: Hold, person: Str, time: Span) -> Bool {
+  overlap(hold.time, time) and hold.guests.any(guest => guest.person == person)
+}
+
+fn is_booked(meeting: Meeting, person: Str, time: Span) -> Bool {
+  meeting.booking is some(booking) and is_on(booking, person, time)
+}
+
+fn is_held(meeting: Meeting, person: Str, time: Span) -> Bool {
+  meeting.holds.any(hold => is_on(hold, person, time))
+}
+
+fn every_step(board: Board, request: Request) -> List<Span> {
+  var times = List<Span>(), start = at(0)
+  while start + request.length <= request.window.end {
+    if start >= request.window.start and start >= board.now + board.policy.notice {
+      times.push(Span { start, end: start + request.length })
+    }
+
+    start += board.policy.step
+  }
+
+  times
+}
+
+// Lists every way to fill the seats with people who pass the test, first seat's first person first.
+fn every_cast(request: Request, can_come: fn(Str) -> Bool) -> List<List<Text>> {
+  var casts: List<List<Text>> = [[]]
+  for seat in request.required {
+    people = ([seat.person] + seat.delegates).filter(person => can_come(person))
+    casts = casts.flat_map(cast => people.map(person => cast + [person]))
+  }
+
+  casts
+}
+
+fn proposal_for(request: Request, time: Span, cast: [Text]) -> Proposal {
+  var proposal = Proposal { time }
+  for seat, person in cast {
+    proposal.people.push_unique(person)
+    if person != request.required[seat].person { proposal.stand_ins += 1 }
+  }
+
+  proposal
+}
+
+fn may_be_asked(board: Board, meeting: Meeting, person: Str, time: Span) -> Bool {
+  calendar = board.calendars.get(person) else return false
+  calendar.free.any(span => span.start <= time.start and time.end <= span.end)
+    and not calendar.protected.any(span => overlap(span, time))
+    and not meeting.refusals.any(each => each.person == person and overlap(each.time, time))
+}
+
+fn gives_way(board: Board, other: Meeting, meeting: Meeting, person: Str, time: Span) -> Bool {
+  is_lesser = other.request.priority < meeting.request.priority
+  if is_held(other, person, time) { return is_lesser and other.booking is none }
+  if other.booking is some(slot) and is_on(slot, person, time) {
+    return is_lesser and slot.time.start >= board.now + board.policy.notice
+  }
+
+  true
+}
+
+fn new_time(board: Board, meeting: Meeting, planned: [Proposal]) -> Proposal? {
+  if meeting.request.required.any(seat => not board.calendars.has(seat.person)) { return none }
+  var options = List<Proposal>()
+  for time in every_step(board, meeting.request) {
+    if meeting.booking is some(slot) and overlap(slot.time, time) { continue }
+    casts = every_cast(meeting.request, person => {
+      may_be_asked(board, meeting, person, time)
+        and not planned.any(each => overlap(each.time, time) and each.people.has(person))
+        and not board.meetings.any(other => {
+          is_booked(other, person, time) or is_held(other, person, time)
+        })
+    })
+
+    if casts.first() is some(cast) { options.push(proposal_for(meeting.request, time, cast)) }
+  }
+
+  options.min_by(option => option.stand_ins)
+}
+
+fn with_moves(board: Board, proposal: Proposal, displaced: [Meeting]) -> Plan? {
+  var plan = Plan { proposal }
+  for meeting in displaced.sorted_by(each => each.request.window.end) {
+    if not meeting.holds.is_empty() { continue }
+    to = try new_time(board, meeting, [proposal] + plan.moves.map(move => move.to))
+    plan.moves.push(Move { meeting: meeting.request.id, to })
+  }
+
+  plan
+}
+
+fn best_by_trying_all(board: Board, meeting: Meeting) -> Plan? {
+  var best: Plan? = none, least = (Int.max_value(), 0, 0)
+  for time in every_step(board, meeting.request) {
+    casts = every_cast(meeting.request, person => {
+      may_be_asked(board, meeting, person, time)
+        and board.meetings.all(other => gives_way(board, other, meeting, person, time))
+    })
+
+    for cast in casts {
+      var proposal = proposal_for(meeting.request, time, cast), displaced = List<Meeting>()
+      for person in cast {
+        for other in board.meetings {
+          if is_booked(other, person, time) { displaced.push_unique(other) }
+        }
+      }
+
+      proposal.displaces = displaced.map(other => other.request.id)
+      top_priority = displaced.map(other => other.request.priority).max() else 0
+      disturbance = (displaced.size, top_priority, proposal.stand_ins)
+      if disturbance < least and with_moves(board, proposal, displaced) is some(plan) {
+        best = plan
+        least = disturbance
+      }
+    }
+  }
+
+  best
+}
+
+const team: List<Text> = ["ann", "bob", "cy", "dee", "eve", "flo", "gus", "hal"]
+
+// Draws one crowded morning. Most of its times are multiples of `unit`.
+data Dice { rng: random.Rng, unit: Duration, headcount: Int }
+
+fn Dice.person(edit self) -> Text { team[@rng.below(@headcount)] }
+
+fn Dice.span(edit self, shortest: Int, spread: Int) -> Span {
+  start = at(1) + @rng.below(10) * @unit + if @rng.below(12) == 0 { 7m } else { 0m }
+  Span { start, end: start + (shortest + @rng.below(spread + 1)) * @unit }
+}
+
+fn Dice.seats(edit self, most: Int, delegate_tenths: Int) -> List<Seat> {
+  var seats = List<Seat>()
+  for _ in 0..=@rng.below(most) {
+    var seat = Seat { person: @person() }
+    for _ in 0..2 {
+      if @rng.below(10) < delegate_tenths { seat.delegates.push(@person()) }
+    }
+
+    seats.push(seat)
+  }
+
+  seats
+}
+
+// It may be booked, booked and already moving, or only held.
+fn Dice.other_meeting(edit self, id: Str) -> Meeting {
+  time = @span(1, 1)
+  window = if @rng.below(4) == 0 { @span(4, 8) } else { hours(0, 6 + @rng.below(4)) }
+  required = @seats(2, 2)
+  request = Request { id, priority: @rng.below(4), length: time.end - time.start, window, required }
+  guests = required.map(seat => seat.person)
+  is_only_held = @rng.below(8) == 0
+  var meeting = if is_only_held {
+    Meeting.new(request, 1)
+  } else {
+    Meeting.existing(request, 1, time)
+  }
+
+  if is_only_held { _ = meeting.place_hold(1, time, guests, at(0)) }
+  if meeting.has_room() and @rng.below(12) == 0 {
+    _ = meeting.place_hold(
+      1,
+      Span { start: time.end, end: time.end + request.length },
+      guests,
+      at(0),
+    )
+  }
+
+  if @rng.below(8) == 0 { meeting.rule_out(@person(), @span(1, 3)) }
+  meeting
+}
+
+// Returns how many meetings the best plan moves.
+fn compare_with_model(seed: Int) -> Int {
+  var rng = random.new(seed)
+  unit = [20m, 30m][rng.below(2)]
+  policy = Policy { step: [5m, 15m, 30m, 30m][rng.below(4)], notice: [1h, 83m][rng.below(2)] }
+  var dice = Dice { unit, headcount: 3 + rng.below(6), rng }
+
+  var calendars = Map<Text, Calendar>()
+  for person in team[..dice.headcount] {
+    free = [Span { start: at(1), end: at(1) + (10 + dice.rng.below(6)) * unit }]
+    protected = List.filled_by(dice.rng.below(3) / 2, _ => dice.span(1, 1))
+    calendars[person] = Calendar.new(free, protected)
+  }
+
+  var meetings = List<Meeting>()
+  for number in 0..dice.headcount * (1 + dice.rng.below(3)) {
+    meetings.push(dice.other_meeting("other {number}"))
+  }
+
+  length = (2 + dice.rng.below(3)) * unit
+  request = Request {
+    id: "board",
+    priority: 3 + dice.rng.below(3),
+    length,
+    window: dice.span(4, 4),
+    required: dice.seats(5, 6),
+  }
+
+  var meeting = Meeting.new(request, 1)
+  if dice.rng.below(4) == 0 { meeting.rule_out(dice.person(), dice.span(1, 1)) }
+  meetings.push(meeting)
+
+  board = Board { policy, calendars, meetings, now: at(0) }
+  expected = best_by_trying_all(board, meeting)
+  expect board.best_plan(meeting) == expected
+  expected?.moves.size else 0
+}
+
+test "no workable choice of time and people disturbs less than the one that's taken" (seed: Int) {
+  set_time_limit(120s)
+  _ = compare_with_model(seed)
+}
+
+test "that holds on a thousand fixed mornings, many of which move several meetings" {
+  set_time_limit(120s)
+  moves = List.filled_by(1000, seed => compare_with_model(seed))
+  expect moves.count(count => count >= 1) >= 300 and moves.count(count => count >= 3) >= 30
+}
