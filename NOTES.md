@@ -11,6 +11,7 @@ None.
 5. A meeting never has more holds than the limit.
 6. The library never holds or books anyone for two things at once, except that a hold may lie over a meeting that it has asked to move.
 7. A meeting is only asked to move for a more important one that has no open time.
+8. When room has to be made, no other workable choice of time and people disturbs less, by the order under "Making room".
 
 ## Other rules
 **Choosing times**
@@ -29,11 +30,14 @@ None.
 - Only someone who was invited to a hold can answer it, and everyone who is on it has to accept. The first hold to be agreed wins, even if it has more delegates than another.
 
 **Making room**
-- A meeting with no holds and no open time takes the time that disturbs least: fewest meetings moved, then the least important of them, then fewest delegates, then the earliest. It gets just that one hold until another time opens.
+- An open time beats making room, even if it needs a delegate.
+- A meeting with no holds and no open time takes the time and people that together disturb least: fewest meetings moved, then the lowest priority for the most important one moved, then fewest delegates, then the earliest. A tie that's left goes, seat by seat in the request's order, to the person listed first. It gets just that one hold until another time opens.
+- A meeting that's moved counts once, however many people it frees, and even if it has already been asked to move for another.
+- A choice is workable if each meeting in its way gets a new time, by the rules below.
 - It may take the time from a lesser meeting's tentative hold, which moves nothing, but not from a hold that's the new time of a move.
 - Other meetings' holds count as taken, so a move may be proposed while an equal or more important meeting still holds time that it will later release.
 - A meeting is only asked to move if it has an open time in its window, apart from its present slot, and doesn't start within the notice period. It's offered one new time at once, and never displaces another in turn.
-- New times are picked for one meeting after another, earliest window's end first. So a way to move several at once may be missed.
+- New times are picked for one meeting after another, earliest window's end first, and then in the order of the seats that they free. So a way to move several at once may be missed.
 - Someone who ignores a request to move isn't asked again to move that meeting.
 - A move is called off when an open time appears for the more important meeting, when that meeting's hold falls, or when the meeting that was to move begins.
 

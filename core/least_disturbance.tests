@@ -164,7 +164,7 @@ fn Dice.seats(edit self, most: Int, delegate_tenths: Int) -> List<Seat> {
 // It may be booked, booked and already moving, or only held.
 fn Dice.other_meeting(edit self, id: Str) -> Meeting {
   time = @span(1, 1)
-  window = if @rng.below(4) == 0 { @span(4, 8) } else { hours(0, 6 + @rng.below(4)) }
+  window = if @rng.below(6) == 0 { @span(6, 8) } else { hours(0, 7 + @rng.below(4)) }
   required = @seats(2, 2)
   request = Request { id, priority: @rng.below(4), length: time.end - time.start, window, required }
   guests = required.map(seat => seat.person)
@@ -198,22 +198,22 @@ fn compare_with_model(seed: Int) -> Int {
 
   var calendars = Map<Text, Calendar>()
   for person in team[..dice.headcount] {
-    free = [Span { start: at(1), end: at(1) + (10 + dice.rng.below(6)) * unit }]
+    free = [Span { start: at(1), end: at(1) + (12 + dice.rng.below(8)) * unit }]
     protected = List.filled_by(dice.rng.below(3) / 2, _ => dice.span(1, 1))
     calendars[person] = Calendar.new(free, protected)
   }
 
   var meetings = List<Meeting>()
-  for number in 0..dice.headcount * (1 + dice.rng.below(3)) {
+  for number in 0..dice.headcount * (2 + dice.rng.below(2)) {
     meetings.push(dice.other_meeting("other {number}"))
   }
 
-  length = (2 + dice.rng.below(3)) * unit
+  length = (2 + dice.rng.below(4)) * unit
   request = Request {
     id: "board",
-    priority: 3 + dice.rng.below(3),
+    priority: 3 + dice.rng.below(6),
     length,
-    window: dice.span(4, 4),
+    window: dice.span(5, 3),
     required: dice.seats(5, 6),
   }
 

@@ -14,42 +14,47 @@ pub spec fn Plan.spares_protected(self, calendars: Map<Text, Calendar>) -> Bool 
     and every move in @moves { move.to.spares_protected(calendars) }
 }
 
-// A proposal, and the meetings that are in its way.
-data Draft {
-  proposal: Proposal,
-  in_the_way: List<read Meeting> = [],
-  // The ids of meetings that turned out to have nowhere to go.
-  pinned: List<Text>,
-}
+// Who could take each seat at one time, in the request's order.
+data Lineup { time: Span, seats: List<List<Clearing>> = [] }
 
-// Returns the plan that disturbs least, and of those the earliest.
+// A proposal, and the meetings that are in its way.
+data Draft { proposal: Proposal, in_the_way: List<read Meeting> = [] }
+
+// Whether each meeting that has been looked at has anywhere to go, if nothing else moves.
+type Ways = Map<Text, Bool>
+
+// Returns the workable plan with the lowest `Rank`.
 pub fn Board.best_plan(self, meeting: Meeting) -> Plan? {
   claim if result is some(plan) { plan.spares_protected(@calendars) }
 
   diaries = @diaries(meeting)
   benches = try benches_for(diaries, meeting, [])
   times = @times_from(all_edges(benches), meeting)
-  var drafts = times.filter_map(time => @draft(meeting, benches, time, []))
-
-  // Looking for the moves is the slow part, so it's only done for the best draft that's left.
-  while drafts.find_min_by(each => each.disturbance()) is some(best) {
-    invariant every draft in drafts { draft.proposal.spares_protected(@calendars) }
-
-    match @plan(diaries, drafts[best]) {
-      :ready(plan) => return plan
-      :stuck(id) => {
-        // Someone else might fill the seat at the same time, without moving that meeting.
-        pinned = drafts[best].pinned + [id]
-        if @draft(meeting, benches, drafts[best].proposal.time, pinned) is some(next) {
-          drafts[best] = next
-        } else {
-          _ = drafts.remove(best)
+  var ways = Ways(), best: Plan? = none, least: Rank? = none
+  for at, first in times {
+    var time = first
+    while @lineup(diaries, meeting, benches, time, edit ways) is some(lineup) {
+      var casting = Casting.new(time.start, lineup.seats), was_stuck = false
+      while casting.next(least) is some(picks) {
+        draft = lineup.draft(picks)
+        match @plan(diaries, draft) {
+          :ready(plan) => {
+            best = plan
+            least = draft.rank(picks)
+          }
+          :stuck(_) => was_stuck = true
         }
       }
+
+      // Until the next edge, a later start has no less in its way. But it may leave room for a
+      // meeting that was stuck.
+      if not was_stuck { break }
+      time = meeting.request.first_time(time.start + @policy.step, @policy.step) else break
+      if times.get(at + 1) is some(next) and time.start >= next.start { break }
     }
   }
 
-  none
+  best
 }
 
 // Returns the best new time for a meeting that's booked.
@@ -71,72 +76,96 @@ fn all_edges(benches: [Bench]) -> List<Moment> {
       for span in candidate.diary.calendar.free { edges.push(span.start) }
       for span in candidate.diary.calendar.protected { edges.push(span.end) }
       for span in candidate.closed { edges.push(span.end) }
-      for commitment in candidate.diary.commitments {
-        // Starting with a meeting that moves may leave the time before it for that one to go to.
-        edges.push(commitment.time.start)
-        edges.push(commitment.time.end)
-      }
+      for commitment in candidate.diary.commitments { edges.push(commitment.time.end) }
     }
   }
 
   edges
 }
 
-// Fewest moves first, then the least important meeting moved, then fewest delegates.
-fn Draft.disturbance(self) -> (Int, Int, Int) {
-  var top_priority = Int.min_value()
-  for meeting in @in_the_way { top_priority = max(top_priority, meeting.request.priority) }
+// Returns none if there's a seat that nobody could take.
+fn Board.lineup(
+  self,
+  diaries: Map<Str, Diary>,
+  meeting: Meeting,
+  benches: [Bench],
+  time: Span,
+  edit ways: Ways,
+) -> Lineup? {
+  var lineup = Lineup { time }
+  for bench in benches {
+    var clearings = List<Clearing>()
+    for candidate in bench.candidates {
+      clearing = @clearing(meeting, bench.seat, candidate, time) else continue
+      if clearing.in_the_way.all(other => @has_a_way(diaries, other, edit ways)) {
+        clearings.push(clearing)
+      }
+    }
 
-  (@in_the_way.size, top_priority, @proposal.stand_ins)
+    if clearings.is_empty() { return none }
+    lineup.seats.push(clearings)
+  }
+
+  lineup
 }
 
-// Gives each seat to whoever has least in the way at this time.
-fn Board.draft(self, meeting: Meeting, benches: [Bench], time: Span, pinned: [Text]) -> Draft? {
-  claim if result is some(draft) { draft.proposal.spares_protected(@calendars) }
+fn Board.has_a_way(self, diaries: Map<Str, Diary>, meeting: Meeting, edit ways: Ways) -> Bool {
+  not meeting.holds.is_empty()
+    or ways.get_or_insert_by(
+      meeting.request.id,
+      () => @best_open_in(diaries, meeting, []) is not none,
+    )
+}
 
-  var whole = Draft { proposal: Proposal { time }, pinned }
-  for bench in benches {
-    choices = bench.candidates.filter_map(candidate => @clearing(meeting, candidate, time, pinned))
-    choice = try choices.min_by(choice => (choice.in_the_way.size, choice.bumps))
-    whole.proposal.fill(bench.seat, choice.person)
-    for other in choice.in_the_way {
-      if not whole.proposal.displaces.has(other.request.id) {
-        whole.proposal.displaces.push(other.request.id)
-        whole.in_the_way.push(other)
+fn Lineup.draft(self, picks: [Size]) -> Draft {
+  var draft = Draft { proposal: Proposal { time: @time } }
+  for seat, pick in picks {
+    clearing = @seats.get(seat)?.get(pick) else panic("picks come from the lineup")
+    draft.proposal.fill(clearing.person, clearing.is_delegate)
+    for other in clearing.in_the_way {
+      if not draft.proposal.displaces.has(other.request.id) {
+        draft.proposal.displaces.push(other.request.id)
+        draft.in_the_way.push(other)
       }
     }
   }
 
-  whole
+  draft
 }
 
-// What would have to give way for one person to attend.
-data Clearing { person: Str, in_the_way: List<read Meeting> = [], bumps: Bool = false }
+fn Draft.rank(self, picks: [Size]) -> Rank {
+  Rank {
+    moved: @in_the_way.size,
+    top_priority: top_priority(@in_the_way),
+    stand_ins: @proposal.stand_ins,
+    start: @proposal.time.start,
+    picks,
+  }
+}
 
 fn Board.clearing(
   self,
   meeting: Meeting,
+  seat: Seat,
   candidate: Candidate,
   time: Span,
-  pinned: [Text],
 ) -> Clearing? {
   claim if result is some(clearing) { is_unprotected(@calendars, clearing.person, time) }
 
   if not @allows(candidate.person, time) { return none }
   if candidate.closed.any(span => span.overlaps(time)) { return none }
 
-  var clearing = Clearing { person: candidate.person }
+  var clearing = Clearing { person: candidate.person, is_delegate: candidate.person != seat.person }
   for commitment in candidate.diary.commitments {
     if not commitment.time.overlaps(time) { continue }
     other = commitment.meeting
     if other.request.priority >= meeting.request.priority { return none }
     if commitment.is_booking {
-      if pinned.has(other.request.id) or not @can_still_move(other) { return none }
+      if not @can_still_move(other) { return none }
       clearing.in_the_way.push(other)
     } else {
       // A booked meeting's hold makes room for another, which may be more important than this one.
       if other.booking is not none { return none }
-      clearing.bumps = true
     }
   }
 

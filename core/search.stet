@@ -3,6 +3,7 @@
 part making_room
 
 import ./calendar { Calendar, is_unprotected }
+import ./casting { Casting, Clearing, Rank, top_priority }
 import ./hold { Hold }
 import ./meeting { Meeting }
 import ./policy { ValidPolicy }
@@ -173,13 +174,13 @@ fn Board.propose_open(self, benches: [Bench], time: Span) -> Proposal? {
   var proposal = Proposal { time }
   for bench in benches {
     candidate = try bench.candidates.first_where(candidate => @is_open(candidate, time))
-    proposal.fill(bench.seat, candidate.person)
+    proposal.fill(candidate.person, candidate.person != bench.seat.person)
   }
 
   proposal
 }
 
-fn Proposal.fill(edit self, seat: Seat, person: Str) {
+fn Proposal.fill(edit self, person: Str, is_delegate: Bool) {
   @people.push_unique(person)
-  if person != seat.person { @stand_ins += 1 }
+  if is_delegate { @stand_ins += 1 }
 }

@@ -1,0 +1,237 @@
+// Goes through the ways to fill a meeting's seats at one time, and skips all those that can't beat
+// the best so far. It doesn't know whether the meetings in their way can move, so its caller
+// checks.
+
+import ./meeting { Meeting }
+
+// What would have to give way for one person to attend.
+pub data Clearing { person: Str, is_delegate: Bool, in_the_way: List<read Meeting> = [] }
+
+// How much a choice of time and people disturbs. Lower is better, and the fields count in order.
+pub data Rank {
+  moved: Int,
+  // The priority of the most important meeting that's moved.
+  top_priority: Int,
+  stand_ins: Int,
+  start: Moment,
+  // For each seat, the position of its person among those who could attend.
+  picks: List<Size>,
+}
+
+pub Rank is Ordered
+
+pub fn top_priority(meetings: [read Meeting]) -> Int {
+  var top = Int.min_value()
+  for meeting in meetings { top = max(top, meeting.request.priority) }
+
+  top
+}
+
+// A meeting that's in someone's way.
+data Obstacle {
+  // How many of the filled seats need it to move.
+  needed_by: Int = 0,
+  // How many of the empty seats might need that.
+  wanted_by: Int = 0,
+}
+
+// A clearing, with its meetings as positions among the obstacles.
+data Choice { is_delegate: Bool, top_priority: Int, obstacles: List<Size>, share: F64 = 0.0 }
+
+data Role {
+  choices: List<Choice>,
+  // Those of all its choices, once each.
+  obstacles: List<Size>,
+  pick: Size? = none,
+  least_share: F64 = 0.0,
+}
+
+pub type Casting {
+  start: Moment,
+  roles: List<Role>,
+  obstacles: List<Obstacle>,
+  // The seats that are filled, in the order that they were.
+  filled: List<Size> = [],
+  moved: Int = 0,
+  is_done: Bool = false,
+}
+
+// Shares are fractions, so comparing their sum with a count has to allow for rounding.
+const rounding = 1e-6
+
+// Each seat has to have someone who could attend.
+pub fn Casting.new(start: Moment, seats: [List<Clearing>]) -> Casting {
+  var casting = Casting { start, roles: [], obstacles: [] }, numbers = Map<Str, Size>()
+  for clearings in seats {
+    var role = Role { choices: [], obstacles: [] }
+    for clearing in clearings {
+      var obstacles = List<Size>()
+      for meeting in clearing.in_the_way {
+        number = numbers.get_or_insert(meeting.request.id, casting.obstacles.size)
+        if number == casting.obstacles.size { casting.obstacles.push(Obstacle {}) }
+        obstacles.push(number)
+        role.obstacles.push_unique(number)
+      }
+
+      role.choices.push(Choice {
+        is_delegate: clearing.is_delegate,
+        top_priority: top_priority(clearing.in_the_way),
+        obstacles,
+      })
+    }
+
+    for number in role.obstacles { obstacle(edit casting.obstacles, number).wanted_by += 1 }
+    casting.roles.push(role)
+  }
+
+  casting
+}
+
+// Returns the next picks that rank better than `best`, which may only get better between calls.
+pub fn Casting.next(edit self, best: Rank?) -> List<Size>? {
+  while not @is_done {
+    least_moved = @share_out()
+    if best is some(rank) and not @might_beat(rank, least_moved) {
+      @try_another()
+    } else if @hardest_seat() is some(seat) {
+      @filled.push(seat)
+      @set_pick(seat, 0)
+    } else {
+      picks = @roles.filter_map(role => role.pick)
+      @try_another()
+      return picks
+    }
+  }
+
+  none
+}
+
+// Returns a lower bound on how many meetings move. Each one that doesn't move yet is split evenly
+// among the empty seats that might need it, and each of those seats pays at least its least share.
+fn Casting.share_out(edit self) -> F64 {
+  var total = F64(@moved)
+  for edit role in @roles {
+    if role.pick is not none { continue }
+    role.least_share = F64.infinity()
+    for edit choice in role.choices {
+      choice.share = 0.0
+      for number in choice.obstacles {
+        each = obstacle(@obstacles, number)
+        if each.needed_by == 0 { choice.share += 1.0 / F64(each.wanted_by) }
+      }
+
+      if choice.share < role.least_share { role.least_share = choice.share }
+    }
+
+    total += role.least_share
+  }
+
+  total
+}
+
+// Whether some way to fill the empty seats might rank better. With none empty, this is exact.
+fn Casting.might_beat(self, best: Rank, least_moved: F64) -> Bool {
+  spare = F64(best.moved) - least_moved + rounding
+  if spare < 0.0 { return false }
+  if spare >= 1.0 { return true }
+
+  // It can only tie on the count, so each seat is given the best that it could still have.
+  var hope = Rank {
+    moved: best.moved,
+    top_priority: Int.min_value(),
+    stand_ins: 0,
+    start: @start,
+    picks: [],
+  }
+
+  for role in @roles {
+    var lowest = Int.max_value(), first: Size? = none
+    for at, choice in role.choices {
+      is_left = if role.pick is some(pick) {
+        at == pick
+      } else {
+        choice.share - role.least_share <= spare
+      }
+
+      if not is_left or choice.top_priority > best.top_priority { continue }
+      lowest = min(lowest, choice.top_priority)
+      if first is none {
+        first = at
+        if choice.is_delegate { hope.stand_ins += 1 }
+      }
+    }
+
+    hope.picks.push(first else return false)
+    hope.top_priority = max(hope.top_priority, lowest)
+  }
+
+  hope < best
+}
+
+// Any order finds the same best, but this one rules out the most, soonest.
+fn Casting.hardest_seat(self) -> Size? {
+  var hardest: Size? = none, most = (false, -1.0)
+  for seat, role in @roles {
+    hardness = (role.choices.size == 1, role.least_share)
+    if role.pick is none and hardness > most {
+      hardest = seat
+      most = hardness
+    }
+  }
+
+  hardest
+}
+
+// Gives the last seat that has another choice to that person, and empties those filled after it.
+fn Casting.try_another(edit self) {
+  while @filled.last() is some(seat) {
+    role = role_at(@roles, seat)
+    if role.pick is some(pick) and pick + 1 < role.choices.size {
+      @set_pick(seat, pick + 1)
+      return
+    }
+
+    @set_pick(seat, none)
+    _ = @filled.pop()
+  }
+
+  @is_done = true
+}
+
+fn Casting.set_pick(edit self, seat: Size, pick: Size?) {
+  edit role = role_at(edit @roles, seat)
+  if (role.pick is none) != (pick is none) {
+    for number in role.obstacles {
+      edit each = obstacle(edit @obstacles, number)
+      if pick is none { each.wanted_by += 1 } else { each.wanted_by -= 1 }
+    }
+  }
+
+  for at, choice in role.choices {
+    if role.pick == at {
+      for number in choice.obstacles {
+        edit each = obstacle(edit @obstacles, number)
+        each.needed_by -= 1
+        if each.needed_by == 0 { @moved -= 1 }
+      }
+    }
+
+    if pick == at {
+      for number in choice.obstacles {
+        edit each = obstacle(edit @obstacles, number)
+        if each.needed_by == 0 { @moved += 1 }
+        each.needed_by += 1
+      }
+    }
+  }
+
+  role.pick = pick
+}
+
+fn role_at(roles: [Role], seat: Size) -> edit Role {
+  roles.get(seat) else panic("a seat's position comes from the list of roles")
+}
+
+fn obstacle(obstacles: [Obstacle], number: Size) -> edit Obstacle {
+  obstacles.get(number) else panic("a meeting is numbered as it joins the obstacles")
+}
