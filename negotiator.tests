@@ -406,6 +406,43 @@ test "a meeting starts just late enough to leave room for the one that it displa
   expect desk.hears(:request(long), monday) == "invite board 10 ann; invite sync 9 ann"
 }
 
+// Seat n is "an/bn/cn". All of them have a meeting of their own at each hour from 9 to 17, and
+// nothing from then until 21.
+fn busy_team(seats: Int) -> (Negotiator, Text) {
+  var desk = Negotiator.new(Policy { step: 1h }), required = ""
+  for seat in 0..seats {
+    for person in ["a{seat}", "b{seat}", "c{seat}"] {
+      _ = desk.hears(free(person, hours(9, 21)))
+      for hour in 9..17 {
+        _ = desk.hears(booked("{person} {hour}", person, hour, hours(9, 21)))
+      }
+    }
+
+    required += " a{seat}/b{seat}/c{seat}"
+  }
+
+  (desk, required)
+}
+
+// Going through the other seats' half a million choices would run out of time.
+test "a last seat whose meetings are stuck together doesn't hold up the search" {
+  is_order_at_fault = each(false, true)
+  (team, required) = busy_team(11)
+  var desk = team
+  _ = desk.hears(free("guest", hours(17, 18)))
+  for person in ["x", "y", "z"] {
+    // With two hours open, the first meeting takes the only one that suits the second.
+    _ = desk.hears(free(person, hours(9, if is_order_at_fault { 19 } else { 18 }), [hours(11, 17)]))
+    _ = desk.hears(booked("{person} first", person, 9, hours(9, 21)))
+    _ = desk.hears(booked("{person} second", "{person} guest", 10, hours(9, 21)))
+  }
+
+  board = Request { ..ask("board", "{required} x/y/z", hours(9, 11), 5), length: 2h }
+  expect desk.hears(:request(board)) == ""
+  expect desk.hears(:abandon("z first"))
+    .contains("invite board 9 a0 a1 a2 a3 a4 a5 a6 a7 a8 a9 a10 z;")
+}
+
 test "a restored negotiator carries on where it left off" {
   var desk = office_with_a_move()
   for reply in [yes(1, "ann"), yes(1, "bob"), no(2, "cy"), yes(3, "ann")] { _ = desk.hears(reply) }

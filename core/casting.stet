@@ -20,6 +20,9 @@ pub data Rank {
 
 pub Rank is Ordered
 
+// One seat's person, by their position among those who could attend.
+pub data Pick { seat: Size, choice: Size }
+
 pub fn top_priority(meetings: [read Meeting]) -> Int {
   var top = Int.min_value()
   for meeting in meetings { top = max(top, meeting.request.priority) }
@@ -36,7 +39,13 @@ data Obstacle {
 }
 
 // A clearing, with its meetings as positions among the obstacles.
-data Choice { is_delegate: Bool, top_priority: Int, obstacles: List<Size>, share: F64 = 0.0 }
+data Choice {
+  is_delegate: Bool,
+  top_priority: Int,
+  obstacles: List<Size>,
+  share: F64 = 0.0,
+  is_ruled_out: Bool = false,
+}
 
 data Role {
   choices: List<Choice>,
@@ -44,6 +53,8 @@ data Role {
   obstacles: List<Size>,
   pick: Size? = none,
   least_share: F64 = 0.0,
+  // How many dead ends this seat has a part in.
+  dead_ends: Int = 0,
 }
 
 pub type Casting {
@@ -53,11 +64,15 @@ pub type Casting {
   // The seats that are filled, in the order that they were.
   filled: List<Size> = [],
   moved: Int = 0,
+  dead_ends: List<List<Pick>> = [],
   is_done: Bool = false,
 }
 
 // Shares are fractions, so comparing their sum with a count has to allow for rounding.
 const rounding = 1e-6
+
+// A longer one skips too little to be worth looking for at every step. This only affects speed.
+const longest_dead_end = 6
 
 // Each seat has to have someone who could attend.
 pub fn Casting.new(start: Moment, seats: [List<Clearing>]) -> Casting {
@@ -91,7 +106,9 @@ pub fn Casting.new(start: Moment, seats: [List<Clearing>]) -> Casting {
 pub fn Casting.next(edit self, best: Rank?) -> List<Size>? {
   while not @is_done {
     least_moved = @share_out()
-    if best is some(rank) and not @might_beat(rank, least_moved) {
+    if not least_moved.is_finite()
+        or @is_in_dead_end()
+        or (best is some(rank) and not @might_beat(rank, least_moved)) {
       @try_another()
     } else if @hardest_seat() is some(seat) {
       @filled.push(seat)
@@ -106,15 +123,35 @@ pub fn Casting.next(edit self, best: Rank?) -> List<Size>? {
   none
 }
 
+// Skips every way to fill the seats that has all of these picks, from now on.
+pub fn Casting.rule_out(edit self, picks: [Pick]) {
+  dead_end = picks.filter(pick => role_at(@roles, pick.seat).choices.size > 1)
+  if dead_end.size > longest_dead_end { return }
+  for pick in dead_end {
+    edit role = role_at(edit @roles, pick.seat)
+    role.dead_ends += 1
+    if dead_end.size == 1 and edit role.choices.get(pick.choice) is some(choice) {
+      choice.is_ruled_out = true
+    }
+  }
+
+  @dead_ends.push(dead_end)
+}
+
+fn Casting.is_in_dead_end(self) -> Bool {
+  @dead_ends.any(picks => picks.all(pick => role_at(@roles, pick.seat).pick == pick.choice))
+}
+
 // Returns a lower bound on how many meetings move. Each one that doesn't move yet is split evenly
 // among the empty seats that might need it, and each of those seats pays at least its least share.
+// It's infinite if a seat has nobody left.
 fn Casting.share_out(edit self) -> F64 {
   var total = F64(@moved)
   for edit role in @roles {
     if role.pick is not none { continue }
     role.least_share = F64.infinity()
     for edit choice in role.choices {
-      choice.share = 0.0
+      choice.share = if choice.is_ruled_out { F64.infinity() } else { 0.0 }
       for number in choice.obstacles {
         each = obstacle(@obstacles, number)
         if each.needed_by == 0 { choice.share += 1.0 / F64(each.wanted_by) }
@@ -170,9 +207,9 @@ fn Casting.might_beat(self, best: Rank, least_moved: F64) -> Bool {
 
 // Any order finds the same best, but this one rules out the most, soonest.
 fn Casting.hardest_seat(self) -> Size? {
-  var hardest: Size? = none, most = (false, -1.0)
+  var hardest: Size? = none, most = (false, 0, -1.0)
   for seat, role in @roles {
-    hardness = (role.choices.size == 1, role.least_share)
+    hardness = (role.choices.size == 1, role.dead_ends, role.least_share)
     if role.pick is none and hardness > most {
       hardest = seat
       most = hardness

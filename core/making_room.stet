@@ -20,9 +20,6 @@ data Lineup { time: Span, seats: List<List<Clearing>> = [] }
 // A proposal, and the meetings that are in its way.
 data Draft { proposal: Proposal, in_the_way: List<read Meeting> = [] }
 
-// Whether each meeting that has been looked at has anywhere to go, if nothing else moves.
-type Ways = Map<Text, Bool>
-
 // Returns the workable plan with the lowest `Rank`.
 pub fn Board.best_plan(self, meeting: Meeting) -> Plan? {
   claim if result is some(plan) { plan.spares_protected(@calendars) }
@@ -30,10 +27,10 @@ pub fn Board.best_plan(self, meeting: Meeting) -> Plan? {
   diaries = @diaries(meeting)
   benches = try benches_for(diaries, meeting, [])
   times = @times_from(all_edges(benches), meeting)
-  var ways = Ways(), best: Plan? = none, least: Rank? = none
+  var starts = Starts(), best: Plan? = none, least: Rank? = none
   for at, first in times {
     var time = first
-    while @lineup(diaries, meeting, benches, time, edit ways) is some(lineup) {
+    while @lineup(diaries, meeting, benches, time, edit starts) is some(lineup) {
       var casting = Casting.new(time.start, lineup.seats), was_stuck = false
       while casting.next(least) is some(picks) {
         draft = lineup.draft(picks)
@@ -42,7 +39,14 @@ pub fn Board.best_plan(self, meeting: Meeting) -> Plan? {
             best = plan
             least = draft.rank(picks)
           }
-          :stuck(_) => was_stuck = true
+          :stuck(stuck) => {
+            if not was_stuck {
+              for pick in @overbooked_picks(lineup, starts) { casting.rule_out([pick]) }
+            }
+
+            casting.rule_out(@dead_end(lineup, picks, draft, stuck, starts))
+            was_stuck = true
+          }
         }
       }
 
@@ -90,14 +94,14 @@ fn Board.lineup(
   meeting: Meeting,
   benches: [Bench],
   time: Span,
-  edit ways: Ways,
+  edit starts: Starts,
 ) -> Lineup? {
   var lineup = Lineup { time }
   for bench in benches {
     var clearings = List<Clearing>()
     for candidate in bench.candidates {
       clearing = @clearing(meeting, bench.seat, candidate, time) else continue
-      if clearing.in_the_way.all(other => @has_a_way(diaries, other, edit ways)) {
+      if clearing.in_the_way.all(other => @has_a_way(diaries, other, edit starts)) {
         clearings.push(clearing)
       }
     }
@@ -109,18 +113,21 @@ fn Board.lineup(
   lineup
 }
 
-fn Board.has_a_way(self, diaries: Map<Str, Diary>, meeting: Meeting, edit ways: Ways) -> Bool {
+fn Board.has_a_way(self, diaries: Map<Str, Diary>, meeting: Meeting, edit starts: Starts) -> Bool {
   not meeting.holds.is_empty()
-    or ways.get_or_insert_by(
-      meeting.request.id,
-      () => @best_open_in(diaries, meeting, []) is not none,
-    )
+    or not starts
+      .get_or_insert_by(meeting.request.id, () => @starts_for(diaries, meeting))
+      .is_empty()
+}
+
+fn Lineup.clearing(self, seat: Size, pick: Size) -> read Clearing {
+  @seats.get(seat)?.get(pick) else panic("picks come from the lineup")
 }
 
 fn Lineup.draft(self, picks: [Size]) -> Draft {
   var draft = Draft { proposal: Proposal { time: @time } }
   for seat, pick in picks {
-    clearing = @seats.get(seat)?.get(pick) else panic("picks come from the lineup")
+    clearing = @clearing(seat, pick)
     draft.proposal.fill(clearing.person, clearing.is_delegate)
     for other in clearing.in_the_way {
       if not draft.proposal.displaces.has(other.request.id) {
@@ -172,7 +179,7 @@ fn Board.clearing(
   clearing
 }
 
-type Attempt = ready(Plan) | stuck(Text)
+type Attempt = ready(Plan) | stuck(read Meeting)
 
 // Nobody is asked to move unless every meeting in the way has somewhere open to go.
 fn Board.plan(self, diaries: Map<Str, Diary>, draft: Draft) -> Attempt {
@@ -184,7 +191,7 @@ fn Board.plan(self, diaries: Map<Str, Diary>, draft: Draft) -> Attempt {
   // The meeting whose window ends first has the least choice, so it picks first.
   for meeting in draft.in_the_way.sorted_by(each => each.request.window.end) {
     if not meeting.holds.is_empty() { continue }
-    to = @best_open_in(diaries, meeting, planned) else return :stuck(meeting.request.id)
+    to = @best_open_in(diaries, meeting, planned) else return :stuck(meeting)
     planned.push(to)
     moves.push(Move { meeting: meeting.request.id, to })
   }

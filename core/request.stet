@@ -39,3 +39,25 @@ pub fn Request.first_time(self, earliest: Moment, step: Duration) -> Span? {
   if @window.end - start < @length { return none }
   Span { start, end: start + @length }
 }
+
+pub fn Request.add_people_to(self, edit people: Set<Text>) {
+  for seat in @required {
+    people.add(seat.person)
+    people.extend(seat.delegates)
+  }
+}
+
+pub fn Request.names_any(self, people: Set<Text>) -> Bool {
+  @required.any(seat => people.has(seat.person) or seat.delegates.any(each => people.has(each)))
+}
+
+pub fn Request.cannot_do_without(self, person: Str) -> Bool {
+  @required.any(seat => seat.person == person and seat.delegates.is_empty())
+}
+
+// The moments at which this meeting could start, to fall inside one of these spans.
+pub fn Request.starts_in(self, spans: [Span]) -> List<Span> {
+  spans
+    .map(span => Span { start: span.start, end: span.end - @length + 1us })
+    .filter(span => span.start < span.end)
+}

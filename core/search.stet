@@ -1,14 +1,14 @@
 // Ranks the times at which a meeting could be held. Nothing here changes anything.
 
-part making_room
+part making_room, dead_ends
 
 import ./calendar { Calendar, is_unprotected }
-import ./casting { Casting, Clearing, Rank, top_priority }
+import ./casting { Casting, Clearing, Pick, Rank, top_priority }
 import ./hold { Hold }
 import ./meeting { Meeting }
 import ./policy { ValidPolicy }
-import ./request { Seat }
-import ./span { Span, without }
+import ./request { Request, Seat }
+import ./span { Span, merged, without }
 
 // All that a search looks at.
 pub data Board {
