@@ -36,6 +36,12 @@ data Obstacle {
   needed_by: Int = 0,
   // How many of the empty seats might need that.
   wanted_by: Int = 0,
+  // What it would cost each of those. It's kept so that the inner loop only has to add.
+  share: F64 = 0.0,
+}
+
+fn Obstacle.update_share(edit self) {
+  @share = if @needed_by == 0 { 1.0 / F64(@wanted_by) } else { 0.0 }
 }
 
 // A clearing, with its meetings as positions among the obstacles.
@@ -65,7 +71,11 @@ pub type Casting {
   filled: List<Size> = [],
   moved: Int = 0,
   dead_ends: List<List<Pick>> = [],
-  is_done: Bool = false,
+  // How many meetings this round's picks move.
+  quota: Size = 0,
+  is_round_over: Bool = true,
+  // Whether the round skipped anything for moving too many meetings.
+  pub readonly might_move_more: Bool = false,
 }
 
 // Shares are fractions, so comparing their sum with a count has to allow for rounding.
@@ -99,24 +109,37 @@ pub fn Casting.new(start: Moment, seats: [List<Clearing>]) -> Casting {
     casting.roles.push(role)
   }
 
+  for edit each in casting.obstacles { each.update_share() }
   casting
 }
 
-// Returns the next picks that rank better than `best`, which may only get better between calls.
-pub fn Casting.next(edit self, best: Rank?) -> List<Size>? {
-  while not @is_done {
+// Starts on the ways that move exactly this many meetings. The last round has to be over.
+pub fn Casting.start_round(edit self, quota: Size) {
+  @quota = quota
+  @is_round_over = false
+  @might_move_more = false
+}
+
+// Returns the round's next picks that rank better than `best`, which comes from the same round.
+pub fn Casting.next(edit self, best: read Rank?) -> List<Size>? {
+  while not @is_round_over {
     least_moved = @share_out()
-    if not least_moved.is_finite()
-        or @is_in_dead_end()
-        or (best is some(rank) and not @might_beat(rank, least_moved)) {
+    spare = F64(@quota) - least_moved + rounding
+    if not least_moved.is_finite() or @is_in_dead_end() {
+      @try_another()
+    } else if spare < 0.0 {
+      @might_move_more = true
+      @try_another()
+    } else if best is some(rank) and not @might_beat(rank, spare) {
       @try_another()
     } else if @hardest_seat() is some(seat) {
       @filled.push(seat)
       @set_pick(seat, 0)
     } else {
       picks = @roles.filter_map(role => role.pick)
+      is_new = @moved == @quota
       @try_another()
-      return picks
+      if is_new { return picks }
     }
   }
 
@@ -152,10 +175,7 @@ fn Casting.share_out(edit self) -> F64 {
     role.least_share = F64.infinity()
     for edit choice in role.choices {
       choice.share = if choice.is_ruled_out { F64.infinity() } else { 0.0 }
-      for number in choice.obstacles {
-        each = obstacle(@obstacles, number)
-        if each.needed_by == 0 { choice.share += 1.0 / F64(each.wanted_by) }
-      }
+      for number in choice.obstacles { choice.share += obstacle(@obstacles, number).share }
 
       if choice.share < role.least_share { role.least_share = choice.share }
     }
@@ -166,15 +186,11 @@ fn Casting.share_out(edit self) -> F64 {
   total
 }
 
-// Whether some way to fill the empty seats might rank better. With none empty, this is exact.
-fn Casting.might_beat(self, best: Rank, least_moved: F64) -> Bool {
-  spare = F64(best.moved) - least_moved + rounding
-  if spare < 0.0 { return false }
-  if spare >= 1.0 { return true }
-
-  // It can only tie on the count, so each seat is given the best that it could still have.
+// Whether some way to fill the empty seats might rank better, if each had the best that it could
+// still have. `spare` is how far the shares may rise. With no seat empty, this is exact.
+fn Casting.might_beat(self, best: Rank, spare: F64) -> Bool {
   var hope = Rank {
-    moved: best.moved,
+    moved: @quota,
     top_priority: Int.min_value(),
     stand_ins: 0,
     start: @start,
@@ -232,7 +248,7 @@ fn Casting.try_another(edit self) {
     _ = @filled.pop()
   }
 
-  @is_done = true
+  @is_round_over = true
 }
 
 fn Casting.set_pick(edit self, seat: Size, pick: Size?) {
@@ -262,6 +278,7 @@ fn Casting.set_pick(edit self, seat: Size, pick: Size?) {
     }
   }
 
+  for number in role.obstacles { obstacle(edit @obstacles, number).update_share() }
   role.pick = pick
 }
 

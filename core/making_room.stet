@@ -20,45 +20,83 @@ data Lineup { time: Span, seats: List<List<Clearing>> = [] }
 // A proposal, and the meetings that are in its way.
 data Draft { proposal: Proposal, in_the_way: List<read Meeting> = [] }
 
+// The search at one time.
+data Trial { lineup: Lineup, casting: Casting, was_stuck: Bool }
+
+data Best { plan: Plan, rank: Rank }
+
 // Returns the workable plan with the lowest `Rank`.
 pub fn Board.best_plan(self, meeting: Meeting) -> Plan? {
   claim if result is some(plan) { plan.spares_protected(@calendars) }
 
   diaries = @diaries(meeting)
   benches = try benches_for(diaries, meeting, [])
-  times = @times_from(all_edges(benches), meeting)
-  var starts = Starts(), best: Plan? = none, least: Rank? = none
-  for at, first in times {
-    var time = first
-    while @lineup(diaries, meeting, benches, time, edit starts) is some(lineup) {
-      var casting = Casting.new(time.start, lineup.seats), was_stuck = false
-      while casting.next(least) is some(picks) {
-        draft = lineup.draft(picks)
-        match @plan(diaries, draft) {
-          :ready(plan) => {
-            best = plan
-            least = draft.rank(picks)
-          }
-          :stuck(stuck) => {
-            if not was_stuck {
-              for pick in @overbooked_picks(lineup, starts) { casting.rule_out([pick]) }
-            }
-
-            casting.rule_out(@dead_end(lineup, picks, draft, stuck, starts))
-            was_stuck = true
-          }
-        }
-      }
-
-      // Until the next edge, a later start has no less in its way. But it may leave room for a
-      // meeting that was stuck.
-      if not was_stuck { break }
-      time = meeting.request.first_time(time.start + @policy.step, @policy.step) else break
-      if times.get(at + 1) is some(next) and time.start >= next.start { break }
+  var starts = Starts(), seen = Set<Moment>(), trials = List<Trial>()
+  for time in @times_from(all_edges(benches), meeting) {
+    seen.add(time.start)
+    if @lineup(diaries, meeting, benches, time, edit starts) is some(lineup) {
+      trials.push(@trial(lineup, starts))
     }
   }
 
-  best
+  // Looking for new times is the slow part. So each round allows one more move, at every time, and
+  // the first round in which anything works is the last.
+  var best: Best? = none, quota: Size = 0
+  while best is none and not trials.is_empty() {
+    var at: Size = 0
+    while at < trials.size {
+      @run_round(diaries, starts, edit trials[at], quota, edit best)
+
+      // Until the next edge, a later start has no less in its way. But it may leave room for a
+      // meeting that was stuck.
+      if trials[at].was_stuck
+          and meeting.request.first_time(trials[at].lineup.time.start + @policy.step, @policy.step)
+            is some(time)
+          and seen.add(time.start)
+          and @lineup(diaries, meeting, benches, time, edit starts) is some(lineup) {
+        trials.push(@trial(lineup, starts))
+      }
+
+      at += 1
+    }
+
+    trials.retain(trial => trial.casting.might_move_more)
+    quota += 1
+  }
+
+  best?.plan
+}
+
+fn Board.trial(self, take lineup: Lineup, starts: Starts) -> Trial {
+  from lineup
+
+  var casting = Casting.new(lineup.time.start, lineup.seats)
+  overbooked = @overbooked_picks(lineup, starts)
+  for pick in overbooked { casting.rule_out([pick]) }
+
+  Trial { lineup, casting, was_stuck: not overbooked.is_empty() }
+}
+
+// Tries each choice of people that moves exactly `quota` meetings and would beat the best.
+fn Board.run_round(
+  self,
+  diaries: Map<Str, Diary>,
+  starts: Starts,
+  edit trial: Trial,
+  quota: Size,
+  edit best: Best?,
+) {
+  trial.casting.start_round(quota)
+  while trial.casting.next(best?.rank) is some(picks) {
+    draft = trial.lineup.draft(picks)
+    match @plan(diaries, draft) {
+      :ready(plan) => best = Best { plan, rank: draft.rank(picks) }
+      :stuck(stuck) => {
+        trial.casting.rule_out(@dead_end(trial.lineup, picks, draft, stuck, starts))
+        trial.was_stuck = true
+      }
+    }
+  }
 }
 
 // Returns the best new time for a meeting that's booked.
