@@ -406,6 +406,16 @@ test "a meeting starts just late enough to leave room for the one that it displa
   expect desk.hears(:request(long), monday) == "invite board 10 ann; invite sync 9 ann"
 }
 
+test "a step of a microsecond is searched at once, and to the microsecond" {
+  var desk = Negotiator.new(Policy { step: 1us })
+  opening = at(9) + 7us
+  _ = desk.hears(free("ann", Span { start: opening, end: at(14) }))
+  _ = desk.hears(booked("sync", "ann", 11, hours(9, 12)))
+  long = Request { ..ask("board", "ann", hours(9, 14), 5), length: 3h }
+  invitations = desk.report(at(0), :request(long)).instructions
+  expect invitations.map(each => each.time.start) == [opening + 1h, opening]
+}
+
 // Seat n is "an/bn/cn". All of them have a meeting of their own at each hour from 9 to 17, and
 // nothing from then until 21.
 fn busy_team(seats: Int) -> (Negotiator, Text) {

@@ -193,7 +193,11 @@ fn Dice.other_meeting(edit self, id: Str) -> Meeting {
 fn compare_with_model(seed: Int) -> Int {
   var rng = random.new(seed)
   unit = [20m, 30m][rng.below(2)]
-  policy = Policy { step: [5m, 15m, 30m, 30m][rng.below(4)], notice: [1h, 83m][rng.below(2)] }
+  policy = Policy {
+    step: [2m, 5m, 15m, 30m, 30m, 30m][rng.below(6)],
+    notice: [1h, 83m][rng.below(2)],
+  }
+
   var dice = Dice { unit, headcount: 3 + rng.below(6), rng }
 
   var calendars = Map<Text, Calendar>()

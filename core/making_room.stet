@@ -39,6 +39,9 @@ pub fn Board.best_plan(self, meeting: Meeting) -> Plan? {
     }
   }
 
+  if trials.is_empty() { return none }
+  rhythm = @rhythm(diaries)
+
   // Looking for new times is the slow part. So each round allows one more move, at every time, and
   // the first round in which anything works is the last.
   var best: Best? = none, quota: Size = 0
@@ -50,8 +53,10 @@ pub fn Board.best_plan(self, meeting: Meeting) -> Plan? {
       // Until the next edge, a later start has no less in its way. But it may leave room for a
       // meeting that was stuck.
       if trials[at].was_stuck
-          and meeting.request.first_time(trials[at].lineup.time.start + @policy.step, @policy.step)
-            is some(time)
+          and meeting.request.first_time(
+            rhythm.next_after(trials[at].lineup.time.start),
+            @policy.step,
+          ) is some(time)
           and seen.add(time.start)
           and @lineup(diaries, meeting, benches, time, edit starts) is some(lineup) {
         trials.push(@trial(lineup, starts))

@@ -1,6 +1,6 @@
 // Ranks the times at which a meeting could be held. Nothing here changes anything.
 
-part making_room, dead_ends
+part making_room, dead_ends, rhythm
 
 import ./calendar { Calendar, is_unprotected }
 import ./casting { Casting, Clearing, Pick, Rank, top_priority }
