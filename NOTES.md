@@ -11,7 +11,7 @@ None.
 5. A meeting never has more holds than the limit.
 6. The library never holds or books anyone for two things at once, except that a hold may lie over a meeting that it has asked to move.
 7. A meeting is only asked to move for a more important one that has no open time.
-8. When room has to be made, no other workable choice of time and people disturbs less, by the order under "Making room".
+8. When room has to be made, no other workable choice of time and people disturbs less, by the order under "Making room". README.md gives the limit for a request with over 12 seats, or over two delegates for one.
 
 ## Other rules
 **Choosing times**

@@ -69,6 +69,8 @@ func main() {
 
 By default a meeting holds up to three times, which start on the half hour and at least an hour ahead. Someone who hasn't answered is reminded twice, a day apart, and a day later counts as having declined. `Policy` changes those numbers. go/types.go documents each field, and NOTES.md has the finer rules.
 
+When nothing is open, the library takes the time and people that disturb least, in the order that NOTES.md gives. **That's exact for up to 12 seats with up to two delegates each.** A larger request gets the same search, but only for a fixed amount of work, which takes a few tenths of a second. If that runs out, its seats are filled one after another, so it may disturb more than it had to, or miss a way to make room.
+
 ## What's proved, and what's only tested
 Proved, for every input:
 - No invitation, reminder or confirmation is for time that its person had protected, as last reported.

@@ -2,6 +2,7 @@
 // the best so far. It doesn't know whether the meetings in their way can move, so its caller
 // checks.
 
+import ./effort { Effort }
 import ./meeting { Meeting }
 
 // What would have to give way for one person to attend.
@@ -121,8 +122,9 @@ pub fn Casting.start_round(edit self, quota: Size) {
 }
 
 // Returns the round's next picks that rank better than `best`, which comes from the same round.
-pub fn Casting.next(edit self, best: read Rank?) -> List<Size>? {
-  while not @is_round_over {
+pub fn Casting.next(edit self, best: read Rank?, edit effort: Effort) -> List<Size>? {
+  while not @is_round_over and not effort.is_spent() {
+    effort.spend_on_seats(@roles.size)
     least_moved = @share_out()
     spare = F64(@quota) - least_moved + rounding
     if not least_moved.is_finite() or @is_in_dead_end() {

@@ -25,7 +25,7 @@ data Trial { lineup: Lineup, casting: Casting, was_stuck: Bool }
 
 data Best { plan: Plan, rank: Rank }
 
-// Returns the workable plan with the lowest `Rank`.
+// Returns the workable plan with the lowest `Rank`, unless a large request uses up its `Effort`.
 pub fn Board.best_plan(self, meeting: Meeting) -> Plan? {
   claim if result is some(plan) { plan.spares_protected(@calendars) }
 
@@ -44,11 +44,12 @@ pub fn Board.best_plan(self, meeting: Meeting) -> Plan? {
 
   // Looking for new times is the slow part. So each round allows one more move, at every time, and
   // the first round in which anything works is the last.
-  var best: Best? = none, quota: Size = 0
+  var best: Best? = none, quota: Size = 0, effort = Effort(meeting.request)
   while best is none and not trials.is_empty() {
     var at: Size = 0
     while at < trials.size {
-      @run_round(diaries, starts, edit trials[at], quota, edit best)
+      @run_round(diaries, starts, edit trials[at], quota, edit best, edit effort)
+      if effort.is_spent() { return @settle(diaries, meeting, trials, best) }
 
       // Until the next edge, a later start has no less in its way. But it may leave room for a
       // meeting that was stuck.
@@ -90,10 +91,12 @@ fn Board.run_round(
   edit trial: Trial,
   quota: Size,
   edit best: Best?,
+  edit effort: Effort,
 ) {
   trial.casting.start_round(quota)
-  while trial.casting.next(best?.rank) is some(picks) {
+  while trial.casting.next(best?.rank, edit effort) is some(picks) {
     draft = trial.lineup.draft(picks)
+    effort.spend_on_moves(draft.in_the_way.size)
     match @plan(diaries, draft) {
       :ready(plan) => best = Best { plan, rank: draft.rank(picks) }
       :stuck(stuck) => {

@@ -1,9 +1,10 @@
 // Ranks the times at which a meeting could be held. Nothing here changes anything.
 
-part making_room, dead_ends, rhythm
+part making_room, dead_ends, rhythm, settling
 
 import ./calendar { Calendar, is_unprotected }
 import ./casting { Casting, Clearing, Pick, Rank, top_priority }
+import ./effort { Effort }
 import ./hold { Hold }
 import ./meeting { Meeting }
 import ./policy { ValidPolicy }

@@ -79,3 +79,25 @@ test "the search agrees with trying every step" (gaps: List<Gap>) {
   found = board.best_open(meeting).map(proposal => (proposal.time.start, proposal.stand_ins))
   expect found == best_by_trying_all(gaps)
 }
+
+// Returns who comes to a board of "ann bob/dee" from 9 to 11, with only 11 to 12 left for moves.
+fn settled_for(bookings: [(Str, Int)]) -> List<Text>? {
+  calendars = Map.of(["ann", "bob", "dee"], name => ("{name}", Calendar.new([hours(9, 12)], [])))
+  meetings = bookings.map(((people, hour)) => {
+    Meeting.existing(ask("{people} {hour}", people, hours(9, 12)), 1, hours(hour, hour + 1))
+  })
+
+  meeting = Meeting.new(Request { ..ask("board", "ann bob/dee", hours(9, 11), 5), length: 2h }, 1)
+  board = Board { policy: Policy {}, calendars, meetings, now: at(0) }
+  diaries = board.diaries(meeting)
+  benches = try benches_for(diaries, meeting, [])
+  var starts = Starts()
+  lineup = try board.lineup(diaries, meeting, benches, hours(9, 11), edit starts)
+  board.settle(diaries, meeting, [board.trial(lineup, starts)], none)?.proposal.people
+}
+
+test "settling counts a shared move once, and turns to a delegate when a move is stuck" {
+  expect settled_for([("ann bob", 9)]) == ["ann", "bob"]
+  expect settled_for([("ann bob", 9), ("bob", 10), ("dee", 9)]) == ["ann", "dee"]
+  expect settled_for([("ann bob", 9), ("ann", 10)]) is none
+}

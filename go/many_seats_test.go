@@ -82,6 +82,7 @@ func TestManySeatsInAPackedQuarter(t *testing.T) {
 		{name: "anything can move", seats: 12, group: 3, length: 1, spare: 8, moved: 4},
 		{name: "each can move, but not all", seats: 12, group: 4, length: 2, spare: 1},
 		{name: "few choices fit", seats: 12, group: 4, length: 4, spare: 4, moved: 21},
+		{name: "too large to be sure", seats: 20, group: 5, length: 4, spare: 8, moved: 31},
 	} {
 		t.Run(q.name, q.check)
 	}

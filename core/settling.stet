@@ -1,0 +1,60 @@
+// Makes do with a good plan, once a large request has used up its effort on finding the best.
+
+part of search
+
+// Fills the seats one after another at each time, and takes the best of those that work.
+fn Board.settle(
+  self,
+  diaries: Map<Str, Diary>,
+  meeting: Meeting,
+  trials: [Trial],
+  take found: Best?,
+) -> Plan? {
+  var order = List<(Rank, Int)>()
+  for at, trial in trials {
+    if trial.lineup.quick_picks(Set()) is some(picks) {
+      order.push((trial.lineup.draft(picks).rank(picks), at))
+    }
+  }
+
+  var best = found, effort = Effort(meeting.request)
+  for (_, at) in order.sorted() {
+    lineup = trials[at].lineup
+    var pinned = Set<Text>()
+    while not effort.is_spent() and lineup.quick_picks(pinned) is some(picks) {
+      draft = lineup.draft(picks)
+      rank = draft.rank(picks)
+      if best is some(other) and other.rank <= rank { break }
+      effort.spend_on_moves(draft.in_the_way.size)
+      match @plan(diaries, draft) {
+        :ready(plan) => best = Best { plan, rank }
+        // Someone else might fill the seat at the same time, without moving that meeting.
+        :stuck(stuck) => pinned.add(stuck.request.id)
+      }
+    }
+  }
+
+  best?.plan
+}
+
+// Gives each seat to whoever adds the fewest moves, and moves no meeting whose id is pinned.
+fn Lineup.quick_picks(self, pinned: Set<Text>) -> List<Size>? {
+  var picks = List<Size>(), moved = Set<Text>()
+  for clearings in @seats {
+    pick = try clearings.find_min_by(clearing => {
+      (
+        clearing.in_the_way.any(other => pinned.has(other.request.id)),
+        clearing.in_the_way.count(other => not moved.has(other.request.id)),
+      )
+    })
+
+    for other in clearings[pick].in_the_way {
+      if pinned.has(other.request.id) { return none }
+      moved.add(other.request.id)
+    }
+
+    picks.push(pick)
+  }
+
+  picks
+}
