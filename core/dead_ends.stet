@@ -86,7 +86,8 @@ fn Board.too_many(
   }
 
   // Time is counted in whole lengths of the shortest meeting, and the most cramped go first.
-  unit = needs.map(need => need.request.length).min() else return []
+  shortest = needs.map(need => need.request.length).min() else return []
+  unit = Length.of(shortest) else panic("a request was checked when it was reported")
   var ids = List<Text>(), room = List<Span>(), needed = 0s
   for need in needs.sorted_by(need => total(need.room, unit)) {
     ids.push(need.request.id)
@@ -101,7 +102,9 @@ fn Board.too_many(
 // A meeting that has to move, and all the time that it could use.
 data Need { request: read Request, room: List<Span> }
 
-fn total(spans: [Span], unit: Duration) -> Duration {
+type Length = Duration where it > 0s
+
+fn total(spans: [Span], unit: Length) -> Duration {
   var sum = 0s
   for span in spans { sum += (span.end - span.start).round_down(unit) }
 

@@ -10,19 +10,23 @@ const most_exact_delegates = 2
 const allowance = 10_000_000
 const cost_of_a_move = 300
 
-pub type Effort { is_limited: Bool, spent: Size = 0 }
+type Allowance = Int where 0 <= it <= allowance
+
+// What's left is none if there's no limit.
+pub type Effort { left: Allowance? }
 
 pub fn Effort.new(request: Request) -> Effort {
-  Effort {
-    is_limited: request.required.size > most_exact_seats
-      or request.required.any(seat => seat.delegates.size > most_exact_delegates),
-  }
+  is_large = request.required.size > most_exact_seats
+    or request.required.any(seat => seat.delegates.size > most_exact_delegates)
+  Effort { left: if is_large { allowance } else { none } }
 }
 
-pub fn Effort.is_spent(self) -> Bool { @is_limited and @spent >= allowance }
+pub fn Effort.is_spent(self) -> Bool { @left == 0 }
 
-pub fn Effort.spend_on_seats(edit self, count: Size) { @spent += count }
+pub fn Effort.spend_on_seats(edit self, count: Size) {
+  if @left is some(left) { @left = max(left - count, 0) }
+}
 
 pub fn Effort.spend_on_moves(edit self, count: Size) {
-  for _ in 0..count { @spent += cost_of_a_move }
+  if @left is some(left) { @left = max(left - min(count, left) * cost_of_a_move, 0) }
 }

@@ -17,6 +17,12 @@ pub spec fn Plan.spares_protected(self, calendars: Map<Text, Calendar>) -> Bool 
 // Who could take each seat at one time, in the request's order.
 data Lineup { time: Span, seats: List<List<Clearing>> = [] }
 
+spec fn Lineup.spares_protected(self, calendars: Map<Text, Calendar>) -> Bool {
+  every clearings in @seats {
+    every clearing in clearings { is_unprotected(calendars, clearing.person, @time) }
+  }
+}
+
 // A proposal, and the meetings that are in its way.
 data Draft { proposal: Proposal, in_the_way: List<read Meeting> = [] }
 
@@ -46,8 +52,12 @@ pub fn Board.best_plan(self, meeting: Meeting) -> Plan? {
   // the first round in which anything works is the last.
   var best: Best? = none, quota: Size = 0, effort = Effort(meeting.request)
   while best is none and not trials.is_empty() {
+    invariant every trial in trials { trial.lineup.spares_protected(@calendars) }
+
     var at: Size = 0
     while at < trials.size {
+      invariant every trial in trials { trial.lineup.spares_protected(@calendars) }
+
       @run_round(diaries, starts, edit trials[at], quota, edit best, edit effort)
       if effort.is_spent() { return @settle(diaries, meeting, trials, best) }
 
@@ -75,6 +85,7 @@ pub fn Board.best_plan(self, meeting: Meeting) -> Plan? {
 
 fn Board.trial(self, take lineup: Lineup, starts: Starts) -> Trial {
   from lineup
+  claim result.lineup == lineup
 
   var casting = Casting.new(lineup.time.start, lineup.seats)
   overbooked = @overbooked_picks(lineup, starts)
@@ -93,6 +104,11 @@ fn Board.run_round(
   edit best: Best?,
   edit effort: Effort,
 ) {
+  proved require trial.lineup.spares_protected(@calendars)
+  proved require if best is some(found) { found.plan.spares_protected(@calendars) }
+  claim trial.lineup == old trial.lineup
+  claim if best is some(found) { found.plan.spares_protected(@calendars) }
+
   trial.casting.start_round(quota)
   while trial.casting.next(best?.rank, edit effort) is some(picks) {
     draft = trial.lineup.draft(picks)
@@ -142,6 +158,8 @@ fn Board.lineup(
   time: Span,
   edit starts: Starts,
 ) -> Lineup? {
+  claim if result is some(lineup) { lineup.spares_protected(@calendars) }
+
   var lineup = Lineup { time }
   for bench in benches {
     var clearings = List<Clearing>()
@@ -171,6 +189,13 @@ fn Lineup.clearing(self, seat: Size, pick: Size) -> read Clearing {
 }
 
 fn Lineup.draft(self, picks: [Size]) -> Draft {
+  claim result.proposal.time == @time
+  claim every person in result.proposal.people {
+    any clearings in @seats {
+      any clearing in clearings { clearing.person == person }
+    }
+  }
+
   var draft = Draft { proposal: Proposal { time: @time } }
   for seat, pick in picks {
     clearing = @clearing(seat, pick)

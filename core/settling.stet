@@ -10,16 +10,13 @@ fn Board.settle(
   trials: [Trial],
   take found: Best?,
 ) -> Plan? {
-  var order = List<(Rank, Int)>()
-  for at, trial in trials {
-    if trial.lineup.quick_picks(Set()) is some(picks) {
-      order.push((trial.lineup.draft(picks).rank(picks), at))
-    }
-  }
+  proved require every trial in trials { trial.lineup.spares_protected(@calendars) }
+  proved require if found is some(best) { best.plan.spares_protected(@calendars) }
+  claim if result is some(plan) { plan.spares_protected(@calendars) }
 
   var best = found, effort = Effort(meeting.request)
-  for (_, at) in order.sorted() {
-    lineup = trials[at].lineup
+  for trial in trials {
+    lineup = trial.lineup
     var pinned = Set<Text>()
     while not effort.is_spent() and lineup.quick_picks(pinned) is some(picks) {
       draft = lineup.draft(picks)
