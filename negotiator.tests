@@ -401,15 +401,21 @@ test "an open time that needs a delegate beats making room" {
 }
 
 test "a meeting starts just late enough to leave room for the one that it displaces" {
-  var desk = thursday_with([booked("sync", "ann", 11, hours(9, 12))])
+  var desk = thursday_with([booked("sync", each("ann", "ann/zoe"), 11, hours(9, 12))])
   long = Request { ..ask("board", "ann", hours(9, 14), 5), length: 3h }
   expect desk.hears(:request(long), monday) == "invite board 10 ann; invite sync 9 ann"
 }
 
-test "a step of a microsecond is searched at once, and to the microsecond" {
-  var desk = Negotiator.new(Policy { step: 1us })
-  opening = at(9) + 7us
-  _ = desk.hears(free("ann", Span { start: opening, end: at(14) }))
+test "a delegate comes if a move only works with the required person" {
+  var desk = thursday_with([booked("sync", "ann/bob", 10, hours(10, 12))])
+  long = Request { ..ask("board", "ann bob/dee", hours(10, 12), 5), length: 2h }
+  expect desk.hears(:request(long), monday) == "invite board 10 ann dee; invite sync 11 bob"
+}
+
+test "a tiny step is searched at once, and to the step" {
+  (step, opening) = each((1us, at(9) + 7us), (1ms, at(9) + 1ms))
+  var desk = Negotiator.new(Policy { step })
+  _ = desk.hears(free("ann", Span { start: at(9) + 7us, end: at(14) }))
   _ = desk.hears(booked("sync", "ann", 11, hours(9, 12)))
   long = Request { ..ask("board", "ann", hours(9, 14), 5), length: 3h }
   invitations = desk.report(at(0), :request(long)).instructions

@@ -23,7 +23,7 @@ fn Board.rhythm(self, diaries: Map<Str, Diary>) -> Rhythm {
     for refusal in meeting.refusals { fixed.push(refusal.time) }
   }
 
-  period = max(period, step)
+  period = max(period, step)  // It's only 0 if there are no meetings.
   var offsets = Set<Duration>()
   for span in fixed {
     for moment in [span.start, span.end] {
