@@ -1,7 +1,7 @@
 # Notes
 
 ## Open questions about the spec
-None.
+- **Should a request of up to 12 seats ever give up being exact, to answer promptly?** It's taken that it never should. But when dozens of meetings have to move into barely enough open time, nearly every choice of people has to be tried, and a call can take minutes or more. README.md has the measurements. Giving every request the limit that larger ones have, in core/effort.stet, would keep those calls under a second, and they might then miss the best choice.
 
 ## Rules that must always hold
 1. A meeting is confirmed only when every required person, or a delegate approved for them, has accepted that same time.
@@ -23,7 +23,7 @@ None.
 - Names and meeting ids are compared exactly.
 
 **Replies**
-- If someone declines, stays silent or stops being free, the first of that seat's people who is free is asked for the same time, and the other answers stand. If there's nobody, the hold is released.
+- If someone declines, stays silent or stops being free, the first of that seat's people who is free is asked for the same time, and the other answers stand. Someone whose meeting is still waiting to move doesn't count as free. If there's nobody, the hold is released.
 - Someone who declined or ignored a time is never offered one that overlaps it, for that meeting. To start afresh, abandon the meeting and request it again.
 - A person can decline after accepting, until the meeting is confirmed. A repeated acceptance does nothing.
 - A confirmed meeting stays if someone withdraws from it or protects its time, and the withdrawal is refused with an error. Calling it off is left to the service.

@@ -83,9 +83,14 @@ Proved, for every input:
 Only tested, by examples and by random days against a stand-in service:
 - Nobody is held or booked for two things at once, apart from a hold over a meeting that's asked to move.
 - A meeting is only asked to move for a more important one that has no open time.
+- Making room takes the choice that disturbs least. That's compared with trying every step and every choice of people, on random mornings with up to five seats.
 - No open time is missed, and a meeting that's agreed gets confirmed. The ranking of open times is compared with trying every step.
 - Reminders, snapshots and all of the Go code.
 
-Three internal assumptions are checked as the library runs. If one failed, `Report` would return `ErrStopped`, and you would restore the last snapshot.
+Eight internal assumptions are checked as the library runs. If one failed, `Report` would return `ErrStopped`, and you would restore the last snapshot.
 
 The tests include a team of 20 with a fully booked quarter, 2,600 meetings and 30 requests that can't be placed. The slowest call there took about 60 ms. Each call searches again for every meeting that's short of holds, so the time grows with the number of those.
+
+Making room for 12 seats with two delegates each, in a fully booked quarter, took under 0.1 s for a meeting of an hour or two, and under 0.3 s for half a day or a whole one. Requests of up to 60 seats took under 0.7 s.
+
+**One kind of request is slow,** because being exact means trying nearly every choice: a long meeting with many delegates, where dozens of meetings could each move but barely fit together. With 36 people booked solid in groups of four, windows that end at different times, and only as many open hours as the new meeting lasts, a five-hour meeting took 1.3 s, and ones of six and eight hours hadn't finished after 90 s. Fewer delegates or a narrower window leave less to try.
