@@ -1,5 +1,5 @@
-// Says which later starts are worth trying when a move was stuck, so that a step of a second costs
-// no more than one of half an hour.
+// Says which later starts are worth trying when a move was stuck, so that a tiny step costs little
+// unless the calendars' own times and lengths are just as fine.
 //
 // Each new time is a whole number of meetings' lengths from some fixed moment, or from the start
 // that's being tried. So the outcome can only change as that start comes to, or passes, a whole
