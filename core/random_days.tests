@@ -31,10 +31,10 @@ fn some_request(edit rng: random.Rng, id: Str, priority: Int, window: Span) -> R
   Request { id, priority, length: (2 + rng.below(3)) * 20m, window, required }
 }
 
-// Any of these may be refused, and that has to change nothing.
-fn some_event(edit rng: random.Rng, service: Service, turn: Int) -> Event {
+// Any of these may be refused, and that has to change nothing. Those who are `away` seldom answer.
+fn some_event(edit rng: random.Rng, service: Service, turn: Int, away: [Text]) -> Event {
   now = service.now
-  unanswered = service.entries.filter(entry => not entry.is_accepted)
+  unanswered = service.entries.filter(entry => not entry.is_accepted and not away.has(entry.person))
   match rng.below(20) {
     0..=2 => {
       gap = some_span(edit rng, now, 1, 2)
@@ -61,16 +61,21 @@ fn some_event(edit rng: random.Rng, service: Service, turn: Int) -> Event {
   }
 }
 
-// Returns how many people had a meeting moved.
-fn run_day(seed: Int, do_guests_lapse: Bool) -> Int {
+// On a lenient day nobody lapses, and on a quiet one some people are away.
+type Day = lenient | strict | quiet
+
+// Returns the service as it is at the end of the day.
+fn run_day(seed: Int, day: Day) -> Service {
   var rng = random.new(seed)
-  max_reminders = if do_guests_lapse { rng.below(3) } else { Int.max_value() }
-  policy = Policy { max_holds: 1 + rng.below(3), notice: 30m, patience: 30m, max_reminders }
+  max_reminders = if day == :lenient { Int.max_value() } else { rng.below(3) }
+  patience = if day == :quiet { (10 + rng.below(60)) * 1m } else { 30m }
+  policy = Policy { max_holds: 1 + rng.below(3), notice: 30m, patience, max_reminders }
   var negotiator = Negotiator.new(policy), service = Service { policy, now: at(0) }
+  away = people[..if day == :quiet { 1 + rng.below(3) } else { 0 }]
   for turn in 0..150 {
     service.now += rng.below(10) * 1m
     if turn % 50 == 49 { negotiator = Negotiator.restore(negotiator.snapshot()) }
-    event = some_event(edit rng, service, turn)
+    event = some_event(edit rng, service, turn, away)
     before = copy negotiator
     outcome = negotiator.report(service.now, event) catch _ {
       expect negotiator == before
@@ -78,28 +83,30 @@ fn run_day(seed: Int, do_guests_lapse: Bool) -> Int {
     }
 
     service.follow(event, outcome)
-
-    // The service isn't told which releases were for silence, so it can't tell what's open then.
-    if not do_guests_lapse {
-      for _, request in service.requests { expect service.missed_times(request) == [] }
-    }
+    for _, request in service.requests { expect service.missed_times(request) == [] }
 
     // One call does all that's due.
     again = negotiator.report(service.now, :tick)
     expect again.instructions == [] and again.expired == []
   }
 
-  service.moves
+  service
 }
 
-test "the rules hold all day" (seed: Int, do_guests_lapse: Bool) {
+test "the rules hold all day" (seed: Int, day: Day) {
   set_time_limit(120s)
-  _ = run_day(seed, do_guests_lapse)
+  _ = run_day(seed, day)
 }
 
 test "those days are crowded enough for meetings to move" {
   var moves = 0
-  for seed in 0..20 { moves += run_day(seed, seed % 2 == 0) }
+  for seed in 0..20 {
+    moves += run_day(seed, if seed % 2 == 0 { :strict } else { :lenient }).moves
+  }
 
   expect moves >= 10
+}
+
+test "the quiet ones are quiet enough for guests to lapse" {
+  expect List.filled_by(20, seed => run_day(seed, :quiet).lapses).sum() >= 100
 }

@@ -14,6 +14,9 @@ pub data Entry {
   time: Span,
   is_firm: Bool = false,
   is_accepted: Bool = false,
+  // When the invitation or the latest reminder went out.
+  last_asked: Moment? = none,
+  reminders: Int = 0,
 }
 
 pub data Service {
@@ -22,9 +25,10 @@ pub data Service {
   calendars: Map<Text, Availability> = Map(),
   requests: Map<Text, Request> = Map(),
   entries: List<Entry> = [],
-  // The entries that were declined.
+  // The entries that were declined or ignored.
   refused: List<Entry> = [],
   moves: Int = 0,
+  lapses: Int = 0,
 }
 
 fn overlap(a: Span, b: Span) -> Bool { a.start < b.end and b.start < a.end }
@@ -34,6 +38,7 @@ fn clash(a: Entry, b: Entry) -> Bool { a.person == b.person and overlap(a.time, 
 // Takes in an event that the library accepted, and carries out its outcome.
 pub fn Service.follow(edit self, event: Event, outcome: Outcome) {
   @record(event)
+  dropped = @drop_outs(event)
   before = copy @entries
   booked = before.filter(entry => entry.is_firm and @requests.has(entry.meeting))
   for instruction in outcome.instructions {
@@ -41,6 +46,15 @@ pub fn Service.follow(edit self, event: Event, outcome: Outcome) {
 
     // A meeting is never without a slot, even between two instructions.
     expect booked.all(was => @is_booked(was.meeting))
+  }
+
+  // Whoever drops out is released at once, and no reminder or lapse is left for a later call.
+  expect not @entries.any(entry => dropped.any(gone => is_same(entry, gone)))
+  expect not @entries.any(entry => @is_overdue(entry))
+  for was in before {
+    if not was.is_firm and not @entries.any(entry => is_same(entry, was)) {
+      expect @may_release(was, dropped, before, outcome)
+    }
   }
 
   for was in booked {
@@ -103,6 +117,63 @@ fn Service.record(edit self, event: Event) {
   }
 }
 
+// Returns the held entries that can't stand, and remembers those that fall for silence alone.
+fn Service.drop_outs(edit self, event: Event) -> List<Entry> {
+  var dropped = List<Entry>()
+  for entry in @entries.filter(entry => not entry.is_firm) {
+    if @is_void(entry, event) {
+      dropped.push(entry)
+    } else if @is_overdue(entry) and entry.reminders == @policy.max_reminders {
+      dropped.push(entry)
+      @lapses += 1
+
+      // Someone who ignores a request to move isn't asked again, for any time.
+      time = if @is_booked(entry.meeting) { @requests[entry.meeting].window } else { entry.time }
+      @refused.push(Entry { ..entry, time })
+    }
+  }
+
+  dropped
+}
+
+fn Service.is_void(self, entry: Entry, event: Event) -> Bool {
+  not @requests.has(entry.meeting)
+    or @has_refused(entry)
+    or not @can_attend(entry.person, entry.time)
+    or entry.time.start <= @now
+    or @entries.any(slot => {
+      is_reported = event is :existing(existing) and existing.request.id == slot.meeting
+      has_begun = slot.is_firm and slot.meeting == entry.meeting and slot.time.start <= @now
+      has_begun or (is_reported and clash(slot, entry))
+    })
+}
+
+fn Service.is_overdue(self, entry: Entry) -> Bool {
+  not entry.is_accepted and entry.last_asked is some(asked) and asked + @policy.patience <= @now
+}
+
+// Nobody loses a hold for nothing, as they would if their silence counted too soon.
+fn Service.may_release(
+  self,
+  entry: Entry,
+  dropped: [Entry],
+  before: [Entry],
+  outcome: Outcome,
+) -> Bool {
+  if dropped.has(entry) { return true }
+
+  // Otherwise the whole hold has to fall.
+  if @entries.any(other => other.hold == entry.hold) { return false }
+  fellows = before.filter(other => other.hold == entry.hold)
+  is_displacing = before.any(slot => slot.is_firm and fellows.any(fellow => clash(fellow, slot)))
+  is_displacing
+    or @is_booked(entry.meeting)
+    or dropped.any(other => other.hold == entry.hold)
+    or outcome.instructions.any(each => {
+      each.action == :invite and @outranks(each.meeting, entry.meeting)
+    })
+}
+
 fn Service.carry_out(edit self, instruction: Instruction, before: [Entry]) {
   Instruction { action, meeting, hold, person, time, .. } = instruction
   named = Entry { meeting, hold, person, time }
@@ -117,7 +188,7 @@ fn Service.carry_out(edit self, instruction: Instruction, before: [Entry]) {
       expect instruction.displaces.has(other.meeting)
     }
 
-    @entries.push(named)
+    @entries.push(Entry { ..named, last_asked: @now })
     return
   }
 
@@ -125,7 +196,11 @@ fn Service.carry_out(edit self, instruction: Instruction, before: [Entry]) {
   expect before.any(entry => is_same(entry, named))
   at = @entries.find_where(entry => is_same(entry, named)) else panic("there's no such entry")
   match action {
-    :invite | :remind => expect not @entries[at].is_accepted
+    :invite | :remind => {
+      expect @is_overdue(@entries[at]) and @entries[at].reminders < @policy.max_reminders
+      @entries[at].last_asked = @now
+      @entries[at].reminders += 1
+    }
     :confirm => {
       expect @entries[at].is_accepted and not @entries[at].is_firm
       expect not @entries.any(other => other.is_firm and clash(other, named))
