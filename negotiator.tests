@@ -244,6 +244,16 @@ test "an open time ends a request to move" {
     == "release board 9 ann bob; invite board 11 ann bob; release sync 10 ann"
 }
 
+test "a move that loses its time doesn't take one that has opened for the more important meeting" {
+  var desk = office(1)
+  _ = desk.hears(free("ann", hours(9, 13), [hours(10, 12)]))
+  _ = desk.hears(booked("sync", "ann", 9))
+  expect desk.hears(wants("board", "ann", hours(9, 12), 2))
+    == "invite board 9 ann; invite sync 12 ann"
+  expect desk.hears(free("ann", hours(9, 11)))
+    == "release sync 12 ann; release board 9 ann; invite board 10 ann"
+}
+
 test "a meeting isn't asked to move if it's as important, has nowhere to go or is about to start" {
   var desk = office()
   (existing, hour) = each(

@@ -97,6 +97,8 @@ pub fn Meeting.find_agreed_hold(self) -> Int? {
 
 pub fn Meeting.is_displacing(self) -> Bool { @holds.any(hold => not hold.displaces.is_empty()) }
 
+pub fn Meeting.waits_for(self, id: Str) -> Bool { @holds.any(hold => hold.displaces.has(id)) }
+
 pub fn Meeting.is_in_the_way_of(self, hold: Hold) -> Bool {
   @booking is some(booking) and booking.clashes(hold)
 }

@@ -60,6 +60,8 @@ fn Negotiator.tend_moves(edit self, now: Moment) -> List<Instruction> {
   for id in @displaced() {
     at = @position_of(id)
     if not @meetings[at].holds.is_empty() { continue }
+    instructions += @stop_waiting_if_open(id, now)
+    if not @meetings.any(meeting => meeting.waits_for(id)) { continue }
     if @board(now).best_move(@meetings[at]) is some(proposal) {
       instructions += @place(at, proposal, now)
     } else {
@@ -70,6 +72,21 @@ fn Negotiator.tend_moves(edit self, now: Moment) -> List<Instruction> {
   }
 
   instructions + @call_off_needless_moves()
+}
+
+// Releases each hold that waits for this move though its meeting has an open time. Otherwise the
+// move could take that very time.
+fn Negotiator.stop_waiting_if_open(edit self, id: Str, now: Moment) -> List<Instruction> {
+  claim spares_protected(result, @calendars)
+
+  var releases = List<Instruction>()
+  while @meetings.find_where(meeting => {
+    meeting.waits_for(id) and @board(now).best_open(meeting) is not none
+  }) is some(at) {
+    releases += @meetings[at].release_holds()
+  }
+
+  releases
 }
 
 fn Negotiator.call_off_needless_moves(edit self) -> List<Instruction> {

@@ -183,6 +183,7 @@ fn Service.carry_out(edit self, instruction: Instruction, before: [Entry]) {
     expect request.required.any(seat => seat.person == person or seat.delegates.has(person))
     expect request.window.start <= time.start and time.end <= request.window.end
     expect time.end - time.start == request.length and not @has_refused(named)
+    if not @entries.any(entry => entry.hold == hold) { @check_need_to_move(instruction) }
     for other in @entries.filter(other => clash(other, named)) {
       expect other.is_firm and @outranks(meeting, other.meeting)
       expect instruction.displaces.has(other.meeting)
@@ -207,6 +208,18 @@ fn Service.carry_out(edit self, instruction: Instruction, before: [Entry]) {
       @entries[at].is_firm = true
     }
     :release => _ = @entries.remove(at)
+  }
+}
+
+// A new hold only asks for a move on behalf of meetings that have no open time.
+fn Service.check_need_to_move(self, first: Instruction) {
+  slot = @entries.filter(entry => entry.meeting == first.meeting and entry.is_firm)
+  expect first.moves_from == slot.first()?.time
+  if not first.displaces.is_empty() { expect @open_times(@requests[first.meeting]) == [] }
+  for waiting in @entries {
+    if not waiting.is_firm and slot.any(entry => clash(entry, waiting)) {
+      expect @open_times(@requests[waiting.meeting]) == []
+    }
   }
 }
 
@@ -251,12 +264,17 @@ pub fn Service.missed_times(self, request: Request) -> List<Span> {
     return []
   }
 
+  @open_times(request)
+    .filter(time => is_displacing or not own.any(entry => overlap(entry.time, time)))
+}
+
+// The meeting's own holds don't count as taken.
+fn Service.open_times(self, request: Request) -> List<Span> {
   @times_left(request).filter(time => {
-    (is_displacing or not own.any(entry => overlap(entry.time, time)))
-      and request.required.all(seat => {
-        @is_open(request.id, seat.person, time)
-          or seat.delegates.any(delegate => @is_open(request.id, delegate, time))
-      })
+    request.required.all(seat => {
+      @is_open(request.id, seat.person, time)
+        or seat.delegates.any(delegate => @is_open(request.id, delegate, time))
+    })
   })
 }
 
