@@ -135,21 +135,19 @@ fn best_by_trying_all(board: Board, meeting: Meeting) -> Plan? {
   best
 }
 
-const team: List<Text> = ["ann", "bob", "cy", "dee", "eve", "flo", "gus", "hal"]
-
 // Draws one crowded morning. Most of its times are multiples of `unit`.
 data Dice { rng: random.Rng, unit: Duration, headcount: Int }
 
-fn Dice.person(edit self) -> Text { team[@rng.below(@headcount)] }
+fn Dice.person(edit self) -> Text { "person {@rng.below(@headcount)}" }
 
 fn Dice.span(edit self, shortest: Int, spread: Int) -> Span {
   start = at(1) + @rng.below(10) * @unit + if @rng.below(12) == 0 { 7m } else { 0m }
   Span { start, end: start + (shortest + @rng.below(spread + 1)) * @unit }
 }
 
-fn Dice.seats(edit self, most: Int, delegate_tenths: Int) -> List<Seat> {
+fn Dice.seats(edit self, least: Int, most: Int, delegate_tenths: Int) -> List<Seat> {
   var seats = List<Seat>()
-  for _ in 0..=@rng.below(most) {
+  for _ in 0..least + @rng.below(most - least + 1) {
     var seat = Seat { person: @person() }
     for _ in 0..2 {
       if @rng.below(10) < delegate_tenths { seat.delegates.push(@person()) }
@@ -165,7 +163,7 @@ fn Dice.seats(edit self, most: Int, delegate_tenths: Int) -> List<Seat> {
 fn Dice.other_meeting(edit self, id: Str) -> Meeting {
   time = @span(1, 1)
   window = if @rng.below(6) == 0 { @span(6, 8) } else { hours(0, 7 + @rng.below(4)) }
-  required = @seats(2, 2)
+  required = @seats(1, 2, 2)
   request = Request { id, priority: @rng.below(4), length: time.end - time.start, window, required }
   guests = required.map(seat => seat.person)
   is_only_held = @rng.below(8) == 0
@@ -189,8 +187,23 @@ fn Dice.other_meeting(edit self, id: Str) -> Meeting {
   meeting
 }
 
-// Returns how many meetings the best plan moves.
-fn compare_with_model(seed: Int) -> Int {
+// How large a morning's request is. The last is too large for the search to promise the best.
+table Scale | least_seats: Int | most_seats: Int | least_people: Int | delegate_tenths: Int {
+  small     | 1                | 5               | 3                 | 6
+  full      | 6                | 12              | 9                 | 4
+  over      | 13               | 16              | 9                 | 2
+}
+
+// The last meeting is the one that needs room.
+data Morning { policy: Policy, calendars: Map<Text, Calendar>, meetings: List<Meeting> }
+
+fn Morning.board(self) -> Board {
+  Board { policy: @policy, calendars: @calendars, meetings: @meetings, now: at(0) }
+}
+
+fn Morning.wanted(self) -> read Meeting { @meetings[@meetings.size - 1] }
+
+fn Morning.new(seed: Int, scale: Scale) -> Morning {
   var rng = random.new(seed)
   unit = [20m, 30m][rng.below(2)]
   policy = Policy {
@@ -198,13 +211,13 @@ fn compare_with_model(seed: Int) -> Int {
     notice: [1h, 83m][rng.below(2)],
   }
 
-  var dice = Dice { unit, headcount: 3 + rng.below(6), rng }
+  var dice = Dice { unit, headcount: scale.least_people + rng.below(6), rng }
 
   var calendars = Map<Text, Calendar>()
-  for person in team[..dice.headcount] {
+  for number in 0..dice.headcount {
     free = [Span { start: at(1), end: at(1) + (12 + dice.rng.below(8)) * unit }]
     protected = List.filled_by(dice.rng.below(3) / 2, _ => dice.span(1, 1))
-    calendars[person] = Calendar.new(free, protected)
+    calendars["person {number}"] = Calendar.new(free, protected)
   }
 
   var meetings = List<Meeting>()
@@ -212,32 +225,44 @@ fn compare_with_model(seed: Int) -> Int {
     meetings.push(dice.other_meeting("other {number}"))
   }
 
-  length = (2 + dice.rng.below(4)) * unit
+  // Among many seats, one is nearly always blocked if the meeting is long.
+  length = (2 + dice.rng.below(if scale == :small { 4 } else { 2 })) * unit
   request = Request {
     id: "board",
-    priority: 3 + dice.rng.below(6),
+    priority: (if scale == :small { 3 } else { 4 }) + dice.rng.below(6),
     length,
     window: dice.span(5, 3),
-    required: dice.seats(5, 6),
+    required: dice.seats(scale.least_seats, scale.most_seats, scale.delegate_tenths),
   }
 
   var meeting = Meeting.new(request, 1)
   if dice.rng.below(4) == 0 { meeting.rule_out(dice.person(), dice.span(1, 1)) }
   meetings.push(meeting)
+  Morning { policy, calendars, meetings }
+}
 
-  board = Board { policy, calendars, meetings, now: at(0) }
-  expected = best_by_trying_all(board, meeting)
-  expect board.best_plan(meeting) == expected
+// Returns how many meetings the best plan moves.
+fn compare_with_model(seed: Int, scale: Scale) -> Int {
+  morning = Morning(seed, scale)
+  expected = best_by_trying_all(morning.board(), morning.wanted())
+  expect morning.board().best_plan(morning.wanted()) == expected
   expected?.moves.size else 0
 }
 
 test "no workable choice of time and people disturbs less than the one that's taken" (seed: Int) {
   set_time_limit(120s)
-  _ = compare_with_model(seed)
+  _ = compare_with_model(seed, :small)
 }
 
 test "that holds on a thousand fixed mornings, many of which move several meetings" {
   set_time_limit(120s)
-  moves = List.filled_by(1000, seed => compare_with_model(seed))
+  moves = List.filled_by(1000, seed => compare_with_model(seed, :small))
   expect moves.count(count => count >= 1) >= 300 and moves.count(count => count >= 3) >= 30
+}
+
+test "that holds for 6 to 12 seats, and for more while the effort lasts" {
+  set_time_limit(120s)
+  scale = each(Scale.full, :over)
+  moves = List.filled_by(120, seed => compare_with_model(seed, scale))
+  expect moves.count(count => count >= 1) >= 30 and moves.count(count => count >= 4) >= 5
 }

@@ -5,4 +5,7 @@ set -e
 stet build --lib c negotiator.stet -o go/lib
 cd go
 go vet ./...
-go test -race -count=1 ./...
+go test -race -count=1 -skip Model ./...
+
+# The race detector would make the model ten times as slow.
+go test -count=1 -run Model .
