@@ -10,7 +10,7 @@ const most_exact_delegates = 2
 const allowance = 10_000_000
 const cost_of_a_move = 300
 
-type Allowance = Int where 0 <= it <= allowance
+pub type Allowance = Int where 0 <= it <= allowance
 
 // What's left is none if there's no limit.
 pub type Effort { left: Allowance? }
@@ -18,8 +18,10 @@ pub type Effort { left: Allowance? }
 pub fn Effort.new(request: Request) -> Effort {
   is_large = request.required.size > most_exact_seats
     or request.required.any(seat => seat.delegates.size > most_exact_delegates)
-  Effort { left: if is_large { allowance } else { none } }
+  if is_large { Effort.up_to(allowance) } else { Effort { left: none } }
 }
+
+pub fn Effort.up_to(left: Allowance) -> Effort { Effort { left } }
 
 pub fn Effort.is_spent(self) -> Bool { @left == 0 }
 

@@ -3,6 +3,7 @@
 
 import random
 import ./calendar { Calendar }
+import ./effort { Effort }
 import ./hold { Hold }
 import ./meeting { Meeting }
 import ./policy { Policy }
@@ -39,10 +40,10 @@ fn every_step(board: Board, request: Request) -> List<Span> {
 }
 
 // Lists every way to fill the seats with people who pass the test, first seat's first person first.
-fn every_cast(request: Request, can_come: fn(Str) -> Bool) -> List<List<Text>> {
+fn every_cast(request: Request, is_able: fn(Str) -> Bool) -> List<List<Text>> {
   var casts: List<List<Text>> = [[]]
   for seat in request.required {
-    people = ([seat.person] + seat.delegates).filter(person => can_come(person))
+    people = ([seat.person] + seat.delegates).filter(person => is_able(person))
     casts = casts.flat_map(cast => people.map(person => cast + [person]))
   }
 
@@ -106,33 +107,84 @@ fn with_moves(board: Board, proposal: Proposal, displaced: [Meeting]) -> Plan? {
   plan
 }
 
+fn can_come(board: Board, meeting: Meeting, person: Str, time: Span) -> Bool {
+  may_be_asked(board, meeting, person, time)
+    and board.meetings.all(other => gives_way(board, other, meeting, person, time))
+}
+
+fn in_the_way(board: Board, cast: [Text], time: Span) -> List<Meeting> {
+  var displaced = List<Meeting>()
+  for person in cast {
+    for other in board.meetings {
+      if is_booked(other, person, time) { displaced.push_unique(other) }
+    }
+  }
+
+  displaced
+}
+
+// A time and a cast, which may not be workable.
+data Option { proposal: Proposal, displaced: List<Meeting>, disturbance: (Int, Int, Int) }
+
+fn Option.new(board: Board, meeting: Meeting, time: Span, cast: [Text]) -> Option {
+  var proposal = proposal_for(meeting.request, time, cast)
+  displaced = in_the_way(board, cast, time)
+  proposal.displaces = displaced.map(other => other.request.id)
+  top_priority = displaced.map(other => other.request.priority).max() else 0
+  Option { disturbance: (displaced.size, top_priority, proposal.stand_ins), proposal, displaced }
+}
+
+fn Option.plan(self, board: Board) -> Plan? { with_moves(board, @proposal, @displaced) }
+
+fn every_option(board: Board, meeting: Meeting, time: Span) -> List<Option> {
+  every_cast(meeting.request, person => can_come(board, meeting, person, time))
+    .map(cast => Option(board, meeting, time, cast))
+}
+
 fn best_by_trying_all(board: Board, meeting: Meeting) -> Plan? {
   var best: Plan? = none, least = (Int.max_value(), 0, 0)
   for time in every_step(board, meeting.request) {
-    casts = every_cast(meeting.request, person => {
-      may_be_asked(board, meeting, person, time)
-        and board.meetings.all(other => gives_way(board, other, meeting, person, time))
-    })
-
-    for cast in casts {
-      var proposal = proposal_for(meeting.request, time, cast), displaced = List<Meeting>()
-      for person in cast {
-        for other in board.meetings {
-          if is_booked(other, person, time) { displaced.push_unique(other) }
-        }
-      }
-
-      proposal.displaces = displaced.map(other => other.request.id)
-      top_priority = displaced.map(other => other.request.priority).max() else 0
-      disturbance = (displaced.size, top_priority, proposal.stand_ins)
-      if disturbance < least and with_moves(board, proposal, displaced) is some(plan) {
+    for option in every_option(board, meeting, time) {
+      if option.disturbance < least and option.plan(board) is some(plan) {
         best = plan
-        least = disturbance
+        least = option.disturbance
       }
     }
   }
 
   best
+}
+
+// Gives each seat in turn to whoever adds the fewest moves, of those whose meetings could each
+// move.
+fn seat_by_seat(board: Board, meeting: Meeting, time: Span) -> Option? {
+  var cast = List<Text>()
+  for seat in meeting.request.required {
+    people = ([seat.person] + seat.delegates).filter(person => {
+      can_come(board, meeting, person, time) and in_the_way(board, [person], time).all(other => {
+        not other.holds.is_empty() or new_time(board, other, []) is not none
+      })
+    })
+
+    cast.push(try people.min_by(person => in_the_way(board, cast + [person], time).size))
+  }
+
+  Option(board, meeting, time, cast)
+}
+
+// The first time in the window, and the first after each booking of a required person.
+fn fresh_starts(board: Board, meeting: Meeting) -> List<Span> {
+  times = every_step(board, meeting.request)
+  var starts = copy times.first_items(1)
+  for other in board.meetings {
+    if other.booking is some(slot)
+        and meeting.request.required.any(seat => is_on(slot, seat.person, slot.time))
+        and times.first_where(time => time.start >= slot.time.end) is some(time) {
+      starts.push_unique(time)
+    }
+  }
+
+  starts
 }
 
 // Draws one crowded morning. Most of its times are multiples of `unit`.
@@ -265,4 +317,52 @@ test "that holds for 6 to 12 seats, and for more while the effort lasts" {
   scale = each(Scale.full, :over)
   moves = List.filled_by(120, seed => compare_with_model(seed, scale))
   expect moves.count(count => count >= 1) >= 30 and moves.count(count => count >= 4) >= 5
+}
+
+// Cuts the search short after this much work, and returns the plan that it settles for.
+fn Morning.hurried(self, work: Int) -> Plan? {
+  board = @board()
+  meeting = @wanted()
+  found = board.best_plan_within(meeting, Effort.up_to(work))
+  var disturbance = (Int.max_value(), 0, 0)
+  if found is some(plan) {
+    // It's one of the workable plans, down to each new time.
+    expect every_step(board, meeting.request).has(plan.proposal.time)
+    option = every_option(board, meeting, plan.proposal.time)
+        .first_where(each => each.proposal == plan.proposal and each.plan(board) == plan)
+      else panic("the model has no such plan")
+    disturbance = option.disturbance
+  }
+
+  // It's no worse than filling the seats one after another.
+  for time in fresh_starts(board, meeting) {
+    if seat_by_seat(board, meeting, time) is some(option) and option.disturbance < disturbance {
+      expect option.plan(board) is none
+    }
+  }
+
+  found
+}
+
+type Work = Int where 0 <= it <= 5000
+
+test "a search that runs out of effort settles for a plan that works" (seed: Int, work: Work) {
+  set_time_limit(120s)
+  _ = Morning(seed, :small).hurried(work)
+}
+
+test "that holds on fixed mornings, some of which get a worse plan than the best" {
+  set_time_limit(120s)
+  var settled = 0, worse = 0
+  for seed in 0..300 {
+    morning = Morning(seed, if seed % 3 == 0 { :full } else { :small })
+    best = morning.board().best_plan(morning.wanted())
+    for work in [0, 30, 600] {
+      found = morning.hurried(work)
+      if found is not none { settled += 1 }
+      if found != best { worse += 1 }
+    }
+  }
+
+  expect settled >= 200 and worse >= 10
 }

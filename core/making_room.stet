@@ -35,6 +35,12 @@ data Best { plan: Plan, rank: Rank }
 pub fn Board.best_plan(self, meeting: Meeting) -> Plan? {
   claim if result is some(plan) { plan.spares_protected(@calendars) }
 
+  @best_plan_within(meeting, Effort(meeting.request))
+}
+
+pub fn Board.best_plan_within(self, meeting: Meeting, allowed: Effort) -> Plan? {
+  claim if result is some(plan) { plan.spares_protected(@calendars) }
+
   diaries = @diaries(meeting)
   benches = try benches_for(diaries, meeting, [])
   var starts = Starts(), seen = Set<Moment>(), trials = List<Trial>()
@@ -50,7 +56,7 @@ pub fn Board.best_plan(self, meeting: Meeting) -> Plan? {
 
   // Looking for new times is the slow part. So each round allows one more move, at every time, and
   // the first round in which anything works is the last.
-  var best: Best? = none, quota: Size = 0, effort = Effort(meeting.request)
+  var best: Best? = none, quota: Size = 0, effort = copy allowed
   while best is none and not trials.is_empty() {
     invariant every trial in trials { trial.lineup.spares_protected(@calendars) }
 

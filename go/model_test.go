@@ -134,6 +134,19 @@ func (d *day) bestByTryingAll() (best *plan) {
 	return best
 }
 
+// seatBySeat gives each seat in turn to whoever adds the fewest moves.
+func (d *day) seatBySeat(start int) (cast []int) {
+	moves := func(person int) int {
+		rank, _ := d.disturbance(start, append(slices.Clone(cast), person), nil)
+		return rank[0]
+	}
+	for seat := range d.seats {
+		people := []int{3 * seat, 3*seat + 1, 3*seat + 2}
+		cast = append(cast, slices.MinFunc(people, func(a, b int) int { return moves(a) - moves(b) }))
+	}
+	return cast
+}
+
 // libraryPlan reports the day to the library, and reads its plan from the invitations.
 func (d *day) libraryPlan(t *testing.T) *plan {
 	n, err := New(Policy{MaxHolds: 1, Step: time.Hour, Patience: time.Hour})
@@ -201,5 +214,25 @@ func TestModelAgreesForTwelveSeats(t *testing.T) {
 	})
 	if placed.Load() < 8 || stuck.Load() < 2 {
 		t.Fatal("too few days of one kind:", placed.Load(), "placed and", stuck.Load(), "stuck")
+	}
+}
+
+// These requests are too large for the search to finish within its allowance of work.
+func TestModelAcceptsWhatALargeRequestSettlesFor(t *testing.T) {
+	for seed := range 8 {
+		d := newDay(int64(seed), 40+20*(seed%2), 2+seed%3, 12)
+		found := d.libraryPlan(t)
+		if found == nil || len(found.cast) != d.seats {
+			t.Fatal("day", seed, "got no plan for every seat:", found)
+		}
+		expectEqual(t, found, d.work(found.start, found.cast))
+
+		rank, _ := d.disturbance(found.start, found.cast, nil)
+		for start := 0; start+d.length <= d.windowEnd; start++ {
+			cast := d.seatBySeat(start)
+			if quick, _ := d.disturbance(start, cast, nil); slices.Compare(quick[:], rank[:]) < 0 && d.work(start, cast) != nil {
+				t.Fatal("day", seed, "settled for", rank, "though filling seat by seat gives", quick)
+			}
+		}
 	}
 }
