@@ -1,7 +1,7 @@
 // Pursues a meeting time across busy calendars. The service reports each event with the time, and
 // carries out the instructions that come back. Nothing here reads a clock or sends anything.
 
-part core/events, core/pursuit, core/moves
+part core/events, core/pursuit, core/moves, core/rules
 
 // A panic would cost the service every negotiation that's under way.
 must only panic explicitly
@@ -9,7 +9,8 @@ must only panic explicitly
 import bytes { Bytes }
 import ./core/calendar { Calendar, is_unprotected }
 import ./core/hold {
-  Hold, Instruction, only_releases, reported_slot, spares_protected, without_fleeting_invitations,
+  Entry, Hold, Instruction, net_effect, only_releases, reported_slot, spares_protected,
+  without_fleeting_invitations,
 }
 import ./core/meeting { Meeting }
 import ./core/policy { Policy, ValidPolicy }
@@ -85,6 +86,17 @@ export fn Negotiator.new(policy: Policy) -> Negotiator fails Problem {
 export fn Negotiator.report(edit self, now: Moment, event: Event) -> Outcome fails Problem {
   claim if succeeds { spares_protected(result.instructions, @calendars) }
   claim if fails { identical(self, old self) }
+
+  // The instructions take the calendars from the old holds and bookings to the new ones, so no
+  // release or invitation is lost. The service enters existing meetings, and keeps those that end.
+  claim if succeeds {
+    every entry: Entry {
+      entry.time.end <= now
+        or (event is :existing(existing) and existing.request.id == entry.meeting)
+        or copies(@meetings, entry)
+          == copies(old @meetings, entry) + net_effect(result.instructions, entry)
+    }
+  }
 
   // What's protected is what the service last reported.
   claim if succeeds and event is :availability(reported) {

@@ -4,6 +4,12 @@ part of negotiator
 
 fn Negotiator.apply(edit self, event: Event) -> List<Instruction> fails Problem {
   claim if succeeds { only_releases(result) } else { identical(self, old self) }
+  claim if succeeds {
+    every entry: Entry {
+      (event is :existing(existing) and existing.request.id == entry.meeting)
+        or copies(@meetings, entry) == copies(old @meetings, entry) + net_effect(result, entry)
+    }
+  }
 
   match event {
     :availability(availability) => @set_availability(availability)
@@ -41,15 +47,22 @@ fn Negotiator.add_request(edit self, request: Request) -> List<Instruction> fail
 // Real calendars have clashes, so this is taken even if it overlaps another booking. Holds give
 // way.
 fn Negotiator.add_existing(edit self, existing: Existing) -> List<Instruction> fails Problem {
+  claim if succeeds {
+    every entry: Entry {
+      existing.request.id == entry.meeting
+        or copies(@meetings, entry) == copies(old @meetings, entry) + net_effect(result, entry)
+    }
+  }
+
   Existing { request, start } = existing
   @check_new(request)
 
   slot = Span { start, end: start + request.length }
   var releases = List<Instruction>()
   for edit meeting in @meetings {
-    for seat in request.required {
-      releases += meeting.dismiss_where_busy(seat.person, time => time.overlaps(slot))
-    }
+    invariant follows(@meetings, old @meetings, releases)
+
+    releases += meeting.give_way_to(request.required, slot)
   }
 
   @meetings.push(Meeting.existing(request, @policy.max_holds, slot))

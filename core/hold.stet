@@ -73,9 +73,15 @@ pub spec fn Hold.is_accepted_for(self, required: [Seat]) -> Bool {
 // when a stand-in is found for a hold, which then falls for another reason.
 pub fn without_fleeting_invitations(instructions: [Instruction]) -> List<Instruction> {
   claim every each in result { instructions.has(each) }
+  claim every entry: Entry { net_effect(result, entry) == net_effect(instructions, entry) }
+  claim every each in instructions { each.action is :invite | :release or result.has(each) }
 
   var kept = List<Instruction>()
-  for instruction in instructions {
+  for done, instruction in instructions {
+    invariant every entry: Entry {
+      net_effect(kept, entry) == net_effect(instructions[..done], entry)
+    }
+
     if instruction.action == :release
         and kept.find_where(each => each.is_undone_by(instruction)) is some(at) {
       _ = kept.remove(at)
@@ -88,7 +94,53 @@ pub fn without_fleeting_invitations(instructions: [Instruction]) -> List<Instruc
 }
 
 fn Instruction.is_undone_by(self, release: Instruction) -> Bool {
-  @action == :invite and @hold == release.hold and @person == release.person
+  @action == :invite
+    and @hold == release.hold
+    and @person == release.person
+    and @meeting == release.meeting
+    and @time == release.time
+}
+
+// A hold or a booking, on one person's calendar.
+pub spec data Entry { meeting: Text, hold: Int, person: Text, time: Span }
+
+pub spec fn Instruction.is_about(self, entry: Entry) -> Bool {
+  @meeting == entry.meeting
+    and @hold == entry.hold
+    and @person == entry.person
+    and @time == entry.time
+}
+
+pub spec fn Instruction.effect_on(self, entry: Entry) -> Int {
+  if @is_about(entry) { @action.effect() } else { 0 }
+}
+
+pub spec fn Action.effect(self) -> Int {
+  match self {
+    :invite => 1
+    :release => -1
+    :remind | :confirm => 0
+  }
+}
+
+// How many times these instructions add the entry, less how many times they remove it.
+pub spec fn net_effect(instructions: [Instruction], entry: Entry) -> Int {
+  instructions.sum(each => each.effect_on(entry))
+}
+
+// How many times this hold puts the entry on a calendar, if it's a hold of the entry's meeting.
+pub spec fn Hold.copies(self, entry: Entry) -> Int {
+  claim result >= 0
+
+  if @number == entry.hold and @time == entry.time { @times_invited(entry.person) } else { 0 }
+}
+
+pub spec fn Hold.times_invited(self, person: Str) -> Int {
+  @guests.count(guest => guest.person == person)
+}
+
+pub spec fn Hold.has_no_guest_twice(self) -> Bool {
+  every guest in @guests { @times_invited(guest.person) == 1 }
 }
 
 // Whether these instructions ask for this action on the calendar of each of the hold's guests.

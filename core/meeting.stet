@@ -4,8 +4,10 @@
 
 import bytes { Bytes }
 import ./calendar { Calendar, is_unprotected }
-import ./hold { Action, Guest, Hold, Instruction, only_releases, reported_slot, tells_all }
-import ./policy { Policy }
+import ./hold {
+  Action, Entry, Guest, Hold, Instruction, net_effect, only_releases, reported_slot, tells_all,
+}
+import ./policy { Policy, ValidPolicy }
 import ./request { Request, Seat }
 import ./span { Span }
 
@@ -23,6 +25,7 @@ pub type Meeting {
   pub readonly refusals: List<Refusal> = [],
 }
   claim @holds.size <= @max_holds
+  claim every hold in @holds { hold.has_no_guest_twice() }
   claim if @booking is some(booking) { booking.is_accepted_for(@request.required) }
 
   // Nobody counts as having accepted a time unless they did.
@@ -45,6 +48,20 @@ pub type Meeting {
   claim every method except [confirm, abandon] { @booking == old @booking }
 
 pub Meeting is Bytes
+
+// How many times this meeting has the entry on a calendar.
+pub spec fn Meeting.copies(self, entry: Entry) -> Int {
+  if @request.id != entry.meeting { return 0 }
+  @holds.sum(hold => hold.copies(entry))
+    + if @booking is some(slot) { slot.copies(entry) } else { 0 }
+}
+
+// Whether carrying out the instructions takes the calendars from what `was` has to what this has.
+pub spec fn Meeting.follows(self, was: Meeting, instructions: [Instruction]) -> Bool {
+  every entry: Entry {
+    @copies(entry) == was.copies(entry) + net_effect(instructions, entry)
+  }
+}
 
 pub spec fn Meeting.is_holding(self, time: Span, person: Str) -> Bool {
   any hold in @holds {
@@ -70,6 +87,8 @@ pub fn Meeting.new(take request: Request, max_holds: HoldLimit) -> Meeting {
 
 // The service vouches that each required person has accepted a meeting that's already arranged.
 pub fn Meeting.existing(take request: Request, max_holds: HoldLimit, time: Span) -> Meeting {
+  claim result.request == request and result.holds.is_empty()
+
   var guests = List<Guest>()
   for seat in request.required {
     guests.push_unique(Guest { person: seat.person, last_asked: time.start, has_accepted: true })
@@ -103,6 +122,17 @@ pub fn Meeting.is_in_the_way_of(self, hold: Hold) -> Bool {
   @booking is some(booking) and booking.clashes(hold)
 }
 
+// Whether it's over, or no longer fits its window.
+pub fn Meeting.is_finished(self, policy: ValidPolicy, now: Moment) -> Bool {
+  claim if result {
+    every entry: Entry { entry.time.end <= now or @copies(entry) == 0 }
+  }
+
+  if not @holds.is_empty() { return false }
+  if @booking is some(booking) { return booking.time.end <= now }
+  @request.first_time(now + policy.notice, policy.step) is none
+}
+
 pub fn Meeting.empty_seats(self, place: Size) -> List<Seat> {
   require place < @holds.size
 
@@ -118,8 +148,18 @@ pub fn Meeting.place_hold(
   displaces: [Text] = [],
 ) -> List<Instruction> {
   require @has_room()
+  claim @follows(old self, result)
+  claim every each in result {
+    each.action == :invite and each.time == time and people.has(each.person)
+  }
 
-  guests = people.map(person => Guest { person, last_asked: now })
+  var guests = List<Guest>()
+  for person in people {
+    invariant every guest in guests { people.has(guest.person) }
+
+    guests.push_unique(Guest { person, last_asked: now })
+  }
+
   hold = Hold { number, time, guests, displaces }
   invitations = @tell_all(:invite, hold)
   @holds.push(hold)
@@ -128,6 +168,8 @@ pub fn Meeting.place_hold(
 
 pub fn Meeting.invite(edit self, place: Int, person: Str, now: Moment) -> Instruction {
   require 0 <= place < @holds.size
+  proved require not @holds[place].has_guest(person)
+  claim @follows(old self, [result])
 
   @holds[place].guests.push(Guest { person, last_asked: now })
   @tell(:invite, @holds[place], person)
@@ -136,6 +178,7 @@ pub fn Meeting.invite(edit self, place: Int, person: Str, now: Moment) -> Instru
 // Each reminder starts a new wait, so after a long gap between calls nobody gets several at once.
 pub fn Meeting.remind(edit self, policy: Policy, now: Moment) -> List<Instruction> {
   claim every each in result { (old self).is_holding(each.time, each.person) }
+  claim @follows(old self, result)
 
   var reminders = List<Instruction>()
   for hold in @holds {
@@ -160,6 +203,8 @@ pub fn Meeting.accept(edit self, place: Int, person: Str) {
   require 0 <= place < @holds.size
   spec time = old @holds[place].time
 
+  claim @follows(old self, [])
+
   // An acceptance counts for one person, at one time.
   claim @has_acceptance(time, person) or not old @holds[place].has_guest(person)
   claim every hold in @holds {
@@ -178,6 +223,7 @@ pub fn Meeting.accept(edit self, place: Int, person: Str) {
 
 pub fn Meeting.set_displaced(edit self, place: Size, take ids: List<Text>) {
   require place < @holds.size
+  claim @follows(old self, [])
 
   @holds[place].displaces = ids
 }
@@ -190,6 +236,8 @@ pub fn Meeting.rule_out(edit self, person: Str, time: Span) {
 // Takes one guest off a hold. The other guests' answers stand.
 pub fn Meeting.dismiss(edit self, place: Int, person: Str) -> Instruction {
   require 0 <= place < @holds.size
+  proved require @holds[place].has_guest(person)
+  claim @follows(old self, [result])
 
   @holds[place].guests.retain(guest => guest.person != person)
   @tell(:release, @holds[place], person)
@@ -203,6 +251,7 @@ pub fn Meeting.dismiss_where_busy(
 ) -> List<Instruction> {
   claim every hold in @holds { not (hold.has_guest(person) and is_busy(hold.time)) }
   claim only_releases(result)
+  claim @follows(old self, result)
 
   var releases = List<Instruction>()
   for place in 0..@holds.size {
@@ -214,16 +263,33 @@ pub fn Meeting.dismiss_where_busy(
   releases
 }
 
+// Takes these seats' required people off each hold that overlaps the time.
+pub fn Meeting.give_way_to(edit self, seats: [Seat], time: Span) -> List<Instruction> {
+  claim only_releases(result)
+  claim @follows(old self, result)
+
+  var releases = List<Instruction>()
+  for seat in seats {
+    releases += @dismiss_where_busy(seat.person, held => held.overlaps(time))
+  }
+
+  releases
+}
+
 // Treats each guest who has ignored their last reminder as having declined. Whoever ignores a
 // request to move isn't asked again, or they could keep a more important meeting waiting for good.
 pub fn Meeting.dismiss_silent(edit self, policy: Policy, now: Moment) -> List<Instruction> {
   claim only_releases(result)
+  claim @follows(old self, result)
 
   var releases = List<Instruction>()
   for place in 0..@holds.size {
-    for guest in @holds[place].guests.filter(guest => guest.has_lapsed(policy, now)) {
-      @rule_out(guest.person, if @booking is none { @holds[place].time } else { @request.window })
-      releases.push(@dismiss(place, guest.person))
+    while @holds[place].guests.first_where(guest => guest.has_lapsed(policy, now)) is some(guest) {
+      invariant place < @holds.size and @follows(old self, releases)
+
+      person = copy guest.person
+      @rule_out(person, if @booking is none { @holds[place].time } else { @request.window })
+      releases.push(@dismiss(place, person))
     }
   }
 
@@ -232,6 +298,7 @@ pub fn Meeting.dismiss_silent(edit self, policy: Policy, now: Moment) -> List<In
 
 pub fn Meeting.release_hold(edit self, place: Int) -> List<Instruction> {
   require 0 <= place < @holds.size
+  claim @follows(old self, result)
 
   hold = @holds.remove(place)
   @tell_all(:release, hold)
@@ -240,6 +307,7 @@ pub fn Meeting.release_hold(edit self, place: Int) -> List<Instruction> {
 pub fn Meeting.release_where(edit self, is_unwanted: fn(Hold) -> Bool) -> List<Instruction> {
   claim @holds.size <= old @holds.size
   claim only_releases(result)
+  claim @follows(old self, result)
 
   var releases = List<Instruction>()
   while @holds.find_where(is_unwanted) is some(place) { releases += @release_hold(place) }
@@ -250,6 +318,7 @@ pub fn Meeting.release_where(edit self, is_unwanted: fn(Hold) -> Bool) -> List<I
 // It's too late to confirm a time that has begun, or to move a meeting that has.
 pub fn Meeting.release_begun_holds(edit self, now: Moment) -> List<Instruction> {
   claim only_releases(result)
+  claim @follows(old self, result)
 
   has_begun = @booking is some(booking) and booking.time.start <= now
   @release_where(hold => has_begun or hold.time.start <= now)
@@ -257,6 +326,7 @@ pub fn Meeting.release_begun_holds(edit self, now: Moment) -> List<Instruction> 
 
 pub fn Meeting.release_holds(edit self) -> List<Instruction> {
   claim only_releases(result)
+  claim @follows(old self, result)
   claim @holds.is_empty()
   claim every hold in old @holds { tells_all(result, :release, hold) }
 
@@ -281,6 +351,7 @@ pub fn Meeting.confirm(edit self, place: Int) -> List<Instruction> {
     each.action == :release or (each.time == agreed.time and agreed.has_guest(each.person))
   }
 
+  claim @follows(old self, result)
   claim @holds.is_empty()
   claim every other, hold in old @holds { other == place or tells_all(result, :release, hold) }
   claim if old @booking is some(slot) { tells_all(result, :release, slot) }
@@ -294,6 +365,7 @@ pub fn Meeting.confirm(edit self, place: Int) -> List<Instruction> {
 // Takes all of the meeting off the calendars.
 pub fn Meeting.abandon(edit self) -> List<Instruction> {
   claim only_releases(result)
+  claim @follows(old self, result)
   claim @holds.is_empty() and @booking is none
   claim every hold in old @holds { tells_all(result, :release, hold) }
   claim if old @booking is some(slot) { tells_all(result, :release, slot) }
@@ -321,6 +393,18 @@ fn Meeting.tell(self, action: Action, hold: Hold, person: Str) -> Instruction {
 fn Meeting.tell_all(self, action: Action, hold: Hold) -> List<Instruction> {
   proved require action != :confirm or hold.is_accepted_for(@request.required)
   claim tells_all(result, action, hold)
+  claim every each in result {
+    each.action == action
+      and each.meeting == @request.id
+      and each.hold == hold.number
+      and each.time == hold.time
+      and hold.has_guest(each.person)
+  }
+
+  claim every entry: Entry {
+    net_effect(result, entry)
+      == if @request.id == entry.meeting { action.effect() * hold.copies(entry) } else { 0 }
+  }
 
   hold.guests.map(guest => @tell(action, hold, guest.person))
 }

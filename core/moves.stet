@@ -6,6 +6,7 @@ part of negotiator
 fn Negotiator.make_room(edit self, at: Size, now: Moment) -> List<Instruction> {
   proved require at < @meetings.size, @meetings[at].has_room()
   claim spares_protected(result, @calendars)
+  claim follows(@meetings, old @meetings, result)
 
   plan = @board(now).best_plan(@meetings[at]) else return []
   var instructions = @bump_holds(plan.proposal)
@@ -26,6 +27,7 @@ fn Negotiator.bump_holds(edit self, proposal: Proposal) -> List<Instruction> {
   }
 
   claim spares_protected(result, @calendars)
+  claim follows(@meetings, old @meetings, result)
 
   var releases = List<Instruction>()
   for edit meeting in @meetings {
@@ -40,6 +42,7 @@ fn Negotiator.bump_holds(edit self, proposal: Proposal) -> List<Instruction> {
 // A meeting is no longer in a hold's way once it has moved or gone, or the guests have changed.
 fn Negotiator.update_displaced(edit self, at: Size) {
   proved require at < @meetings.size
+  claim follows(@meetings, old @meetings, [])
 
   for place in 0..@meetings[at].holds.size {
     hold = @meetings[at].holds[place]
@@ -55,9 +58,13 @@ fn Negotiator.update_displaced(edit self, at: Size) {
 // Finds another time for each move that has lost its hold, or else releases what waits for it.
 fn Negotiator.tend_moves(edit self, now: Moment) -> List<Instruction> {
   claim spares_protected(result, @calendars)
+  claim follows(@meetings, old @meetings, result)
 
   var instructions = @call_off_needless_moves()
   for id in @displaced() {
+    invariant spares_protected(instructions, @calendars)
+    invariant follows(@meetings, old @meetings, instructions)
+
     at = @position_of(id)
     if not @meetings[at].holds.is_empty() { continue }
     instructions += @stop_waiting_if_open(id, now)
@@ -65,19 +72,34 @@ fn Negotiator.tend_moves(edit self, now: Moment) -> List<Instruction> {
     if @board(now).best_move(@meetings[at]) is some(proposal) {
       instructions += @place(at, proposal, now)
     } else {
-      for edit meeting in @meetings {
-        instructions += meeting.release_where(hold => hold.displaces.has(id))
-      }
+      instructions += @stop_waiting(id)
     }
   }
 
   instructions + @call_off_needless_moves()
 }
 
+fn Negotiator.stop_waiting(edit self, id: Str) -> List<Instruction> {
+  claim spares_protected(result, @calendars)
+  claim follows(@meetings, old @meetings, result)
+
+  var releases = List<Instruction>()
+  for edit meeting in @meetings {
+    releases += meeting.release_where(hold => hold.displaces.has(id))
+  }
+
+  releases
+}
+
 // Releases each hold that waits for this move though its meeting has an open time. Otherwise the
 // move could take that very time.
 fn Negotiator.stop_waiting_if_open(edit self, id: Str, now: Moment) -> List<Instruction> {
+  claim every at, was in old @meetings {
+    if was.holds.is_empty() { @meetings.get(at) == was }
+  }
+
   claim spares_protected(result, @calendars)
+  claim follows(@meetings, old @meetings, result)
 
   var releases = List<Instruction>()
   while @meetings.find_where(meeting => {
@@ -91,6 +113,7 @@ fn Negotiator.stop_waiting_if_open(edit self, id: Str, now: Moment) -> List<Inst
 
 fn Negotiator.call_off_needless_moves(edit self) -> List<Instruction> {
   claim spares_protected(result, @calendars)
+  claim follows(@meetings, old @meetings, result)
 
   displaced = @displaced()
   var releases = List<Instruction>()

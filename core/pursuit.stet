@@ -5,6 +5,7 @@ part of negotiator
 // Whatever frees time comes before whatever takes it.
 fn Negotiator.advance(edit self, now: Moment) -> List<Instruction> {
   claim spares_protected(result, @calendars)
+  claim follows(@meetings, old @meetings, result)
 
   var instructions = List<Instruction>()
   for edit meeting in @meetings {
@@ -42,6 +43,7 @@ fn Negotiator.priority_at(self, at: Int) -> Int {
 fn Negotiator.confirm_if_agreed(edit self, at: Size) -> List<Instruction> {
   proved require at < @meetings.size
   claim spares_protected(result, @calendars)
+  claim follows(@meetings, old @meetings, result)
 
   if @meetings[at].booking is not none { return [] }
   place = @meetings[at].find_agreed_hold() else return []
@@ -68,6 +70,7 @@ fn Negotiator.confirm_if_agreed(edit self, at: Size) -> List<Instruction> {
 fn Negotiator.mend_holds(edit self, at: Size, now: Moment) -> List<Instruction> {
   proved require at < @meetings.size
   claim spares_protected(result, @calendars)
+  claim follows(@meetings, old @meetings, result)
 
   var instructions = List<Instruction>()
   var place: Size = 0
@@ -76,8 +79,9 @@ fn Negotiator.mend_holds(edit self, at: Size, now: Moment) -> List<Instruction> 
 
     if @stand_ins(@meetings[at], place, now) is some(people) {
       spec time = @meetings[at].holds[place].time
-      for person in people {
+      for done, person in people {
         invariant place < @meetings[at].holds.size and @meetings[at].holds[place].time == time
+        invariant every later in people[done..] { not @meetings[at].holds[place].has_guest(later) }
 
         instructions.push(@meetings[at].invite(place, person, now))
       }
@@ -97,6 +101,8 @@ fn Negotiator.stand_ins(self, meeting: Meeting, place: Size, now: Moment) -> Lis
   claim if result is some(people) {
     every person in people {
       is_unprotected(@calendars, person, meeting.holds[place].time)
+        and not meeting.holds[place].has_guest(person)
+        and people.count(each => each == person) == 1
     }
   }
 
@@ -112,6 +118,7 @@ fn Negotiator.stand_ins(self, meeting: Meeting, place: Size, now: Moment) -> Lis
 fn Negotiator.pursue_all(edit self, order: [Size], now: Moment) -> List<Instruction> {
   proved require every at in order { at < @meetings.size }
   claim spares_protected(result, @calendars)
+  claim follows(@meetings, old @meetings, result)
 
   var instructions = List<Instruction>()
   loop {
@@ -131,6 +138,7 @@ fn Negotiator.pursue_all(edit self, order: [Size], now: Moment) -> List<Instruct
 fn Negotiator.pursue(edit self, at: Size, now: Moment) -> List<Instruction> {
   proved require at < @meetings.size
   claim spares_protected(result, @calendars)
+  claim follows(@meetings, old @meetings, result)
 
   if @meetings[at].booking is not none { return [] }
 
@@ -153,6 +161,7 @@ fn Negotiator.place(edit self, at: Size, proposal: Proposal, now: Moment) -> Lis
   proved require at < @meetings.size, @meetings[at].has_room()
   proved require proposal.spares_protected(@calendars)
   claim spares_protected(result, @calendars)
+  claim follows(@meetings, old @meetings, result)
 
   @holds_placed += 1
   @meetings[at].place_hold(@holds_placed, proposal.time, proposal.people, now, proposal.displaces)
@@ -160,15 +169,13 @@ fn Negotiator.place(edit self, at: Size, proposal: Proposal, now: Moment) -> Lis
 
 // Drops the meetings that are over or no longer fit their windows, and returns the latter's ids.
 fn Negotiator.forget_finished(edit self, now: Moment) -> List<Text> {
-  var expired = List<Text>()
-  @meetings.retain(meeting => {
-    if not meeting.holds.is_empty() { return true }
-    if meeting.booking is some(booking) { return now < booking.time.end }
+  claim every entry: Entry {
+    entry.time.end <= now or copies(@meetings, entry) == copies(old @meetings, entry)
+  }
 
-    has_time_left = meeting.request.first_time(now + @policy.notice, @policy.step) is not none
-    if not has_time_left { expired.push(meeting.request.id) }
-    has_time_left
-  })
-
+  expired = @meetings
+    .filter(meeting => meeting.booking is none and meeting.is_finished(@policy, now))
+    .map(meeting => meeting.request.id)
+  @meetings.retain(meeting => not meeting.is_finished(@policy, now))
   expired
 }

@@ -10,6 +10,8 @@ pub fn Seat.admits(self, person: Str) -> Bool {
 }
 
 pub fn Seat.people(self) -> List<Str> {
+  claim every person in result { @admits(person) }
+
   var people: List<Str> = [@person]
   for delegate in @delegates { people.push(delegate) }
 

@@ -51,7 +51,9 @@ pub fn Board.best_open(self, meeting: Meeting) -> Proposal? {
 
 // Returns the first person who could take this seat at this time.
 pub fn Board.first_open(self, meeting: Meeting, seat: Seat, time: Span) -> Text? {
-  claim if result is some(person) { is_unprotected(@calendars, person, time) }
+  claim if result is some(person) {
+    is_unprotected(@calendars, person, time) and seat.admits(person)
+  }
 
   diaries = @diaries(meeting)
   bench = bench_for(diaries, meeting, seat, [], [])
@@ -139,6 +141,7 @@ fn bench_for(
   planned: [Proposal],
 ) -> Bench {
   from diaries, seat
+  claim every candidate in result.candidates { seat.admits(candidate.person) }
 
   var candidates = List<Candidate>()
   for person in seat.people() {
