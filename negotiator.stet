@@ -65,6 +65,19 @@ pub type Negotiator {
   claim every meeting in @meetings { meeting.max_holds == @policy.max_holds }
   claim every meeting in @meetings { meeting.spares_protected(@calendars) }
 
+  // No two holds share a number, and the next number has never been used. So a reply, however
+  // late, can only be about the time that its person was invited to.
+  claim every meeting in @meetings { is_numbered_up_to(meeting, @holds_placed) }
+
+  // allow(slow-guard): this takes less than the search that placed each hold.
+  claim every at, meeting in @meetings {
+    every hold in meeting.holds {
+      every position, other in @meetings { position == at or not other.uses_number(hold.number) }
+    }
+  }
+
+  claim every method { @holds_placed >= old @holds_placed }
+
   // Negotiating never leaves a booked meeting without a slot. Only the service, or the meeting's
   // end, takes it away.
   claim every method except [report, apply, abandon, forget_finished] {
@@ -95,6 +108,15 @@ export fn Negotiator.report(edit self, now: Moment, event: Event) -> Outcome fai
         or (event is :existing(existing) and existing.request.id == entry.meeting)
         or copies(@meetings, entry)
           == copies(old @meetings, entry) + net_effect(result.instructions, entry)
+    }
+  }
+
+  // A reply is taken if its person is on the hold that it names, and refused if they're not.
+  claim if event is :reply(reply) {
+    if is_awaited(reply, old @meetings) {
+      succeeds
+    } else if not is_about_a_booking(reply, old @meetings) {
+      fails :not_invited
     }
   }
 

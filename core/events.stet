@@ -75,6 +75,23 @@ fn Negotiator.check_new(self, request: Request) fails Problem {
 }
 
 fn Negotiator.record_reply(edit self, reply: Reply) -> List<Instruction> fails Problem {
+  claim if is_awaited(reply, old @meetings) {
+    succeeds
+  } else if not is_about_a_booking(reply, old @meetings) {
+    fails :not_invited
+  }
+
+  // Whoever accepts is marked, and whoever declines is taken off the hold.
+  claim every meeting in @meetings {
+    every hold in meeting.holds {
+      every guest in hold.guests {
+        if hold.number == reply.hold and guest.person == reply.person {
+          reply.answer == :accept and guest.has_accepted
+        }
+      }
+    }
+  }
+
   for edit meeting in @meetings {
     if meeting.booking is some(booking) and is_reply_to(reply, booking) {
       // Mail may deliver an acceptance twice.

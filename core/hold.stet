@@ -48,6 +48,14 @@ pub fn Guest.has_lapsed(self, policy: Policy, now: Moment) -> Bool {
 
 pub fn Hold.has_guest(self, person: Str) -> Bool { @guests.any(guest => guest.person == person) }
 
+pub fn Hold.mark_accepted(edit self, person: Str) {
+  claim every guest in @guests { guest.person != person or guest.has_accepted }
+
+  for edit guest in @guests {
+    if guest.person == person { guest.has_accepted = true }
+  }
+}
+
 pub fn Hold.clashes(self, other: Hold) -> Bool {
   @time.overlaps(other.time) and @guests.any(guest => other.has_guest(guest.person))
 }

@@ -28,6 +28,19 @@ pub type Meeting {
   claim every hold in @holds { hold.has_no_guest_twice() }
   claim if @booking is some(booking) { booking.is_accepted_for(@request.required) }
 
+  // A number stands for one hold.
+  // allow(slow-guard): the policy limits a meeting's holds.
+  claim every place, hold in @holds {
+    hold.number != @booking?.number
+      and every other, each in @holds { other == place or each.number != hold.number }
+  }
+
+  claim every method except [place_hold] {
+    every hold in @holds { (old self).offers(hold.number, hold.time) }
+  }
+
+  claim every method { @request == old @request }
+
   // Nobody counts as having accepted a time unless they did.
   claim every method except [accept] {
     every hold in @holds {
@@ -63,6 +76,14 @@ pub spec fn Meeting.follows(self, was: Meeting, instructions: [Instruction]) -> 
   }
 }
 
+pub spec fn Meeting.offers(self, number: Int, time: Span) -> Bool {
+  any hold in @holds { hold.number == number and hold.time == time }
+}
+
+pub spec fn Meeting.uses_number(self, number: Int) -> Bool {
+  @booking?.number == number or any hold in @holds { hold.number == number }
+}
+
 pub spec fn Meeting.is_holding(self, time: Span, person: Str) -> Bool {
   any hold in @holds {
     hold.time == time and any guest in hold.guests { guest.person == person }
@@ -88,6 +109,7 @@ pub fn Meeting.new(take request: Request, max_holds: HoldLimit) -> Meeting {
 // The service vouches that each required person has accepted a meeting that's already arranged.
 pub fn Meeting.existing(take request: Request, max_holds: HoldLimit, time: Span) -> Meeting {
   claim result.request == request and result.holds.is_empty()
+  claim result.booking is some(slot) and slot.number == reported_slot and slot.time == time
 
   var guests = List<Guest>()
   for seat in request.required {
@@ -148,6 +170,13 @@ pub fn Meeting.place_hold(
   displaces: [Text] = [],
 ) -> List<Instruction> {
   require @has_room()
+  proved require not @uses_number(number)
+  claim @holds.size == old @holds.size + 1 and @holds[..old @holds.size] == old @holds
+  claim @holds.last() is some(hold)
+    and hold.number == number
+    and hold.time == time
+    and hold.displaces == displaces
+    and every guest in hold.guests { people.has(guest.person) and not guest.has_accepted }
   claim @follows(old self, result)
   claim every each in result {
     each.action == :invite and each.time == time and people.has(each.person)
@@ -206,6 +235,12 @@ pub fn Meeting.accept(edit self, place: Int, person: Str) {
   claim @follows(old self, [])
 
   // An acceptance counts for one person, at one time.
+  claim every hold in @holds {
+    if hold.number == old @holds[place].number {
+      every guest in hold.guests { guest.person != person or guest.has_accepted }
+    }
+  }
+
   claim @has_acceptance(time, person) or not old @holds[place].has_guest(person)
   claim every hold in @holds {
     every guest in hold.guests {
@@ -216,9 +251,7 @@ pub fn Meeting.accept(edit self, place: Int, person: Str) {
     }
   }
 
-  for edit guest in @holds[place].guests {
-    if guest.person == person { guest.has_accepted = true }
-  }
+  @holds[place].mark_accepted(person)
 }
 
 pub fn Meeting.set_displaced(edit self, place: Size, take ids: List<Text>) {
@@ -344,6 +377,7 @@ pub fn Meeting.confirm(edit self, place: Int) -> List<Instruction> {
   spec agreed = old @holds[place]
 
   claim @booking is some(booking)
+    and booking.number == agreed.number
     and booking.time == agreed.time
     and booking.guests == agreed.guests
   claim tells_all(result, :confirm, agreed)
