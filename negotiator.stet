@@ -1,7 +1,7 @@
 // Pursues a meeting time across busy calendars. The service reports each event with the time, and
 // carries out the instructions that come back. Nothing here reads a clock or sends anything.
 
-part core/events, core/pursuit, core/moves, core/rules
+part core/events, core/pursuit, core/moves, core/rules, proofs/lemmas
 
 // A panic would cost the service every negotiation that's under way.
 must only panic explicitly
@@ -88,6 +88,21 @@ pub type Negotiator {
     }
   }
 
+  // Only taking in an event adds or removes a meeting, or marks an acceptance.
+  claim every method except [
+    report,
+    apply,
+    add_request,
+    add_existing,
+    record_reply,
+    abandon,
+    forget_finished,
+  ] { have_no_new_acceptance(@meetings, old @meetings) }
+
+  claim every method except [report, apply, set_availability] {
+    identical(@calendars, old @calendars)
+  }
+
 Negotiator is Bytes { is_saved = true }
 
 export fn Negotiator.new(policy: Policy) -> Negotiator fails Problem {
@@ -111,6 +126,18 @@ export fn Negotiator.report(edit self, now: Moment, event: Event) -> Outcome fai
     }
   }
 
+  // A meeting is only confirmed for a time that everyone it needs has accepted, and only a reply
+  // makes anyone count as having accepted.
+  claim if succeeds {
+    every each in result.instructions {
+      each.action != :confirm or any was in old @meetings { is_agreed(each, was, event) }
+    }
+  }
+
+  claim if succeeds {
+    every meeting in @meetings { has_true_acceptances(meeting, old @meetings, event) }
+  }
+
   // A reply is taken if its person is on the hold that it names, and refused if they're not.
   claim if event is :reply(reply) {
     if is_awaited(reply, old @meetings) {
@@ -121,17 +148,15 @@ export fn Negotiator.report(edit self, now: Moment, event: Event) -> Outcome fai
   }
 
   // What's protected is what the service last reported.
-  claim if succeeds and event is :availability(reported) {
-    @calendars.get(reported.person) is some(calendar) and calendar.protected == reported.protected
-  }
-
-  claim every person, calendar in old @calendars {
-    (event is :availability(reported) and reported.person == person)
-      or @calendars.get(person) == calendar
-  }
+  claim if succeeds { records_protected(@calendars, old @calendars, event) }
 
   var instructions = @apply(event)
+  spec applied = @meetings
   instructions += @advance(now)
+  prove every at, meeting in @meetings { has_true_acceptances(meeting, old @meetings, event) } by {
+    acceptances_stay_true(meeting, applied[at], old @meetings, event)
+  }
+
   Outcome {
     instructions: without_fleeting_invitations(instructions),
     expired: @forget_finished(now),

@@ -4,6 +4,11 @@ part of negotiator
 
 fn Negotiator.apply(edit self, event: Event) -> List<Instruction> fails Problem {
   claim if succeeds { only_releases(result) } else { identical(self, old self) }
+  claim if succeeds { records_protected(@calendars, old @calendars, event) }
+  claim if succeeds {
+    every meeting in @meetings { has_true_acceptances(meeting, old @meetings, event) }
+  }
+
   claim if succeeds {
     every entry: Entry {
       (event is :existing(existing) and existing.request.id == entry.meeting)
@@ -47,6 +52,10 @@ fn Negotiator.add_request(edit self, request: Request) -> List<Instruction> fail
 // Real calendars have clashes, so this is taken even if it overlaps another booking. Holds give
 // way.
 fn Negotiator.add_existing(edit self, existing: Existing) -> List<Instruction> fails Problem {
+  claim every meeting in @meetings {
+    has_true_acceptances(meeting, old @meetings, :existing(existing))
+  }
+
   claim if succeeds {
     every entry: Entry {
       existing.request.id == entry.meeting
@@ -80,6 +89,8 @@ fn Negotiator.record_reply(edit self, reply: Reply) -> List<Instruction> fails P
   } else if not is_about_a_booking(reply, old @meetings) {
     fails :not_invited
   }
+
+  claim every meeting in @meetings { has_true_acceptances(meeting, old @meetings, :reply(reply)) }
 
   // Whoever accepts is marked, and whoever declines is taken off the hold.
   claim every meeting in @meetings {

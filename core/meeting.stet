@@ -42,13 +42,7 @@ pub type Meeting {
   claim every method { @request == old @request }
 
   // Nobody counts as having accepted a time unless they did.
-  claim every method except [accept] {
-    every hold in @holds {
-      every guest in hold.guests {
-        if guest.has_accepted { (old self).has_acceptance(hold.time, guest.person) }
-      }
-    }
-  }
+  claim every method except [accept] { @has_no_new_acceptance(old self) }
 
   // Nobody is put on a hold without an invitation.
   claim every method except [place_hold, invite] {
@@ -90,10 +84,31 @@ pub spec fn Meeting.is_holding(self, time: Span, person: Str) -> Bool {
   }
 }
 
-spec fn Meeting.has_acceptance(self, time: Span, person: Str) -> Bool {
+pub spec fn Meeting.has_acceptance(self, number: Int, time: Span, person: Str) -> Bool {
   any hold in @holds {
-    hold.time == time and any guest in hold.guests { guest.person == person and guest.has_accepted }
+    hold.number == number
+      and hold.time == time
+      and any guest in hold.guests { guest.person == person and guest.has_accepted }
   }
+}
+
+pub spec fn Meeting.has_no_new_acceptance(self, was: Meeting) -> Bool {
+  every hold in @holds {
+    every guest in hold.guests {
+      if guest.has_accepted { was.has_acceptance(hold.number, hold.time, guest.person) }
+    }
+  }
+}
+
+// Whether this meeting's hold is accepted by the person who is told, and by someone for each seat.
+pub spec fn Meeting.warrants(self, confirmation: Instruction) -> Bool {
+  Instruction { meeting, hold, person, time, .. } = confirmation
+  @request.id == meeting
+    and @has_acceptance(hold, time, person)
+    and every seat in @request.required {
+      @has_acceptance(hold, time, seat.person)
+        or any delegate in seat.delegates { @has_acceptance(hold, time, delegate) }
+    }
 }
 
 pub spec fn Meeting.spares_protected(self, calendars: Map<Text, Calendar>) -> Bool {
@@ -130,7 +145,9 @@ pub fn Meeting.kept_times(self) -> List<Span> {
 
 pub fn Meeting.find_agreed_hold(self) -> Int? {
   claim if result is some(place) {
-    0 <= place < @holds.size and @holds[place].is_accepted_for(@request.required)
+    0 <= place < @holds.size
+      and @holds[place].is_accepted_for(@request.required)
+      and every guest in @holds[place].guests { guest.has_accepted }
   }
 
   @holds.find_where(hold => hold.is_agreed(@request.required))
@@ -206,7 +223,10 @@ pub fn Meeting.invite(edit self, place: Int, person: Str, now: Moment) -> Instru
 
 // Each reminder starts a new wait, so after a long gap between calls nobody gets several at once.
 pub fn Meeting.remind(edit self, policy: Policy, now: Moment) -> List<Instruction> {
-  claim every each in result { (old self).is_holding(each.time, each.person) }
+  claim every each in result {
+    each.action == :remind and (old self).is_holding(each.time, each.person)
+  }
+
   claim @follows(old self, result)
 
   var reminders = List<Instruction>()
@@ -230,23 +250,24 @@ pub fn Meeting.remind(edit self, policy: Policy, now: Moment) -> List<Instructio
 
 pub fn Meeting.accept(edit self, place: Int, person: Str) {
   require 0 <= place < @holds.size
+  spec number = old @holds[place].number
   spec time = old @holds[place].time
 
   claim @follows(old self, [])
 
   // An acceptance counts for one person, at one time.
   claim every hold in @holds {
-    if hold.number == old @holds[place].number {
+    if hold.number == number {
       every guest in hold.guests { guest.person != person or guest.has_accepted }
     }
   }
 
-  claim @has_acceptance(time, person) or not old @holds[place].has_guest(person)
+  claim @has_acceptance(number, time, person) or not old @holds[place].has_guest(person)
   claim every hold in @holds {
     every guest in hold.guests {
       if guest.has_accepted {
-        (old self).has_acceptance(hold.time, guest.person)
-          or (hold.time == time and guest.person == person)
+        (old self).has_acceptance(hold.number, hold.time, guest.person)
+          or (hold.number == number and hold.time == time and guest.person == person)
       }
     }
   }
@@ -374,6 +395,7 @@ pub fn Meeting.release_holds(edit self) -> List<Instruction> {
 pub fn Meeting.confirm(edit self, place: Int) -> List<Instruction> {
   require 0 <= place < @holds.size
   proved require @holds[place].is_accepted_for(@request.required)
+  proved require every guest in @holds[place].guests { guest.has_accepted }
   spec agreed = old @holds[place]
 
   claim @booking is some(booking)
@@ -381,6 +403,10 @@ pub fn Meeting.confirm(edit self, place: Int) -> List<Instruction> {
     and booking.time == agreed.time
     and booking.guests == agreed.guests
   claim tells_all(result, :confirm, agreed)
+  claim every each in result {
+    each.action == :release or (each.hold == agreed.number and (old self).warrants(each))
+  }
+
   claim every each in result {
     each.action == :release or (each.time == agreed.time and agreed.has_guest(each.person))
   }

@@ -5,8 +5,7 @@ part of negotiator
 
 fn Negotiator.make_room(edit self, at: Size, now: Moment) -> List<Instruction> {
   proved require at < @meetings.size, @meetings[at].has_room()
-  claim spares_protected(result, @calendars)
-  claim follows(@meetings, old @meetings, result)
+  claim @has_negotiated(old self, result)
 
   plan = @board(now).best_plan(@meetings[at]) else return []
   var instructions = @bump_holds(plan.proposal)
@@ -26,8 +25,7 @@ fn Negotiator.bump_holds(edit self, proposal: Proposal) -> List<Instruction> {
     if was.has_room() { @meetings[at].has_room() }
   }
 
-  claim spares_protected(result, @calendars)
-  claim follows(@meetings, old @meetings, result)
+  claim @has_negotiated(old self, result)
 
   var releases = List<Instruction>()
   for edit meeting in @meetings {
@@ -57,13 +55,12 @@ fn Negotiator.update_displaced(edit self, at: Size) {
 
 // Finds another time for each move that has lost its hold, or else releases what waits for it.
 fn Negotiator.tend_moves(edit self, now: Moment) -> List<Instruction> {
-  claim spares_protected(result, @calendars)
-  claim follows(@meetings, old @meetings, result)
+  claim @has_negotiated(old self, result)
 
   var instructions = @call_off_needless_moves()
   for id in @displaced() {
-    invariant spares_protected(instructions, @calendars)
-    invariant follows(@meetings, old @meetings, instructions)
+    invariant @has_negotiated(old self, instructions)
+    invariant have_no_new_acceptance(@meetings, old @meetings)
 
     at = @position_of(id)
     if not @meetings[at].holds.is_empty() { continue }
@@ -80,8 +77,7 @@ fn Negotiator.tend_moves(edit self, now: Moment) -> List<Instruction> {
 }
 
 fn Negotiator.stop_waiting(edit self, id: Str) -> List<Instruction> {
-  claim spares_protected(result, @calendars)
-  claim follows(@meetings, old @meetings, result)
+  claim @has_negotiated(old self, result)
 
   var releases = List<Instruction>()
   for edit meeting in @meetings {
@@ -98,8 +94,7 @@ fn Negotiator.stop_waiting_if_open(edit self, id: Str, now: Moment) -> List<Inst
     if was.holds.is_empty() { @meetings.get(at) == was }
   }
 
-  claim spares_protected(result, @calendars)
-  claim follows(@meetings, old @meetings, result)
+  claim @has_negotiated(old self, result)
 
   var releases = List<Instruction>()
   while @meetings.find_where(meeting => {
@@ -112,8 +107,7 @@ fn Negotiator.stop_waiting_if_open(edit self, id: Str, now: Moment) -> List<Inst
 }
 
 fn Negotiator.call_off_needless_moves(edit self) -> List<Instruction> {
-  claim spares_protected(result, @calendars)
-  claim follows(@meetings, old @meetings, result)
+  claim @has_negotiated(old self, result)
 
   displaced = @displaced()
   var releases = List<Instruction>()

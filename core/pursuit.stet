@@ -6,15 +6,44 @@ part of negotiator
 fn Negotiator.advance(edit self, now: Moment) -> List<Instruction> {
   claim spares_protected(result, @calendars)
   claim follows(@meetings, old @meetings, result)
+  claim are_warranted(result, old @meetings)
 
-  var instructions = List<Instruction>()
+  var instructions = @drop_what_is_late(now)
+  order = @most_important_first()
+  instructions += @confirm_all(order)
+  instructions + @negotiate(order, now)
+}
+
+fn Negotiator.drop_what_is_late(edit self, now: Moment) -> List<Instruction> {
+  claim @has_negotiated(old self, result)
+
+  var releases = List<Instruction>()
   for edit meeting in @meetings {
-    instructions += meeting.release_begun_holds(now)
-    instructions += meeting.dismiss_silent(@policy, now)
+    releases += meeting.release_begun_holds(now)
+    releases += meeting.dismiss_silent(@policy, now)
   }
 
-  order = @most_important_first()
+  releases
+}
+
+fn Negotiator.confirm_all(edit self, order: [Size]) -> List<Instruction> {
+  proved require every at in order { at < @meetings.size }
+  claim spares_protected(result, @calendars)
+  claim follows(@meetings, old @meetings, result)
+  claim are_warranted(result, old @meetings)
+
+  var instructions = List<Instruction>()
   for at in order { instructions += @confirm_if_agreed(at) }
+
+  instructions
+}
+
+// Fills empty seats, places new holds, and chases answers.
+fn Negotiator.negotiate(edit self, order: [Size], now: Moment) -> List<Instruction> {
+  proved require every at in order { at < @meetings.size }
+  claim @has_negotiated(old self, result)
+
+  var instructions = List<Instruction>()
   for at in order { @update_displaced(at) }
   for at in order { instructions += @mend_holds(at, now) }
   instructions += @pursue_all(order, now)
@@ -44,6 +73,7 @@ fn Negotiator.confirm_if_agreed(edit self, at: Size) -> List<Instruction> {
   proved require at < @meetings.size
   claim spares_protected(result, @calendars)
   claim follows(@meetings, old @meetings, result)
+  claim are_warranted(result, old @meetings)
 
   if @meetings[at].booking is not none { return [] }
   place = @meetings[at].find_agreed_hold() else return []
@@ -69,13 +99,12 @@ fn Negotiator.confirm_if_agreed(edit self, at: Size) -> List<Instruction> {
 // aren't wasted. Releases the hold if there's none.
 fn Negotiator.mend_holds(edit self, at: Size, now: Moment) -> List<Instruction> {
   proved require at < @meetings.size
-  claim spares_protected(result, @calendars)
-  claim follows(@meetings, old @meetings, result)
+  claim @has_negotiated(old self, result)
 
   var instructions = List<Instruction>()
   var place: Size = 0
   while place < @meetings[at].holds.size {
-    invariant spares_protected(instructions, @calendars)
+    invariant @has_negotiated(old self, instructions)
 
     if @stand_ins(@meetings[at], place, now) is some(people) {
       spec time = @meetings[at].holds[place].time
@@ -117,8 +146,7 @@ fn Negotiator.stand_ins(self, meeting: Meeting, place: Size, now: Moment) -> Lis
 // Time that one meeting releases may suit a more important one, so that starts a new round.
 fn Negotiator.pursue_all(edit self, order: [Size], now: Moment) -> List<Instruction> {
   proved require every at in order { at < @meetings.size }
-  claim spares_protected(result, @calendars)
-  claim follows(@meetings, old @meetings, result)
+  claim @has_negotiated(old self, result)
 
   var instructions = List<Instruction>()
   loop {
@@ -137,8 +165,7 @@ fn Negotiator.pursue_all(edit self, order: [Size], now: Moment) -> List<Instruct
 
 fn Negotiator.pursue(edit self, at: Size, now: Moment) -> List<Instruction> {
   proved require at < @meetings.size
-  claim spares_protected(result, @calendars)
-  claim follows(@meetings, old @meetings, result)
+  claim @has_negotiated(old self, result)
 
   if @meetings[at].booking is not none { return [] }
 
@@ -160,8 +187,7 @@ fn Negotiator.pursue(edit self, at: Size, now: Moment) -> List<Instruction> {
 fn Negotiator.place(edit self, at: Size, proposal: Proposal, now: Moment) -> List<Instruction> {
   proved require at < @meetings.size, @meetings[at].has_room()
   proved require proposal.spares_protected(@calendars)
-  claim spares_protected(result, @calendars)
-  claim follows(@meetings, old @meetings, result)
+  claim @has_negotiated(old self, result)
 
   @holds_placed += 1
   @meetings[at].place_hold(@holds_placed, proposal.time, proposal.people, now, proposal.displaces)
@@ -169,6 +195,7 @@ fn Negotiator.place(edit self, at: Size, proposal: Proposal, now: Moment) -> Lis
 
 // Drops the meetings that are over or no longer fit their windows, and returns the latter's ids.
 fn Negotiator.forget_finished(edit self, now: Moment) -> List<Text> {
+  claim every meeting in @meetings { (old @meetings).has(meeting) }
   claim every entry: Entry {
     entry.time.end <= now or copies(@meetings, entry) == copies(old @meetings, entry)
   }

@@ -32,3 +32,74 @@ spec fn is_about_a_booking(reply: Reply, meetings: [Meeting]) -> Bool {
     meeting.booking is some(slot) and slot.number == reply.hold and slot.has_guest(reply.person)
   }
 }
+
+// What each step promises, if it neither takes in an event nor confirms anything.
+spec fn Negotiator.has_negotiated(self, was: Negotiator, instructions: [Instruction]) -> Bool {
+  spares_protected(instructions, @calendars)
+    and follows(@meetings, was.meetings, instructions)
+    and every each in instructions { each.action != :confirm }
+}
+
+spec fn have_no_new_acceptance(after: [Meeting], before: [Meeting]) -> Bool {
+  after.size == before.size
+    and every at, meeting in after { meeting.has_no_new_acceptance(before[at]) }
+}
+
+spec fn are_warranted(instructions: [Instruction], meetings: [Meeting]) -> Bool {
+  every each in instructions {
+    each.action != :confirm or any meeting in meetings { meeting.warrants(each) }
+  }
+}
+
+// Whether this person was on this hold, and had accepted it or does so in this event.
+spec fn says_yes(event: Event, was: Meeting, number: Int, time: Span, person: Str) -> Bool {
+  was.has_acceptance(number, time, person)
+    or (event is :reply(reply)
+      and reply.answer == :accept
+      and reply.hold == number
+      and reply.person == person
+      and any hold in was.holds {
+        hold.number == number and hold.time == time and hold.has_guest(person)
+      })
+}
+
+// Whether everyone who counts as having accepted one of the meeting's holds has said yes to it.
+spec fn has_true_acceptances(meeting: Meeting, before: [Meeting], event: Event) -> Bool {
+  (every hold in meeting.holds {
+    every guest in hold.guests { not guest.has_accepted }
+  })
+    or any was in before {
+      was.request == meeting.request and every hold in meeting.holds {
+        every guest in hold.guests {
+          if guest.has_accepted { says_yes(event, was, hold.number, hold.time, guest.person) }
+        }
+      }
+    }
+}
+
+// Whether the person who is told has said yes to that very hold, and so has each required person
+// or one of their delegates.
+spec fn is_agreed(confirmation: Instruction, was: Meeting, event: Event) -> Bool {
+  Instruction { meeting, hold, person, time, .. } = confirmation
+  was.request.id == meeting
+    and says_yes(event, was, hold, time, person)
+    and every seat in was.request.required {
+      says_yes(event, was, hold, time, seat.person)
+        or any delegate in seat.delegates { says_yes(event, was, hold, time, delegate) }
+    }
+}
+
+// Whether the event's protected time, if it has any, is recorded, and all else is left alone.
+spec fn records_protected(
+  after: Map<Text, Calendar>,
+  before: Map<Text, Calendar>,
+  event: Event,
+) -> Bool {
+  (if event is :availability(reported) {
+    after.get(reported.person) is some(calendar) and calendar.protected == reported.protected
+  })
+    and every person, calendar in before {
+      (event is :availability(reported) and reported.person == person)
+        or after.get(person) == calendar
+    }
+}
