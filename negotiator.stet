@@ -9,7 +9,7 @@ must only panic explicitly
 import bytes { Bytes }
 import ./core/calendar { Calendar, is_unprotected }
 import ./core/hold {
-  Entry, Hold, Instruction, net_effect, only_releases, reported_slot, spares_protected,
+  Entry, Hold, Instruction, net_effect, only_releases, reported_slot, spares_protected, tells_all,
   without_fleeting_invitations,
 }
 import ./core/meeting { Meeting }
@@ -65,6 +65,9 @@ pub type Negotiator {
   claim every meeting in @meetings { meeting.max_holds == @policy.max_holds }
   claim every meeting in @meetings { meeting.spares_protected(@calendars) }
 
+  // allow(slow-guard): this takes less than reporting the meetings did.
+  claim have_distinct_ids(@meetings)
+
   // No two holds share a number, and the next number has never been used. So a reply, however
   // late, can only be about the time that its person was invited to.
   claim every meeting in @meetings { is_numbered_up_to(meeting, @holds_placed) }
@@ -88,7 +91,8 @@ pub type Negotiator {
     }
   }
 
-  // Only taking in an event adds or removes a meeting, or marks an acceptance.
+  // Only taking in an event adds or removes a meeting, or marks an acceptance. A hold keeps its
+  // number and its time, and a new one gets a new number.
   claim every method except [
     report,
     apply,
@@ -97,7 +101,26 @@ pub type Negotiator {
     record_reply,
     abandon,
     forget_finished,
-  ] { have_no_new_acceptance(@meetings, old @meetings) }
+  ] {
+    have_no_new_acceptance(@meetings, old @meetings) and every at, meeting in @meetings {
+      every hold in meeting.holds {
+        hold.number > old @holds_placed or old @meetings[at].offers(hold.number, hold.time)
+      }
+    }
+  }
+
+  // Only confirming changes a booking.
+  claim every method except [
+    report,
+    apply,
+    abandon,
+    forget_finished,
+    advance,
+    confirm_all,
+    confirm_if_agreed,
+  ] {
+    every at, was in old @meetings { at < @meetings.size and @meetings[at].booking == was.booking }
+  }
 
   claim every method except [report, apply, set_availability] {
     identical(@calendars, old @calendars)
@@ -138,6 +161,19 @@ export fn Negotiator.report(edit self, now: Moment, event: Event) -> Outcome fai
     every meeting in @meetings { has_true_acceptances(meeting, old @meetings, event) }
   }
 
+  // Confirming or abandoning a meeting releases each person from each of its other holds, and
+  // from the slot that it had.
+  claim if succeeds { releases_the_rest(result.instructions, old @meetings, event) }
+
+  // No number is ever given to a second hold.
+  claim every meeting in @meetings {
+    every hold in meeting.holds {
+      hold.number > old @holds_placed or any was in old @meetings {
+        was.request == meeting.request and was.offers(hold.number, hold.time)
+      }
+    }
+  }
+
   // A reply is taken if its person is on the hold that it names, and refused if they're not.
   claim if event is :reply(reply) {
     if is_awaited(reply, old @meetings) {
@@ -157,10 +193,9 @@ export fn Negotiator.report(edit self, now: Moment, event: Event) -> Outcome fai
     acceptances_stay_true(meeting, applied[at], old @meetings, event)
   }
 
-  Outcome {
-    instructions: without_fleeting_invitations(instructions),
-    expired: @forget_finished(now),
-  }
+  kept = without_fleeting_invitations(instructions)
+  proof the_rest_is_released(kept, old @meetings, @meetings, event, old @holds_placed)
+  Outcome { instructions: kept, expired: @forget_finished(now) }
 }
 
 // A negotiation takes days, so it has to outlast the service's restarts.

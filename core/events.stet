@@ -4,6 +4,23 @@ part of negotiator
 
 fn Negotiator.apply(edit self, event: Event) -> List<Instruction> fails Problem {
   claim if succeeds { only_releases(result) } else { identical(self, old self) }
+  claim @holds_placed == old @holds_placed
+  claim every meeting in @meetings {
+    every hold in meeting.holds {
+      any was in old @meetings {
+        was.request == meeting.request and was.offers(hold.number, hold.time)
+      }
+    }
+  }
+
+  claim if succeeds and event is :abandon(id) {
+    every meeting in @meetings { meeting.request.id != id }
+  }
+
+  claim if succeeds and event is :existing(existing) {
+    every was in old @meetings { was.request.id != existing.request.id }
+  }
+
   claim if succeeds { records_protected(@calendars, old @calendars, event) }
   claim if succeeds {
     every meeting in @meetings { has_true_acceptances(meeting, old @meetings, event) }

@@ -58,6 +58,8 @@ pub Meeting is Bytes
 
 // How many times this meeting has the entry on a calendar.
 pub spec fn Meeting.copies(self, entry: Entry) -> Int {
+  claim result >= 0
+
   if @request.id != entry.meeting { return 0 }
   @holds.sum(hold => hold.copies(entry))
     + if @booking is some(slot) { slot.copies(entry) } else { 0 }

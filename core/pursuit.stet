@@ -7,6 +7,7 @@ fn Negotiator.advance(edit self, now: Moment) -> List<Instruction> {
   claim spares_protected(result, @calendars)
   claim follows(@meetings, old @meetings, result)
   claim are_warranted(result, old @meetings)
+  claim are_booked(result, @meetings, old @holds_placed)
 
   var instructions = @drop_what_is_late(now)
   order = @most_important_first()
@@ -31,6 +32,7 @@ fn Negotiator.confirm_all(edit self, order: [Size]) -> List<Instruction> {
   claim spares_protected(result, @calendars)
   claim follows(@meetings, old @meetings, result)
   claim are_warranted(result, old @meetings)
+  claim are_booked(result, @meetings, old @holds_placed)
 
   var instructions = List<Instruction>()
   for at in order { instructions += @confirm_if_agreed(at) }
@@ -74,6 +76,11 @@ fn Negotiator.confirm_if_agreed(edit self, at: Size) -> List<Instruction> {
   claim spares_protected(result, @calendars)
   claim follows(@meetings, old @meetings, result)
   claim are_warranted(result, old @meetings)
+  claim are_booked(result, @meetings, old @holds_placed)
+  claim @holds_placed == old @holds_placed
+  claim every position, was in old @meetings {
+    if was.holds.is_empty() { @meetings[position] == was }
+  }
 
   if @meetings[at].booking is not none { return [] }
   place = @meetings[at].find_agreed_hold() else return []
@@ -85,6 +92,8 @@ fn Negotiator.confirm_if_agreed(edit self, at: Size) -> List<Instruction> {
   var instructions = List<Instruction>()
   for position in 0..@meetings.size {
     invariant @meetings[at] == old @meetings[at]
+    invariant are_warranted(instructions, old @meetings)
+    invariant every later in position..@meetings.size { @meetings[later] == old @meetings[later] }
 
     edit other = @meetings[position]
     if other.is_in_the_way_of(hold) and other.find_agreed_hold() is some(new_time) {

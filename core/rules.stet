@@ -103,3 +103,42 @@ spec fn records_protected(
         or after.get(person) == calendar
     }
 }
+
+// Whether each confirmation is for its meeting's booking, and any holds that the meeting has are
+// numbered above `last`.
+spec fn are_booked(instructions: [Instruction], meetings: [Meeting], last: Int) -> Bool {
+  every each in instructions {
+    each.action != :confirm or any meeting in meetings {
+      meeting.request.id == each.meeting
+        and meeting.booking?.number == each.hold
+        and every hold in meeting.holds { hold.number > last }
+    }
+  }
+}
+
+spec fn releases_the_rest(instructions: [Instruction], before: [Meeting], event: Event) -> Bool {
+  every was in before {
+    (if event is :abandon(id) and id == was.request.id {
+      releases_all_but(instructions, was, none)
+    })
+      and every each in instructions {
+        if each.action == :confirm and each.meeting == was.request.id {
+          releases_all_but(instructions, was, each.hold)
+        }
+      }
+  }
+}
+
+// Whether everyone is released from the meeting's slot, and from each hold but the one that's kept.
+spec fn releases_all_but(instructions: [Instruction], was: Meeting, kept: Int?) -> Bool {
+  (was.booking is not some(slot) or tells_all(instructions, :release, slot))
+    and every hold in was.holds {
+      hold.number == kept or tells_all(instructions, :release, hold)
+    }
+}
+
+spec fn have_distinct_ids(meetings: [Meeting]) -> Bool {
+  every at, meeting in meetings {
+    every earlier in 0..at { meetings[earlier].request.id != meeting.request.id }
+  }
+}
