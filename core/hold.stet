@@ -60,6 +60,10 @@ pub fn Hold.clashes(self, other: Hold) -> Bool {
   @time.overlaps(other.time) and @guests.any(guest => other.has_guest(guest.person))
 }
 
+pub spec fn Hold.takes(self, person: Str, time: Span) -> Bool {
+  @has_guest(person) and @time.overlaps(time)
+}
+
 pub fn Hold.fills(self, seat: Seat) -> Bool { @guests.any(guest => seat.admits(guest.person)) }
 
 pub fn Hold.is_agreed(self, required: [Seat]) -> Bool {

@@ -9,7 +9,7 @@ import ./hold {
 }
 import ./policy { Policy, ValidPolicy }
 import ./request { Request, Seat }
-import ./span { Span }
+import ./span { Span, touches }
 
 pub type HoldLimit = Int where it >= 1
 
@@ -24,6 +24,7 @@ pub type Meeting {
   pub readonly holds: List<Hold> = [],
   pub readonly refusals: List<Refusal> = [],
 }
+  claim @request.is_valid()
   claim @holds.size <= @max_holds
   claim every hold in @holds { hold.has_no_guest_twice() }
   claim if @booking is some(booking) { booking.is_accepted_for(@request.required) }
@@ -80,6 +81,24 @@ pub spec fn Meeting.uses_number(self, number: Int) -> Bool {
   @booking?.number == number or any hold in @holds { hold.number == number }
 }
 
+pub spec fn Meeting.is_held_at(self, person: Str, time: Span) -> Bool {
+  any hold in @holds { hold.takes(person, time) }
+}
+
+pub spec fn Meeting.is_booked_at(self, person: Str, time: Span) -> Bool {
+  @booking is some(slot) and slot.takes(person, time)
+}
+
+pub spec fn Meeting.is_refused_by(self, person: Str, time: Span) -> Bool {
+  any refusal in @refusals { refusal.person == person and refusal.time.overlaps(time) }
+}
+
+// Whether the time overlaps this meeting's slot, or one of its holds that displaces nothing.
+pub spec fn Meeting.keeps(self, time: Span) -> Bool {
+  (@booking is some(slot) and slot.time.overlaps(time))
+    or any hold in @holds { hold.displaces.is_empty() and hold.time.overlaps(time) }
+}
+
 pub spec fn Meeting.is_holding(self, time: Span, person: Str) -> Bool {
   any hold in @holds {
     hold.time == time and any guest in hold.guests { guest.person == person }
@@ -120,11 +139,14 @@ pub spec fn Meeting.spares_protected(self, calendars: Map<Text, Calendar>) -> Bo
 }
 
 pub fn Meeting.new(take request: Request, max_holds: HoldLimit) -> Meeting {
+  proved require request.is_valid()
+
   Meeting { request, max_holds }
 }
 
 // The service vouches that each required person has accepted a meeting that's already arranged.
 pub fn Meeting.existing(take request: Request, max_holds: HoldLimit, time: Span) -> Meeting {
+  proved require request.is_valid()
   claim result.request == request and result.holds.is_empty()
   claim result.booking is some(slot) and slot.number == reported_slot and slot.time == time
 
@@ -140,6 +162,8 @@ pub fn Meeting.has_room(self) -> Bool { @holds.size < @max_holds }
 
 // The times that a new hold has to keep clear of. It would replace a hold that displaces others.
 pub fn Meeting.kept_times(self) -> List<Span> {
+  claim every time: Span { touches(result, time) == @keeps(time) }
+
   var times = @holds.filter_map(hold => if hold.displaces.is_empty() { hold.time } else { none })
   if @booking is some(booking) { times.push(booking.time) }
   times

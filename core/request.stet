@@ -11,6 +11,9 @@ pub fn Seat.admits(self, person: Str) -> Bool {
 
 pub fn Seat.people(self) -> List<Str> {
   claim every person in result { @admits(person) }
+  claim every person: Text {
+    if @admits(person) { result.has(person) }
+  }
 
   var people: List<Str> = [@person]
   for delegate in @delegates { people.push(delegate) }
@@ -33,9 +36,24 @@ pub fn Request.is_valid(self) -> Bool {
   not @required.is_empty() and 0s < @length <= @window.end - @window.start
 }
 
+// Whether this time has the meeting's length, fits the window, and starts on a step from `earliest`
+// on.
+pub spec fn Request.suits(self, time: Span, earliest: Moment, step: Duration) -> Bool {
+  step > 0s
+    and time.end - time.start == @length
+    and @window.contains(time)
+    and earliest <= time.start
+    and time.start.micros() % step.micros() == 0
+}
+
 // The first time from `earliest` on that starts on a step and fits the window.
 pub fn Request.first_time(self, earliest: Moment, step: Duration) -> Span? {
   require step > 0s
+  proved require @length > 0s
+  claim if result is some(first) { @suits(first, earliest, step) }
+  claim every time: Span {
+    if @suits(time, earliest, step) { result is some(first) and first.start <= time.start }
+  }
 
   start = max(earliest, @window.start).round_up(step)
   if @window.end - start < @length { return none }

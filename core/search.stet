@@ -1,6 +1,6 @@
 // Ranks the times at which a meeting could be held. Nothing here changes anything.
 
-part making_room, dead_ends, rhythm, settling
+part making_room, dead_ends, rhythm, settling, search_rules, proofs/search_lemmas
 
 import ./calendar { Calendar, is_unprotected }
 import ./casting { Casting, Clearing, Pick, Rank, top_priority }
@@ -9,7 +9,7 @@ import ./hold { Hold }
 import ./meeting { Meeting }
 import ./policy { ValidPolicy }
 import ./request { Request, Seat }
-import ./span { Span, merged, without }
+import ./span { Span, covers, merged, touches, without }
 
 // All that a search looks at.
 pub data Board {
@@ -45,6 +45,8 @@ data Bench { seat: read Seat, candidates: List<Candidate> }
 // Returns the open time that needs the fewest delegates, and of those the earliest.
 pub fn Board.best_open(self, meeting: Meeting) -> Proposal? {
   claim if result is some(proposal) { proposal.spares_protected(@calendars) }
+  claim if result is some(proposal) { @is_open_to(meeting, proposal, meeting.request.id) }
+  claim (result is not none) == @has_open_time(meeting)
 
   @best_open_in(@diaries(meeting), meeting, [])
 }
@@ -53,6 +55,10 @@ pub fn Board.best_open(self, meeting: Meeting) -> Proposal? {
 pub fn Board.first_open(self, meeting: Meeting, seat: Seat, time: Span) -> Text? {
   claim if result is some(person) {
     is_unprotected(@calendars, person, time) and seat.admits(person)
+  }
+
+  claim if result is some(person) and time.has_length() {
+    @is_free(person, time, meeting.request.id)
   }
 
   diaries = @diaries(meeting)
@@ -69,16 +75,38 @@ fn Board.best_open_in(
   planned: [Proposal],
 ) -> Proposal? {
   claim if result is some(proposal) { proposal.spares_protected(@calendars) }
+  claim if result is some(proposal) {
+    proposal.displaces.is_empty()
+      and proposal.time.has_length()
+      and not meeting.keeps(proposal.time)
+      and every person in proposal.people {
+        is_open_in(diaries, person, proposal.time)
+          and not is_planned(planned, person, proposal.time)
+      }
+  }
+
+  claim if planned.is_empty() and @are_true(diaries, meeting.request.id) {
+    (result is not none) == @has_open_time(meeting)
+  }
 
   benches = try benches_for(diaries, meeting, planned)
-  var edges = List<Moment>()
-  for bench in benches {
-    for candidate in bench.candidates { edges += candidate.open.map(span => span.start) }
+  edges = open_edges(benches)
+  spec tried_edges = edges
+  times = @times_from(edges, meeting)
+  proof if planned.is_empty()
+      and @are_true(diaries, meeting.request.id)
+      and @has_open_time(meeting) {
+    an_open_time_is_tried(self, diaries, meeting, benches, tried_edges, times)
   }
 
   var best: Proposal? = none
-  for time in @times_from(edges, meeting) {
+  for done, time in times {
+    invariant if best is none {
+      every tried in times[..done] { not @can_seat(benches, tried) }
+    }
+
     proposal = @propose_open(benches, time) else continue
+    proof a_seated_time_is_open(self, diaries, meeting, benches, planned, time)
     if proposal.stand_ins == 0 { return proposal }
     if best is not some(other) or proposal.stand_ins < other.stand_ins { best = proposal }
   }
@@ -86,39 +114,132 @@ fn Board.best_open_in(
   best
 }
 
+fn open_edges(benches: [Bench]) -> List<Moment> {
+  claim every bench in benches { bench.opens_only_at(result) }
+
+  var edges = List<Moment>()
+  for bench in benches {
+    for candidate in bench.candidates { edges += candidate.open.map(span => span.start) }
+  }
+
+  edges
+}
+
 // A time can only be better than the one a step before it if something changes between them. So
 // only the first time from each such edge is tried, and a wide window costs nothing.
 fn Board.times_from(self, take edges: List<Moment>, meeting: Meeting) -> List<Span> {
+  claim every time in result { @suits(meeting, time) }
+  claim @has_the_first_from_each(result, old edges, meeting)
+
   edges.sort_by_int(edge => edge.micros())
   soonest = @now + @policy.notice
   var times = edges.filter_map(edge => meeting.request.first_time(max(edge, soonest), @policy.step))
+  prove every edge in edges {
+    meeting.request.first_time(max(edge, soonest), @policy.step) is not some(first)
+      or times.has(first)
+  }
+
+  prove @has_the_first_from_each(times, edges, meeting)
   times.dedup()
   times
 }
 
 // Leaves out the searching meeting's own holds, since it may give one up for the time it finds.
 fn Board.diaries(self, searching: Meeting) -> Map<Str, Diary> {
+  claim @are_true(result, searching.request.id)
+
   var diaries = Map<Str, Diary>()
   for person, calendar in @calendars { diaries[person] = Diary { calendar } }
 
-  for meeting in @meetings {
-    if meeting.request.id == searching.request.id { continue }
-    if meeting.booking is some(booking) { enter(edit diaries, meeting, booking, true) }
-    for hold in meeting.holds { enter(edit diaries, meeting, hold, false) }
+  for done, meeting in @meetings {
+    invariant @are_begun(diaries)
+    invariant every person, diary in diaries {
+      diary.lists_all(person, @meetings[..done], searching.request.id)
+    }
+
+    if meeting.request.id != searching.request.id { enter_all(edit diaries, meeting) }
   }
 
-  for _, edit diary in diaries {
-    taken = diary.commitments.map(commitment => commitment.time) + diary.calendar.protected
-    diary.open = without(diary.calendar.free, taken)
+  for _, edit diary in diaries { diary.open = diary.open_time() }
+
+  prove @are_begun(diaries)
+  prove every person, diary in diaries { diary.lists_all(person, @meetings, searching.request.id) }
+  prove every person, diary in diaries {
+    every time: Span {
+      if time.has_length() {
+        covers(diary.open, time) == @is_free(person, time, searching.request.id)
+      }
+    }
+  } by {
+    open_means_free(self, diary, person, time, searching.request.id)
   }
 
   diaries
 }
 
+fn Diary.open_time(self) -> List<Span> {
+  claim every time: Span {
+    if time.has_length() { covers(result, time) == @leaves_open(time) }
+  }
+
+  taken = @commitments.map(commitment => commitment.time) + @calendar.protected
+  without(@calendar.free, taken)
+}
+
+fn enter_all(edit diaries: Map<Str, Diary>, meeting: read Meeting) {
+  from meeting
+  claim have_same_calendars(diaries, old diaries)
+  claim every person, diary in diaries {
+    every each: Commitment {
+      diary.commitments.has(each)
+        == ((old diaries)[person].commitments.has(each)
+          or (each.meeting == meeting and each.binds(person)))
+    }
+  }
+
+  if meeting.booking is some(booking) { enter(edit diaries, meeting, booking, true) }
+  spec booked = diaries
+  for done, hold in meeting.holds {
+    invariant have_same_calendars(diaries, old diaries)
+    invariant every person, diary in diaries {
+      every each: Commitment {
+        diary.commitments.has(each)
+          == (booked[person].commitments.has(each)
+            or (each.meeting == meeting
+              and not each.is_booking
+              and any entered in meeting.holds[..done] {
+                entered.time == each.time and entered.has_guest(person)
+              }))
+      }
+    }
+
+    enter(edit diaries, meeting, hold, false)
+  }
+}
+
 fn enter(edit diaries: Map<Str, Diary>, meeting: read Meeting, hold: Hold, is_booking: Bool) {
   from meeting
+  claim have_same_calendars(diaries, old diaries)
+  claim every person, diary in diaries {
+    every each: Commitment {
+      diary.commitments.has(each)
+        == ((old diaries)[person].commitments.has(each)
+          or (hold.has_guest(person)
+            and each == Commitment { time: hold.time, meeting, is_booking }))
+    }
+  }
 
-  for guest in hold.guests {
+  for done, guest in hold.guests {
+    invariant have_same_calendars(diaries, old diaries)
+    invariant every person, diary in diaries {
+      every each: Commitment {
+        diary.commitments.has(each)
+          == ((old diaries)[person].commitments.has(each)
+            or (each == Commitment { time: hold.time, meeting, is_booking }
+              and any entered in hold.guests[..done] { entered.person == person }))
+      }
+    }
+
     edit diary = diaries.get(guest.person) else continue
     diary.commitments.push(Commitment { time: hold.time, meeting, is_booking })
   }
@@ -127,6 +248,9 @@ fn enter(edit diaries: Map<Str, Diary>, meeting: read Meeting, hold: Hold, is_bo
 // Returns none until each required person's calendar is in. Without that wait, a delegate would be
 // invited just because their calendar came first.
 fn benches_for(diaries: Map<Str, Diary>, meeting: Meeting, planned: [Proposal]) -> List<Bench>? {
+  claim (result is none) == any seat in meeting.request.required { not diaries.has(seat.person) }
+  claim if result is some(benches) { are_benches(benches, diaries, meeting, planned) }
+
   if meeting.request.required.any(seat => not diaries.has(seat.person)) { return none }
   own_times = meeting.kept_times()
   meeting.request.required.map(seat => bench_for(diaries, meeting, seat, own_times, planned))
@@ -141,24 +265,49 @@ fn bench_for(
   planned: [Proposal],
 ) -> Bench {
   from diaries, seat
-  claim every candidate in result.candidates { seat.admits(candidate.person) }
+  claim result.is_for(seat, diaries)
+  claim every candidate in result.candidates {
+    every time: Span {
+      touches(candidate.closed, time)
+        == (touches(own_times, time)
+          or meeting.is_refused_by(candidate.person, time)
+          or is_planned(planned, candidate.person, time))
+    }
+  }
 
   var candidates = List<Candidate>()
   for person in seat.people() {
     diary = diaries.get(person) else continue
-    var closed = copy own_times
-    for refusal in meeting.refusals {
-      if refusal.person == person { closed.push(refusal.time) }
-    }
-
-    for proposal in planned {
-      if proposal.people.has(person) { closed.push(proposal.time) }
-    }
-
+    closed = closed_times(meeting, person, own_times, planned)
     candidates.push(Candidate { person, diary, open: without(diary.open, closed), closed })
   }
 
   Bench { seat, candidates }
+}
+
+fn closed_times(
+  meeting: Meeting,
+  person: Str,
+  own_times: [Span],
+  planned: [Proposal],
+) -> List<Span> {
+  claim every time: Span {
+    touches(result, time)
+      == (touches(own_times, time)
+        or meeting.is_refused_by(person, time)
+        or is_planned(planned, person, time))
+  }
+
+  var closed = copy own_times
+  for refusal in meeting.refusals {
+    if refusal.person == person { closed.push(refusal.time) }
+  }
+
+  for proposal in planned {
+    if proposal.people.has(person) { closed.push(proposal.time) }
+  }
+
+  closed
 }
 
 // `open` already leaves out protected time, but the calendar has the last word on that.
@@ -174,6 +323,16 @@ fn Board.allows(self, person: Str, time: Span) -> Bool {
 
 fn Board.propose_open(self, benches: [Bench], time: Span) -> Proposal? {
   claim if result is some(proposal) { proposal.spares_protected(@calendars) }
+  claim (result is not none) == @can_seat(benches, time)
+  claim if result is some(proposal) {
+    proposal.time == time and proposal.displaces.is_empty() and every person in proposal.people {
+      any bench in benches {
+        any candidate in bench.candidates {
+          candidate.person == person and covers(candidate.open, time)
+        }
+      }
+    }
+  }
 
   var proposal = Proposal { time }
   for bench in benches {

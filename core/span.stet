@@ -15,10 +15,37 @@ pub fn Span.contains(self, other: Span) -> Bool { @start <= other.start and othe
 
 pub spec fn Span.has(self, moment: Moment) -> Bool { @start <= moment < @end }
 
+pub spec fn Span.has_length(self) -> Bool { @start < @end }
+
+// Whether one of the spans holds all of this time.
+pub spec fn covers(spans: [Span], time: Span) -> Bool {
+  any span in spans { span.contains(time) }
+}
+
+pub spec fn touches(spans: [Span], time: Span) -> Bool {
+  any span in spans { span.overlaps(time) }
+}
+
+spec fn are_apart(spans: [Span]) -> Bool {
+  every at, span in spans {
+    span.has_length() and every earlier in 0..at { spans[earlier].end < span.start }
+  }
+}
+
 // Returns the same time as spans that are in order, and that neither overlap nor touch.
 pub fn merged(spans: [Span]) -> List<Span> {
+  claim every time: Span { touches(result, time) == touches(spans, time) }
+  claim if every span in spans { span.has_length() } { are_apart(result) }
+
   var runs = List<Span>()
-  for span in spans.sorted_by(span => span.start) {
+  sorted = spans.sorted_by(span => span.start)
+  for done, span in sorted {
+    invariant every time: Span { touches(runs, time) == touches(sorted[..done], time) }
+    invariant if every each in spans { each.has_length() } { are_apart(runs) }
+    invariant every run in runs {
+      every later in sorted[done..] { run.start <= later.start }
+    }
+
     if edit runs.last() is some(run) and span.start <= run.end {
       run.end = max(run.end, span.end)
     } else {
@@ -31,18 +58,57 @@ pub fn merged(spans: [Span]) -> List<Span> {
 
 // Returns what's left of `runs`, which come from `merged`, once the cuts are taken out.
 pub fn without(runs: [Span], cuts: [Span]) -> List<Span> {
+  claim every time: Span {
+    if time.has_length() {
+      covers(result, time) == (covers(runs, time) and not touches(cuts, time))
+    }
+  }
+
   holes = merged(cuts.filter(cut => cut.start < cut.end))
+  prove every time: Span { touches(holes, time) == touches(cuts, time) }
   var rest = List<Span>()
-  for run in runs {
-    var start = run.start
-    for hole in holes[holes.partition_point(hole => hole.end <= run.start)..] {
-      if hole.start >= run.end { break }
-      if start < hole.start { rest.push(Span { start, end: hole.start }) }
-      start = hole.end
+  for done, run in runs {
+    invariant every time: Span {
+      if time.has_length() {
+        covers(rest, time) == (covers(runs[..done], time) and not touches(holes, time))
+      }
     }
 
-    if start < run.end { rest.push(Span { start, end: run.end }) }
+    add_what_is_left(edit rest, run, holes)
   }
 
   rest
+}
+
+fn add_what_is_left(edit rest: List<Span>, run: Span, holes: [Span]) {
+  proved require are_apart(holes)
+  claim every time: Span {
+    if time.has_length() {
+      covers(rest, time)
+        == (covers(old rest, time) or (run.contains(time) and not touches(holes, time)))
+    }
+  }
+
+  var start = run.start
+  first = holes.partition_point(hole => hole.end <= run.start)
+  for at in first..holes.size {
+    invariant run.start <= start
+    invariant every i in 0..at { holes[i].end <= start }
+    invariant every i in at..holes.size { start < holes[i].end }
+    invariant start == run.start or (at > first and start == holes[at - 1].end)
+    invariant every time: Span {
+      if time.has_length() {
+        covers(rest, time)
+          == (covers(old rest, time)
+            or (run.contains(time) and time.start < start and not touches(holes, time)))
+      }
+    }
+
+    hole = holes[at]
+    if hole.start >= run.end { break }
+    if start < hole.start { rest.push(Span { start, end: hole.start }) }
+    start = hole.end
+  }
+
+  if start < run.end { rest.push(Span { start, end: run.end }) }
 }

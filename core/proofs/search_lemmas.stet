@@ -1,0 +1,157 @@
+// Lemmas for the search's claims.
+
+part of search
+
+proof fn open_means_free(board: Board, diary: Diary, person: Str, time: Span, id: Str) {
+  require board.calendars.get(person) == diary.calendar
+    and diary.lists_all(person, board.meetings, id)
+  claim diary.leaves_open(time) == board.is_free(person, time, id)
+
+  prove every other in board.meetings {
+    if other.request.id != id and other.booking is some(slot) and slot.has_guest(person) {
+      diary.commitments.has(Commitment { time: slot.time, meeting: other, is_booking: true })
+    }
+  }
+
+  prove every other in board.meetings {
+    every hold in other.holds {
+      if other.request.id != id and hold.has_guest(person) {
+        diary.commitments.has(Commitment { time: hold.time, meeting: other, is_booking: false })
+      }
+    }
+  }
+
+  prove every each in diary.commitments {
+    board.meetings.has(each.meeting) and each.meeting.request.id != id and each.binds(person)
+  }
+}
+
+spec fn Bench.is_open_between(self, start: Moment, end: Moment) -> Bool {
+  any candidate in @candidates {
+    any span in candidate.open { span.start <= start and end <= span.end }
+  }
+}
+
+// If every seat can be filled at some time, that's so from the last edge before it.
+proof fn last_edge(benches: [Bench], edges: [Moment], time: Span) {
+  require benches.size > 0
+  require every bench in benches {
+    bench.opens_only_at(edges) and bench.is_open_between(time.start, time.end)
+  }
+
+  claim any edge in edges {
+    edge <= time.start and every bench in benches { bench.is_open_between(edge, time.end) }
+  }
+
+  prove any edge in edges {
+    edge <= time.start and benches[0].is_open_between(edge, time.end)
+  }
+
+  if benches.size > 1 { last_edge(benches[1..], edges, time) }
+}
+
+proof fn an_open_time_is_tried(
+  board: Board,
+  diaries: Map<Str, Diary>,
+  meeting: Meeting,
+  benches: [Bench],
+  edges: [Moment],
+  times: [Span],
+) {
+  require board.are_true(diaries, meeting.request.id) and are_benches(benches, diaries, meeting, [])
+  require every bench in benches { bench.opens_only_at(edges) }
+  require every time in times { board.suits(meeting, time) }
+  require board.has_the_first_from_each(times, edges, meeting) and board.has_open_time(meeting)
+  claim any first in times { board.can_seat(benches, first) }
+
+  prove every time: Span {
+    if board.suits(meeting, time)
+        and not meeting.keeps(time)
+        and every seat in meeting.request.required { board.can_fill(meeting, seat, time) } {
+      any first in times { board.can_seat(benches, first) }
+    }
+  } by {
+    prove time.has_length()
+    prove every at, bench in benches { bench.is_open_between(time.start, time.end) } by {
+      prove board.can_fill(meeting, meeting.request.required[at], time)
+      prove any candidate in bench.candidates { covers(candidate.open, time) }
+    }
+
+    last_edge(benches, edges, time)
+    prove any first in times {
+      first.has_length()
+        and every bench in benches { bench.is_open_between(first.start, first.end) }
+    }
+
+    prove every first in times {
+      if first.has_length()
+          and every bench in benches { bench.is_open_between(first.start, first.end) } {
+        board.can_seat(benches, first)
+      }
+    } by {
+      open_benches_can_seat(board, diaries, meeting, benches, first)
+    }
+  }
+}
+
+proof fn open_benches_can_seat(
+  board: Board,
+  diaries: Map<Str, Diary>,
+  meeting: Meeting,
+  benches: [Bench],
+  time: Span,
+) {
+  require board.are_true(diaries, meeting.request.id) and are_benches(benches, diaries, meeting, [])
+  require time.has_length()
+    and every bench in benches { bench.is_open_between(time.start, time.end) }
+  claim board.can_seat(benches, time)
+
+  prove every at, bench in benches {
+    every candidate in bench.candidates {
+      if covers(candidate.open, time) { board.is_open(candidate, time) }
+    }
+  } by {
+    prove bench.is_for(meeting.request.required[at], diaries)
+    prove is_open_in(diaries, candidate.person, time)
+    prove board.is_free(candidate.person, time, meeting.request.id)
+  }
+
+  prove every bench in benches {
+    any candidate in bench.candidates { covers(candidate.open, time) }
+  }
+}
+
+proof fn a_seated_time_is_open(
+  board: Board,
+  diaries: Map<Str, Diary>,
+  meeting: Meeting,
+  benches: [Bench],
+  planned: [Proposal],
+  time: Span,
+) {
+  require are_benches(benches, diaries, meeting, planned)
+    and board.suits(meeting, time)
+    and board.can_seat(benches, time)
+  require every seat in meeting.request.required { diaries.has(seat.person) }
+  claim if board.are_true(diaries, meeting.request.id) { board.has_open_time(meeting) }
+
+  if board.are_true(diaries, meeting.request.id) {
+    prove time.has_length()
+    prove every at, seat in meeting.request.required {
+      board.can_fill(meeting, seat, time) and not meeting.keeps(time)
+    } by {
+      prove benches[at].is_for(seat, diaries)
+      prove any candidate in benches[at].candidates { covers(candidate.open, time) }
+      prove every candidate in benches[at].candidates {
+        if covers(candidate.open, time) {
+          seat.admits(candidate.person)
+            and board.is_free(candidate.person, time, meeting.request.id)
+            and not meeting.is_refused_by(candidate.person, time)
+            and not meeting.keeps(time)
+        }
+      }
+    }
+
+    prove board.can_fill(meeting, meeting.request.required[0], time) and not meeting.keeps(time)
+  }
+}

@@ -1,0 +1,157 @@
+// The terms in which the search's claims are stated.
+
+part of search
+
+// Whether the time is free and not protected, and no meeting but the one with this id has the
+// person then.
+pub spec fn Board.is_free(self, person: Str, time: Span, id: Str) -> Bool {
+  @calendars.get(person) is some(calendar)
+    and covers(calendar.free, time)
+    and not touches(calendar.protected, time)
+    and every other in @meetings {
+      other.request.id == id
+        or not (other.is_held_at(person, time) or other.is_booked_at(person, time))
+    }
+}
+
+pub spec fn Board.suits(self, meeting: Meeting, time: Span) -> Bool {
+  meeting.request.suits(time, @now + @policy.notice, @policy.step)
+}
+
+pub spec fn Board.can_fill(self, meeting: Meeting, seat: Seat, time: Span) -> Bool {
+  any person: Text {
+    seat.admits(person)
+      and @is_free(person, time, meeting.request.id)
+      and not meeting.is_refused_by(person, time)
+  }
+}
+
+// Whether the meeting could be offered another time, with nothing giving way.
+pub spec fn Board.has_open_time(self, meeting: Meeting) -> Bool {
+  (every seat in meeting.request.required { @calendars.has(seat.person) }) and any time: Span {
+    @suits(meeting, time)
+      and not meeting.keeps(time)
+      and every seat in meeting.request.required { @can_fill(meeting, seat, time) }
+  }
+}
+
+// Whether the proposal clashes with nothing, leaving aside the holds of the meeting with this id.
+pub spec fn Board.is_open_to(self, meeting: Meeting, proposal: Proposal, id: Str) -> Bool {
+  proposal.displaces.is_empty()
+    and proposal.time.has_length()
+    and not meeting.keeps(proposal.time)
+    and every person in proposal.people { @is_free(person, proposal.time, id) }
+}
+
+spec fn is_planned(planned: [Proposal], person: Str, time: Span) -> Bool {
+  any proposal in planned { proposal.people.has(person) and proposal.time.overlaps(time) }
+}
+
+spec fn is_open_in(diaries: Map<Str, Diary>, person: Str, time: Span) -> Bool {
+  diaries.get(person) is some(diary) and covers(diary.open, time)
+}
+
+// Whether its meeting really has this person at its time.
+spec fn Commitment.binds(self, person: Str) -> Bool {
+  if @is_booking {
+    @meeting.booking is some(slot) and slot.time == @time and slot.has_guest(person)
+  } else {
+    any hold in @meeting.holds { hold.time == @time and hold.has_guest(person) }
+  }
+}
+
+spec fn Diary.lists_all(self, person: Str, meetings: [Meeting], id: Str) -> Bool {
+  every each: Commitment {
+    @commitments.has(each)
+      == (meetings.has(each.meeting) and each.meeting.request.id != id and each.binds(person))
+  }
+}
+
+spec fn Diary.leaves_open(self, time: Span) -> Bool {
+  covers(@calendar.free, time)
+    and not touches(@calendar.protected, time)
+    and every each in @commitments { not each.time.overlaps(time) }
+}
+
+spec fn have_same_calendars(diaries: Map<Str, Diary>, others: Map<Str, Diary>) -> Bool {
+  every person: Text {
+    diaries.get(person)?.calendar == others.get(person)?.calendar
+  }
+}
+
+spec fn Board.are_begun(self, diaries: Map<Str, Diary>) -> Bool {
+  every person: Text { diaries.get(person)?.calendar == @calendars.get(person) }
+}
+
+// Whether the diaries have all that the board has, but for the meeting with this id.
+spec fn Board.are_true(self, diaries: Map<Str, Diary>, id: Str) -> Bool {
+  @are_begun(diaries) and every person, diary in diaries {
+    diary.lists_all(person, @meetings, id) and every time: Span {
+      if time.has_length() { covers(diary.open, time) == @is_free(person, time, id) }
+    }
+  }
+}
+
+spec fn Bench.is_for(self, seat: Seat, diaries: Map<Str, Diary>) -> Bool {
+  (every candidate in @candidates {
+    seat.admits(candidate.person)
+      and diaries.get(candidate.person) == candidate.diary
+      and every time: Span {
+        if time.has_length() {
+          covers(candidate.open, time)
+            == (covers(candidate.diary.open, time) and not touches(candidate.closed, time))
+        }
+      }
+  })
+    and every person: Text {
+      if seat.admits(person) and diaries.has(person) {
+        any candidate in @candidates { candidate.person == person }
+      }
+    }
+}
+
+spec fn are_benches(
+  benches: [Bench],
+  diaries: Map<Str, Diary>,
+  meeting: Meeting,
+  planned: [Proposal],
+) -> Bool {
+  benches.size == meeting.request.required.size and every at, bench in benches {
+    bench.is_for(meeting.request.required[at], diaries) and every candidate in bench.candidates {
+      every time: Span {
+        touches(candidate.closed, time)
+          == (meeting.keeps(time)
+            or meeting.is_refused_by(candidate.person, time)
+            or is_planned(planned, candidate.person, time))
+      }
+    }
+  }
+}
+
+spec fn Bench.opens_only_at(self, edges: [Moment]) -> Bool {
+  every candidate in @candidates {
+    every span in candidate.open { edges.has(span.start) }
+  }
+}
+
+spec fn Board.can_seat(self, benches: [Bench], time: Span) -> Bool {
+  every bench in benches {
+    any candidate in bench.candidates { @is_open(candidate, time) }
+  }
+}
+
+// Whether no time that suits the meeting falls between an edge and the first of the times after it.
+spec fn Board.has_the_first_from_each(
+  self,
+  times: [Span],
+  edges: [Moment],
+  meeting: Meeting,
+) -> Bool {
+  every time: Span {
+    every edge in edges {
+      if @suits(meeting, time) and edge <= time.start {
+        any first in times { edge <= first.start <= time.start }
+      }
+    }
+  }
+}
