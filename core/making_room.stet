@@ -9,19 +9,8 @@ pub data Move { meeting: Text, to: Proposal }
 // A time, and a move for each meeting that it displaces and that isn't already moving.
 pub data Plan { proposal: Proposal, moves: List<Move> = [] }
 
-pub spec fn Plan.spares_protected(self, calendars: Map<Text, Calendar>) -> Bool {
-  @proposal.spares_protected(calendars)
-    and every move in @moves { move.to.spares_protected(calendars) }
-}
-
 // Who could take each seat at one time, in the request's order.
 data Lineup { time: Span, seats: List<List<Clearing>> = [] }
-
-spec fn Lineup.spares_protected(self, calendars: Map<Text, Calendar>) -> Bool {
-  every clearings in @seats {
-    every clearing in clearings { is_unprotected(calendars, clearing.person, @time) }
-  }
-}
 
 // A proposal, and the meetings that are in its way.
 data Draft { proposal: Proposal, in_the_way: List<read Meeting> = [] }
@@ -33,13 +22,13 @@ data Best { plan: Plan, rank: Rank }
 
 // Returns the workable plan with the lowest `Rank`, unless a large request uses up its `Effort`.
 pub fn Board.best_plan(self, meeting: Meeting) -> Plan? {
-  claim if result is some(plan) { plan.spares_protected(@calendars) }
+  claim if result is some(plan) { @is_sound_plan(meeting, plan) }
 
   @best_plan_within(meeting, Effort(meeting.request))
 }
 
 pub fn Board.best_plan_within(self, meeting: Meeting, allowed: Effort) -> Plan? {
-  claim if result is some(plan) { plan.spares_protected(@calendars) }
+  claim if result is some(plan) { @is_sound_plan(meeting, plan) }
 
   diaries = @diaries(meeting)
   benches = try benches_for(diaries, meeting, [])
@@ -58,13 +47,21 @@ pub fn Board.best_plan_within(self, meeting: Meeting, allowed: Effort) -> Plan? 
   // the first round in which anything works is the last.
   var best: Best? = none, quota: Size = 0, effort = copy allowed
   while best is none and not trials.is_empty() {
-    invariant every trial in trials { trial.lineup.spares_protected(@calendars) }
+    invariant every trial in trials { @is_sound_lineup(meeting, trial.lineup) }
 
     var at: Size = 0
     while at < trials.size {
-      invariant every trial in trials { trial.lineup.spares_protected(@calendars) }
+      invariant every trial in trials { @is_sound_lineup(meeting, trial.lineup) }
 
-      @run_round(diaries, starts, edit trials[at], quota, edit best, edit effort)
+      @run_round(
+        diaries,
+        proof_only(meeting),
+        starts,
+        edit trials[at],
+        quota,
+        edit best,
+        edit effort,
+      )
       if effort.is_spent() { return @settle(diaries, meeting, trials, best) }
 
       // Until the next edge, a later start has no less in its way. But it may leave room for a
@@ -104,22 +101,24 @@ fn Board.trial(self, take lineup: Lineup, starts: Starts) -> Trial {
 fn Board.run_round(
   self,
   diaries: Map<Str, Diary>,
+  meeting: ProofOnly<Meeting>,
   starts: Starts,
   edit trial: Trial,
   quota: Size,
   edit best: Best?,
   edit effort: Effort,
 ) {
-  proved require trial.lineup.spares_protected(@calendars)
-  proved require if best is some(found) { found.plan.spares_protected(@calendars) }
+  proved require @are_true(diaries, meeting.request.id) and @is_sound_lineup(meeting, trial.lineup)
+  proved require if best is some(found) { @is_sound_plan(meeting, found.plan) }
   claim trial.lineup == old trial.lineup
-  claim if best is some(found) { found.plan.spares_protected(@calendars) }
+  claim if best is some(found) { @is_sound_plan(meeting, found.plan) }
 
   trial.casting.start_round(quota)
   while trial.casting.next(best?.rank, edit effort) is some(picks) {
     draft = trial.lineup.draft(picks)
+    proof a_draft_is_sound(self, meeting, trial.lineup, draft)
     effort.spend_on_moves(draft.in_the_way.size)
-    match @plan(diaries, draft) {
+    match @plan(diaries, meeting, draft) {
       :ready(plan) => best = Best { plan, rank: draft.rank(picks) }
       :stuck(stuck) => {
         trial.casting.rule_out(@dead_end(trial.lineup, picks, draft, stuck, starts))
@@ -132,6 +131,7 @@ fn Board.run_round(
 // Returns the best new time for a meeting that's booked.
 pub fn Board.best_move(self, meeting: Meeting) -> Proposal? {
   claim if result is some(proposal) { proposal.spares_protected(@calendars) }
+  claim if result is some(proposal) { @is_open_to(meeting, proposal) }
 
   if @can_still_move(meeting) { @best_open(meeting) } else { none }
 }
@@ -164,12 +164,19 @@ fn Board.lineup(
   time: Span,
   edit starts: Starts,
 ) -> Lineup? {
-  claim if result is some(lineup) { lineup.spares_protected(@calendars) }
+  proved require @are_true(diaries, meeting.request.id)
+    and are_benches(benches, diaries, meeting, [])
+  claim if result is some(lineup) { @is_sound_lineup(meeting, lineup) }
 
   var lineup = Lineup { time }
   for bench in benches {
+    invariant lineup.time == time and @is_sound_lineup(meeting, lineup)
+
     var clearings = List<Clearing>()
     for candidate in bench.candidates {
+      invariant every each in clearings { @is_sound_clearing(meeting, each, time) }
+
+      prove diaries.get(candidate.person) == candidate.diary
       clearing = @clearing(meeting, bench.seat, candidate, time) else continue
       if clearing.in_the_way.all(other => @has_a_way(diaries, other, edit starts)) {
         clearings.push(clearing)
@@ -195,26 +202,40 @@ fn Lineup.clearing(self, seat: Size, pick: Size) -> read Clearing {
 }
 
 fn Lineup.draft(self, picks: [Size]) -> Draft {
-  claim result.proposal.time == @time
-  claim every person in result.proposal.people {
-    any clearings in @seats {
-      any clearing in clearings { clearing.person == person }
-    }
-  }
+  claim @leads_to(result)
 
   var draft = Draft { proposal: Proposal { time: @time } }
   for seat, pick in picks {
-    clearing = @clearing(seat, pick)
-    draft.proposal.fill(clearing.person, clearing.is_delegate)
-    for other in clearing.in_the_way {
-      if not draft.proposal.displaces.has(other.request.id) {
-        draft.proposal.displaces.push(other.request.id)
-        draft.in_the_way.push(other)
-      }
-    }
+    invariant @leads_to(draft)
+
+    draft.add(@clearing(seat, pick))
   }
 
   draft
+}
+
+fn Draft.add(edit self, clearing: Clearing) {
+  from clearing
+  claim @proposal.time == old @proposal.time and @includes(clearing)
+  claim every each: Clearing {
+    if (old self).includes(each) { @includes(each) }
+  }
+
+  claim every person in @proposal.people {
+    person == clearing.person or (old @proposal.people).has(person)
+  }
+
+  claim every other in @in_the_way {
+    clearing.in_the_way.has(other) or (old @in_the_way).has(other)
+  }
+
+  @proposal.fill(clearing.person, clearing.is_delegate)
+  for other in clearing.in_the_way {
+    if not @proposal.displaces.has(other.request.id) {
+      @proposal.displaces.push(other.request.id)
+      @in_the_way.push(other)
+    }
+  }
 }
 
 fn Draft.rank(self, picks: [Size]) -> Rank {
@@ -234,13 +255,24 @@ fn Board.clearing(
   candidate: Candidate,
   time: Span,
 ) -> Clearing? {
-  claim if result is some(clearing) { is_unprotected(@calendars, clearing.person, time) }
+  proved require candidate.diary.lists_all(candidate.person, @meetings, meeting.request.id)
+  claim if result is some(clearing) { @is_sound_clearing(meeting, clearing, time) }
 
   if not @allows(candidate.person, time) { return none }
   if candidate.closed.any(span => span.overlaps(time)) { return none }
 
   var clearing = Clearing { person: candidate.person, is_delegate: candidate.person != seat.person }
-  for commitment in candidate.diary.commitments {
+  for done, commitment in candidate.diary.commitments {
+    invariant clearing.person == candidate.person
+    invariant every each in candidate.diary.commitments[..done] {
+      each.gives_way(meeting, clearing, time)
+    }
+
+    invariant every other in clearing.in_the_way {
+      @is_displaced(meeting, other, candidate.person, time)
+    }
+
+    prove commitment.binds(candidate.person) and @meetings.has(commitment.meeting)
     if not commitment.time.overlaps(time) { continue }
     other = commitment.meeting
     if other.request.priority >= meeting.request.priority { return none }
@@ -253,22 +285,31 @@ fn Board.clearing(
     }
   }
 
+  proof a_diary_lists_everything(self, candidate.diary, candidate.person, meeting.request.id)
   clearing
 }
 
 type Attempt = ready(Plan) | stuck(read Meeting)
 
 // Nobody is asked to move unless every meeting in the way has somewhere open to go.
-fn Board.plan(self, diaries: Map<Str, Diary>, draft: Draft) -> Attempt {
-  proved require draft.proposal.spares_protected(@calendars)
-  claim if result is :ready(plan) { plan.spares_protected(@calendars) }
+fn Board.plan(self, diaries: Map<Str, Diary>, wanted: ProofOnly<Meeting>, draft: Draft) -> Attempt {
+  proved require @are_true(diaries, wanted.request.id) and @is_sound_draft(wanted, draft)
+  claim if result is :ready(plan) { @is_sound_plan(wanted, plan) }
 
   var planned: List<Proposal> = [draft.proposal], moves = List<Move>()
 
   // The meeting whose window ends first has the least choice, so it picks first.
   for meeting in draft.in_the_way.sorted_by(each => each.request.window.end) {
+    invariant planned.size == moves.size + 1 and planned[0] == draft.proposal
+    invariant every at, move in moves { planned[at + 1] == move.to }
+    invariant every move in moves { @is_sound_move(wanted, draft.proposal, move) }
+    invariant do_not_clash(moves)
+
     if not meeting.holds.is_empty() { continue }
     to = @best_open_in(diaries, meeting, planned) else return :stuck(meeting)
+    prove draft.in_the_way.has(meeting)
+    prove every each in planned { not each.clashes(to) }
+    prove @is_sound_move(wanted, draft.proposal, Move { meeting: meeting.request.id, to })
     planned.push(to)
     moves.push(Move { meeting: meeting.request.id, to })
   }

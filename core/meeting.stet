@@ -81,6 +81,10 @@ pub spec fn Meeting.uses_number(self, number: Int) -> Bool {
   @booking?.number == number or any hold in @holds { hold.number == number }
 }
 
+pub spec fn Meeting.is_below(self, other: Meeting) -> Bool {
+  @request.priority < other.request.priority
+}
+
 pub spec fn Meeting.is_held_at(self, person: Str, time: Span) -> Bool {
   any hold in @holds { hold.takes(person, time) }
 }

@@ -45,7 +45,7 @@ data Bench { seat: read Seat, candidates: List<Candidate> }
 // Returns the open time that needs the fewest delegates, and of those the earliest.
 pub fn Board.best_open(self, meeting: Meeting) -> Proposal? {
   claim if result is some(proposal) { proposal.spares_protected(@calendars) }
-  claim if result is some(proposal) { @is_open_to(meeting, proposal, meeting.request.id) }
+  claim if result is some(proposal) { @is_open_to(meeting, proposal) }
   claim (result is not none) == @has_open_time(meeting)
 
   @best_open_in(@diaries(meeting), meeting, [])

@@ -35,12 +35,133 @@ pub spec fn Board.has_open_time(self, meeting: Meeting) -> Bool {
   }
 }
 
-// Whether the proposal clashes with nothing, leaving aside the holds of the meeting with this id.
-pub spec fn Board.is_open_to(self, meeting: Meeting, proposal: Proposal, id: Str) -> Bool {
+// Whether the proposal clashes with nothing, apart from a hold of the meeting's own that displaces
+// others.
+pub spec fn Board.is_open_to(self, meeting: Meeting, proposal: Proposal) -> Bool {
   proposal.displaces.is_empty()
     and proposal.time.has_length()
     and not meeting.keeps(proposal.time)
-    and every person in proposal.people { @is_free(person, proposal.time, id) }
+    and every person in proposal.people { @is_free(person, proposal.time, meeting.request.id) }
+}
+
+// Whether the plan takes time only from lesser meetings, and its moves clash with nothing.
+pub spec fn Board.is_sound_plan(self, meeting: Meeting, plan: Plan) -> Bool {
+  @may_take(meeting, plan.proposal)
+    and do_not_clash(plan.moves)
+    and every move in plan.moves { @is_sound_move(meeting, plan.proposal, move) }
+}
+
+pub spec fn Board.may_take(self, meeting: Meeting, proposal: Proposal) -> Bool {
+  proposal.spares_protected(@calendars) and every person in proposal.people {
+    every other in @meetings {
+      if other.request.id != meeting.request.id {
+        (if other.is_held_at(person, proposal.time) {
+          other.is_below(meeting) and other.booking is none
+        })
+          and (if other.is_booked_at(person, proposal.time) {
+            other.is_below(meeting) and proposal.displaces.has(other.request.id)
+          })
+      }
+    }
+  }
+}
+
+pub spec fn Board.is_sound_move(self, meeting: Meeting, proposal: Proposal, move: Move) -> Bool {
+  move.to.spares_protected(@calendars)
+    and move.to.displaces.is_empty()
+    and not proposal.clashes(move.to)
+    and (every person in move.to.people { @is_free(person, move.to.time, meeting.request.id) })
+    and any other in @meetings {
+      other.request.id == move.meeting
+        and not other.keeps(move.to.time)
+        and @is_displaced_by(meeting, other, proposal)
+    }
+}
+
+pub spec fn Board.is_displaced_by(
+  self,
+  meeting: Meeting,
+  other: Meeting,
+  proposal: Proposal,
+) -> Bool {
+  any person in proposal.people { @is_displaced(meeting, other, person, proposal.time) }
+}
+
+pub spec fn Board.is_displaced(
+  self,
+  meeting: Meeting,
+  other: Meeting,
+  person: Str,
+  time: Span,
+) -> Bool {
+  @meetings.has(other) and other.is_below(meeting) and other.is_booked_at(person, time)
+}
+
+pub spec fn Proposal.clashes(self, other: Proposal) -> Bool {
+  @time.overlaps(other.time) and any person in other.people { @people.has(person) }
+}
+
+pub spec fn do_not_clash(moves: [Move]) -> Bool {
+  every at, move in moves {
+    every earlier in 0..at { not moves[earlier].to.clashes(move.to) }
+  }
+}
+
+spec fn Board.is_sound_draft(self, meeting: Meeting, draft: Draft) -> Bool {
+  @may_take(meeting, draft.proposal)
+    and every other in draft.in_the_way { @is_displaced_by(meeting, other, draft.proposal) }
+}
+
+spec fn Board.is_sound_lineup(self, meeting: Meeting, lineup: Lineup) -> Bool {
+  every clearings in lineup.seats {
+    every clearing in clearings { @is_sound_clearing(meeting, clearing, lineup.time) }
+  }
+}
+
+spec fn Board.is_sound_clearing(self, meeting: Meeting, clearing: Clearing, time: Span) -> Bool {
+  opaque
+  is_unprotected(@calendars, clearing.person, time)
+    and (every other in clearing.in_the_way {
+      @is_displaced(meeting, other, clearing.person, time)
+    })
+    and every other in @meetings {
+      if other.request.id != meeting.request.id {
+        (if other.is_held_at(clearing.person, time) {
+          other.is_below(meeting) and other.booking is none
+        }) and (if other.is_booked_at(clearing.person, time) { clearing.in_the_way.has(other) })
+      }
+    }
+}
+
+spec fn Commitment.gives_way(self, meeting: Meeting, clearing: Clearing, time: Span) -> Bool {
+  if @time.overlaps(time) {
+    @meeting.is_below(meeting)
+      and if @is_booking { clearing.in_the_way.has(@meeting) } else { @meeting.booking is none }
+  }
+}
+
+spec fn Draft.includes(self, clearing: Clearing) -> Bool {
+  @proposal.people.has(clearing.person)
+    and every other in clearing.in_the_way { @proposal.displaces.has(other.request.id) }
+}
+
+spec fn Lineup.has(self, clearing: Clearing) -> Bool {
+  any clearings in @seats { clearings.has(clearing) }
+}
+
+// Whether the draft is made of some of this lineup's clearings.
+spec fn Lineup.leads_to(self, draft: Draft) -> Bool {
+  draft.proposal.time == @time
+    and (every person in draft.proposal.people {
+      any clearing: Clearing {
+        @has(clearing) and draft.includes(clearing) and clearing.person == person
+      }
+    })
+    and every other in draft.in_the_way {
+      any clearing: Clearing {
+        @has(clearing) and draft.includes(clearing) and clearing.in_the_way.has(other)
+      }
+    }
 }
 
 spec fn is_planned(planned: [Proposal], person: Str, time: Span) -> Bool {

@@ -10,9 +10,10 @@ fn Board.settle(
   trials: [Trial],
   take found: Best?,
 ) -> Plan? {
-  proved require every trial in trials { trial.lineup.spares_protected(@calendars) }
-  proved require if found is some(best) { best.plan.spares_protected(@calendars) }
-  claim if result is some(plan) { plan.spares_protected(@calendars) }
+  proved require @are_true(diaries, meeting.request.id)
+  proved require every trial in trials { @is_sound_lineup(meeting, trial.lineup) }
+  proved require if found is some(best) { @is_sound_plan(meeting, best.plan) }
+  claim if result is some(plan) { @is_sound_plan(meeting, plan) }
 
   var best = found, effort = Effort(meeting.request)
   for trial in trials {
@@ -20,10 +21,11 @@ fn Board.settle(
     var pinned = Set<Text>()
     while not effort.is_spent() and lineup.quick_picks(pinned) is some(picks) {
       draft = lineup.draft(picks)
+      proof a_draft_is_sound(self, meeting, lineup, draft)
       rank = draft.rank(picks)
       if best is some(other) and other.rank <= rank { break }
       effort.spend_on_moves(draft.in_the_way.size)
-      match @plan(diaries, draft) {
+      match @plan(diaries, proof_only(meeting), draft) {
         :ready(plan) => best = Best { plan, rank }
         // Someone else might fill the seat at the same time, without moving that meeting.
         :stuck(stuck) => pinned.add(stuck.request.id)

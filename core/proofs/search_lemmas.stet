@@ -7,20 +7,7 @@ proof fn open_means_free(board: Board, diary: Diary, person: Str, time: Span, id
     and diary.lists_all(person, board.meetings, id)
   claim diary.leaves_open(time) == board.is_free(person, time, id)
 
-  prove every other in board.meetings {
-    if other.request.id != id and other.booking is some(slot) and slot.has_guest(person) {
-      diary.commitments.has(Commitment { time: slot.time, meeting: other, is_booking: true })
-    }
-  }
-
-  prove every other in board.meetings {
-    every hold in other.holds {
-      if other.request.id != id and hold.has_guest(person) {
-        diary.commitments.has(Commitment { time: hold.time, meeting: other, is_booking: false })
-      }
-    }
-  }
-
+  a_diary_lists_everything(board, diary, person, id)
   prove every each in diary.commitments {
     board.meetings.has(each.meeting) and each.meeting.request.id != id and each.binds(person)
   }
@@ -153,5 +140,31 @@ proof fn a_seated_time_is_open(
     }
 
     prove board.can_fill(meeting, meeting.request.required[0], time) and not meeting.keeps(time)
+  }
+}
+
+proof fn a_diary_lists_everything(board: Board, diary: Diary, person: Str, id: Str) {
+  require diary.lists_all(person, board.meetings, id)
+  claim every other in board.meetings {
+    if other.request.id != id and other.booking is some(slot) and slot.has_guest(person) {
+      diary.commitments.has(Commitment { time: slot.time, meeting: other, is_booking: true })
+    }
+  }
+
+  claim every other in board.meetings {
+    every hold in other.holds {
+      if other.request.id != id and hold.has_guest(person) {
+        diary.commitments.has(Commitment { time: hold.time, meeting: other, is_booking: false })
+      }
+    }
+  }
+}
+
+proof fn a_draft_is_sound(board: Board, meeting: Meeting, lineup: Lineup, draft: Draft) {
+  require board.is_sound_lineup(meeting, lineup) and lineup.leads_to(draft)
+  claim board.is_sound_draft(meeting, draft)
+
+  prove every clearing: Clearing {
+    if lineup.has(clearing) { board.is_sound_clearing(meeting, clearing, lineup.time) }
   }
 }
