@@ -79,6 +79,11 @@ pub type Negotiator {
     }
   }
 
+  // Nobody is held for two things at once, and a hold only lies over a booking if that's a lesser
+  // meeting which it says that it displaces.
+  // allow(slow-guard): this takes less than the search that placed each hold.
+  claim holds_do_not_clash(@meetings)
+
   claim every method { @holds_placed >= old @holds_placed }
 
   // Negotiating never leaves a booked meeting without a slot. Only the service, or the meeting's
@@ -214,7 +219,7 @@ fn Negotiator.find_meeting(self, id: Str) -> Int? {
 }
 
 fn Negotiator.position_of(self, id: Str) -> Size {
-  claim result < @meetings.size
+  claim result < @meetings.size and @meetings[result].request.id == id
 
   @find_meeting(id) else panic("a plan only names meetings that exist")
 }

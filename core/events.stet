@@ -56,6 +56,7 @@ fn Negotiator.set_availability(edit self, availability: Availability) -> List<In
     releases += meeting.dismiss_where_busy(person, time => not calendar.allows(time))
   }
 
+  proof less_keeps_holds_apart(@meetings, old @meetings)
   @calendars[person] = calendar
   releases
 }
@@ -91,6 +92,7 @@ fn Negotiator.add_existing(edit self, existing: Existing) -> List<Instruction> f
     releases += meeting.give_way_to(request.required, slot)
   }
 
+  proof less_keeps_holds_apart(@meetings, old @meetings)
   @meetings.push(Meeting.existing(request, @policy.max_holds, slot))
   releases
 }
@@ -120,28 +122,29 @@ fn Negotiator.record_reply(edit self, reply: Reply) -> List<Instruction> fails P
     }
   }
 
-  for edit meeting in @meetings {
-    if meeting.booking is some(booking) and is_reply_to(reply, booking) {
-      // Mail may deliver an acceptance twice.
-      if reply.answer == :accept { return [] }
-      fail :already_confirmed
-    }
+  at = @meetings.find_where(meeting => {
+    (meeting.booking is some(booking) and is_reply_to(reply, booking))
+      or meeting.holds.any(hold => is_reply_to(reply, hold))
+  }) else fail :not_invited
 
-    place = meeting.holds.find_where(hold => is_reply_to(reply, hold)) else continue
-    match reply.answer {
-      :accept => {
-        meeting.accept(place, reply.person)
-        return []
-      }
-      :decline => {
-        release = meeting.dismiss(place, reply.person)
-        meeting.rule_out(reply.person, release.time)
-        return [release]
-      }
+  place = @meetings[at].holds.find_where(hold => is_reply_to(reply, hold)) else {
+    // Mail may deliver an acceptance twice.
+    if reply.answer == :accept { return [] }
+    fail :already_confirmed
+  }
+
+  var releases = List<Instruction>()
+  match reply.answer {
+    :accept => @meetings[at].accept(place, reply.person)
+    :decline => {
+      release = @meetings[at].dismiss(place, reply.person)
+      @meetings[at].rule_out(reply.person, release.time)
+      releases.push(release)
     }
   }
 
-  fail :not_invited
+  proof less_keeps_holds_apart(@meetings, old @meetings)
+  releases
 }
 
 fn is_reply_to(reply: Reply, hold: Hold) -> Bool {

@@ -61,7 +61,18 @@ pub fn Hold.clashes(self, other: Hold) -> Bool {
 }
 
 pub spec fn Hold.takes(self, person: Str, time: Span) -> Bool {
-  @has_guest(person) and @time.overlaps(time)
+  max(@time.start, time.start) < min(@time.end, time.end)
+    and any guest in @guests { guest.person == person }
+}
+
+// Whether this is `was`, and any guests that it has gained are among these people.
+pub spec fn Hold.has_invited(self, was: Hold, people: [Text]) -> Bool {
+  @number == was.number
+    and @time == was.time
+    and @displaces == was.displaces
+    and every guest in @guests {
+      was.guests.has(guest) or (people.has(guest.person) and not guest.has_accepted)
+    }
 }
 
 pub fn Hold.fills(self, seat: Seat) -> Bool { @guests.any(guest => seat.admits(guest.person)) }

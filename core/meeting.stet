@@ -36,11 +36,20 @@ pub type Meeting {
       and every other, each in @holds { other == place or each.number != hold.number }
   }
 
+  // Its holds overlap neither each other nor its slot.
+  // allow(slow-guard): the policy limits a meeting's holds.
+  claim every place, hold in @holds {
+    (@booking is not some(slot) or not slot.time.overlaps(hold.time))
+      and every other, each in @holds { other == place or not each.time.overlaps(hold.time) }
+  }
+
   claim every method except [place_hold] {
     every hold in @holds { (old self).offers(hold.number, hold.time) }
   }
 
-  claim every method { @request == old @request }
+  claim every method except [place_hold, invite, set_displaced] { @holds_no_more_than(old self) }
+
+  claim every method { @request == old @request and @max_holds == old @max_holds }
 
   // Nobody counts as having accepted a time unless they did.
   claim every method except [accept] { @has_no_new_acceptance(old self) }
@@ -91,6 +100,48 @@ pub spec fn Meeting.is_held_at(self, person: Str, time: Span) -> Bool {
 
 pub spec fn Meeting.is_booked_at(self, person: Str, time: Span) -> Bool {
   @booking is some(slot) and slot.takes(person, time)
+}
+
+pub spec fn Meeting.holds_no_more_than(self, was: Meeting) -> Bool {
+  every hold in @holds {
+    any earlier in was.holds {
+      earlier.time == hold.time
+        and earlier.displaces == hold.displaces
+        and every guest in hold.guests { earlier.has_guest(guest.person) }
+    }
+  }
+}
+
+// Whether this meeting may hold the person at this time, as far as the other is concerned.
+pub spec fn Meeting.may_hold(
+  self,
+  person: Str,
+  time: Span,
+  displaces: [Text],
+  other: Meeting,
+) -> Bool {
+  not other.is_held_at(person, time)
+    and if other.is_booked_at(person, time) {
+      @booking is none and other.is_below(self) and any id in displaces { id == other.request.id }
+    }
+}
+
+// Whether this is `was` with one more hold, on which nobody has answered.
+pub spec fn Meeting.has_added(
+  self,
+  was: Meeting,
+  time: Span,
+  people: [Text],
+  displaces: [Text],
+) -> Bool {
+  @holds.size == was.holds.size + 1
+    and @holds[..was.holds.size] == was.holds
+    and @refusals == was.refusals
+    and @holds.last() is some(hold)
+    and hold.time == time
+    and hold.displaces == displaces
+    and (every guest in hold.guests { people.has(guest.person) and not guest.has_accepted })
+    and every person in people { hold.has_guest(person) }
 }
 
 pub spec fn Meeting.is_refused_by(self, person: Str, time: Span) -> Bool {
@@ -151,8 +202,13 @@ pub fn Meeting.new(take request: Request, max_holds: HoldLimit) -> Meeting {
 // The service vouches that each required person has accepted a meeting that's already arranged.
 pub fn Meeting.existing(take request: Request, max_holds: HoldLimit, time: Span) -> Meeting {
   proved require request.is_valid()
-  claim result.request == request and result.holds.is_empty()
-  claim result.booking is some(slot) and slot.number == reported_slot and slot.time == time
+  claim result.request == request and result.max_holds == max_holds and result.holds.is_empty()
+  claim result.booking is some(slot)
+    and slot.number == reported_slot
+    and slot.time == time
+    and every guest in slot.guests {
+      any seat in request.required { seat.person == guest.person }
+    }
 
   var guests = List<Guest>()
   for seat in request.required {
@@ -218,12 +274,8 @@ pub fn Meeting.place_hold(
 ) -> List<Instruction> {
   require @has_room()
   proved require not @uses_number(number)
-  claim @holds.size == old @holds.size + 1 and @holds[..old @holds.size] == old @holds
-  claim @holds.last() is some(hold)
-    and hold.number == number
-    and hold.time == time
-    and hold.displaces == displaces
-    and every guest in hold.guests { people.has(guest.person) and not guest.has_accepted }
+  proved require not @keeps(time) and not @is_displacing()
+  claim @has_added(old self, time, people, displaces) and @holds[old @holds.size].number == number
   claim @follows(old self, result)
   claim every each in result {
     each.action == :invite and each.time == time and people.has(each.person)
@@ -242,13 +294,33 @@ pub fn Meeting.place_hold(
   invitations
 }
 
-pub fn Meeting.invite(edit self, place: Int, person: Str, now: Moment) -> Instruction {
+pub fn Meeting.invite(edit self, place: Int, people: [Text], now: Moment) -> List<Instruction> {
   require 0 <= place < @holds.size
-  proved require not @holds[place].has_guest(person)
-  claim @follows(old self, [result])
+  proved require every person in people {
+    not @holds[place].has_guest(person) and people.count(each => each == person) == 1
+  }
 
-  @holds[place].guests.push(Guest { person, last_asked: now })
-  @tell(:invite, @holds[place], person)
+  spec was = old @holds[place]
+  claim @follows(old self, result)
+  claim every each in result {
+    each.action == :invite and each.time == was.time and people.has(each.person)
+  }
+
+  claim @holds == (old @holds).with_item_at(place, @holds[place])
+    and @holds[place].has_invited(was, people)
+  claim @refusals == old @refusals
+
+  var invitations = List<Instruction>()
+  for done, person in people {
+    invariant @holds == (old @holds).with_item_at(place, @holds[place])
+    invariant @holds[place].has_invited(was, people[..done]) and @holds[place].has_no_guest_twice()
+    invariant @follows(old self, invitations)
+
+    @holds[place].guests.push(Guest { person, last_asked: now })
+    invitations.push(@tell(:invite, @holds[place], person))
+  }
+
+  invitations
 }
 
 // Each reminder starts a new wait, so after a long gap between calls nobody gets several at once.
@@ -308,6 +380,7 @@ pub fn Meeting.accept(edit self, place: Int, person: Str) {
 pub fn Meeting.set_displaced(edit self, place: Size, take ids: List<Text>) {
   require place < @holds.size
   claim @follows(old self, [])
+  claim @holds == (old @holds).with_item_at(place, Hold { ..old @holds[place], displaces: old ids })
 
   @holds[place].displaces = ids
 }
@@ -321,6 +394,10 @@ pub fn Meeting.rule_out(edit self, person: Str, time: Span) {
 pub fn Meeting.dismiss(edit self, place: Int, person: Str) -> Instruction {
   require 0 <= place < @holds.size
   proved require @holds[place].has_guest(person)
+  claim every hold in @holds {
+    hold.number != old @holds[place].number or not hold.has_guest(person)
+  }
+
   claim @follows(old self, [result])
 
   @holds[place].guests.retain(guest => guest.person != person)
@@ -349,6 +426,7 @@ pub fn Meeting.dismiss_where_busy(
 
 // Takes these seats' required people off each hold that overlaps the time.
 pub fn Meeting.give_way_to(edit self, seats: [Seat], time: Span) -> List<Instruction> {
+  claim every seat in seats { not @is_held_at(seat.person, time) }
   claim only_releases(result)
   claim @follows(old self, result)
 
@@ -368,8 +446,11 @@ pub fn Meeting.dismiss_silent(edit self, policy: Policy, now: Moment) -> List<In
 
   var releases = List<Instruction>()
   for place in 0..@holds.size {
+    invariant @holds_no_more_than(old self)
+
     while @holds[place].guests.first_where(guest => guest.has_lapsed(policy, now)) is some(guest) {
       invariant place < @holds.size and @follows(old self, releases)
+      invariant @holds_no_more_than(old self)
 
       person = copy guest.person
       @rule_out(person, if @booking is none { @holds[place].time } else { @request.window })
@@ -390,6 +471,7 @@ pub fn Meeting.release_hold(edit self, place: Int) -> List<Instruction> {
 
 pub fn Meeting.release_where(edit self, is_unwanted: fn(Hold) -> Bool) -> List<Instruction> {
   claim @holds.size <= old @holds.size
+  claim every hold in @holds { not is_unwanted(hold) }
   claim only_releases(result)
   claim @follows(old self, result)
 

@@ -4,15 +4,22 @@
 part of negotiator
 
 fn Negotiator.make_room(edit self, at: Size, now: Moment) -> List<Instruction> {
-  proved require at < @meetings.size, @meetings[at].has_room()
+  proved require at < @meetings.size,
+    @meetings[at].holds.is_empty() and @meetings[at].booking is none
   claim @has_negotiated(old self, result)
 
   plan = @board(now).best_plan(@meetings[at]) else return []
   var instructions = @bump_holds(plan.proposal)
   instructions += @place(at, plan.proposal, now)
-  for move in plan.moves {
+  for done, move in plan.moves {
+    invariant @has_negotiated(old self, instructions)
+    invariant every later in plan.moves[done..] { is_clear_of(@meetings, later.to) }
+
     moving = @position_of(move.meeting)
-    if not @meetings[moving].has_room() { panic("a plan only moves meetings that have no holds") }
+    if not @meetings[moving].holds.is_empty() {
+      panic("a plan only moves meetings that have no holds")
+    }
+
     instructions += @place(moving, move.to, now)
   }
 
@@ -20,9 +27,9 @@ fn Negotiator.make_room(edit self, at: Size, now: Moment) -> List<Instruction> {
 }
 
 fn Negotiator.bump_holds(edit self, proposal: Proposal) -> List<Instruction> {
-  claim @meetings.size == old @meetings.size
-  claim every at, was in old @meetings {
-    if was.has_room() { @meetings[at].has_room() }
+  claim every at, was in old @meetings { @meetings[at].holds_no_more_than(was) }
+  claim every meeting in @meetings {
+    every person in proposal.people { not meeting.is_held_at(person, proposal.time) }
   }
 
   claim @has_negotiated(old self, result)
@@ -43,14 +50,31 @@ fn Negotiator.update_displaced(edit self, at: Size) {
   claim follows(@meetings, old @meetings, [])
 
   for place in 0..@meetings[at].holds.size {
+    invariant @meetings.size == old @meetings.size
+      and @meetings[at].holds.size == old @meetings[at].holds.size
+    invariant holds_do_not_clash(@meetings)
+
     hold = @meetings[at].holds[place]
     if hold.displaces.is_empty() { continue }
-    ids = hold.displaces.filter(id => {
-      @meetings.any(other => other.request.id == id and other.is_in_the_way_of(hold))
-    })
-
+    ids = @still_in_the_way(hold)
+    spec before = @meetings
     @meetings[at].set_displaced(place, ids)
+    proof a_change_keeps_holds_apart(@meetings, before, at)
   }
+}
+
+fn Negotiator.still_in_the_way(self, hold: Hold) -> List<Text> {
+  claim every other in @meetings {
+    every guest in hold.guests {
+      if other.is_booked_at(guest.person, hold.time) and hold.displaces.has(other.request.id) {
+        result.has(other.request.id)
+      }
+    }
+  }
+
+  hold.displaces.filter(id => {
+    @meetings.any(other => other.request.id == id and other.is_in_the_way_of(hold))
+  })
 }
 
 // Finds another time for each move that has lost its hold, or else releases what waits for it.

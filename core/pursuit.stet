@@ -24,6 +24,7 @@ fn Negotiator.drop_what_is_late(edit self, now: Moment) -> List<Instruction> {
     releases += meeting.dismiss_silent(@policy, now)
   }
 
+  proof less_keeps_holds_apart(@meetings, old @meetings)
   releases
 }
 
@@ -113,36 +114,41 @@ fn Negotiator.mend_holds(edit self, at: Size, now: Moment) -> List<Instruction> 
   var instructions = List<Instruction>()
   var place: Size = 0
   while place < @meetings[at].holds.size {
-    invariant @has_negotiated(old self, instructions)
+    invariant @has_negotiated(old self, instructions) and holds_do_not_clash(@meetings)
 
     if @stand_ins(@meetings[at], place, now) is some(people) {
-      spec time = @meetings[at].holds[place].time
-      for done, person in people {
-        invariant place < @meetings[at].holds.size and @meetings[at].holds[place].time == time
-        invariant every later in people[done..] { not @meetings[at].holds[place].has_guest(later) }
-
-        instructions.push(@meetings[at].invite(place, person, now))
-      }
-
+      instructions += @invite(at, place, people, now)
       place += 1
     } else {
+      spec before = @meetings
       instructions += @meetings[at].release_hold(place)
+      proof less_keeps_holds_apart(@meetings, before)
     }
   }
 
   instructions
 }
 
+fn Negotiator.invite(
+  edit self,
+  at: Size,
+  place: Size,
+  people: [Text],
+  now: Moment,
+) -> List<Instruction> {
+  proved require at < @meetings.size, place < @meetings[at].holds.size
+  proved require @may_join(@meetings[at], @meetings[at].holds[place], people, now)
+  claim @has_negotiated(old self, result)
+
+  invitations = @meetings[at].invite(place, people, now)
+  proof a_change_keeps_holds_apart(@meetings, old @meetings, at)
+  invitations
+}
+
 // Returns who could fill the hold's empty seats, or none if one of them can't be filled.
 fn Negotiator.stand_ins(self, meeting: Meeting, place: Size, now: Moment) -> List<Text>? {
   proved require place < meeting.holds.size
-  claim if result is some(people) {
-    every person in people {
-      is_unprotected(@calendars, person, meeting.holds[place].time)
-        and not meeting.holds[place].has_guest(person)
-        and people.count(each => each == person) == 1
-    }
-  }
+  claim if result is some(people) { @may_join(meeting, meeting.holds[place], people, now) }
 
   var people = List<Text>()
   for seat in meeting.empty_seats(place) {
@@ -186,6 +192,8 @@ fn Negotiator.pursue(edit self, at: Size, now: Moment) -> List<Instruction> {
   }
 
   while @meetings[at].has_room() and @board(now).best_open(@meetings[at]) is some(proposal) {
+    invariant not @meetings[at].is_displacing()
+
     instructions += @place(at, proposal, now)
   }
 
@@ -195,7 +203,14 @@ fn Negotiator.pursue(edit self, at: Size, now: Moment) -> List<Instruction> {
 
 fn Negotiator.place(edit self, at: Size, proposal: Proposal, now: Moment) -> List<Instruction> {
   proved require at < @meetings.size, @meetings[at].has_room()
-  proved require proposal.spares_protected(@calendars)
+  proved require proposal.spares_protected(@calendars) and may_place(@meetings, at, proposal)
+  claim every position, was in old @meetings { position == at or @meetings[position] == was }
+  claim @meetings[at].has_added(
+    old @meetings[at],
+    proposal.time,
+    proposal.people,
+    proposal.displaces,
+  )
   claim @has_negotiated(old self, result)
 
   @holds_placed += 1

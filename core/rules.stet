@@ -142,3 +142,60 @@ spec fn have_distinct_ids(meetings: [Meeting]) -> Bool {
     every earlier in 0..at { meetings[earlier].request.id != meeting.request.id }
   }
 }
+
+spec fn Negotiator.may_join(
+  self,
+  meeting: Meeting,
+  hold: Hold,
+  people: [Text],
+  now: Moment,
+) -> Bool {
+  every person in people {
+    is_unprotected(@calendars, person, hold.time)
+      and not hold.has_guest(person)
+      and people.count(each => each == person) == 1
+      and if hold.time.has_length() { @board(now).is_free(person, hold.time, meeting.request.id) }
+  }
+}
+
+// Whether these are the same meetings, with the same bookings and nothing more held.
+spec fn hold_no_more(after: [Meeting], before: [Meeting]) -> Bool {
+  after.size == before.size and every at, meeting in after {
+    meeting.request == before[at].request
+      and meeting.booking == before[at].booking
+      and meeting.holds_no_more_than(before[at])
+  }
+}
+
+spec fn holds_do_not_clash(meetings: [Meeting]) -> Bool {
+  opaque
+  every at, meeting in meetings {
+    every hold in meeting.holds {
+      every guest in hold.guests {
+        every position, other in meetings {
+          position == at or meeting.may_hold(guest.person, hold.time, hold.displaces, other)
+        }
+      }
+    }
+  }
+}
+
+// Whether placing the proposal for the meeting at this position would clash with nothing.
+spec fn may_place(meetings: [Meeting], at: Int, proposal: Proposal) -> Bool {
+  0 <= at < meetings.size
+    and not meetings[at].keeps(proposal.time)
+    and not meetings[at].is_displacing()
+    and every person in proposal.people {
+      every position, other in meetings {
+        position == at or meetings[at].may_hold(person, proposal.time, proposal.displaces, other)
+      }
+    }
+}
+
+spec fn is_clear_of(meetings: [Meeting], proposal: Proposal) -> Bool {
+  every person in proposal.people {
+    every other in meetings {
+      not other.is_held_at(person, proposal.time) and not other.is_booked_at(person, proposal.time)
+    }
+  }
+}

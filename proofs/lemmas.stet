@@ -130,3 +130,32 @@ proof fn hold_is_released(
     prove any each in instructions { each.effect_on(entry) < 0 }
   }
 }
+
+proof fn less_keeps_holds_apart(after: [Meeting], before: [Meeting]) {
+  require holds_do_not_clash(before) and hold_no_more(after, before)
+  claim holds_do_not_clash(after)
+
+  prove every at, meeting in after {
+    every person: Text {
+      every time: Span {
+        if meeting.is_held_at(person, time) { before[at].is_held_at(person, time) }
+      }
+    }
+  }
+}
+
+// Only the meeting at this position has changed, and whatever it has gained clashes with nothing.
+proof fn a_change_keeps_holds_apart(after: [Meeting], before: [Meeting], at: Int) {
+  require holds_do_not_clash(before) and 0 <= at < before.size and after.size == before.size
+  require every position, was in before { position == at or after[position] == was }
+  require after[at].request == before[at].request and after[at].booking == before[at].booking
+  require every hold in after[at].holds {
+    every guest in hold.guests {
+      every position, other in before {
+        position == at or before[at].may_hold(guest.person, hold.time, hold.displaces, other)
+      }
+    }
+  }
+
+  claim holds_do_not_clash(after)
+}
