@@ -148,7 +148,7 @@ export fn Negotiator.report(edit self, now: Moment, event: Event) -> Outcome fai
   claim if succeeds {
     every entry: Entry {
       entry.time.end <= now
-        or (event is :existing(existing) and existing.request.id == entry.meeting)
+        or event.vouches_for(entry.meeting)
         or copies(@meetings, entry)
           == copies(old @meetings, entry) + net_effect(result.instructions, entry)
     }
@@ -169,6 +169,27 @@ export fn Negotiator.report(edit self, now: Moment, event: Event) -> Outcome fai
   // Confirming or abandoning a meeting releases each person from each of its other holds, and
   // from the slot that it had.
   claim if succeeds { releases_the_rest(result.instructions, old @meetings, event) }
+
+  // A meeting keeps its slot until it ends or is abandoned, or else until the one outcome that
+  // confirms both its new time and the more important meeting that takes its place.
+  claim if succeeds {
+    every was in old @meetings {
+      if was.booking is some(slot) and now < slot.time.end and not event.abandons(was) {
+        has_same_booking(was, @meetings) or is_replaced(was, old @meetings, result.instructions)
+      }
+    }
+  }
+
+  // Each booking that the library makes is confirmed to its people, and clashes with no other.
+  claim if succeeds {
+    every meeting in @meetings {
+      if meeting.booking is not none
+          and not has_same_booking(meeting, old @meetings)
+          and not event.vouches_for(meeting.request.id) {
+        meeting.is_confirmed_by(result.instructions) and has_its_slot_alone(meeting, @meetings)
+      }
+    }
+  }
 
   // No number is ever given to a second hold.
   claim every meeting in @meetings {
@@ -200,6 +221,23 @@ export fn Negotiator.report(edit self, now: Moment, event: Event) -> Outcome fai
 
   kept = without_fleeting_invitations(instructions)
   proof the_rest_is_released(kept, old @meetings, @meetings, event, old @holds_placed)
+  prove are_fairly_booked(@meetings, applied, kept)
+  prove every was in old @meetings {
+    if was.booking is not none and not event.abandons(was) {
+      has_same_booking(was, @meetings) or is_replaced(was, old @meetings, kept)
+    }
+  } by {
+    a_slot_is_kept_or_replaced(was, old @meetings, applied, @meetings, kept, event)
+  }
+
+  prove every meeting in @meetings {
+    if meeting.booking is not none
+        and not has_same_booking(meeting, old @meetings)
+        and not event.vouches_for(meeting.request.id) {
+      meeting.is_confirmed_by(kept) and has_its_slot_alone(meeting, @meetings)
+    }
+  }
+
   Outcome { instructions: kept, expired: @forget_finished(now) }
 }
 

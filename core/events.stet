@@ -5,6 +5,7 @@ part of negotiator
 fn Negotiator.apply(edit self, event: Event) -> List<Instruction> fails Problem {
   claim if succeeds { only_releases(result) } else { identical(self, old self) }
   claim @holds_placed == old @holds_placed
+  claim if succeeds { keeps_bookings(@meetings, old @meetings, event) }
   claim every meeting in @meetings {
     every hold in meeting.holds {
       any was in old @meetings {
@@ -28,7 +29,7 @@ fn Negotiator.apply(edit self, event: Event) -> List<Instruction> fails Problem 
 
   claim if succeeds {
     every entry: Entry {
-      (event is :existing(existing) and existing.request.id == entry.meeting)
+      event.vouches_for(entry.meeting)
         or copies(@meetings, entry) == copies(old @meetings, entry) + net_effect(result, entry)
     }
   }

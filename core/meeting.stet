@@ -144,6 +144,19 @@ pub spec fn Meeting.has_added(
     and every person in people { hold.has_guest(person) }
 }
 
+// Whether everyone on this meeting's slot gets a confirmation of it.
+pub spec fn Meeting.is_confirmed_by(self, instructions: [Instruction]) -> Bool {
+  @booking is some(slot) and every guest in slot.guests {
+    any each in instructions {
+      each.action == :confirm
+        and each.meeting == @request.id
+        and each.hold == slot.number
+        and each.time == slot.time
+        and each.person == guest.person
+    }
+  }
+}
+
 pub spec fn Meeting.is_refused_by(self, person: Str, time: Span) -> Bool {
   any refusal in @refusals { refusal.person == person and refusal.time.overlaps(time) }
 }
@@ -514,7 +527,7 @@ pub fn Meeting.confirm(edit self, place: Int) -> List<Instruction> {
     and booking.number == agreed.number
     and booking.time == agreed.time
     and booking.guests == agreed.guests
-  claim tells_all(result, :confirm, agreed)
+  claim tells_all(result, :confirm, agreed) and @is_confirmed_by(result)
   claim every each in result {
     each.action == :release or (each.hold == agreed.number and (old self).warrants(each))
   }

@@ -8,6 +8,7 @@ fn Negotiator.advance(edit self, now: Moment) -> List<Instruction> {
   claim follows(@meetings, old @meetings, result)
   claim are_warranted(result, old @meetings)
   claim are_booked(result, @meetings, old @holds_placed)
+  claim are_fairly_booked(@meetings, old @meetings, result)
 
   var instructions = @drop_what_is_late(now)
   order = @most_important_first()
@@ -34,9 +35,21 @@ fn Negotiator.confirm_all(edit self, order: [Size]) -> List<Instruction> {
   claim follows(@meetings, old @meetings, result)
   claim are_warranted(result, old @meetings)
   claim are_booked(result, @meetings, old @holds_placed)
+  claim are_fairly_booked(@meetings, old @meetings, result)
 
   var instructions = List<Instruction>()
-  for at in order { instructions += @confirm_if_agreed(at) }
+  for at in order {
+    invariant are_fairly_booked(@meetings, old @meetings, instructions)
+    invariant every position, was in old @meetings {
+      @meetings[position] == was or @meetings[position].holds.is_empty()
+    }
+
+    spec before = @meetings
+    spec so_far = instructions
+    step = @confirm_if_agreed(at)
+    proof fair_bookings_add_up(@meetings, before, old @meetings, so_far, step)
+    instructions += step
+  }
 
   instructions
 }
@@ -78,9 +91,14 @@ fn Negotiator.confirm_if_agreed(edit self, at: Size) -> List<Instruction> {
   claim follows(@meetings, old @meetings, result)
   claim are_warranted(result, old @meetings)
   claim are_booked(result, @meetings, old @holds_placed)
+  claim are_fairly_booked(@meetings, old @meetings, result)
   claim @holds_placed == old @holds_placed
   claim every position, was in old @meetings {
     if was.holds.is_empty() { @meetings[position] == was }
+  }
+
+  claim every position, was in old @meetings {
+    @meetings[position] == was or @meetings[position].holds.is_empty()
   }
 
   if @meetings[at].booking is not none { return [] }
@@ -95,6 +113,9 @@ fn Negotiator.confirm_if_agreed(edit self, at: Size) -> List<Instruction> {
     invariant @meetings[at] == old @meetings[at]
     invariant are_warranted(instructions, old @meetings)
     invariant every later in position..@meetings.size { @meetings[later] == old @meetings[later] }
+    invariant every earlier in 0..position {
+      has_made_way(@meetings[earlier], old @meetings[earlier], hold, instructions)
+    }
 
     edit other = @meetings[position]
     if other.is_in_the_way_of(hold) and other.find_agreed_hold() is some(new_time) {
@@ -102,7 +123,9 @@ fn Negotiator.confirm_if_agreed(edit self, at: Size) -> List<Instruction> {
     }
   }
 
-  instructions + @meetings[at].confirm(place)
+  instructions += @meetings[at].confirm(place)
+  proof making_way_is_fair(@meetings, old @meetings, at, hold, instructions)
+  instructions
 }
 
 // Where a hold has lost someone, invites a stand-in for the same time, so that the others' answers
@@ -220,6 +243,7 @@ fn Negotiator.place(edit self, at: Size, proposal: Proposal, now: Moment) -> Lis
 // Drops the meetings that are over or no longer fit their windows, and returns the latter's ids.
 fn Negotiator.forget_finished(edit self, now: Moment) -> List<Text> {
   claim every meeting in @meetings { (old @meetings).has(meeting) }
+  claim every was in old @meetings { was.is_finished(@policy, now) or @meetings.has(was) }
   claim every entry: Entry {
     entry.time.end <= now or copies(@meetings, entry) == copies(old @meetings, entry)
   }

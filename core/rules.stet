@@ -118,9 +118,7 @@ spec fn are_booked(instructions: [Instruction], meetings: [Meeting], last: Int) 
 
 spec fn releases_the_rest(instructions: [Instruction], before: [Meeting], event: Event) -> Bool {
   every was in before {
-    (if event is :abandon(id) and id == was.request.id {
-      releases_all_but(instructions, was, none)
-    })
+    (if event.abandons(was) { releases_all_but(instructions, was, none) })
       and every each in instructions {
         if each.action == :confirm and each.meeting == was.request.id {
           releases_all_but(instructions, was, each.hold)
@@ -198,4 +196,68 @@ spec fn is_clear_of(meetings: [Meeting], proposal: Proposal) -> Bool {
       not other.is_held_at(person, proposal.time) and not other.is_booked_at(person, proposal.time)
     }
   }
+}
+
+// Whether each new booking is confirmed to its people and clashes with no other, and a meeting has
+// only left its slot to a more important one that's now confirmed there.
+spec fn are_fairly_booked(
+  after: [Meeting],
+  before: [Meeting],
+  instructions: [Instruction],
+) -> Bool {
+  after.size == before.size and every at, meeting in after {
+    meeting.request == before[at].request
+      and if meeting.booking != before[at].booking {
+        meeting.is_confirmed_by(instructions)
+          and has_its_slot_alone(meeting, after)
+          and if before[at].booking is some(slot) {
+            any position, other in after {
+              before[position].booking is none
+                and meeting.is_below(other)
+                and other.is_in_the_way_of(slot)
+            }
+          }
+      }
+  }
+}
+
+spec fn has_its_slot_alone(meeting: Meeting, meetings: [Meeting]) -> Bool {
+  meeting.booking is some(slot) and every other in meetings {
+    other.request.id == meeting.request.id or not other.is_in_the_way_of(slot)
+  }
+}
+
+spec fn has_same_booking(meeting: Meeting, others: [Meeting]) -> Bool {
+  any other in others {
+    other.request == meeting.request and other.booking == meeting.booking
+  }
+}
+
+// Whether the meeting is confirmed at another time, and a more important one at a time that clashes
+// with the slot that it had.
+spec fn is_replaced(was: Meeting, before: [Meeting], instructions: [Instruction]) -> Bool {
+  (any each in instructions { each.action == :confirm and each.meeting == was.request.id })
+    and any each in instructions {
+      each.action == :confirm and was.is_booked_at(each.person, each.time) and any other in before {
+        other.request.id == each.meeting and other.booking is none and was.is_below(other)
+      }
+    }
+}
+
+spec fn Event.abandons(self, meeting: Meeting) -> Bool {
+  self is :abandon(id) and id == meeting.request.id
+}
+
+spec fn Event.vouches_for(self, id: Str) -> Bool {
+  self is :existing(existing) and existing.request.id == id
+}
+
+// Whether the event has left each booking alone, but for a meeting that it adds or abandons.
+spec fn keeps_bookings(after: [Meeting], before: [Meeting], event: Event) -> Bool {
+  (every was in before { event.abandons(was) or has_same_booking(was, after) })
+    and every meeting in after {
+      has_same_booking(meeting, before)
+        or ((meeting.booking is none or event.vouches_for(meeting.request.id))
+          and every was in before { was.request.id != meeting.request.id })
+    }
 }

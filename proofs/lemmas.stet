@@ -159,3 +159,189 @@ proof fn a_change_keeps_holds_apart(after: [Meeting], before: [Meeting], at: Int
 
   claim holds_do_not_clash(after)
 }
+
+// Whether one of the holds that the meeting had is now its slot, and is confirmed.
+spec fn has_booked_a_hold(meeting: Meeting, was: Meeting, instructions: [Instruction]) -> Bool {
+  meeting.request == was.request
+    and meeting.is_confirmed_by(instructions)
+    and meeting.booking is some(slot)
+    and any hold in was.holds { hold.time == slot.time and hold.guests == slot.guests }
+}
+
+spec fn has_made_way(
+  meeting: Meeting,
+  was: Meeting,
+  hold: Hold,
+  instructions: [Instruction],
+) -> Bool {
+  if was.is_in_the_way_of(hold) {
+    has_booked_a_hold(meeting, was, instructions)
+  } else {
+    meeting == was
+  }
+}
+
+proof fn making_way_is_fair(
+  after: [Meeting],
+  before: [Meeting],
+  at: Int,
+  hold: Hold,
+  instructions: [Instruction],
+) {
+  require after.size == before.size
+    and 0 <= at < before.size
+    and holds_do_not_clash(before)
+    and have_distinct_ids(before)
+  require before[at].booking is none
+    and before[at].holds.has(hold)
+    and after[at].request == before[at].request
+  require after[at].is_confirmed_by(instructions)
+    and after[at].booking is some(slot)
+    and slot.time == hold.time
+    and slot.guests == hold.guests
+  require every position, was in before {
+    position == at or has_made_way(after[position], was, hold, instructions)
+  }
+
+  claim are_fairly_booked(after, before, instructions)
+
+  prove every position, meeting in after { meeting.request == before[position].request }
+  prove every position, meeting in after {
+    meeting == before[position] or has_booked_a_hold(meeting, before[position], instructions)
+  }
+
+  prove every position, meeting in after {
+    every elsewhere, other in after {
+      if meeting != before[position] and elsewhere != position {
+        meeting.booking is some(slot) and not other.is_in_the_way_of(slot)
+      }
+    }
+  } by {
+    holds_are_apart(before, position, elsewhere)
+  }
+
+  prove every position, was in before {
+    if was.is_in_the_way_of(hold) {
+      was.is_below(before[at]) and was.booking is some(slot) and after[at].is_in_the_way_of(slot)
+    }
+  } by {
+    holds_are_apart(before, at, position)
+  }
+
+  prove every position, meeting in after {
+    if meeting != before[position] { has_its_slot_alone(meeting, after) }
+  }
+}
+
+proof fn holds_are_apart(meetings: [Meeting], at: Int, position: Int) {
+  require holds_do_not_clash(meetings)
+    and 0 <= at < meetings.size
+    and 0 <= position < meetings.size
+    and at != position
+  claim every hold in meetings[at].holds {
+    every each in meetings[position].holds { not each.clashes(hold) }
+  }
+
+  claim every hold in meetings[at].holds {
+    if meetings[position].is_in_the_way_of(hold) {
+      meetings[at].booking is none
+        and meetings[position].is_below(meetings[at])
+        and hold.displaces.has(meetings[position].request.id)
+    }
+  }
+}
+
+proof fn fair_bookings_add_up(
+  last: [Meeting],
+  middle: [Meeting],
+  first: [Meeting],
+  earlier: [Instruction],
+  later: [Instruction],
+) {
+  require are_fairly_booked(middle, first, earlier) and are_fairly_booked(last, middle, later)
+  require every at, was in first { middle[at] == was or last[at] == middle[at] }
+  claim are_fairly_booked(last, first, earlier + later)
+
+  prove every at, meeting in last {
+    if meeting.booking != first[at].booking { meeting.is_confirmed_by(earlier + later) }
+  }
+
+  prove every at, meeting in last {
+    every position, other in last {
+      if meeting.booking != first[at].booking and other.request.id != meeting.request.id {
+        meeting.booking is some(slot) and not other.is_in_the_way_of(slot)
+      }
+    }
+  } by {
+    prove if other.booking != middle[position].booking { has_its_slot_alone(other, last) }
+    prove if meeting.booking != middle[at].booking {
+      has_its_slot_alone(meeting, last)
+    } else {
+      has_its_slot_alone(middle[at], middle)
+    }
+  }
+
+  prove every at, meeting in last {
+    if meeting.booking != first[at].booking { has_its_slot_alone(meeting, last) }
+  }
+
+  prove every at, meeting in middle {
+    if meeting.booking is none { first[at].booking is none }
+  }
+}
+
+proof fn a_slot_is_kept_or_replaced(
+  was: Meeting,
+  before: [Meeting],
+  applied: [Meeting],
+  after: [Meeting],
+  instructions: [Instruction],
+  event: Event,
+) {
+  require was.booking is not none
+    and has_same_booking(was, applied)
+    and keeps_bookings(applied, before, event)
+  require are_fairly_booked(after, applied, instructions)
+  require every each in instructions {
+    each.action != :confirm or any other in before { other.request.id == each.meeting }
+  }
+
+  claim has_same_booking(was, after) or is_replaced(was, before, instructions)
+
+  prove every meeting in after {
+    if meeting.is_confirmed_by(instructions) {
+      any each in instructions {
+        each.action == :confirm and each.meeting == meeting.request.id
+      }
+    }
+  } by {
+    prove meeting.booking is some(slot)
+      and slot.is_accepted_for(meeting.request.required)
+      and meeting.request.required.size > 0
+    prove meeting.booking is some(slot)
+      and any guest in slot.guests { meeting.request.required[0].admits(guest.person) }
+  }
+
+  prove every position, other in after {
+    if applied[position].booking is none
+        and was.is_below(other)
+        and was.booking is some(slot)
+        and other.is_in_the_way_of(slot) {
+      any each in instructions {
+        each.action == :confirm
+          and was.is_booked_at(each.person, each.time)
+          and any earlier in before {
+            earlier.request.id == each.meeting and earlier.booking is none and was.is_below(earlier)
+          }
+      }
+    }
+  } by {
+    prove other.is_confirmed_by(instructions)
+    prove has_same_booking(applied[position], before)
+    prove any each in instructions {
+      each.action == :confirm
+        and was.is_booked_at(each.person, each.time)
+        and each.meeting == other.request.id
+    }
+  }
+}
