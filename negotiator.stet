@@ -1,7 +1,7 @@
 // Pursues a meeting time across busy calendars. The service reports each event with the time, and
 // carries out the instructions that come back. Nothing here reads a clock or sends anything.
 
-part core/events, core/pursuit, core/moves, core/rules, proofs/lemmas
+part core/events, core/pursuit, core/moves, core/rules, proofs/lemmas, proofs/rounds
 
 // A panic would cost the service every negotiation that's under way.
 must only panic explicitly
@@ -107,11 +107,8 @@ pub type Negotiator {
     abandon,
     forget_finished,
   ] {
-    have_no_new_acceptance(@meetings, old @meetings) and every at, meeting in @meetings {
-      every hold in meeting.holds {
-        hold.number > old @holds_placed or old @meetings[at].offers(hold.number, hold.time)
-      }
-    }
+    have_no_new_acceptance(@meetings, old @meetings)
+      and have_no_old_number(@meetings, old @meetings, old @holds_placed)
   }
 
   // Only confirming changes a booking.

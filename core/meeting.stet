@@ -485,6 +485,7 @@ pub fn Meeting.release_hold(edit self, place: Int) -> List<Instruction> {
 pub fn Meeting.release_where(edit self, is_unwanted: fn(Hold) -> Bool) -> List<Instruction> {
   claim @holds.size <= old @holds.size
   claim every hold in @holds { not is_unwanted(hold) }
+  claim (self == old self and result.is_empty()) or any hold in old @holds { is_unwanted(hold) }
   claim only_releases(result)
   claim @follows(old self, result)
 

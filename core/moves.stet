@@ -7,6 +7,7 @@ fn Negotiator.make_room(edit self, at: Size, now: Moment) -> List<Instruction> {
   proved require at < @meetings.size,
     @meetings[at].holds.is_empty() and @meetings[at].booking is none
   claim @has_negotiated(old self, result)
+  claim gets_on(@meetings, old @meetings, at) or (result.is_empty() and @meetings == old @meetings)
 
   plan = @board(now).best_plan(@meetings[at]) else return []
   var instructions = @bump_holds(plan.proposal)
@@ -14,6 +15,10 @@ fn Negotiator.make_room(edit self, at: Size, now: Moment) -> List<Instruction> {
   for done, move in plan.moves {
     invariant @has_negotiated(old self, instructions)
     invariant every later in plan.moves[done..] { is_clear_of(@meetings, later.to) }
+    invariant not @meetings[at].holds.is_empty()
+    invariant every position, was in old @meetings {
+      position == at or was.is_below(old @meetings[at]) or @meetings[position] == was
+    }
 
     moving = @position_of(move.meeting)
     if not @meetings[moving].holds.is_empty() {
@@ -28,6 +33,10 @@ fn Negotiator.make_room(edit self, at: Size, now: Moment) -> List<Instruction> {
 
 fn Negotiator.bump_holds(edit self, proposal: Proposal) -> List<Instruction> {
   claim every at, was in old @meetings { @meetings[at].holds_no_more_than(was) }
+  claim every at, was in old @meetings {
+    @meetings[at] == was or any person in proposal.people { was.is_held_at(person, proposal.time) }
+  }
+
   claim every meeting in @meetings {
     every person in proposal.people { not meeting.is_held_at(person, proposal.time) }
   }
@@ -131,6 +140,7 @@ fn Negotiator.stop_waiting_if_open(edit self, id: Str, now: Moment) -> List<Inst
 }
 
 fn Negotiator.call_off_needless_moves(edit self) -> List<Instruction> {
+  claim have_same_wants(@meetings, old @meetings)
   claim @has_negotiated(old self, result)
 
   displaced = @displaced()

@@ -56,7 +56,7 @@ fn Negotiator.confirm_all(edit self, order: [Size]) -> List<Instruction> {
 
 // Fills empty seats, places new holds, and chases answers.
 fn Negotiator.negotiate(edit self, order: [Size], now: Moment) -> List<Instruction> {
-  proved require every at in order { at < @meetings.size }
+  proved require is_by_priority(order, @meetings)
   claim @has_negotiated(old self, result)
 
   var instructions = List<Instruction>()
@@ -70,7 +70,7 @@ fn Negotiator.negotiate(edit self, order: [Size], now: Moment) -> List<Instructi
 
 // Meetings of the same priority go in the order that they were reported.
 fn Negotiator.most_important_first(self) -> List<Size> {
-  claim every at in result { at < @meetings.size }
+  claim is_by_priority(result, @meetings)
 
   var order = List<Size>()
   for at in 0..@meetings.size { order.push(at) }
@@ -112,6 +112,14 @@ fn Negotiator.confirm_if_agreed(edit self, at: Size) -> List<Instruction> {
   for position in 0..@meetings.size {
     invariant @meetings[at] == old @meetings[at]
     invariant are_warranted(instructions, old @meetings)
+    invariant every each in instructions {
+      each.action != :confirm or any earlier in 0..position {
+        @meetings[earlier].request.id == each.meeting
+          and @meetings[earlier].booking?.number == each.hold
+          and @meetings[earlier].holds.is_empty()
+      }
+    }
+
     invariant every later in position..@meetings.size { @meetings[later] == old @meetings[later] }
     invariant every earlier in 0..position {
       has_made_way(@meetings[earlier], old @meetings[earlier], hold, instructions)
@@ -183,50 +191,92 @@ fn Negotiator.stand_ins(self, meeting: Meeting, place: Size, now: Moment) -> Lis
 
 // Time that one meeting releases may suit a more important one, so that starts a new round.
 fn Negotiator.pursue_all(edit self, order: [Size], now: Moment) -> List<Instruction> {
-  proved require every at in order { at < @meetings.size }
+  proved require is_by_priority(order, @meetings)
   claim @has_negotiated(old self, result)
 
-  var instructions = List<Instruction>()
+  var instructions = @tend_moves(now)
   loop {
-    instructions += @tend_moves(now)
-    var has_released = false
-    for at in order {
-      step = @pursue(at, now)
-      has_released = step.any(instruction => instruction.action == :release)
-      instructions += step
-      if has_released { break }
-    }
+    invariant is_by_priority(order, @meetings)
+    decreases unrest(@meetings, order)
 
+    round = @pursue_until_release(order, now)
+    has_released = round.any(instruction => instruction.action == :release)
+    instructions += round
     if not has_released { return instructions }
+
+    // A round leaves every move with a hold, so there's nothing else to tend.
+    spec before = @meetings
+    instructions += @call_off_needless_moves()
+    proof unrest_is_by_digits(@meetings, before, order)
   }
+}
+
+fn Negotiator.pursue_until_release(edit self, order: [Size], now: Moment) -> List<Instruction> {
+  proved require is_by_priority(order, @meetings)
+  claim @has_negotiated(old self, result)
+  claim if has_release(result) { unrest(@meetings, order) < unrest(old @meetings, order) }
+
+  var instructions = List<Instruction>()
+  for turn, at in order {
+    invariant is_by_priority(order, @meetings) and not has_release(instructions)
+    invariant have_no_old_number(@meetings, old @meetings, old @holds_placed)
+    invariant unrest(@meetings, order) <= unrest(old @meetings, order)
+
+    spec before = @meetings
+    step = @pursue(at, now)
+    proof progress_lowers_unrest(@meetings, before, order, turn)
+    has_released = step.any(instruction => instruction.action == :release)
+    instructions += step
+    if has_released { break }
+  }
+
+  instructions
 }
 
 fn Negotiator.pursue(edit self, at: Size, now: Moment) -> List<Instruction> {
   proved require at < @meetings.size
   claim @has_negotiated(old self, result)
+  claim gets_on(@meetings, old @meetings, at)
+    or (not has_release(result) and have_same_wants(@meetings, old @meetings))
 
   if @meetings[at].booking is not none { return [] }
 
   var instructions = List<Instruction>()
   if @meetings[at].is_displacing() {
     // As soon as there's an open time, nobody needs to move.
-    if @board(now).best_open(@meetings[at]) is none { return [] }
+    proposal = @board(now).best_open(@meetings[at]) else return []
     instructions += @meetings[at].release_holds()
-  }
-
-  while @meetings[at].has_room() and @board(now).best_open(@meetings[at]) is some(proposal) {
-    invariant not @meetings[at].is_displacing()
-
+    proof less_keeps_holds_apart(@meetings, old @meetings)
     instructions += @place(at, proposal, now)
   }
 
+  instructions += @take_open_times(at, now)
   if @meetings[at].holds.is_empty() { instructions += @make_room(at, now) }
   instructions
+}
+
+fn Negotiator.take_open_times(edit self, at: Size, now: Moment) -> List<Instruction> {
+  proved require at < @meetings.size, not @meetings[at].is_displacing()
+  claim @has_negotiated(old self, result) and not has_release(result)
+  claim every position, was in old @meetings { position == at or @meetings[position] == was }
+  claim not @meetings[at].is_displacing()
+    and @meetings[at].holds.size >= old @meetings[at].holds.size
+
+  var invitations = List<Instruction>()
+  while @meetings[at].has_room() and @board(now).best_open(@meetings[at]) is some(proposal) {
+    invariant not @meetings[at].is_displacing()
+    decreases @meetings[at].max_holds - @meetings[at].holds.size
+
+    invitations += @place(at, proposal, now)
+  }
+
+  invitations
 }
 
 fn Negotiator.place(edit self, at: Size, proposal: Proposal, now: Moment) -> List<Instruction> {
   proved require at < @meetings.size, @meetings[at].has_room()
   proved require proposal.spares_protected(@calendars) and may_place(@meetings, at, proposal)
+  claim not has_release(result)
   claim every position, was in old @meetings { position == at or @meetings[position] == was }
   claim @meetings[at].has_added(
     old @meetings[at],

@@ -45,6 +45,15 @@ spec fn have_no_new_acceptance(after: [Meeting], before: [Meeting]) -> Bool {
     and every at, meeting in after { meeting.has_no_new_acceptance(before[at]) }
 }
 
+// Whether each hold was already there, or else has a number above `last`.
+spec fn have_no_old_number(after: [Meeting], before: [Meeting], last: Int) -> Bool {
+  after.size == before.size and every at, meeting in after {
+    every hold in meeting.holds {
+      hold.number > last or before[at].offers(hold.number, hold.time)
+    }
+  }
+}
+
 spec fn are_warranted(instructions: [Instruction], meetings: [Meeting]) -> Bool {
   every each in instructions {
     each.action != :confirm or any meeting in meetings { meeting.warrants(each) }
@@ -260,4 +269,19 @@ spec fn keeps_bookings(after: [Meeting], before: [Meeting], event: Event) -> Boo
         or ((meeting.booking is none or event.vouches_for(meeting.request.id))
           and every was in before { was.request.id != meeting.request.id })
     }
+}
+
+// Whether this lists the position of every meeting, most important first.
+spec fn is_by_priority(order: [Size], meetings: [Meeting]) -> Bool {
+  (every at in order { at < meetings.size })
+    and (every at in 0..meetings.size {
+      any each in order { each == at }
+    })
+    and every turn, at in order {
+      every earlier in 0..turn { not meetings[order[earlier]].is_below(meetings[at]) }
+    }
+}
+
+spec fn has_release(instructions: [Instruction]) -> Bool {
+  any each in instructions { each.action == :release }
 }

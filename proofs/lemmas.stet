@@ -15,6 +15,21 @@ proof fn no_new_acceptance_adds_up(last: [Meeting], middle: [Meeting], first: [M
   }
 }
 
+proof fn no_old_number_adds_up(
+  last: [Meeting],
+  middle: [Meeting],
+  first: [Meeting],
+  high: Int,
+  low: Int,
+) {
+  about have_no_old_number(last, middle, high), have_no_old_number(middle, first, low)
+  claim if have_no_old_number(last, middle, high)
+      and have_no_old_number(middle, first, low)
+      and low <= high {
+    have_no_old_number(last, first, low)
+  }
+}
+
 proof fn the_rest_is_released(
   instructions: [Instruction],
   before: [Meeting],

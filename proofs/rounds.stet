@@ -1,0 +1,72 @@
+// Why the rounds of `pursue_all` come to an end. A meeting only releases time by getting on, and
+// that only sets back lesser meetings. So their wants, read as the digits of one number from the
+// most important down, make a number that keeps falling.
+
+part of negotiator
+
+// How far a meeting is from having a time that disturbs nobody.
+spec fn wants_of(meeting: Meeting) -> Int {
+  claim 0 <= result <= 2
+
+  if meeting.booking is not none { return 0 }
+  if meeting.holds.is_empty() { 2 } else if meeting.is_displacing() { 1 } else { 0 }
+}
+
+spec fn have_same_wants(after: [Meeting], before: [Meeting]) -> Bool {
+  after.size == before.size
+    and every at, meeting in after { wants_of(meeting) == wants_of(before[at]) }
+}
+
+// Whether the meeting at this position wants less, and only lesser ones want more.
+spec fn gets_on(after: [Meeting], before: [Meeting], at: Int) -> Bool {
+  after.size == before.size
+    and 0 <= at < before.size
+    and wants_of(after[at]) < wants_of(before[at])
+    and every position, was in before {
+      was.is_below(before[at]) or wants_of(after[position]) <= wants_of(was)
+    }
+}
+
+spec fn digit(meetings: [Meeting], at: Int) -> Int {
+  claim 0 <= result <= 2
+
+  if meetings.get(at) is some(meeting) { wants_of(meeting) } else { 0 }
+}
+
+spec fn unrest(meetings: [Meeting], order: [Size]) -> Int {
+  claim result >= 0
+
+  last = order.last() else return 0
+  3 * unrest(meetings, order[..order.size - 1]) + digit(meetings, last)
+}
+
+proof fn unrest_is_by_digits(after: [Meeting], before: [Meeting], order: [Size]) {
+  require every at in order { digit(after, at) <= digit(before, at) }
+  claim unrest(after, order) <= unrest(before, order)
+
+  if order.size > 0 { unrest_is_by_digits(after, before, order[..order.size - 1]) }
+}
+
+proof fn an_earlier_digit_wins(after: [Meeting], before: [Meeting], order: [Size], turn: Int) {
+  require 0 <= turn < order.size and digit(after, order[turn]) < digit(before, order[turn])
+  require every earlier in 0..turn {
+    digit(after, order[earlier]) <= digit(before, order[earlier])
+  }
+
+  claim unrest(after, order) < unrest(before, order)
+
+  if turn == order.size - 1 {
+    unrest_is_by_digits(after, before, order[..turn])
+  } else {
+    an_earlier_digit_wins(after, before, order[..order.size - 1], turn)
+  }
+}
+
+proof fn progress_lowers_unrest(after: [Meeting], before: [Meeting], order: [Size], turn: Int) {
+  require is_by_priority(order, before) and 0 <= turn < order.size
+  claim if have_same_wants(after, before) { unrest(after, order) <= unrest(before, order) }
+  claim if gets_on(after, before, order[turn]) { unrest(after, order) < unrest(before, order) }
+
+  if have_same_wants(after, before) { unrest_is_by_digits(after, before, order) }
+  if gets_on(after, before, order[turn]) { an_earlier_digit_wins(after, before, order, turn) }
+}
