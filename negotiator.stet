@@ -1,7 +1,7 @@
 // Pursues a meeting time across busy calendars. The service reports each event with the time, and
 // carries out the instructions that come back. Nothing here reads a clock or sends anything.
 
-part core/events, core/pursuit, core/moves, core/rules, proofs/lemmas, proofs/rounds
+part core/events, core/pursuit, core/moves, core/rules, proofs/lemmas, proofs/rounds, proofs/at_rest
 
 // A panic would cost the service every negotiation that's under way.
 must only panic explicitly
@@ -188,6 +188,19 @@ export fn Negotiator.report(edit self, now: Moment, event: Event) -> Outcome fai
     }
   }
 
+  // A meeting is only being asked to move if a more important one holds its slot, and has no open
+  // time.
+  claim if succeeds {
+    every meeting in @meetings {
+      if meeting.is_asked_to_move() { @has_cause_to_move(meeting, now) }
+    }
+  }
+
+  // No meeting that could use an open time is left without it.
+  claim if succeeds {
+    every meeting in @meetings { @misses_no_time(meeting, now) }
+  }
+
   // No number is ever given to a second hold.
   claim every meeting in @meetings {
     every hold in meeting.holds {
@@ -235,7 +248,9 @@ export fn Negotiator.report(edit self, now: Moment, event: Event) -> Outcome fai
     }
   }
 
-  Outcome { instructions: kept, expired: @forget_finished(now) }
+  expired = @forget_finished(now)
+  proof every_move_has_cause(self, now)
+  Outcome { instructions: kept, expired }
 }
 
 // A negotiation takes days, so it has to outlast the service's restarts.

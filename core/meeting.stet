@@ -254,6 +254,8 @@ pub fn Meeting.find_agreed_hold(self) -> Int? {
 
 pub fn Meeting.is_displacing(self) -> Bool { @holds.any(hold => not hold.displaces.is_empty()) }
 
+pub fn Meeting.is_asked_to_move(self) -> Bool { @booking is not none and not @holds.is_empty() }
+
 pub fn Meeting.waits_for(self, id: Str) -> Bool { @holds.any(hold => hold.displaces.has(id)) }
 
 pub fn Meeting.is_in_the_way_of(self, hold: Hold) -> Bool {
@@ -269,6 +271,11 @@ pub fn Meeting.is_finished(self, policy: ValidPolicy, now: Moment) -> Bool {
   if not @holds.is_empty() { return false }
   if @booking is some(booking) { return booking.time.end <= now }
   @request.first_time(now + policy.notice, policy.step) is none
+}
+
+// Whether this meeting is yet to be booked, and has a hold that the other is in the way of.
+pub fn Meeting.needs_the_slot_of(self, other: Meeting) -> Bool {
+  @booking is none and @holds.any(hold => other.is_in_the_way_of(hold))
 }
 
 pub fn Meeting.empty_seats(self, place: Size) -> List<Seat> {
@@ -338,6 +345,9 @@ pub fn Meeting.invite(edit self, place: Int, people: [Text], now: Moment) -> Lis
 
 // Each reminder starts a new wait, so after a long gap between calls nobody gets several at once.
 pub fn Meeting.remind(edit self, policy: Policy, now: Moment) -> List<Instruction> {
+  claim @holds.size == old @holds.size
+    and (old self).holds_no_more_than(self)
+    and @refusals == old @refusals
   claim every each in result {
     each.action == :remind and (old self).is_holding(each.time, each.person)
   }
@@ -477,6 +487,7 @@ pub fn Meeting.dismiss_silent(edit self, policy: Policy, now: Moment) -> List<In
 pub fn Meeting.release_hold(edit self, place: Int) -> List<Instruction> {
   require 0 <= place < @holds.size
   claim @follows(old self, result)
+  claim @holds == (old @holds).without(place) and tells_all(result, :release, old @holds[place])
 
   hold = @holds.remove(place)
   @tell_all(:release, hold)
@@ -486,11 +497,19 @@ pub fn Meeting.release_where(edit self, is_unwanted: fn(Hold) -> Bool) -> List<I
   claim @holds.size <= old @holds.size
   claim every hold in @holds { not is_unwanted(hold) }
   claim (self == old self and result.is_empty()) or any hold in old @holds { is_unwanted(hold) }
+  claim every hold in old @holds {
+    if is_unwanted(hold) { tells_all(result, :release, hold) }
+  }
+
   claim only_releases(result)
   claim @follows(old self, result)
 
   var releases = List<Instruction>()
-  while @holds.find_where(is_unwanted) is some(place) { releases += @release_hold(place) }
+  while @holds.find_where(is_unwanted) is some(place) {
+    invariant every hold in old @holds { @holds.has(hold) or tells_all(releases, :release, hold) }
+
+    releases += @release_hold(place)
+  }
 
   releases
 }

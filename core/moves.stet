@@ -6,16 +6,24 @@ part of negotiator
 fn Negotiator.make_room(edit self, at: Size, now: Moment) -> List<Instruction> {
   proved require at < @meetings.size,
     @meetings[at].holds.is_empty() and @meetings[at].booking is none
+  proved require not @board(now).has_open_time(@meetings[at])
   claim @has_negotiated(old self, result)
+  claim has_release(result)
+    or (has_only_taken(@meetings, old @meetings, at) and @misses_no_time(@meetings[at], now))
   claim gets_on(@meetings, old @meetings, at) or (result.is_empty() and @meetings == old @meetings)
 
   plan = @board(now).best_plan(@meetings[at]) else return []
   var instructions = @bump_holds(plan.proposal)
+  proof if not has_release(instructions) { prove @meetings == old @meetings }
+  spec bumped = @meetings
+  prove every move in plan.moves { is_clear_of(bumped, move.to) }
   instructions += @place(at, plan.proposal, now)
+  spec placed = @meetings[at]
   for done, move in plan.moves {
     invariant @has_negotiated(old self, instructions)
     invariant every later in plan.moves[done..] { is_clear_of(@meetings, later.to) }
-    invariant not @meetings[at].holds.is_empty()
+    invariant not @meetings[at].holds.is_empty() and @meetings[at] == placed
+    invariant has_release(instructions) or has_only_taken(@meetings, old @meetings, at)
     invariant every position, was in old @meetings {
       position == at or was.is_below(old @meetings[at]) or @meetings[position] == was
     }
@@ -25,7 +33,13 @@ fn Negotiator.make_room(edit self, at: Size, now: Moment) -> List<Instruction> {
       panic("a plan only moves meetings that have no holds")
     }
 
+    prove placed.needs_the_slot_of(old @meetings[moving])
     instructions += @place(moving, move.to, now)
+  }
+
+  proof if not has_release(instructions) {
+    prove take_no_less(@meetings, old @meetings, now)
+    no_time_opens(self, old self, placed, old @meetings[at], now)
   }
 
   instructions
@@ -33,6 +47,7 @@ fn Negotiator.make_room(edit self, at: Size, now: Moment) -> List<Instruction> {
 
 fn Negotiator.bump_holds(edit self, proposal: Proposal) -> List<Instruction> {
   claim every at, was in old @meetings { @meetings[at].holds_no_more_than(was) }
+  claim has_release(result) or @meetings == old @meetings
   claim every at, was in old @meetings {
     @meetings[at] == was or any person in proposal.people { was.is_held_at(person, proposal.time) }
   }
@@ -88,7 +103,7 @@ fn Negotiator.still_in_the_way(self, hold: Hold) -> List<Text> {
 
 // Finds another time for each move that has lost its hold, or else releases what waits for it.
 fn Negotiator.tend_moves(edit self, now: Moment) -> List<Instruction> {
-  claim @has_negotiated(old self, result)
+  claim @has_negotiated(old self, result) and are_moves_needed(@meetings)
 
   var instructions = @call_off_needless_moves()
   for id in @displaced() {
@@ -100,6 +115,11 @@ fn Negotiator.tend_moves(edit self, now: Moment) -> List<Instruction> {
     instructions += @stop_waiting_if_open(id, now)
     if not @meetings.any(meeting => meeting.waits_for(id)) { continue }
     if @board(now).best_move(@meetings[at]) is some(proposal) {
+      // The new time can't be one that's open to a meeting which is waiting for this move.
+      prove every meeting in @meetings {
+        if meeting.waits_for(id) { not @board(now).has_open_time(meeting) }
+      }
+
       instructions += @place(at, proposal, now)
     } else {
       instructions += @stop_waiting(id)
@@ -123,6 +143,10 @@ fn Negotiator.stop_waiting(edit self, id: Str) -> List<Instruction> {
 // Releases each hold that waits for this move though its meeting has an open time. Otherwise the
 // move could take that very time.
 fn Negotiator.stop_waiting_if_open(edit self, id: Str, now: Moment) -> List<Instruction> {
+  claim every meeting in @meetings {
+    if meeting.waits_for(id) { not @board(now).has_open_time(meeting) }
+  }
+
   claim every at, was in old @meetings {
     if was.holds.is_empty() { @meetings.get(at) == was }
   }
@@ -133,6 +157,8 @@ fn Negotiator.stop_waiting_if_open(edit self, id: Str, now: Moment) -> List<Inst
   while @meetings.find_where(meeting => {
     meeting.waits_for(id) and @board(now).best_open(meeting) is not none
   }) is some(at) {
+    decreases @meetings.count(meeting => not meeting.holds.is_empty())
+
     releases += @meetings[at].release_holds()
   }
 
@@ -140,17 +166,29 @@ fn Negotiator.stop_waiting_if_open(edit self, id: Str, now: Moment) -> List<Inst
 }
 
 fn Negotiator.call_off_needless_moves(edit self) -> List<Instruction> {
-  claim have_same_wants(@meetings, old @meetings)
+  claim have_same_wants(@meetings, old @meetings) and are_moves_needed(@meetings)
   claim @has_negotiated(old self, result)
 
-  displaced = @displaced()
   var releases = List<Instruction>()
-  for edit meeting in @meetings {
-    if meeting.booking is not none and not displaced.has(meeting.request.id) {
-      releases += meeting.release_holds()
+  for at in 0..@meetings.size {
+    invariant @meetings.size == old @meetings.size and hold_no_more(@meetings, old @meetings)
+    invariant every position, was in old @meetings {
+      if was.booking is none { @meetings[position] == was }
+    }
+
+    invariant every done in 0..at {
+      if @meetings[done].is_asked_to_move() {
+        any other in old @meetings { other.needs_the_slot_of(@meetings[done]) }
+      }
+    }
+
+    if @meetings[at].is_asked_to_move()
+        and not @meetings.any(other => other.needs_the_slot_of(@meetings[at])) {
+      releases += @meetings[at].release_holds()
     }
   }
 
+  proof less_keeps_holds_apart(@meetings, old @meetings)
   releases
 }
 

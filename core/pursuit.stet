@@ -4,6 +4,7 @@ part of negotiator
 
 // Whatever frees time comes before whatever takes it.
 fn Negotiator.advance(edit self, now: Moment) -> List<Instruction> {
+  claim @is_at_rest(now)
   claim spares_protected(result, @calendars)
   claim follows(@meetings, old @meetings, result)
   claim are_warranted(result, old @meetings)
@@ -57,15 +58,25 @@ fn Negotiator.confirm_all(edit self, order: [Size]) -> List<Instruction> {
 // Fills empty seats, places new holds, and chases answers.
 fn Negotiator.negotiate(edit self, order: [Size], now: Moment) -> List<Instruction> {
   proved require is_by_priority(order, @meetings)
-  claim @has_negotiated(old self, result)
+  claim @has_negotiated(old self, result) and @is_at_rest(now)
 
   var instructions = List<Instruction>()
   for at in order { @update_displaced(at) }
   for at in order { instructions += @mend_holds(at, now) }
   instructions += @pursue_all(order, now)
-  for edit meeting in @meetings { instructions += meeting.remind(@policy, now) }
+  instructions + @remind_all(now)
+}
 
-  instructions
+fn Negotiator.remind_all(edit self, now: Moment) -> List<Instruction> {
+  proved require @is_at_rest(now)
+  claim @has_negotiated(old self, result) and @is_at_rest(now)
+
+  var reminders = List<Instruction>()
+  for edit meeting in @meetings { reminders += meeting.remind(@policy, now) }
+
+  proof less_keeps_holds_apart(@meetings, old @meetings)
+  proof reminding_changes_nothing(self, old self, now)
+  reminders
 }
 
 // Meetings of the same priority go in the order that they were reported.
@@ -192,11 +203,11 @@ fn Negotiator.stand_ins(self, meeting: Meeting, place: Size, now: Moment) -> Lis
 // Time that one meeting releases may suit a more important one, so that starts a new round.
 fn Negotiator.pursue_all(edit self, order: [Size], now: Moment) -> List<Instruction> {
   proved require is_by_priority(order, @meetings)
-  claim @has_negotiated(old self, result)
+  claim @has_negotiated(old self, result) and @is_at_rest(now)
 
   var instructions = @tend_moves(now)
   loop {
-    invariant is_by_priority(order, @meetings)
+    invariant is_by_priority(order, @meetings) and are_moves_needed(@meetings)
     decreases unrest(@meetings, order)
 
     round = @pursue_until_release(order, now)
@@ -213,8 +224,13 @@ fn Negotiator.pursue_all(edit self, order: [Size], now: Moment) -> List<Instruct
 
 fn Negotiator.pursue_until_release(edit self, order: [Size], now: Moment) -> List<Instruction> {
   proved require is_by_priority(order, @meetings)
+  proved require are_moves_needed(@meetings)
   claim @has_negotiated(old self, result)
-  claim if has_release(result) { unrest(@meetings, order) < unrest(old @meetings, order) }
+  claim if has_release(result) {
+    unrest(@meetings, order) < unrest(old @meetings, order)
+  } else {
+    @is_at_rest(now)
+  }
 
   var instructions = List<Instruction>()
   for turn, at in order {
@@ -222,9 +238,13 @@ fn Negotiator.pursue_until_release(edit self, order: [Size], now: Moment) -> Lis
     invariant have_no_old_number(@meetings, old @meetings, old @holds_placed)
     invariant unrest(@meetings, order) <= unrest(old @meetings, order)
 
-    spec before = @meetings
+    invariant are_moves_needed(@meetings)
+    invariant every done in order[..turn] { @misses_no_time(@meetings[done], now) }
+
+    spec before = self
     step = @pursue(at, now)
-    proof progress_lowers_unrest(@meetings, before, order, turn)
+    proof progress_lowers_unrest(@meetings, before.meetings, order, turn)
+    proof if not has_release(step) { taking_disturbs_nobody(self, before, at, now) }
     has_released = step.any(instruction => instruction.action == :release)
     instructions += step
     if has_released { break }
@@ -238,6 +258,8 @@ fn Negotiator.pursue(edit self, at: Size, now: Moment) -> List<Instruction> {
   claim @has_negotiated(old self, result)
   claim gets_on(@meetings, old @meetings, at)
     or (not has_release(result) and have_same_wants(@meetings, old @meetings))
+  claim has_release(result)
+    or (has_only_taken(@meetings, old @meetings, at) and @misses_no_time(@meetings[at], now))
 
   if @meetings[at].booking is not none { return [] }
 
@@ -261,6 +283,8 @@ fn Negotiator.take_open_times(edit self, at: Size, now: Moment) -> List<Instruct
   claim every position, was in old @meetings { position == at or @meetings[position] == was }
   claim not @meetings[at].is_displacing()
     and @meetings[at].holds.size >= old @meetings[at].holds.size
+  claim (old @meetings[at].holds).is_prefix_of(@meetings[at].holds)
+    and @misses_no_time(@meetings[at], now)
 
   var invitations = List<Instruction>()
   while @meetings[at].has_room() and @board(now).best_open(@meetings[at]) is some(proposal) {
@@ -292,6 +316,8 @@ fn Negotiator.place(edit self, at: Size, proposal: Proposal, now: Moment) -> Lis
 
 // Drops the meetings that are over or no longer fit their windows, and returns the latter's ids.
 fn Negotiator.forget_finished(edit self, now: Moment) -> List<Text> {
+  proved require @is_at_rest(now)
+  claim @is_at_rest(now)
   claim every meeting in @meetings { (old @meetings).has(meeting) }
   claim every was in old @meetings { was.is_finished(@policy, now) or @meetings.has(was) }
   claim every entry: Entry {
@@ -302,5 +328,10 @@ fn Negotiator.forget_finished(edit self, now: Moment) -> List<Text> {
     .filter(meeting => meeting.booking is none and meeting.is_finished(@policy, now))
     .map(meeting => meeting.request.id)
   @meetings.retain(meeting => not meeting.is_finished(@policy, now))
+  prove take_no_less(@meetings, old @meetings, now)
+  prove every meeting in @meetings { @misses_no_time(meeting, now) } by {
+    no_time_opens(self, old self, meeting, meeting, now)
+  }
+
   expired
 }

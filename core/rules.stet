@@ -285,3 +285,31 @@ spec fn is_by_priority(order: [Size], meetings: [Meeting]) -> Bool {
 spec fn has_release(instructions: [Instruction]) -> Bool {
   any each in instructions { each.action == :release }
 }
+
+spec fn Negotiator.has_cause_to_move(self, meeting: Meeting, now: Moment) -> Bool {
+  any other in @meetings {
+    other.needs_the_slot_of(meeting)
+      and meeting.is_below(other)
+      and not @board(now).has_open_time(other)
+  }
+}
+
+// A meeting could use an open time if it has room for a hold, or has one that displaces others.
+spec fn Negotiator.misses_no_time(self, meeting: Meeting, now: Moment) -> Bool {
+  if meeting.booking is none and (meeting.has_room() or meeting.is_displacing()) {
+    not @board(now).has_open_time(meeting)
+  }
+}
+
+spec fn are_moves_needed(meetings: [Meeting]) -> Bool {
+  every meeting in meetings {
+    if meeting.is_asked_to_move() {
+      any other in meetings { other.needs_the_slot_of(meeting) }
+    }
+  }
+}
+
+// Whether there's nothing more to offer, and nothing to call off.
+spec fn Negotiator.is_at_rest(self, now: Moment) -> Bool {
+  are_moves_needed(@meetings) and every meeting in @meetings { @misses_no_time(meeting, now) }
+}

@@ -28,6 +28,7 @@ pub spec fn Board.can_fill(self, meeting: Meeting, seat: Seat, time: Span) -> Bo
 
 // Whether the meeting could be offered another time, with nothing giving way.
 pub spec fn Board.has_open_time(self, meeting: Meeting) -> Bool {
+  opaque
   (every seat in meeting.request.required { @calendars.has(seat.person) }) and any time: Span {
     @suits(meeting, time)
       and not meeting.keeps(time)

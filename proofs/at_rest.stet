@@ -1,0 +1,135 @@
+// Why a call leaves nothing more to do. The last round releases nothing, so no time opens for a
+// meeting after its turn.
+
+part of negotiator
+
+// Whether the time that each meeting had from `now` on is still taken.
+spec fn take_no_less(after: [Meeting], before: [Meeting], now: Moment) -> Bool {
+  every was in before {
+    (was.holds.is_empty() and (was.booking is not some(slot) or slot.time.end <= now))
+      or any meeting in after { takes_no_less(meeting, was) }
+  }
+}
+
+spec fn takes_no_less(meeting: Meeting, was: Meeting) -> Bool {
+  meeting.request == was.request and meeting.booking == was.booking and every hold in was.holds {
+    every guest in hold.guests { meeting.is_holding(hold.time, guest.person) }
+  }
+}
+
+proof fn no_time_opens(
+  after: Negotiator,
+  before: Negotiator,
+  meeting: Meeting,
+  was: Meeting,
+  now: Moment,
+) {
+  require after.policy == before.policy and identical(after.calendars, before.calendars)
+  require take_no_less(after.meetings, before.meetings, now)
+  require meeting.request == was.request and meeting.refusals == was.refusals
+  require every time: Span {
+    if was.keeps(time) { meeting.keeps(time) }
+  }
+
+  claim if after.board(now).has_open_time(meeting) { before.board(now).has_open_time(was) }
+
+  prove every time: Span {
+    every person: Text {
+      if now <= time.start and after.board(now).is_free(person, time, was.request.id) {
+        before.board(now).is_free(person, time, was.request.id)
+      }
+    }
+  }
+
+  prove every time: Span {
+    every seat in was.request.required {
+      if now <= time.start and after.board(now).can_fill(meeting, seat, time) {
+        before.board(now).can_fill(was, seat, time)
+      }
+    }
+  }
+
+  prove every time: Span {
+    if after.board(now).suits(meeting, time) {
+      now <= time.start and before.board(now).suits(was, time)
+    }
+  }
+}
+
+// Whether the meeting at this position has taken time, and no other has changed unless it's in the
+// way.
+spec fn has_only_taken(after: [Meeting], before: [Meeting], at: Int) -> Bool {
+  after.size == before.size and 0 <= at < before.size and every position, was in before {
+    takes_no_less(after[position], was)
+      and (after[position] == was
+        or if position == at { was.booking is none } else { after[at].needs_the_slot_of(was) })
+  }
+}
+
+proof fn taking_disturbs_nobody(after: Negotiator, before: Negotiator, at: Int, now: Moment) {
+  require after.policy == before.policy and identical(after.calendars, before.calendars)
+  require has_only_taken(after.meetings, before.meetings, at)
+  claim if are_moves_needed(before.meetings) { are_moves_needed(after.meetings) }
+  claim every position, was in before.meetings {
+    if position != at and before.misses_no_time(was, now) {
+      after.misses_no_time(after.meetings[position], now)
+    }
+  } by {
+    no_time_opens(after, before, was, was, now)
+  }
+
+  prove take_no_less(after.meetings, before.meetings, now)
+  prove every position, was in before.meetings {
+    every other in before.meetings {
+      if was.needs_the_slot_of(other) { after.meetings[position].needs_the_slot_of(other) }
+    }
+  } by {
+    a_need_stays(after.meetings[position], was, other)
+  }
+}
+
+proof fn a_need_stays(meeting: Meeting, was: Meeting, other: Meeting) {
+  require takes_no_less(meeting, was) and was.needs_the_slot_of(other)
+  claim meeting.needs_the_slot_of(other)
+}
+
+proof fn every_move_has_cause(negotiator: Negotiator, now: Moment) {
+  require negotiator.is_at_rest(now)
+  claim every meeting in negotiator.meetings {
+    if meeting.is_asked_to_move() { negotiator.has_cause_to_move(meeting, now) }
+  }
+
+  prove every position, meeting in negotiator.meetings {
+    every at, other in negotiator.meetings {
+      if other.needs_the_slot_of(meeting) { meeting.is_below(other) and other.is_displacing() }
+    }
+  } by {
+    holds_are_apart(negotiator.meetings, at, position)
+  }
+}
+
+proof fn reminding_changes_nothing(after: Negotiator, before: Negotiator, now: Moment) {
+  require after.policy == before.policy and identical(after.calendars, before.calendars)
+  require hold_no_more(after.meetings, before.meetings)
+    and hold_no_more(before.meetings, after.meetings)
+  require every at, was in before.meetings {
+    after.meetings[at].holds.size == was.holds.size and after.meetings[at].refusals == was.refusals
+  }
+
+  require before.is_at_rest(now)
+  claim after.is_at_rest(now)
+
+  prove every at, was in before.meetings { takes_no_less(after.meetings[at], was) }
+  prove take_no_less(after.meetings, before.meetings, now)
+  prove every at, meeting in after.meetings { after.misses_no_time(meeting, now) } by {
+    no_time_opens(after, before, meeting, before.meetings[at], now)
+  }
+
+  prove every at, was in before.meetings {
+    every other in before.meetings {
+      if was.needs_the_slot_of(other) { after.meetings[at].needs_the_slot_of(other) }
+    }
+  } by {
+    a_need_stays(after.meetings[at], was, other)
+  }
+}
