@@ -8,6 +8,7 @@ must only panic explicitly
 
 import bytes { Bytes }
 import ./core/calendar { Calendar, is_unprotected }
+import ./core/digits { an_earlier_digit_falls, are_digits, no_digit_rises, value_of }
 import ./core/hold {
   Entry, Hold, Instruction, net_effect, only_releases, reported_slot, spares_protected, tells_all,
   without_fleeting_invitations,
@@ -139,6 +140,7 @@ export fn Negotiator.new(policy: Policy) -> Negotiator fails Problem {
 export fn Negotiator.report(edit self, now: Moment, event: Event) -> Outcome fails Problem {
   claim if succeeds { spares_protected(result.instructions, @calendars) }
   claim if fails { identical(self, old self) }
+  claim terminates
 
   // The instructions take the calendars from the old holds and bookings to the new ones, so no
   // release or invitation is lost. The service enters existing meetings, and keeps those that end.

@@ -2,6 +2,7 @@
 // the best so far. It doesn't know whether the meetings in their way can move, so its caller
 // checks.
 
+import ./digits { an_earlier_digit_falls, are_digits, value_of }
 import ./effort { Effort }
 import ./meeting { Meeting }
 
@@ -78,6 +79,55 @@ pub type Casting {
   // Whether the round skipped anything for moving too many meetings.
   pub readonly might_move_more: Bool = false,
 }
+  claim every seat in @filled { seat < @roles.size and @roles[seat].pick is not none }
+  claim @filled.all_distinct(seat => seat)
+
+// Each step of a round fills one more seat, or moves a filled seat on to a later choice. Either
+// makes this number fall.
+pub spec fn Casting.steps_left(self) -> Int {
+  claim result >= 0
+
+  if @is_round_over { 0 } else { 1 + value_of(@digits()) }
+}
+
+spec fn Casting.digits(self) -> [Int] {
+  claim are_digits(result) and result.size == @roles.size
+  claim every depth, digit in result { digit == @digit(depth) }
+
+  range_list(0, @roles.size).map(depth => @digit(depth))
+}
+
+spec fn Casting.digit(self, depth: Int) -> Int {
+  if @filled.get(depth) is some(seat) and @roles.get(seat)?.pick is some(pick) {
+    (1 << 56) - pick
+  } else {
+    (1 << 56) + 1
+  }
+}
+
+spec fn Casting.has_the_picks_of(self, was: Casting) -> Bool {
+  @filled == was.filled
+    and @is_round_over == was.is_round_over
+    and @roles.size == was.roles.size
+    and every seat, role in @roles { role.pick == was.roles[seat].pick }
+}
+
+proof fn a_step_is_taken(after: Casting, before: Casting, depth: Int) {
+  require after.roles.size == before.roles.size and not before.is_round_over
+  require 0 <= depth < after.filled.size and after.digit(depth) < before.digit(depth)
+  require every earlier in 0..depth { after.digit(earlier) == before.digit(earlier) }
+  claim after.steps_left() < before.steps_left()
+
+  pigeonhole_in_range(after.filled, seat => seat, 0, after.roles.size)
+  an_earlier_digit_falls(after.digits(), before.digits(), depth)
+}
+
+proof fn no_step_is_taken(after: Casting, before: Casting) {
+  require after.has_the_picks_of(before)
+  claim after.steps_left() == before.steps_left()
+
+  prove after.digits() == before.digits()
+}
 
 // Shares are fractions, so comparing their sum with a count has to allow for rounding.
 const rounding = 1e-6
@@ -123,20 +173,26 @@ pub fn Casting.start_round(edit self, quota: Size) {
 
 // Returns the round's next picks that rank better than `best`, which comes from the same round.
 pub fn Casting.next(edit self, best: read Rank?, edit effort: Effort) -> List<Size>? {
+  claim if result is not none { @steps_left() < (old self).steps_left() }
+
   while not @is_round_over and not effort.is_spent() {
+    invariant @steps_left() <= (old self).steps_left()
+    decreases @steps_left()
+
     effort.spend_on_seats(@roles.size)
     least_moved = @share_out()
     spare = F64(@quota) - least_moved + rounding
     if not least_moved.is_finite() or @is_in_dead_end() {
       @try_another()
     } else if spare < 0.0 {
+      spec before = self
       @might_move_more = true
+      proof no_step_is_taken(self, before)
       @try_another()
     } else if best is some(rank) and not @might_beat(rank, spare) {
       @try_another()
     } else if @hardest_seat() is some(seat) {
-      @filled.push(seat)
-      @set_pick(seat, 0)
+      @fill(seat)
     } else {
       picks = @roles.filter_map(role => role.pick)
       is_new = @moved == @quota
@@ -150,6 +206,8 @@ pub fn Casting.next(edit self, best: read Rank?, edit effort: Effort) -> List<Si
 
 // Skips every way to fill the seats that has all of these picks, from now on.
 pub fn Casting.rule_out(edit self, picks: [Pick]) {
+  claim @steps_left() == (old self).steps_left()
+
   dead_end = picks.filter(pick => role_at(@roles, pick.seat).choices.size > 1)
   if dead_end.size > longest_dead_end { return }
   for pick in dead_end {
@@ -161,6 +219,7 @@ pub fn Casting.rule_out(edit self, picks: [Pick]) {
   }
 
   @dead_ends.push(dead_end)
+  proof no_step_is_taken(self, old self)
 }
 
 fn Casting.is_in_dead_end(self) -> Bool {
@@ -171,6 +230,8 @@ fn Casting.is_in_dead_end(self) -> Bool {
 // among the empty seats that might need it, and each of those seats pays at least its least share.
 // It's infinite if a seat has nobody left.
 fn Casting.share_out(edit self) -> F64 {
+  claim @steps_left() == (old self).steps_left() and @is_round_over == old @is_round_over
+
   var total = F64(@moved)
   for edit role in @roles {
     if role.pick is not none { continue }
@@ -185,6 +246,7 @@ fn Casting.share_out(edit self) -> F64 {
     total += role.least_share
   }
 
+  proof no_step_is_taken(self, old self)
   total
 }
 
@@ -225,6 +287,8 @@ fn Casting.might_beat(self, best: Rank, spare: F64) -> Bool {
 
 // Any order finds the same best, but this one rules out the most, soonest.
 fn Casting.hardest_seat(self) -> Size? {
+  claim if result is some(seat) { seat < @roles.size and @roles[seat].pick is none }
+
   var hardest: Size? = none, most = (false, 0, -1.0)
   for seat, role in @roles {
     hardness = (role.choices.size == 1, role.dead_ends, role.least_share)
@@ -237,23 +301,47 @@ fn Casting.hardest_seat(self) -> Size? {
   hardest
 }
 
+fn Casting.fill(edit self, seat: Size) {
+  proved require not @is_round_over and seat < @roles.size and @roles[seat].pick is none
+  claim @steps_left() < (old self).steps_left()
+
+  @set_pick(seat, 0)
+  @filled.push(seat)
+  proof a_step_is_taken(self, old self, old @filled.size)
+}
+
 // Gives the last seat that has another choice to that person, and empties those filled after it.
 fn Casting.try_another(edit self) {
+  proved require not @is_round_over
+  claim @steps_left() < (old self).steps_left()
+
   while @filled.last() is some(seat) {
+    invariant @roles.size == old @roles.size and @filled.is_prefix_of(old @filled)
+    invariant every each in @filled { @roles[each].pick == old @roles[each].pick }
+
     role = role_at(@roles, seat)
     if role.pick is some(pick) and pick + 1 < role.choices.size {
       @set_pick(seat, pick + 1)
+      proof a_step_is_taken(self, old self, @filled.size - 1)
       return
     }
 
-    @set_pick(seat, none)
     _ = @filled.pop()
+    @set_pick(seat, none)
   }
 
   @is_round_over = true
 }
 
 fn Casting.set_pick(edit self, seat: Size, pick: Size?) {
+  proved require pick is not none or not @filled.has(seat)
+  claim @filled == old @filled
+    and @is_round_over == old @is_round_over
+    and @roles.size == old @roles.size
+  claim every at, role in @roles {
+    role.pick == if at == seat { pick } else { old @roles[at].pick }
+  }
+
   edit role = role_at(edit @roles, seat)
   if (role.pick is none) != (pick is none) {
     for number in role.obstacles {

@@ -116,7 +116,12 @@ fn total(spans: [Span], unit: Length) -> Duration {
 fn Lineup.seats_linked_to(self, stuck: Meeting) -> List<Size> {
   var people = Set<Text>(), seats = List<Size>(), known = 0
   stuck.request.add_people_to(edit people)
+  spec names = @names_with(stuck)
   while known != people.size and seats.size < @seats.size {
+    invariant known <= people.size and every person in people { names.has(person) }
+    decreases names.size - known
+
+    proof pigeonhole(people.keys(), person => person, names)
     known = people.size
     for seat, clearings in @seats {
       for clearing in clearings {

@@ -46,11 +46,15 @@ pub fn Board.best_plan_within(self, meeting: Meeting, allowed: Effort) -> Plan? 
   // Looking for new times is the slow part. So each round allows one more move, at every time, and
   // the first round in which anything works is the last.
   var best: Best? = none, quota: Size = 0, effort = copy allowed
-  while best is none and not trials.is_empty() {
+  while best is none and not trials.is_empty() and quota <= @meetings.size {
+    decreases @meetings.size - quota
+    invariant are_within(seen, meeting.request.window)
     invariant every trial in trials { @is_sound_lineup(meeting, trial.lineup) }
 
     var at: Size = 0
     while at < trials.size {
+      decreases (moments_outside(seen, meeting.request.window), trials.size - at)
+      invariant are_within(seen, meeting.request.window)
       invariant every trial in trials { @is_sound_lineup(meeting, trial.lineup) }
 
       @run_round(
@@ -77,6 +81,7 @@ pub fn Board.best_plan_within(self, meeting: Meeting, allowed: Effort) -> Plan? 
       }
 
       at += 1
+      proof a_window_has_only_so_many_moments(seen, meeting.request.window)
     }
 
     trials.retain(trial => trial.casting.might_move_more)
@@ -115,6 +120,8 @@ fn Board.run_round(
 
   trial.casting.start_round(quota)
   while trial.casting.next(best?.rank, edit effort) is some(picks) {
+    decreases trial.casting.steps_left()
+
     draft = trial.lineup.draft(picks)
     proof a_draft_is_sound(self, meeting, trial.lineup, draft)
     effort.spend_on_moves(draft.in_the_way.size)
@@ -295,6 +302,7 @@ type Attempt = ready(Plan) | stuck(read Meeting)
 fn Board.plan(self, diaries: Map<Str, Diary>, wanted: ProofOnly<Meeting>, draft: Draft) -> Attempt {
   proved require @are_true(diaries, wanted.request.id) and @is_sound_draft(wanted, draft)
   claim if result is :ready(plan) { @is_sound_plan(wanted, plan) }
+  claim if result is :stuck(meeting) { @meetings.has(meeting) }
 
   var planned: List<Proposal> = [draft.proposal], moves = List<Move>()
 

@@ -218,7 +218,7 @@ fn Negotiator.pursue_all(edit self, order: [Size], now: Moment) -> List<Instruct
     // A round leaves every move with a hold, so there's nothing else to tend.
     spec before = @meetings
     instructions += @call_off_needless_moves()
-    proof unrest_is_by_digits(@meetings, before, order)
+    proof same_wants_keep_unrest(@meetings, before, order)
   }
 }
 

@@ -60,7 +60,18 @@ pub fn Request.first_time(self, earliest: Moment, step: Duration) -> Span? {
   Span { start, end: start + @length }
 }
 
+pub spec fn Request.names(self) -> [Text] {
+  @required.flat_map(seat => [seat.person] + seat.delegates)
+}
+
+pub spec fn Request.is_named_in(self, names: [Text]) -> Bool {
+  every name in @names() { names.has(name) }
+}
+
 pub fn Request.add_people_to(self, edit people: Set<Text>) {
+  claim people.size >= old people.size
+  claim every person in people { (old people).has(person) or @names().has(person) }
+
   for seat in @required {
     people.add(seat.person)
     people.extend(seat.delegates)

@@ -20,15 +20,20 @@ fn Board.settle(
     lineup = trial.lineup
     var pinned = Set<Text>()
     while not effort.is_spent() and lineup.quick_picks(pinned) is some(picks) {
+      decreases @meetings.count(other => not pinned.has(other.request.id))
+
       draft = lineup.draft(picks)
       proof a_draft_is_sound(self, meeting, lineup, draft)
       rank = draft.rank(picks)
       if best is some(other) and other.rank <= rank { break }
       effort.spend_on_moves(draft.in_the_way.size)
       match @plan(diaries, proof_only(meeting), draft) {
-        :ready(plan) => best = Best { plan, rank }
+        :ready(plan) => {
+          best = Best { plan, rank }
+          break
+        }
         // Someone else might fill the seat at the same time, without moving that meeting.
-        :stuck(stuck) => pinned.add(stuck.request.id)
+        :stuck(stuck) => if not pinned.add(stuck.request.id) { break }
       }
     }
   }

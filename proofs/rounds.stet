@@ -27,39 +27,23 @@ spec fn gets_on(after: [Meeting], before: [Meeting], at: Int) -> Bool {
     }
 }
 
-spec fn digit(meetings: [Meeting], at: Int) -> Int {
-  claim 0 <= result <= 2
+spec fn wants_in(meetings: [Meeting], order: [Size]) -> [Int] {
+  claim are_digits(result)
 
-  if meetings.get(at) is some(meeting) { wants_of(meeting) } else { 0 }
+  order.map(at => if meetings.get(at) is some(meeting) { wants_of(meeting) } else { 0 })
 }
 
 spec fn unrest(meetings: [Meeting], order: [Size]) -> Int {
   claim result >= 0
 
-  last = order.last() else return 0
-  3 * unrest(meetings, order[..order.size - 1]) + digit(meetings, last)
+  value_of(wants_in(meetings, order))
 }
 
-proof fn unrest_is_by_digits(after: [Meeting], before: [Meeting], order: [Size]) {
-  require every at in order { digit(after, at) <= digit(before, at) }
+proof fn same_wants_keep_unrest(after: [Meeting], before: [Meeting], order: [Size]) {
+  require have_same_wants(after, before)
   claim unrest(after, order) <= unrest(before, order)
 
-  if order.size > 0 { unrest_is_by_digits(after, before, order[..order.size - 1]) }
-}
-
-proof fn an_earlier_digit_wins(after: [Meeting], before: [Meeting], order: [Size], turn: Int) {
-  require 0 <= turn < order.size and digit(after, order[turn]) < digit(before, order[turn])
-  require every earlier in 0..turn {
-    digit(after, order[earlier]) <= digit(before, order[earlier])
-  }
-
-  claim unrest(after, order) < unrest(before, order)
-
-  if turn == order.size - 1 {
-    unrest_is_by_digits(after, before, order[..turn])
-  } else {
-    an_earlier_digit_wins(after, before, order[..order.size - 1], turn)
-  }
+  no_digit_rises(wants_in(after, order), wants_in(before, order))
 }
 
 proof fn progress_lowers_unrest(after: [Meeting], before: [Meeting], order: [Size], turn: Int) {
@@ -67,6 +51,8 @@ proof fn progress_lowers_unrest(after: [Meeting], before: [Meeting], order: [Siz
   claim if have_same_wants(after, before) { unrest(after, order) <= unrest(before, order) }
   claim if gets_on(after, before, order[turn]) { unrest(after, order) < unrest(before, order) }
 
-  if have_same_wants(after, before) { unrest_is_by_digits(after, before, order) }
-  if gets_on(after, before, order[turn]) { an_earlier_digit_wins(after, before, order, turn) }
+  if have_same_wants(after, before) { same_wants_keep_unrest(after, before, order) }
+  if gets_on(after, before, order[turn]) {
+    an_earlier_digit_falls(wants_in(after, order), wants_in(before, order), turn)
+  }
 }

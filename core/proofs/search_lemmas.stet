@@ -168,3 +168,40 @@ proof fn a_draft_is_sound(board: Board, meeting: Meeting, lineup: Lineup, draft:
     if lineup.has(clearing) { board.is_sound_clearing(meeting, clearing, lineup.time) }
   }
 }
+
+spec fn are_within(moments: Set<Moment>, window: Span) -> Bool {
+  every moment in moments { window.has(moment) }
+}
+
+// How many of the window's moments aren't in the set.
+spec fn moments_outside(moments: Set<Moment>, window: Span) -> Int {
+  window.end.micros() - window.start.micros() - moments.size
+}
+
+proof fn a_window_has_only_so_many_moments(moments: Set<Moment>, window: Span) {
+  require are_within(moments, window) and not window.is_backward()
+  claim moments_outside(moments, window) >= 0
+
+  pigeonhole_in_range(
+    moments.keys(),
+    moment => moment.micros(),
+    window.start.micros(),
+    window.end.micros(),
+  )
+}
+
+// Everyone who is named by this meeting, or by one that's in someone's way.
+spec fn Lineup.names_with(self, stuck: Meeting) -> [Text] {
+  claim stuck.request.is_named_in(result)
+  claim every clearings in @seats {
+    every clearing in clearings {
+      every other in clearing.in_the_way { other.request.is_named_in(result) }
+    }
+  }
+
+  stuck.request.names() + @seats.flat_map(
+    clearings => clearings.flat_map(
+      clearing => clearing.in_the_way.flat_map(other => other.request.names())
+    )
+  )
+}
