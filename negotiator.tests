@@ -480,3 +480,27 @@ test "a restored negotiator carries on where it left off" {
     == "confirm sync 11 ann cy; release sync 9 ann cy; confirm board 9 ann bob"
   expect Negotiator.restore(snapshot[..snapshot.size - 1]) fails :invalid_snapshot
 }
+
+// This was written before a snapshot was tested against the rules on numbers and clashes.
+const old_snapshot: [u8] = embed "golden/move_under_way.snapshot"
+
+test "a snapshot from an earlier version still carries on" {
+  var restored = Negotiator.restore(old_snapshot)
+  expect restored.hears(yes(3, "cy"))
+    == "confirm sync 11 ann cy; release sync 9 ann cy; confirm board 9 ann bob"
+}
+
+test "a snapshot that would reuse a number, or holds someone twice, is refused" {
+  var desk = office(1), other = office(1)
+  _ = desk.hears(wants("board", "ann"))
+  _ = other.hears(wants("chat", "bob"))
+  _ = other.hears(wants("sync", "ann"))
+  if each(false, true) {
+    desk.holds_placed = 0
+  } else {
+    desk.holds_placed = 2
+    desk.meetings.push(other.meetings[1])
+  }
+
+  expect Negotiator.restore(desk.snapshot()) fails :invalid_snapshot
+}
