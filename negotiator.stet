@@ -194,7 +194,7 @@ export fn Negotiator.report(edit self, now: Moment, event: Event) -> Outcome fai
   // time.
   claim if succeeds {
     every meeting in @meetings {
-      if meeting.is_asked_to_move() { @has_cause_to_move(meeting, now) }
+      if meeting.booking is not none and meeting.holds.size > 0 { @has_cause_to_move(meeting, now) }
     }
   }
 
@@ -263,6 +263,9 @@ export fn Negotiator.restore(snapshot: [u8]) -> Negotiator fails Problem {
 }
 
 fn Negotiator.board(self, now: Moment) -> Board {
+  claim result.policy == @policy and identical(result.calendars, @calendars)
+  claim result.meetings == @meetings and result.now == now
+
   Board { policy: @policy, calendars: @calendars, meetings: @meetings, now }
 }
 

@@ -46,7 +46,11 @@ pub fn Guest.has_lapsed(self, policy: Policy, now: Moment) -> Bool {
   @is_late(policy, now) and @reminders >= policy.max_reminders
 }
 
-pub fn Hold.has_guest(self, person: Str) -> Bool { @guests.any(guest => guest.person == person) }
+pub fn Hold.has_guest(self, person: Str) -> Bool {
+  claim result == (@times_invited(person) > 0)
+
+  @guests.any(guest => guest.person == person)
+}
 
 pub fn Hold.mark_accepted(edit self, person: Str) {
   claim every guest in @guests { guest.person != person or guest.has_accepted }

@@ -259,6 +259,8 @@ pub fn Meeting.is_asked_to_move(self) -> Bool { @booking is not none and not @ho
 pub fn Meeting.waits_for(self, id: Str) -> Bool { @holds.any(hold => hold.displaces.has(id)) }
 
 pub fn Meeting.is_in_the_way_of(self, hold: Hold) -> Bool {
+  claim result == any guest in hold.guests { @is_booked_at(guest.person, hold.time) }
+
   @booking is some(booking) and booking.clashes(hold)
 }
 

@@ -123,6 +123,10 @@ fn Negotiator.confirm_if_agreed(edit self, at: Size) -> List<Instruction> {
   for position in 0..@meetings.size {
     invariant @meetings[at] == old @meetings[at]
     invariant are_warranted(instructions, old @meetings)
+    invariant every each, was in old @meetings {
+      @meetings[each] == was or @meetings[each].holds.is_empty()
+    }
+
     invariant every each in instructions {
       each.action != :confirm or any earlier in 0..position {
         @meetings[earlier].request.id == each.meeting
@@ -143,6 +147,7 @@ fn Negotiator.confirm_if_agreed(edit self, at: Size) -> List<Instruction> {
   }
 
   instructions += @meetings[at].confirm(place)
+  proof booking_keeps_holds_apart(@meetings, old @meetings, instructions)
   proof making_way_is_fair(@meetings, old @meetings, at, hold, instructions)
   instructions
 }
@@ -328,6 +333,7 @@ fn Negotiator.forget_finished(edit self, now: Moment) -> List<Text> {
     .filter(meeting => meeting.booking is none and meeting.is_finished(@policy, now))
     .map(meeting => meeting.request.id)
   @meetings.retain(meeting => not meeting.is_finished(@policy, now))
+  proof forgetting_keeps_holds_apart(@meetings, old @meetings)
   prove take_no_less(@meetings, old @meetings, now)
   prove every meeting in @meetings { @misses_no_time(meeting, now) } by {
     no_time_opens(self, old self, meeting, meeting, now)

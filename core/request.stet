@@ -6,6 +6,8 @@ import ./span { Span }
 pub data Seat { person: Text, delegates: List<Text> = [] }
 
 pub fn Seat.admits(self, person: Str) -> Bool {
+  claim result == (person == @person or @delegates.has(person))
+
   person == @person or @delegates.any(delegate => delegate == person)
 }
 

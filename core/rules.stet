@@ -288,7 +288,8 @@ spec fn has_release(instructions: [Instruction]) -> Bool {
 
 spec fn Negotiator.has_cause_to_move(self, meeting: Meeting, now: Moment) -> Bool {
   any other in @meetings {
-    other.needs_the_slot_of(meeting)
+    other.booking is none
+      and (any hold in other.holds { meeting.is_in_the_way_of(hold) })
       and meeting.is_below(other)
       and not @board(now).has_open_time(other)
   }
@@ -296,7 +297,9 @@ spec fn Negotiator.has_cause_to_move(self, meeting: Meeting, now: Moment) -> Boo
 
 // A meeting could use an open time if it has room for a hold, or has one that displaces others.
 spec fn Negotiator.misses_no_time(self, meeting: Meeting, now: Moment) -> Bool {
-  if meeting.booking is none and (meeting.has_room() or meeting.is_displacing()) {
+  if meeting.booking is none
+      and (meeting.holds.size < @policy.max_holds
+        or any hold in meeting.holds { hold.displaces.size > 0 }) {
     not @board(now).has_open_time(meeting)
   }
 }

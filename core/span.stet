@@ -11,7 +11,11 @@ pub fn Span.overlaps(self, other: Span) -> Bool {
   max(@start, other.start) < min(@end, other.end)
 }
 
-pub fn Span.contains(self, other: Span) -> Bool { @start <= other.start and other.end <= @end }
+pub fn Span.contains(self, other: Span) -> Bool {
+  claim if other.has_length() { result == (@has(other.start) and @has(other.end - 1us)) }
+
+  @start <= other.start and other.end <= @end
+}
 
 pub spec fn Span.has(self, moment: Moment) -> Bool { @start <= moment < @end }
 

@@ -360,3 +360,38 @@ proof fn a_slot_is_kept_or_replaced(
     }
   }
 }
+
+proof fn booking_keeps_holds_apart(
+  after: [Meeting],
+  before: [Meeting],
+  instructions: [Instruction],
+) {
+  require holds_do_not_clash(before) and after.size == before.size
+  require every at, was in before {
+    after[at] == was
+      or (after[at].holds.is_empty() and has_booked_a_hold(after[at], was, instructions))
+  }
+
+  claim holds_do_not_clash(after)
+
+  prove every at, meeting in after {
+    every person: Text {
+      every time: Span {
+        if meeting != before[at] and meeting.is_booked_at(person, time) {
+          before[at].is_held_at(person, time)
+        }
+      }
+    }
+  }
+}
+
+proof fn forgetting_keeps_holds_apart(after: [Meeting], before: [Meeting]) {
+  require holds_do_not_clash(before)
+    and have_distinct_ids(after)
+    and every meeting in after { before.has(meeting) }
+  claim holds_do_not_clash(after)
+
+  prove every at, meeting in after {
+    every position, other in after { position == at or other != meeting }
+  }
+}
