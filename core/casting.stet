@@ -125,8 +125,6 @@ proof fn a_step_is_taken(after: Casting, before: Casting, depth: Int) {
 proof fn no_step_is_taken(after: Casting, before: Casting) {
   require after.has_the_picks_of(before)
   claim after.steps_left() == before.steps_left()
-
-  prove after.digits() == before.digits()
 }
 
 // Shares are fractions, so comparing their sum with a count has to allow for rounding.
@@ -219,7 +217,6 @@ pub fn Casting.rule_out(edit self, picks: [Pick]) {
   }
 
   @dead_ends.push(dead_end)
-  proof no_step_is_taken(self, old self)
 }
 
 fn Casting.is_in_dead_end(self) -> Bool {
@@ -246,7 +243,6 @@ fn Casting.share_out(edit self) -> F64 {
     total += role.least_share
   }
 
-  proof no_step_is_taken(self, old self)
   total
 }
 
@@ -316,7 +312,6 @@ fn Casting.try_another(edit self) {
   claim @steps_left() < (old self).steps_left()
 
   while @filled.last() is some(seat) {
-    invariant @roles.size == old @roles.size and @filled.is_prefix_of(old @filled)
     invariant every each in @filled { @roles[each].pick == old @roles[each].pick }
 
     role = role_at(@roles, seat)

@@ -48,13 +48,11 @@ pub fn Board.best_plan_within(self, meeting: Meeting, allowed: Effort) -> Plan? 
   var best: Best? = none, quota: Size = 0, effort = copy allowed
   while best is none and not trials.is_empty() and quota <= @meetings.size {
     decreases @meetings.size - quota
-    invariant are_within(seen, meeting.request.window)
     invariant every trial in trials { @is_sound_lineup(meeting, trial.lineup) }
 
     var at: Size = 0
     while at < trials.size {
       decreases (moments_outside(seen, meeting.request.window), trials.size - at)
-      invariant are_within(seen, meeting.request.window)
       invariant every trial in trials { @is_sound_lineup(meeting, trial.lineup) }
 
       @run_round(
@@ -181,8 +179,6 @@ fn Board.lineup(
 
     var clearings = List<Clearing>()
     for candidate in bench.candidates {
-      invariant every each in clearings { @is_sound_clearing(meeting, each, time) }
-
       prove diaries.get(candidate.person) == candidate.diary
       clearing = @clearing(meeting, bench.seat, candidate, time) else continue
       if clearing.in_the_way.all(other => @has_a_way(diaries, other, edit starts)) {
@@ -212,11 +208,7 @@ fn Lineup.draft(self, picks: [Size]) -> Draft {
   claim @leads_to(result)
 
   var draft = Draft { proposal: Proposal { time: @time } }
-  for seat, pick in picks {
-    invariant @leads_to(draft)
-
-    draft.add(@clearing(seat, pick))
-  }
+  for seat, pick in picks { draft.add(@clearing(seat, pick)) }
 
   draft
 }
@@ -270,7 +262,6 @@ fn Board.clearing(
 
   var clearing = Clearing { person: candidate.person, is_delegate: candidate.person != seat.person }
   for done, commitment in candidate.diary.commitments {
-    invariant clearing.person == candidate.person
     invariant every each in candidate.diary.commitments[..done] {
       each.gives_way(meeting, clearing, time)
     }
@@ -279,7 +270,6 @@ fn Board.clearing(
       @is_displaced(meeting, other, candidate.person, time)
     }
 
-    prove commitment.binds(candidate.person) and @meetings.has(commitment.meeting)
     if not commitment.time.overlaps(time) { continue }
     other = commitment.meeting
     if other.request.priority >= meeting.request.priority { return none }
@@ -310,12 +300,12 @@ fn Board.plan(self, diaries: Map<Str, Diary>, wanted: ProofOnly<Meeting>, draft:
   for meeting in draft.in_the_way.sorted_by(each => each.request.window.end) {
     invariant planned.size == moves.size + 1 and planned[0] == draft.proposal
     invariant every at, move in moves { planned[at + 1] == move.to }
-    invariant every move in moves { @is_sound_move(wanted, draft.proposal, move) }
+
+    // Each new time keeps clear of all that's planned, so no two moves clash.
     invariant do_not_clash(moves)
 
     if not meeting.holds.is_empty() { continue }
     to = @best_open_in(diaries, meeting, planned) else return :stuck(meeting)
-    prove draft.in_the_way.has(meeting)
     prove every each in planned { not each.clashes(to) }
     prove @is_sound_move(wanted, draft.proposal, Move { meeting: meeting.request.id, to })
     planned.push(to)

@@ -304,11 +304,7 @@ pub fn Meeting.place_hold(
   }
 
   var guests = List<Guest>()
-  for person in people {
-    invariant every guest in guests { people.has(guest.person) }
-
-    guests.push_unique(Guest { person, last_asked: now })
-  }
+  for person in people { guests.push_unique(Guest { person, last_asked: now }) }
 
   hold = Hold { number, time, guests, displaces }
   invitations = @tell_all(:invite, hold)
@@ -334,7 +330,6 @@ pub fn Meeting.invite(edit self, place: Int, people: [Text], now: Moment) -> Lis
 
   var invitations = List<Instruction>()
   for done, person in people {
-    invariant @holds == (old @holds).with_item_at(place, @holds[place])
     invariant @holds[place].has_invited(was, people[..done]) and @holds[place].has_no_guest_twice()
     invariant @follows(old self, invitations)
 
@@ -471,11 +466,12 @@ pub fn Meeting.dismiss_silent(edit self, policy: Policy, now: Moment) -> List<In
 
   var releases = List<Instruction>()
   for place in 0..@holds.size {
-    invariant @holds_no_more_than(old self)
+    // Saying this in both loops saves a long search for the proof.
+    invariant @holds_no_more_than(old self) and @has_no_new_acceptance(old self)
 
     while @holds[place].guests.first_where(guest => guest.has_lapsed(policy, now)) is some(guest) {
       invariant place < @holds.size and @follows(old self, releases)
-      invariant @holds_no_more_than(old self)
+      invariant @holds_no_more_than(old self) and @has_no_new_acceptance(old self)
 
       person = copy guest.person
       @rule_out(person, if @booking is none { @holds[place].time } else { @request.window })

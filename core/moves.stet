@@ -14,7 +14,6 @@ fn Negotiator.make_room(edit self, at: Size, now: Moment) -> List<Instruction> {
 
   plan = @board(now).best_plan(@meetings[at]) else return []
   var instructions = @bump_holds(plan.proposal)
-  proof if not has_release(instructions) { prove @meetings == old @meetings }
   spec bumped = @meetings
   prove every move in plan.moves { is_clear_of(bumped, move.to) }
   instructions += @place(at, plan.proposal, now)
@@ -38,7 +37,6 @@ fn Negotiator.make_room(edit self, at: Size, now: Moment) -> List<Instruction> {
   }
 
   proof if not has_release(instructions) {
-    prove take_no_less(@meetings, old @meetings, now)
     no_time_opens(self, old self, placed, old @meetings[at], now)
   }
 
@@ -108,7 +106,6 @@ fn Negotiator.tend_moves(edit self, now: Moment) -> List<Instruction> {
   var instructions = @call_off_needless_moves()
   for id in @displaced() {
     invariant @has_negotiated(old self, instructions)
-    invariant have_no_new_acceptance(@meetings, old @meetings)
 
     at = @position_of(id)
     if not @meetings[at].holds.is_empty() { continue }
@@ -171,11 +168,11 @@ fn Negotiator.call_off_needless_moves(edit self) -> List<Instruction> {
 
   var releases = List<Instruction>()
   for at in 0..@meetings.size {
-    invariant @meetings.size == old @meetings.size and hold_no_more(@meetings, old @meetings)
     invariant every position, was in old @meetings {
       if was.booking is none { @meetings[position] == was }
     }
 
+    // Only booked meetings lose holds here, so a move that was needed still is.
     invariant every done in 0..at {
       if @meetings[done].is_asked_to_move() {
         any other in old @meetings { other.needs_the_slot_of(@meetings[done]) }
@@ -188,7 +185,6 @@ fn Negotiator.call_off_needless_moves(edit self) -> List<Instruction> {
     }
   }
 
-  proof less_keeps_holds_apart(@meetings, old @meetings)
   releases
 }
 

@@ -40,7 +40,6 @@ fn Negotiator.confirm_all(edit self, order: [Size]) -> List<Instruction> {
 
   var instructions = List<Instruction>()
   for at in order {
-    invariant are_fairly_booked(@meetings, old @meetings, instructions)
     invariant every position, was in old @meetings {
       @meetings[position] == was or @meetings[position].holds.is_empty()
     }
@@ -122,7 +121,6 @@ fn Negotiator.confirm_if_agreed(edit self, at: Size) -> List<Instruction> {
   var instructions = List<Instruction>()
   for position in 0..@meetings.size {
     invariant @meetings[at] == old @meetings[at]
-    invariant are_warranted(instructions, old @meetings)
     invariant every each, was in old @meetings {
       @meetings[each] == was or @meetings[each].holds.is_empty()
     }
@@ -273,7 +271,6 @@ fn Negotiator.pursue(edit self, at: Size, now: Moment) -> List<Instruction> {
     // As soon as there's an open time, nobody needs to move.
     proposal = @board(now).best_open(@meetings[at]) else return []
     instructions += @meetings[at].release_holds()
-    proof less_keeps_holds_apart(@meetings, old @meetings)
     instructions += @place(at, proposal, now)
   }
 

@@ -134,10 +134,6 @@ fn Board.times_from(self, take edges: List<Moment>, meeting: Meeting) -> List<Sp
   edges.sort_by_int(edge => edge.micros())
   soonest = @now + @policy.notice
   var times = edges.filter_map(edge => meeting.request.first_time(max(edge, soonest), @policy.step))
-  prove every edge in edges {
-    meeting.request.first_time(max(edge, soonest), @policy.step) is not some(first)
-      or times.has(first)
-  }
 
   prove @has_the_first_from_each(times, edges, meeting)
   times.dedup()
@@ -162,7 +158,6 @@ fn Board.diaries(self, searching: Meeting) -> Map<Str, Diary> {
 
   for _, edit diary in diaries { diary.open = diary.open_time() }
 
-  prove @are_begun(diaries)
   prove every person, diary in diaries { diary.lists_all(person, @meetings, searching.request.id) }
   prove every person, diary in diaries {
     every time: Span {
@@ -200,7 +195,6 @@ fn enter_all(edit diaries: Map<Str, Diary>, meeting: read Meeting) {
   if meeting.booking is some(booking) { enter(edit diaries, meeting, booking, true) }
   spec booked = diaries
   for done, hold in meeting.holds {
-    invariant have_same_calendars(diaries, old diaries)
     invariant every person, diary in diaries {
       every each: Commitment {
         diary.commitments.has(each)

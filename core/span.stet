@@ -69,17 +69,8 @@ pub fn without(runs: [Span], cuts: [Span]) -> List<Span> {
   }
 
   holes = merged(cuts.filter(cut => cut.start < cut.end))
-  prove every time: Span { touches(holes, time) == touches(cuts, time) }
   var rest = List<Span>()
-  for done, run in runs {
-    invariant every time: Span {
-      if time.has_length() {
-        covers(rest, time) == (covers(runs[..done], time) and not touches(holes, time))
-      }
-    }
-
-    add_what_is_left(edit rest, run, holes)
-  }
+  for run in runs { add_what_is_left(edit rest, run, holes) }
 
   rest
 }
@@ -99,7 +90,6 @@ fn add_what_is_left(edit rest: List<Span>, run: Span, holes: [Span]) {
     invariant run.start <= start
     invariant every i in 0..at { holes[i].end <= start }
     invariant every i in at..holes.size { start < holes[i].end }
-    invariant start == run.start or (at > first and start == holes[at - 1].end)
     invariant every time: Span {
       if time.has_length() {
         covers(rest, time)

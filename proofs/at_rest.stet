@@ -40,20 +40,6 @@ proof fn no_time_opens(
       }
     }
   }
-
-  prove every time: Span {
-    every seat in was.request.required {
-      if now <= time.start and after.board(now).can_fill(meeting, seat, time) {
-        before.board(now).can_fill(was, seat, time)
-      }
-    }
-  }
-
-  prove every time: Span {
-    if after.board(now).suits(meeting, time) {
-      now <= time.start and before.board(now).suits(was, time)
-    }
-  }
 }
 
 // Whether the meeting at this position has taken time, and no other has changed unless it's in the
@@ -83,8 +69,6 @@ proof fn taking_disturbs_nobody(after: Negotiator, before: Negotiator, at: Int, 
     every other in before.meetings {
       if was.needs_the_slot_of(other) { after.meetings[position].needs_the_slot_of(other) }
     }
-  } by {
-    a_need_stays(after.meetings[position], was, other)
   }
 }
 
@@ -97,14 +81,6 @@ proof fn every_move_has_cause(negotiator: Negotiator, now: Moment) {
   require negotiator.is_at_rest(now)
   claim every meeting in negotiator.meetings {
     if meeting.is_asked_to_move() { negotiator.has_cause_to_move(meeting, now) }
-  }
-
-  prove every position, meeting in negotiator.meetings {
-    every at, other in negotiator.meetings {
-      if other.needs_the_slot_of(meeting) { meeting.is_below(other) and other.is_displacing() }
-    }
-  } by {
-    holds_are_apart(negotiator.meetings, at, position)
   }
 }
 
@@ -119,7 +95,6 @@ proof fn reminding_changes_nothing(after: Negotiator, before: Negotiator, now: M
   require before.is_at_rest(now)
   claim after.is_at_rest(now)
 
-  prove every at, was in before.meetings { takes_no_less(after.meetings[at], was) }
   prove take_no_less(after.meetings, before.meetings, now)
   prove every at, meeting in after.meetings { after.misses_no_time(meeting, now) } by {
     no_time_opens(after, before, meeting, before.meetings[at], now)

@@ -56,18 +56,6 @@ proof fn the_rest_is_released(
   } by {
     what_is_gone_is_released(was, none, before, after, instructions)
   }
-
-  prove every was in before {
-    every each in instructions {
-      if each.action == :confirm and each.meeting == was.request.id {
-        releases_all_but(instructions, was, each.hold)
-      }
-    }
-  } by {
-    prove is_agreed(each, was, event)
-    prove was.offers(each.hold, each.time)
-    what_is_gone_is_released(was, each.hold, before, after, instructions)
-  }
 }
 
 spec fn follows_for(
@@ -100,11 +88,6 @@ proof fn what_is_gone_is_released(
   claim releases_all_but(instructions, was, kept)
 
   if was.booking is some(slot) { hold_is_released(was, slot, before, after, instructions) }
-  prove every hold in was.holds {
-    if hold.number != kept { tells_all(instructions, :release, hold) }
-  } by {
-    hold_is_released(was, hold, before, after, instructions)
-  }
 }
 
 proof fn hold_is_released(
@@ -220,7 +203,6 @@ proof fn making_way_is_fair(
 
   claim are_fairly_booked(after, before, instructions)
 
-  prove every position, meeting in after { meeting.request == before[position].request }
   prove every position, meeting in after {
     meeting == before[position] or has_booked_a_hold(meeting, before[position], instructions)
   }
@@ -233,18 +215,6 @@ proof fn making_way_is_fair(
     }
   } by {
     holds_are_apart(before, position, elsewhere)
-  }
-
-  prove every position, was in before {
-    if was.is_in_the_way_of(hold) {
-      was.is_below(before[at]) and was.booking is some(slot) and after[at].is_in_the_way_of(slot)
-    }
-  } by {
-    holds_are_apart(before, at, position)
-  }
-
-  prove every position, meeting in after {
-    if meeting != before[position] { has_its_slot_alone(meeting, after) }
   }
 }
 
@@ -276,33 +246,6 @@ proof fn fair_bookings_add_up(
   require are_fairly_booked(middle, first, earlier) and are_fairly_booked(last, middle, later)
   require every at, was in first { middle[at] == was or last[at] == middle[at] }
   claim are_fairly_booked(last, first, earlier + later)
-
-  prove every at, meeting in last {
-    if meeting.booking != first[at].booking { meeting.is_confirmed_by(earlier + later) }
-  }
-
-  prove every at, meeting in last {
-    every position, other in last {
-      if meeting.booking != first[at].booking and other.request.id != meeting.request.id {
-        meeting.booking is some(slot) and not other.is_in_the_way_of(slot)
-      }
-    }
-  } by {
-    prove if other.booking != middle[position].booking { has_its_slot_alone(other, last) }
-    prove if meeting.booking != middle[at].booking {
-      has_its_slot_alone(meeting, last)
-    } else {
-      has_its_slot_alone(middle[at], middle)
-    }
-  }
-
-  prove every at, meeting in last {
-    if meeting.booking != first[at].booking { has_its_slot_alone(meeting, last) }
-  }
-
-  prove every at, meeting in middle {
-    if meeting.booking is none { first[at].booking is none }
-  }
 }
 
 proof fn a_slot_is_kept_or_replaced(
@@ -329,35 +272,6 @@ proof fn a_slot_is_kept_or_replaced(
         each.action == :confirm and each.meeting == meeting.request.id
       }
     }
-  } by {
-    prove meeting.booking is some(slot)
-      and slot.is_accepted_for(meeting.request.required)
-      and meeting.request.required.size > 0
-    prove meeting.booking is some(slot)
-      and any guest in slot.guests { meeting.request.required[0].admits(guest.person) }
-  }
-
-  prove every position, other in after {
-    if applied[position].booking is none
-        and was.is_below(other)
-        and was.booking is some(slot)
-        and other.is_in_the_way_of(slot) {
-      any each in instructions {
-        each.action == :confirm
-          and was.is_booked_at(each.person, each.time)
-          and any earlier in before {
-            earlier.request.id == each.meeting and earlier.booking is none and was.is_below(earlier)
-          }
-      }
-    }
-  } by {
-    prove other.is_confirmed_by(instructions)
-    prove has_same_booking(applied[position], before)
-    prove any each in instructions {
-      each.action == :confirm
-        and was.is_booked_at(each.person, each.time)
-        and each.meeting == other.request.id
-    }
   }
 }
 
@@ -373,16 +287,6 @@ proof fn booking_keeps_holds_apart(
   }
 
   claim holds_do_not_clash(after)
-
-  prove every at, meeting in after {
-    every person: Text {
-      every time: Span {
-        if meeting != before[at] and meeting.is_booked_at(person, time) {
-          before[at].is_held_at(person, time)
-        }
-      }
-    }
-  }
 }
 
 proof fn forgetting_keeps_holds_apart(after: [Meeting], before: [Meeting]) {
@@ -390,8 +294,4 @@ proof fn forgetting_keeps_holds_apart(after: [Meeting], before: [Meeting]) {
     and have_distinct_ids(after)
     and every meeting in after { before.has(meeting) }
   claim holds_do_not_clash(after)
-
-  prove every at, meeting in after {
-    every position, other in after { position == at or other != meeting }
-  }
 }

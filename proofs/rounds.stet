@@ -42,8 +42,6 @@ spec fn unrest(meetings: [Meeting], order: [Size]) -> Int {
 proof fn same_wants_keep_unrest(after: [Meeting], before: [Meeting], order: [Size]) {
   require have_same_wants(after, before)
   claim unrest(after, order) <= unrest(before, order)
-
-  no_digit_rises(wants_in(after, order), wants_in(before, order))
 }
 
 proof fn progress_lowers_unrest(after: [Meeting], before: [Meeting], order: [Size], turn: Int) {
@@ -51,7 +49,6 @@ proof fn progress_lowers_unrest(after: [Meeting], before: [Meeting], order: [Siz
   claim if have_same_wants(after, before) { unrest(after, order) <= unrest(before, order) }
   claim if gets_on(after, before, order[turn]) { unrest(after, order) < unrest(before, order) }
 
-  if have_same_wants(after, before) { same_wants_keep_unrest(after, before, order) }
   if gets_on(after, before, order[turn]) {
     an_earlier_digit_falls(wants_in(after, order), wants_in(before, order), turn)
   }

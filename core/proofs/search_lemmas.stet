@@ -8,9 +8,6 @@ proof fn open_means_free(board: Board, diary: Diary, person: Str, time: Span, id
   claim diary.leaves_open(time) == board.is_free(person, time, id)
 
   a_diary_lists_everything(board, diary, person, id)
-  prove every each in diary.commitments {
-    board.meetings.has(each.meeting) and each.meeting.request.id != id and each.binds(person)
-  }
 }
 
 spec fn Bench.is_open_between(self, start: Moment, end: Moment) -> Bool {
@@ -28,10 +25,6 @@ proof fn last_edge(benches: [Bench], edges: [Moment], time: Span) {
 
   claim any edge in edges {
     edge <= time.start and every bench in benches { bench.is_open_between(edge, time.end) }
-  }
-
-  prove any edge in edges {
-    edge <= time.start and benches[0].is_open_between(edge, time.end)
   }
 
   if benches.size > 1 { last_edge(benches[1..], edges, time) }
@@ -58,17 +51,7 @@ proof fn an_open_time_is_tried(
       any first in times { board.can_seat(benches, first) }
     }
   } by {
-    prove time.has_length()
-    prove every at, bench in benches { bench.is_open_between(time.start, time.end) } by {
-      prove board.can_fill(meeting, meeting.request.required[at], time)
-      prove any candidate in bench.candidates { covers(candidate.open, time) }
-    }
-
     last_edge(benches, edges, time)
-    prove any first in times {
-      first.has_length()
-        and every bench in benches { bench.is_open_between(first.start, first.end) }
-    }
 
     prove every first in times {
       if first.has_length()
@@ -100,11 +83,6 @@ proof fn open_benches_can_seat(
   } by {
     prove bench.is_for(meeting.request.required[at], diaries)
     prove is_open_in(diaries, candidate.person, time)
-    prove board.is_free(candidate.person, time, meeting.request.id)
-  }
-
-  prove every bench in benches {
-    any candidate in bench.candidates { covers(candidate.open, time) }
   }
 }
 
@@ -123,23 +101,12 @@ proof fn a_seated_time_is_open(
   claim if board.are_true(diaries, meeting.request.id) { board.has_open_time(meeting) }
 
   if board.are_true(diaries, meeting.request.id) {
-    prove time.has_length()
     prove every at, seat in meeting.request.required {
       board.can_fill(meeting, seat, time) and not meeting.keeps(time)
     } by {
       prove benches[at].is_for(seat, diaries)
       prove any candidate in benches[at].candidates { covers(candidate.open, time) }
-      prove every candidate in benches[at].candidates {
-        if covers(candidate.open, time) {
-          seat.admits(candidate.person)
-            and board.is_free(candidate.person, time, meeting.request.id)
-            and not meeting.is_refused_by(candidate.person, time)
-            and not meeting.keeps(time)
-        }
-      }
     }
-
-    prove board.can_fill(meeting, meeting.request.required[0], time) and not meeting.keeps(time)
   }
 }
 
@@ -163,10 +130,6 @@ proof fn a_diary_lists_everything(board: Board, diary: Diary, person: Str, id: S
 proof fn a_draft_is_sound(board: Board, meeting: Meeting, lineup: Lineup, draft: Draft) {
   require board.is_sound_lineup(meeting, lineup) and lineup.leads_to(draft)
   claim board.is_sound_draft(meeting, draft)
-
-  prove every clearing: Clearing {
-    if lineup.has(clearing) { board.is_sound_clearing(meeting, clearing, lineup.time) }
-  }
 }
 
 spec fn are_within(moments: Set<Moment>, window: Span) -> Bool {
