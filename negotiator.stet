@@ -221,6 +221,9 @@ export fn Negotiator.report(edit self, now: Moment, event: Event) -> Outcome fai
     }
   }
 
+  // The rules above are about each request just as it was reported.
+  claim every meeting in @meetings { has_a_known_request(meeting, old @meetings, event) }
+
   // What's protected is what the service last reported.
   claim if succeeds { records_protected(@calendars, old @calendars, event) }
 

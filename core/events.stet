@@ -5,6 +5,7 @@ part of negotiator
 fn Negotiator.apply(edit self, event: Event) -> List<Instruction> fails Problem {
   claim if succeeds { only_releases(result) } else { identical(self, old self) }
   claim @holds_placed == old @holds_placed
+  claim every meeting in @meetings { has_a_known_request(meeting, old @meetings, event) }
   claim if succeeds { keeps_bookings(@meetings, old @meetings, event) }
   claim every meeting in @meetings {
     every hold in meeting.holds {

@@ -316,3 +316,9 @@ spec fn are_moves_needed(meetings: [Meeting]) -> Bool {
 spec fn Negotiator.is_at_rest(self, now: Moment) -> Bool {
   are_moves_needed(@meetings) and every meeting in @meetings { @misses_no_time(meeting, now) }
 }
+
+spec fn has_a_known_request(meeting: Meeting, before: [Meeting], event: Event) -> Bool {
+  (event is :request(request) and request == meeting.request)
+    or (event is :existing(existing) and existing.request == meeting.request)
+    or any was in before { was.request == meeting.request }
+}
