@@ -2,6 +2,7 @@
 
 ## Open questions about the spec
 - **Should a request of up to 12 seats ever give up being exact, to answer promptly?** It's taken that it never should. But when dozens of meetings have to move into barely enough open time, nearly every choice of people has to be tried, and a call can take minutes or more. README.md has the measurements. Giving every request the limit that larger ones have, in core/effort.stet, would keep those calls under a second, and they might then miss the best choice.
+- **Should the time that a move is holding count as open for the meeting that asked for the move?** It's taken that it shouldn't, like any other hold. So if a board waits for a sync to move from 9 to 10, and 10 then comes to suit the board too, the move goes ahead, though the board could have met at 10 and moved nothing.
 
 ## Rules that must always hold
 1. A meeting is confirmed only when every required person, or a delegate approved for them, has accepted that same time.

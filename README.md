@@ -72,22 +72,31 @@ By default a meeting holds up to three times, which start on the half hour and a
 When nothing is open, the library takes the time and people that disturb least, in the order that NOTES.md gives. **That's exact for up to 12 seats with up to two delegates each.** A larger request gets the same search, but only for a fixed amount of work, which takes a few tenths of a second. If that runs out, its seats are filled one after another, so it may disturb more than it had to, or miss a way to make room.
 
 ## What's proved, and what's only tested
-Proved, for every input:
+Proved of every call that returns, whatever came before:
 - No invitation, reminder or confirmation is for time that its person had protected, as last reported.
-- A confirmation is only issued for a hold that each required person, or an approved delegate, has accepted. Recording an acceptance marks just that person, at that time, and nothing else marks anyone on a hold. Matching a reply to its hold is only tested. An `Existing` meeting is taken as accepted.
-- Confirming or abandoning a meeting leaves it no other holds, and produces a release for each person on each of them. Passing those releases on to the outcome is only tested.
-- Negotiating never leaves a booked meeting without a slot, and a slot only changes to a time that all its seats have accepted. That it also waits for the more important meeting to be agreed is only tested.
+- A confirmation is only issued for a hold that each required person, or an approved delegate, has accepted. Only that person's `Accept`, with that hold's number, counts as accepting. An `Existing` meeting is taken as accepted.
+- No number is ever given to a second hold. A reply is taken if its person is on the tentative hold that it names, and refused if they're on neither that hold nor a booking with its number.
+- The outcome that confirms or abandons a meeting releases each person from each of its other holds, and from any slot that it had.
+- An outcome's invitations and releases add up to exactly the change in what the library has on each calendar, so none is lost. That leaves out times that have ended, and the `Existing` meeting that you're reporting.
+- A booked meeting keeps its slot until it ends or is abandoned, or until the one outcome that confirms both its new time and a more important meeting in its place.
+- Nobody is held for two things at once, apart from a hold over the slot of a lesser meeting. A booking that the library makes clashes with no other. An `Existing` meeting that's reported later may still clash with it.
+- After each call, a meeting that's asked to move is in the way of a more important one that has no open time. And an unbooked meeting has no open time left, if it has room for another hold or is waiting for a move. "Open" goes by the free time and the refusals that the library has recorded, and other meetings' holds count as taken.
 - No meeting has more holds than the policy allows.
 - An event that's refused changes nothing.
 
-Only tested, by examples and by random days against a stand-in service:
-- Nobody is held or booked for two things at once, apart from a hold over a meeting that's asked to move.
-- A meeting is only asked to move for a more important one that has no open time.
-- Making room takes the choice that disturbs least. That's compared with trying every step and every choice of people, on random mornings with up to five seats.
-- No open time is missed, and a meeting that's agreed gets confirmed. The ranking of open times is compared with trying every step.
-- Reminders, snapshots and all of the Go code.
+It's also proved that every call of `Report` ends, though not how soon. See the slow kind of request below.
 
-Eight internal assumptions are checked as the library runs. If one failed, `Report` would return `ErrStopped`, and you would restore the last snapshot.
+Only tested, by examples and by random days against a stand-in service:
+- The order of an outcome's instructions, and their `Displaces` and `MovesFrom`.
+- Free time, refusals and `Existing` slots are recorded as reported, and each hold has its meeting's length and fits its window.
+- A meeting that's agreed gets confirmed, each meeting in a hold's way is offered a new time, and no hold is released without a reason.
+- Reminders and lapses come when they're due, and no sooner. The service keeps each guest's clock, and checks that after every call.
+- The ranking of open times, which is compared with trying every step.
+- Making room takes the choice that disturbs least. That's compared with trying every step and every choice of people: on random mornings with up to 16 seats and all kinds of times, and on 16 days of whole hours with 12 seats and two delegates for each.
+- Once a large request has used up its work, its plan is workable, and no worse than filling the seats one after another at the window's start or just after a required person's booking. That's tried on the mornings with a small allowance, and on eight days with 40 or 60 seats. The proved rules hold for these plans too.
+- Expiry, snapshots and all of the Go code.
+
+Eight internal assumptions are checked as the library runs. If one failed, `Report` would return `ErrStopped`, and you would restore the last snapshot. `Restore` checks a snapshot against the rules on protected time, clashes, hold numbers and the hold limit. That took 8 ms for 2,600 meetings, and grows with the square of their number.
 
 The tests include a team of 20 with a fully booked quarter, 2,600 meetings and 30 requests that can't be placed. The slowest call there took about 60 ms. Each call searches again for every meeting that's short of holds, so the time grows with the number of those.
 

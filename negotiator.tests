@@ -244,6 +244,15 @@ test "an open time ends a request to move" {
     == "release board 9 ann bob; invite board 11 ann bob; release sync 10 ann"
 }
 
+test "the time that a move is holding doesn't count as open, even for the meeting that asked" {
+  var desk = office(1)
+  _ = desk.hears(free("bob", hours(9, 10)))
+  _ = desk.hears(booked("sync", "ann", 9))
+  expect desk.hears(wants("board", "ann bob", priority: 2))
+    == "invite board 9 ann bob; invite sync 10 ann"
+  expect desk.hears(free("bob", hours(9, 11))) == ""
+}
+
 test "a move that loses its time doesn't take one that has opened for the more important meeting" {
   var desk = office(1)
   _ = desk.hears(free("ann", hours(9, 13), [hours(10, 12)]))
