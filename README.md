@@ -89,7 +89,7 @@ It's also proved that every call of `Report` ends, though not how soon. See the 
 Only tested, by examples and by random days against a stand-in service:
 - The order of an outcome's instructions, and their `Displaces` and `MovesFrom`.
 - Free time, refusals and `Existing` slots are recorded as reported, and each hold has its meeting's length and fits its window.
-- A meeting that's agreed gets confirmed, each meeting in a hold's way is offered a new time, and no hold is released without a reason.
+- A meeting that's agreed gets confirmed, each meeting in a hold's way is offered a new time, and a hold that has no part in a move isn't released without a reason.
 - Reminders and lapses come when they're due, and no sooner. The service keeps each guest's clock, and checks that after every call.
 - The ranking of open times, which is compared with trying every step.
 - Making room takes the choice that disturbs least. That's compared with trying every step and every choice of people: on random mornings with up to 16 seats and all kinds of times, and on 16 days of whole hours with 12 seats and two delegates for each.
