@@ -263,6 +263,28 @@ test "a move that loses its time doesn't take one that has opened for the more i
     == "release sync 12 ann; release board 9 ann; invite board 10 ann"
 }
 
+test "a move that loses its time doesn't pick before a more important request" {
+  var desk = office(1)
+  _ = desk.hears(free("ann", hours(9, 13), [hours(10, 12)]))
+  _ = desk.hears(booked("sync", "ann", 9))
+  expect desk.hears(wants("crisis", "ann", hours(10, 11), 3)) == ""
+  expect desk.hears(wants("board", "ann", hours(9, 10), 2))
+    == "invite board 9 ann; invite sync 12 ann"
+  expect desk.hears(free("ann", hours(9, 14), [hours(11, 13)]))
+    == "release sync 12 ann; invite crisis 10 ann; invite sync 13 ann"
+}
+
+test "a move that two meetings wait for doesn't take the more important one's open time" {
+  var desk = office(1)
+  _ = desk.hears(free("ann", hours(9, 13), [hours(10, 12)]))
+  _ = desk.hears(booked("sync", "ann bob", 9))
+  expect desk.hears(wants("crisis", "ann", hours(9, 11), 3))
+    == "invite crisis 9 ann; invite sync 12 ann bob"
+  expect desk.hears(wants("board", "bob", hours(9, 10), 2)) == "invite board 9 bob"
+  expect desk.hears(free("ann", hours(9, 14), [hours(11, 13)]))
+    == "release sync 12 ann bob; release crisis 9 ann; invite crisis 10 ann; invite sync 13 ann bob"
+}
+
 test "a meeting isn't asked to move if it's as important, has nowhere to go or is about to start" {
   var desk = office()
   (existing, hour) = each(
