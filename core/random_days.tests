@@ -6,7 +6,7 @@ import ./policy { Policy }
 import ./request { Request, Seat }
 import ./service { Service }
 import ./span { Span }
-import ./times { at }
+import ./times { at, hours }
 
 const people: List<Text> = ["ann", "bob", "cy", "dee", "eve"]
 
@@ -61,13 +61,48 @@ fn some_event(edit rng: random.Rng, service: Service, turn: Int, away: [Text]) -
   }
 }
 
-// On a lenient day nobody lapses, and on a quiet one some people are away.
-type Day = lenient | strict | quiet
+// Protects most of the hours ahead, apart from those that are booked. So one report takes some open
+// times away, and opens others.
+fn some_upheaval(edit rng: random.Rng, service: Service) -> Event {
+  person = someone(edit rng)
+  var protected = List<Span>()
+  for hour in 0..30 {
+    start = service.now.round_down(1h) + hour * 1h
+    time = Span { start, end: start + 1h }
+    is_booked = service.entries.any(entry => {
+      entry.is_firm and entry.person == person and entry.time.overlaps(time)
+    })
+
+    if not is_booked and rng.below(5) < 3 { protected.push(time) }
+  }
+
+  :availability(Availability { person, free: [hours(0, 1000)], protected })
+}
+
+// Keeps many moves under way, and many requests waiting.
+fn some_hectic_event(edit rng: random.Rng, service: Service, turn: Int) -> Event {
+  start = service.now.round_down(1h) + (2 + rng.below(6)) * 1h
+  match rng.below(10) {
+    0..=3 => some_upheaval(edit rng, service)
+    4..=5 => {
+      request = some_request(edit rng, "old {turn}", 0, Span { start, end: start + 24h })
+      :existing(Existing { request, start })
+    }
+    6..=7 => {
+      window = Span { start, end: start + (2 + rng.below(3)) * 1h }
+      :request(some_request(edit rng, "new {turn}", 1 + rng.below(4), window))
+    }
+    else => some_event(edit rng, service, turn, [])
+  }
+}
+
+// Nobody lapses on a lenient day or a hectic one, and on a quiet one some people are away.
+type Day = lenient | strict | quiet | hectic
 
 // Returns the service as it is at the end of the day.
 fn run_day(seed: Int, day: Day) -> Service {
   var rng = random.new(seed)
-  max_reminders = if day == :lenient { Int.max_value() } else { rng.below(3) }
+  max_reminders = if day is :lenient | :hectic { Int.max_value() } else { rng.below(3) }
   patience = if day == :quiet { (10 + rng.below(60)) * 1m } else { 30m }
   policy = Policy { max_holds: 1 + rng.below(3), notice: 30m, patience, max_reminders }
   var negotiator = Negotiator.new(policy), service = Service { policy, now: at(0) }
@@ -75,7 +110,12 @@ fn run_day(seed: Int, day: Day) -> Service {
   for turn in 0..150 {
     service.now += rng.below(10) * 1m
     if turn % 50 == 49 { negotiator = Negotiator.restore(negotiator.snapshot()) }
-    event = some_event(edit rng, service, turn, away)
+    event = if day == :hectic {
+      some_hectic_event(edit rng, service, turn)
+    } else {
+      some_event(edit rng, service, turn, away)
+    }
+
     before = copy negotiator
     outcome = negotiator.report(service.now, event) catch _ {
       expect negotiator == before
@@ -109,4 +149,9 @@ test "those days are crowded enough for meetings to move" {
 
 test "the quiet ones are quiet enough for guests to lapse" {
   expect List.filled_by(20, seed => run_day(seed, :quiet).lapses).sum() >= 100
+}
+
+test "the rules hold on fixed hectic days" {
+  set_time_limit(120s)
+  _ = run_day(each(0..30), :hectic)
 }

@@ -81,7 +81,10 @@ pub fn Service.follow(edit self, event: Event, outcome: Outcome) {
 
   @entries.retain(entry => not entry.is_firm or entry.time.end > @now)
   expect @entries.all(entry => @requests.has(entry.meeting))
-  for _, request in @requests { @check_meeting(request) }
+  for _, request in @requests {
+    @check_meeting(request)
+    @check_turn(request, before)
+  }
 }
 
 fn Service.record(edit self, event: Event) {
@@ -251,6 +254,27 @@ fn Service.check_meeting(self, request: Request) {
   } else {
     expect not holds.is_empty() or not @times_left(request).is_empty()
   }
+}
+
+// A move picks in the turn of the most important meeting that waits for it. So no meeting is left
+// short of a time that this outcome gave to a move on behalf of lesser ones.
+fn Service.check_turn(self, request: Request, before: [Entry]) {
+  entries = @entries.filter(entry => {
+    entry.is_firm
+      or not @is_booked(entry.meeting)
+      or before.any(was => was.hold == entry.hold)
+      or @waiting_for(entry.meeting).any(id => not @outranks(request.id, id))
+  })
+
+  if entries.size < @entries.size { expect Service { ..self, entries }.missed_times(request) == [] }
+}
+
+// The ids of the meetings that have a hold over this one's slot.
+fn Service.waiting_for(self, id: Str) -> List<Text> {
+  slot = @entries.filter(entry => entry.meeting == id and entry.is_firm)
+  @entries
+    .filter(entry => not entry.is_firm and slot.any(booked => clash(booked, entry)))
+    .map(entry => entry.meeting)
 }
 
 // Returns the open times of a meeting that either has room for a hold or is displacing another.
