@@ -40,7 +40,7 @@
 - A meeting is only asked to move if it has an open time in its window, apart from its present slot, and doesn't start within the notice period. It's offered one new time at once, and never displaces another in turn.
 - New times are picked for one meeting after another, earliest window's end first, and then in the order of the seats that they free. So a way to move several at once may be missed.
 - Someone who ignores a request to move isn't asked again to move that meeting.
-- A move that loses its new time is only offered another if the more important meeting still has no open time.
+- A move that loses its new time picks again in the turn of the most important meeting that waits for it, and only if that meeting still has no open time.
 - A move is called off when an open time appears for the more important meeting, when that meeting's hold falls, or when the meeting that was to move begins.
 
 **Time passing**

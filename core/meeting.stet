@@ -256,8 +256,6 @@ pub fn Meeting.is_displacing(self) -> Bool { @holds.any(hold => not hold.displac
 
 pub fn Meeting.is_asked_to_move(self) -> Bool { @booking is not none and not @holds.is_empty() }
 
-pub fn Meeting.waits_for(self, id: Str) -> Bool { @holds.any(hold => hold.displaces.has(id)) }
-
 pub fn Meeting.is_in_the_way_of(self, hold: Hold) -> Bool {
   claim result == any guest in hold.guests { @is_booked_at(guest.person, hold.time) }
 

@@ -99,67 +99,50 @@ fn Negotiator.still_in_the_way(self, hold: Hold) -> List<Text> {
   })
 }
 
-// Finds another time for each move that has lost its hold, or else releases what waits for it.
-fn Negotiator.tend_moves(edit self, now: Moment) -> List<Instruction> {
+// Finds another time for each move that this meeting waits for and that has lost its hold. If one
+// has nowhere to go, the meeting's own hold falls.
+fn Negotiator.tend_moves(edit self, at: Size, now: Moment) -> List<Instruction> {
+  proved require at < @meetings.size
+
+  // Otherwise a move could take a time that's open to this meeting, or to a more important one.
+  proved require @misses_no_time(@meetings[at], now)
+  proved require every other in @meetings {
+    if @meetings[at].is_below(other) { @misses_no_time(other, now) }
+  }
+
   claim @has_negotiated(old self, result) and are_moves_needed(@meetings)
 
-  var instructions = @call_off_needless_moves()
-  for id in @displaced() {
+  var instructions = List<Instruction>()
+  while @lost_move(at) is some(moving) {
     invariant @has_negotiated(old self, instructions)
+    decreases @meetings.count(meeting => meeting.holds.is_empty())
 
-    at = @position_of(id)
-    if not @meetings[at].holds.is_empty() { continue }
-    instructions += @stop_waiting_if_open(id, now)
-    if not @meetings.any(meeting => meeting.waits_for(id)) { continue }
-    if @board(now).best_move(@meetings[at]) is some(proposal) {
-      // The new time can't be one that's open to a meeting which is waiting for this move.
-      prove every meeting in @meetings {
-        if meeting.waits_for(id) { not @board(now).has_open_time(meeting) }
-      }
-
-      instructions += @place(at, proposal, now)
-    } else {
-      instructions += @stop_waiting(id)
+    proposal = @board(now).best_move(@meetings[moving]) else {
+      instructions += @meetings[at].release_holds()
+      break
     }
+
+    instructions += @place(moving, proposal, now)
   }
 
   instructions + @call_off_needless_moves()
 }
 
-fn Negotiator.stop_waiting(edit self, id: Str) -> List<Instruction> {
-  claim @has_negotiated(old self, result)
-
-  var releases = List<Instruction>()
-  for edit meeting in @meetings {
-    releases += meeting.release_where(hold => hold.displaces.has(id))
+// Returns the position of a meeting that this one waits for, and that has no new time.
+fn Negotiator.lost_move(self, at: Size) -> Size? {
+  proved require at < @meetings.size
+  claim if result is some(moving) {
+    moving < @meetings.size and @meetings[moving].holds.is_empty()
   }
 
-  releases
-}
-
-// Releases each hold that waits for this move though its meeting has an open time. Otherwise the
-// move could take that very time.
-fn Negotiator.stop_waiting_if_open(edit self, id: Str, now: Moment) -> List<Instruction> {
-  claim every meeting in @meetings {
-    if meeting.waits_for(id) { not @board(now).has_open_time(meeting) }
+  for hold in @meetings[at].holds {
+    for id in hold.displaces {
+      moving = @position_of(id)
+      if @meetings[moving].holds.is_empty() { return moving }
+    }
   }
 
-  claim every at, was in old @meetings {
-    if was.holds.is_empty() { @meetings.get(at) == was }
-  }
-
-  claim @has_negotiated(old self, result)
-
-  var releases = List<Instruction>()
-  while @meetings.find_where(meeting => {
-    meeting.waits_for(id) and @board(now).best_open(meeting) is not none
-  }) is some(at) {
-    decreases @meetings.count(meeting => not meeting.holds.is_empty())
-
-    releases += @meetings[at].release_holds()
-  }
-
-  releases
+  none
 }
 
 fn Negotiator.call_off_needless_moves(edit self) -> List<Instruction> {
@@ -186,14 +169,4 @@ fn Negotiator.call_off_needless_moves(edit self) -> List<Instruction> {
   }
 
   releases
-}
-
-// The ids of the meetings that some hold is waiting for.
-fn Negotiator.displaced(self) -> Set<Text> {
-  var ids = Set<Text>()
-  for meeting in @meetings {
-    for hold in meeting.holds { ids.extend(hold.displaces) }
-  }
-
-  ids
 }

@@ -203,46 +203,74 @@ fn Negotiator.stand_ins(self, meeting: Meeting, place: Size, now: Moment) -> Lis
   people
 }
 
-// Time that one meeting releases may suit a more important one, so that starts a new round.
+// A move that has lost its time picks again in the turn of the meeting that waits for it.
 fn Negotiator.pursue_all(edit self, order: [Size], now: Moment) -> List<Instruction> {
   proved require is_by_priority(order, @meetings)
   claim @has_negotiated(old self, result) and @is_at_rest(now)
 
-  var instructions = @tend_moves(now)
+  var instructions = @call_off_needless_moves()
+  for turn, at in order {
+    invariant is_by_priority(order, @meetings) and are_moves_needed(@meetings)
+    invariant @has_negotiated(old self, instructions)
+
+    if @lost_move(at) is none { continue }
+    instructions += @pursue_first(turn + 1, order, now)
+    instructions += @tend_moves(at, now)
+  }
+
+  instructions + @pursue_first(order.size, order, now)
+}
+
+// Pursues the first `count` meetings in the order. Time that one releases may suit a more important
+// one, so that starts a new round.
+fn Negotiator.pursue_first(
+  edit self,
+  count: Size,
+  order: [Size],
+  now: Moment,
+) -> List<Instruction> {
+  proved require is_by_priority(order, @meetings) and count <= order.size
+  proved require are_moves_needed(@meetings)
+  claim @has_negotiated(old self, result) and @have_had_their_turn(order[..count], now)
+
+  var instructions = List<Instruction>()
   loop {
     invariant is_by_priority(order, @meetings) and are_moves_needed(@meetings)
     decreases unrest(@meetings, order)
 
-    round = @pursue_until_release(order, now)
+    round = @pursue_until_release(count, order, now)
     has_released = round.any(instruction => instruction.action == :release)
     instructions += round
     if not has_released { return instructions }
 
-    // A round leaves every move with a hold, so there's nothing else to tend.
+    // A round takes no move's hold away, so there's nothing else to tend.
     spec before = @meetings
     instructions += @call_off_needless_moves()
     proof same_wants_keep_unrest(@meetings, before, order)
   }
 }
 
-fn Negotiator.pursue_until_release(edit self, order: [Size], now: Moment) -> List<Instruction> {
-  proved require is_by_priority(order, @meetings)
+fn Negotiator.pursue_until_release(
+  edit self,
+  count: Size,
+  order: [Size],
+  now: Moment,
+) -> List<Instruction> {
+  proved require is_by_priority(order, @meetings) and count <= order.size
   proved require are_moves_needed(@meetings)
   claim @has_negotiated(old self, result)
   claim if has_release(result) {
     unrest(@meetings, order) < unrest(old @meetings, order)
   } else {
-    @is_at_rest(now)
+    @have_had_their_turn(order[..count], now)
   }
 
   var instructions = List<Instruction>()
-  for turn, at in order {
+  for turn, at in order[..count] {
     invariant is_by_priority(order, @meetings) and not has_release(instructions)
     invariant have_no_old_number(@meetings, old @meetings, old @holds_placed)
     invariant unrest(@meetings, order) <= unrest(old @meetings, order)
-
-    invariant are_moves_needed(@meetings)
-    invariant every done in order[..turn] { @misses_no_time(@meetings[done], now) }
+    invariant @have_had_their_turn(order[..turn], now)
 
     spec before = self
     step = @pursue(at, now)

@@ -214,16 +214,16 @@ fn Service.carry_out(edit self, instruction: Instruction, before: [Entry]) {
   }
 }
 
-// A new hold only asks for a move on behalf of meetings that have no open time.
+// A new hold only asks for a move on behalf of a meeting that has no open time. If several wait for
+// one move, that's one of the most important, since the others' turns come later.
 fn Service.check_need_to_move(self, first: Instruction) {
-  slot = @entries.filter(entry => entry.meeting == first.meeting and entry.is_firm)
-  expect first.moves_from == slot.first()?.time
+  slot = @entries.first_where(entry => entry.meeting == first.meeting and entry.is_firm)
+  expect first.moves_from == slot?.time
   if not first.displaces.is_empty() { expect @open_times(@requests[first.meeting]) == [] }
-  for waiting in @entries {
-    if not waiting.is_firm and slot.any(entry => clash(entry, waiting)) {
-      expect @open_times(@requests[waiting.meeting]) == []
-    }
-  }
+  waiting = @waiting_for(first.meeting)
+  expect waiting.is_empty() or waiting.any(id => {
+    @open_times(@requests[id]) == [] and not waiting.any(other => @outranks(other, id))
+  })
 }
 
 fn is_same(a: Entry, b: Entry) -> Bool {
@@ -266,7 +266,9 @@ fn Service.check_turn(self, request: Request, before: [Entry]) {
       or @waiting_for(entry.meeting).any(id => not @outranks(request.id, id))
   })
 
-  if entries.size < @entries.size { expect Service { ..self, entries }.missed_times(request) == [] }
+  if entries.size < @entries.size {
+    expect Service { ..self, entries }.missed_times(request) == []
+  }
 }
 
 // The ids of the meetings that have a hold over this one's slot.

@@ -152,3 +152,9 @@ spec fn are_moves_needed(meetings: [Meeting]) -> Bool {
 spec fn Negotiator.is_at_rest(self, now: Moment) -> Bool {
   are_moves_needed(@meetings) and every meeting in @meetings { @misses_no_time(meeting, now) }
 }
+
+// The same, as far as the meetings at these positions go.
+spec fn Negotiator.have_had_their_turn(self, positions: [Size], now: Moment) -> Bool {
+  are_moves_needed(@meetings)
+    and every at in positions { at < @meetings.size and @misses_no_time(@meetings[at], now) }
+}
