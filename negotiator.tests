@@ -337,6 +337,20 @@ test "two meetings aren't sent to the same new time" {
     == "invite board 9 ann; invite second 11 ann; invite first 12 ann"
 }
 
+test "a lesser meeting isn't invited to a time that the very next call would take from it" {
+  var desk = office(1)
+  _ = desk.hears(free("ann", hours(9, 13)))
+  _ = desk.hears(free("cy", hours(10, 12)))
+  _ = desk.hears(booked("first", "ann", 9))
+  _ = desk.hears(booked("second", "ann cy", 10))
+
+  // The first would take 11, which is all that the second has. But the chat sends the second there.
+  expect desk.hears(:request(Request { ..ask("board", "ann", hours(9, 11), 3), length: 2h })) == ""
+  expect desk.hears(wants("chat", "ann", hours(10, 11), 2))
+    == "invite second 11 ann cy; invite board 9 ann; invite first 12 ann"
+  expect desk.hears(:tick) == ""
+}
+
 test "a delegate's meeting is moved if the required person's has nowhere to go" {
   var desk = office()
   _ = desk.hears(booked("fixed", "ann", 9, hours(9, 10)))
