@@ -221,8 +221,9 @@ fn Negotiator.pursue_all(edit self, order: [Size], now: Moment) -> List<Instruct
   instructions + @pursue_first(order.size, order, now)
 }
 
-// Pursues the first `count` meetings in the order. Time that one releases may suit a more important
-// one, so that starts a new round.
+// Pursues the first `count` meetings in the order, until a round does nothing. Time that one
+// releases may suit a more important one. Even time that it takes may help, by changing the new
+// times that the meetings in that one's way would pick.
 fn Negotiator.pursue_first(
   edit self,
   count: Size,
@@ -236,12 +237,13 @@ fn Negotiator.pursue_first(
   var instructions = List<Instruction>()
   loop {
     invariant is_by_priority(order, @meetings) and are_moves_needed(@meetings)
-    decreases unrest(@meetings, order)
+    invariant @has_negotiated(old self, instructions)
+    decreases (unrest(@meetings, order), room_in(@meetings))
 
     round = @pursue_until_release(count, order, now)
-    has_released = round.any(instruction => instruction.action == :release)
+    if round.is_empty() { return instructions }
     instructions += round
-    if not has_released { return instructions }
+    if not round.any(instruction => instruction.action == :release) { continue }
 
     // A round takes no move's hold away, so there's nothing else to tend.
     spec before = @meetings
@@ -259,11 +261,11 @@ fn Negotiator.pursue_until_release(
   proved require is_by_priority(order, @meetings) and count <= order.size
   proved require are_moves_needed(@meetings)
   claim @has_negotiated(old self, result)
-  claim if has_release(result) {
-    unrest(@meetings, order) < unrest(old @meetings, order)
-  } else {
-    @have_had_their_turn(order[..count], now)
-  }
+  claim has_release(result) or @have_had_their_turn(order[..count], now)
+  claim unrest(@meetings, order) < unrest(old @meetings, order)
+    or (unrest(@meetings, order) == unrest(old @meetings, order)
+      and not has_release(result)
+      and has_used_room(@meetings, old @meetings, result))
 
   var instructions = List<Instruction>()
   for turn, at in order[..count] {
@@ -271,6 +273,8 @@ fn Negotiator.pursue_until_release(
     invariant have_no_old_number(@meetings, old @meetings, old @holds_placed)
     invariant unrest(@meetings, order) <= unrest(old @meetings, order)
     invariant @have_had_their_turn(order[..turn], now)
+    invariant unrest(@meetings, order) < unrest(old @meetings, order)
+      or has_used_room(@meetings, old @meetings, instructions)
 
     spec before = self
     step = @pursue(at, now)
@@ -288,7 +292,9 @@ fn Negotiator.pursue(edit self, at: Size, now: Moment) -> List<Instruction> {
   proved require at < @meetings.size
   claim @has_negotiated(old self, result)
   claim gets_on(@meetings, old @meetings, at)
-    or (not has_release(result) and have_same_wants(@meetings, old @meetings))
+    or (not has_release(result)
+      and have_same_wants(@meetings, old @meetings)
+      and has_used_room(@meetings, old @meetings, result))
   claim has_release(result)
     or (has_only_taken(@meetings, old @meetings, at) and @misses_no_time(@meetings[at], now))
 
@@ -310,6 +316,7 @@ fn Negotiator.pursue(edit self, at: Size, now: Moment) -> List<Instruction> {
 fn Negotiator.take_open_times(edit self, at: Size, now: Moment) -> List<Instruction> {
   proved require at < @meetings.size, not @meetings[at].is_displacing()
   claim @has_negotiated(old self, result) and not has_release(result)
+  claim has_used_room(@meetings, old @meetings, result)
   claim every position, was in old @meetings { position == at or @meetings[position] == was }
   claim not @meetings[at].is_displacing()
     and @meetings[at].holds.size >= old @meetings[at].holds.size
@@ -330,7 +337,7 @@ fn Negotiator.take_open_times(edit self, at: Size, now: Moment) -> List<Instruct
 fn Negotiator.place(edit self, at: Size, proposal: Proposal, now: Moment) -> List<Instruction> {
   proved require at < @meetings.size, @meetings[at].has_room()
   proved require proposal.spares_protected(@calendars) and may_place(@meetings, at, proposal)
-  claim not has_release(result)
+  claim not has_release(result) and room_in(@meetings) < room_in(old @meetings)
   claim every position, was in old @meetings { position == at or @meetings[position] == was }
   claim @meetings[at].has_added(
     old @meetings[at],

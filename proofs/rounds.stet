@@ -1,6 +1,7 @@
-// Why the rounds of `pursue_all` come to an end. A meeting only releases time by getting on, and
+// Why the rounds of `pursue_first` come to an end. A meeting only releases time by getting on, and
 // that only sets back lesser meetings. So their wants, read as the digits of one number from the
-// most important down, make a number that keeps falling.
+// most important down, make a number that keeps falling. A round that only takes time uses up room
+// for holds.
 
 part of negotiator
 
@@ -37,6 +38,18 @@ spec fn unrest(meetings: [Meeting], order: [Size]) -> Int {
   claim result >= 0
 
   value_of(wants_in(meetings, order))
+}
+
+// How many more holds the meetings could have.
+spec fn room_in(meetings: [Meeting]) -> Int {
+  claim result >= 0
+
+  meetings.sum(meeting => meeting.max_holds - meeting.holds.size)
+}
+
+spec fn has_used_room(after: [Meeting], before: [Meeting], instructions: [Instruction]) -> Bool {
+  room_in(after) < room_in(before)
+    or (room_in(after) == room_in(before) and instructions.is_empty())
 }
 
 proof fn same_wants_keep_unrest(after: [Meeting], before: [Meeting], order: [Size]) {
