@@ -155,3 +155,7 @@ test "the rules hold on fixed hectic days" {
   set_time_limit(120s)
   _ = run_day(each(0..30), :hectic)
 }
+
+test "they hold on the day that a move's only guest is replaced, as a time opens and is taken" {
+  _ = run_day(464, :hectic)
+}

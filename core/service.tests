@@ -186,7 +186,9 @@ fn Service.carry_out(edit self, instruction: Instruction, before: [Entry]) {
     expect request.required.any(seat => seat.person == person or seat.delegates.has(person))
     expect request.window.start <= time.start and time.end <= request.window.end
     expect time.end - time.start == request.length and not @has_refused(named)
-    if not @entries.any(entry => entry.hold == hold) { @check_need_to_move(instruction) }
+    slot = @entries.first_where(entry => entry.meeting == meeting and entry.is_firm)
+    expect instruction.moves_from == slot?.time
+    if not (before + @entries).any(entry => entry.hold == hold) { @check_need_to_move(instruction) }
     for other in @entries.filter(other => clash(other, named)) {
       expect other.is_firm and @outranks(meeting, other.meeting)
       expect instruction.displaces.has(other.meeting)
@@ -217,8 +219,6 @@ fn Service.carry_out(edit self, instruction: Instruction, before: [Entry]) {
 // A new hold only asks for a move on behalf of a meeting that has no open time. If several wait for
 // one move, that's one of the most important, since the others' turns come later.
 fn Service.check_need_to_move(self, first: Instruction) {
-  slot = @entries.first_where(entry => entry.meeting == first.meeting and entry.is_firm)
-  expect first.moves_from == slot?.time
   if not first.displaces.is_empty() { expect @open_times(@requests[first.meeting]) == [] }
   waiting = @waiting_for(first.meeting)
   expect waiting.is_empty() or waiting.any(id => {
