@@ -285,6 +285,18 @@ test "a move that two meetings wait for doesn't take the more important one's op
     == "release sync 12 ann bob; release crisis 9 ann; invite crisis 10 ann; invite sync 13 ann bob"
 }
 
+test "a hold whose move has nowhere left to go falls before any meeting picks" {
+  var desk = office(1)
+  _ = desk.hears(free("ann", hours(9, 13)))
+  _ = desk.hears(booked("first", "ann", 9, hours(9, 13)))
+  _ = desk.hears(booked("second", "ann", 10, hours(9, 13)))
+  expect desk.hears(:request(Request { ..ask("board", "ann", hours(9, 11), 2), length: 2h }))
+    == "invite board 9 ann; invite first 11 ann; invite second 12 ann"
+  expect desk.hears(wants("crisis", "ann", hours(11, 17), 3)) == ""
+  expect desk.hears(free("ann", hours(9, 14), [hours(12, 13)]))
+    == "release second 12 ann; release board 9 ann; release first 11 ann; invite crisis 11 ann"
+}
+
 test "a meeting isn't asked to move if it's as important, has nowhere to go or is about to start" {
   var desk = office()
   (existing, hour) = each(

@@ -113,7 +113,7 @@ fn Negotiator.tend_moves(edit self, at: Size, now: Moment) -> List<Instruction> 
   claim @has_negotiated(old self, result) and are_moves_needed(@meetings)
 
   var instructions = List<Instruction>()
-  while @lost_move(at) is some(moving) {
+  while @lost_moves(at).first() is some(moving) {
     invariant @has_negotiated(old self, instructions)
     decreases @meetings.count(meeting => meeting.holds.is_empty())
 
@@ -128,21 +128,41 @@ fn Negotiator.tend_moves(edit self, at: Size, now: Moment) -> List<Instruction> 
   instructions + @call_off_needless_moves()
 }
 
-// Returns the position of a meeting that this one waits for, and that has no new time.
-fn Negotiator.lost_move(self, at: Size) -> Size? {
-  proved require at < @meetings.size
-  claim if result is some(moving) {
-    moving < @meetings.size and @meetings[moving].holds.is_empty()
-  }
+// Releases each hold that waits for a move which has nowhere left to go. The least important goes
+// first, since what it frees may save another.
+fn Negotiator.give_up_stuck_moves(edit self, order: [Size], now: Moment) -> List<Instruction> {
+  proved require every at in order { at < @meetings.size }
+  claim @has_negotiated(old self, result) and are_moves_needed(@meetings)
 
-  for hold in @meetings[at].holds {
-    for id in hold.displaces {
-      moving = @position_of(id)
-      if @meetings[moving].holds.is_empty() { return moving }
+  var releases = @call_off_needless_moves()
+  for at in reverse order {
+    invariant @has_negotiated(old self, releases) and are_moves_needed(@meetings)
+
+    if @lost_moves(at).any(moving => @board(now).best_move(@meetings[moving]) is none) {
+      releases += @meetings[at].release_holds()
+      releases += @call_off_needless_moves()
     }
   }
 
-  none
+  releases
+}
+
+// The positions of the meetings that this one waits for, and that have no new time.
+fn Negotiator.lost_moves(self, at: Size) -> List<Size> {
+  proved require at < @meetings.size
+  claim every moving in result {
+    moving < @meetings.size and @meetings[moving].holds.is_empty()
+  }
+
+  var lost = List<Size>()
+  for hold in @meetings[at].holds {
+    for id in hold.displaces {
+      moving = @position_of(id)
+      if @meetings[moving].holds.is_empty() { lost.push(moving) }
+    }
+  }
+
+  lost
 }
 
 fn Negotiator.call_off_needless_moves(edit self) -> List<Instruction> {

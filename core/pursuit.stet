@@ -208,12 +208,12 @@ fn Negotiator.pursue_all(edit self, order: [Size], now: Moment) -> List<Instruct
   proved require is_by_priority(order, @meetings)
   claim @has_negotiated(old self, result) and @is_at_rest(now)
 
-  var instructions = @call_off_needless_moves()
+  var instructions = @give_up_stuck_moves(order, now)
   for turn, at in order {
     invariant is_by_priority(order, @meetings) and are_moves_needed(@meetings)
     invariant @has_negotiated(old self, instructions)
 
-    if @lost_move(at) is none { continue }
+    if @lost_moves(at).is_empty() { continue }
     instructions += @pursue_first(turn + 1, order, now)
     instructions += @tend_moves(at, now)
   }

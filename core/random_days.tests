@@ -156,6 +156,4 @@ test "the rules hold on fixed hectic days" {
   _ = run_day(each(0..30), :hectic)
 }
 
-test "they hold on the day that a move's only guest is replaced, as a time opens and is taken" {
-  _ = run_day(464, :hectic)
-}
+test "they hold on the rare days that once failed" { _ = run_day(each(464, 688), :hectic) }
