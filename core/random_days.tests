@@ -156,4 +156,6 @@ test "the rules hold on fixed hectic days" {
   _ = run_day(each(0..30), :hectic)
 }
 
-test "they hold on the rare days that once failed" { _ = run_day(each(464, 688), :hectic) }
+test "they hold on the rare days that once failed" {
+  _ = run_day(each(464, 688, 2886, 3464, 3823), :hectic)
+}

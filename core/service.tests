@@ -42,7 +42,7 @@ pub fn Service.follow(edit self, event: Event, outcome: Outcome) {
   before = copy @entries
   booked = before.filter(entry => entry.is_firm and @requests.has(entry.meeting))
   for instruction in outcome.instructions {
-    @carry_out(instruction, before)
+    @carry_out(instruction, before, outcome)
 
     // A meeting is never without a slot, even between two instructions.
     expect booked.all(was => @is_booked(was.meeting))
@@ -83,7 +83,7 @@ pub fn Service.follow(edit self, event: Event, outcome: Outcome) {
   expect @entries.all(entry => @requests.has(entry.meeting))
   for _, request in @requests {
     @check_meeting(request)
-    @check_turn(request, before)
+    @check_turn(request, before, outcome)
   }
 }
 
@@ -172,12 +172,14 @@ fn Service.may_release(
   is_displacing
     or @is_booked(entry.meeting)
     or dropped.any(other => other.hold == entry.hold)
-    or outcome.instructions.any(each => {
-      each.action == :invite and @outranks(each.meeting, entry.meeting)
-    })
+    or @invites_above(entry.meeting, outcome)
 }
 
-fn Service.carry_out(edit self, instruction: Instruction, before: [Entry]) {
+fn Service.invites_above(self, id: Str, outcome: Outcome) -> Bool {
+  outcome.instructions.any(each => each.action == :invite and @outranks(each.meeting, id))
+}
+
+fn Service.carry_out(edit self, instruction: Instruction, before: [Entry], outcome: Outcome) {
   Instruction { action, meeting, hold, person, time, .. } = instruction
   named = Entry { meeting, hold, person, time }
   if action != :release { expect @can_attend(person, time) and time.start > @now }
@@ -188,7 +190,7 @@ fn Service.carry_out(edit self, instruction: Instruction, before: [Entry]) {
     expect time.end - time.start == request.length and not @has_refused(named)
     slot = @entries.first_where(entry => entry.meeting == meeting and entry.is_firm)
     expect instruction.moves_from == slot?.time
-    if not (before + @entries).any(entry => entry.hold == hold) { @check_need_to_move(instruction) }
+    if not (before + @entries).any(entry => entry.hold == hold) { @check_need_to_move(instruction, outcome) }
     for other in @entries.filter(other => clash(other, named)) {
       expect other.is_firm and @outranks(meeting, other.meeting)
       expect instruction.displaces.has(other.meeting)
@@ -218,12 +220,21 @@ fn Service.carry_out(edit self, instruction: Instruction, before: [Entry]) {
 
 // A new hold only asks for a move on behalf of a meeting that has no open time. If several wait for
 // one move, that's one of the most important, since the others' turns come later.
-fn Service.check_need_to_move(self, first: Instruction) {
-  if not first.displaces.is_empty() { expect @open_times(@requests[first.meeting]) == [] }
+fn Service.check_need_to_move(self, first: Instruction, outcome: Outcome) {
+  if not first.displaces.is_empty() { expect @times_open_to(first.meeting, outcome) == [] }
   waiting = @waiting_for(first.meeting)
   expect waiting.is_empty() or waiting.any(id => {
-    @open_times(@requests[id]) == [] and not waiting.any(other => @outranks(other, id))
+    @times_open_to(id, outcome) == [] and not waiting.any(other => @outranks(other, id))
   })
+}
+
+// Leaves out the time that this outcome gives to a more important meeting, even further on. That may
+// have been held until then by an invitation that was never sent.
+fn Service.times_open_to(self, id: Str, outcome: Outcome) -> List<Span> {
+  taken = outcome.instructions
+    .filter(each => each.action == :invite and @outranks(each.meeting, id))
+    .map(each => Entry { meeting: each.meeting, hold: each.hold, person: each.person, time: each.time })
+  Service { ..self, entries: @entries + taken }.open_times(@requests[id])
 }
 
 fn is_same(a: Entry, b: Entry) -> Bool {
@@ -258,17 +269,27 @@ fn Service.check_meeting(self, request: Request) {
 
 // A move picks in the turn of the most important meeting that waits for it. So no meeting is left
 // short of a time that this outcome gave to a move on behalf of lesser ones.
-fn Service.check_turn(self, request: Request, before: [Entry]) {
-  entries = @entries.filter(entry => {
-    entry.is_firm
-      or not @is_booked(entry.meeting)
-      or before.any(was => was.hold == entry.hold)
-      or @waiting_for(entry.meeting).any(id => not @outranks(request.id, id))
+fn Service.check_turn(self, request: Request, before: [Entry], outcome: Outcome) {
+  // It may have had its pick, and then lost that to a more important meeting.
+  if @invites_above(request.id, outcome) { return }
+
+  offers = @entries.filter(entry => {
+    not entry.is_firm
+      and @is_booked(entry.meeting)
+      and not before.any(was => was.hold == entry.hold)
+      and @waiting_for(entry.meeting).all(id => @outranks(request.id, id))
   })
 
-  if entries.size < @entries.size {
-    expect Service { ..self, entries }.missed_times(request) == []
-  }
+  first = outcome.instructions.find_where(each => offers.any(offer => offer.hold == each.hold))
+    else return
+
+  // What others released after the move picked wasn't open in this meeting's turn.
+  freed_later = before.filter(was => {
+    was.meeting != request.id and outcome.instructions[first..].any(each => each.action == :release and each.hold == was.hold)
+  })
+
+  entries = @entries.filter(entry => not offers.has(entry)) + freed_later
+  expect Service { ..self, entries }.missed_times(request) == []
 }
 
 // The ids of the meetings that have a hold over this one's slot.
