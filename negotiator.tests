@@ -349,6 +349,17 @@ test "two meetings aren't sent to the same new time" {
     == "invite board 9 ann; invite second 11 ann; invite first 12 ann"
 }
 
+test "moves that lose their times together pick again by their windows' ends" {
+  var desk = office()
+  _ = desk.hears(booked("first", "ann", 9))
+  _ = desk.hears(booked("second", "ann", 10, hours(9, 15)))
+  _ = desk.hears(free("ann", hours(9, 15), [hours(11, 13)]))
+  expect desk.hears(:request(Request { ..ask("board", "ann", hours(9, 11), 2), length: 2h }))
+    == "invite board 9 ann; invite second 13 ann; invite first 14 ann"
+  expect desk.hears(free("ann", hours(9, 17), [hours(12, 16)]))
+    == "release first 14 ann; release second 13 ann; invite second 11 ann; invite first 16 ann"
+}
+
 test "a lesser meeting isn't invited to a time that the very next call would take from it" {
   var desk = office(1)
   _ = desk.hears(free("ann", hours(9, 13)))
