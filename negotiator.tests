@@ -1,3 +1,4 @@
+import random
 import ./core/samples { ask, said }
 import ./core/times { at, hours }
 
@@ -358,6 +359,38 @@ test "moves that lose their times together pick again by their windows' ends" {
     == "invite board 9 ann; invite second 13 ann; invite first 14 ann"
   expect desk.hears(free("ann", hours(9, 17), [hours(12, 16)]))
     == "release first 14 ann; release second 13 ann; invite second 11 ann; invite first 16 ann"
+}
+
+// The board needs all of ann's morning, and her meetings then have only these hours to go to.
+fn full_morning(window_ends: [Int], open: [Int]) -> (Negotiator, List<Instruction>) {
+  var desk = office()
+  for place, end in window_ends {
+    _ = desk.hears(booked("sync {place}", "ann", 9 + place, hours(9, end)))
+  }
+
+  _ = desk.hears(free_for_the_morning_and(open))
+  board = Request { ..ask("board", "ann", hours(9, 13), 2), length: 4h }
+  invitations = desk.report(at(0), :request(board)).instructions
+  (desk, invitations)
+}
+
+fn free_for_the_morning_and(open: [Int]) -> Event {
+  spans = [hours(9, 13)] + open.map(hour => hours(hour, hour + 1))
+  :availability(Availability { person: "ann", free: spans })
+}
+
+test "moves that lose their times get those of a fresh plan, and the hold stands" (seed: Int) {
+  var rng = random.new(seed)
+  window_ends = List.filled_by(4, _ => 17 + rng.below(12))
+  open = List.filled_by(6, _ => 17 + rng.below(12))
+  (_, fresh) = full_morning(window_ends, open)
+
+  (waiting, _) = full_morning(window_ends, [13, 14, 15, 16])
+  var desk = waiting
+  told = desk.report(at(0), free_for_the_morning_and(open)).instructions
+  expect said(told.filter(each => each.action == :invite))
+    == said(fresh.filter(each => each.meeting != "board"))
+  expect told.any(each => each.meeting == "board") == fresh.is_empty()
 }
 
 test "a lesser meeting isn't invited to a time that the very next call would take from it" {
