@@ -113,7 +113,9 @@ fn Negotiator.tend_moves(edit self, at: Size, now: Moment) -> List<Instruction> 
   claim @has_negotiated(old self, result) and are_moves_needed(@meetings)
 
   var instructions = List<Instruction>()
-  while @lost_moves(at).first() is some(moving) {
+
+  // They pick in the same order as in a plan.
+  while @lost_moves(at).min_by(lost => @meetings[lost].request.window.end) is some(moving) {
     invariant @has_negotiated(old self, instructions)
     decreases @meetings.count(meeting => meeting.holds.is_empty())
 

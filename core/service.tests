@@ -190,7 +190,10 @@ fn Service.carry_out(edit self, instruction: Instruction, before: [Entry], outco
     expect time.end - time.start == request.length and not @has_refused(named)
     slot = @entries.first_where(entry => entry.meeting == meeting and entry.is_firm)
     expect instruction.moves_from == slot?.time
-    if not (before + @entries).any(entry => entry.hold == hold) { @check_need_to_move(instruction, outcome) }
+    if not (before + @entries).any(entry => entry.hold == hold) {
+      @check_need_to_move(instruction, outcome)
+    }
+
     for other in @entries.filter(other => clash(other, named)) {
       expect other.is_firm and @outranks(meeting, other.meeting)
       expect instruction.displaces.has(other.meeting)
@@ -228,12 +231,18 @@ fn Service.check_need_to_move(self, first: Instruction, outcome: Outcome) {
   })
 }
 
-// Leaves out the time that this outcome gives to a more important meeting, even further on. That may
-// have been held until then by an invitation that was never sent.
+// Leaves out the time that this outcome gives to a more important meeting, even further on. That
+// may have been held until then by an invitation that was never sent.
 fn Service.times_open_to(self, id: Str, outcome: Outcome) -> List<Span> {
   taken = outcome.instructions
     .filter(each => each.action == :invite and @outranks(each.meeting, id))
-    .map(each => Entry { meeting: each.meeting, hold: each.hold, person: each.person, time: each.time })
+    .map(each => Entry {
+      meeting: each.meeting,
+      hold: each.hold,
+      person: each.person,
+      time: each.time,
+    })
+
   Service { ..self, entries: @entries + taken }.open_times(@requests[id])
 }
 
@@ -285,7 +294,10 @@ fn Service.check_turn(self, request: Request, before: [Entry], outcome: Outcome)
 
   // What others released after the move picked wasn't open in this meeting's turn.
   freed_later = before.filter(was => {
-    was.meeting != request.id and outcome.instructions[first..].any(each => each.action == :release and each.hold == was.hold)
+    was.meeting != request.id
+      and outcome.instructions[first..].any(
+        each => each.action == :release and each.hold == was.hold
+      )
   })
 
   entries = @entries.filter(entry => not offers.has(entry)) + freed_later
