@@ -245,13 +245,26 @@ test "an open time ends a request to move" {
     == "release board 9 ann bob; invite board 11 ann bob; release sync 10 ann"
 }
 
-test "the time that a move is holding doesn't count as open, even for the meeting that asked" {
+test "nothing moves to a time at which the meeting that asked could meet itself" {
+  var desk = office(1)
+  _ = desk.hears(booked("sync", "ann", 9))
+  expect desk.hears(wants("peer", "bob", hours(10, 11), 2)) == "invite peer 10 bob"
+  expect desk.hears(wants("board", "ann bob", hours(9, 11), 2))
+    == "invite board 9 ann bob; invite sync 10 ann"
+  expect desk.hears(no(1, "bob"))
+    == "release peer 10 bob; release board 9 ann bob; release sync 10 ann; invite board 10 ann bob"
+}
+
+test "a move keeps its new time if another meeting is waiting for it too" {
   var desk = office(1)
   _ = desk.hears(free("bob", hours(9, 10)))
-  _ = desk.hears(booked("sync", "ann", 9))
-  expect desk.hears(wants("board", "ann bob", priority: 2))
-    == "invite board 9 ann bob; invite sync 10 ann"
+  _ = desk.hears(booked("sync", "ann cy", 9))
+  expect desk.hears(wants("board", "ann bob", priority: 3))
+    == "invite board 9 ann bob; invite sync 10 ann cy"
+  expect desk.hears(wants("review", "cy", hours(9, 10), 2)) == "invite review 9 cy"
   expect desk.hears(free("bob", hours(9, 11))) == ""
+  expect desk.hears(:abandon("review"))
+    == "release review 9 cy; release board 9 ann bob; release sync 10 ann cy; invite board 10 ann bob"
 }
 
 test "a move that loses its time doesn't take one that has opened for the more important meeting" {
