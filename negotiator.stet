@@ -192,7 +192,7 @@ export fn Negotiator.report(edit self, now: Moment, event: Event) -> Outcome fai
   }
 
   // A meeting is only being asked to move if a more important one holds its slot, and has no open
-  // time.
+  // time, not even one that calling off its own moves would open.
   claim if succeeds {
     every meeting in @meetings {
       if meeting.booking is not none and meeting.holds.size > 0 { @has_cause_to_move(meeting, now) }
@@ -266,11 +266,12 @@ export fn Negotiator.restore(snapshot: [u8]) -> Negotiator fails Problem {
   bytes.try_decode<Negotiator>(snapshot) else fail :invalid_snapshot
 }
 
-fn Negotiator.board(self, now: Moment) -> Board {
+fn Negotiator.board(self, now: Moment, calls_off_moves: Bool = false) -> Board {
   claim result.policy == @policy and identical(result.calendars, @calendars)
   claim result.meetings == @meetings and result.now == now
+  claim result.calls_off_moves == calls_off_moves
 
-  Board { policy: @policy, calendars: @calendars, meetings: @meetings, now }
+  Board { policy: @policy, calendars: @calendars, meetings: @meetings, now, calls_off_moves }
 }
 
 fn Negotiator.find_meeting(self, id: Str) -> Int? {

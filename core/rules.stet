@@ -124,7 +124,7 @@ spec fn Negotiator.has_cause_to_move(self, meeting: Meeting, now: Moment) -> Boo
     other.booking is none
       and (any hold in other.holds { meeting.is_in_the_way_of(hold) })
       and meeting.is_below(other)
-      and not @board(now).has_open_time(other)
+      and not @board(now, calls_off_moves: true).has_open_time(other)
   }
 }
 
@@ -133,7 +133,7 @@ spec fn Negotiator.misses_no_time(self, meeting: Meeting, now: Moment) -> Bool {
   if meeting.booking is none
       and (meeting.holds.size < @policy.max_holds
         or any hold in meeting.holds { hold.displaces.size > 0 }) {
-    not @board(now).has_open_time(meeting)
+    not @board(now, calls_off_moves: true).has_open_time(meeting)
   }
 }
 

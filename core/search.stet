@@ -17,6 +17,8 @@ pub data Board {
   calendars: read Map<Text, Calendar>,
   meetings: [Meeting],
   now: Moment,
+  // Whether a meeting may have the new time of a move that no other meeting is waiting for.
+  calls_off_moves: Bool = false,
 }
 
 pub data Proposal {

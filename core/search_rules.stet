@@ -10,8 +10,15 @@ pub spec fn Board.is_free(self, person: Str, time: Span, id: Str) -> Bool {
     and not touches(calendar.protected, time)
     and every other in @meetings {
       other.request.id == id
-        or not (other.is_held_at(person, time) or other.is_booked_at(person, time))
+        or not ((@stays_held(other, id) and other.is_held_at(person, time)) or other.is_booked_at(person, time))
     }
+}
+
+// Whether the other's holds count as taken, for the meeting with this id.
+pub spec fn Board.stays_held(self, other: Meeting, id: Str) -> Bool {
+  not @calls_off_moves or other.booking is none or any waiting in @meetings {
+    waiting.request.id != id and waiting.needs_the_slot_of(other)
+  }
 }
 
 pub spec fn Board.suits(self, meeting: Meeting, time: Span) -> Bool {

@@ -323,8 +323,17 @@ pub fn Service.missed_times(self, request: Request) -> List<Span> {
     return []
   }
 
-  @open_times(request)
-    .filter(time => is_displacing or not own.any(entry => overlap(entry.time, time)))
+  if is_displacing { return @without_moves_for(request.id).open_times(request) }
+  @open_times(request).filter(time => not own.any(entry => overlap(entry.time, time)))
+}
+
+// The calendars without the new time of each move that only this meeting waits for.
+fn Service.without_moves_for(self, id: Str) -> Service {
+  entries = @entries.filter(entry => {
+    entry.is_firm or not @is_booked(entry.meeting) or @waiting_for(entry.meeting).any(other => other != id)
+  })
+
+  Service { ..self, entries }
 }
 
 // The meeting's own holds don't count as taken.
