@@ -2,7 +2,6 @@
 
 ## Open questions about the spec
 - **Should a request of up to 12 seats ever give up being exact, to answer promptly?** It's taken that it never should. But when dozens of meetings have to move into barely enough open time, nearly every choice of people has to be tried, and a call can take minutes or more. README.md has the measurements. Giving every request the limit that larger ones have, in core/effort.stet, would keep those calls under a second, and they might then miss the best choice.
-- **Should the time that a move is holding count as open for the meeting that asked for the move?** It's taken that it shouldn't, like any other hold. So if a board waits for a sync to move from 9 to 10, and 10 then comes to suit the board too, the move goes ahead, though the board could have met at 10 and moved nothing.
 
 ## Rules that must always hold
 1. A meeting is confirmed only when every required person, or a delegate approved for them, has accepted that same time.
@@ -41,7 +40,7 @@
 - New times are picked for one meeting after another, earliest window's end first, and then in the order of the seats that they free. So a way to move several at once may be missed.
 - Someone who ignores a request to move isn't asked again to move that meeting.
 - A move that loses its new time picks again in the turn of the most important meeting that waits for it, and only if that meeting still has no open time.
-- A move is called off when an open time appears for the more important meeting, when that meeting's hold falls, or when the meeting that was to move begins.
+- A move is called off when an open time appears for the more important meeting, when that meeting's hold falls, or when the meeting that was to move begins. The move's own new time counts as open for that, unless another meeting is waiting for the move too. A time that's open anyway is taken first.
 
 **Time passing**
 - A hold is released when its time begins. A meeting with no holds expires once its window has no time left that gives notice.

@@ -218,13 +218,13 @@ test "an agreed move is called off once it's no longer needed" {
   var desk = office_with_a_move()
   _ = desk.hears(yes(2, "ann"))
   _ = desk.hears(yes(2, "cy"))
-  (event, first) = each(
-    (Event.abandon("board"), "release board 9 ann bob"),
-    (no(1, "bob"), "release board 9 bob ann"),
-    (free("zoe", hours(9, 10)), "release board 9 ann bob; invite board 9 zoe bob"),
+  (event, first, last) = each(
+    (Event.abandon("board"), "release board 9 ann bob", ""),
+    (no(1, "bob"), "release board 9 bob ann", ""),
+    (free("zoe", hours(9, 10)), "release board 9 ann bob", "; invite board 9 zoe bob"),
   )
 
-  expect desk.hears(event) == "{first}; release sync 10 ann cy"
+  expect desk.hears(event) == "{first}; release sync 10 ann cy{last}"
 }
 
 test "a meeting that's abandoned is no longer waited for" {
@@ -242,7 +242,7 @@ test "an open time ends a request to move" {
   expect desk.hears(wants("board", "ann bob", priority: 2))
     == "invite board 9 ann bob; invite sync 10 ann"
   expect desk.hears(free("bob", hours(9, 17)))
-    == "release board 9 ann bob; invite board 11 ann bob; release sync 10 ann"
+    == "release board 9 ann bob; release sync 10 ann; invite board 11 ann bob"
 }
 
 test "nothing moves to a time at which the meeting that asked could meet itself" {

@@ -8,9 +8,11 @@ fn Negotiator.make_room(edit self, at: Size, now: Moment) -> List<Instruction> {
     @meetings[at].holds.is_empty() and @meetings[at].booking is none
   proved require not @board(now).has_open_time(@meetings[at])
   claim @has_negotiated(old self, result)
-  claim has_release(result)
-    or (has_only_taken(@meetings, old @meetings, at) and @misses_no_time(@meetings[at], now))
-  claim gets_on(@meetings, old @meetings, at) or (result.is_empty() and @meetings == old @meetings)
+  claim if @holds_placed == old @holds_placed {
+    result.is_empty() and @meetings == old @meetings
+  } else {
+    gets_on(@meetings, old @meetings, at)
+  }
 
   plan = @board(now).best_plan(@meetings[at]) else return []
   var instructions = @bump_holds(plan.proposal)
@@ -22,7 +24,7 @@ fn Negotiator.make_room(edit self, at: Size, now: Moment) -> List<Instruction> {
     invariant @has_negotiated(old self, instructions)
     invariant every later in plan.moves[done..] { is_clear_of(@meetings, later.to) }
     invariant not @meetings[at].holds.is_empty() and @meetings[at] == placed
-    invariant has_release(instructions) or has_only_taken(@meetings, old @meetings, at)
+    invariant @holds_placed > old @holds_placed
     invariant every position, was in old @meetings {
       position == at or was.is_below(old @meetings[at]) or @meetings[position] == was
     }
@@ -32,12 +34,7 @@ fn Negotiator.make_room(edit self, at: Size, now: Moment) -> List<Instruction> {
       panic("a plan only moves meetings that have no holds")
     }
 
-    prove placed.needs_the_slot_of(old @meetings[moving])
     instructions += @place(moving, move.to, now)
-  }
-
-  proof if not has_release(instructions) {
-    no_time_opens(self, old self, placed, old @meetings[at], now)
   }
 
   instructions
@@ -45,7 +42,6 @@ fn Negotiator.make_room(edit self, at: Size, now: Moment) -> List<Instruction> {
 
 fn Negotiator.bump_holds(edit self, proposal: Proposal) -> List<Instruction> {
   claim every at, was in old @meetings { @meetings[at].holds_no_more_than(was) }
-  claim has_release(result) or @meetings == old @meetings
   claim every at, was in old @meetings {
     @meetings[at] == was or any person in proposal.people { was.is_held_at(person, proposal.time) }
   }
@@ -169,12 +165,19 @@ fn Negotiator.lost_moves(self, at: Size) -> List<Size> {
 
 fn Negotiator.call_off_needless_moves(edit self) -> List<Instruction> {
   claim have_same_wants(@meetings, old @meetings) and are_moves_needed(@meetings)
+  claim room_in(@meetings) == room_in(old @meetings)
+  claim every at, was in old @meetings {
+    @meetings[at] == was or (was.booking is not none and @meetings[at].holds.is_empty())
+  }
+
   claim @has_negotiated(old self, result)
 
   var releases = List<Instruction>()
   for at in 0..@meetings.size {
+    invariant room_in(@meetings) == room_in(old @meetings)
     invariant every position, was in old @meetings {
-      if was.booking is none { @meetings[position] == was }
+      @meetings[position] == was
+        or (was.booking is not none and @meetings[position].holds.is_empty())
     }
 
     // Only booked meetings lose holds here, so a move that was needed still is.

@@ -221,7 +221,7 @@ fn Negotiator.pursue_all(edit self, order: [Size], now: Moment) -> List<Instruct
   instructions + @pursue_first(order.size, order, now)
 }
 
-// Pursues the first `count` meetings in the order, until a round does nothing. Time that one
+// Pursues the first `count` meetings in the order, until a round places no hold. Time that one
 // releases may suit a more important one. Even time that it takes may help, by changing the new
 // times that the meetings in that one's way would pick.
 fn Negotiator.pursue_first(
@@ -232,7 +232,8 @@ fn Negotiator.pursue_first(
 ) -> List<Instruction> {
   proved require is_by_priority(order, @meetings) and count <= order.size
   proved require are_moves_needed(@meetings)
-  claim @has_negotiated(old self, result) and @have_had_their_turn(order[..count], now)
+  claim @has_negotiated(old self, result) and are_moves_needed(@meetings)
+  claim @miss_no_time(order[..count], now)
 
   var instructions = List<Instruction>()
   loop {
@@ -240,12 +241,11 @@ fn Negotiator.pursue_first(
     invariant @has_negotiated(old self, instructions)
     decreases (unrest(@meetings, order), room_in(@meetings))
 
-    round = @pursue_until_release(count, order, now)
-    if round.is_empty() { return instructions }
-    instructions += round
-    if not round.any(instruction => instruction.action == :release) { continue }
+    placed = @holds_placed
+    instructions += @pursue_until_release(count, order, now)
+    if @holds_placed == placed { return instructions }
 
-    // A round takes no move's hold away, so there's nothing else to tend.
+    // A round takes no hold from a move that's needed, so there's nothing else to tend.
     spec before = @meetings
     instructions += @call_off_needless_moves()
     proof same_wants_keep_unrest(@meetings, before, order)
@@ -259,27 +259,26 @@ fn Negotiator.pursue_until_release(
   now: Moment,
 ) -> List<Instruction> {
   proved require is_by_priority(order, @meetings) and count <= order.size
-  proved require are_moves_needed(@meetings)
   claim @has_negotiated(old self, result)
-  claim has_release(result) or @have_had_their_turn(order[..count], now)
-  claim unrest(@meetings, order) < unrest(old @meetings, order)
-    or (unrest(@meetings, order) == unrest(old @meetings, order)
-      and not has_release(result)
-      and has_used_room(@meetings, old @meetings, result))
+  claim if @holds_placed == old @holds_placed {
+    @meetings == old @meetings and @miss_no_time(order[..count], now)
+  } else {
+    is_calmer(@meetings, old @meetings, order)
+  }
 
   var instructions = List<Instruction>()
   for turn, at in order[..count] {
-    invariant is_by_priority(order, @meetings) and not has_release(instructions)
+    invariant is_by_priority(order, @meetings)
     invariant have_no_old_number(@meetings, old @meetings, old @holds_placed)
-    invariant unrest(@meetings, order) <= unrest(old @meetings, order)
-    invariant @have_had_their_turn(order[..turn], now)
-    invariant unrest(@meetings, order) < unrest(old @meetings, order)
-      or has_used_room(@meetings, old @meetings, instructions)
+    invariant if @holds_placed == old @holds_placed {
+      @meetings == old @meetings and @miss_no_time(order[..turn], now)
+    } else {
+      is_calmer(@meetings, old @meetings, order)
+    }
 
-    spec before = self
+    spec before = @meetings
     step = @pursue(at, now)
-    proof progress_lowers_unrest(@meetings, before.meetings, order, turn)
-    proof if not has_release(step) { taking_disturbs_nobody(self, before, at, now) }
+    proof progress_lowers_unrest(@meetings, before, order, turn)
     has_released = step.any(instruction => instruction.action == :release)
     instructions += step
     if has_released { break }
@@ -291,41 +290,66 @@ fn Negotiator.pursue_until_release(
 fn Negotiator.pursue(edit self, at: Size, now: Moment) -> List<Instruction> {
   proved require at < @meetings.size
   claim @has_negotiated(old self, result)
-  claim gets_on(@meetings, old @meetings, at)
-    or (not has_release(result)
-      and have_same_wants(@meetings, old @meetings)
-      and has_used_room(@meetings, old @meetings, result))
-  claim has_release(result)
-    or (has_only_taken(@meetings, old @meetings, at) and @misses_no_time(@meetings[at], now))
-
-  if @meetings[at].booking is not none { return [] }
-
-  var instructions = List<Instruction>()
-  if @meetings[at].is_displacing() {
-    // As soon as there's an open time, nobody needs to move.
-    proposal = @board(now).best_open(@meetings[at]) else return []
-    instructions += @meetings[at].release_holds()
-    instructions += @place(at, proposal, now)
+  claim if @holds_placed == old @holds_placed {
+    result.is_empty() and @meetings == old @meetings and @misses_no_time(@meetings[at], now)
+  } else {
+    gets_on(@meetings, old @meetings, at)
+      or (have_same_wants(@meetings, old @meetings) and room_in(@meetings) < room_in(old @meetings))
   }
 
-  instructions += @take_open_times(at, now)
+  if @meetings[at].booking is not none { return [] }
+  if @meetings[at].is_displacing() { return @stop_displacing(at, now) }
+
+  var instructions = @take_open_times(at, now)
   if @meetings[at].holds.is_empty() { instructions += @make_room(at, now) }
   instructions
 }
 
+// As soon as there's an open time, nobody needs to move. That may be the very time that a meeting
+// was to move to.
+fn Negotiator.stop_displacing(edit self, at: Size, now: Moment) -> List<Instruction> {
+  proved require at < @meetings.size,
+    @meetings[at].booking is none and @meetings[at].is_displacing()
+  claim @has_negotiated(old self, result)
+  claim if @holds_placed == old @holds_placed {
+    result.is_empty() and @meetings == old @meetings and @misses_no_time(@meetings[at], now)
+  } else {
+    gets_on(@meetings, old @meetings, at)
+  }
+
+  freed = @board(now, calls_off_moves: true).best_open(@meetings[at]) else return []
+
+  // A time that's open as things stand leaves the moves' times to more important meetings.
+  proposal = @board(now).best_open(@meetings[at]) else freed
+  var instructions = @meetings[at].release_holds()
+  instructions += @call_off_needless_moves()
+  instructions + @place(at, proposal, now)
+}
+
 fn Negotiator.take_open_times(edit self, at: Size, now: Moment) -> List<Instruction> {
-  proved require at < @meetings.size, not @meetings[at].is_displacing()
-  claim @has_negotiated(old self, result) and not has_release(result)
-  claim has_used_room(@meetings, old @meetings, result)
+  proved require at < @meetings.size,
+    @meetings[at].booking is none and not @meetings[at].is_displacing()
+  claim @has_negotiated(old self, result)
+  claim if @holds_placed == old @holds_placed {
+    result.is_empty() and @meetings == old @meetings
+  } else {
+    @meetings[at].holds.size > old @meetings[at].holds.size
+      and room_in(@meetings) < room_in(old @meetings)
+  }
+
   claim every position, was in old @meetings { position == at or @meetings[position] == was }
-  claim not @meetings[at].is_displacing()
-    and @meetings[at].holds.size >= old @meetings[at].holds.size
-  claim (old @meetings[at].holds).is_prefix_of(@meetings[at].holds)
-    and @misses_no_time(@meetings[at], now)
+  claim not @meetings[at].is_displacing() and @misses_no_time(@meetings[at], now)
 
   var invitations = List<Instruction>()
   while @meetings[at].has_room() and @board(now).best_open(@meetings[at]) is some(proposal) {
     invariant not @meetings[at].is_displacing()
+    invariant if @holds_placed == old @holds_placed {
+      invitations.is_empty() and @meetings == old @meetings
+    } else {
+      @meetings[at].holds.size > old @meetings[at].holds.size
+        and room_in(@meetings) < room_in(old @meetings)
+    }
+
     decreases @meetings[at].max_holds - @meetings[at].holds.size
 
     invitations += @place(at, proposal, now)
@@ -337,7 +361,8 @@ fn Negotiator.take_open_times(edit self, at: Size, now: Moment) -> List<Instruct
 fn Negotiator.place(edit self, at: Size, proposal: Proposal, now: Moment) -> List<Instruction> {
   proved require at < @meetings.size, @meetings[at].has_room()
   proved require proposal.spares_protected(@calendars) and may_place(@meetings, at, proposal)
-  claim not has_release(result) and room_in(@meetings) < room_in(old @meetings)
+  claim @holds_placed > old @holds_placed
+  claim if @meetings[at].booking is none { room_in(@meetings) < room_in(old @meetings) }
   claim every position, was in old @meetings { position == at or @meetings[position] == was }
   claim @meetings[at].has_added(
     old @meetings[at],

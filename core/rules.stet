@@ -133,7 +133,7 @@ spec fn Negotiator.misses_no_time(self, meeting: Meeting, now: Moment) -> Bool {
   if meeting.booking is none
       and (meeting.holds.size < @policy.max_holds
         or any hold in meeting.holds { hold.displaces.size > 0 }) {
-    not @board(now, calls_off_moves: true).has_open_time(meeting)
+    not @board(now, calls_off_moves: meeting.is_displacing()).has_open_time(meeting)
   }
 }
 

@@ -158,7 +158,7 @@ fn Board.diaries(self, searching: Meeting) -> Map<Str, Diary> {
     if meeting.request.id != searching.request.id { enter_all(edit diaries, meeting) }
   }
 
-  for _, edit diary in diaries { diary.open = diary.open_time() }
+  for _, edit diary in diaries { diary.open = @open_time(diary, searching.request.id) }
 
   prove every person, diary in diaries { diary.lists_all(person, @meetings, searching.request.id) }
   prove every person, diary in diaries {
@@ -174,13 +174,23 @@ fn Board.diaries(self, searching: Meeting) -> Map<Str, Diary> {
   diaries
 }
 
-fn Diary.open_time(self) -> List<Span> {
+fn Board.open_time(self, diary: Diary, id: Str) -> List<Span> {
   claim every time: Span {
-    if time.has_length() { covers(result, time) == @leaves_open(time) }
+    if time.has_length() { covers(result, time) == @leaves_open(diary, time, id) }
   }
 
-  taken = @commitments.map(commitment => commitment.time) + @calendar.protected
-  without(@calendar.free, taken)
+  taken = diary.commitments
+    .filter(commitment => commitment.is_booking or not @would_call_off(commitment.meeting, id))
+    .map(commitment => commitment.time)
+  without(diary.calendar.free, taken + diary.calendar.protected)
+}
+
+fn Board.would_call_off(self, other: Meeting, id: Str) -> Bool {
+  claim result == not @stays_held(other, id)
+
+  @calls_off_moves
+    and other.booking is not none
+    and @meetings.all(waiting => not waiting.needs_the_slot_of(other) or waiting.request.id == id)
 }
 
 fn enter_all(edit diaries: Map<Str, Diary>, meeting: read Meeting) {

@@ -3,14 +3,15 @@
 part of search
 
 // Whether the time is free and not protected, and no meeting but the one with this id has the
-// person then.
+// person then, apart from a move that would be called off.
 pub spec fn Board.is_free(self, person: Str, time: Span, id: Str) -> Bool {
   @calendars.get(person) is some(calendar)
     and covers(calendar.free, time)
     and not touches(calendar.protected, time)
     and every other in @meetings {
       other.request.id == id
-        or not ((@stays_held(other, id) and other.is_held_at(person, time)) or other.is_booked_at(person, time))
+        or not ((@stays_held(other, id) and other.is_held_at(person, time))
+          or other.is_booked_at(person, time))
     }
 }
 
@@ -196,10 +197,12 @@ spec fn Diary.lists_all(self, person: Str, meetings: [Meeting], id: Str) -> Bool
   }
 }
 
-spec fn Diary.leaves_open(self, time: Span) -> Bool {
-  covers(@calendar.free, time)
-    and not touches(@calendar.protected, time)
-    and every each in @commitments { not each.time.overlaps(time) }
+spec fn Board.leaves_open(self, diary: Diary, time: Span, id: Str) -> Bool {
+  covers(diary.calendar.free, time)
+    and not touches(diary.calendar.protected, time)
+    and every each in diary.commitments {
+      if each.is_booking or @stays_held(each.meeting, id) { not each.time.overlaps(time) }
+    }
 }
 
 spec fn have_same_calendars(diaries: Map<Str, Diary>, others: Map<Str, Diary>) -> Bool {

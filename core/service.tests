@@ -330,7 +330,9 @@ pub fn Service.missed_times(self, request: Request) -> List<Span> {
 // The calendars without the new time of each move that only this meeting waits for.
 fn Service.without_moves_for(self, id: Str) -> Service {
   entries = @entries.filter(entry => {
-    entry.is_firm or not @is_booked(entry.meeting) or @waiting_for(entry.meeting).any(other => other != id)
+    entry.is_firm
+      or not @is_booked(entry.meeting)
+      or @waiting_for(entry.meeting).any(other => other != id)
   })
 
   Service { ..self, entries }

@@ -1,5 +1,5 @@
-// Why a call leaves nothing more to do. The last round releases nothing, so no time opens for a
-// meeting after its turn.
+// Why a call leaves nothing more to do. The last round changes nothing, and neither reminding nor
+// forgetting a meeting opens any time.
 
 part of negotiator
 
@@ -31,43 +31,25 @@ proof fn no_time_opens(
     if was.keeps(time) { meeting.keeps(time) }
   }
 
-  claim if after.board(now).has_open_time(meeting) { before.board(now).has_open_time(was) }
+  require meeting.is_displacing() == was.is_displacing()
 
-  prove every time: Span {
-    every person: Text {
-      if now <= time.start and after.board(now).is_free(person, time, was.request.id) {
-        before.board(now).is_free(person, time, was.request.id)
+  spec later = after.board(now, calls_off_moves: was.is_displacing())
+  spec earlier = before.board(now, calls_off_moves: was.is_displacing())
+  claim if later.has_open_time(meeting) { earlier.has_open_time(was) }
+
+  prove every other in before.meetings {
+    every each in after.meetings {
+      if takes_no_less(each, other) and earlier.stays_held(other, was.request.id) {
+        later.stays_held(each, was.request.id)
       }
     }
   }
-}
 
-// Whether the meeting at this position has taken time, and no other has changed unless it's in the
-// way.
-spec fn has_only_taken(after: [Meeting], before: [Meeting], at: Int) -> Bool {
-  after.size == before.size and 0 <= at < before.size and every position, was in before {
-    takes_no_less(after[position], was)
-      and (after[position] == was
-        or if position == at { was.booking is none } else { after[at].needs_the_slot_of(was) })
-  }
-}
-
-proof fn taking_disturbs_nobody(after: Negotiator, before: Negotiator, at: Int, now: Moment) {
-  require after.policy == before.policy and identical(after.calendars, before.calendars)
-  require has_only_taken(after.meetings, before.meetings, at)
-  claim if are_moves_needed(before.meetings) { are_moves_needed(after.meetings) }
-  claim every position, was in before.meetings {
-    if position != at and before.misses_no_time(was, now) {
-      after.misses_no_time(after.meetings[position], now)
-    }
-  } by {
-    no_time_opens(after, before, was, was, now)
-  }
-
-  prove take_no_less(after.meetings, before.meetings, now)
-  prove every position, was in before.meetings {
-    every other in before.meetings {
-      if was.needs_the_slot_of(other) { after.meetings[position].needs_the_slot_of(other) }
+  prove every time: Span {
+    every person: Text {
+      if now <= time.start and later.is_free(person, time, was.request.id) {
+        earlier.is_free(person, time, was.request.id)
+      }
     }
   }
 }

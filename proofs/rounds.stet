@@ -40,16 +40,20 @@ spec fn unrest(meetings: [Meeting], order: [Size]) -> Int {
   value_of(wants_in(meetings, order))
 }
 
-// How many more holds the meetings could have.
+// How many more holds the meetings that aren't booked could have.
 spec fn room_in(meetings: [Meeting]) -> Int {
   claim result >= 0
 
-  meetings.sum(meeting => meeting.max_holds - meeting.holds.size)
+  meetings.sum(meeting => if meeting.booking is none {
+    meeting.max_holds - meeting.holds.size
+  } else {
+    0
+  })
 }
 
-spec fn has_used_room(after: [Meeting], before: [Meeting], instructions: [Instruction]) -> Bool {
-  room_in(after) < room_in(before)
-    or (room_in(after) == room_in(before) and instructions.is_empty())
+spec fn is_calmer(after: [Meeting], before: [Meeting], order: [Size]) -> Bool {
+  unrest(after, order) < unrest(before, order)
+    or (unrest(after, order) == unrest(before, order) and room_in(after) < room_in(before))
 }
 
 proof fn same_wants_keep_unrest(after: [Meeting], before: [Meeting], order: [Size]) {

@@ -16,10 +16,6 @@ spec fn follows(after: [Meeting], before: [Meeting], instructions: [Instruction]
   }
 }
 
-spec fn has_release(instructions: [Instruction]) -> Bool {
-  any each in instructions { each.action == :release }
-}
-
 spec fn have_no_new_acceptance(after: [Meeting], before: [Meeting]) -> Bool {
   after.size == before.size
     and every at, meeting in after { meeting.has_no_new_acceptance(before[at]) }
@@ -153,8 +149,6 @@ spec fn Negotiator.is_at_rest(self, now: Moment) -> Bool {
   are_moves_needed(@meetings) and every meeting in @meetings { @misses_no_time(meeting, now) }
 }
 
-// The same, as far as the meetings at these positions go.
-spec fn Negotiator.have_had_their_turn(self, positions: [Size], now: Moment) -> Bool {
-  are_moves_needed(@meetings)
-    and every at in positions { at < @meetings.size and @misses_no_time(@meetings[at], now) }
+spec fn Negotiator.miss_no_time(self, positions: [Size], now: Moment) -> Bool {
+  every at in positions { at < @meetings.size and @misses_no_time(@meetings[at], now) }
 }

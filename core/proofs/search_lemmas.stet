@@ -5,7 +5,7 @@ part of search
 proof fn open_means_free(board: Board, diary: Diary, person: Str, time: Span, id: Str) {
   require board.calendars.get(person) == diary.calendar
     and diary.lists_all(person, board.meetings, id)
-  claim diary.leaves_open(time) == board.is_free(person, time, id)
+  claim board.leaves_open(diary, time, id) == board.is_free(person, time, id)
 
   a_diary_lists_everything(board, diary, person, id)
 }
