@@ -68,6 +68,14 @@ test "delegates are asked in turn for the same time, and the others' answers sta
   expect desk.hears(yes(1, "eve")) == "confirm board 9 bob eve"
 }
 
+test "a delegate gets as much notice as anyone else" {
+  var desk = office(1)
+  expect desk.hears(wants("board", "ann/dee/eve bob")) == "invite board 9 ann bob"
+  expect desk.hears(no(1, "ann"), 8) == "release board 9 ann; invite board 9 dee"
+  expect said(desk.report(at(8) + 1us, no(1, "dee")).instructions)
+    == "release board 9 dee bob; invite board 10 ann bob"
+}
+
 test "a delegate who has accepted for one person doesn't cut short the wait for another" {
   var desk = office(1)
   _ = desk.hears(free("ann", hours(0, 0)))
