@@ -188,6 +188,7 @@ fn Service.carry_out(edit self, instruction: Instruction, before: [Entry], outco
     expect request.required.any(seat => seat.person == person or seat.delegates.has(person))
     expect request.window.start <= time.start and time.end <= request.window.end
     expect time.end - time.start == request.length and not @has_refused(named)
+    expect time.start >= @now + @policy.notice
     slot = @entries.first_where(entry => entry.meeting == meeting and entry.is_firm)
     expect instruction.moves_from == slot?.time
     if not (before + @entries).any(entry => entry.hold == hold) {
