@@ -23,7 +23,7 @@
 - Names and meeting ids are compared exactly.
 
 **Replies**
-- If someone declines, stays silent or stops being free, the first of that seat's people who is free is asked for the same time, and the other answers stand. Someone whose meeting is still waiting to move doesn't count as free. If there's nobody, the hold is released.
+- If someone declines, stays silent or stops being free, the first of that seat's people who is free is asked for the same time, and the other answers stand. Someone whose meeting is still waiting to move doesn't count as free. If there's nobody, or the time no longer gives notice, the hold is released.
 - Someone who declined or ignored a time is never offered one that overlaps it, for that meeting. To start afresh, abandon the meeting and request it again.
 - A person can decline after accepting, until the meeting is confirmed. A repeated acceptance does nothing.
 - A confirmed meeting stays if someone withdraws from it or protects its time, and the withdrawal is refused with an error. Calling it off is left to the service.

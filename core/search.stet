@@ -53,7 +53,7 @@ pub fn Board.best_open(self, meeting: Meeting) -> Proposal? {
   @best_open_in(@diaries(meeting), meeting, [])
 }
 
-// Returns the first person who could take this seat at this time.
+// Returns the first person who could take this seat at this time, if that still gives them notice.
 pub fn Board.first_open(self, meeting: Meeting, seat: Seat, time: Span) -> Text? {
   claim if result is some(person) {
     is_unprotected(@calendars, person, time) and seat.admits(person)
@@ -63,6 +63,7 @@ pub fn Board.first_open(self, meeting: Meeting, seat: Seat, time: Span) -> Text?
     @is_free(person, time, meeting.request.id)
   }
 
+  if time.start < @now + @policy.notice { return none }
   diaries = @diaries(meeting)
   bench = bench_for(diaries, meeting, seat, [], [])
   candidate = try bench.candidates.first_where(candidate => @is_open(candidate, time))
