@@ -243,6 +243,22 @@ test "a meeting that's abandoned is no longer waited for" {
     == "release sync 10 ann cy; release sync 9 ann cy; confirm board 9 ann bob"
 }
 
+test "a confirmation only says that it displaces the meetings that move for it" {
+  var desk = office()
+  _ = desk.hears(booked("chat", "ann", 9))
+  _ = desk.hears(booked("sync", "bob", 9))
+  _ = desk.hears(free("dee", hours(10, 17)))
+  expect desk.hears(wants("board", "ann bob/dee cy/dee", hours(9, 10), 2))
+    == "invite board 9 ann bob cy; invite chat 10 ann; invite sync 10 bob"
+  _ = desk.hears(free("dee", hours(9, 17)))
+  for reply in [no(1, "cy"), yes(1, "ann"), yes(1, "dee"), yes(2, "ann")] { _ = desk.hears(reply) }
+
+  told = desk.report(at(0), no(1, "bob")).instructions
+  expect said(told)
+    == "release board 9 bob; confirm chat 10 ann; release chat 9 ann; confirm board 9 ann dee; release sync 10 bob"
+  expect told[3].displaces == ["chat"] and told[4].displaces == ["chat"]
+}
+
 test "an open time ends a request to move" {
   var desk = office(1)
   _ = desk.hears(free("bob", hours(9, 10)))
