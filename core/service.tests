@@ -48,6 +48,8 @@ pub fn Service.follow(edit self, event: Event, outcome: Outcome) {
     expect booked.all(was => @is_booked(was.meeting))
   }
 
+  for instruction in outcome.instructions { @check_displaced(instruction, booked) }
+
   // Whoever drops out is released at once, and no reminder or lapse is left for a later call.
   expect not @entries.any(entry => dropped.any(gone => is_same(entry, gone)))
   expect not @entries.any(entry => @is_overdue(entry))
@@ -220,6 +222,16 @@ fn Service.carry_out(edit self, instruction: Instruction, before: [Entry], outco
     }
     :release => _ = @entries.remove(at)
   }
+}
+
+// An instruction lists just the meetings in its hold's way. A confirmation's have moved by now, so
+// it goes by the slots that were `booked` before.
+fn Service.check_displaced(self, instruction: Instruction, booked: [Entry]) {
+  if instruction.action == :release { return }
+  guests = @entries.filter(entry => entry.hold == instruction.hold)
+  slots = if instruction.action == :confirm { copy booked } else { @entries.filter(entry => entry.is_firm) }
+  in_the_way = slots.filter(slot => guests.any(guest => clash(guest, slot)))
+  expect Set.of(instruction.displaces) == Set.of(in_the_way.map(slot => slot.meeting))
 }
 
 // A new hold only asks for a move on behalf of a meeting that has no open time. If several wait for
