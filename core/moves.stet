@@ -63,6 +63,12 @@ fn Negotiator.bump_holds(edit self, proposal: Proposal) -> List<Instruction> {
 }
 
 // A meeting is no longer in a hold's way once it has moved or gone, or the guests have changed.
+fn Negotiator.update_all_displaced(edit self) {
+  claim follows(@meetings, old @meetings, [])
+
+  for at in 0..@meetings.size { @update_displaced(at) }
+}
+
 fn Negotiator.update_displaced(edit self, at: Size) {
   proved require at < @meetings.size
   claim follows(@meetings, old @meetings, [])

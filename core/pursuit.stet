@@ -13,6 +13,7 @@ fn Negotiator.advance(edit self, now: Moment) -> List<Instruction> {
 
   var instructions = @drop_what_is_late(now)
   order = @most_important_first()
+  @update_all_displaced()
   instructions += @confirm_all(order)
   instructions + @negotiate(order, now)
 }
@@ -60,7 +61,7 @@ fn Negotiator.negotiate(edit self, order: [Size], now: Moment) -> List<Instructi
   claim @has_negotiated(old self, result) and @is_at_rest(now)
 
   var instructions = List<Instruction>()
-  for at in order { @update_displaced(at) }
+  @update_all_displaced()
   for at in order { instructions += @mend_holds(at, now) }
   instructions += @pursue_all(order, now)
   instructions + @remind_all(now)

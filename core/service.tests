@@ -229,7 +229,12 @@ fn Service.carry_out(edit self, instruction: Instruction, before: [Entry], outco
 fn Service.check_displaced(self, instruction: Instruction, booked: [Entry]) {
   if instruction.action == :release { return }
   guests = @entries.filter(entry => entry.hold == instruction.hold)
-  slots = if instruction.action == :confirm { copy booked } else { @entries.filter(entry => entry.is_firm) }
+  slots = if instruction.action == :confirm {
+    copy booked
+  } else {
+    @entries.filter(entry => entry.is_firm)
+  }
+
   in_the_way = slots.filter(slot => guests.any(guest => clash(guest, slot)))
   expect Set.of(instruction.displaces) == Set.of(in_the_way.map(slot => slot.meeting))
 }
