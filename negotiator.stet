@@ -155,7 +155,7 @@ export fn Negotiator.report(edit self, now: Moment, event: Event) -> Outcome fai
   }
 
   // A meeting is only confirmed for a time that everyone it needs has accepted, and only a reply
-  // makes anyone count as having accepted.
+  // makes anyone count as having accepted. Declining takes that back.
   claim if succeeds {
     every each in result.instructions {
       each.action != :confirm or any was in old @meetings { is_agreed(each, was, event) }

@@ -2,9 +2,10 @@
 
 part of negotiator
 
-// Whether this person was on this hold, and had accepted it or does so in this event.
+// Whether this person was on this hold, and accepts it in this event, or had accepted it and
+// doesn't now decline.
 spec fn says_yes(event: Event, was: Meeting, number: Int, time: Span, person: Str) -> Bool {
-  was.has_acceptance(number, time, person)
+  (was.has_acceptance(number, time, person) and not event.declines(number, person))
     or (event is :reply(reply)
       and reply.answer == :accept
       and reply.hold == number
@@ -166,6 +167,13 @@ spec fn have_distinct_ids(meetings: [Meeting]) -> Bool {
 
 spec fn Event.abandons(self, meeting: Meeting) -> Bool {
   self is :abandon(id) and id == meeting.request.id
+}
+
+spec fn Event.declines(self, number: Int, person: Str) -> Bool {
+  self is :reply(reply)
+    and reply.answer == :decline
+    and reply.hold == number
+    and reply.person == person
 }
 
 spec fn Event.vouches_for(self, id: Str) -> Bool {
