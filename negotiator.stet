@@ -222,6 +222,20 @@ export fn Negotiator.report(edit self, now: Moment, event: Event) -> Outcome fai
     }
   }
 
+  // Any other event is refused just if there's something wrong with it.
+  claim if event is not :reply(_) { succeeds == event.is_well_formed(old @meetings) }
+
+  // No request is dropped without a word.
+  claim if succeeds {
+    every was in old @meetings {
+      if was.booking is none and not event.abandons(was) {
+        is_accounted_for(was.request, @meetings, result)
+      }
+    }
+  }
+
+  claim if succeeds and event is :request(request) { is_accounted_for(request, @meetings, result) }
+
   // The rules above are about each request just as it was reported.
   claim every meeting in @meetings { has_a_known_request(meeting, old @meetings, event) }
 
@@ -254,9 +268,11 @@ export fn Negotiator.report(edit self, now: Moment, event: Event) -> Outcome fai
     }
   }
 
-  expired = @forget_finished(now)
+  spec advanced = @meetings
+  outcome = Outcome { instructions: kept, expired: @forget_finished(now) }
   proof every_move_has_cause(self, now)
-  Outcome { instructions: kept, expired }
+  proof no_request_is_lost(applied, advanced, @meetings, outcome)
+  outcome
 }
 
 // A negotiation takes days, so it has to outlast the service's restarts.

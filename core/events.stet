@@ -4,6 +4,11 @@ part of negotiator
 
 fn Negotiator.apply(edit self, event: Event) -> List<Instruction> fails Problem {
   claim if succeeds { only_releases(result) } else { identical(self, old self) }
+  claim if event is not :reply(_) { succeeds == event.is_well_formed(old @meetings) }
+  claim if succeeds and event is :request(request) {
+    any meeting in @meetings { meeting.request == request and meeting.booking is none }
+  }
+
   claim @holds_placed == old @holds_placed
   claim every meeting in @meetings { has_a_known_request(meeting, old @meetings, event) }
   claim if succeeds { keeps_bookings(@meetings, old @meetings, event) }

@@ -383,6 +383,10 @@ fn Negotiator.forget_finished(edit self, now: Moment) -> List<Text> {
   claim @is_at_rest(now)
   claim every meeting in @meetings { (old @meetings).has(meeting) }
   claim every was in old @meetings { was.is_finished(@policy, now) or @meetings.has(was) }
+  claim every was in old @meetings {
+    if was.booking is none { @meetings.has(was) or result.has(was.request.id) }
+  }
+
   claim every entry: Entry {
     entry.time.end <= now or copies(@meetings, entry) == copies(old @meetings, entry)
   }

@@ -159,6 +159,31 @@ spec fn has_a_known_request(meeting: Meeting, before: [Meeting], event: Event) -
     or any was in before { was.request == meeting.request }
 }
 
+// Whether the meeting is still known, or else the outcome confirms it or says that it has expired.
+spec fn is_accounted_for(request: Request, meetings: [Meeting], outcome: Outcome) -> Bool {
+  (any meeting in meetings { meeting.request == request })
+    or outcome.expired.has(request.id)
+    or any each in outcome.instructions { each.action == :confirm and each.meeting == request.id }
+}
+
+spec fn Event.is_well_formed(self, meetings: [Meeting]) -> Bool {
+  match self {
+    :availability(reported) => every span in reported.free + reported.protected {
+      span.start <= span.end
+    }
+    :request(request) => is_new_and_valid(request, meetings)
+    :existing(existing) => is_new_and_valid(existing.request, meetings)
+    :abandon(id) => any meeting in meetings { meeting.request.id == id }
+    :reply(_) | :tick => true
+  }
+}
+
+spec fn is_new_and_valid(request: Request, meetings: [Meeting]) -> Bool {
+  request.required.size > 0
+    and 0s < request.length <= request.window.end - request.window.start
+    and every meeting in meetings { meeting.request.id != request.id }
+}
+
 spec fn have_distinct_ids(meetings: [Meeting]) -> Bool {
   every at, meeting in meetings {
     every earlier in 0..at { meetings[earlier].request.id != meeting.request.id }

@@ -295,3 +295,26 @@ proof fn forgetting_keeps_holds_apart(after: [Meeting], before: [Meeting]) {
     and every meeting in after { before.has(meeting) }
   claim holds_do_not_clash(after)
 }
+
+proof fn no_request_is_lost(
+  applied: [Meeting],
+  advanced: [Meeting],
+  after: [Meeting],
+  outcome: Outcome,
+) {
+  require are_fairly_booked(advanced, applied, outcome.instructions)
+  require every meeting in advanced {
+    if meeting.booking is none {
+      after.has(meeting) or outcome.expired.has(meeting.request.id)
+    }
+  }
+
+  claim every at, was in applied {
+    if was.booking is none { is_accounted_for(was.request, after, outcome) }
+  } by {
+    prove advanced[at].booking is none or advanced[at].is_confirmed_by(outcome.instructions)
+    prove if advanced[at].booking is some(slot) {
+      slot.is_accepted_for(was.request.required) and slot.guests.size > 0
+    }
+  }
+}
