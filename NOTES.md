@@ -1,7 +1,10 @@
 # Notes
 
 ## Open questions about the spec
-- **Should a request of up to 12 seats ever give up being exact, to answer promptly?** It's taken that it never should. But when dozens of meetings have to move into barely enough open time, nearly every choice of people has to be tried, and a call can take minutes or more. README.md has the measurements. Giving every request the limit that larger ones have, in core/effort.stet, would keep those calls under a second, and they might then miss the best choice.
+- **Should a request of up to 12 seats ever give up being exact, to answer promptly?** The owner asked for both, and exactness is put first. But when dozens of meetings have to move into barely enough open time, nearly every choice of people has to be tried, and a call can take minutes or more. A step of a minute or less can cost seconds and gigabytes too. A request that finds no room is searched again at every call, and other callers wait. README.md has the measurements. Giving every request the limit that larger ones have, in core/effort.stet, would bound the choices tried, and they might then miss the best one.
+- **May a more important meeting take the new time of a move that's for a lesser one?** It's taken that it may not. So if a sync is moving to 10 for a board, a crisis that needs 10 has to wait until that move is agreed or called off, and expires if its window runs out first. The alternative is to release the move's hold, and have the sync pick again.
+- **Should a move be called off when a way appears that disturbs less, but isn't an open time?** It's taken that it shouldn't, so that the answers so far stand. So a move goes ahead even if the board could now meet by taking a lesser meeting's tentative hold.
+- **Should `Restore` notice a snapshot that was damaged in storage?** It only refuses one that's unreadable or breaks a rule, so a flipped bit can change a time or count as an acceptance. A checksum would catch that, but earlier versions couldn't read the new snapshots.
 
 ## Rules that must always hold
 1. A meeting is confirmed only when every required person, or a delegate approved for them, has accepted that same time.
@@ -10,7 +13,7 @@
 4. Nobody is offered time that they have protected. Protected time is each person's own, so a delegate may stand in at a time that's protected for the required person.
 5. A meeting never has more holds than the limit.
 6. The library never holds or books anyone for two things at once, except that a hold may lie over a meeting that it has asked to move.
-7. A meeting is only asked to move for a more important one that has no open time.
+7. A meeting is only asked to move for a more important one that has no open time, counting the new times of the moves that it alone waits for as open.
 8. When room has to be made, no other workable choice of time and people disturbs less, by the order under "Making room". README.md gives the limit for a request with over 12 seats, or over two delegates for one.
 
 ## Other rules
@@ -23,7 +26,9 @@
 - Names and meeting ids are compared exactly.
 
 **Replies**
-- If someone declines, stays silent or stops being free, the first of that seat's people who is free is asked for the same time, and the other answers stand. Someone whose meeting is still waiting to move doesn't count as free. If there's nobody, or the time no longer gives notice, the hold is released.
+- If someone declines, stays silent or stops being free, the first of that seat's people who is free is asked for the same time, and the other answers stand. Someone whose meeting is still waiting to move doesn't count as free. If there's nobody, or the time no longer gives notice, the hold is released. Nobody more is asked if someone who's already on the hold is approved for that seat.
+- Stand-ins are found before any meeting picks a new time, for the most important meeting first. Someone who is on another hold doesn't count as free, even if that hold falls later in the same call.
+- A hold that has fallen may be offered again for the same time, even in the same call. It has a new number, and everyone has to answer again.
 - Someone who declined or ignored a time is never offered one that overlaps it, for that meeting. To start afresh, abandon the meeting and request it again.
 - A person can decline after accepting, until the meeting is confirmed. A repeated acceptance does nothing.
 - A confirmed meeting stays if someone withdraws from it or protects its time, and the withdrawal is refused with an error. Calling it off is left to the service.
@@ -40,11 +45,11 @@
 - New times are picked for one meeting after another, earliest window's end first, and then in the order of the seats that they free. So a way to move several at once may be missed.
 - Someone who ignores a request to move isn't asked again to move that meeting.
 - A move that loses its new time picks again in the turn of the most important meeting that waits for it, and only if that meeting still has no open time.
-- A move is called off when an open time appears for the more important meeting, when that meeting's hold falls, or when the meeting that was to move begins. The move's own new time counts as open for that, unless another meeting is waiting for the move too. A time that's open anyway is taken first.
+- A move is called off when an open time appears for the more important meeting, when that meeting's hold falls, or when the meeting that was to move begins. A time that's open anyway is taken before one that a move was holding.
 
 **Time passing**
 - A hold is released when its time begins. A meeting with no holds expires once its window has no time left that gives notice.
-- A meeting is forgotten when it ends, expires or is abandoned, and its id can then be used again.
+- A meeting is forgotten when it's abandoned, or by the first call that succeeds once it has ended or expired. Its id can be used again after that call.
 - Each call uses the time that it's given, even one that's earlier than the last.
 
 **Existing meetings**

@@ -74,32 +74,36 @@ When nothing is open, the library takes the time and people that disturb least, 
 ## What's proved, and what's only tested
 Proved of every call that returns, whatever came before:
 - No invitation, reminder or confirmation is for time that its person had protected, as last reported.
-- A confirmation is only issued for a hold that each required person, or an approved delegate, has accepted. Only that person's `Accept`, with that hold's number, counts as accepting. An `Existing` meeting is taken as accepted.
+- A confirmation is only issued for a hold that each required person, or an approved delegate, has accepted. Only that person's `Accept`, with that hold's number, counts as accepting, and their `Decline` takes it back. An `Existing` meeting is taken as accepted.
 - No number is ever given to a second hold. A reply is taken if its person is on the tentative hold that it names, and refused if they're on neither that hold nor a booking with its number.
 - The outcome that confirms or abandons a meeting releases each person from each of its other holds, and from any slot that it had.
 - An outcome's invitations and releases add up to exactly the change in what the library has on each calendar, so none is lost. That leaves out times that have ended, and the `Existing` meeting that you're reporting.
 - A booked meeting keeps its slot until it ends or is abandoned, or until the one outcome that confirms both its new time and a more important meeting in its place.
 - Nobody is held for two things at once, apart from a hold over the slot of a lesser meeting. A booking that the library makes clashes with no other. An `Existing` meeting that's reported later may still clash with it.
-- After each call, a meeting that's asked to move is in the way of a more important one that has no open time. And an unbooked meeting has no open time left, if it has room for another hold or is waiting for a move. "Open" goes by the free time and the refusals that the library has recorded, and other meetings' holds count as taken.
+- After each call, a meeting that's asked to move is in the way of a more important one that has no open time. And an unbooked meeting has no open time left, if it has room for another hold or is waiting for a move. "Open" goes by the free time and the refusals that the library has recorded. Other meetings' holds count as taken, apart from the new time of a move that only this meeting is waiting for.
 - No meeting has more holds than the policy allows.
-- An event that's refused changes nothing.
+- A request stays until it's confirmed, abandoned or listed in `Expired`, so none is dropped without a word.
+- An event that's refused changes nothing. Apart from a reply, one is refused just if it has a backward span, a request with nobody in it or whose length doesn't fit its window, an id that's in use, or no such meeting to abandon.
 
-It's also proved that every call of `Report` ends, though not how soon. See the slow kind of request below.
+It's also proved that every call of `Report` ends, though not how soon. See the two slow cases below.
 
 Only tested, by examples and by random days against a stand-in service:
 - The order of an outcome's instructions, and their `Displaces` and `MovesFrom`.
-- Free time, refusals and `Existing` slots are recorded as reported, and each hold has its meeting's length and fits its window.
+- Free time, refusals and `Existing` slots are recorded as reported, each hold has its meeting's length and fits its window, and each invitation gives the policy's notice.
+- A more important meeting picks before a lesser one's move does, and a call leaves nothing for the next to do at the same moment.
 - A meeting that's agreed gets confirmed, each meeting in a hold's way is offered a new time, and a hold that has no part in a move isn't released without a reason.
 - Reminders and lapses come when they're due, and no sooner. The service keeps each guest's clock, and checks that after every call.
 - The ranking of open times, which is compared with trying every step.
 - Making room takes the choice that disturbs least. That's compared with trying every step and every choice of people: on random mornings with up to 16 seats and all kinds of times, and on 16 days of whole hours with 12 seats and two delegates for each.
 - Once a large request has used up its work, its plan is workable, and no worse than filling the seats one after another at the window's start or just after a required person's booking. That's tried on the mornings with a small allowance, and on eight days with 40 or 60 seats. The proved rules hold for these plans too.
-- Expiry, snapshots and all of the Go code.
+- When a request expires, snapshots and all of the Go code.
 
-Eight internal assumptions are checked as the library runs. If one failed, `Report` would return `ErrStopped`, and you would restore the last snapshot. `Restore` checks a snapshot against the rules on protected time, clashes, hold numbers and the hold limit. That took 8 ms for 2,600 meetings, and grows with the square of their number.
+Eight internal assumptions are checked as the library runs. If one failed, `Report` would return `ErrStopped`, and you would restore the last snapshot. `Restore` checks a snapshot against the rules on protected time, clashes, hold numbers and the hold limit. That took 8 ms for 2,600 meetings, and grows with the square of their number. It has no checksum, so keep snapshots where they can't be damaged unnoticed.
 
-The tests include a team of 20 with a fully booked quarter, 2,600 meetings and 30 requests that can't be placed. The slowest call there took about 60 ms. Each call searches again for every meeting that's short of holds, so the time grows with the number of those.
+The tests include a team of 20 with a fully booked quarter, 2,600 meetings and 30 requests that can't be placed. The slowest call there took about 60 ms. Each call searches again for every meeting that's short of holds, and at least twice if it places one, so the time grows with the number of those.
 
 Making room for 12 seats with two delegates each, in a fully booked quarter, took under 0.1 s for a meeting of an hour or two, and under 0.3 s for half a day or a whole one. Requests of up to 60 seats took under 0.7 s.
 
-**One kind of request is slow,** because being exact means trying nearly every choice: a long meeting with many delegates, where dozens of meetings could each move but barely fit together. With 36 people booked solid in groups of four, windows that end at different times, and only as many open hours as the new meeting lasts, a five-hour meeting took 1.3 s, and ones of six and eight hours hadn't finished after 90 s. Fewer delegates or a narrower window leave less to try.
+**Two things are slow.** One is a kind of request, because being exact means trying nearly every choice: a long meeting with many delegates, where dozens of meetings could each move but barely fit together. With 36 people booked solid in groups of four, windows that end at different times, and only as many open hours as the new meeting lasts, a five-hour meeting took under 2 s, a six-hour one from 9 s to over 90 s, and an eight-hour one over 90 s. Fewer delegates or a narrower window leave less to try.
+
+The other is a fine `Step`, if some meeting's length is just as fine, since each step may then have to be tried. With one 59-minute meeting and a step of a minute, a 12-seat request that found no room in that quarter took 1.3 s and 400 MB at every call. At ten seconds, that was 8 s and 2 GB. A step of five minutes took 0.3 s.

@@ -84,6 +84,13 @@ test "a delegate who has accepted for one person doesn't cut short the wait for 
   expect desk.hears(no(1, "bob")) == "release board 9 bob; confirm board 9 dee"
 }
 
+test "nobody more is asked if someone on the hold is approved for the empty seat" {
+  var desk = office(1)
+  expect desk.hears(wants("board", "ann/cy/bob bob")) == "invite board 9 ann bob"
+  expect desk.hears(no(1, "ann")) == "release board 9 ann"
+  expect desk.hears(yes(1, "bob")) == "confirm board 9 bob"
+}
+
 test "whoever hasn't answered is reminded twice, and then counts as having declined" {
   var desk = office(1, patience: 2h)
   _ = desk.hears(wants("board", "ann/dee bob cy"))
@@ -162,6 +169,15 @@ test "a meeting that's over is forgotten without a word" {
   _ = desk.hears(wants("board", "ann"))
   _ = desk.hears(yes(1, "ann"))
   expect desk.report(at(10), :tick) == Outcome { instructions: [], expired: [] }
+  expect desk.hears(wants("board", "ann"), 10) == "invite board 11 ann"
+}
+
+test "a meeting that's over keeps its id until a call succeeds" {
+  var desk = office(1)
+  _ = desk.hears(wants("board", "ann"))
+  _ = desk.hears(yes(1, "ann"))
+  expect desk.hears(wants("board", "ann"), 10) fails :duplicate_meeting
+  expect desk.hears(:tick, 10) == ""
   expect desk.hears(wants("board", "ann"), 10) == "invite board 11 ann"
 }
 
@@ -469,6 +485,11 @@ test "a more important meeting takes over a move that's under way" {
     == "release board 9 ann bob; invite crisis 9 ann"
   expect desk.hears(yes(3, "ann"))
     == "confirm sync 10 ann cy; release sync 9 ann cy; confirm crisis 9 ann"
+}
+
+test "a move keeps its new time from every meeting, however important" {
+  var desk = office_with_a_move()
+  expect desk.hears(wants("crisis", "cy", hours(10, 11), 9)) == ""
 }
 
 test "a delegate isn't invited to a hold that falls in the same call" {
