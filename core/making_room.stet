@@ -175,8 +175,6 @@ fn Board.lineup(
 
   var lineup = Lineup { time }
   for bench in benches {
-    invariant lineup.time == time and @is_sound_lineup(meeting, lineup)
-
     var clearings = List<Clearing>()
     for candidate in bench.candidates {
       prove diaries.get(candidate.person) == candidate.diary

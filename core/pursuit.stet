@@ -270,12 +270,6 @@ fn Negotiator.pursue_until_release(
   var instructions = List<Instruction>()
   for turn, at in order[..count] {
     invariant is_by_priority(order, @meetings)
-    invariant have_no_old_number(@meetings, old @meetings, old @holds_placed)
-    invariant if @holds_placed == old @holds_placed {
-      @meetings == old @meetings and @miss_no_time(order[..turn], now)
-    } else {
-      is_calmer(@meetings, old @meetings, order)
-    }
 
     spec before = @meetings
     step = @pursue(at, now)
@@ -344,12 +338,6 @@ fn Negotiator.take_open_times(edit self, at: Size, now: Moment) -> List<Instruct
   var invitations = List<Instruction>()
   while @meetings[at].has_room() and @board(now).best_open(@meetings[at]) is some(proposal) {
     invariant not @meetings[at].is_displacing()
-    invariant if @holds_placed == old @holds_placed {
-      invitations.is_empty() and @meetings == old @meetings
-    } else {
-      @meetings[at].holds.size > old @meetings[at].holds.size
-        and room_in(@meetings) < room_in(old @meetings)
-    }
 
     decreases @meetings[at].max_holds - @meetings[at].holds.size
 

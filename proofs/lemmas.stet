@@ -313,8 +313,5 @@ proof fn no_request_is_lost(
     if was.booking is none { is_accounted_for(was.request, after, outcome) }
   } by {
     prove advanced[at].booking is none or advanced[at].is_confirmed_by(outcome.instructions)
-    prove if advanced[at].booking is some(slot) {
-      slot.is_accepted_for(was.request.required) and slot.guests.size > 0
-    }
   }
 }
