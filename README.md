@@ -83,7 +83,7 @@ Proved of every call that returns, whatever came before:
 - After each call, a meeting that's asked to move is in the way of a more important one that has no open time. And an unbooked meeting has no open time left, if it has room for another hold or is waiting for a move. "Open" goes by the free time and the refusals that the library has recorded. Other meetings' holds count as taken, apart from the new time of a move that only this meeting is waiting for.
 - No meeting has more holds than the policy allows.
 - A request stays until it's confirmed, abandoned or listed in `Expired`, so none is dropped without a word.
-- An event that's refused changes nothing. Apart from a reply, one is refused just if it has a backward span, a request with nobody in it or whose length doesn't fit its window, an id that's in use, or no such meeting to abandon.
+- An event that's refused changes nothing. Apart from a reply, one is refused just if it has a backward span, a request with nobody in it or whose length doesn't fit its window, an id that's in use, or no such meeting to abandon. The Go wrapper also refuses invalid UTF-8 and times out of range.
 
 It's also proved that every call of `Report` ends, though not how soon. See the two slow cases below.
 

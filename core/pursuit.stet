@@ -234,7 +234,7 @@ fn Negotiator.pursue_first(
   proved require is_by_priority(order, @meetings) and count <= order.size
   proved require are_moves_needed(@meetings)
   claim @has_negotiated(old self, result) and are_moves_needed(@meetings)
-  claim @miss_no_time(order[..count], now)
+  claim @have_had_their_turn(order[..count], now)
 
   var instructions = List<Instruction>()
   loop {
@@ -262,7 +262,7 @@ fn Negotiator.pursue_until_release(
   proved require is_by_priority(order, @meetings) and count <= order.size
   claim @has_negotiated(old self, result)
   claim if @holds_placed == old @holds_placed {
-    @meetings == old @meetings and @miss_no_time(order[..count], now)
+    @meetings == old @meetings and @have_had_their_turn(order[..count], now)
   } else {
     is_calmer(@meetings, old @meetings, order)
   }
@@ -338,7 +338,6 @@ fn Negotiator.take_open_times(edit self, at: Size, now: Moment) -> List<Instruct
   var invitations = List<Instruction>()
   while @meetings[at].has_room() and @board(now).best_open(@meetings[at]) is some(proposal) {
     invariant not @meetings[at].is_displacing()
-
     decreases @meetings[at].max_holds - @meetings[at].holds.size
 
     invitations += @place(at, proposal, now)

@@ -149,6 +149,6 @@ spec fn Negotiator.is_at_rest(self, now: Moment) -> Bool {
   are_moves_needed(@meetings) and every meeting in @meetings { @misses_no_time(meeting, now) }
 }
 
-spec fn Negotiator.miss_no_time(self, positions: [Size], now: Moment) -> Bool {
+spec fn Negotiator.have_had_their_turn(self, positions: [Size], now: Moment) -> Bool {
   every at in positions { at < @meetings.size and @misses_no_time(@meetings[at], now) }
 }
