@@ -100,7 +100,7 @@ Only tested, by examples and by random days against a stand-in service:
 
 Eight internal assumptions are checked as the library runs. If one failed, `Report` would return `ErrStopped`, and you would restore the last snapshot. `Restore` checks a snapshot against the rules on protected time, clashes, hold numbers and the hold limit. That took 8 ms for 2,600 meetings, and grows with the square of their number. It has no checksum, so keep snapshots where they can't be damaged unnoticed.
 
-The tests include a team of 20 with a fully booked quarter, 2,600 meetings and 30 requests that can't be placed. The slowest call there took about 60 ms. Each call searches again for every meeting that's short of holds, and at least twice if it places one, so the time grows with the number of those.
+The tests include a team of 20 with a fully booked quarter, 2,600 meetings and 30 requests that can't be placed. The slowest call there took about 75 ms, or 0.2 s if calendars change under many moves at once. Each call searches again for every meeting that's short of holds, and at least twice if it places one, so the time grows with the number of those.
 
 Making room for 12 seats with two delegates each, in a fully booked quarter, took under 0.1 s for a meeting of an hour or two, and under 0.3 s for half a day or a whole one. Requests of up to 60 seats took under 0.7 s.
 
