@@ -487,11 +487,6 @@ test "a more important meeting takes over a move that's under way" {
     == "confirm sync 10 ann cy; release sync 9 ann cy; confirm crisis 9 ann"
 }
 
-test "a move keeps its new time from every meeting, however important" {
-  var desk = office_with_a_move()
-  expect desk.hears(wants("crisis", "cy", hours(10, 11), 9)) == ""
-}
-
 test "a delegate isn't invited to a hold that falls in the same call" {
   var desk = office()
   _ = desk.hears(booked("sync", "ann/dee", 9))
@@ -589,6 +584,103 @@ test "a tiny step is searched at once, and to the step" {
   long = Request { ..ask("board", "ann", hours(9, 14), 5), length: 3h }
   invitations = desk.report(at(0), :request(long)).instructions
   expect invitations.map(each => each.time.start) == [opening + 1h, opening]
+}
+
+// The board has hold 1, at 9, and ann has accepted it. The sync is offered hold 2, at 10.
+fn thursday_with_a_move(sync_until: Int = 17) -> Negotiator {
+  var desk = thursday_with([booked("sync", "ann cyd", 9, hours(9, sync_until))])
+  expect desk.hears(wants("board", "ann bob", hours(9, 10), 5), monday)
+    == "invite board 9 ann bob; invite sync 10 ann cyd"
+  expect desk.hears(yes(1, "ann"), monday) == ""
+  desk
+}
+
+fn crisis(priority: Int, until: Int = 11) -> Event {
+  wants("crisis", "cyd", hours(10, until), priority)
+}
+
+// It needs both the sync's slot and its new time.
+fn long_crisis(length: Duration) -> Event {
+  window = Span { start: at(9), end: at(9) + length }
+  :request(Request { ..ask("crisis", "cyd", window, 9), length })
+}
+
+const crisis_takes_ten = "release sync 10 ann cyd; invite crisis 10 cyd; invite sync 11 ann cyd"
+
+test "a crisis takes the new time of a move for a lesser meeting, whose answers stand" {
+  var desk = thursday_with_a_move()
+  told = desk.report(at(monday), crisis(9)).instructions
+  expect said(told) == crisis_takes_ten
+  expect told[2].displaces == [] and told[3].moves_from == hours(9, 10)
+
+  for reply in [yes(4, "ann"), yes(4, "cyd")] { expect desk.hears(reply, monday) == "" }
+  expect desk.hears(yes(1, "bob"), monday)
+    == "confirm sync 11 ann cyd; release sync 9 ann cyd; confirm board 9 ann bob"
+}
+
+test "a move keeps its new time from a meeting that matters no more than the one that waits" {
+  var desk = thursday_with_a_move()
+  expect desk.hears(crisis(each(5, 3)), monday) == ""
+}
+
+test "a hold falls if a crisis takes the last time that its move could have" {
+  var desk = thursday_with_a_move(sync_until: 11)
+  expect desk.hears(crisis(9), monday)
+    == "release sync 10 ann cyd; invite crisis 10 cyd; release board 9 ann bob"
+
+  // The sync still has its slot, and the board is still requested.
+  expect desk.hears(:abandon("crisis"), monday)
+    == "release crisis 10 cyd; invite board 9 ann bob; invite sync 10 ann cyd"
+}
+
+test "a crisis that has an open time leaves a move alone" {
+  var desk = thursday_with_a_move()
+  expect desk.hears(crisis(9, until: 12), monday) == "invite crisis 11 cyd"
+}
+
+test "a move ranks with the most important meeting that waits for it" {
+  var desk = thursday_with_a_move()
+  expect desk.hears(wants("audit", "cyd", hours(9, 10), 9), monday) == "invite audit 9 cyd"
+  if each(false, true) {
+    expect desk.hears(crisis(10), monday) == crisis_takes_ten
+  } else {
+    expect desk.hears(crisis(7), monday) == ""
+    expect desk.hears(:abandon("audit"), monday) == "release audit 9 cyd; {crisis_takes_ten}"
+  }
+}
+
+test "a crisis only takes a meeting's slot and its new time if that meeting gets another" {
+  var desk = thursday_with_a_move()
+  told = desk.report(at(monday), long_crisis(2h)).instructions
+  expect said(told) == "release sync 10 ann cyd; invite crisis 9 cyd; invite sync 11 ann cyd"
+  expect told[2].displaces == ["sync"]
+
+  desk = thursday_with_a_move(sync_until: 11)
+  expect desk.hears(long_crisis(2h), monday) == ""
+}
+
+test "a move may pick what a crisis leaves of the time that it had" {
+  var desk = thursday_with_a_move()
+  told = desk.report(at(monday), long_crisis(90m)).instructions
+  expect said(told) == "release sync 10 ann cyd; invite crisis 9 cyd; invite sync 10 ann cyd"
+  expect told[3].time.start == at(10) + 30m
+}
+
+test "a move whose time is taken picks again in the turn of the meeting that waits for it" {
+  (priority, rest) =
+    each((3, "invite sync 10 dee cyd"), (7, "invite chat 10 cyd; invite sync 11 dee cyd"))
+
+  // The chat gets no turn until zoe's calendar is in, and neither does the crisis.
+  var desk = thursday_with([
+    free("ann", hours(9, 11)),
+    booked("sync", "ann/dee cyd", 9),
+    wants("board", "ann bob", hours(9, 10), 5),
+    wants("chat", "zoe cyd", hours(10, 11), priority),
+    wants("crisis", "zoe ann", hours(10, 11), 9),
+  ])
+
+  expect desk.hears(free("zoe", hours(9, 17)), monday)
+    == "release sync 10 ann cyd; invite crisis 10 zoe ann; {rest}"
 }
 
 // Seat n is "an/bn/cn". All of them have a meeting of their own at each hour from 9 to 17, and
