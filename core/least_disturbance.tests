@@ -67,14 +67,27 @@ fn may_be_asked(board: Board, meeting: Meeting, person: Str, time: Span) -> Bool
     and not meeting.refusals.any(each => each.person == person and overlap(each.time, time))
 }
 
+fn waits_for(meeting: Meeting, moving: Meeting) -> Bool {
+  meeting.booking is none and meeting.holds.any(hold => {
+    hold.guests.any(guest => is_booked(moving, guest.person, hold.time))
+  })
+}
+
 fn gives_way(board: Board, other: Meeting, meeting: Meeting, person: Str, time: Span) -> Bool {
-  is_lesser = other.request.priority < meeting.request.priority
-  if is_held(other, person, time) { return is_lesser and other.booking is none }
-  if other.booking is some(slot) and is_on(slot, person, time) {
-    return is_lesser and slot.time.start >= board.now + board.policy.notice
+  var at_stake = List<Int>()
+  if is_held(other, person, time) {
+    at_stake.push(other.request.priority)
+    for each in board.meetings {
+      if waits_for(each, other) { at_stake.push(each.request.priority) }
+    }
   }
 
-  true
+  if other.booking is some(slot) and is_on(slot, person, time) {
+    if slot.time.start < board.now + board.policy.notice { return false }
+    at_stake.push(other.request.priority)
+  }
+
+  at_stake.all(priority => priority < meeting.request.priority)
 }
 
 fn new_time(board: Board, meeting: Meeting, planned: [Proposal]) -> Proposal? {
@@ -86,7 +99,7 @@ fn new_time(board: Board, meeting: Meeting, planned: [Proposal]) -> Proposal? {
       may_be_asked(board, meeting, person, time)
         and not planned.any(each => overlap(each.time, time) and each.people.has(person))
         and not board.meetings.any(other => {
-          is_booked(other, person, time) or is_held(other, person, time)
+          is_booked(other, person, time) or (is_held(other, person, time) and other != meeting)
         })
     })
 
@@ -99,7 +112,8 @@ fn new_time(board: Board, meeting: Meeting, planned: [Proposal]) -> Proposal? {
 fn with_moves(board: Board, proposal: Proposal, displaced: [Meeting]) -> Plan? {
   var plan = Plan { proposal }
   for meeting in displaced.sorted_by(each => each.request.window.end) {
-    if not meeting.holds.is_empty() { continue }
+    loses_its_time = proposal.people.any(person => is_held(meeting, person, proposal.time))
+    if not meeting.holds.is_empty() and not loses_its_time { continue }
     to = try new_time(board, meeting, [proposal] + plan.moves.map(move => move.to))
     plan.moves.push(Move { meeting: meeting.request.id, to })
   }
@@ -317,6 +331,43 @@ test "that holds for 6 to 12 seats, and for more while the effort lasts" {
   scale = each(Scale.full, :over)
   moves = List.filled_by(120, seed => compare_with_model(seed, scale))
   expect moves.count(count => count >= 1) >= 30 and moves.count(count => count >= 4) >= 5
+}
+
+// Sets about half of the booked meetings moving, each for one or two others of any higher priority.
+fn Morning.start_moves(edit self, seed: Int) {
+  var rng = random.new(seed)
+  for position in 0..@meetings.size {
+    request = copy @meetings[position].request
+    slot = @meetings[position].booking?.time else continue
+    if not @meetings[position].has_room() or rng.below(2) == 0 { continue }
+    to = new_time(@board(), @meetings[position], []) else continue
+    _ = @meetings[position].place_hold(1, to.time, to.people, at(0))
+    for seat in request.required.first_items(1 + rng.below(2)) {
+      priority = request.priority + 1 + rng.below(5)
+      id = "waiting {@meetings.size}"
+      var waiting = Meeting.new(Request { ..request, id, priority, required: [seat] }, 1)
+      _ = waiting.place_hold(1, slot, [seat.person], at(0), [request.id])
+      @meetings.insert(@meetings.size - 1, waiting)
+    }
+  }
+}
+
+test "that holds with many moves under way, some of which have to pick again" {
+  set_time_limit(120s)
+  var picked_again = 0
+  for seed in 0..600 {
+    var morning = Morning(seed, if seed % 10 == 0 { :full } else { :small })
+    morning.start_moves(seed)
+    expected = best_by_trying_all(morning.board(), morning.wanted())
+    expect morning.board().best_plan(morning.wanted()) == expected
+
+    plan = expected else continue
+    picked_again += morning.meetings.count(other => {
+      not other.holds.is_empty() and plan.moves.any(move => move.meeting == other.request.id)
+    })
+  }
+
+  expect picked_again >= 50
 }
 
 // Cuts the search short after this much work, and returns the plan that it settles for.

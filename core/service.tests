@@ -86,6 +86,7 @@ pub fn Service.follow(edit self, event: Event, outcome: Outcome) {
   for _, request in @requests {
     @check_meeting(request)
     @check_turn(request, before, outcome)
+    @check_right_of_way(request)
   }
 }
 
@@ -169,12 +170,18 @@ fn Service.may_release(
 
   // Otherwise the whole hold has to fall.
   if @entries.any(other => other.hold == entry.hold) { return false }
+  if dropped.any(other => other.hold == entry.hold) { return true }
+
+  // A move only loses its time to a meeting that's above all those that go on waiting for it.
+  if @is_booked(entry.meeting) {
+    entries = @entries.filter(other => before.any(was => is_same(was, other)))
+    waiting = Service { ..self, entries }.waiting_for(entry.meeting)
+    return waiting.all(id => @invites_above(id, outcome))
+  }
+
   fellows = before.filter(other => other.hold == entry.hold)
   is_displacing = before.any(slot => slot.is_firm and fellows.any(fellow => clash(fellow, slot)))
-  is_displacing
-    or @is_booked(entry.meeting)
-    or dropped.any(other => other.hold == entry.hold)
-    or @invites_above(entry.meeting, outcome)
+  is_displacing or @invites_above(entry.meeting, outcome)
 }
 
 fn Service.invites_above(self, id: Str, outcome: Outcome) -> Bool {
@@ -319,6 +326,18 @@ fn Service.check_turn(self, request: Request, before: [Entry], outcome: Outcome)
   })
 
   entries = @entries.filter(entry => not offers.has(entry)) + freed_later
+  expect Service { ..self, entries }.missed_times(request) == []
+}
+
+// No meeting is left without a hold while only holds that matter less stand in its way.
+fn Service.check_right_of_way(self, request: Request) {
+  if @entries.any(entry => entry.meeting == request.id) { return }
+  entries = @entries.filter(entry => {
+    entry.is_firm
+      or not @outranks(request.id, entry.meeting)
+      or @waiting_for(entry.meeting).any(id => not @outranks(request.id, id))
+  })
+
   expect Service { ..self, entries }.missed_times(request) == []
 }
 
