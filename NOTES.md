@@ -2,8 +2,6 @@
 
 ## Open questions about the spec
 - **Should a request of up to 12 seats ever give up being exact, to answer promptly?** The owner asked for both, and exactness is put first. But when dozens of meetings have to move into barely enough open time, nearly every choice of people has to be tried, and a call can take minutes or more. A step of a minute or less can cost seconds and gigabytes too. A request that finds no room is searched again at every call, and other callers wait. README.md has the measurements. Giving every request the limit that larger ones have, in core/effort.stet, would bound the choices tried, and they might then miss the best one.
-- **May a more important meeting take the new time of a move that's for a lesser one?** It's taken that it may not. So if a sync is moving to 10 for a board, a crisis that needs 10 has to wait until that move is agreed or called off, and expires if its window runs out first. The alternative is to release the move's hold, and have the sync pick again.
-- **Should a move be called off when a way appears that disturbs less, but isn't an open time?** It's taken that it shouldn't, so that the answers so far stand. So a move goes ahead even if the board could now meet by taking a lesser meeting's tentative hold.
 - **Should `Restore` notice a snapshot that was damaged in storage?** It only refuses one that's unreadable or breaks a rule, so a flipped bit can change a time or count as an acceptance. A checksum would catch that, but earlier versions couldn't read the new snapshots.
 
 ## Rules that must always hold
@@ -15,6 +13,7 @@
 6. The library never holds or books anyone for two things at once, except that a hold may lie over a meeting that it has asked to move.
 7. A meeting is only asked to move for a more important one that has no open time, counting the new times of the moves that it alone waits for as open.
 8. When room has to be made, no other workable choice of time and people disturbs less, by the order under "Making room". README.md gives the limit for a request with over 12 seats, or over two delegates for one.
+9. A meeting only ever takes a time from meetings that matter less, counting every meeting that waits for a move.
 
 ## Other rules
 **Choosing times**
@@ -39,13 +38,15 @@
 - A meeting with no holds and no open time takes the time and people that together disturb least: fewest meetings moved, then the lowest priority for the most important one moved, then fewest delegates, then the earliest. A tie that's left goes, seat by seat in the request's order, to the person listed first. It gets just that one hold until another time opens.
 - A meeting that's moved counts once, however many people it frees, and even if it has already been asked to move for another.
 - A choice is workable if each meeting in its way gets a new time, by the rules below.
-- It may take the time from a lesser meeting's tentative hold, which moves nothing, but not from a hold that's the new time of a move.
+- It may take the time from a lesser meeting's tentative hold, or from a move if it's more important than every meeting that waits for that move. Either counts as moving nothing. A move takes nobody's hold.
+- If it takes both a meeting's slot and its new time, the choice is only workable if that meeting gets another. That meeting may use what's left of the time that it loses. Any other hold that the choice would release still counts as taken.
 - Other meetings' holds count as taken, so a move may be proposed while an equal or more important meeting still holds time that it will later release.
 - A meeting is only asked to move if it has an open time in its window, apart from its present slot, and doesn't start within the notice period. It's offered one new time at once, and never displaces another in turn.
 - New times are picked for one meeting after another, earliest window's end first, and then in the order of the seats that they free. So a way to move several at once may be missed.
 - Someone who ignores a request to move isn't asked again to move that meeting.
-- A move that loses its new time picks again in the turn of the most important meeting that waits for it, and only if that meeting still has no open time.
+- A move that loses its new time picks again in the turn of the most important meeting that waits for it, and only if that meeting still has no open time. The holds that wait for it keep their numbers and answers. If it has nowhere to go, they're released before any meeting picks again.
 - A move is called off when an open time appears for the more important meeting, when that meeting's hold falls, or when the meeting that was to move begins. A time that's open anyway is taken before one that a move was holding.
+- A move isn't called off just because a way appears that disturbs less, unless that's an open time.
 
 **Time passing**
 - A hold is released when its time begins. A meeting with no holds expires once its window has no time left that gives notice.

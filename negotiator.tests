@@ -344,11 +344,14 @@ test "a hold whose move has nowhere left to go falls before any meeting picks" {
   _ = desk.hears(free("ann", hours(9, 13)))
   _ = desk.hears(booked("first", "ann", 9, hours(9, 13)))
   _ = desk.hears(booked("second", "ann", 10, hours(9, 13)))
+
+  // The peer picks before the board, but can't take its moves' times.
+  expect desk.hears(wants("peer", "ann zoe", hours(11, 17), 2)) == ""
   expect desk.hears(:request(Request { ..ask("board", "ann", hours(9, 11), 2), length: 2h }))
     == "invite board 9 ann; invite first 11 ann; invite second 12 ann"
-  expect desk.hears(wants("crisis", "ann", hours(11, 17), 3)) == ""
+  expect desk.hears(free("zoe", hours(9, 17))) == ""
   expect desk.hears(free("ann", hours(9, 14), [hours(12, 13)]))
-    == "release second 12 ann; release board 9 ann; release first 11 ann; invite crisis 11 ann"
+    == "release second 12 ann; release board 9 ann; release first 11 ann; invite peer 11 ann zoe"
 }
 
 test "a meeting isn't asked to move if it's as important, has nowhere to go or is about to start" {
@@ -675,7 +678,7 @@ test "a move whose time is taken picks again in the turn of the meeting that wai
     free("ann", hours(9, 11)),
     booked("sync", "ann/dee cyd", 9),
     wants("board", "ann bob", hours(9, 10), 5),
-    wants("chat", "zoe cyd", hours(10, 11), priority),
+    wants("chat", "zoe/cyd", hours(10, 11), priority),
     wants("crisis", "zoe ann", hours(10, 11), 9),
   ])
 

@@ -355,7 +355,7 @@ fn Morning.start_moves(edit self, seed: Int) {
 test "that holds with many moves under way, some of which have to pick again" {
   set_time_limit(120s)
   var picked_again = 0
-  for seed in 0..600 {
+  for seed in 0..900 {
     var morning = Morning(seed, if seed % 10 == 0 { :full } else { :small })
     morning.start_moves(seed)
     expected = best_by_trying_all(morning.board(), morning.wanted())

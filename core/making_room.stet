@@ -6,7 +6,7 @@ part of search
 // A new time for a meeting that's in the way.
 pub data Move { meeting: Text, to: Proposal }
 
-// A time, and a move for each meeting that it displaces and that isn't already moving.
+// A time, and a move for each meeting that it displaces and that would have no new time.
 pub data Plan { proposal: Proposal, moves: List<Move> = [] }
 
 // Who could take each seat at one time, in the request's order.
@@ -274,14 +274,20 @@ fn Board.clearing(
     if commitment.is_booking {
       if not @can_still_move(other) { return none }
       clearing.in_the_way.push(other)
-    } else {
-      // A booked meeting's hold makes room for another, which may be more important than this one.
-      if other.booking is not none { return none }
+    } else if @is_moving_for_no_less_than(other, meeting) {
+      return none
     }
   }
 
   proof a_diary_lists_everything(self, candidate.diary, candidate.person, meeting.request.id)
   clearing
+}
+
+// A move's new time ranks with the most important meeting that waits for it.
+fn Board.is_moving_for_no_less_than(self, other: Meeting, meeting: Meeting) -> Bool {
+  other.booking is not none and @meetings.any(waiting => {
+    waiting.request.priority >= meeting.request.priority and waiting.needs_the_slot_of(other)
+  })
 }
 
 type Attempt = ready(Plan) | stuck(read Meeting)
@@ -302,8 +308,8 @@ fn Board.plan(self, diaries: Map<Str, Diary>, wanted: ProofOnly<Meeting>, draft:
     // Each new time keeps clear of all that's planned, so no two moves clash.
     invariant do_not_clash(moves)
 
-    if not meeting.holds.is_empty() { continue }
-    to = @best_open_in(diaries, meeting, planned) else return :stuck(meeting)
+    if meeting.holds.any(hold => not draft.proposal.bumps(hold)) { continue }
+    to = @new_time(diaries, meeting, planned) else return :stuck(meeting)
     prove every each in planned { not each.clashes(to) }
     prove @is_sound_move(wanted, draft.proposal, Move { meeting: meeting.request.id, to })
     planned.push(to)
@@ -311,4 +317,17 @@ fn Board.plan(self, diaries: Map<Str, Diary>, wanted: ProofOnly<Meeting>, draft:
   }
 
   :ready(Plan { proposal: draft.proposal, moves })
+}
+
+// A meeting that's about to lose its hold may pick what's left of that time.
+fn Board.new_time(
+  self,
+  diaries: Map<Str, Diary>,
+  meeting: Meeting,
+  planned: [Proposal],
+) -> Proposal? {
+  if meeting.holds.is_empty() { return @best_open_in(diaries, meeting, planned) }
+  var bumped = copy meeting
+  _ = bumped.release_holds()
+  @best_open_in(@diaries(bumped), bumped, planned)
 }

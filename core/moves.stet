@@ -54,9 +54,7 @@ fn Negotiator.bump_holds(edit self, proposal: Proposal) -> List<Instruction> {
 
   var releases = List<Instruction>()
   for edit meeting in @meetings {
-    releases += meeting.release_where(hold => {
-      hold.time.overlaps(proposal.time) and proposal.people.any(person => hold.has_guest(person))
-    })
+    releases += meeting.release_where(hold => proposal.bumps(hold))
   }
 
   releases
@@ -165,6 +163,13 @@ fn Negotiator.lost_moves(self, at: Size) -> List<Size> {
       if @meetings[moving].holds.is_empty() { lost.push(moving) }
     }
   }
+
+  lost
+}
+
+fn Negotiator.all_lost_moves(self) -> Set<Size> {
+  var lost = Set<Size>()
+  for at in 0..@meetings.size { lost.extend(@lost_moves(at)) }
 
   lost
 }

@@ -204,52 +204,36 @@ fn Negotiator.stand_ins(self, meeting: Meeting, place: Size, now: Moment) -> Lis
   people
 }
 
-// A move that has lost its time picks again in the turn of the meeting that waits for it.
+// Pursues the meetings in order, until a round places no hold. Time that one releases may suit a
+// more important one. Even time that it takes may help, by changing the new times that the meetings
+// in that one's way would pick.
 fn Negotiator.pursue_all(edit self, order: [Size], now: Moment) -> List<Instruction> {
   proved require is_by_priority(order, @meetings)
   claim @has_negotiated(old self, result) and @is_at_rest(now)
 
   var instructions = @give_up_stuck_moves(order, now)
-  for turn, at in order {
-    invariant is_by_priority(order, @meetings) and are_moves_needed(@meetings)
-    invariant @has_negotiated(old self, instructions)
-
-    if @lost_moves(at).is_empty() { continue }
-    instructions += @pursue_first(turn + 1, order, now)
-    instructions += @tend_moves(at, now)
-  }
-
-  instructions + @pursue_first(order.size, order, now)
-}
-
-// Pursues the first `count` meetings in the order, until a round places no hold. Time that one
-// releases may suit a more important one. Even time that it takes may help, by changing the new
-// times that the meetings in that one's way would pick.
-fn Negotiator.pursue_first(
-  edit self,
-  count: Size,
-  order: [Size],
-  now: Moment,
-) -> List<Instruction> {
-  proved require is_by_priority(order, @meetings) and count <= order.size
-  proved require are_moves_needed(@meetings)
-  claim @has_negotiated(old self, result) and are_moves_needed(@meetings)
-  claim @have_had_their_turn(order[..count], now)
-
-  var instructions = List<Instruction>()
   loop {
     invariant is_by_priority(order, @meetings) and are_moves_needed(@meetings)
     invariant @has_negotiated(old self, instructions)
     decreases (unrest(@meetings, order), room_in(@meetings))
 
+    // A move that has lost its time picks again in the turn of the meeting that waits for it, so
+    // the rounds go no further until it has.
+    stalled = order.find_where(at => not @lost_moves(at).is_empty())
+    count = if stalled is some(turn) { turn + 1 } else { order.size }
     placed = @holds_placed
+    lost = @all_lost_moves()
     instructions += @pursue_until_release(count, order, now)
-    if @holds_placed == placed { return instructions }
-
-    // A round takes no hold from a move that's needed, so there's nothing else to tend.
-    spec before = @meetings
-    instructions += @call_off_needless_moves()
-    proof same_wants_keep_unrest(@meetings, before, order)
+    if @holds_placed == placed {
+      turn = stalled else return instructions
+      instructions += @tend_moves(order[turn], now)
+    } else if lost.has_all(@all_lost_moves()) {
+      spec before = @meetings
+      instructions += @call_off_needless_moves()
+      proof same_wants_keep_unrest(@meetings, before, order)
+    } else {
+      instructions += @give_up_stuck_moves(order, now)
+    }
   }
 }
 

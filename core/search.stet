@@ -34,6 +34,10 @@ pub spec fn Proposal.spares_protected(self, calendars: Map<Text, Calendar>) -> B
   every person in @people { is_unprotected(calendars, person, @time) }
 }
 
+pub fn Proposal.bumps(self, hold: Hold) -> Bool {
+  hold.time.overlaps(@time) and @people.any(person => hold.has_guest(person))
+}
+
 // One person's time. It's worked out once for a search, and serves for the meetings that it moves.
 data Diary { calendar: read Calendar, commitments: List<Commitment> = [], open: List<Span> = [] }
 data Commitment { time: Span, meeting: read Meeting, is_booking: Bool }
