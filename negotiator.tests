@@ -758,3 +758,30 @@ test "a snapshot that would reuse a number, or holds someone twice, is refused" 
 
   expect Negotiator.restore(desk.snapshot()) fails :invalid_snapshot
 }
+
+test "a snapshot is refused if any bit is flipped, it's cut short or a byte is added" {
+  whole = thursday_with_a_move().snapshot()
+  for position in 0..whole.size {
+    expect Negotiator.restore(whole[..position]) fails :invalid_snapshot
+    for bit in 0..8 {
+      var flipped = copy whole
+      flipped[position] ^= u8(1 << bit)
+      expect Negotiator.restore(flipped) fails :invalid_snapshot
+    }
+  }
+
+  for byte in 0..256 {
+    expect Negotiator.restore(whole + [u8(byte)]) fails :invalid_snapshot
+  }
+}
+
+// The last version without a checksum wrote this of the same morning, but with no calendar for dee.
+const snapshot_without_checksum: [u8] = embed "golden/without_checksum.snapshot"
+
+test "a whole snapshot goes on waiting for the same answers, with or without a checksum" {
+  snapshot = each(thursday_with_a_move().snapshot(), copy snapshot_without_checksum)
+  var desk = Negotiator.restore(snapshot)
+  for reply in [yes(2, "ann"), yes(2, "cyd")] { expect desk.hears(reply, monday) == "" }
+  expect desk.hears(yes(1, "bob"), monday)
+    == "confirm sync 10 ann cyd; release sync 9 ann cyd; confirm board 9 ann bob"
+}
