@@ -785,3 +785,36 @@ test "a whole snapshot goes on waiting for the same answers, with or without a c
   expect desk.hears(yes(1, "bob"), monday)
     == "confirm sync 10 ann cyd; release sync 9 ann cyd; confirm board 9 ann bob"
 }
+
+// What storage may do to the bytes between two positions.
+type Damage = dropped | doubled | filled(u8) | replaced(List<u8>) | left_from_an_older_one
+
+fn Damage.done_to(self, whole: [u8], start: Int, end: Int) -> List<u8> {
+  middle: List<u8> = match self {
+    :dropped => []
+    :doubled => concat([whole[start..end], whole[start..end]])
+    :filled(byte) => List.filled(end - start, byte)
+    :replaced(others) => copy others
+    :left_from_an_older_one =>
+      copy snapshot_without_checksum.first_items(end).last_items(end - start)
+  }
+
+  concat([whole[..start], middle, whole[end..]])
+}
+
+test "a snapshot restores just if it's as it was written" (seed: Int, damage: Damage) {
+  var desk = thursday_with_a_move(), rng = random.new(seed)
+  for event in [yes(1, "bob"), yes(2, "cyd"), crisis(9), Event.abandon("board")] {
+    if rng.below(2) == 0 { _ = desk.hears(event, monday) }
+  }
+
+  whole = desk.snapshot()
+  expect Negotiator.restore(whole) == desk
+
+  start = 1 + rng.below(whole.size - 1)
+  end = start + 1 + rng.below(whole.size - start)
+  for (from, to) in [(start, start + 1), (start, end), (0, start), (end, whole.size)] {
+    stored = damage.done_to(whole, from, to)
+    if stored != whole { expect Negotiator.restore(stored) fails :invalid_snapshot }
+  }
+}
