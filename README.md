@@ -66,6 +66,7 @@ func main() {
 - **Carry out instructions in order,** one outcome after another. Each is about one person's calendar entry, which `Meeting`, `Hold` and `Person` identify. An invitation with `MovesFrom` is a request to move.
 - **Expect `ErrNotInvited`** for a reply that crossed with a release. An event that's refused changes nothing.
 - **To survive a restart,** store a `Snapshot` in the same transaction as each outcome's instructions, and `Restore` it.
+- **Expect `ErrInvalidSnapshot`** for a snapshot that was damaged in storage. Each carries its size and a CRC-32, so accidental damage is all but certain to be refused, though deliberate forgery isn't. Snapshots from earlier versions have no checksum. They still restore, and are only checked against the rules, so damage to one may go unnoticed. Earlier versions can't read the new snapshots.
 
 By default a meeting holds up to three times, which start on the half hour and at least an hour ahead. Someone who hasn't answered is reminded twice, a day apart, and a day later counts as having declined. `Policy` changes those numbers. go/types.go documents each field, and NOTES.md has the finer rules.
 
@@ -84,6 +85,7 @@ Proved of every call that returns, whatever came before:
 - No meeting has more holds than the policy allows.
 - A request stays until it's confirmed, abandoned or listed in `Expired`, so none is dropped without a word.
 - An event that's refused changes nothing. Apart from a reply, one is refused just if it has a backward span, a request with nobody in it or whose length doesn't fit its window, an id that's in use, or no such meeting to abandon. The Go wrapper also refuses invalid UTF-8 and times out of range.
+- `Restore` refuses a snapshot from this version if any one byte has changed, it's cut short, or it has bytes added at its end.
 
 It's also proved that every call of `Report` ends, though not how soon. See the two slow cases below.
 
@@ -96,9 +98,10 @@ Only tested, by examples and by random days against a stand-in service:
 - The ranking of open times, which is compared with trying every step.
 - Making room takes the choice that disturbs least. That's compared with trying every step and every choice of people: on random mornings with up to 16 seats and all kinds of times, and on 16 days of whole hours with 12 seats and two delegates for each.
 - Once a large request has used up its work, its plan is workable, and no worse than filling the seats one after another at the window's start or just after a required person's booking. That's tried on the mornings with a small allowance, and on eight days with 40 or 60 seats. The proved rules hold for these plans too.
-- When a request expires, snapshots and all of the Go code.
+- A whole snapshot restores to the same state, an earlier version's still restores, and other kinds of damage are refused.
+- When a request expires, and all of the Go code.
 
-Eight internal assumptions are checked as the library runs. If one failed, `Report` would return `ErrStopped`, and you would restore the last snapshot. `Restore` checks a snapshot against the rules on protected time, clashes, hold numbers and the hold limit. That took 8 ms for 2,600 meetings, and grows with the square of their number. It has no checksum, so keep snapshots where they can't be damaged unnoticed.
+Eight internal assumptions are checked as the library runs. If one failed, `Report` would return `ErrStopped`, and you would restore the last snapshot. `Restore` checks a snapshot against the rules on protected time, clashes, hold numbers and the hold limit. That took 8 ms for 2,600 meetings, and grows with the square of their number.
 
 The tests include a team of 20 with a fully booked quarter, 2,600 meetings and 30 requests that can't be placed. The slowest call there took about 75 ms, or 0.2 s if calendars change under many moves at once. Each call searches again for every meeting that's short of holds, and at least twice if it places one, so the time grows with the number of those.
 

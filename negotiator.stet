@@ -17,6 +17,7 @@ import ./core/hold {
 import ./core/meeting { Meeting }
 import ./core/policy { Policy, ValidPolicy }
 import ./core/request { Request }
+import ./core/sealing { is_damaged, is_sealed, seal, unseal }
 import ./core/search { Board, Proposal }
 import ./core/span { Span }
 
@@ -276,10 +277,17 @@ export fn Negotiator.report(edit self, now: Moment, event: Event) -> Outcome fai
 }
 
 // A negotiation takes days, so it has to outlast the service's restarts.
-export fn Negotiator.snapshot(self) -> List<u8> { bytes.encode(self) }
+export fn Negotiator.snapshot(self) -> List<u8> {
+  claim is_sealed(result)
+
+  seal(bytes.encode(self))
+}
 
 export fn Negotiator.restore(snapshot: [u8]) -> Negotiator fails Problem {
-  bytes.try_decode<Negotiator>(snapshot) else fail :invalid_snapshot
+  claim if is_damaged(snapshot) { fails :invalid_snapshot }
+
+  contents = unseal(snapshot) else fail :invalid_snapshot
+  bytes.try_decode<Negotiator>(contents) else fail :invalid_snapshot
 }
 
 fn Negotiator.board(self, now: Moment, calls_off_moves: Bool = false) -> Board {

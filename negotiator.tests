@@ -756,7 +756,8 @@ test "a snapshot that would reuse a number, or holds someone twice, is refused" 
     desk.meetings.push(other.meetings[1])
   }
 
-  expect Negotiator.restore(desk.snapshot()) fails :invalid_snapshot
+  // That goes for an earlier version's too, which has no checksum.
+  expect Negotiator.restore(each(desk.snapshot(), bytes.encode(desk))) fails :invalid_snapshot
 }
 
 test "a snapshot is refused if any bit is flipped, it's cut short or a byte is added" {

@@ -38,7 +38,8 @@ func New(policy Policy) (*Negotiator, error) {
 	})
 }
 
-// Restore returns the Negotiator that a Snapshot was taken of, with its Policy.
+// Restore returns the Negotiator that a Snapshot was taken of, with its Policy. It refuses a
+// damaged one with ErrInvalidSnapshot.
 func Restore(snapshot []byte) (*Negotiator, error) {
 	input := C.negotiator_Bytes{data: (*C.uint8_t)(unsafe.SliceData(snapshot)), size: C.size_t(len(snapshot))}
 	return open(func(heap *C.negotiator_Heap, result *C.negotiator_NegotiatorOrProblem) status {

@@ -4,6 +4,7 @@ import (
 	"errors"
 	"fmt"
 	"reflect"
+	"slices"
 	"strings"
 	"sync"
 	"testing"
@@ -135,7 +136,9 @@ func TestANegotiationOutlastsARestart(t *testing.T) {
 	expectEqual(t, err, nil)
 	before.Close()
 
-	for _, damaged := range [][]byte{nil, snapshot[:len(snapshot)-1]} {
+	flipped := slices.Clone(snapshot)
+	flipped[len(flipped)/2] ^= 1
+	for _, damaged := range [][]byte{nil, snapshot[:len(snapshot)-1], slices.Concat(snapshot, []byte{0}), flipped} {
 		_, err = Restore(damaged)
 		expectEqual(t, err, ErrInvalidSnapshot)
 	}
