@@ -80,3 +80,30 @@ func TestAFineStepStallsNobody(t *testing.T) {
 		t.Run(step.String(), func(t *testing.T) { expectEqual(t, fineQuarter(step).ask(t), false) })
 	}
 }
+
+func TestNoMixOfSeatsAndStepStallsAnybody(t *testing.T) {
+	steps := []time.Duration{time.Microsecond, time.Second, time.Minute, 30 * time.Minute}
+	for seed := range int64(16) {
+		random := rand.New(rand.NewSource(seed))
+		s := tightWeek(2 + random.Intn(7))
+		s.seed, s.seats, s.group = seed, []int{2, 12, 40, 300}[seed/4], []int{2, 3, 6}[random.Intn(3)]
+		s.open.End = s.open.End.Add(time.Duration(random.Intn(3)-1) * time.Hour)
+
+		// One length is as fine as the step, so every step might matter.
+		s.policy.Step, s.shortBy = steps[seed%4], steps[seed%4]
+		t.Run(fmt.Sprint(s.seats, " seats by ", s.policy.Step), func(t *testing.T) { s.ask(t) })
+	}
+}
+
+// Each chat that loses its hour takes a lesser one's, in a round of its own. The board is more
+// important than all of them, so it has a turn in every round.
+func TestACallWithManyRoundsStallsNobody(t *testing.T) {
+	const chats = 24
+	n, board := tightWeek(8).load(t)
+	promptly(t, n, Availability{Person: "bob", Free: []Span{hours(1, chats+1)}})
+	for priority := range chats {
+		promptly(t, n, ask(fmt.Sprint("chat ", priority), priority-chats, hours(priority, priority+2), bob))
+	}
+	expectEqual(t, len(promptly(t, n, board)), 0)
+	expectEqual(t, len(promptly(t, n, ask("urgent", 0, hours(chats, chats+1), bob))), 2*chats)
+}
