@@ -1,7 +1,7 @@
 # Notes
 
 ## Open questions about the spec
-- **Should a request of up to 12 seats ever give up being exact, to answer promptly?** The owner asked for both, and exactness is put first. But when dozens of meetings have to move into barely enough open time, nearly every choice of people has to be tried, and a call can take minutes or more. A step of a minute or less can cost seconds and gigabytes too. A request that finds no room is searched again at every call, and other callers wait. README.md has the measurements. Giving every request the limit that larger ones have, in core/effort.stet, would bound the choices tried, and they might then miss the best one.
+None.
 
 ## Rules that must always hold
 1. A meeting is confirmed only when every required person, or a delegate approved for them, has accepted that same time.
@@ -11,7 +11,7 @@
 5. A meeting never has more holds than the limit.
 6. The library never holds or books anyone for two things at once, except that a hold may lie over a meeting that it has asked to move.
 7. A meeting is only asked to move for a more important one that has no open time, counting the new times of the moves that it alone waits for as open.
-8. When room has to be made, no other workable choice of time and people disturbs less, by the order under "Making room". README.md gives the limit for a request with over 12 seats, or over two delegates for one.
+8. When room has to be made, no other workable choice of time and people disturbs less, by the order under "Making room". That holds if the search finishes within the limit that README.md gives. The other rules hold however soon it stops.
 9. A meeting only ever takes a time from meetings that matter less, counting every meeting that waits for a move.
 10. A snapshot that's been damaged is refused, and never acted on, unless an earlier version wrote it without a checksum.
 

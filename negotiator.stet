@@ -10,6 +10,7 @@ must only panic explicitly
 import bytes { Bytes }
 import ./core/calendar { Calendar, is_unprotected }
 import ./core/digits { an_earlier_digit_falls, are_digits, no_digit_rises, value_of }
+import ./core/effort { Budget }
 import ./core/hold {
   Entry, Hold, Instruction, net_effect, only_releases, reported_slot, spares_protected, tells_all,
   without_fleeting_invitations,

@@ -69,6 +69,8 @@ pub type Casting {
   start: Moment,
   roles: List<Role>,
   obstacles: List<Obstacle>,
+  // How many choices there are, plus the obstacles of each.
+  pub readonly size: Size = 0,
   // The seats that are filled, in the order that they were.
   filled: List<Size> = [],
   moved: Int = 0,
@@ -143,10 +145,12 @@ pub fn Casting.new(start: Moment, seats: [List<Clearing>]) -> Casting {
       for meeting in clearing.in_the_way {
         number = numbers.get_or_insert(meeting.request.id, casting.obstacles.size)
         if number == casting.obstacles.size { casting.obstacles.push(Obstacle {}) }
+        casting.size += 1
         obstacles.push(number)
         role.obstacles.push_unique(number)
       }
 
+      casting.size += 1
       role.choices.push(Choice {
         is_delegate: clearing.is_delegate,
         top_priority: top_priority(clearing.in_the_way),
@@ -177,7 +181,8 @@ pub fn Casting.next(edit self, best: read Rank?, edit effort: Effort) -> List<Si
     invariant @steps_left() <= (old self).steps_left()
     decreases @steps_left()
 
-    effort.spend_on_seats(@roles.size)
+    effort.spend(:glance, @size)
+    effort.spend(:comparison, @dead_ends.size)
     least_moved = @share_out()
     spare = F64(@quota) - least_moved + rounding
     if not least_moved.is_finite() or @is_in_dead_end() {

@@ -7,8 +7,14 @@ part of search
 // The moments at which each meeting could start, if nothing else moved. It's filled in as needed.
 type Starts = Map<Text, List<Span>>
 
-fn Board.starts_for(self, diaries: Map<Str, Diary>, meeting: Meeting) -> List<Span> {
+fn Board.starts_for(
+  self,
+  diaries: Map<Str, Diary>,
+  meeting: Meeting,
+  edit effort: Effort,
+) -> List<Span> {
   benches = benches_for(diaries, meeting, []) else return []
+  spend_on_benches(edit effort, benches, meeting.refusals.size)
   request = meeting.request
   var starts = request.starts_in([
     Span { start: max(@now + @policy.notice, request.window.start), end: request.window.end },
@@ -22,13 +28,12 @@ fn Board.starts_for(self, diaries: Map<Str, Diary>, meeting: Meeting) -> List<Sp
 }
 
 // Returns each choice of one person whose own meetings can't all find new times.
-fn Board.overbooked_picks(self, lineup: Lineup, starts: Starts) -> List<Pick> {
+fn Board.overbooked_picks(self, lineup: Lineup, starts: Starts, edit effort: Effort) -> List<Pick> {
   var picks = List<Pick>()
   for seat, clearings in lineup.seats {
     for choice, clearing in clearings {
-      if not @too_many(clearing.person, clearing.in_the_way, lineup.time, starts).is_empty() {
-        picks.push(Pick { seat, choice })
-      }
+      ids = @too_many(clearing.person, clearing.in_the_way, lineup.time, starts, edit effort)
+      if not ids.is_empty() { picks.push(Pick { seat, choice }) }
     }
   }
 
@@ -43,12 +48,13 @@ fn Board.dead_end(
   draft: Draft,
   stuck: Meeting,
   starts: Starts,
+  edit effort: Effort,
 ) -> List<Pick> {
   var picks = List<Pick>()
   for seat, choice in choices { picks.push(Pick { seat, choice }) }
 
   for seat in stuck.request.required {
-    ids = @too_many(seat.person, draft.in_the_way, none, starts)
+    ids = @too_many(seat.person, draft.in_the_way, none, starts, edit effort)
     if ids.is_empty() { continue }
     return picks.filter(pick => {
       lineup.clearing(pick.seat, pick.choice).in_the_way.any(other => ids.has(other.request.id))
@@ -67,12 +73,15 @@ fn Board.too_many(
   meetings: [read Meeting],
   busy: Span?,
   starts: Starts,
+  edit effort: Effort,
 ) -> List<Text> {
   var needs = List<Need>()
   for meeting in meetings {
     request = meeting.request
     if not meeting.holds.is_empty() or not request.cannot_do_without(person) { continue }
     var left = starts.get(request.id) else panic("a lineup's meetings have been looked at")
+    effort.spend(:record)
+    effort.spend(:comparison, left.size)
     if busy is some(time) {
       left = without(left, [Span { start: time.start - request.length + 1us, end: time.end }])
     }
@@ -92,6 +101,7 @@ fn Board.too_many(
   for need in needs.sorted_by(need => total(need.room, unit)) {
     ids.push(need.request.id)
     room = merged(room + need.room)
+    effort.spend(:sorting, room.size)
     needed += need.request.length.round_down(unit)
     if needed > total(room, unit) { return ids }
   }

@@ -1,34 +1,52 @@
-// Limits the search for room, for a request that's too large to be sure of the best choice.
+// Limits each search for room. Work is counted and not timed, so that the same events give the same
+// instructions on any machine.
 
 import ./request { Request }
 
-const most_exact_seats = 12
-const most_exact_delegates = 2
+pub type Allowance = Int where 0 <= it <= 1_000_000_000
 
-// Weighing one seat once costs 1, and this much takes about a fifth of a second. It's counted and
-// not timed, so that the same events always give the same instructions.
-const allowance = 10_000_000
-const cost_of_a_move = 300
-
-pub type Allowance = Int where 0 <= it <= allowance
-
-// What's left is none if there's no limit.
-pub type Effort { left: Allowance? }
-
-pub fn Effort.new(request: Request) -> Effort {
-  is_large = request.required.size > most_exact_seats
-    or request.required.any(seat => seat.delegates.size > most_exact_delegates)
-  if is_large { Effort.up_to(allowance) } else { Effort { left: none } }
+// A cost of 1 took about a nanosecond where these were measured.
+pub table Work | cost: Allowance {
+  // Looking at one item of a list.
+  glance       | 1
+  // Comparing two names, or copying a span.
+  comparison   | 4
+  // Sorting or merging one span among others.
+  sorting      | 20
+  // Finding a name in a map.
+  lookup       | 60
+  // Making a record for one person or meeting.
+  record       | 200
+  // Starting on one more time. This is high, so that it limits memory too.
+  lineup       | 10_000
 }
+
+pub type Effort { left: Allowance }
+
+// What one search may spend on each of its jobs.
+pub data Budget {
+  // Working out who could come at each time.
+  times: Effort = Effort.up_to(300_000_000),
+  // Going through the choices of people at those times.
+  choices: Effort = Effort.up_to(300_000_000),
+  // Filling the seats one after another, if there were too many choices.
+  settling: Effort = Effort.up_to(50_000_000),
+}
+
+// With more seats than this, a search that's long seldom finishes at all, so it settles sooner.
+const many_seats = 16
+
+pub fn Budget.new(request: Request) -> Budget {
+  if request.required.size <= many_seats { return Budget {} }
+  Budget { choices: Effort.up_to(120_000_000) }
+}
+
+pub fn Budget.has_run_out(self) -> Bool { @times.is_spent() or @choices.is_spent() }
 
 pub fn Effort.up_to(left: Allowance) -> Effort { Effort { left } }
 
 pub fn Effort.is_spent(self) -> Bool { @left == 0 }
 
-pub fn Effort.spend_on_seats(edit self, count: Size) {
-  if @left is some(left) { @left = max(left - count, 0) }
-}
-
-pub fn Effort.spend_on_moves(edit self, count: Size) {
-  if @left is some(left) { @left = max(left - min(count, left) * cost_of_a_move, 0) }
+pub fn Effort.spend(edit self, work: Work, count: Size = 1) {
+  @left = max(@left - min(count, @left) * work.cost, 0)
 }

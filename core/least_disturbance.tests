@@ -3,7 +3,7 @@
 
 import random
 import ./calendar { Calendar }
-import ./effort { Effort }
+import ./effort { Budget, Effort }
 import ./hold { Hold }
 import ./meeting { Meeting }
 import ./policy { Policy }
@@ -253,7 +253,7 @@ fn Dice.other_meeting(edit self, id: Str) -> Meeting {
   meeting
 }
 
-// How large a morning's request is. The last is too large for the search to promise the best.
+// How large a morning's request is.
 table Scale | least_seats: Int | most_seats: Int | least_people: Int | delegate_tenths: Int {
   small     | 1                | 5               | 3                 | 6
   full      | 6                | 12              | 9                 | 4
@@ -268,6 +268,12 @@ fn Morning.board(self) -> Board {
 }
 
 fn Morning.wanted(self) -> read Meeting { @meetings[@meetings.size - 1] }
+
+fn Morning.best_plan(self) -> Plan? { @best_plan_within(Budget(@wanted().request)) }
+
+fn Morning.best_plan_within(self, take budget: Budget) -> Plan? {
+  @board().best_plan(@wanted(), edit budget)
+}
 
 fn Morning.new(seed: Int, scale: Scale) -> Morning {
   var rng = random.new(seed)
@@ -311,7 +317,7 @@ fn Morning.new(seed: Int, scale: Scale) -> Morning {
 fn compare_with_model(seed: Int, scale: Scale) -> Int {
   morning = Morning(seed, scale)
   expected = best_by_trying_all(morning.board(), morning.wanted())
-  expect morning.board().best_plan(morning.wanted()) == expected
+  expect morning.best_plan() == expected
   expected?.moves.size else 0
 }
 
@@ -359,7 +365,7 @@ test "that holds with many moves under way, some of which have to pick again" {
     var morning = Morning(seed, if seed % 10 == 0 { :full } else { :small })
     morning.start_moves(seed)
     expected = best_by_trying_all(morning.board(), morning.wanted())
-    expect morning.board().best_plan(morning.wanted()) == expected
+    expect morning.best_plan() == expected
 
     plan = expected else continue
     picked_again += morning.meetings.count(other => {
@@ -370,20 +376,23 @@ test "that holds with many moves under way, some of which have to pick again" {
   expect picked_again >= 50
 }
 
+// Checks that it's one of the workable plans, down to each new time. Having none is worst.
+fn Morning.disturbance_of(self, found: Plan?) -> (Int, Int, Int) {
+  plan = found else return (Int.max_value(), 0, 0)
+  board = @board()
+  expect every_step(board, @wanted().request).has(plan.proposal.time)
+  option = every_option(board, @wanted(), plan.proposal.time)
+      .first_where(each => each.proposal == plan.proposal and each.plan(board) == plan)
+    else panic("the model has no such plan")
+  option.disturbance
+}
+
 // Cuts the search short after this much work, and returns the plan that it settles for.
 fn Morning.hurried(self, work: Int) -> Plan? {
   board = @board()
   meeting = @wanted()
-  found = board.best_plan_within(meeting, Effort.up_to(work))
-  var disturbance = (Int.max_value(), 0, 0)
-  if found is some(plan) {
-    // It's one of the workable plans, down to each new time.
-    expect every_step(board, meeting.request).has(plan.proposal.time)
-    option = every_option(board, meeting, plan.proposal.time)
-        .first_where(each => each.proposal == plan.proposal and each.plan(board) == plan)
-      else panic("the model has no such plan")
-    disturbance = option.disturbance
-  }
+  found = @best_plan_within(Budget { choices: Effort.up_to(work) })
+  disturbance = @disturbance_of(found)
 
   // It's no worse than filling the seats one after another.
   for time in fresh_starts(board, meeting) {
@@ -395,7 +404,7 @@ fn Morning.hurried(self, work: Int) -> Plan? {
   found
 }
 
-type Work = Int where 0 <= it <= 5000
+type Work = Int where 0 <= it <= 50_000
 
 test "a search that runs out of effort settles for a plan that works" (seed: Int, work: Work) {
   set_time_limit(120s)
@@ -407,8 +416,8 @@ test "that holds on fixed mornings, some of which get a worse plan than the best
   var settled = 0, worse = 0
   for seed in 0..300 {
     morning = Morning(seed, if seed % 3 == 0 { :full } else { :small })
-    best = morning.board().best_plan(morning.wanted())
-    for work in [0, 30, 600] {
+    best = morning.best_plan()
+    for work in [0, 200, 4000] {
       found = morning.hurried(work)
       if found is not none { settled += 1 }
       if found != best { worse += 1 }
@@ -416,4 +425,29 @@ test "that holds on fixed mornings, some of which get a worse plan than the best
   }
 
   expect settled >= 200 and worse >= 10
+}
+
+test "wherever a search stops its plan works, and it's the best unless the budget ran out" {
+  set_time_limit(120s)
+  var rng = random.new(1), finished = 0, cut_short = 0
+  for seed in 0..600 {
+    var morning = Morning(seed, :small)
+    if seed % 2 == 0 { morning.start_moves(seed) }
+    var budget = Budget {
+      times: Effort.up_to(rng.below(200_000)),
+      choices: Effort.up_to(rng.below(50_000)),
+      settling: Effort.up_to(rng.below(5000)),
+    }
+
+    found = morning.board().best_plan(morning.wanted(), edit budget)
+    _ = morning.disturbance_of(found)
+    if not budget.has_run_out() {
+      expect found == best_by_trying_all(morning.board(), morning.wanted())
+      finished += 1
+    } else if found is not none {
+      cut_short += 1
+    }
+  }
+
+  expect finished >= 50 and cut_short >= 50
 }

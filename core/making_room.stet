@@ -20,14 +20,9 @@ data Trial { lineup: Lineup, casting: Casting, was_stuck: Bool }
 
 data Best { plan: Plan, rank: Rank }
 
-// Returns the workable plan with the lowest `Rank`, unless a large request uses up its `Effort`.
-pub fn Board.best_plan(self, meeting: Meeting) -> Plan? {
-  claim if result is some(plan) { @is_sound_plan(meeting, plan) }
-
-  @best_plan_within(meeting, Effort(meeting.request))
-}
-
-pub fn Board.best_plan_within(self, meeting: Meeting, allowed: Effort) -> Plan? {
+// Returns the workable plan with the lowest `Rank`, or if the budget runs out, the best it has
+// found.
+pub fn Board.best_plan(self, meeting: Meeting, edit budget: Budget) -> Plan? {
   claim if result is some(plan) { @is_sound_plan(meeting, plan) }
 
   diaries = @diaries(meeting)
@@ -35,8 +30,8 @@ pub fn Board.best_plan_within(self, meeting: Meeting, allowed: Effort) -> Plan? 
   var starts = Starts(), seen = Set<Moment>(), trials = List<Trial>()
   for time in @times_from(all_edges(benches), meeting) {
     seen.add(time.start)
-    if @lineup(diaries, meeting, benches, time, edit starts) is some(lineup) {
-      trials.push(@trial(lineup, starts))
+    if @lineup(diaries, meeting, benches, time, edit starts, edit budget.times) is some(lineup) {
+      trials.push(@trial(lineup, starts, edit budget.times))
     }
   }
 
@@ -45,7 +40,7 @@ pub fn Board.best_plan_within(self, meeting: Meeting, allowed: Effort) -> Plan? 
 
   // Looking for new times is the slow part. So each round allows one more move, at every time, and
   // the first round in which anything works is the last.
-  var best: Best? = none, quota: Size = 0, effort = copy allowed
+  var best: Best? = none, quota: Size = 0
   while best is none and not trials.is_empty() and quota <= @meetings.size {
     decreases @meetings.size - quota
     invariant every trial in trials { @is_sound_lineup(meeting, trial.lineup) }
@@ -62,9 +57,11 @@ pub fn Board.best_plan_within(self, meeting: Meeting, allowed: Effort) -> Plan? 
         edit trials[at],
         quota,
         edit best,
-        edit effort,
+        edit budget.choices,
       )
-      if effort.is_spent() { return @settle(diaries, meeting, trials, best) }
+      if budget.choices.is_spent() {
+        return @settle(diaries, meeting, trials, best, edit budget.settling)
+      }
 
       // Until the next edge, a later start has no less in its way. But it may leave room for a
       // meeting that was stuck.
@@ -74,8 +71,9 @@ pub fn Board.best_plan_within(self, meeting: Meeting, allowed: Effort) -> Plan? 
             @policy.step,
           ) is some(time)
           and seen.add(time.start)
-          and @lineup(diaries, meeting, benches, time, edit starts) is some(lineup) {
-        trials.push(@trial(lineup, starts))
+          and @lineup(diaries, meeting, benches, time, edit starts, edit budget.times)
+            is some(lineup) {
+        trials.push(@trial(lineup, starts, edit budget.times))
       }
 
       at += 1
@@ -89,12 +87,13 @@ pub fn Board.best_plan_within(self, meeting: Meeting, allowed: Effort) -> Plan? 
   best?.plan
 }
 
-fn Board.trial(self, take lineup: Lineup, starts: Starts) -> Trial {
+fn Board.trial(self, take lineup: Lineup, starts: Starts, edit effort: Effort) -> Trial {
   from lineup
   claim result.lineup == lineup
 
   var casting = Casting.new(lineup.time.start, lineup.seats)
-  overbooked = @overbooked_picks(lineup, starts)
+  effort.spend(:record, casting.size)
+  overbooked = @overbooked_picks(lineup, starts, edit effort)
   for pick in overbooked { casting.rule_out([pick]) }
 
   Trial { lineup, casting, was_stuck: not overbooked.is_empty() }
@@ -122,11 +121,11 @@ fn Board.run_round(
 
     draft = trial.lineup.draft(picks)
     proof a_draft_is_sound(self, meeting, trial.lineup, draft)
-    effort.spend_on_moves(draft.in_the_way.size)
-    match @plan(diaries, meeting, draft) {
+    effort.spend(:lookup, trial.casting.size)
+    match @plan(diaries, meeting, draft, edit effort) {
       :ready(plan) => best = Best { plan, rank: draft.rank(picks) }
       :stuck(stuck) => {
-        trial.casting.rule_out(@dead_end(trial.lineup, picks, draft, stuck, starts))
+        trial.casting.rule_out(@dead_end(trial.lineup, picks, draft, stuck, starts, edit effort))
         trial.was_stuck = true
       }
     }
@@ -160,7 +159,7 @@ fn all_edges(benches: [Bench]) -> List<Moment> {
   edges
 }
 
-// Returns none if there's a seat that nobody could take.
+// Returns none if there's a seat that nobody could take, or no effort left.
 fn Board.lineup(
   self,
   diaries: Map<Str, Diary>,
@@ -168,18 +167,21 @@ fn Board.lineup(
   benches: [Bench],
   time: Span,
   edit starts: Starts,
+  edit effort: Effort,
 ) -> Lineup? {
   proved require @are_true(diaries, meeting.request.id)
     and are_benches(benches, diaries, meeting, [])
   claim if result is some(lineup) { @is_sound_lineup(meeting, lineup) }
 
+  effort.spend(:lineup)
   var lineup = Lineup { time }
   for bench in benches {
+    if effort.is_spent() { return none }
     var clearings = List<Clearing>()
     for candidate in bench.candidates {
       prove diaries.get(candidate.person) == candidate.diary
-      clearing = @clearing(meeting, bench.seat, candidate, time) else continue
-      if clearing.in_the_way.all(other => @has_a_way(diaries, other, edit starts)) {
+      clearing = @clearing(meeting, bench.seat, candidate, time, edit effort) else continue
+      if clearing.in_the_way.all(other => @has_a_way(diaries, other, edit starts, edit effort)) {
         clearings.push(clearing)
       }
     }
@@ -191,10 +193,16 @@ fn Board.lineup(
   lineup
 }
 
-fn Board.has_a_way(self, diaries: Map<Str, Diary>, meeting: Meeting, edit starts: Starts) -> Bool {
+fn Board.has_a_way(
+  self,
+  diaries: Map<Str, Diary>,
+  meeting: Meeting,
+  edit starts: Starts,
+  edit effort: Effort,
+) -> Bool {
   not meeting.holds.is_empty()
     or not starts
-      .get_or_insert_by(meeting.request.id, () => @starts_for(diaries, meeting))
+      .get_or_insert_by(meeting.request.id, () => @starts_for(diaries, meeting, edit effort))
       .is_empty()
 }
 
@@ -251,10 +259,13 @@ fn Board.clearing(
   seat: Seat,
   candidate: Candidate,
   time: Span,
+  edit effort: Effort,
 ) -> Clearing? {
   proved require candidate.diary.lists_all(candidate.person, @meetings, meeting.request.id)
   claim if result is some(clearing) { @is_sound_clearing(meeting, clearing, time) }
 
+  candidate.spend_on_reading(edit effort)
+  effort.spend(:glance, candidate.diary.commitments.size)
   if not @allows(candidate.person, time) { return none }
   if candidate.closed.any(span => span.overlaps(time)) { return none }
 
@@ -274,8 +285,9 @@ fn Board.clearing(
     if commitment.is_booking {
       if not @can_still_move(other) { return none }
       clearing.in_the_way.push(other)
-    } else if @is_moving_for_no_less_than(other, meeting) {
-      return none
+    } else if other.booking is not none {
+      effort.spend(:glance, @meetings.size)
+      if @is_moving_for_no_less_than(other, meeting) { return none }
     }
   }
 
@@ -285,7 +297,7 @@ fn Board.clearing(
 
 // A move's new time ranks with the most important meeting that waits for it.
 fn Board.is_moving_for_no_less_than(self, other: Meeting, meeting: Meeting) -> Bool {
-  other.booking is not none and @meetings.any(waiting => {
+  @meetings.any(waiting => {
     waiting.request.priority >= meeting.request.priority and waiting.needs_the_slot_of(other)
   })
 }
@@ -293,7 +305,13 @@ fn Board.is_moving_for_no_less_than(self, other: Meeting, meeting: Meeting) -> B
 type Attempt = ready(Plan) | stuck(read Meeting)
 
 // Nobody is asked to move unless every meeting in the way has somewhere open to go.
-fn Board.plan(self, diaries: Map<Str, Diary>, wanted: ProofOnly<Meeting>, draft: Draft) -> Attempt {
+fn Board.plan(
+  self,
+  diaries: Map<Str, Diary>,
+  wanted: ProofOnly<Meeting>,
+  draft: Draft,
+  edit effort: Effort,
+) -> Attempt {
   proved require @are_true(diaries, wanted.request.id) and @is_sound_draft(wanted, draft)
   claim if result is :ready(plan) { @is_sound_plan(wanted, plan) }
   claim if result is :stuck(meeting) { @meetings.has(meeting) }
@@ -309,7 +327,7 @@ fn Board.plan(self, diaries: Map<Str, Diary>, wanted: ProofOnly<Meeting>, draft:
     invariant do_not_clash(moves)
 
     if meeting.holds.any(hold => not draft.proposal.bumps(hold)) { continue }
-    to = @new_time(diaries, meeting, planned) else return :stuck(meeting)
+    to = @new_time(diaries, meeting, planned, edit effort) else return :stuck(meeting)
     prove every each in planned { not each.clashes(to) }
     prove @is_sound_move(wanted, draft.proposal, Move { meeting: meeting.request.id, to })
     planned.push(to)
@@ -325,9 +343,15 @@ fn Board.new_time(
   diaries: Map<Str, Diary>,
   meeting: Meeting,
   planned: [Proposal],
+  edit effort: Effort,
 ) -> Proposal? {
-  if meeting.holds.is_empty() { return @best_open_in(diaries, meeting, planned) }
+  if meeting.holds.is_empty() { return @best_open_in(diaries, meeting, planned, edit effort) }
   var bumped = copy meeting
   _ = bumped.release_holds()
-  @best_open_in(@diaries(bumped), bumped, planned)
+  for _, diary in diaries {
+    effort.spend(:record)
+    effort.spend(:lookup, diary.commitments.size + diary.open.size)
+  }
+
+  @best_open_in(@diaries(bumped), bumped, planned, edit effort)
 }

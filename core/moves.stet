@@ -14,7 +14,8 @@ fn Negotiator.make_room(edit self, at: Size, now: Moment) -> List<Instruction> {
     gets_on(@meetings, old @meetings, at)
   }
 
-  plan = @board(now).best_plan(@meetings[at]) else return []
+  var budget = Budget(@meetings[at].request)
+  plan = @board(now).best_plan(@meetings[at], edit budget) else return []
   var instructions = @bump_holds(plan.proposal)
   spec bumped = @meetings
   prove every move in plan.moves { is_clear_of(bumped, move.to) }

@@ -4,7 +4,7 @@ part making_room, dead_ends, rhythm, settling, search_rules, proofs/search_lemma
 
 import ./calendar { Calendar, is_unprotected }
 import ./casting { Casting, Clearing, Pick, Rank, top_priority }
-import ./effort { Effort }
+import ./effort { Budget, Effort }
 import ./hold { Hold }
 import ./meeting { Meeting }
 import ./policy { ValidPolicy }
@@ -54,7 +54,8 @@ pub fn Board.best_open(self, meeting: Meeting) -> Proposal? {
   claim if result is some(proposal) { @is_open_to(meeting, proposal) }
   claim (result is not none) == @has_open_time(meeting)
 
-  @best_open_in(@diaries(meeting), meeting, [])
+  var uncounted = Effort.up_to(0)
+  @best_open_in(@diaries(meeting), meeting, [], edit uncounted)
 }
 
 // Returns the first person who could take this seat at this time, if that still gives them notice.
@@ -74,12 +75,14 @@ pub fn Board.first_open(self, meeting: Meeting, seat: Seat, time: Span) -> Text?
   candidate.person
 }
 
-// Keeps clear of `planned`, which are holds that are about to be placed.
+// Keeps clear of `planned`, which are holds that are about to be placed. It counts its work, but
+// never stops short.
 fn Board.best_open_in(
   self,
   diaries: Map<Str, Diary>,
   meeting: Meeting,
   planned: [Proposal],
+  edit effort: Effort,
 ) -> Proposal? {
   claim if result is some(proposal) { proposal.spares_protected(@calendars) }
   claim if result is some(proposal) {
@@ -97,7 +100,9 @@ fn Board.best_open_in(
   }
 
   benches = try benches_for(diaries, meeting, planned)
+  spend_on_benches(edit effort, benches, planned.size + meeting.refusals.size)
   edges = open_edges(benches)
+  open_spans = edges.size
   spec tried_edges = edges
   times = @times_from(edges, meeting)
   proof if planned.is_empty()
@@ -112,6 +117,7 @@ fn Board.best_open_in(
       every tried in times[..done] { not @can_seat(benches, tried) }
     }
 
+    effort.spend(:glance, open_spans)
     proposal = @propose_open(benches, time) else continue
     proof a_seated_time_is_open(self, diaries, meeting, benches, planned, time)
     if proposal.stand_ins == 0 { return proposal }
@@ -265,6 +271,22 @@ fn benches_for(diaries: Map<Str, Diary>, meeting: Meeting, planned: [Proposal]) 
   if meeting.request.required.any(seat => not diaries.has(seat.person)) { return none }
   own_times = meeting.kept_times()
   meeting.request.required.map(seat => bench_for(diaries, meeting, seat, own_times, planned))
+}
+
+// Pays for making the benches, where each candidate was looked for in this many names.
+fn spend_on_benches(edit effort: Effort, benches: [Bench], names: Size) {
+  for bench in benches {
+    for candidate in bench.candidates {
+      effort.spend(:record)
+      effort.spend(:comparison, names)
+      effort.spend(:sorting, candidate.diary.open.size)
+    }
+  }
+}
+
+fn Candidate.spend_on_reading(self, edit effort: Effort) {
+  effort.spend(:lookup)
+  effort.spend(:glance, @diary.calendar.free.size + @diary.calendar.protected.size + @closed.size)
 }
 
 // A delegate whose calendar hasn't been reported is left out.

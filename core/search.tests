@@ -91,9 +91,10 @@ fn settled_for(bookings: [(Str, Int)]) -> List<Text>? {
   board = Board { policy: Policy {}, calendars, meetings, now: at(0) }
   diaries = board.diaries(meeting)
   benches = try benches_for(diaries, meeting, [])
-  var starts = Starts()
-  lineup = try board.lineup(diaries, meeting, benches, hours(9, 11), edit starts)
-  board.settle(diaries, meeting, [board.trial(lineup, starts)], none)?.proposal.people
+  var starts = Starts(), budget = Budget {}
+  lineup = try board.lineup(diaries, meeting, benches, hours(9, 11), edit starts, edit budget.times)
+  trial = board.trial(lineup, starts, edit budget.times)
+  board.settle(diaries, meeting, [trial], none, edit budget.settling)?.proposal.people
 }
 
 test "settling counts a shared move once, and turns to a delegate when a move is stuck" {

@@ -1,4 +1,4 @@
-// Makes do with a good plan, once a large request has used up its effort on finding the best.
+// Makes do with a good plan, once a search has used up its effort on finding the best.
 
 part of search
 
@@ -9,25 +9,26 @@ fn Board.settle(
   meeting: Meeting,
   trials: [Trial],
   take found: Best?,
+  edit effort: Effort,
 ) -> Plan? {
   proved require @are_true(diaries, meeting.request.id)
   proved require every trial in trials { @is_sound_lineup(meeting, trial.lineup) }
   proved require if found is some(best) { @is_sound_plan(meeting, best.plan) }
   claim if result is some(plan) { @is_sound_plan(meeting, plan) }
 
-  var best = found, effort = Effort(meeting.request)
+  var best = found
   for trial in trials {
     lineup = trial.lineup
     var pinned = Set<Text>()
     while not effort.is_spent() and lineup.quick_picks(pinned) is some(picks) {
       decreases @meetings.count(other => not pinned.has(other.request.id))
 
+      effort.spend(:lookup, trial.casting.size)
       draft = lineup.draft(picks)
       proof a_draft_is_sound(self, meeting, lineup, draft)
       rank = draft.rank(picks)
       if best is some(other) and other.rank <= rank { break }
-      effort.spend_on_moves(draft.in_the_way.size)
-      match @plan(diaries, proof_only(meeting), draft) {
+      match @plan(diaries, proof_only(meeting), draft, edit effort) {
         :ready(plan) => {
           best = Best { plan, rank }
           break
