@@ -36,6 +36,7 @@ None.
 **Making room**
 - An open time beats making room, even if it needs a delegate.
 - A meeting with no holds and no open time takes the time and people that together disturb least: fewest meetings moved, then the lowest priority for the most important one moved, then fewest delegates, then the earliest. A tie that's left goes, seat by seat in the request's order, to the person listed first. It gets just that one hold until another time opens.
+- If a meeting's search for room reaches its limit with nothing found, it only searches again in that call once the others have nothing left to do. It still takes open times in its own turn.
 - A meeting that's moved counts once, however many people it frees, and even if it has already been asked to move for another.
 - A choice is workable if each meeting in its way gets a new time, by the rules below.
 - It may take the time from a lesser meeting's tentative hold, or from a move if it's more important than every meeting that waits for that move. Either counts as moving nothing. A move takes nobody's hold.

@@ -3,7 +3,13 @@
 
 part of negotiator
 
-fn Negotiator.make_room(edit self, at: Size, now: Moment) -> List<Instruction> {
+// `exhausted` has the positions of the meetings whose searches have run out with nothing found.
+fn Negotiator.make_room(
+  edit self,
+  at: Size,
+  now: Moment,
+  edit exhausted: Set<Size>,
+) -> List<Instruction> {
   proved require at < @meetings.size,
     @meetings[at].holds.is_empty() and @meetings[at].booking is none
   proved require not @board(now).has_open_time(@meetings[at])
@@ -14,8 +20,13 @@ fn Negotiator.make_room(edit self, at: Size, now: Moment) -> List<Instruction> {
     gets_on(@meetings, old @meetings, at)
   }
 
+  if exhausted.has(at) { return [] }
   var budget = Budget(@meetings[at].request)
-  plan = @board(now).best_plan(@meetings[at], edit budget) else return []
+  plan = @board(now).best_plan(@meetings[at], edit budget) else {
+    if budget.has_run_out() { exhausted.add(at) }
+    return []
+  }
+
   var instructions = @bump_holds(plan.proposal)
   spec bumped = @meetings
   prove every move in plan.moves { is_clear_of(bumped, move.to) }

@@ -212,10 +212,13 @@ fn Negotiator.pursue_all(edit self, order: [Size], now: Moment) -> List<Instruct
   claim @has_negotiated(old self, result) and @is_at_rest(now)
 
   var instructions = @give_up_stuck_moves(order, now)
+
+  // A search that runs out would hold up every round, so it's only repeated once the rest are done.
+  var exhausted = Set<Size>()
   loop {
     invariant is_by_priority(order, @meetings) and are_moves_needed(@meetings)
     invariant @has_negotiated(old self, instructions)
-    decreases (unrest(@meetings, order), room_in(@meetings))
+    decreases (unrest(@meetings, order), room_in(@meetings), exhausted.size)
 
     // A move that has lost its time picks again in the turn of the meeting that waits for it, so
     // the rounds go no further until it has.
@@ -223,16 +226,18 @@ fn Negotiator.pursue_all(edit self, order: [Size], now: Moment) -> List<Instruct
     count = if stalled is some(turn) { turn + 1 } else { order.size }
     placed = @holds_placed
     lost = @all_lost_moves()
-    instructions += @pursue_until_release(count, order, now)
-    if @holds_placed == placed {
-      turn = stalled else return instructions
-      instructions += @tend_moves(order[turn], now)
-    } else if lost.has_all(@all_lost_moves()) {
-      spec before = @meetings
+    skips_nobody = exhausted.is_empty()
+    instructions += @pursue_until_release(count, order, now, edit exhausted)
+    if @holds_placed != placed {
+      has_bumped_a_move = not lost.has_all(@all_lost_moves())
       instructions += @call_off_needless_moves()
-      proof same_wants_keep_unrest(@meetings, before, order)
+      if has_bumped_a_move { instructions += @give_up_stuck_moves(order, now) }
+    } else if stalled is some(turn) {
+      instructions += @tend_moves(order[turn], now)
+    } else if skips_nobody {
+      return instructions
     } else {
-      instructions += @give_up_stuck_moves(order, now)
+      exhausted.clear()
     }
   }
 }
@@ -242,6 +247,7 @@ fn Negotiator.pursue_until_release(
   count: Size,
   order: [Size],
   now: Moment,
+  edit exhausted: Set<Size>,
 ) -> List<Instruction> {
   proved require is_by_priority(order, @meetings) and count <= order.size
   claim @has_negotiated(old self, result)
@@ -256,7 +262,7 @@ fn Negotiator.pursue_until_release(
     invariant is_by_priority(order, @meetings)
 
     spec before = @meetings
-    step = @pursue(at, now)
+    step = @pursue(at, now, edit exhausted)
     proof progress_lowers_unrest(@meetings, before, order, turn)
     has_released = step.any(instruction => instruction.action == :release)
     instructions += step
@@ -266,7 +272,12 @@ fn Negotiator.pursue_until_release(
   instructions
 }
 
-fn Negotiator.pursue(edit self, at: Size, now: Moment) -> List<Instruction> {
+fn Negotiator.pursue(
+  edit self,
+  at: Size,
+  now: Moment,
+  edit exhausted: Set<Size>,
+) -> List<Instruction> {
   proved require at < @meetings.size
   claim @has_negotiated(old self, result)
   claim if @holds_placed == old @holds_placed {
@@ -280,7 +291,7 @@ fn Negotiator.pursue(edit self, at: Size, now: Moment) -> List<Instruction> {
   if @meetings[at].is_displacing() { return @stop_displacing(at, now) }
 
   var instructions = @take_open_times(at, now)
-  if @meetings[at].holds.is_empty() { instructions += @make_room(at, now) }
+  if @meetings[at].holds.is_empty() { instructions += @make_room(at, now, edit exhausted) }
   instructions
 }
 
