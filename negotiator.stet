@@ -19,7 +19,7 @@ import ./core/meeting { Meeting }
 import ./core/policy { Policy, ValidPolicy }
 import ./core/request { Request }
 import ./core/sealing { is_damaged, is_sealed, seal, unseal }
-import ./core/search { Board, Proposal }
+import ./core/search { Board, Move, Proposal }
 import ./core/span { Span }
 
 // All of one person's time. `free` counts the library's own holds and meetings as free.

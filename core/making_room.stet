@@ -222,6 +222,7 @@ fn Lineup.draft(self, picks: [Size]) -> Draft {
 fn Draft.add(edit self, clearing: Clearing) {
   from clearing
   claim @proposal.time == old @proposal.time and @includes(clearing)
+  claim if (old self).has_all_displaced() { @has_all_displaced() }
   claim every each: Clearing {
     if (old self).includes(each) { @includes(each) }
   }
@@ -272,7 +273,7 @@ fn Board.clearing(
   var clearing = Clearing { person: candidate.person, is_delegate: candidate.person != seat.person }
   for done, commitment in candidate.diary.commitments {
     invariant every each in candidate.diary.commitments[..done] {
-      each.gives_way(meeting, clearing, time)
+      each.gives_way(self, meeting, clearing, time)
     }
 
     invariant every other in clearing.in_the_way {
@@ -345,6 +346,17 @@ fn Board.new_time(
   planned: [Proposal],
   edit effort: Effort,
 ) -> Proposal? {
+  claim if result is some(to) {
+    to.spares_protected(@calendars)
+      and to.displaces.is_empty()
+      and to.time.has_length()
+      and (meeting.booking is not some(slot) or not slot.time.overlaps(to.time))
+      and every person in to.people {
+        (is_open_in(diaries, person, to.time) or @is_free(person, to.time, meeting.request.id))
+          and not is_planned(planned, person, to.time)
+      }
+  }
+
   if meeting.holds.is_empty() { return @best_open_in(diaries, meeting, planned, edit effort) }
   var bumped = copy meeting
   _ = bumped.release_holds()

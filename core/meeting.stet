@@ -491,10 +491,10 @@ pub fn Meeting.release_hold(edit self, place: Int) -> List<Instruction> {
 
 pub fn Meeting.release_where(edit self, is_unwanted: fn(Hold) -> Bool) -> List<Instruction> {
   claim @holds.size <= old @holds.size
-  claim every hold in @holds { not is_unwanted(hold) }
+  claim every hold in @holds { not is_unwanted(hold) and (old @holds).has(hold) }
   claim (self == old self and result.is_empty()) or any hold in old @holds { is_unwanted(hold) }
   claim every hold in old @holds {
-    if is_unwanted(hold) { tells_all(result, :release, hold) }
+    if is_unwanted(hold) { tells_all(result, :release, hold) } else { @holds.has(hold) }
   }
 
   claim only_releases(result)
@@ -502,7 +502,9 @@ pub fn Meeting.release_where(edit self, is_unwanted: fn(Hold) -> Bool) -> List<I
 
   var releases = List<Instruction>()
   while @holds.find_where(is_unwanted) is some(place) {
-    invariant every hold in old @holds { @holds.has(hold) or tells_all(releases, :release, hold) }
+    invariant every hold in old @holds {
+      @holds.has(hold) or (is_unwanted(hold) and tells_all(releases, :release, hold))
+    }
 
     releases += @release_hold(place)
   }

@@ -20,6 +20,13 @@ fn Negotiator.make_room(
     gets_on(@meetings, old @meetings, at)
   }
 
+  // A hold is only taken from a meeting that matters less, as do all that wait for it to move.
+  claim every position, was in old @meetings {
+    was.holds.is_empty()
+      or @meetings[position] == was
+      or (old self).board(now).may_bump(old @meetings[at], was)
+  }
+
   if exhausted.has(at) { return [] }
   var budget = Budget(@meetings[at].request)
   plan = @board(now).best_plan(@meetings[at], edit budget) else {
@@ -29,7 +36,10 @@ fn Negotiator.make_room(
 
   var instructions = @bump_holds(plan.proposal)
   spec bumped = @meetings
-  prove every move in plan.moves { is_clear_of(bumped, move.to) }
+  prove every move in plan.moves { is_clear_of(bumped, move.to) } by {
+    bumping_clears_a_move(bumped, (old self).board(now), at, plan.proposal, move)
+  }
+
   instructions += @place(at, plan.proposal, now)
   spec placed = @meetings[at]
   for done, move in plan.moves {
@@ -41,12 +51,33 @@ fn Negotiator.make_room(
       position == at or was.is_below(old @meetings[at]) or @meetings[position] == was
     }
 
+    invariant every position, was in bumped { was.holds.is_empty() or @meetings[position] == was }
+    invariant every earlier in plan.moves[..done] {
+      every other in @meetings {
+        other.request.id != earlier.meeting or not other.holds.is_empty()
+      }
+    }
+
     moving = @position_of(move.meeting)
     if not @meetings[moving].holds.is_empty() {
       panic("a plan only moves meetings that have no holds")
     }
 
     instructions += @place(moving, move.to, now)
+  }
+
+  prove every other in @meetings {
+    if plan.proposal.displaces.has(other.request.id) { not other.holds.is_empty() }
+  }
+
+  proof stalls_are_listed(@meetings, at)
+  prove not is_stalled(@meetings[at], @meetings)
+  prove every position, was in old @meetings {
+    if position != at and not was.is_below(old @meetings[at]) {
+      wants_of(@meetings[position], @meetings) <= wants_of(was, old @meetings)
+    }
+  } by {
+    kept_moves_stall_nobody(was, @meetings, old @meetings)
   }
 
   instructions
@@ -56,6 +87,14 @@ fn Negotiator.bump_holds(edit self, proposal: Proposal) -> List<Instruction> {
   claim every at, was in old @meetings { @meetings[at].holds_no_more_than(was) }
   claim every at, was in old @meetings {
     @meetings[at] == was or any person in proposal.people { was.is_held_at(person, proposal.time) }
+  }
+
+  claim every at, was in old @meetings {
+    every hold in was.holds { proposal.bumps(hold) or @meetings[at].holds.has(hold) }
+  }
+
+  claim every at, was in old @meetings {
+    if every hold in was.holds { proposal.bumps(hold) } { @meetings[at].holds.is_empty() }
   }
 
   claim every meeting in @meetings {
@@ -114,7 +153,7 @@ fn Negotiator.still_in_the_way(self, hold: Hold) -> List<Text> {
 // Finds another time for each move that this meeting waits for and that has lost its hold. If one
 // has nowhere to go, the meeting's own hold falls.
 fn Negotiator.tend_moves(edit self, at: Size, now: Moment) -> List<Instruction> {
-  proved require at < @meetings.size
+  proved require at < @meetings.size and wants_of(@meetings[at], @meetings) == 3
 
   // Otherwise a move could take a time that's open to this meeting, or to a more important one.
   proved require @misses_no_time(@meetings[at], now)
@@ -123,12 +162,17 @@ fn Negotiator.tend_moves(edit self, at: Size, now: Moment) -> List<Instruction> 
   }
 
   claim @has_negotiated(old self, result) and are_moves_needed(@meetings)
+  claim gets_on(@meetings, old @meetings, at)
 
   var instructions = List<Instruction>()
 
   // They pick in the same order as in a plan.
   while @lost_moves(at).min_by(lost => @meetings[lost].request.window.end) is some(moving) {
     invariant @has_negotiated(old self, instructions)
+    invariant every position, was in old @meetings {
+      @meetings[position] == was or (was.booking is not none and was.holds.is_empty())
+    }
+
     decreases @meetings.count(meeting => meeting.holds.is_empty())
 
     proposal = @board(now).best_move(@meetings[moving]) else {
@@ -139,22 +183,37 @@ fn Negotiator.tend_moves(edit self, at: Size, now: Moment) -> List<Instruction> 
     instructions += @place(moving, proposal, now)
   }
 
+  prove every position, was in old @meetings {
+    if position != at {
+      wants_of(@meetings[position], @meetings) <= wants_of(was, old @meetings)
+    }
+  } by {
+    kept_moves_stall_nobody(was, @meetings, old @meetings)
+  }
+
+  prove gets_on(@meetings, old @meetings, at)
   instructions + @call_off_needless_moves()
 }
 
 // Releases each hold that waits for a move which has nowhere left to go. The least important goes
 // first, since what it frees may save another.
 fn Negotiator.give_up_stuck_moves(edit self, order: [Size], now: Moment) -> List<Instruction> {
-  proved require every at in order { at < @meetings.size }
+  proved require is_by_priority(order, @meetings)
   claim @has_negotiated(old self, result) and are_moves_needed(@meetings)
+  claim not is_calmer(old @meetings, @meetings, order)
 
   var releases = @call_off_needless_moves()
-  for at in reverse order {
+  proof same_wants_keep_unrest(@meetings, old @meetings, order)
+  for turn, at in reverse order {
     invariant @has_negotiated(old self, releases) and are_moves_needed(@meetings)
+    invariant is_by_priority(order, @meetings) and not is_calmer(old @meetings, @meetings, order)
 
     if @lost_moves(at).any(moving => @board(now).best_move(@meetings[moving]) is none) {
+      spec before = @meetings
       releases += @meetings[at].release_holds()
+      prove gets_on(@meetings, before, at)
       releases += @call_off_needless_moves()
+      proof progress_lowers_unrest(@meetings, before, order, turn)
     }
   }
 
@@ -165,14 +224,33 @@ fn Negotiator.give_up_stuck_moves(edit self, order: [Size], now: Moment) -> List
 fn Negotiator.lost_moves(self, at: Size) -> List<Size> {
   proved require at < @meetings.size
   claim every moving in result {
-    moving < @meetings.size and @meetings[moving].holds.is_empty()
+    moving < @meetings.size
+      and @meetings[moving].holds.is_empty()
+      and @meetings[at].needs_the_slot_of(@meetings[moving])
   }
 
+  claim result.is_empty() == (wants_of(@meetings[at], @meetings) < 3)
+
+  proof stalls_are_listed(@meetings, at)
   var lost = List<Size>()
-  for hold in @meetings[at].holds {
-    for id in hold.displaces {
+  for place, hold in @meetings[at].holds {
+    invariant if lost.is_empty() {
+      every done in @meetings[at].holds[..place] {
+        stall_nothing(done.displaces, @meetings[at], @meetings)
+      }
+    }
+
+    for done, id in hold.displaces {
+      invariant if lost.is_empty() {
+        stall_nothing(hold.displaces[..done], @meetings[at], @meetings)
+          and every each in @meetings[at].holds[..place] {
+            stall_nothing(each.displaces, @meetings[at], @meetings)
+          }
+      }
+
       moving = @position_of(id)
-      if @meetings[moving].holds.is_empty() { lost.push(moving) }
+      other = @meetings[moving]
+      if other.holds.is_empty() and @meetings[at].needs_the_slot_of(other) { lost.push(moving) }
     }
   }
 
@@ -202,6 +280,8 @@ fn Negotiator.call_off_needless_moves(edit self) -> List<Instruction> {
       @meetings[position] == was
         or (was.booking is not none and @meetings[position].holds.is_empty())
     }
+
+    invariant every waiting in old @meetings { keeps_moves_for(waiting, @meetings, old @meetings) }
 
     // Only booked meetings lose holds here, so a move that was needed still is.
     invariant every done in 0..at {

@@ -228,12 +228,15 @@ fn Negotiator.pursue_all(edit self, order: [Size], now: Moment) -> List<Instruct
     lost = @all_lost_moves()
     skips_nobody = exhausted.is_empty()
     instructions += @pursue_until_release(count, order, now, edit exhausted)
+    spec pursued = @meetings
     if @holds_placed != placed {
       has_bumped_a_move = not lost.has_all(@all_lost_moves())
       instructions += @call_off_needless_moves()
+      proof same_wants_keep_unrest(@meetings, pursued, order)
       if has_bumped_a_move { instructions += @give_up_stuck_moves(order, now) }
     } else if stalled is some(turn) {
       instructions += @tend_moves(order[turn], now)
+      proof progress_lowers_unrest(@meetings, pursued, order, turn)
     } else if skips_nobody {
       return instructions
     } else {

@@ -53,20 +53,33 @@ pub spec fn Board.is_open_to(self, meeting: Meeting, proposal: Proposal) -> Bool
     and every person in proposal.people { @is_free(person, proposal.time, meeting.request.id) }
 }
 
-// Whether the plan takes time only from lesser meetings, and its moves clash with nothing.
+// Whether the plan takes time only from lesser meetings, leaves each that it displaces with a new
+// time, and has no move that clashes.
 pub spec fn Board.is_sound_plan(self, meeting: Meeting, plan: Plan) -> Bool {
   @may_take(meeting, plan.proposal)
     and do_not_clash(plan.moves)
-    and every move in plan.moves { @is_sound_move(meeting, plan.proposal, move) }
+    and (every move in plan.moves { @is_sound_move(meeting, plan.proposal, move) })
+    and every id in plan.proposal.displaces { @has_a_new_time(id, plan.proposal, plan.moves) }
+}
+
+pub spec fn Board.has_a_new_time(self, id: Str, proposal: Proposal, moves: [Move]) -> Bool {
+  (any move in moves { move.meeting == id }) or any other in @meetings {
+    other.request.id == id and any hold in other.holds { not proposal.bumps(hold) }
+  }
+}
+
+// Whether the meeting matters more than the other, and than all that wait for the other to move.
+pub spec fn Board.may_bump(self, meeting: Meeting, other: Meeting) -> Bool {
+  other.is_below(meeting) and every waiting in @meetings {
+    if waiting.needs_the_slot_of(other) { waiting.is_below(meeting) }
+  }
 }
 
 pub spec fn Board.may_take(self, meeting: Meeting, proposal: Proposal) -> Bool {
   proposal.spares_protected(@calendars) and every person in proposal.people {
     every other in @meetings {
       if other.request.id != meeting.request.id {
-        (if other.is_held_at(person, proposal.time) {
-          other.is_below(meeting) and other.booking is none
-        })
+        (if other.is_held_at(person, proposal.time) { @may_bump(meeting, other) })
           and (if other.is_booked_at(person, proposal.time) {
             other.is_below(meeting) and proposal.displaces.has(other.request.id)
           })
@@ -79,10 +92,15 @@ pub spec fn Board.is_sound_move(self, meeting: Meeting, proposal: Proposal, move
   move.to.spares_protected(@calendars)
     and move.to.displaces.is_empty()
     and not proposal.clashes(move.to)
-    and (every person in move.to.people { @is_free(person, move.to.time, meeting.request.id) })
+    and (every person in move.to.people {
+      @is_free(person, move.to.time, meeting.request.id)
+        or @is_free(person, move.to.time, move.meeting)
+    })
     and any other in @meetings {
       other.request.id == move.meeting
-        and not other.keeps(move.to.time)
+        and other.booking is some(slot)
+        and not slot.time.overlaps(move.to.time)
+        and (every hold in other.holds { proposal.bumps(hold) })
         and @is_displaced_by(meeting, other, proposal)
     }
 }
@@ -118,6 +136,7 @@ pub spec fn do_not_clash(moves: [Move]) -> Bool {
 
 spec fn Board.is_sound_draft(self, meeting: Meeting, draft: Draft) -> Bool {
   @may_take(meeting, draft.proposal)
+    and draft.has_all_displaced()
     and every other in draft.in_the_way { @is_displaced_by(meeting, other, draft.proposal) }
 }
 
@@ -135,23 +154,38 @@ spec fn Board.is_sound_clearing(self, meeting: Meeting, clearing: Clearing, time
     })
     and every other in @meetings {
       if other.request.id != meeting.request.id {
-        (if other.is_held_at(clearing.person, time) {
-          other.is_below(meeting) and other.booking is none
-        }) and (if other.is_booked_at(clearing.person, time) { clearing.in_the_way.has(other) })
+        (if other.is_held_at(clearing.person, time) { @may_bump(meeting, other) })
+          and (if other.is_booked_at(clearing.person, time) { clearing.in_the_way.has(other) })
       }
     }
 }
 
-spec fn Commitment.gives_way(self, meeting: Meeting, clearing: Clearing, time: Span) -> Bool {
+spec fn Commitment.gives_way(
+  self,
+  board: Board,
+  meeting: Meeting,
+  clearing: Clearing,
+  time: Span,
+) -> Bool {
   if @time.overlaps(time) {
     @meeting.is_below(meeting)
-      and if @is_booking { clearing.in_the_way.has(@meeting) } else { @meeting.booking is none }
+      and if @is_booking {
+        clearing.in_the_way.has(@meeting)
+      } else {
+        board.may_bump(meeting, @meeting)
+      }
   }
 }
 
 spec fn Draft.includes(self, clearing: Clearing) -> Bool {
   @proposal.people.has(clearing.person)
     and every other in clearing.in_the_way { @proposal.displaces.has(other.request.id) }
+}
+
+spec fn Draft.has_all_displaced(self) -> Bool {
+  every id in @proposal.displaces {
+    any other in @in_the_way { other.request.id == id }
+  }
 }
 
 spec fn Lineup.has(self, clearing: Clearing) -> Bool {
@@ -161,6 +195,7 @@ spec fn Lineup.has(self, clearing: Clearing) -> Bool {
 // Whether the draft is made of some of this lineup's clearings.
 spec fn Lineup.leads_to(self, draft: Draft) -> Bool {
   draft.proposal.time == @time
+    and draft.has_all_displaced()
     and (every person in draft.proposal.people {
       any clearing: Clearing {
         @has(clearing) and draft.includes(clearing) and clearing.person == person

@@ -315,3 +315,36 @@ proof fn no_request_is_lost(
     prove advanced[at].booking is none or advanced[at].is_confirmed_by(outcome.instructions)
   }
 }
+
+proof fn bumping_clears_a_move(
+  bumped: [Meeting],
+  board: Board,
+  at: Int,
+  proposal: Proposal,
+  move: Move,
+) {
+  require 0 <= at < board.meetings.size and have_distinct_ids(board.meetings)
+  require board.meetings[at].holds.is_empty() and board.meetings[at].booking is none
+  require not board.calls_off_moves and board.is_sound_move(board.meetings[at], proposal, move)
+  require hold_no_more(bumped, board.meetings) and every position, was in board.meetings {
+    if every hold in was.holds { proposal.bumps(hold) } { bumped[position].holds.is_empty() }
+  }
+
+  claim is_clear_of(bumped, move.to)
+
+  prove every position, other in bumped {
+    if position == at or other.request.id == move.meeting {
+      other.holds.is_empty() and not other.keeps(move.to.time)
+    }
+  }
+
+  prove every position, other in bumped {
+    every person in move.to.people {
+      not other.is_held_at(person, move.to.time) and not other.is_booked_at(person, move.to.time)
+    }
+  } by {
+    prove if other.is_held_at(person, move.to.time) {
+      board.meetings[position].is_held_at(person, move.to.time)
+    }
+  }
+}

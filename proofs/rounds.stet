@@ -1,37 +1,64 @@
-// Why the rounds of `pursue_first` come to an end. A meeting only releases time by getting on, and
+// Why the rounds of `pursue_all` come to an end. A meeting only releases time by getting on, and
 // that only sets back lesser meetings. So their wants, read as the digits of one number from the
 // most important down, make a number that keeps falling. A round that only takes time uses up room
 // for holds.
 
 part of negotiator
 
-// How far a meeting is from having a time that disturbs nobody.
-spec fn wants_of(meeting: Meeting) -> Int {
-  claim 0 <= result <= 2
+// Whether the meeting waits for a move that has no new time.
+spec fn is_stalled(meeting: Meeting, meetings: [Meeting]) -> Bool {
+  any other in meetings { other.holds.is_empty() and meeting.needs_the_slot_of(other) }
+}
+
+spec fn stall_nothing(ids: [Text], meeting: Meeting, meetings: [Meeting]) -> Bool {
+  every other in meetings {
+    not (ids.has(other.request.id) and other.holds.is_empty() and meeting.needs_the_slot_of(other))
+  }
+}
+
+// How far a meeting is from having a time that disturbs nobody. A stalled one may lose its hold.
+spec fn wants_of(meeting: Meeting, meetings: [Meeting]) -> Int {
+  claim 0 <= result <= 3
 
   if meeting.booking is not none { return 0 }
-  if meeting.holds.is_empty() { 2 } else if meeting.is_displacing() { 1 } else { 0 }
+  if meeting.holds.is_empty() { return 2 }
+  if not meeting.is_displacing() { return 0 }
+  if is_stalled(meeting, meetings) { 3 } else { 1 }
 }
 
 spec fn have_same_wants(after: [Meeting], before: [Meeting]) -> Bool {
   after.size == before.size
-    and every at, meeting in after { wants_of(meeting) == wants_of(before[at]) }
+    and every at, meeting in after { wants_of(meeting, after) == wants_of(before[at], before) }
 }
 
 // Whether the meeting at this position wants less, and only lesser ones want more.
 spec fn gets_on(after: [Meeting], before: [Meeting], at: Int) -> Bool {
   after.size == before.size
     and 0 <= at < before.size
-    and wants_of(after[at]) < wants_of(before[at])
+    and wants_of(after[at], after) < wants_of(before[at], before)
     and every position, was in before {
-      was.is_below(before[at]) or wants_of(after[position]) <= wants_of(was)
+      was.is_below(before[at]) or wants_of(after[position], after) <= wants_of(was, before)
     }
+}
+
+// Whether these are the same meetings in the same slots, and no move that `waiting` needs has lost
+// its time.
+spec fn keeps_moves_for(waiting: Meeting, after: [Meeting], before: [Meeting]) -> Bool {
+  after.size == before.size and every at, was in before {
+    after[at].booking == was.booking
+      and if after[at].holds.is_empty() and waiting.needs_the_slot_of(was) { was.holds.is_empty() }
+  }
+}
+
+proof fn kept_moves_stall_nobody(waiting: Meeting, after: [Meeting], before: [Meeting]) {
+  require keeps_moves_for(waiting, after, before)
+  claim if is_stalled(waiting, after) { is_stalled(waiting, before) }
 }
 
 spec fn wants_in(meetings: [Meeting], order: [Size]) -> [Int] {
   claim are_digits(result)
 
-  order.map(at => if meetings.get(at) is some(meeting) { wants_of(meeting) } else { 0 })
+  order.map(at => if meetings.get(at) is some(meeting) { wants_of(meeting, meetings) } else { 0 })
 }
 
 spec fn unrest(meetings: [Meeting], order: [Size]) -> Int {
@@ -68,5 +95,16 @@ proof fn progress_lowers_unrest(after: [Meeting], before: [Meeting], order: [Siz
 
   if gets_on(after, before, order[turn]) {
     an_earlier_digit_falls(wants_in(after, order), wants_in(before, order), turn)
+  }
+}
+
+proof fn stalls_are_listed(meetings: [Meeting], at: Int) {
+  require holds_do_not_clash(meetings) and 0 <= at < meetings.size
+  claim every position, other in meetings {
+    if meetings[at].needs_the_slot_of(other) {
+      any hold in meetings[at].holds { hold.displaces.has(other.request.id) }
+    }
+  } by {
+    holds_are_apart(meetings, at, position)
   }
 }
