@@ -179,7 +179,6 @@ fn Board.lineup(
     if effort.is_spent() { return none }
     var clearings = List<Clearing>()
     for candidate in bench.candidates {
-      prove diaries.get(candidate.person) == candidate.diary
       clearing = @clearing(meeting, bench.seat, candidate, time, edit effort) else continue
       if clearing.in_the_way.all(other => @has_a_way(diaries, other, edit starts, edit effort)) {
         clearings.push(clearing)

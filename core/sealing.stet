@@ -75,7 +75,6 @@ proof fn a_bad_copy_is_not_sealed(stored: [u8], whole: [u8]) {
       crc.crc32_of(0, stored[..end]) != crc.crc32_of(0, whole[..end])
     }
   } by {
-    prove stored[..end] == whole[..end].with_item_at(at, byte)
     crc.crc32_shows_change(0, whole[..end], at, byte)
   }
 }

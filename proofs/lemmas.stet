@@ -331,20 +331,4 @@ proof fn bumping_clears_a_move(
   }
 
   claim is_clear_of(bumped, move.to)
-
-  prove every position, other in bumped {
-    if position == at or other.request.id == move.meeting {
-      other.holds.is_empty() and not other.keeps(move.to.time)
-    }
-  }
-
-  prove every position, other in bumped {
-    every person in move.to.people {
-      not other.is_held_at(person, move.to.time) and not other.is_booked_at(person, move.to.time)
-    }
-  } by {
-    prove if other.is_held_at(person, move.to.time) {
-      board.meetings[position].is_held_at(person, move.to.time)
-    }
-  }
 }
