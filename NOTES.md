@@ -1,7 +1,7 @@
 # Notes
 
 ## Open questions about the spec
-None.
+- **When a request takes both a meeting's slot and its new time, may that meeting move to time that the same request frees by bumping another's hold?** It's taken that it may not, as for any other move in a plan. So the request can go without a hold if that's the only time left.
 
 ## Rules that must always hold
 1. A meeting is confirmed only when every required person, or a delegate approved for them, has accepted that same time.
@@ -36,7 +36,6 @@ None.
 **Making room**
 - An open time beats making room, even if it needs a delegate.
 - A meeting with no holds and no open time takes the time and people that together disturb least: fewest meetings moved, then the lowest priority for the most important one moved, then fewest delegates, then the earliest. A tie that's left goes, seat by seat in the request's order, to the person listed first. It gets just that one hold until another time opens.
-- If a meeting's search for room reaches its limit with nothing found, it only searches again in that call once the others have nothing left to do. It still takes open times in its own turn.
 - A meeting that's moved counts once, however many people it frees, and even if it has already been asked to move for another.
 - A choice is workable if each meeting in its way gets a new time, by the rules below.
 - It may take the time from a lesser meeting's tentative hold, or from a move if it's more important than every meeting that waits for that move. Either counts as moving nothing. A move takes nobody's hold.
@@ -48,6 +47,7 @@ None.
 - A move that loses its new time picks again in the turn of the most important meeting that waits for it, and only if that meeting still has no open time. The holds that wait for it keep their numbers and answers. If it has nowhere to go, they're released before any meeting picks again.
 - A move is called off when an open time appears for the more important meeting, when that meeting's hold falls, or when the meeting that was to move begins. A time that's open anyway is taken before one that a move was holding.
 - A move isn't called off just because a way appears that disturbs less, unless that's an open time.
+- If a meeting's search for room reaches its limit with nothing found, it only searches again in that call once the others have nothing left to do. It still takes open times in its own turn.
 
 **Time passing**
 - A hold is released when its time begins. A meeting with no holds expires once its window has no time left that gives notice.

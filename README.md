@@ -70,10 +70,19 @@ func main() {
 
 By default a meeting holds up to three times, which start on the half hour and at least an hour ahead. Someone who hasn't answered is reminded twice, a day apart, and a day later counts as having declined. `Policy` changes those numbers. go/types.go documents each field, and NOTES.md has the finer rules.
 
-When nothing is open, the library takes the time and people that disturb least, in the order that NOTES.md gives. **That's exact for up to 12 seats with up to two delegates each.** A larger request gets the same search, but only for a fixed amount of work, which takes a few tenths of a second. If that runs out, its seats are filled one after another, so it may disturb more than it had to, or miss a way to make room.
+## The limit on making room
+When nothing is open, the library takes the time and people that disturb least, in the order that NOTES.md gives. **Every such search has a limit on its work, and is exact if it finishes within that.** Work is counted and not timed, so the same events give the same instructions on any machine. A unit is about one look at an item in a list, and core/effort.stet has the costs.
+
+| Job | Limit, in units | Took about | Beyond the limit |
+|-|-|-|-|
+| Working out who could come at each start | 300 million | 0.2 s | No more starts are tried. Those just after someone becomes free go first, from the earliest on, and then the steps between them. |
+| Going through the choices of people | 300 million, or 120 million for over 16 seats | 0.3 to 0.4 s, or 0.1 s | The seats are filled one after another instead. |
+| Filling the seats one after another | 50 million | Under 0.1 s | The best workable choice so far is taken, or none. |
+
+So beyond the limit, a request may disturb more than it had to, or get no hold though there's a way to make room. It never misses an open time. It's searched again at each call, with the same result until something changes. Fewer delegates, a narrower window or a coarser `Step` leave less to try.
 
 ## What's proved, and what's only tested
-Proved of every call that returns, whatever came before:
+Proved of every call that returns, whatever came before and however soon a search stops:
 - No invitation, reminder or confirmation is for time that its person had protected, as last reported.
 - A confirmation is only issued for a hold that each required person, or an approved delegate, has accepted. Only that person's `Accept`, with that hold's number, counts as accepting, and their `Decline` takes it back. An `Existing` meeting is taken as accepted.
 - No number is ever given to a second hold. A reply is taken if its person is on the tentative hold that it names, and refused if they're on neither that hold nor a booking with its number.
@@ -82,31 +91,35 @@ Proved of every call that returns, whatever came before:
 - A booked meeting keeps its slot until it ends or is abandoned, or until the one outcome that confirms both its new time and a more important meeting in its place.
 - Nobody is held for two things at once, apart from a hold over the slot of a lesser meeting. A booking that the library makes clashes with no other. An `Existing` meeting that's reported later may still clash with it.
 - After each call, a meeting that's asked to move is in the way of a more important one that has no open time. And an unbooked meeting has no open time left, if it has room for another hold or is waiting for a move. "Open" goes by the free time and the refusals that the library has recorded. Other meetings' holds count as taken, apart from the new time of a move that only this meeting is waiting for.
+- Making room only takes a hold from a less important meeting, and a move's new time only if every meeting that waits for that move is less important too.
 - No meeting has more holds than the policy allows.
 - A request stays until it's confirmed, abandoned or listed in `Expired`, so none is dropped without a word.
 - An event that's refused changes nothing. Apart from a reply, one is refused just if it has a backward span, a request with nobody in it or whose length doesn't fit its window, an id that's in use, or no such meeting to abandon. The Go wrapper also refuses invalid UTF-8 and times out of range.
 - `Restore` refuses a snapshot from this version if any one byte has changed, it's cut short, or it has bytes added at its end.
 
-It's also proved that every call of `Report` ends, though not how soon. See the two slow cases below.
+It's also proved that every call of `Report` ends, though not how soon. That's only measured, below.
 
 Only tested, by examples and by random days against a stand-in service:
 - The order of an outcome's instructions, and their `Displaces` and `MovesFrom`.
 - Free time, refusals and `Existing` slots are recorded as reported, each hold has its meeting's length and fits its window, and each invitation gives the policy's notice.
 - A more important meeting picks before a lesser one's move does, and a call leaves nothing for the next to do at the same moment.
+- A request with no hold does take a time that only lesser holds and moves have. A move that loses its time picks again, and the holds that wait for it keep their numbers and answers.
 - A meeting that's agreed gets confirmed, each meeting in a hold's way is offered a new time, and a hold that has no part in a move isn't released without a reason.
 - Reminders and lapses come when they're due, and no sooner. The service keeps each guest's clock, and checks that after every call.
 - The ranking of open times, which is compared with trying every step.
-- Making room takes the choice that disturbs least. That's compared with trying every step and every choice of people: on random mornings with up to 16 seats and all kinds of times, and on 16 days of whole hours with 12 seats and two delegates for each.
-- Once a large request has used up its work, its plan is workable, and no worse than filling the seats one after another at the window's start or just after a required person's booking. That's tried on the mornings with a small allowance, and on eight days with 40 or 60 seats. The proved rules hold for these plans too.
+- Within its limit, making room takes the choice that disturbs least. That's compared with trying every step and every choice of people: on random mornings with up to 16 seats and all kinds of times, and on 16 days of whole hours with 12 seats and two delegates for each.
+- Wherever a search stops, its plan is workable. If only the choices of people were too many, it's no worse than filling the seats one after another at the window's start or just after a required person's booking. That's tried on the mornings with small allowances, and on eight days with 40 or 60 seats.
 - A whole snapshot restores to the same state, an earlier version's still restores, and other kinds of damage are refused.
 - When a request expires, and all of the Go code.
 
 Eight internal assumptions are checked as the library runs. If one failed, `Report` would return `ErrStopped`, and you would restore the last snapshot. `Restore` checks a snapshot against the rules on protected time, clashes, hold numbers and the hold limit. That took 8 ms for 2,600 meetings, and grows with the square of their number.
 
-The tests include a team of 20 with a fully booked quarter, 2,600 meetings and 30 requests that can't be placed. The slowest call there took about 75 ms, or 0.2 s if calendars change under many moves at once. Each call searches again for every meeting that's short of holds, and at least twice if it places one, so the time grows with the number of those.
+The tests include a team of 20 with a fully booked quarter, 2,600 meetings and 30 requests that can't be placed. The slowest call there took about 75 ms, or 0.2 s if calendars change under many moves at once. Each call searches again for every meeting that's short of holds, and at least twice if it places one, so the time grows with the number of those. A search that reached its limit and found nothing is only repeated once the other meetings are done.
 
-Making room for 12 seats with two delegates each, in a fully booked quarter, took under 0.1 s for a meeting of an hour or two, and under 0.3 s for half a day or a whole one. Requests of up to 60 seats took under 0.7 s.
+Making room for 12 seats with two delegates each, in a fully booked quarter, took under 0.1 s for a meeting of an hour or two, and under 0.5 s for half a day or a whole one. Requests of up to 60 seats took under 0.7 s.
 
-**Two things are slow.** One is a kind of request, because being exact means trying nearly every choice: a long meeting with many delegates, where dozens of meetings could each move but barely fit together. With 36 people booked solid in groups of four, windows that end at different times, and only as many open hours as the new meeting lasts, a five-hour meeting took under 2 s, a six-hour one from 9 s to over 90 s, and an eight-hour one over 90 s. Fewer delegates or a narrower window leave less to try.
+Two kinds of 12-seat request reach the limit. One is a long meeting with many delegates, where dozens of meetings could each move but barely fit together. With 36 people booked solid in groups of four, windows that end on different days, and only as many open hours as the new meeting lasts, requests for five, six and eight hours each took 0.3 s and got no hold. With no limit, the five-hour ones that were cut short found room in 1 to 4 s. A call that also placed 24 other meetings took 0.65 s.
 
-The other is a fine `Step`, if some meeting's length is just as fine, since each step may then have to be tried. With one 59-minute meeting and a step of a minute, a 12-seat request that found no room in that quarter took 1.3 s and 400 MB at every call. At ten seconds, that was 8 s and 2 GB. A step of five minutes took 0.3 s.
+The other has a fine `Step`, and some meeting whose length is just as fine, since each step may then have to be tried. With one 59-minute meeting, a request that found no room in the packed quarter took 0.2 s, and the process about 60 MB, whether the step was a minute, ten seconds or a microsecond.
+
+The limit is for each search, so several such requests add up, at every call until they're placed, abandoned or expire.
