@@ -153,7 +153,7 @@ fn Negotiator.still_in_the_way(self, hold: Hold) -> List<Text> {
 // Finds another time for each move that this meeting waits for and that has lost its hold. If one
 // has nowhere to go, the meeting's own hold falls.
 fn Negotiator.tend_moves(edit self, at: Size, now: Moment) -> List<Instruction> {
-  proved require at < @meetings.size and wants_of(@meetings[at], @meetings) == 3
+  proved require at < @meetings.size and is_stalled(@meetings[at], @meetings)
 
   // Otherwise a move could take a time that's open to this meeting, or to a more important one.
   proved require @misses_no_time(@meetings[at], now)
@@ -164,6 +164,7 @@ fn Negotiator.tend_moves(edit self, at: Size, now: Moment) -> List<Instruction> 
   claim @has_negotiated(old self, result) and are_moves_needed(@meetings)
   claim gets_on(@meetings, old @meetings, at)
 
+  proof stalls_are_listed(@meetings, at)
   var instructions = List<Instruction>()
 
   // They pick in the same order as in a plan.
@@ -229,7 +230,7 @@ fn Negotiator.lost_moves(self, at: Size) -> List<Size> {
       and @meetings[at].needs_the_slot_of(@meetings[moving])
   }
 
-  claim result.is_empty() == (wants_of(@meetings[at], @meetings) < 3)
+  claim result.is_empty() != is_stalled(@meetings[at], @meetings)
 
   proof stalls_are_listed(@meetings, at)
   var lost = List<Size>()
