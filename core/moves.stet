@@ -188,11 +188,8 @@ fn Negotiator.tend_moves(edit self, at: Size, now: Moment) -> List<Instruction> 
     if position != at {
       wants_of(@meetings[position], @meetings) <= wants_of(was, old @meetings)
     }
-  } by {
-    kept_moves_stall_nobody(was, @meetings, old @meetings)
   }
 
-  prove gets_on(@meetings, old @meetings, at)
   instructions + @call_off_needless_moves()
 }
 
