@@ -1,36 +1,40 @@
 # Notes
 
 ## Open questions about the spec
-- **When a request takes both a meeting's slot and its new time, may that meeting move to time that the same request frees by bumping another's hold?** It's taken that it may not, as for any other move in a plan. So the request can go without a hold if that's the only time left.
+- **Does a short meeting keep a new time that it was asked to move to, once nobody waits for its slot?** The ticket says so of one from before it became short. It's taken that any such hold stands, as a hold for an open time does, so its answers aren't lost. By rule 7, the one meeting that waits for it may still take that time for itself.
+- **Does ignoring a request to move still count once the meeting has become a request again?** It's taken that it does, so that person isn't asked for any time in its window. Without a delegate the meeting then expires, unless it's abandoned and requested afresh.
 
 ## Rules that must always hold
-1. A meeting is confirmed only when every required person, or a delegate approved for them, has accepted that same time.
+1. A meeting is confirmed only when every required person, or a delegate approved for them, has accepted that same time. Those who stay in a short meeting's slot have accepted it already.
 2. Confirming or abandoning a meeting leaves none of its other holds on anyone's calendar.
-3. A meeting that's asked to move keeps its slot until its replacement is agreed. That means both its new time and the meeting that takes its slot, and the two changes are made in one step.
+3. A meeting that's asked to move keeps its slot until its replacement is agreed. That means both its new time and the meeting that takes its slot, and the two changes are made in one step. A short meeting goes by rule 12 instead.
 4. Nobody is offered time that they have protected. Protected time is each person's own, so a delegate may stand in at a time that's protected for the required person.
-5. A meeting never has more holds than the limit.
+5. A meeting never has more holds than the limit, and one that has a slot has one at most.
 6. The library never holds or books anyone for two things at once, except that a hold may lie over a meeting that it has asked to move.
-7. A meeting is only asked to move for a more important one that has no open time, counting the new times of the moves that it alone waits for as open.
+7. A meeting is only asked to move for a more important one that has no open time, counting the new times of the moves that it alone waits for as open. For a short meeting, stand-ins for its slot count as an open time.
 8. When room has to be made, no other workable choice of time and people disturbs less, by the order under "Making room". That holds if the search finishes within the limit that README.md gives. The other rules hold however soon it stops.
 9. A meeting only ever takes a time from meetings that matter less, counting every meeting that waits for a move.
 10. A snapshot that's been damaged is refused, and never acted on, unless an earlier version wrote it without a checksum.
+11. A meeting that someone left is never lost without a word. It stays in `Short` until each seat has someone who accepted its time, it's abandoned, or it becomes a request.
+12. Those who stay keep the slot until a new time is agreed, the slot begins, or the meeting is abandoned.
+13. Whoever withdraws is never asked back to that meeting at an overlapping time.
 
 ## Other rules
 **Choosing times**
 - Open times are ranked by fewest delegates, and then by earliest start. A meeting's holds don't overlap each other.
 - A higher priority picks first, and then the meeting that was reported first.
-- Nothing is offered until each required person's availability has been reported, even if it's empty. A delegate with none reported isn't asked.
+- No time is picked until each required person's availability has been reported, even if it's empty. Stand-ins for a slot don't wait for that. A delegate with none reported isn't asked.
 - One person may fill two seats, if the request approves them for both. That includes a required person who is also someone's delegate.
 - Starts are multiples of the step in UTC. The library knows no time zones or working hours, so those go in the free time.
 - Names and meeting ids are compared exactly.
 
 **Replies**
 - If someone declines, stays silent or stops being free, the first of that seat's people who is free is asked for the same time, and the other answers stand. Someone whose meeting is still waiting to move doesn't count as free. If there's nobody, or the time no longer gives notice, the hold is released. Nobody more is asked if someone who's already on the hold is approved for that seat.
-- Stand-ins are found before any meeting picks a new time, for the most important meeting first. Someone who is on another hold doesn't count as free, even if that hold falls later in the same call.
+- Stand-ins for a hold are found before any meeting picks a new time, for the most important meeting first. Someone who is on another hold doesn't count as free, even if that hold falls later in the same call.
 - A hold that has fallen may be offered again for the same time, even in the same call. It has a new number, and everyone has to answer again.
 - Someone who declined or ignored a time is never offered one that overlaps it, for that meeting. To start afresh, abandon the meeting and request it again.
 - A person can decline after accepting, until the meeting is confirmed. A repeated acceptance does nothing.
-- A confirmed meeting stays if someone withdraws from it or protects its time, and the withdrawal is refused with an error. Calling it off is left to the service.
+- A confirmed meeting stays if someone declines it or protects its time, and the decline is refused with an error. Only `Withdraw` takes them out of it.
 - Only someone who was invited to a hold can answer it, and everyone who is on it has to accept. The first hold to be agreed wins, even if it has more delegates than another.
 
 **Making room**
@@ -39,7 +43,7 @@
 - A meeting that's moved counts once, however many people it frees, and even if it has already been asked to move for another.
 - A choice is workable if each meeting in its way gets a new time, by the rules below.
 - It may take the time from a lesser meeting's tentative hold, or from a move if it's more important than every meeting that waits for that move. Either counts as moving nothing. A move takes nobody's hold.
-- If it takes both a meeting's slot and its new time, the choice is only workable if that meeting gets another. That meeting may use what's left of the time that it loses. Any other hold that the choice would release still counts as taken.
+- If it takes both a meeting's slot and its new time, the choice is only workable if that meeting gets another. That meeting may use what's left of the time that it loses. Any other hold that the choice would release still counts as taken, for every move in a plan.
 - Other meetings' holds count as taken, so a move may be proposed while an equal or more important meeting still holds time that it will later release.
 - A meeting is only asked to move if it has an open time in its window, apart from its present slot, and doesn't start within the notice period. It's offered one new time at once, and never displaces another in turn.
 - New times are picked for one meeting after another, earliest window's end first, and then in the order of the seats that they free. So a way to move several at once may be missed.
@@ -48,6 +52,19 @@
 - A move is called off when an open time appears for the more important meeting, when that meeting's hold falls, or when the meeting that was to move begins. A time that's open anyway is taken before one that a move was holding.
 - A move isn't called off just because a way appears that disturbs less, unless that's an open time.
 - If a meeting's search for room reaches its limit with nothing found, it only searches again in that call once the others have nothing left to do. It still takes open times in its own turn.
+
+**Withdrawing and rescues**
+- Someone who is booked for a meeting may withdraw until it begins. They're released from the slot, and count as having declined that time. Their answer on a hold for another time stands.
+- The meeting is then short, unless those who remain are approved for every seat. It's short even if nobody remains.
+- A short meeting is pursued in the turn of its priority. It takes stand-ins for its slot, or else the best open time that doesn't overlap its slot, or else makes room at such a time. When its hold falls, it starts again from the stand-ins.
+- Stand-ins are only asked if each empty seat has one and the slot gives notice. They're chosen and replaced as on any hold, so they take nobody's hold and move nothing. A further withdrawal adds a seat for them to fill.
+- Only the stand-ins are invited and confirmed, under one new number and without `MovesFrom`. Later instructions and replies carry the number that each person was booked under.
+- A new time has `MovesFrom`, and everyone answers afresh, as for a request. It may be offered even when the slot is too near to give notice. It's confirmed, and the slot released, once it's agreed along with any moves that it needs.
+- A hold that displaces nothing stands even if a stand-in becomes free. One that displaces others gives way to stand-ins or an open time.
+- A meeting that a rescue moves can't have the slot's people at the slot's time, since they keep it until the end.
+- A more important meeting may take a short meeting's hold, as any other, or ask it to move if it has or holds an open time.
+- While one waits for its slot, a short meeting is an ordinary move. It loses a hold for stand-ins or one that displaces others, and whoever ignores its new time has ignored a request to move. But it's confirmed as soon as its new time is agreed.
+- If the slot begins while it's short, the next call releases the slot and any stand-ins, however late that is. The meeting goes on as a request. A hold for a new time keeps its number and answers.
 
 **Time passing**
 - A hold is released when its time begins. A meeting with no holds expires once its window has no time left that gives notice.
