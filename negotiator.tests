@@ -1,5 +1,5 @@
 import random
-import ./core/samples { ask, said }
+import ./core/samples { ask, booked, free, no, said, wants, yes }
 import ./core/times { at, hours }
 
 // Everyone is free from 9 to 17.
@@ -15,27 +15,6 @@ fn office(max_holds: Int = 2, patience: Duration = 24h) -> Negotiator {
 fn Negotiator.hears(edit self, event: Event, hour: Int = 0) -> Text {
   said(@report(at(hour), event).instructions)
 }
-
-fn free(person: Str, span: Span, protected: [Span] = []) -> Event {
-  :availability(Availability { person, free: [span], protected })
-}
-
-fn wants(id: Str, people: Str, window: Span = hours(9, 17), priority: Int = 1) -> Event {
-  :request(ask(id, people, window, priority))
-}
-
-fn booked(
-  id: Str,
-  people: Str,
-  hour: Int,
-  window: Span = hours(9, 17),
-  priority: Int = 1,
-) -> Event {
-  :existing(Existing { request: ask(id, people, window, priority), start: at(hour) })
-}
-
-fn yes(hold: Int, person: Str) -> Event { :reply(Reply { hold, person, answer: :accept }) }
-fn no(hold: Int, person: Str) -> Event { :reply(Reply { hold, person, answer: :decline }) }
 
 test "the first time that everyone accepts is confirmed, and the other is released" {
   var desk = office()

@@ -1,9 +1,10 @@
-// Short ways for tests to write requests and to read instructions.
+// Short ways for tests to write events and to read instructions.
 
+import /negotiator { Availability, Event, Existing, Reply }
 import ./hold { Instruction }
 import ./request { Request, Seat }
 import ./span { Span }
-import ./times { at }
+import ./times { at, hours }
 
 // Asks for one hour. `people` is like "ann/dee bob", where dee is ann's delegate.
 pub fn ask(id: Str, people: Str, window: Span, priority: Int = 1) -> Request {
@@ -14,6 +15,27 @@ pub fn ask(id: Str, people: Str, window: Span, priority: Int = 1) -> Request {
 
   Request { id, priority, length: 1h, window, required }
 }
+
+pub fn free(person: Str, span: Span, protected: [Span] = []) -> Event {
+  :availability(Availability { person, free: [span], protected })
+}
+
+pub fn wants(id: Str, people: Str, window: Span = hours(9, 17), priority: Int = 1) -> Event {
+  :request(ask(id, people, window, priority))
+}
+
+pub fn booked(
+  id: Str,
+  people: Str,
+  hour: Int,
+  window: Span = hours(9, 17),
+  priority: Int = 1,
+) -> Event {
+  :existing(Existing { request: ask(id, people, window, priority), start: at(hour) })
+}
+
+pub fn yes(hold: Int, person: Str) -> Event { :reply(Reply { hold, person, answer: :accept }) }
+pub fn no(hold: Int, person: Str) -> Event { :reply(Reply { hold, person, answer: :decline }) }
 
 // Lists instructions as in "invite board 9 ann bob; release sync 10 cy", with each one's hour.
 pub fn said(instructions: [Instruction]) -> Text {
