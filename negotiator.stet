@@ -31,12 +31,16 @@ pub data Existing { request: Request, start: Moment }
 pub type Answer = accept | decline
 pub data Reply { hold: Int, person: Text, answer: Answer }
 
+// Someone who is booked for the meeting with this id, and drops out of it.
+pub data Withdrawal { meeting: Text, person: Text }
+
 pub type Event =
   // Replaces what was last reported of this person.
   | availability(Availability)
   | request(Request)
   | existing(Existing)
   | reply(Reply)
+  | withdraw(Withdrawal)
   // Gives up the meeting with this id, whether or not it's confirmed.
   | abandon(Text)
   // Only time has passed.
@@ -47,6 +51,8 @@ pub data Outcome {
   instructions: List<Instruction>,
   // The ids of the meetings that were given up because their windows ran out.
   expired: List<Text>,
+  // The ids of the meetings that have an empty seat in their slot, in the order reported.
+  short: List<Text>,
 }
 
 pub type Problem =
@@ -57,6 +63,7 @@ pub type Problem =
   | unknown_meeting
   | not_invited
   | already_confirmed
+  | not_attending
   | invalid_snapshot
 
 pub type Negotiator {
@@ -225,7 +232,7 @@ export fn Negotiator.report(edit self, now: Moment, event: Event) -> Outcome fai
   }
 
   // Any other event is refused just if there's something wrong with it.
-  claim if event is not :reply(_) { succeeds == event.is_well_formed(old @meetings) }
+  claim if event is not :reply(_) { succeeds == event.is_well_formed(old @meetings, now) }
 
   // No request is dropped without a word.
   claim if succeeds {
@@ -244,7 +251,7 @@ export fn Negotiator.report(edit self, now: Moment, event: Event) -> Outcome fai
   // What's protected is what the service last reported.
   claim if succeeds { records_protected(@calendars, old @calendars, event) }
 
-  var instructions = @apply(event)
+  var instructions = @apply(event, now)
   spec applied = @meetings
   instructions += @advance(now)
   prove every at, meeting in @meetings { has_true_acceptances(meeting, old @meetings, event) } by {
@@ -271,7 +278,8 @@ export fn Negotiator.report(edit self, now: Moment, event: Event) -> Outcome fai
   }
 
   spec advanced = @meetings
-  outcome = Outcome { instructions: kept, expired: @forget_finished(now) }
+  expired = @forget_finished(now)
+  outcome = Outcome { instructions: kept, expired, short: @short_meetings() }
   proof every_move_has_cause(self, now)
   proof no_request_is_lost(applied, advanced, @meetings, outcome)
   outcome
@@ -297,6 +305,10 @@ fn Negotiator.board(self, now: Moment, calls_off_moves: Bool = false) -> Board {
   claim result.calls_off_moves == calls_off_moves
 
   Board { policy: @policy, calendars: @calendars, meetings: @meetings, now, calls_off_moves }
+}
+
+fn Negotiator.short_meetings(self) -> List<Text> {
+  @meetings.filter_map(meeting => if meeting.is_short { meeting.request.id } else { none })
 }
 
 fn Negotiator.find_meeting(self, id: Str) -> Int? {

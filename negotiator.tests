@@ -147,7 +147,7 @@ test "a meeting that's over is forgotten without a word" {
   var desk = office(1)
   _ = desk.hears(wants("board", "ann"))
   _ = desk.hears(yes(1, "ann"))
-  expect desk.report(at(10), :tick) == Outcome { instructions: [], expired: [] }
+  expect desk.report(at(10), :tick) == Outcome { instructions: [], expired: [], short: [] }
   expect desk.hears(wants("board", "ann"), 10) == "invite board 11 ann"
 }
 

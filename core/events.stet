@@ -2,9 +2,9 @@
 
 part of negotiator
 
-fn Negotiator.apply(edit self, event: Event) -> List<Instruction> fails Problem {
+fn Negotiator.apply(edit self, event: Event, now: Moment) -> List<Instruction> fails Problem {
   claim if succeeds { only_releases(result) } else { identical(self, old self) }
-  claim if event is not :reply(_) { succeeds == event.is_well_formed(old @meetings) }
+  claim if event is not :reply(_) { succeeds == event.is_well_formed(old @meetings, now) }
   claim if succeeds and event is :request(request) {
     any meeting in @meetings { meeting.request == request and meeting.booking is none }
   }
@@ -45,6 +45,7 @@ fn Negotiator.apply(edit self, event: Event) -> List<Instruction> fails Problem 
     :request(request) => @add_request(request)
     :existing(existing) => @add_existing(existing)
     :reply(reply) => @record_reply(reply)
+    :withdraw(withdrawal) => @withdraw(withdrawal, now)
     :abandon(id) => @abandon(id)
     :tick => []
   }
@@ -156,6 +157,13 @@ fn Negotiator.record_reply(edit self, reply: Reply) -> List<Instruction> fails P
 
 fn is_reply_to(reply: Reply, hold: Hold) -> Bool {
   reply.hold != reported_slot and reply.hold == hold.number and hold.has_guest(reply.person)
+}
+
+fn Negotiator.withdraw(edit self, withdrawal: Withdrawal, now: Moment) -> List<Instruction>
+    fails Problem {
+  at = @find_meeting(withdrawal.meeting) else fail :unknown_meeting
+  if not @meetings[at].may_lose(withdrawal.person, now) { fail :not_attending }
+  [@meetings[at].withdraw(withdrawal.person)]
 }
 
 fn Negotiator.abandon(edit self, id: Str) -> List<Instruction> fails Problem {

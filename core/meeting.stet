@@ -21,13 +21,18 @@ pub type Meeting {
   pub readonly max_holds: HoldLimit,
   // The hold that was confirmed.
   pub readonly booking: Hold? = none,
+  // Whether someone has withdrawn from the booking, and left a seat empty.
+  pub readonly is_short: Bool = false,
   pub readonly holds: List<Hold> = [],
   pub readonly refusals: List<Refusal> = [],
 }
   claim @request.is_valid()
   claim @holds.size <= @max_holds
   claim every hold in @holds { hold.has_no_guest_twice() }
-  claim if @booking is some(booking) { booking.is_accepted_for(@request.required) }
+  claim @is_short == (@booking is some(slot) and not slot.is_accepted_for(@request.required))
+  claim if @booking is some(slot) {
+    slot.has_no_guest_twice() and every guest in slot.guests { guest.has_accepted }
+  }
 
   // A number stands for one hold.
   // allow(slow-guard): the policy limits a meeting's holds.
@@ -231,6 +236,8 @@ pub fn Meeting.existing(take request: Request, max_holds: HoldLimit, time: Span)
   Meeting { request, max_holds, booking: Hold { number: reported_slot, time, guests } }
 }
 
+fn Meeting.has_slot_at(self, time: Span) -> Bool { @booking is some(slot) and slot.time == time }
+
 pub fn Meeting.has_room(self) -> Bool { @holds.size < @max_holds }
 
 // The times that a new hold has to keep clear of. It would replace a hold that displaces others.
@@ -422,6 +429,24 @@ pub fn Meeting.dismiss(edit self, place: Int, person: Str) -> Instruction {
   @tell(:release, @holds[place], person)
 }
 
+// Whether this person is booked for the meeting, and it's yet to begin.
+pub fn Meeting.may_lose(self, person: Str, now: Moment) -> Bool {
+  @booking is some(slot) and slot.has_guest(person) and now < slot.time.start
+}
+
+// Takes one guest off the slot, which the others keep.
+pub fn Meeting.withdraw(edit self, person: Str) -> Instruction {
+  proved require @booking is some(slot) and slot.has_guest(person)
+
+  var slot = @booking else panic("only someone who is booked can withdraw")
+  release = @tell(:release, slot, person)
+  @rule_out(person, slot.time)
+  slot.guests.retain(guest => guest.person != person)
+  @is_short = @request.required.any(seat => not slot.fills(seat))
+  @booking = slot
+  release
+}
+
 // Takes a person off each hold whose time they can no longer make.
 pub fn Meeting.dismiss_where_busy(
   edit self,
@@ -574,6 +599,7 @@ pub fn Meeting.abandon(edit self) -> List<Instruction> {
   claim if old @booking is some(slot) { tells_all(result, :release, slot) }
 
   releases = @release_holds()
+  @is_short = false
   booking = @booking.take() else return releases
   releases + @tell_all(:release, booking)
 }
@@ -589,7 +615,7 @@ fn Meeting.tell(self, action: Action, hold: Hold, person: Str) -> Instruction {
     person,
     time: hold.time,
     displaces: hold.displaces,
-    moves_from: @booking?.time,
+    moves_from: if @has_slot_at(hold.time) { none } else { @booking?.time },
   }
 }
 

@@ -166,13 +166,19 @@ spec fn is_accounted_for(request: Request, meetings: [Meeting], outcome: Outcome
     or any each in outcome.instructions { each.action == :confirm and each.meeting == request.id }
 }
 
-spec fn Event.is_well_formed(self, meetings: [Meeting]) -> Bool {
+spec fn Event.is_well_formed(self, meetings: [Meeting], now: Moment) -> Bool {
   match self {
     :availability(reported) => every span in reported.free + reported.protected {
       span.start <= span.end
     }
     :request(request) => is_new_and_valid(request, meetings)
     :existing(existing) => is_new_and_valid(existing.request, meetings)
+    :withdraw(withdrawal) => any meeting in meetings {
+      meeting.request.id == withdrawal.meeting
+        and meeting.booking is some(slot)
+        and slot.has_guest(withdrawal.person)
+        and now < slot.time.start
+    }
     :abandon(id) => any meeting in meetings { meeting.request.id == id }
     :reply(_) | :tick => true
   }

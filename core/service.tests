@@ -119,7 +119,7 @@ fn Service.record(edit self, event: Event) {
       @requests.swap_remove(id)
       @refused.retain(entry => entry.meeting != id)
     }
-    :tick => {}
+    :withdraw(_) | :tick => {}
   }
 }
 

@@ -19,6 +19,7 @@ var problems = map[C.negotiator_Problem]error{
 	C.negotiator_Problem_unknown_meeting:   ErrUnknownMeeting,
 	C.negotiator_Problem_not_invited:       ErrNotInvited,
 	C.negotiator_Problem_already_confirmed: ErrAlreadyConfirmed,
+	C.negotiator_Problem_not_attending:     ErrNotAttending,
 	C.negotiator_Problem_invalid_snapshot:  ErrInvalidSnapshot,
 }
 
@@ -152,6 +153,11 @@ func (x Existing) encode(e *encoder) cEvent {
 	return newEvent(C.negotiator_Event_existing, existing)
 }
 
+func (w Withdraw) encode(e *encoder) cEvent {
+	withdrawal := C.negotiator_Withdrawal{meeting: e.text(w.Meeting), person: e.text(w.Person)}
+	return newEvent(C.negotiator_Event_withdraw, withdrawal)
+}
+
 func (e *encoder) reply(to Accept, answer C.negotiator_Answer) cEvent {
 	reply := C.negotiator_Reply{hold: C.int64_t(to.Hold), person: e.text(to.Person), answer: answer}
 	return newEvent(C.negotiator_Event_reply, reply)
@@ -192,5 +198,6 @@ func decodeOutcome(o *C.negotiator_Outcome) Outcome {
 	return Outcome{
 		Instructions: decodeList(o.instructions.data, o.instructions.size, decodeInstruction),
 		Expired:      decodeList(o.expired.data, o.expired.size, decodeText),
+		Short:        decodeList(o.short_.data, o.short_.size, decodeText),
 	}
 }

@@ -101,6 +101,17 @@ func TestALesserMeetingIsMoved(t *testing.T) {
 	expect(t, n, 0, Accept{2, "bob"}, "confirm sync 10 bob, release sync 9 bob, confirm board 9 bob")
 }
 
+func TestAWithdrawalLeavesAMeetingShort(t *testing.T) {
+	n := office(t, 1)
+	slot := hours(9, 10)
+	expect(t, n, 0, Existing{ask("board", 1, slot, ann, bob), slot.Start}, "")
+	expectEqual(t, expect(t, n, 0, Withdraw{"board", "bob"}, "release board 9 bob"), Outcome{
+		Instructions: []Instruction{{Action: Release, Meeting: "board", Person: "bob", Time: slot}},
+		Short:        []string{"board"},
+	})
+	expectEqual(t, len(expect(t, n, 0, Abandon{"board"}, "release board 9 ann").Short), 0)
+}
+
 func TestAMeetingExpires(t *testing.T) {
 	n := office(t, 1)
 	expect(t, n, 0, ask("board", 1, hours(0, 5), bob), "")
@@ -118,6 +129,7 @@ func TestARefusedEventLeavesTheNegotiatorWorking(t *testing.T) {
 		ErrUnknownMeeting:   Abandon{""},
 		ErrNotInvited:       Accept{1, "ann"},
 		ErrAlreadyConfirmed: Decline{1, "bob"},
+		ErrNotAttending:     Withdraw{"board", "ann"},
 		ErrInvalidText:      Abandon{"\xff"},
 		ErrTimeOutOfRange:   ask("far", 1, Span{at(0), latest.Add(time.Microsecond)}, ann),
 	} {

@@ -66,6 +66,10 @@ type Accept struct {
 // Decline is an Event that reports a no to an invitation.
 type Decline Accept
 
+// Withdraw is an Event that takes someone out of a meeting that they're booked for, before it
+// begins. If that leaves a seat empty, the library looks for stand-ins or a new time.
+type Withdraw struct{ Meeting, Person string }
+
 // Abandon is an Event that gives a meeting up, whether or not it's confirmed.
 type Abandon struct{ Meeting string }
 
@@ -99,6 +103,7 @@ type Instruction struct {
 type Outcome struct {
 	Instructions []Instruction // To be carried out in order.
 	Expired      []string      // The meetings that were given up because their windows ran out.
+	Short        []string      // All the meetings that have an empty seat in their slot, in the order reported.
 }
 
 // A call that returns one of these has changed nothing.
@@ -110,6 +115,7 @@ var (
 	ErrUnknownMeeting   = errors.New("negotiator: there's no meeting with that ID")
 	ErrNotInvited       = errors.New("negotiator: that invitation was released, or never sent")
 	ErrAlreadyConfirmed = errors.New("negotiator: a confirmed meeting can be abandoned, but not declined")
+	ErrNotAttending     = errors.New("negotiator: that person isn't booked for that meeting, or it has begun")
 	ErrInvalidSnapshot  = errors.New("negotiator: that isn't a snapshot that this version can read")
 	ErrInvalidText      = errors.New("negotiator: a name isn't valid UTF-8")
 	ErrTimeOutOfRange   = errors.New("negotiator: a time is over 18,000 years from 1970")

@@ -1,0 +1,90 @@
+// What follows when someone drops out. The hours are Thursday's, and each event comes on the Monday
+// before, at 9, unless a test gives another hour.
+
+import /negotiator { Event, Negotiator, Outcome, Withdrawal }
+import ./policy { Policy }
+import ./samples { booked, free, no, said, wants, yes }
+import ./span { Span }
+import ./times { at, hours }
+
+const monday = 9 - 3 * 24
+
+fn leaves(person: Str, meeting: Str = "board") -> Event {
+  :withdraw(Withdrawal { meeting, person })
+}
+
+// Everyone is free from 9 to 17, and the board is at 10.
+fn office(window: Span = hours(9, 17), seats: Str = "ann/dee/eve bob") -> Negotiator {
+  var desk = Negotiator.new(Policy {})
+  for person in ["ann", "bob", "cyd", "dee", "eve"] {
+    _ = tell(edit desk, free(person, hours(9, 17)))
+  }
+
+  expect tell(edit desk, booked("board", seats, 10, window, 5)) == []
+  desk
+}
+
+// Also checks that a restart before the call would change nothing.
+fn tell(edit desk: Negotiator, event: Event, hour: Int = monday) -> List<Text> {
+  var restarted = Negotiator.restore(desk.snapshot())
+  outcome = desk.report(at(hour), event)
+  expect restarted.report(at(hour), event) == outcome and restarted == desk
+  lines(outcome)
+}
+
+// A line is like "invite board 11 ann bob #1 from 10 over sync", or "short board".
+fn lines(outcome: Outcome) -> List<Text> {
+  var all = List<Text>()
+  for run in outcome.instructions.chunks_by(each => (each.action, each.hold, "{each.meeting}")) {
+    expect run[0].time.start == run[0].time.start.round_down(1h)
+    var line = "{said(run)} #{run[0].hold}"
+    if run[0].moves_from is some(slot) { line += " from {(slot.start - at(0)) / 1h}" }
+    for id in run[0].displaces { line += " over {id}" }
+
+    all.push(line)
+  }
+
+  all + outcome.expired.map(id => "expired {id}") + outcome.short.map(id => "short {id}")
+}
+
+test "a meeting isn't short if those who remain are approved for every seat" {
+  var desk = office(seats: "ann/dee/eve/bob bob")
+  expect tell(edit desk, leaves("ann")) == ["release board 10 ann #0"]
+  expect tell(edit desk, :abandon("board")) == ["release board 10 bob #0"]
+}
+
+test "every outcome lists the short meetings, in the order that they were reported" {
+  var desk = office(hours(10, 11))
+  _ = tell(edit desk, booked("audit", "cyd", 12, hours(12, 13), 9))
+  expect tell(edit desk, leaves("cyd", "audit")) == ["release audit 12 cyd #0", "short audit"]
+  expect tell(edit desk, leaves("bob")) == ["release board 10 bob #0", "short board", "short audit"]
+  expect tell(edit desk, :tick) == ["short board", "short audit"]
+  expect tell(edit desk, :abandon("board")) == ["release board 10 ann #0", "short audit"]
+}
+
+test "whoever withdraws is free for other meetings, and the others aren't" {
+  var desk = office(hours(10, 11))
+  _ = tell(edit desk, wants("chat", "ann", hours(10, 11)))
+  _ = tell(edit desk, wants("lunch", "bob", hours(10, 11)))
+  expect tell(edit desk, leaves("bob"))
+    == ["release board 10 bob #0", "invite lunch 10 bob #1", "short board"]
+}
+
+test "only someone who is booked may withdraw, and only before the meeting begins" {
+  var desk = office()
+  _ = tell(edit desk, wants("chat", "cyd"))
+  _ = tell(edit desk, leaves("ann"))
+  before = copy desk
+  expect tell(edit desk, leaves("bob", "nothing")) fails :unknown_meeting
+  expect tell(edit desk, leaves(each("cyd", "ann", "dee"))) fails :not_attending
+  expect tell(edit desk, leaves("cyd", "chat")) fails :not_attending
+  expect tell(edit desk, leaves("bob"), 10) fails :not_attending
+  expect desk == before
+}
+
+// The last version without withdrawals wrote this of `office()`.
+const earlier_snapshot: [u8] = embed "../golden/before_withdrawals.snapshot"
+
+test "an earlier version's snapshot restores to the same state" {
+  expect Negotiator.restore(earlier_snapshot) == office()
+}
