@@ -252,6 +252,7 @@ export fn Negotiator.report(edit self, now: Moment, event: Event) -> Outcome fai
   claim if succeeds { records_protected(@calendars, old @calendars, event) }
 
   var instructions = @apply(event, now)
+  instructions += @give_up_begun_slots(now)
   spec applied = @meetings
   instructions += @advance(now)
   prove every at, meeting in @meetings { has_true_acceptances(meeting, old @meetings, event) } by {

@@ -599,9 +599,19 @@ pub fn Meeting.abandon(edit self) -> List<Instruction> {
   claim if old @booking is some(slot) { tells_all(result, :release, slot) }
 
   releases = @release_holds()
+  releases + @give_up_slot()
+}
+
+// Whether its slot has begun with a seat still empty.
+pub fn Meeting.is_past_rescue(self, now: Moment) -> Bool {
+  @is_short and @booking is some(slot) and slot.time.start <= now
+}
+
+// Turns the meeting back into a request.
+pub fn Meeting.give_up_slot(edit self) -> List<Instruction> {
   @is_short = false
-  booking = @booking.take() else return releases
-  releases + @tell_all(:release, booking)
+  slot = @booking.take() else return []
+  @tell_all(:release, slot)
 }
 
 // Every instruction is made here.

@@ -2,6 +2,15 @@
 
 part of negotiator
 
+fn Negotiator.give_up_begun_slots(edit self, now: Moment) -> List<Instruction> {
+  var releases = List<Instruction>()
+  for edit meeting in @meetings {
+    if meeting.is_past_rescue(now) { releases += meeting.give_up_slot() }
+  }
+
+  releases
+}
+
 // Whatever frees time comes before whatever takes it.
 fn Negotiator.advance(edit self, now: Moment) -> List<Instruction> {
   claim @is_at_rest(now)

@@ -88,3 +88,15 @@ const earlier_snapshot: [u8] = embed "../golden/before_withdrawals.snapshot"
 test "an earlier version's snapshot restores to the same state" {
   expect Negotiator.restore(earlier_snapshot) == office()
 }
+
+test "a meeting whose slot begins while it's short is released, however late, and may expire" {
+  var desk = office(hours(10, 11))
+  expect tell(edit desk, leaves("bob"), 9) == ["release board 10 bob #0", "short board"]
+  expect tell(edit desk, :tick, each(10, 24 + 9)) == ["release board 10 ann #0", "expired board"]
+}
+
+test "a meeting that isn't short keeps its slot when that begins" {
+  var desk = office(seats: "ann/bob bob")
+  _ = tell(edit desk, leaves("ann"))
+  expect tell(edit desk, :tick, each(10, 24 + 9)) == []
+}
