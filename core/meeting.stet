@@ -27,7 +27,7 @@ pub type Meeting {
   pub readonly refusals: List<Refusal> = [],
 }
   claim @request.is_valid()
-  claim @holds.size <= @max_holds
+  claim @holds.size <= @hold_limit()
   claim every hold in @holds { hold.has_no_guest_twice() }
   claim @is_short == (@booking is some(slot) and not slot.is_accepted_for(@request.required))
   claim if @booking is some(slot) {
@@ -238,7 +238,14 @@ pub fn Meeting.existing(take request: Request, max_holds: HoldLimit, time: Span)
 
 fn Meeting.has_slot_at(self, time: Span) -> Bool { @booking is some(slot) and slot.time == time }
 
-pub fn Meeting.has_room(self) -> Bool { @holds.size < @max_holds }
+// Whether it wants a time for its own sake, and not only to make way for another.
+pub fn Meeting.is_pursued(self) -> Bool { @booking is none or @is_short }
+
+pub fn Meeting.hold_limit(self) -> Int {
+  if @booking is none { @max_holds } else { 1 }
+}
+
+pub fn Meeting.has_room(self) -> Bool { @holds.size < @hold_limit() }
 
 // The times that a new hold has to keep clear of. It would replace a hold that displaces others.
 pub fn Meeting.kept_times(self) -> List<Span> {
@@ -261,7 +268,8 @@ pub fn Meeting.find_agreed_hold(self) -> Int? {
 
 pub fn Meeting.is_displacing(self) -> Bool { @holds.any(hold => not hold.displaces.is_empty()) }
 
-pub fn Meeting.is_asked_to_move(self) -> Bool { @booking is not none and not @holds.is_empty() }
+// Whether it only has a hold for another meeting's sake.
+pub fn Meeting.is_asked_to_move(self) -> Bool { not @is_pursued() and not @holds.is_empty() }
 
 pub fn Meeting.is_in_the_way_of(self, hold: Hold) -> Bool {
   claim result == any guest in hold.guests { @is_booked_at(guest.person, hold.time) }
@@ -497,7 +505,7 @@ pub fn Meeting.dismiss_silent(edit self, policy: Policy, now: Moment) -> List<In
       invariant @holds_no_more_than(old self) and @has_no_new_acceptance(old self)
 
       person = copy guest.person
-      @rule_out(person, if @booking is none { @holds[place].time } else { @request.window })
+      @rule_out(person, if @is_pursued() { @holds[place].time } else { @request.window })
       releases.push(@dismiss(place, person))
     }
   }

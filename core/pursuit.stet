@@ -105,6 +105,7 @@ fn Negotiator.priority_at(self, at: Int) -> Int {
 }
 
 // A meeting that's moving isn't confirmed by itself, but along with the one that it makes room for.
+// A short one needn't wait, since it has to leave its slot anyway.
 fn Negotiator.confirm_if_agreed(edit self, at: Size) -> List<Instruction> {
   proved require at < @meetings.size
   claim spares_protected(result, @calendars)
@@ -121,7 +122,7 @@ fn Negotiator.confirm_if_agreed(edit self, at: Size) -> List<Instruction> {
     @meetings[position] == was or @meetings[position].holds.is_empty()
   }
 
-  if @meetings[at].booking is not none { return [] }
+  if not @meetings[at].is_pursued() { return [] }
   place = @meetings[at].find_agreed_hold() else return []
   hold = copy @meetings[at].holds[place]
   if @meetings.any(other => other.is_in_the_way_of(hold) and other.find_agreed_hold() is none) {
@@ -299,11 +300,14 @@ fn Negotiator.pursue(
       or (have_same_wants(@meetings, old @meetings) and room_in(@meetings) < room_in(old @meetings))
   }
 
-  if @meetings[at].booking is not none { return [] }
+  if not @meetings[at].is_pursued() { return [] }
   if @meetings[at].is_displacing() { return @stop_displacing(at, now) }
 
   var instructions = @take_open_times(at, now)
-  if @meetings[at].holds.is_empty() { instructions += @make_room(at, now, edit exhausted) }
+  if @meetings[at].booking is none and @meetings[at].holds.is_empty() {
+    instructions += @make_room(at, now, edit exhausted)
+  }
+
   instructions
 }
 
@@ -330,7 +334,7 @@ fn Negotiator.stop_displacing(edit self, at: Size, now: Moment) -> List<Instruct
 
 fn Negotiator.take_open_times(edit self, at: Size, now: Moment) -> List<Instruction> {
   proved require at < @meetings.size,
-    @meetings[at].booking is none and not @meetings[at].is_displacing()
+    @meetings[at].is_pursued() and not @meetings[at].is_displacing()
   claim @has_negotiated(old self, result)
   claim if @holds_placed == old @holds_placed {
     result.is_empty() and @meetings == old @meetings

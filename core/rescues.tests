@@ -13,6 +13,8 @@ fn leaves(person: Str, meeting: Str = "board") -> Event {
   :withdraw(Withdrawal { meeting, person })
 }
 
+fn crisis(people: Str, window: Span = hours(10, 11)) -> Event { wants("crisis", people, window, 9) }
+
 // Everyone is free from 9 to 17, and the board is at 10.
 fn office(window: Span = hours(9, 17), seats: Str = "ann/dee/eve bob") -> Negotiator {
   var desk = Negotiator.new(Policy {})
@@ -99,4 +101,55 @@ test "a meeting that isn't short keeps its slot when that begins" {
   var desk = office(seats: "ann/bob bob")
   _ = tell(edit desk, leaves("ann"))
   expect tell(edit desk, :tick, each(10, 24 + 9)) == []
+}
+
+test "with no stand-in, everyone is offered one new time, and the slot stays until that's agreed" {
+  var desk = office()
+  expect tell(edit desk, leaves("bob"))
+    == ["release board 10 bob #0", "invite board 9 ann bob #1 from 10", "short board"]
+  expect tell(edit desk, no(1, "bob"))
+    == ["release board 9 bob ann #1 from 10", "invite board 11 ann bob #2 from 10", "short board"]
+  expect tell(edit desk, yes(2, "ann")) == ["short board"]
+  expect tell(edit desk, yes(2, "bob"))
+    == ["confirm board 11 ann bob #2 from 10", "release board 10 ann #0"]
+}
+
+test "someone who ignores a rescue's new time has only declined that time" {
+  var desk = office()
+  _ = tell(edit desk, leaves("bob"), monday - 24)
+  _ = tell(edit desk, yes(1, "ann"), monday - 24)
+  for day in 0..2 {
+    expect tell(edit desk, :tick, monday + 24 * day)
+      == ["remind board 9 bob #1 from 10", "short board"]
+  }
+
+  expect tell(edit desk, :tick, monday + 48)
+    == ["release board 9 bob ann #1 from 10", "invite board 11 ann bob #2 from 10", "short board"]
+}
+
+test "a new time is offered even if the slot is about to begin" {
+  var desk = office()
+  expect lines(desk.report(at(10) - 1us, leaves("bob")))
+    == ["release board 10 bob #0", "invite board 11 ann bob #1 from 10", "short board"]
+}
+
+test "a new time that the meeting was asked to move to stands once it's short" {
+  var desk = office()
+  expect tell(edit desk, crisis("bob"))
+    == ["invite crisis 10 bob #1 over board", "invite board 9 ann bob #2 from 10"]
+  expect tell(edit desk, yes(2, "ann")) == []
+  expect tell(edit desk, leaves("bob")) == ["release board 10 bob #0", "short board"]
+  expect tell(edit desk, yes(2, "bob"))
+    == ["confirm board 9 ann bob #2 from 10", "release board 10 ann #0"]
+}
+
+test "a hold for a new time keeps its number and answers when the slot begins" {
+  var desk = office(hours(10, 17))
+  expect tell(edit desk, leaves("bob"), 9)
+    == ["release board 10 bob #0", "invite board 11 ann bob #1 from 10", "short board"]
+  _ = tell(edit desk, yes(1, "ann"), 9)
+  expect tell(edit desk, :tick, 10)
+    == ["release board 10 ann #0", "invite board 12 ann bob #2", "invite board 13 ann bob #3"]
+  expect tell(edit desk, yes(1, "bob"), 10)
+    == ["confirm board 11 ann bob #1", "release board 12 ann bob #2", "release board 13 ann bob #3"]
 }
