@@ -131,7 +131,9 @@ fn Negotiator.record_reply(edit self, reply: Reply) -> List<Instruction> fails P
   }
 
   at = @meetings.find_where(meeting => {
-    (meeting.booking is some(booking) and is_reply_to(reply, booking))
+    (meeting.booking is some(slot)
+        and reply.hold != reported_slot
+        and slot.has_booked(reply.person, reply.hold))
       or meeting.holds.any(hold => is_reply_to(reply, hold))
   }) else fail :not_invited
 
@@ -156,14 +158,14 @@ fn Negotiator.record_reply(edit self, reply: Reply) -> List<Instruction> fails P
 }
 
 fn is_reply_to(reply: Reply, hold: Hold) -> Bool {
-  reply.hold != reported_slot and reply.hold == hold.number and hold.has_guest(reply.person)
+  reply.hold == hold.number and hold.has_guest(reply.person)
 }
 
 fn Negotiator.withdraw(edit self, withdrawal: Withdrawal, now: Moment) -> List<Instruction>
     fails Problem {
   at = @find_meeting(withdrawal.meeting) else fail :unknown_meeting
   if not @meetings[at].may_lose(withdrawal.person, now) { fail :not_attending }
-  [@meetings[at].withdraw(withdrawal.person)]
+  @meetings[at].withdraw(withdrawal.person)
 }
 
 fn Negotiator.abandon(edit self, id: Str) -> List<Instruction> fails Problem {

@@ -5,7 +5,14 @@ import ./policy { Policy }
 import ./request { Seat }
 import ./span { Span }
 
-pub data Guest { person: Text, last_asked: Moment, reminders: Size = 0, has_accepted: Bool = false }
+pub data Guest {
+  person: Text,
+  last_asked: Moment,
+  reminders: Size = 0,
+  has_accepted: Bool = false,
+  // For a stand-in who joined a booking later, the number of the hold that they accepted.
+  joined_under: Int? = none,
+}
 
 // The number of an existing meeting's slot, which the library never offered.
 pub const reported_slot = 0
@@ -52,6 +59,13 @@ pub fn Hold.has_guest(self, person: Str) -> Bool {
   @guests.any(guest => guest.person == person)
 }
 
+// The number that this guest knows a booking by.
+pub fn Hold.number_for(self, guest: Guest) -> Int { guest.joined_under else @number }
+
+pub fn Hold.has_booked(self, person: Str, number: Int) -> Bool {
+  @guests.any(guest => guest.person == person and @number_for(guest) == number)
+}
+
 pub fn Hold.mark_accepted(edit self, person: Str) {
   claim every guest in @guests { guest.person != person or guest.has_accepted }
 
@@ -80,12 +94,6 @@ pub spec fn Hold.has_invited(self, was: Hold, people: [Text]) -> Bool {
 }
 
 pub fn Hold.fills(self, seat: Seat) -> Bool { @guests.any(guest => seat.admits(guest.person)) }
-
-pub fn Hold.is_agreed(self, required: [Seat]) -> Bool {
-  claim if result { @is_accepted_for(required) }
-
-  @guests.all(guest => guest.has_accepted) and required.all(seat => @fills(seat))
-}
 
 // Whether each required person, or one of their delegates, has accepted this hold.
 pub spec fn Hold.is_accepted_for(self, required: [Seat]) -> Bool {

@@ -29,6 +29,9 @@ pub type Meeting {
   claim @request.is_valid()
   claim @holds.size <= @hold_limit()
   claim every hold in @holds { hold.has_no_guest_twice() }
+  claim every hold in @holds {
+    every guest in hold.guests { guest.joined_under is none }
+  }
   claim @is_short == (@booking is some(slot) and not slot.is_accepted_for(@request.required))
   claim if @booking is some(slot) {
     slot.has_no_guest_twice() and every guest in slot.guests { guest.has_accepted }
@@ -37,14 +40,14 @@ pub type Meeting {
   // A number stands for one hold.
   // allow(slow-guard): the policy limits a meeting's holds.
   claim every place, hold in @holds {
-    hold.number != @booking?.number
+    not @is_booked_under(hold.number)
       and every other, each in @holds { other == place or each.number != hold.number }
   }
 
-  // Its holds overlap neither each other nor its slot.
+  // Its holds overlap neither each other nor its slot, unless one is for that slot's stand-ins.
   // allow(slow-guard): the policy limits a meeting's holds.
   claim every place, hold in @holds {
-    (@booking is not some(slot) or not slot.time.overlaps(hold.time))
+    (@booking is not some(slot) or @may_hold_beside(slot, hold))
       and every other, each in @holds { other == place or not each.time.overlaps(hold.time) }
   }
 
@@ -87,12 +90,22 @@ pub spec fn Meeting.follows(self, was: Meeting, instructions: [Instruction]) -> 
   }
 }
 
+spec fn Meeting.may_hold_beside(self, slot: Hold, hold: Hold) -> Bool {
+  if hold.time != slot.time { return not slot.time.overlaps(hold.time) }
+  @is_short and every guest in hold.guests { not slot.has_guest(guest.person) }
+}
+
 pub spec fn Meeting.offers(self, number: Int, time: Span) -> Bool {
   any hold in @holds { hold.number == number and hold.time == time }
 }
 
+pub spec fn Meeting.is_booked_under(self, number: Int) -> Bool {
+  @booking is some(slot)
+    and (slot.number == number or any guest in slot.guests { guest.joined_under == number })
+}
+
 pub spec fn Meeting.uses_number(self, number: Int) -> Bool {
-  @booking?.number == number or any hold in @holds { hold.number == number }
+  @is_booked_under(number) or any hold in @holds { hold.number == number }
 }
 
 pub spec fn Meeting.is_below(self, other: Meeting) -> Bool {
@@ -205,6 +218,14 @@ pub spec fn Meeting.warrants(self, confirmation: Instruction) -> Bool {
     }
 }
 
+// Whether each seat has someone who has accepted this hold's time, on the hold or in the slot.
+pub spec fn Meeting.is_accepted(self, hold: Hold) -> Bool {
+  every seat in @request.required {
+    hold.is_accepted_for([seat])
+      or (@booking is some(slot) and slot.time == hold.time and slot.is_accepted_for([seat]))
+  }
+}
+
 pub spec fn Meeting.spares_protected(self, calendars: Map<Text, Calendar>) -> Bool {
   every hold in @holds {
     every guest in hold.guests { is_unprotected(calendars, guest.person, hold.time) }
@@ -259,11 +280,20 @@ pub fn Meeting.kept_times(self) -> List<Span> {
 pub fn Meeting.find_agreed_hold(self) -> Int? {
   claim if result is some(place) {
     0 <= place < @holds.size
-      and @holds[place].is_accepted_for(@request.required)
+      and @is_accepted(@holds[place])
       and every guest in @holds[place].guests { guest.has_accepted }
   }
 
-  @holds.find_where(hold => hold.is_agreed(@request.required))
+  @holds.find_where(hold => {
+    hold.guests.all(guest => guest.has_accepted)
+      and @request.required.all(seat => @is_filled(seat, hold))
+  })
+}
+
+// Whether the seat has someone at the hold's time. Stand-ins only have to fill what the slot
+// doesn't.
+fn Meeting.is_filled(self, seat: Seat, hold: Hold) -> Bool {
+  hold.fills(seat) or (@booking is some(slot) and slot.time == hold.time and slot.fills(seat))
 }
 
 pub fn Meeting.is_displacing(self) -> Bool { @holds.any(hold => not hold.displaces.is_empty()) }
@@ -293,10 +323,9 @@ pub fn Meeting.needs_the_slot_of(self, other: Meeting) -> Bool {
   @booking is none and @holds.any(hold => other.is_in_the_way_of(hold))
 }
 
-pub fn Meeting.empty_seats(self, place: Size) -> List<Seat> {
-  require place < @holds.size
-
-  @request.required.filter(seat => not @holds[place].fills(seat))
+// The hold is one of this meeting's, or its slot.
+pub fn Meeting.empty_seats(self, hold: Hold) -> List<Seat> {
+  @request.required.filter(seat => not @is_filled(seat, hold))
 }
 
 pub fn Meeting.place_hold(
@@ -442,17 +471,17 @@ pub fn Meeting.may_lose(self, person: Str, now: Moment) -> Bool {
   @booking is some(slot) and slot.has_guest(person) and now < slot.time.start
 }
 
-// Takes one guest off the slot, which the others keep.
-pub fn Meeting.withdraw(edit self, person: Str) -> Instruction {
-  proved require @booking is some(slot) and slot.has_guest(person)
+// Takes this person off the slot, which the others keep.
+pub fn Meeting.withdraw(edit self, person: Str) -> List<Instruction> {
+  proved require @booking is not none
 
-  var slot = @booking else panic("only someone who is booked can withdraw")
-  release = @tell(:release, slot, person)
+  var slot = @booking else panic("only a booked meeting has anyone to lose")
+  releases = @release_from(slot, slot.guests.filter(guest => guest.person == person))
   @rule_out(person, slot.time)
   slot.guests.retain(guest => guest.person != person)
   @is_short = @request.required.any(seat => not slot.fills(seat))
   @booking = slot
-  release
+  releases
 }
 
 // Takes a person off each hold whose time they can no longer make.
@@ -570,7 +599,7 @@ pub fn Meeting.release_holds(edit self) -> List<Instruction> {
 // Books an agreed hold. Only then does it release the others, and the slot that it had before.
 pub fn Meeting.confirm(edit self, place: Int) -> List<Instruction> {
   require 0 <= place < @holds.size
-  proved require @holds[place].is_accepted_for(@request.required)
+  proved require @is_accepted(@holds[place])
   proved require every guest in @holds[place].guests { guest.has_accepted }
   spec agreed = old @holds[place]
 
@@ -593,9 +622,20 @@ pub fn Meeting.confirm(edit self, place: Int) -> List<Instruction> {
   claim if old @booking is some(slot) { tells_all(result, :release, slot) }
 
   chosen = @holds.remove(place)
+  if @has_slot_at(chosen.time) { return @seat_stand_ins(chosen) }
   instructions = @tell_all(:confirm, chosen) + @abandon()
   @booking = Hold { ..chosen, displaces: [] }
   instructions
+}
+
+fn Meeting.seat_stand_ins(edit self, agreed: Hold) -> List<Instruction> {
+  confirmations = @tell_all(:confirm, agreed)
+  if edit @booking is some(slot) {
+    slot.guests += agreed.guests.map(guest => Guest { ..guest, joined_under: agreed.number })
+  }
+
+  @is_short = false
+  confirmations
 }
 
 // Takes all of the meeting off the calendars.
@@ -615,16 +655,24 @@ pub fn Meeting.is_past_rescue(self, now: Moment) -> Bool {
   @is_short and @booking is some(slot) and slot.time.start <= now
 }
 
-// Turns the meeting back into a request.
+// Turns the meeting back into a request, which keeps any hold for another time.
 pub fn Meeting.give_up_slot(edit self) -> List<Instruction> {
+  slot = copy @booking else return []
+  releases = @release_where(hold => hold.time == slot.time)
+  @booking = none
   @is_short = false
-  slot = @booking.take() else return []
-  @tell_all(:release, slot)
+  releases + @release_from(slot, slot.guests)
+}
+
+fn Meeting.release_from(self, slot: Hold, guests: [Guest]) -> List<Instruction> {
+  guests.map(guest => {
+    Instruction { ..@tell(:release, slot, guest.person), hold: slot.number_for(guest) }
+  })
 }
 
 // Every instruction is made here.
 fn Meeting.tell(self, action: Action, hold: Hold, person: Str) -> Instruction {
-  proved require action != :confirm or hold.is_accepted_for(@request.required)
+  proved require action != :confirm or @is_accepted(hold)
 
   Instruction {
     action,
@@ -638,7 +686,7 @@ fn Meeting.tell(self, action: Action, hold: Hold, person: Str) -> Instruction {
 }
 
 fn Meeting.tell_all(self, action: Action, hold: Hold) -> List<Instruction> {
-  proved require action != :confirm or hold.is_accepted_for(@request.required)
+  proved require action != :confirm or @is_accepted(hold)
   claim tells_all(result, action, hold)
   claim every each in result {
     each.action == action

@@ -172,7 +172,7 @@ fn Negotiator.mend_holds(edit self, at: Size, now: Moment) -> List<Instruction> 
   while place < @meetings[at].holds.size {
     invariant @has_negotiated(old self, instructions) and holds_do_not_clash(@meetings)
 
-    if @stand_ins(@meetings[at], place, now) is some(people) {
+    if @board(now).stand_ins(@meetings[at], @meetings[at].holds[place]) is some(people) {
       instructions += @invite(at, place, people, now)
       place += 1
     } else {
@@ -199,19 +199,6 @@ fn Negotiator.invite(
   invitations = @meetings[at].invite(place, people, now)
   proof a_change_keeps_holds_apart(@meetings, old @meetings, at)
   invitations
-}
-
-// Returns who could fill the hold's empty seats, or none if one of them can't be filled.
-fn Negotiator.stand_ins(self, meeting: Meeting, place: Size, now: Moment) -> List<Text>? {
-  proved require place < meeting.holds.size
-  claim if result is some(people) { @may_join(meeting, meeting.holds[place], people, now) }
-
-  var people = List<Text>()
-  for seat in meeting.empty_seats(place) {
-    people.push_unique(try @board(now).first_open(meeting, seat, meeting.holds[place].time))
-  }
-
-  people
 }
 
 // Pursues the meetings in order, until a round places no hold. Time that one releases may suit a
@@ -347,7 +334,7 @@ fn Negotiator.take_open_times(edit self, at: Size, now: Moment) -> List<Instruct
   claim not @meetings[at].is_displacing() and @misses_no_time(@meetings[at], now)
 
   var invitations = List<Instruction>()
-  while @meetings[at].has_room() and @board(now).best_open(@meetings[at]) is some(proposal) {
+  while @meetings[at].has_room() and @board(now).best_offer(@meetings[at]) is some(proposal) {
     invariant not @meetings[at].is_displacing()
     decreases @meetings[at].max_holds - @meetings[at].holds.size
 

@@ -87,8 +87,83 @@ test "only someone who is booked may withdraw, and only before the meeting begin
 // The last version without withdrawals wrote this of `office()`.
 const earlier_snapshot: [u8] = embed "../golden/before_withdrawals.snapshot"
 
-test "an earlier version's snapshot restores to the same state" {
-  expect Negotiator.restore(earlier_snapshot) == office()
+test "stand-ins are asked in turn for the slot, and each person keeps their own number" {
+  var desk = each(office(), Negotiator.restore(earlier_snapshot))
+  expect desk == office()
+  expect tell(edit desk, leaves("ann"))
+    == ["release board 10 ann #0", "invite board 10 dee #1", "short board"]
+  expect tell(edit desk, no(1, "dee"))
+    == ["release board 10 dee #1", "invite board 10 eve #1", "short board"]
+  expect tell(edit desk, yes(1, "eve")) == ["confirm board 10 eve #1"]
+
+  expect tell(edit desk, yes(1, "eve")) == []
+  expect tell(edit desk, no(1, "eve")) fails :already_confirmed
+  expect tell(edit desk, each(yes(1, "bob"), yes(0, "eve"))) fails :not_invited
+  expect tell(edit desk, :abandon("board"))
+    == ["release board 10 bob #0", "release board 10 eve #1"]
+}
+
+test "a silent stand-in is reminded twice, and then replaced" {
+  var desk = office()
+  _ = tell(edit desk, leaves("ann"))
+  for day in 1..=2 {
+    expect tell(edit desk, :tick, monday + 24 * day) == ["remind board 10 dee #1", "short board"]
+  }
+
+  expect tell(edit desk, :tick, 9)
+    == ["release board 10 dee #1", "invite board 10 eve #1", "short board"]
+}
+
+test "a stand-in may withdraw too, and nobody who left is asked back to the slot" {
+  var desk = office()
+  for event in [leaves("ann"), yes(1, "dee")] { _ = tell(edit desk, event) }
+  expect tell(edit desk, leaves("dee"))
+    == ["release board 10 dee #1", "invite board 10 eve #2", "short board"]
+  expect tell(edit desk, no(2, "eve"))
+    == ["release board 10 eve #2", "invite board 9 ann bob #3 from 10", "short board"]
+}
+
+test "a further withdrawal adds a seat for the stand-ins, and all of them have to accept" {
+  var desk = office(seats: "ann/dee bob/eve")
+  _ = tell(edit desk, leaves("ann"))
+  expect tell(edit desk, leaves("bob"))
+    == ["release board 10 bob #0", "invite board 10 eve #1", "short board"]
+  expect tell(edit desk, yes(1, "dee")) == ["short board"]
+  expect tell(edit desk, yes(1, "eve")) == ["confirm board 10 dee eve #1"]
+}
+
+test "the stand-ins' hold falls if nobody can fill a further seat" {
+  var desk = office()
+  _ = tell(edit desk, leaves("ann"))
+  expect tell(edit desk, leaves("bob")) == [
+    "release board 10 bob #0",
+    "release board 10 dee #1",
+    "invite board 9 ann bob #2 from 10",
+    "short board",
+  ]
+}
+
+test "a stand-in isn't asked once the slot no longer gives notice" {
+  var desk = office()
+  expect lines(desk.report(at(9) + 1us, leaves("ann")))
+    == ["release board 10 ann #0", "invite board 11 ann bob #1 from 10", "short board"]
+}
+
+test "stand-ins are released with the slot when it begins, even by their own acceptance" {
+  var desk = office(hours(10, 11))
+  _ = tell(edit desk, leaves("ann"))
+  expect tell(edit desk, each(Event.tick, yes(1, "dee")), 10)
+    == ["release board 10 dee #1", "release board 10 bob #0", "expired board"]
+}
+
+test "a hold for an open time stands when a stand-in becomes free, until it falls" {
+  var desk = office(hours(10, 12))
+  for person in ["dee", "eve"] { _ = tell(edit desk, free(person, hours(0, 0))) }
+  expect tell(edit desk, leaves("ann"))
+    == ["release board 10 ann #0", "invite board 11 ann bob #1 from 10", "short board"]
+  expect tell(edit desk, free("dee", hours(9, 17))) == ["short board"]
+  expect tell(edit desk, no(1, "bob"))
+    == ["release board 11 bob ann #1 from 10", "invite board 10 dee #2", "short board"]
 }
 
 test "a meeting whose slot begins while it's short is released, however late, and may expire" {

@@ -58,8 +58,31 @@ pub fn Board.best_open(self, meeting: Meeting) -> Proposal? {
   @best_open_in(@diaries(meeting), meeting, [], edit uncounted)
 }
 
+// Returns stand-ins for a short meeting's slot, or else the best open time.
+pub fn Board.best_offer(self, meeting: Meeting) -> Proposal? {
+  @cover_for_slot(meeting) else @best_open(meeting)
+}
+
+fn Board.cover_for_slot(self, meeting: Meeting) -> Proposal? {
+  slot = try meeting.booking
+
+  // A slot at the very end of time has no length, so nobody would count as having declined it.
+  if not meeting.is_short or slot.time.end <= slot.time.start { return none }
+  Proposal { time: slot.time, people: try @stand_ins(meeting, slot) }
+}
+
+// Returns who could fill the hold's empty seats, or none if one of them can't be filled.
+pub fn Board.stand_ins(self, meeting: Meeting, hold: Hold) -> List<Text>? {
+  var people = List<Text>()
+  for seat in meeting.empty_seats(hold) {
+    people.push_unique(try @first_open(meeting, seat, hold.time))
+  }
+
+  people
+}
+
 // Returns the first person who could take this seat at this time, if that still gives them notice.
-pub fn Board.first_open(self, meeting: Meeting, seat: Seat, time: Span) -> Text? {
+fn Board.first_open(self, meeting: Meeting, seat: Seat, time: Span) -> Text? {
   claim if result is some(person) {
     is_unprotected(@calendars, person, time) and seat.admits(person)
   }
