@@ -140,7 +140,7 @@ pub spec fn Meeting.may_hold(
 ) -> Bool {
   not other.is_held_at(person, time)
     and if other.is_booked_at(person, time) {
-      @booking is none and other.is_below(self) and any id in displaces { id == other.request.id }
+      @is_pursued() and other.is_below(self) and any id in displaces { id == other.request.id }
     }
 }
 
@@ -318,9 +318,9 @@ pub fn Meeting.is_finished(self, policy: ValidPolicy, now: Moment) -> Bool {
   @request.first_time(now + policy.notice, policy.step) is none
 }
 
-// Whether this meeting is yet to be booked, and has a hold that the other is in the way of.
+// Whether this meeting wants a time of its own, and has a hold that the other is in the way of.
 pub fn Meeting.needs_the_slot_of(self, other: Meeting) -> Bool {
-  @booking is none and @holds.any(hold => other.is_in_the_way_of(hold))
+  @is_pursued() and @holds.any(hold => other.is_in_the_way_of(hold))
 }
 
 // The hold is one of this meeting's, or its slot.

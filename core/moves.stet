@@ -10,8 +10,7 @@ fn Negotiator.make_room(
   now: Moment,
   edit exhausted: Set<Size>,
 ) -> List<Instruction> {
-  proved require at < @meetings.size,
-    @meetings[at].holds.is_empty() and @meetings[at].booking is none
+  proved require at < @meetings.size, @meetings[at].holds.is_empty() and @meetings[at].is_pursued()
   proved require not @board(now).has_open_time(@meetings[at])
   claim @has_negotiated(old self, result)
   claim if @holds_placed == old @holds_placed {

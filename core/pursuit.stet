@@ -291,18 +291,15 @@ fn Negotiator.pursue(
   if @meetings[at].is_displacing() { return @stop_displacing(at, now) }
 
   var instructions = @take_open_times(at, now)
-  if @meetings[at].booking is none and @meetings[at].holds.is_empty() {
-    instructions += @make_room(at, now, edit exhausted)
-  }
+  if @meetings[at].holds.is_empty() { instructions += @make_room(at, now, edit exhausted) }
 
   instructions
 }
 
-// As soon as there's an open time, nobody needs to move. That may be the very time that a meeting
-// was to move to.
+// As soon as there's an open time, or stand-ins for a short meeting's slot, nobody needs to move.
+// That may be the very time that a meeting was to move to.
 fn Negotiator.stop_displacing(edit self, at: Size, now: Moment) -> List<Instruction> {
-  proved require at < @meetings.size,
-    @meetings[at].booking is none and @meetings[at].is_displacing()
+  proved require at < @meetings.size, @meetings[at].is_pursued() and @meetings[at].is_displacing()
   claim @has_negotiated(old self, result)
   claim if @holds_placed == old @holds_placed {
     result.is_empty() and @meetings == old @meetings and @misses_no_time(@meetings[at], now)
@@ -310,10 +307,10 @@ fn Negotiator.stop_displacing(edit self, at: Size, now: Moment) -> List<Instruct
     gets_on(@meetings, old @meetings, at)
   }
 
-  freed = @board(now, calls_off_moves: true).best_open(@meetings[at]) else return []
+  freed = @board(now, calls_off_moves: true).best_offer(@meetings[at]) else return []
 
   // A time that's open as things stand leaves the moves' times to more important meetings.
-  proposal = @board(now).best_open(@meetings[at]) else freed
+  proposal = @board(now).best_offer(@meetings[at]) else freed
   var instructions = @meetings[at].release_holds()
   instructions += @call_off_needless_moves()
   instructions + @place(at, proposal, now)

@@ -228,3 +228,80 @@ test "a hold for a new time keeps its number and answers when the slot begins" {
   expect tell(edit desk, yes(1, "bob"), 10)
     == ["confirm board 11 ann bob #1", "release board 12 ann bob #2", "release board 13 ann bob #3"]
 }
+
+// The board's only other hour is 11, when these people have a sync.
+fn office_with_a_sync(people: Str, priority: Int = 1) -> Negotiator {
+  var desk = office(hours(10, 12))
+  _ = tell(edit desk, booked("sync", people, 11, hours(9, 17), priority))
+  desk
+}
+
+test "a rescue makes room, and every slot stays until the last acceptance" {
+  var desk = office_with_a_sync("bob cyd")
+  expect tell(edit desk, leaves("bob")) == [
+    "release board 10 bob #0",
+    "invite board 11 ann bob #1 from 10 over sync",
+    "invite sync 9 bob cyd #2 from 11",
+    "short board",
+  ]
+
+  var replies: List<Event> = [yes(1, "ann"), yes(1, "bob"), yes(2, "bob"), yes(2, "cyd")]
+  last = replies.remove(each(0..4))
+  for reply in replies { expect tell(edit desk, reply) == ["short board"] }
+
+  expect tell(edit desk, last) == [
+    "confirm sync 9 bob cyd #2 from 11",
+    "release sync 11 bob cyd #0",
+    "confirm board 11 ann bob #1 from 10 over sync",
+    "release board 10 ann #0",
+  ]
+}
+
+test "a rescue doesn't move a meeting that's as important" {
+  var desk = office_with_a_sync("bob cyd", 5)
+  expect tell(edit desk, leaves("bob")) == ["release board 10 bob #0", "short board"]
+  expect tell(edit desk, :tick) == ["short board"]
+}
+
+test "nobody is asked to move once a stand-in is to be had" {
+  var desk = office_with_a_sync("ann cyd")
+  for person in ["dee", "eve"] { _ = tell(edit desk, free(person, hours(0, 0))) }
+  expect tell(edit desk, leaves("ann")) == [
+    "release board 10 ann #0",
+    "invite board 11 ann bob #1 from 10 over sync",
+    "invite sync 9 ann cyd #2 from 11",
+    "short board",
+  ]
+
+  expect tell(edit desk, free("dee", hours(9, 17))) == [
+    "release board 11 ann bob #1 from 10 over sync",
+    "release sync 9 ann cyd #2 from 11",
+    "invite board 10 dee #3",
+    "short board",
+  ]
+}
+
+test "a meeting that a rescue moves isn't sent to the slot of those who stay" {
+  var desk = office(hours(10, 12), "ann bob")
+  _ = tell(edit desk, booked("sync", "ann cyd", 11, hours(10, 17)))
+  expect tell(edit desk, leaves("bob")).has("invite sync 12 ann cyd #2 from 11")
+}
+
+test "a rescue's hold still waits for its move when the slot begins" {
+  var desk = office(hours(10, 12))
+  for event in [
+    booked("sync", "bob", 11, hours(11, 17)),
+    leaves("bob"),
+    yes(1, "ann"),
+    yes(1, "bob"),
+  ] {
+    _ = tell(edit desk, event)
+  }
+
+  expect tell(edit desk, :tick, 10) == ["release board 10 ann #0", "remind sync 12 bob #2 from 11"]
+  expect tell(edit desk, yes(2, "bob"), 10) == [
+    "confirm sync 12 bob #2 from 11",
+    "release sync 11 bob #0",
+    "confirm board 11 ann bob #1 over sync",
+  ]
+}

@@ -176,7 +176,8 @@ fn Board.times_from(self, take edges: List<Moment>, meeting: Meeting) -> List<Sp
   times
 }
 
-// Leaves out the searching meeting's own holds, since it may give one up for the time it finds.
+// Leaves out the searching meeting's own holds, since it may give one up for the time it finds. Its
+// slot stays in, since the meetings that it moves can't have that.
 fn Board.diaries(self, searching: Meeting) -> Map<Str, Diary> {
   claim @are_true(result, searching.request.id)
 
@@ -189,7 +190,8 @@ fn Board.diaries(self, searching: Meeting) -> Map<Str, Diary> {
       diary.lists_all(person, @meetings[..done], searching.request.id)
     }
 
-    if meeting.request.id != searching.request.id { enter_all(edit diaries, meeting) }
+    if meeting.booking is some(booking) { enter(edit diaries, meeting, booking, true) }
+    if meeting.request.id != searching.request.id { enter_holds(edit diaries, meeting) }
   }
 
   for _, edit diary in diaries { diary.open = @open_time(diary, searching.request.id) }
@@ -227,24 +229,22 @@ fn Board.would_call_off(self, other: Meeting, id: Str) -> Bool {
     and @meetings.all(waiting => not waiting.needs_the_slot_of(other) or waiting.request.id == id)
 }
 
-fn enter_all(edit diaries: Map<Str, Diary>, meeting: read Meeting) {
+fn enter_holds(edit diaries: Map<Str, Diary>, meeting: read Meeting) {
   from meeting
   claim have_same_calendars(diaries, old diaries)
   claim every person, diary in diaries {
     every each: Commitment {
       diary.commitments.has(each)
         == ((old diaries)[person].commitments.has(each)
-          or (each.meeting == meeting and each.binds(person)))
+          or (each.meeting == meeting and not each.is_booking and each.binds(person)))
     }
   }
 
-  if meeting.booking is some(booking) { enter(edit diaries, meeting, booking, true) }
-  spec booked = diaries
   for done, hold in meeting.holds {
     invariant every person, diary in diaries {
       every each: Commitment {
         diary.commitments.has(each)
-          == (booked[person].commitments.has(each)
+          == ((old diaries)[person].commitments.has(each)
             or (each.meeting == meeting
               and not each.is_booking
               and any entered in meeting.holds[..done] {
