@@ -7,7 +7,19 @@ part of search
 // The moments at which each meeting could start, if nothing else moved. It's filled in as needed.
 type Starts = Map<Text, List<Span>>
 
+// A short meeting that displaces others would lose that hold, and may pick what's left of its time.
 fn Board.starts_for(
+  self,
+  diaries: Map<Str, Diary>,
+  meeting: Meeting,
+  edit effort: Effort,
+) -> List<Span> {
+  if not meeting.is_displacing() { return @starts_by(diaries, meeting, edit effort) }
+  spend_on_diaries(edit effort, diaries)
+  @starts_by(@diaries(meeting), meeting, edit effort)
+}
+
+fn Board.starts_by(
   self,
   diaries: Map<Str, Diary>,
   meeting: Meeting,
@@ -78,7 +90,7 @@ fn Board.too_many(
   var needs = List<Need>()
   for meeting in meetings {
     request = meeting.request
-    if not meeting.holds.is_empty() or not request.cannot_do_without(person) { continue }
+    if meeting.has_new_time() or not request.cannot_do_without(person) { continue }
     var left = starts.get(request.id) else panic("a lineup's meetings have been looked at")
     effort.spend(:record)
     effort.spend(:comparison, left.size)

@@ -199,7 +199,7 @@ fn Board.has_a_way(
   edit starts: Starts,
   edit effort: Effort,
 ) -> Bool {
-  not meeting.holds.is_empty()
+  meeting.has_new_time()
     or not starts
       .get_or_insert_by(meeting.request.id, () => @starts_for(diaries, meeting, edit effort))
       .is_empty()
@@ -326,7 +326,10 @@ fn Board.plan(
     // Each new time keeps clear of all that's planned, so no two moves clash.
     invariant do_not_clash(moves)
 
-    if meeting.holds.any(hold => not draft.proposal.bumps(hold)) { continue }
+    if meeting.has_new_time() and not meeting.holds.any(hold => draft.proposal.bumps(hold)) {
+      continue
+    }
+
     to = @new_time(diaries, meeting, planned, edit effort) else return :stuck(meeting)
     prove every each in planned { not each.clashes(to) }
     prove @is_sound_move(wanted, draft.proposal, Move { meeting: meeting.request.id, to })
@@ -356,13 +359,20 @@ fn Board.new_time(
       }
   }
 
-  if meeting.holds.is_empty() { return @best_open_in(diaries, meeting, planned, edit effort) }
+  if not meeting.has_new_time() and not meeting.is_displacing() {
+    return @best_open_in(diaries, meeting, planned, edit effort)
+  }
+
   var bumped = copy meeting
   _ = bumped.release_holds()
+  spend_on_diaries(edit effort, diaries)
+  @best_open_in(@diaries(bumped), bumped, planned, edit effort)
+}
+
+// Pays for making diaries like these.
+fn spend_on_diaries(edit effort: Effort, diaries: Map<Str, Diary>) {
   for _, diary in diaries {
     effort.spend(:record)
     effort.spend(:lookup, diary.commitments.size + diary.open.size)
   }
-
-  @best_open_in(@diaries(bumped), bumped, planned, edit effort)
 }

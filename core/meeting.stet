@@ -301,6 +301,16 @@ pub fn Meeting.is_displacing(self) -> Bool { @holds.any(hold => not hold.displac
 // Whether it only has a hold for another meeting's sake.
 pub fn Meeting.is_asked_to_move(self) -> Bool { not @is_pursued() and not @holds.is_empty() }
 
+// Whether it holds an open time that it could move to. A short meeting's hold may be for its own
+// slot, or may displace others, and then it's no help to a meeting that needs that slot.
+pub fn Meeting.has_new_time(self) -> Bool {
+  @holds.any(hold => hold.displaces.is_empty() and not @has_slot_at(hold.time))
+}
+
+pub fn Meeting.find_agreed_move(self) -> Int? {
+  if @has_new_time() { @find_agreed_hold() } else { none }
+}
+
 pub fn Meeting.is_in_the_way_of(self, hold: Hold) -> Bool {
   claim result == any guest in hold.guests { @is_booked_at(guest.person, hold.time) }
 
@@ -520,7 +530,12 @@ pub fn Meeting.give_way_to(edit self, seats: [Seat], time: Span) -> List<Instruc
 
 // Treats each guest who has ignored their last reminder as having declined. Whoever ignores a
 // request to move isn't asked again, or they could keep a more important meeting waiting for good.
-pub fn Meeting.dismiss_silent(edit self, policy: Policy, now: Moment) -> List<Instruction> {
+pub fn Meeting.dismiss_silent(
+  edit self,
+  policy: Policy,
+  now: Moment,
+  is_making_way: Bool,
+) -> List<Instruction> {
   claim only_releases(result)
   claim @follows(old self, result)
 
@@ -534,7 +549,7 @@ pub fn Meeting.dismiss_silent(edit self, policy: Policy, now: Moment) -> List<In
       invariant @holds_no_more_than(old self) and @has_no_new_acceptance(old self)
 
       person = copy guest.person
-      @rule_out(person, if @is_pursued() { @holds[place].time } else { @request.window })
+      @rule_out(person, if is_making_way { @request.window } else { @holds[place].time })
       releases.push(@dismiss(place, person))
     }
   }

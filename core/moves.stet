@@ -82,6 +82,7 @@ fn Negotiator.make_room(
   instructions
 }
 
+// Releases each hold that's in the proposal's way, and any that its moves have no use for.
 fn Negotiator.bump_holds(edit self, proposal: Proposal) -> List<Instruction> {
   claim every at, was in old @meetings { @meetings[at].holds_no_more_than(was) }
   claim every at, was in old @meetings {
@@ -104,6 +105,7 @@ fn Negotiator.bump_holds(edit self, proposal: Proposal) -> List<Instruction> {
 
   var releases = List<Instruction>()
   for edit meeting in @meetings {
+    if proposal.sends_away(meeting) { releases += meeting.release_holds() }
     releases += meeting.release_where(hold => proposal.bumps(hold))
   }
 
@@ -252,6 +254,13 @@ fn Negotiator.lost_moves(self, at: Size) -> List<Size> {
   }
 
   lost
+}
+
+// Whether the meeting's hold is a request to move. A short meeting's is only that while another
+// waits for its slot.
+fn Negotiator.is_making_way(self, meeting: Meeting) -> Bool {
+  if not meeting.is_short { return meeting.is_asked_to_move() }
+  @meetings.any(other => other.needs_the_slot_of(meeting))
 }
 
 fn Negotiator.all_lost_moves(self) -> Set<Size> {

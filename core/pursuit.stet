@@ -30,10 +30,12 @@ fn Negotiator.advance(edit self, now: Moment) -> List<Instruction> {
 fn Negotiator.drop_what_is_late(edit self, now: Moment) -> List<Instruction> {
   claim @has_negotiated(old self, result)
 
+  // This comes first, since the hold that waits for a move may lapse in the same call.
+  making_way = @meetings.map(meeting => @is_making_way(meeting))
   var releases = List<Instruction>()
-  for edit meeting in @meetings {
+  for at, edit meeting in @meetings {
     releases += meeting.release_begun_holds(now)
-    releases += meeting.dismiss_silent(@policy, now)
+    releases += meeting.dismiss_silent(@policy, now, making_way[at])
   }
 
   proof less_keeps_holds_apart(@meetings, old @meetings)
@@ -125,7 +127,7 @@ fn Negotiator.confirm_if_agreed(edit self, at: Size) -> List<Instruction> {
   if not @meetings[at].is_pursued() { return [] }
   place = @meetings[at].find_agreed_hold() else return []
   hold = copy @meetings[at].holds[place]
-  if @meetings.any(other => other.is_in_the_way_of(hold) and other.find_agreed_hold() is none) {
+  if @meetings.any(other => other.is_in_the_way_of(hold) and other.find_agreed_move() is none) {
     return []
   }
 
@@ -150,7 +152,7 @@ fn Negotiator.confirm_if_agreed(edit self, at: Size) -> List<Instruction> {
     }
 
     edit other = @meetings[position]
-    if other.is_in_the_way_of(hold) and other.find_agreed_hold() is some(new_time) {
+    if other.is_in_the_way_of(hold) and other.find_agreed_move() is some(new_time) {
       instructions += other.confirm(new_time)
     }
   }
@@ -313,6 +315,9 @@ fn Negotiator.stop_displacing(edit self, at: Size, now: Moment) -> List<Instruct
   proposal = @board(now).best_offer(@meetings[at]) else freed
   var instructions = @meetings[at].release_holds()
   instructions += @call_off_needless_moves()
+
+  // A short meeting's new time stands when nobody waits for it, unless this one needs that time.
+  instructions += @bump_holds(proposal)
   instructions + @place(at, proposal, now)
 }
 

@@ -305,3 +305,113 @@ test "a rescue's hold still waits for its move when the slot begins" {
     "confirm board 11 ann bob #1 over sync",
   ]
 }
+
+// Ann has withdrawn, and dee is invited under number 1.
+fn office_with_a_stand_in(window: Span = hours(9, 17)) -> Negotiator {
+  var desk = office(window)
+  _ = tell(edit desk, leaves("ann"))
+  desk
+}
+
+test "a short meeting moves for a crisis, and is confirmed without waiting for it" {
+  var desk = office_with_a_stand_in()
+  expect tell(edit desk, crisis("bob")) == [
+    "release board 10 dee #1",
+    "invite crisis 10 bob #2 over board",
+    "invite board 9 ann bob #3 from 10",
+    "short board",
+  ]
+
+  expect tell(edit desk, yes(3, "ann")) == ["short board"]
+  expect tell(edit desk, yes(3, "bob"))
+    == ["confirm board 9 ann bob #3 from 10", "release board 10 bob #0"]
+  expect tell(edit desk, yes(2, "bob")) == ["confirm crisis 10 bob #2"]
+}
+
+test "a crisis may take a stand-in, which displaces nothing" {
+  var desk = office_with_a_stand_in()
+  expect tell(edit desk, crisis("dee")) == [
+    "release board 10 dee #1",
+    "invite crisis 10 dee #2",
+    "invite board 10 eve #3",
+    "short board",
+  ]
+}
+
+test "a short meeting with no open time isn't asked to move, even if it could make room" {
+  var desk = office_with_a_stand_in(hours(10, 11))
+  expect tell(edit desk, crisis("bob")) == ["short board"]
+
+  desk = office_with_a_sync("bob cyd")
+  _ = tell(edit desk, leaves("bob"))
+  expect tell(edit desk, crisis("ann")) == ["short board"]
+}
+
+test "a short meeting that holds an open time keeps that, whether a crisis comes or goes" {
+  var desk = office()
+  for event in [leaves("bob"), yes(1, "ann")] { _ = tell(edit desk, event) }
+  expect tell(edit desk, crisis("ann")) == ["invite crisis 10 ann #2 over board", "short board"]
+  expect tell(edit desk, :abandon("crisis"))
+    == ["release crisis 10 ann #2 over board", "short board"]
+  expect tell(edit desk, yes(1, "bob"))
+    == ["confirm board 9 ann bob #1 from 10", "release board 10 ann #0"]
+}
+
+test "a short meeting stops making room if it has to move, and an open time has appeared" {
+  var desk = office(hours(10, 13), "ann bob")
+  for event in [
+    free("bob", hours(9, 12)),
+    booked("sync", "ann cyd", 11),
+    leaves("bob"),
+    crisis("ann"),
+  ] {
+    _ = tell(edit desk, event)
+  }
+
+  expect tell(edit desk, free("bob", hours(9, 17))) == [
+    "release board 11 ann bob #1 from 10 over sync",
+    "invite crisis 10 ann #3 over board",
+    "invite board 12 ann bob #4 from 10",
+    "release sync 9 ann cyd #2 from 11",
+    "short board",
+  ]
+}
+
+test "a short meeting that's waited for picks open times, and then goes back to its stand-ins" {
+  var desk = office_with_a_stand_in(hours(9, 12))
+  _ = tell(edit desk, crisis("bob"))
+  expect tell(edit desk, no(3, "bob"))
+    == ["release board 9 bob ann #3 from 10", "invite board 11 ann bob #4 from 10", "short board"]
+  expect tell(edit desk, no(4, "bob")) == [
+    "release board 11 bob ann #4 from 10",
+    "release crisis 10 bob #2 over board",
+    "invite board 10 dee #5",
+    "short board",
+  ]
+}
+
+test "whoever ignores a short meeting's move isn't asked again, even if the crisis lapses too" {
+  var desk = office(seats: "ann/dee bob")
+  _ = tell(edit desk, crisis("bob zoe"))
+  _ = tell(edit desk, leaves("ann"))
+  _ = tell(edit desk, free("zoe", hours(9, 17)), monday - 24)
+  _ = tell(edit desk, yes(3, "ann"), monday - 24)
+  for day in 0..2 { _ = tell(edit desk, :tick, monday + 24 * day) }
+
+  told = tell(edit desk, :tick, monday + 48)
+  expect told.filter(line => line.starts_with("invite")) == ["invite board 10 dee #4"]
+  expect tell(edit desk, no(4, "dee"), monday + 48) == ["release board 10 dee #4", "short board"]
+}
+
+test "a crisis takes a short meeting's new time sooner than have it move" {
+  var desk = office_with_a_stand_in()
+  _ = tell(edit desk, free("cyd", hours(10, 17)))
+  _ = tell(edit desk, crisis("bob cyd", hours(9, 11)))
+  expect tell(edit desk, free("cyd", hours(9, 17))) == [
+    "release crisis 10 bob cyd #2 over board",
+    "release board 9 ann bob #3 from 10",
+    "invite crisis 9 bob cyd #4",
+    "invite board 10 dee #5",
+    "short board",
+  ]
+}

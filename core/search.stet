@@ -38,6 +38,11 @@ pub fn Proposal.bumps(self, hold: Hold) -> Bool {
   hold.time.overlaps(@time) and @people.any(person => hold.has_guest(person))
 }
 
+// Whether the meeting has to move, and has a hold that's of no use for that.
+pub fn Proposal.sends_away(self, meeting: Meeting) -> Bool {
+  not meeting.holds.is_empty() and not meeting.has_new_time() and @displaces.has(meeting.request.id)
+}
+
 // One person's time. It's worked out once for a search, and serves for the meetings that it moves.
 data Diary { calendar: read Calendar, commitments: List<Commitment> = [], open: List<Span> = [] }
 data Commitment { time: Span, meeting: read Meeting, is_booking: Bool }
@@ -227,6 +232,7 @@ fn Board.would_call_off(self, other: Meeting, id: Str) -> Bool {
   @calls_off_moves
     and other.booking is not none
     and @meetings.all(waiting => not waiting.needs_the_slot_of(other) or waiting.request.id == id)
+    and (not other.is_short or @meetings.any(waiting => waiting.needs_the_slot_of(other)))
 }
 
 fn enter_holds(edit diaries: Map<Str, Diary>, meeting: read Meeting) {
