@@ -1,10 +1,10 @@
 // Runs crowded, random days through the library, with the stand-in service checking each outcome.
 
 import random
-import /negotiator { Availability, Event, Existing, Negotiator, Reply }
+import /negotiator { Availability, Event, Existing, Negotiator, Reply, Withdrawal }
 import ./policy { Policy }
 import ./request { Request, Seat }
-import ./service { Service }
+import ./service { Ending, Service }
 import ./span { Span }
 import ./times { at, hours }
 
@@ -96,11 +96,27 @@ fn some_hectic_event(edit rng: random.Rng, service: Service, turn: Int) -> Event
   }
 }
 
+// Books a meeting that has many delegates, or has someone leave one. Those who are only invited may
+// try to leave too.
+fn some_fickle_event(edit rng: random.Rng, service: Service, turn: Int) -> Event {
+  if rng.below(3) > 0 and rng.choice(service.entries) is some(entry) {
+    return :withdraw(Withdrawal { meeting: entry.meeting, person: entry.person })
+  }
+
+  window = some_span(edit rng, service.now + 2h, 4, 6)
+  var request = some_request(edit rng, "old {turn}", rng.below(5), window)
+  for edit seat in request.required {
+    while rng.below(2) == 0 { seat.delegates.push(someone(edit rng)) }
+  }
+
+  :existing(Existing { request, start: window.start + rng.below(3) * 20m })
+}
+
 // Nobody lapses on a lenient day or a hectic one, and on a quiet one some people are away.
 type Day = lenient | strict | quiet | hectic
 
 // Returns the service as it is at the end of the day.
-fn run_day(seed: Int, day: Day) -> Service {
+fn run_day(seed: Int, day: Day, has_withdrawals: Bool = false) -> Service {
   var rng = random.new(seed)
   max_reminders = if day is :lenient | :hectic { Int.max_value() } else { rng.below(3) }
   patience = if day == :quiet { (10 + rng.below(60)) * 1m } else { 30m }
@@ -110,7 +126,9 @@ fn run_day(seed: Int, day: Day) -> Service {
   for turn in 0..150 {
     service.now += rng.below(10) * 1m
     if turn % 50 == 49 { negotiator = Negotiator.restore(negotiator.snapshot()) }
-    event = if day == :hectic {
+    event = if has_withdrawals and rng.below(4) == 0 {
+      some_fickle_event(edit rng, service, turn)
+    } else if day == :hectic {
       some_hectic_event(edit rng, service, turn)
     } else {
       some_event(edit rng, service, turn, away)
@@ -158,4 +176,19 @@ test "the rules hold on fixed hectic days" {
 
 test "they hold on the rare days that once failed" {
   _ = run_day(each(464, 688, 2886, 3464, 3823), :hectic)
+}
+
+test "the rules hold on days when people withdraw" (seed: Int, day: Day) {
+  set_time_limit(120s)
+  _ = run_day(seed, day, has_withdrawals: true)
+}
+
+test "on those days, rescues end in every way" {
+  set_time_limit(120s)
+  var endings = List<Ending>()
+  for seed in 0..60 {
+    endings += run_day(seed, Day.all[seed % 4], has_withdrawals: true).endings
+  }
+
+  for ending in Ending.all { expect endings.count(each => each == ending) >= 3 }
 }

@@ -4,7 +4,7 @@
 import /negotiator { Availability, Event, Outcome }
 import ./hold { Instruction }
 import ./policy { Policy }
-import ./request { Request }
+import ./request { Request, Seat }
 import ./span { Span }
 
 pub data Entry {
@@ -24,20 +24,30 @@ pub data Service {
   now: Moment,
   calendars: Map<Text, Availability> = Map(),
   requests: Map<Text, Request> = Map(),
+  // Their ids, in the order that they were reported.
+  reported: List<Text> = [],
+  // The time of each meeting that's booked, even if everyone has left it.
+  slots: Map<Text, Span> = Map(),
   entries: List<Entry> = [],
-  // The entries that were declined or ignored.
+  // The entries that were declined, ignored or withdrawn from.
   refused: List<Entry> = [],
   moves: Int = 0,
   lapses: Int = 0,
+  endings: List<Ending> = [],
 }
+
+// How a meeting stopped being short.
+pub type Ending = stand_ins | open_time | made_room | slot_began
 
 fn overlap(a: Span, b: Span) -> Bool { a.start < b.end and b.start < a.end }
 
 fn clash(a: Entry, b: Entry) -> Bool { a.person == b.person and overlap(a.time, b.time) }
 
 // Takes in an event that the library accepted, and carries out its outcome.
-pub fn Service.follow(edit self, event: Event, outcome: Outcome) {
+pub fn Service.follow(edit self, event: Event, whole: Outcome) {
   @record(event)
+  outcome = @leave_slots(event, whole)
+  short = @short_meetings()
   dropped = @drop_outs(event)
   before = copy @entries
   booked = before.filter(entry => entry.is_firm and @requests.has(entry.meeting))
@@ -45,7 +55,7 @@ pub fn Service.follow(edit self, event: Event, outcome: Outcome) {
     @carry_out(instruction, before, outcome)
 
     // A meeting is never without a slot, even between two instructions.
-    expect booked.all(was => @is_booked(was.meeting))
+    expect booked.all(was => not @slot_entries(was.meeting).is_empty())
   }
 
   for instruction in outcome.instructions { @check_displaced(instruction, booked) }
@@ -61,6 +71,10 @@ pub fn Service.follow(edit self, event: Event, outcome: Outcome) {
 
   for was in booked {
     if @entries.has(was) { continue }
+    if short.has(was.meeting) {
+      expect @slots[was.meeting] != was.time and not @is_short(was.meeting)
+      continue
+    }
 
     // It only moved because a more important meeting has been confirmed in its place.
     expect booked.any(
@@ -74,11 +88,26 @@ pub fn Service.follow(edit self, event: Event, outcome: Outcome) {
 
   for id in outcome.expired {
     expect not @is_booked(id) and @times_left(@requests[id]).is_empty()
-    @requests.swap_remove(id)
+    @forget(id)
   }
 
   for entry in @entries.filter(entry => entry.is_firm and entry.time.end <= @now) {
-    @requests.swap_remove(entry.meeting)
+    @forget(entry.meeting)
+  }
+
+  expect outcome.short == @short_meetings()
+  for id in short {
+    told = outcome.instructions.first_where(each => each.meeting == id and each.action == :confirm)
+      else continue
+    @endings.push(
+      if told.moves_from is none {
+        :stand_ins
+      } else if told.displaces.is_empty() {
+        :open_time
+      } else {
+        :made_room
+      }
+    )
   }
 
   @entries.retain(entry => not entry.is_firm or entry.time.end > @now)
@@ -93,11 +122,12 @@ pub fn Service.follow(edit self, event: Event, outcome: Outcome) {
 fn Service.record(edit self, event: Event) {
   match event {
     :availability(availability) => @calendars[availability.person] = availability
-    :request(request) => @requests[request.id] = request
+    :request(request) => @learn_of(request)
     :existing(existing) => {
       request = existing.request
-      @requests[request.id] = request
+      @learn_of(request)
       time = Span { start: existing.start, end: existing.start + request.length }
+      @slots[request.id] = time
       for seat in request.required {
         @entries.push_unique(Entry {
           meeting: request.id,
@@ -116,26 +146,89 @@ fn Service.record(edit self, event: Event) {
       if reply.answer == :decline { @refused.push(@entries[at]) }
     }
     :abandon(id) => {
-      @requests.swap_remove(id)
+      @forget(id)
       @refused.retain(entry => entry.meeting != id)
     }
     :withdraw(_) | :tick => {}
   }
 }
 
+fn Service.learn_of(edit self, request: Request) {
+  @requests[request.id] = request
+  @reported.push(request.id)
+}
+
+fn Service.forget(edit self, id: Str) {
+  @requests.swap_remove(id)
+  @reported.retain(each => each != id)
+  @slots.swap_remove(id)
+}
+
+// Releases whoever withdraws, and everyone whose slot has begun while it's short. The outcome has
+// to do that before it takes any time, and the rest of it is returned.
+fn Service.leave_slots(edit self, event: Event, outcome: Outcome) -> Outcome {
+  var leaving = List<Entry>(), rest = copy outcome
+  if event is :withdraw(withdrawal) {
+    leaving = @slot_entries(withdrawal.meeting).filter(entry => entry.person == withdrawal.person)
+    expect leaving.size == 1 and @now < leaving[0].time.start
+    @refused += leaving
+    @entries.retain(entry => not leaving.has(entry))
+  }
+
+  for id in @short_meetings() {
+    if @now < @slots[id].start { continue }
+    leaving += @slot_entries(id)
+    @entries.retain(entry => not leaving.has(entry))
+    @slots.swap_remove(id)
+    @endings.push(:slot_began)
+  }
+
+  for entry in leaving {
+    at = rest.instructions.find_where(each => is_same(entry_for(each), entry))
+      else panic("someone wasn't released")
+    expect rest.instructions[..at + 1].all(each => each.action == :release)
+    expect rest.instructions.remove(at).moves_from is none
+  }
+
+  rest
+}
+
+fn entry_for(instruction: Instruction) -> Entry {
+  Instruction { meeting, hold, person, time, .. } = instruction
+  Entry { meeting, hold, person, time }
+}
+
 // Returns the held entries that can't stand, and remembers those that fall for silence alone.
 fn Service.drop_outs(edit self, event: Event) -> List<Entry> {
   var dropped = List<Entry>()
+  standing = Service {
+    ..self,
+    entries: @entries.filter(entry => entry.is_firm or not @is_void(entry, event)),
+  }
+
   for entry in @entries.filter(entry => not entry.is_firm) {
-    if @is_void(entry, event) {
+    if @is_void(entry, event) or @has_begun(entry) {
       dropped.push(entry)
     } else if @is_overdue(entry) and entry.reminders == @policy.max_reminders {
       dropped.push(entry)
       @lapses += 1
 
       // Someone who ignores a request to move isn't asked again, for any time.
-      time = if @is_booked(entry.meeting) { @requests[entry.meeting].window } else { entry.time }
+      is_move = if @is_short(entry.meeting) {
+        not standing.waiting_for(entry.meeting).is_empty()
+      } else {
+        @is_booked(entry.meeting)
+      }
+
+      time = if is_move { @requests[entry.meeting].window } else { entry.time }
       @refused.push(Entry { ..entry, time })
+    }
+
+    // A further withdrawal leaves a seat on the stand-ins' hold, as if one of them had dropped out.
+    if event is :withdraw(withdrawal)
+        and withdrawal.meeting == entry.meeting
+        and @slots.get(entry.meeting) == entry.time {
+      dropped.push(Entry { ..entry, person: withdrawal.person })
     }
   }
 
@@ -146,12 +239,13 @@ fn Service.is_void(self, entry: Entry, event: Event) -> Bool {
   not @requests.has(entry.meeting)
     or @has_refused(entry)
     or not @can_attend(entry.person, entry.time)
-    or entry.time.start <= @now
     or @entries.any(slot => {
-      is_reported = event is :existing(existing) and existing.request.id == slot.meeting
-      has_begun = slot.is_firm and slot.meeting == entry.meeting and slot.time.start <= @now
-      has_begun or (is_reported and clash(slot, entry))
+      event is :existing(existing) and existing.request.id == slot.meeting and clash(slot, entry)
     })
+}
+
+fn Service.has_begun(self, entry: Entry) -> Bool {
+  entry.time.start <= @now or (@slots.get(entry.meeting) is some(slot) and slot.start <= @now)
 }
 
 fn Service.is_overdue(self, entry: Entry) -> Bool {
@@ -176,7 +270,8 @@ fn Service.may_release(
   if @is_booked(entry.meeting) {
     entries = @entries.filter(other => before.any(was => is_same(was, other)))
     waiting = Service { ..self, entries }.waiting_for(entry.meeting)
-    return waiting.all(id => @invites_above(id, outcome))
+    if not waiting.all(id => @invites_above(id, outcome)) { return false }
+    if not @is_short(entry.meeting) { return true }
   }
 
   fellows = before.filter(other => other.hold == entry.hold)
@@ -190,18 +285,27 @@ fn Service.invites_above(self, id: Str, outcome: Outcome) -> Bool {
 
 fn Service.carry_out(edit self, instruction: Instruction, before: [Entry], outcome: Outcome) {
   Instruction { action, meeting, hold, person, time, .. } = instruction
-  named = Entry { meeting, hold, person, time }
+  named = entry_for(instruction)
   if action != :release { expect @can_attend(person, time) and time.start > @now }
+  slot = @slots.get(meeting)
+  if action is :invite | :remind {
+    expect instruction.moves_from == if slot == time { none } else { slot }
+  }
+
   if action == :invite {
     request = @requests[meeting]
-    expect request.required.any(seat => seat.person == person or seat.delegates.has(person))
-    expect request.window.start <= time.start and time.end <= request.window.end
+    expect request.required.any(seat => admits(seat, person))
+    if slot == time {
+      expect @empty_seats(meeting).any(seat => admits(seat, person)) and instruction.displaces == []
+    } else {
+      expect request.window.start <= time.start and time.end <= request.window.end
+      expect slot is not some(own) or not overlap(own, time)
+    }
+
     expect time.end - time.start == request.length and not @has_refused(named)
     expect time.start >= @now + @policy.notice
-    slot = @entries.first_where(entry => entry.meeting == meeting and entry.is_firm)
-    expect instruction.moves_from == slot?.time
     if not (before + @entries).any(entry => entry.hold == hold) {
-      @check_need_to_move(instruction, outcome)
+      @check_need_to_move(instruction, before, outcome)
     }
 
     for other in @entries.filter(other => clash(other, named)) {
@@ -226,6 +330,7 @@ fn Service.carry_out(edit self, instruction: Instruction, before: [Entry], outco
       expect @entries[at].is_accepted and not @entries[at].is_firm
       expect not @entries.any(other => other.is_firm and clash(other, named))
       @entries[at].is_firm = true
+      @slots[meeting] = time
     }
     :release => _ = @entries.remove(at)
   }
@@ -248,9 +353,19 @@ fn Service.check_displaced(self, instruction: Instruction, booked: [Entry]) {
 
 // A new hold only asks for a move on behalf of a meeting that has no open time. If several wait for
 // one move, that's one of the most important, since the others' turns come later.
-fn Service.check_need_to_move(self, first: Instruction, outcome: Outcome) {
+fn Service.check_need_to_move(self, first: Instruction, before: [Entry], outcome: Outcome) {
   if not first.displaces.is_empty() { expect @times_open_to(first.meeting, outcome) == [] }
   waiting = @waiting_for(first.meeting)
+
+  // A rescue only turns to a new time if it can't have stand-ins, or has to leave its slot. It may
+  // free one itself, by bumping a hold that was there before.
+  if waiting.is_empty() and first.moves_from is some(slot) and @is_short(first.meeting) {
+    lesser =
+      before.filter(was => @requests.has(was.meeting) and @outranks(first.meeting, was.meeting))
+    expect not Service { ..self, entries: @entries + lesser }.times_open_to(first.meeting, outcome)
+      .has(slot)
+  }
+
   expect waiting.is_empty() or waiting.any(id => {
     @times_open_to(id, outcome) == [] and not waiting.any(other => @outranks(other, id))
   })
@@ -261,12 +376,7 @@ fn Service.check_need_to_move(self, first: Instruction, outcome: Outcome) {
 fn Service.times_open_to(self, id: Str, outcome: Outcome) -> List<Span> {
   taken = outcome.instructions
     .filter(each => each.action == :invite and @outranks(each.meeting, id))
-    .map(each => Entry {
-      meeting: each.meeting,
-      hold: each.hold,
-      person: each.person,
-      time: each.time,
-    })
+    .map(each => entry_for(each))
 
   Service { ..self, entries: @entries + taken }.open_times(@requests[id])
 }
@@ -278,31 +388,42 @@ fn is_same(a: Entry, b: Entry) -> Bool {
 fn Service.check_meeting(self, request: Request) {
   own = @entries.filter(entry => entry.meeting == request.id)
   holds = Set.of(own.filter(entry => not entry.is_firm).map(entry => entry.hold))
-  expect holds.size <= @policy.max_holds
+  expect holds.size <= @hold_limit(request.id)
   expect own.all(entry => entry.is_firm or @can_attend(entry.person, entry.time))
   for entry in own {
-    // Every hold and booking has someone in each seat, at one time.
-    fellows = own.filter(other => other.hold == entry.hold)
-    expect fellows.all(other => other.time == entry.time and other.is_firm == entry.is_firm)
-    expect request.required.all(seat => {
-      fellows.any(other => other.person == seat.person or seat.delegates.has(other.person))
-    })
+    expect own.all(
+      other => other.hold != entry.hold
+        or (other.time == entry.time and other.is_firm == entry.is_firm)
+    )
+    if entry.is_firm {
+      expect entry.time == @slots[request.id]
+      continue
+    }
+
+    // Every hold has someone in each seat, if stand-ins are counted with those who stay. One that
+    // they have all accepted is only waiting for a move.
+    fellows =
+      own.filter(other => other.hold == entry.hold or (other.is_firm and other.time == entry.time))
+    expect request.required.all(seat => fellows.any(other => admits(seat, other.person)))
+    if @is_pursued(request.id) and fellows.all(other => other.is_accepted) {
+      expect @is_displacing(request.id)
+    }
   }
 
-  if own.first_where(entry => entry.is_firm) is some(slot) {
-    expect own.all(entry => not entry.is_firm or entry.hold == slot.hold)
-
-    // A confirmed meeting has a hold just while it's in the way of another.
-    expect holds.is_empty() != own.any(entry => {
-      entry.is_firm and @entries.any(other => not other.is_firm and clash(entry, other))
-    })
-  } else {
+  is_waited_for = not @waiting_for(request.id).is_empty()
+  if is_waited_for {
+    // Short or not, it holds an open time to move to.
+    expect own.any(entry => entry.time != @slots[request.id]) and not @is_displacing(request.id)
+  } else if not @is_pursued(request.id) {
+    expect holds.is_empty()
+  } else if not @is_booked(request.id) {
     expect not holds.is_empty() or not @times_left(request).is_empty()
   }
 }
 
-// A move picks in the turn of the most important meeting that waits for it. So no meeting is left
-// short of a time that this outcome gave to a move on behalf of lesser ones.
+// A move picks in the turn of the most important meeting that waits for it, and a rescue in its
+// own. So no meeting is left without a time that this outcome gave to either on behalf of lesser
+// ones.
 fn Service.check_turn(self, request: Request, before: [Entry], outcome: Outcome) {
   // It may have had its pick, and then lost that to a more important meeting.
   if @invites_above(request.id, outcome) { return }
@@ -310,6 +431,7 @@ fn Service.check_turn(self, request: Request, before: [Entry], outcome: Outcome)
   offers = @entries.filter(entry => {
     not entry.is_firm
       and @is_booked(entry.meeting)
+      and @outranks(request.id, entry.meeting)
       and not before.any(was => was.hold == entry.hold)
       and @waiting_for(entry.meeting).all(id => @outranks(request.id, id))
   })
@@ -317,10 +439,15 @@ fn Service.check_turn(self, request: Request, before: [Entry], outcome: Outcome)
   first = outcome.instructions.find_where(each => offers.any(offer => offer.hold == each.hold))
     else return
 
-  // What others released after the move picked wasn't open in this meeting's turn.
+  // What others released after the move picked wasn't open in this meeting's turn. Nor was a hold
+  // that a rescue may have bumped, which is released just before.
   freed_later = before.filter(was => {
+    may_be_bumped = offers.any(
+      offer => @is_short(offer.meeting)
+        and (not @requests.has(was.meeting) or @outranks(offer.meeting, was.meeting))
+    )
     was.meeting != request.id
-      and outcome.instructions[first..].any(
+      and outcome.instructions[if may_be_bumped { 0 } else { first }..].any(
         each => each.action == :release and each.hold == was.hold
       )
   })
@@ -331,19 +458,21 @@ fn Service.check_turn(self, request: Request, before: [Entry], outcome: Outcome)
 
 // No meeting is left without a hold while only holds that matter less stand in its way.
 fn Service.check_right_of_way(self, request: Request) {
-  if @entries.any(entry => entry.meeting == request.id) { return }
+  if @entries.any(entry => entry.meeting == request.id and not entry.is_firm) { return }
   entries = @entries.filter(entry => {
     entry.is_firm
       or not @outranks(request.id, entry.meeting)
       or @waiting_for(entry.meeting).any(id => not @outranks(request.id, id))
   })
 
-  expect Service { ..self, entries }.missed_times(request) == []
+  // Stand-ins take nobody's hold.
+  expect Service { ..self, entries }.missed_times(request)
+    .all(time => time == @slots.get(request.id))
 }
 
 // The ids of the meetings that have a hold over this one's slot.
 fn Service.waiting_for(self, id: Str) -> List<Text> {
-  slot = @entries.filter(entry => entry.meeting == id and entry.is_firm)
+  slot = @slot_entries(id)
   @entries
     .filter(entry => not entry.is_firm and slot.any(booked => clash(booked, entry)))
     .map(entry => entry.meeting)
@@ -351,15 +480,11 @@ fn Service.waiting_for(self, id: Str) -> List<Text> {
 
 // Returns the open times of a meeting that either has room for a hold or is displacing another.
 pub fn Service.missed_times(self, request: Request) -> List<Span> {
-  own = @entries.filter(entry => entry.meeting == request.id)
-  is_displacing = own.any(entry => @entries.any(other => other.is_firm and clash(entry, other)))
-  is_full = not is_displacing and Set.of(own.map(entry => entry.hold)).size == @policy.max_holds
-  if is_full
-      or @is_booked(request.id)
-      or request.required.any(seat => not @calendars.has(seat.person)) {
-    return []
-  }
-
+  own = @entries.filter(entry => entry.meeting == request.id and not entry.is_firm)
+  is_displacing = @is_displacing(request.id)
+  is_full =
+    not is_displacing and Set.of(own.map(entry => entry.hold)).size == @hold_limit(request.id)
+  if is_full or not @is_pursued(request.id) { return [] }
   if is_displacing { return @without_moves_for(request.id).open_times(request) }
   @open_times(request).filter(time => not own.any(entry => overlap(entry.time, time)))
 }
@@ -367,21 +492,33 @@ pub fn Service.missed_times(self, request: Request) -> List<Span> {
 // The calendars without the new time of each move that only this meeting waits for.
 fn Service.without_moves_for(self, id: Str) -> Service {
   entries = @entries.filter(entry => {
-    entry.is_firm
-      or not @is_booked(entry.meeting)
-      or @waiting_for(entry.meeting).any(other => other != id)
+    waiting = @waiting_for(entry.meeting)
+    entry.is_firm or waiting.is_empty() or waiting.any(other => other != id)
   })
 
   Service { ..self, entries }
 }
 
-// The meeting's own holds don't count as taken.
+// The meeting's own holds don't count as taken. Its slot is listed if there are stand-ins for it.
 fn Service.open_times(self, request: Request) -> List<Span> {
-  @times_left(request).filter(time => {
-    request.required.all(seat => {
-      @is_open(request.id, seat.person, time)
-        or seat.delegates.any(delegate => @is_open(request.id, delegate, time))
-    })
+  var times = List<Span>()
+  slot = @slots.get(request.id)
+  if slot is some(time)
+      and time.start >= @now + @policy.notice
+      and @can_fill(request.id, @empty_seats(request.id), time) {
+    times.push(time)
+  }
+
+  if request.required.any(seat => not @calendars.has(seat.person)) { return times }
+  times + @times_left(request).filter(time => {
+    (slot is not some(own) or not overlap(own, time))
+      and @can_fill(request.id, request.required, time)
+  })
+}
+
+fn Service.can_fill(self, id: Str, seats: [Seat], time: Span) -> Bool {
+  seats.all(seat => {
+    @is_open(id, seat.person, time) or seat.delegates.any(delegate => @is_open(id, delegate, time))
   })
 }
 
@@ -413,8 +550,36 @@ fn Service.has_refused(self, wanted: Entry) -> Bool {
   @refused.any(entry => entry.meeting == wanted.meeting and clash(entry, wanted))
 }
 
-fn Service.is_booked(self, id: Str) -> Bool {
-  @entries.any(entry => entry.meeting == id and entry.is_firm)
+fn Service.is_booked(self, id: Str) -> Bool { @slots.has(id) }
+
+fn Service.slot_entries(self, id: Str) -> List<Entry> {
+  @entries.filter(entry => entry.meeting == id and entry.is_firm)
+}
+
+fn admits(seat: Seat, person: Str) -> Bool { seat.person == person or seat.delegates.has(person) }
+
+fn Service.empty_seats(self, id: Str) -> List<Seat> {
+  @requests[id].required.filter(seat => {
+    not @entries.any(entry => entry.is_firm and entry.meeting == id and admits(seat, entry.person))
+  })
+}
+
+fn Service.is_short(self, id: Str) -> Bool { @is_booked(id) and not @empty_seats(id).is_empty() }
+
+fn Service.short_meetings(self) -> List<Text> { @reported.filter(id => @is_short(id)) }
+
+fn Service.is_pursued(self, id: Str) -> Bool { not @is_booked(id) or @is_short(id) }
+
+fn Service.is_displacing(self, id: Str) -> Bool {
+  @entries.any(entry => {
+    not entry.is_firm
+      and entry.meeting == id
+      and @entries.any(other => other.is_firm and clash(entry, other))
+  })
+}
+
+fn Service.hold_limit(self, id: Str) -> Int {
+  if @is_booked(id) { 1 } else { @policy.max_holds }
 }
 
 fn Service.outranks(self, id: Str, other: Str) -> Bool {
