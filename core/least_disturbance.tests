@@ -67,8 +67,16 @@ fn may_be_asked(board: Board, meeting: Meeting, person: Str, time: Span) -> Bool
     and not meeting.refusals.any(each => each.person == person and overlap(each.time, time))
 }
 
+fn overlaps_slot(meeting: Meeting, time: Span) -> Bool {
+  meeting.booking is some(slot) and overlap(slot.time, time)
+}
+
+fn holds_an_open_time(meeting: Meeting) -> Bool {
+  meeting.holds.any(hold => hold.displaces.is_empty() and not overlaps_slot(meeting, hold.time))
+}
+
 fn waits_for(meeting: Meeting, moving: Meeting) -> Bool {
-  meeting.booking is none and meeting.holds.any(hold => {
+  (meeting.booking is none or meeting.is_short) and meeting.holds.any(hold => {
     hold.guests.any(guest => is_booked(moving, guest.person, hold.time))
   })
 }
@@ -94,7 +102,7 @@ fn new_time(board: Board, meeting: Meeting, planned: [Proposal]) -> Proposal? {
   if meeting.request.required.any(seat => not board.calendars.has(seat.person)) { return none }
   var options = List<Proposal>()
   for time in every_step(board, meeting.request) {
-    if meeting.booking is some(slot) and overlap(slot.time, time) { continue }
+    if overlaps_slot(meeting, time) { continue }
     casts = every_cast(meeting.request, person => {
       may_be_asked(board, meeting, person, time)
         and not planned.any(each => overlap(each.time, time) and each.people.has(person))
@@ -113,7 +121,7 @@ fn with_moves(board: Board, proposal: Proposal, displaced: [Meeting]) -> Plan? {
   var plan = Plan { proposal }
   for meeting in displaced.sorted_by(each => each.request.window.end) {
     loses_its_time = proposal.people.any(person => is_held(meeting, person, proposal.time))
-    if not meeting.holds.is_empty() and not loses_its_time { continue }
+    if holds_an_open_time(meeting) and not loses_its_time { continue }
     to = try new_time(board, meeting, [proposal] + plan.moves.map(move => move.to))
     plan.moves.push(Move { meeting: meeting.request.id, to })
   }
@@ -123,6 +131,7 @@ fn with_moves(board: Board, proposal: Proposal, displaced: [Meeting]) -> Plan? {
 
 fn can_come(board: Board, meeting: Meeting, person: Str, time: Span) -> Bool {
   may_be_asked(board, meeting, person, time)
+    and not overlaps_slot(meeting, time)
     and board.meetings.all(other => gives_way(board, other, meeting, person, time))
 }
 
@@ -176,7 +185,7 @@ fn seat_by_seat(board: Board, meeting: Meeting, time: Span) -> Option? {
   for seat in meeting.request.required {
     people = ([seat.person] + seat.delegates).filter(person => {
       can_come(board, meeting, person, time) and in_the_way(board, [person], time).all(other => {
-        not other.holds.is_empty() or new_time(board, other, []) is not none
+        holds_an_open_time(other) or new_time(board, other, []) is not none
       })
     })
 
@@ -374,6 +383,61 @@ test "that holds with many moves under way, some of which have to pick again" {
   }
 
   expect picked_again >= 50
+}
+
+// Someone leaves most of the booked meetings, which then hold stand-ins, an open time, a time
+// that displaces another, or nothing.
+fn Morning.start_rescues(edit self, seed: Int) {
+  var rng = random.new(seed)
+  for position in 0..@meetings.size {
+    slot = copy @meetings[position].booking else continue
+    if not @meetings[position].holds.is_empty() or rng.below(3) == 0 { continue }
+    _ = @meetings[position].withdraw(slot.guests[0].person)
+    if not @meetings[position].is_short { continue }
+    stand_in = "person {rng.below(@calendars.size)}"
+    to = match rng.below(3) {
+      0 if not slot.has_guest(stand_in) => Proposal { time: slot.time, people: [stand_in] }
+      1 => new_time(@board(), @meetings[position], []) else continue
+      2 => {
+        open = new_time(@board(), @meetings[position], []) else continue
+        Proposal { ..open, displaces: ["another"] }
+      }
+      else => continue
+    }
+
+    _ = @meetings[position].place_hold(1, to.time, to.people, at(0), to.displaces)
+  }
+}
+
+// Books the meeting that needs room, and has the person in its first seat leave.
+fn Morning.leave_wanted_short(edit self, seed: Int) {
+  request = copy @wanted().request
+  start = at(1) + random.new(seed).below(12) * 30m
+  var meeting = Meeting.existing(request, 1, Span { start, end: start + request.length })
+  _ = meeting.withdraw(request.required[0].person)
+  @meetings[@meetings.size - 1] = meeting
+}
+
+test "that holds with many rescues under way, and when a rescue needs the room" {
+  set_time_limit(120s)
+  var sent_away = 0, rescued = 0
+  for seed in 0..900 {
+    var morning = Morning(seed, if seed % 10 == 0 { :full } else { :small })
+    morning.start_rescues(seed)
+    if seed % 2 == 0 { morning.leave_wanted_short(seed) }
+    expected = best_by_trying_all(morning.board(), morning.wanted())
+    expect morning.best_plan() == expected
+
+    plan = expected else continue
+    if morning.wanted().is_short and not plan.moves.is_empty() { rescued += 1 }
+    sent_away += morning.meetings.count(other => {
+      not other.holds.is_empty()
+        and not holds_an_open_time(other)
+        and plan.proposal.displaces.has(other.request.id)
+    })
+  }
+
+  expect sent_away >= 30 and rescued >= 40
 }
 
 // Checks that it's one of the workable plans, down to each new time. Having none is worst.
