@@ -192,3 +192,9 @@ test "on those days, rescues end in every way" {
 
   for ending in Ending.all { expect endings.count(each => each == ending) >= 3 }
 }
+
+test "they hold on rare days when a rescue's own release opens a time" {
+  (seed, day) =
+    each((3, Day.strict), (41, :hectic), (647, :strict), (1502, :quiet), (2779, :hectic))
+  _ = run_day(seed, day, has_withdrawals: true)
+}

@@ -354,7 +354,7 @@ fn Service.check_displaced(self, instruction: Instruction, booked: [Entry]) {
 // A new hold only asks for a move on behalf of a meeting that has no open time. If several wait for
 // one move, that's one of the most important, since the others' turns come later.
 fn Service.check_need_to_move(self, first: Instruction, before: [Entry], outcome: Outcome) {
-  if not first.displaces.is_empty() { expect @times_open_to(first.meeting, outcome) == [] }
+  if not first.displaces.is_empty() { expect @new_times_for(first.meeting, outcome) == [] }
   waiting = @waiting_for(first.meeting)
 
   // A rescue only turns to a new time if it can't have stand-ins, or has to leave its slot. It may
@@ -367,8 +367,12 @@ fn Service.check_need_to_move(self, first: Instruction, before: [Entry], outcome
   }
 
   expect waiting.is_empty() or waiting.any(id => {
-    @times_open_to(id, outcome) == [] and not waiting.any(other => @outranks(other, id))
+    @new_times_for(id, outcome) == [] and not waiting.any(other => @outranks(other, id))
   })
+}
+
+fn Service.new_times_for(self, id: Str, outcome: Outcome) -> List<Span> {
+  @times_open_to(id, outcome).filter(time => time != @slots.get(id))
 }
 
 // Leaves out the time that this outcome gives to a more important meeting, even further on. That
@@ -440,14 +444,14 @@ fn Service.check_turn(self, request: Request, before: [Entry], outcome: Outcome)
     else return
 
   // What others released after the move picked wasn't open in this meeting's turn. Nor was a hold
-  // that a rescue may have bumped, which is released just before.
+  // that a rescue released just before it picked, which is its own or a lesser meeting's.
+  rescues = offers.map(offer => offer.meeting).filter(id => @is_short(id))
   freed_later = before.filter(was => {
-    may_be_bumped = offers.any(
-      offer => @is_short(offer.meeting)
-        and (not @requests.has(was.meeting) or @outranks(offer.meeting, was.meeting))
-    )
+    is_for_a_rescue = not was.is_firm
+      and @requests.has(was.meeting)
+      and rescues.any(id => id == was.meeting or @outranks(id, was.meeting))
     was.meeting != request.id
-      and outcome.instructions[if may_be_bumped { 0 } else { first }..].any(
+      and outcome.instructions[if is_for_a_rescue { 0 } else { first }..].any(
         each => each.action == :release and each.hold == was.hold
       )
   })
