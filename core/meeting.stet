@@ -330,6 +330,8 @@ pub fn Meeting.is_finished(self, policy: ValidPolicy, now: Moment) -> Bool {
 
 // Whether this meeting wants a time of its own, and has a hold that the other is in the way of.
 pub fn Meeting.needs_the_slot_of(self, other: Meeting) -> Bool {
+  // Most meetings have no holds, and searches ask this of them all.
+  if @holds.is_empty() { return false }
   @is_pursued() and @holds.any(hold => other.is_in_the_way_of(hold))
 }
 

@@ -107,3 +107,29 @@ func TestACallWithManyRoundsStallsNobody(t *testing.T) {
 	expectEqual(t, len(promptly(t, n, board)), 0)
 	expectEqual(t, len(promptly(t, n, ask("urgent", 0, hours(chats, chats+1), bob))), 2*chats)
 }
+
+// Someone leaves a week of meetings in a packed quarter. Nothing is open and nothing can move, so
+// each rescue searches in vain at every call, until a day opens up.
+func TestAWeekOfWithdrawalsStallsNobody(t *testing.T) {
+	const days, week, person = 65, 40, "person 0@example.com"
+	n, _ := solid{
+		policy: DefaultPolicy(), seed: 1, days: days, seats: 12, group: 4,
+		windowEnd: func(*rand.Rand) int { return (days + 2) * 24 },
+	}.load(t)
+	for number := range week {
+		for first := 0; first < 36; first += 4 {
+			id := fmt.Sprint("old ", (1+number/8)*24+9+number%8, " ", first)
+			if _, err := n.Report(at(0), Withdraw{id, person}); err != nil && err != ErrNotAttending {
+				t.Fatal(id, err)
+			}
+		}
+	}
+	expectEqual(t, len(promptly(t, n, Tick{})), 0)
+
+	free := []Span{hours(days*24, (days+2)*24)}
+	var invitations []Instruction
+	for number := range 36 {
+		invitations = promptly(t, n, Availability{Person: fmt.Sprint("person ", 35-number, "@example.com"), Free: free})
+	}
+	expectEqual(t, len(invitations), 4*week)
+}
