@@ -2,7 +2,7 @@
 // carries out the instructions that come back. Nothing here reads a clock or sends anything.
 
 part core/events, core/pursuit, core/moves, core/rules
-part proofs/steps, proofs/lemmas, proofs/rounds, proofs/at_rest
+part proofs/steps, proofs/lemmas, proofs/rounds, proofs/at_rest, proofs/calls
 
 // A panic would cost the service every negotiation that's under way.
 must only panic explicitly
@@ -12,12 +12,12 @@ import ./core/calendar { Calendar, is_unprotected }
 import ./core/digits { an_earlier_digit_falls, are_digits, no_digit_rises, value_of }
 import ./core/effort { Budget }
 import ./core/hold {
-  Entry, Hold, Instruction, net_effect, only_releases, reported_slot, spares_protected, tells_all,
-  without_fleeting_invitations,
+  Entry, Guest, Hold, Instruction, net_effect, only_releases, releases_slot, reported_slot,
+  spares_protected, tells_all, without_fleeting_invitations,
 }
 import ./core/meeting { Meeting }
 import ./core/policy { Policy, ValidPolicy }
-import ./core/request { Request }
+import ./core/request { Request, Seat }
 import ./core/sealing { is_damaged, is_sealed, seal, unseal }
 import ./core/search { Board, Move, Proposal }
 import ./core/span { Span }
@@ -91,19 +91,20 @@ pub type Negotiator {
   }
 
   // Nobody is held for two things at once, and a hold only lies over a booking if that's a lesser
-  // meeting which it says that it displaces.
+  // meeting which it says that it displaces, and which displaces no other in turn.
   // allow(slow-guard): this takes less than the search that placed each hold.
   claim holds_do_not_clash(@meetings)
 
   claim every method { @holds_placed >= old @holds_placed }
 
-  // Negotiating never leaves a booked meeting without a slot. Only the service, or the meeting's
-  // end, takes it away.
-  claim every method except [report, apply, abandon, forget_finished] {
+  // Negotiating never leaves a booked meeting without a slot. Only the service takes it away, or
+  // the meeting's end, or its start if it's short. Nor does it forget who has refused a time.
+  claim every method except [report, apply, abandon, give_up_begun_slots, forget_finished] {
     every at, was in old @meetings {
       at < @meetings.size
         and @meetings[at].request == was.request
         and (was.booking is none or @meetings[at].booking is not none)
+        and @meetings[at].remembers(was)
     }
   }
 
@@ -122,17 +123,23 @@ pub type Negotiator {
       and have_no_old_number(@meetings, old @meetings, old @holds_placed)
   }
 
-  // Only confirming changes a booking.
+  // Negotiating only changes a booking by confirming.
   claim every method except [
     report,
     apply,
+    withdraw,
     abandon,
+    give_up_begun_slots,
     forget_finished,
     advance,
     confirm_all,
     confirm_if_agreed,
   ] {
-    every at, was in old @meetings { at < @meetings.size and @meetings[at].booking == was.booking }
+    every at, was in old @meetings {
+      at < @meetings.size
+        and @meetings[at].booking == was.booking
+        and @meetings[at].is_short == was.is_short
+    }
   }
 
   claim every method except [report, apply, set_availability] {
@@ -176,39 +183,64 @@ export fn Negotiator.report(edit self, now: Moment, event: Event) -> Outcome fai
   }
 
   // Confirming or abandoning a meeting releases each person from each of its other holds, and
-  // from the slot that it had.
+  // from any slot that it had at another time.
   claim if succeeds { releases_the_rest(result.instructions, old @meetings, event) }
 
-  // A meeting keeps its slot until it ends or is abandoned, or else until the one outcome that
-  // confirms both its new time and the more important meeting that takes its place.
+  // Those who don't withdraw keep the slot until it ends or is abandoned, or else until the one
+  // outcome that confirms both its new time and the more important meeting that takes its place. If
+  // it's short, they keep it until it begins or a new time is confirmed.
   claim if succeeds {
     every was in old @meetings {
       if was.booking is some(slot) and now < slot.time.end and not event.abandons(was) {
-        has_same_booking(was, @meetings) or is_replaced(was, old @meetings, result.instructions)
+        keeps_those_who_stay(was, @meetings, event)
+          or is_replaced(was, old @meetings, result.instructions, event)
+          or (event.leaves_short(was)
+            and (slot.time.start <= now or is_moved(was, result.instructions)))
       }
     }
   }
 
-  // Each booking that the library makes is confirmed to its people, and clashes with no other.
+  // Each person whom the library books gets a confirmation, and has no other booking then.
   claim if succeeds {
     every meeting in @meetings {
-      if meeting.booking is not none
-          and not has_same_booking(meeting, old @meetings)
-          and not event.vouches_for(meeting.request.id) {
-        meeting.is_confirmed_by(result.instructions) and has_its_slot_alone(meeting, @meetings)
+      event.vouches_for(meeting.request.id)
+        or books_fairly(meeting, @meetings, old @meetings, result.instructions)
+    }
+  }
+
+  // The outcome lists just the meetings that have an empty seat, and none of those has begun.
+  claim if succeeds { lists_the_short(result.short, @meetings, now) }
+
+  // A meeting that someone left is never lost without a word.
+  claim if succeeds {
+    every was in old @meetings {
+      if event.leaves_short(was) and not event.abandons(was) {
+        is_still_heard_of(was, @meetings, result, now)
+      }
+    }
+  }
+
+  // Whoever withdraws has refused the slot's time, for as long as the meeting is known.
+  // By the claim on `Meeting`, they're then never on a hold that overlaps it.
+  claim if succeeds {
+    every was in old @meetings {
+      every meeting in @meetings {
+        meeting.request.id != was.request.id or remembers_refusals(meeting, was, event)
       }
     }
   }
 
   // A meeting is only being asked to move if a more important one holds its slot, and has no open
-  // time, not even one that calling off its own moves would open.
+  // time or stand-ins, not even if its own moves were called off.
   claim if succeeds {
     every meeting in @meetings {
-      if meeting.booking is not none and meeting.holds.size > 0 { @has_cause_to_move(meeting, now) }
+      if meeting.booking is not none and not meeting.is_short and meeting.holds.size > 0 {
+        @has_cause_to_move(meeting, now)
+      }
     }
   }
 
-  // No meeting that could use an open time is left without it.
+  // No meeting that could use an open time, or stand-ins for its slot, is left without.
   claim if succeeds {
     every meeting in @meetings { @misses_no_time(meeting, now) }
   }
@@ -234,6 +266,14 @@ export fn Negotiator.report(edit self, now: Moment, event: Event) -> Outcome fai
   // Any other event is refused just if there's something wrong with it.
   claim if event is not :reply(_) { succeeds == event.is_well_formed(old @meetings, now) }
 
+  claim if event is :withdraw(withdrawal) and fails {
+    if any was in old @meetings { was.request.id == withdrawal.meeting } {
+      fails :not_attending
+    } else {
+      fails :unknown_meeting
+    }
+  }
+
   // No request is dropped without a word.
   claim if succeeds {
     every was in old @meetings {
@@ -252,37 +292,45 @@ export fn Negotiator.report(edit self, now: Moment, event: Event) -> Outcome fai
   claim if succeeds { records_protected(@calendars, old @calendars, event) }
 
   var instructions = @apply(event, now)
-  instructions += @give_up_begun_slots(now)
   spec applied = @meetings
+  instructions += @give_up_begun_slots(now)
+  spec started = @meetings
   instructions += @advance(now)
   prove every at, meeting in @meetings { has_true_acceptances(meeting, old @meetings, event) } by {
-    acceptances_stay_true(meeting, applied[at], old @meetings, event)
+    acceptances_stay_true(started[at], applied[at], old @meetings, event)
+    acceptances_stay_true(meeting, started[at], old @meetings, event)
   }
 
   kept = without_fleeting_invitations(instructions)
-  proof the_rest_is_released(kept, old @meetings, @meetings, event, old @holds_placed)
-  prove are_fairly_booked(@meetings, applied, kept)
-  prove every was in old @meetings {
-    if was.booking is not none and not event.abandons(was) {
-      has_same_booking(was, @meetings) or is_replaced(was, old @meetings, kept)
-    }
+  prove every each in kept {
+    each.action != :confirm or any was in old @meetings { is_agreed(each, was, event) }
   } by {
-    a_slot_is_kept_or_replaced(was, old @meetings, applied, @meetings, kept, event)
+    a_warrant_is_an_agreement(each, old @meetings, applied, started, event, now)
   }
 
-  prove every meeting in @meetings {
-    if meeting.booking is not none
-        and not has_same_booking(meeting, old @meetings)
-        and not event.vouches_for(meeting.request.id) {
-      meeting.is_confirmed_by(kept) and has_its_slot_alone(meeting, @meetings)
-    }
-  }
-
+  proof the_rest_is_released(kept, old @meetings, @meetings, event, old @holds_placed)
+  prove are_fairly_booked(@meetings, started, kept)
   spec advanced = @meetings
   expired = @forget_finished(now)
   outcome = Outcome { instructions: kept, expired, short: @short_meetings() }
+  spec call = Call {
+    before: old @meetings,
+    applied,
+    started,
+    advanced,
+    after: @meetings,
+    event,
+    now,
+    outcome,
+  }
+
+  prove call.is_sound()
   proof every_move_has_cause(self, now)
-  proof no_request_is_lost(applied, advanced, @meetings, outcome)
+  proof no_request_is_lost(call)
+  proof slots_are_kept(call)
+  proof bookings_are_fair(call)
+  proof no_short_meeting_is_lost(call)
+  proof refusals_are_remembered(call)
   outcome
 }
 
@@ -309,7 +357,7 @@ fn Negotiator.board(self, now: Moment, calls_off_moves: Bool = false) -> Board {
 }
 
 fn Negotiator.short_meetings(self) -> List<Text> {
-  @meetings.filter_map(meeting => if meeting.is_short { meeting.request.id } else { none })
+  @meetings.filter(meeting => meeting.is_short).map(meeting => meeting.request.id)
 }
 
 fn Negotiator.find_meeting(self, id: Str) -> Int? {

@@ -5,6 +5,14 @@ part of negotiator
 fn Negotiator.apply(edit self, event: Event, now: Moment) -> List<Instruction> fails Problem {
   claim if succeeds { only_releases(result) } else { identical(self, old self) }
   claim if event is not :reply(_) { succeeds == event.is_well_formed(old @meetings, now) }
+  claim if event is :withdraw(withdrawal) and fails {
+    if any was in old @meetings { was.request.id == withdrawal.meeting } {
+      fails :not_attending
+    } else {
+      fails :unknown_meeting
+    }
+  }
+
   claim if succeeds and event is :request(request) {
     any meeting in @meetings { meeting.request == request and meeting.booking is none }
   }
@@ -118,6 +126,7 @@ fn Negotiator.record_reply(edit self, reply: Reply) -> List<Instruction> fails P
   }
 
   claim every meeting in @meetings { has_true_acceptances(meeting, old @meetings, :reply(reply)) }
+  claim if succeeds { follows(@meetings, old @meetings, result) }
 
   // Whoever accepts is marked, and whoever declines is taken off the hold.
   claim every meeting in @meetings {
@@ -163,9 +172,19 @@ fn is_reply_to(reply: Reply, hold: Hold) -> Bool {
 
 fn Negotiator.withdraw(edit self, withdrawal: Withdrawal, now: Moment) -> List<Instruction>
     fails Problem {
+  claim if succeeds {
+    only_releases(result)
+      and follows(@meetings, old @meetings, result)
+      and every at, was in old @meetings {
+        has_taken_in(@meetings[at], was, :withdraw(withdrawal)) and @meetings[at].holds == was.holds
+      }
+  }
+
   at = @find_meeting(withdrawal.meeting) else fail :unknown_meeting
   if not @meetings[at].may_lose(withdrawal.person, now) { fail :not_attending }
-  @meetings[at].withdraw(withdrawal.person)
+  releases = @meetings[at].withdraw(withdrawal.person)
+  proof leaving_keeps_holds_apart(@meetings, old @meetings)
+  releases
 }
 
 fn Negotiator.abandon(edit self, id: Str) -> List<Instruction> fails Problem {

@@ -62,6 +62,15 @@ pub fn Hold.has_guest(self, person: Str) -> Bool {
 // The number that this guest knows a booking by.
 pub fn Hold.number_for(self, guest: Guest) -> Int { guest.joined_under else @number }
 
+pub spec fn Hold.is_known_by(self, number: Int) -> Bool {
+  @number == number or any guest in @guests { guest.joined_under == number }
+}
+
+// Whether this is for the slot's very time, and only for people who aren't on that.
+pub spec fn Hold.could_join(self, slot: Hold) -> Bool {
+  @time == slot.time and every guest in @guests { not slot.has_guest(guest.person) }
+}
+
 pub fn Hold.has_booked(self, person: Str, number: Int) -> Bool {
   @guests.any(guest => guest.person == person and @number_for(guest) == number)
 }
@@ -170,6 +179,14 @@ pub spec fn Hold.copies(self, entry: Entry) -> Int {
   if @number == entry.hold and @time == entry.time { @times_invited(entry.person) } else { 0 }
 }
 
+// The same for a booking, whose guests may have different numbers.
+pub spec fn Hold.booked_copies(self, guests: [Guest], entry: Entry) -> Int {
+  claim result >= 0
+
+  if @time != entry.time { return 0 }
+  guests.count(guest => guest.person == entry.person and @number_for(guest) == entry.hold)
+}
+
 pub spec fn Hold.times_invited(self, person: Str) -> Int {
   @guests.count(guest => guest.person == person)
 }
@@ -185,6 +202,18 @@ pub spec fn tells_all(instructions: [Instruction], action: Action, hold: Hold) -
       each.action == action
         and each.hold == hold.number
         and each.time == hold.time
+        and each.person == guest.person
+    }
+  }
+}
+
+// Whether these instructions release each of a booking's guests, under their own number.
+pub spec fn releases_slot(instructions: [Instruction], slot: Hold) -> Bool {
+  every guest in slot.guests {
+    any each in instructions {
+      each.action == :release
+        and each.hold == slot.number_for(guest)
+        and each.time == slot.time
         and each.person == guest.person
     }
   }

@@ -171,11 +171,14 @@ fn Board.lineup(
 ) -> Lineup? {
   proved require @are_true(diaries, meeting.request.id)
     and are_benches(benches, diaries, meeting, [])
+  proved require time.has_length()
   claim if result is some(lineup) { @is_sound_lineup(meeting, lineup) }
 
   effort.spend(:lineup)
   var lineup = Lineup { time }
-  for bench in benches {
+  for done, bench in benches {
+    invariant done == 0 or meeting.could_move_to(time)
+
     if effort.is_spent() { return none }
     var clearings = List<Clearing>()
     for candidate in bench.candidates {
@@ -262,7 +265,13 @@ fn Board.clearing(
   edit effort: Effort,
 ) -> Clearing? {
   proved require candidate.diary.lists_all(candidate.person, @meetings, meeting.request.id)
-  claim if result is some(clearing) { @is_sound_clearing(meeting, clearing, time) }
+  proved require if meeting.is_refused_by(candidate.person, time) or meeting.keeps(time) {
+    touches(candidate.closed, time)
+  }
+
+  claim if result is some(clearing) {
+    @is_sound_clearing(meeting, clearing, time) and not meeting.keeps(time)
+  }
 
   candidate.spend_on_reading(edit effort)
   effort.spend(:glance, candidate.diary.commitments.size)
@@ -319,7 +328,12 @@ fn Board.plan(
   var planned: List<Proposal> = [draft.proposal], moves = List<Move>()
 
   // The meeting whose window ends first has the least choice, so it picks first.
-  for meeting in draft.in_the_way.sorted_by(each => each.request.window.end) {
+  in_turn = draft.in_the_way.sorted_by(each => each.request.window.end)
+  for done, meeting in in_turn {
+    invariant every each in in_turn[..done] {
+      @has_a_new_time(each.request.id, draft.proposal, moves)
+    }
+
     invariant planned.size == moves.size + 1 and planned[0] == draft.proposal
     invariant every at, move in moves { planned[at + 1] == move.to }
 
@@ -351,11 +365,11 @@ fn Board.new_time(
   claim if result is some(to) {
     to.spares_protected(@calendars)
       and to.displaces.is_empty()
-      and to.time.has_length()
-      and (meeting.booking is not some(slot) or not slot.time.overlaps(to.time))
+      and meeting.could_move_to(to.time)
       and every person in to.people {
         (is_open_in(diaries, person, to.time) or @is_free(person, to.time, meeting.request.id))
           and not is_planned(planned, person, to.time)
+          and not meeting.is_refused_by(person, to.time)
       }
   }
 

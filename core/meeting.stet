@@ -5,7 +5,8 @@
 import bytes { Bytes }
 import ./calendar { Calendar, is_unprotected }
 import ./hold {
-  Action, Entry, Guest, Hold, Instruction, net_effect, only_releases, reported_slot, tells_all,
+  Action, Entry, Guest, Hold, Instruction, net_effect, only_releases, releases_slot, reported_slot,
+  tells_all,
 }
 import ./policy { Policy, ValidPolicy }
 import ./request { Request, Seat }
@@ -27,8 +28,8 @@ pub type Meeting {
   pub readonly refusals: List<Refusal> = [],
 }
   claim @request.is_valid()
-  claim @holds.size <= @hold_limit()
-  claim every hold in @holds { hold.has_no_guest_twice() }
+  claim @holds.size <= if @booking is none { @max_holds } else { 1 }
+  claim every hold in @holds { hold.has_no_guest_twice() and hold.time.has_length() }
   claim every hold in @holds {
     every guest in hold.guests { guest.joined_under is none }
   }
@@ -40,16 +41,27 @@ pub type Meeting {
   // A number stands for one hold.
   // allow(slow-guard): the policy limits a meeting's holds.
   claim every place, hold in @holds {
-    not @is_booked_under(hold.number)
+    (@booking is not some(slot) or not slot.is_known_by(hold.number))
       and every other, each in @holds { other == place or each.number != hold.number }
   }
 
   // Its holds overlap neither each other nor its slot, unless one is for that slot's stand-ins.
   // allow(slow-guard): the policy limits a meeting's holds.
   claim every place, hold in @holds {
-    (@booking is not some(slot) or @may_hold_beside(slot, hold))
+    (@booking is not some(slot)
+        or not slot.time.overlaps(hold.time)
+        or (@is_short and hold.could_join(slot)))
       and every other, each in @holds { other == place or not each.time.overlaps(hold.time) }
   }
+
+  // Nobody is on a hold that overlaps a time that they declined, ignored or withdrew from.
+  // allow(slow-guard): this takes less than the search that placed each hold.
+  claim every hold in @holds {
+    every refusal in @refusals { not hold.takes(refusal.person, refusal.time) }
+  }
+
+  claim every method { @remembers(old self) }
+  claim every method except [rule_out, withdraw, dismiss_silent] { @refusals == old @refusals }
 
   claim every method except [place_hold] {
     every hold in @holds { (old self).offers(hold.number, hold.time) }
@@ -69,8 +81,10 @@ pub type Meeting {
     }
   }
 
-  // A meeting keeps its slot until it's confirmed at another time, or given up.
-  claim every method except [confirm, abandon] { @booking == old @booking }
+  // A slot only changes if it's confirmed, given up or withdrawn from.
+  claim every method except [confirm, seat_stand_ins, abandon, give_up_slot, withdraw] {
+    @booking == old @booking and @is_short == old @is_short
+  }
 
 pub Meeting is Bytes
 
@@ -80,7 +94,7 @@ pub spec fn Meeting.copies(self, entry: Entry) -> Int {
 
   if @request.id != entry.meeting { return 0 }
   @holds.sum(hold => hold.copies(entry))
-    + if @booking is some(slot) { slot.copies(entry) } else { 0 }
+    + if @booking is some(slot) { slot.booked_copies(slot.guests, entry) } else { 0 }
 }
 
 // Whether carrying out the instructions takes the calendars from what `was` has to what this has.
@@ -90,22 +104,13 @@ pub spec fn Meeting.follows(self, was: Meeting, instructions: [Instruction]) -> 
   }
 }
 
-spec fn Meeting.may_hold_beside(self, slot: Hold, hold: Hold) -> Bool {
-  if hold.time != slot.time { return not slot.time.overlaps(hold.time) }
-  @is_short and every guest in hold.guests { not slot.has_guest(guest.person) }
-}
-
 pub spec fn Meeting.offers(self, number: Int, time: Span) -> Bool {
   any hold in @holds { hold.number == number and hold.time == time }
 }
 
-pub spec fn Meeting.is_booked_under(self, number: Int) -> Bool {
-  @booking is some(slot)
-    and (slot.number == number or any guest in slot.guests { guest.joined_under == number })
-}
-
 pub spec fn Meeting.uses_number(self, number: Int) -> Bool {
-  @is_booked_under(number) or any hold in @holds { hold.number == number }
+  (@booking is some(slot) and slot.is_known_by(number))
+    or any hold in @holds { hold.number == number }
 }
 
 pub spec fn Meeting.is_below(self, other: Meeting) -> Bool {
@@ -140,7 +145,10 @@ pub spec fn Meeting.may_hold(
 ) -> Bool {
   not other.is_held_at(person, time)
     and if other.is_booked_at(person, time) {
-      @is_pursued() and other.is_below(self) and any id in displaces { id == other.request.id }
+      @is_pursued()
+        and other.is_below(self)
+        and not other.is_displacing()
+        and any id in displaces { id == other.request.id }
     }
 }
 
@@ -162,17 +170,89 @@ pub spec fn Meeting.has_added(
     and every person in people { hold.has_guest(person) }
 }
 
-// Whether everyone on this meeting's slot gets a confirmation of it.
-pub spec fn Meeting.is_confirmed_by(self, instructions: [Instruction]) -> Bool {
-  @booking is some(slot) and every guest in slot.guests {
-    any each in instructions {
-      each.action == :confirm
-        and each.meeting == @request.id
-        and each.hold == slot.number
-        and each.time == slot.time
-        and each.person == guest.person
+// Whether this meeting has the slot, and the guest is booked for it just as they are there.
+pub spec fn Meeting.books(self, slot: Hold, guest: Guest) -> Bool {
+  @booking is some(own)
+    and own.number == slot.number
+    and own.time == slot.time
+    and own.guests.has(guest)
+}
+
+// Whether this is `was` once the hold is booked, beside those who stay if it's for the slot.
+pub spec fn Meeting.has_booked(self, was: Meeting, hold: Hold) -> Bool {
+  @request == was.request
+    and not @is_short
+    and @holds.is_empty()
+    and @booking is some(slot)
+    and slot.time == hold.time
+    and if was.booking is some(before) and before.time == hold.time {
+      slot.number == before.number
+        and (every guest in before.guests { slot.guests.has(guest) })
+        and every guest in slot.guests {
+          before.guests.has(guest)
+            or (hold.has_guest(guest.person) and guest.joined_under == hold.number)
+        }
+    } else {
+      slot.number == hold.number and slot.guests == hold.guests
     }
+}
+
+// Whether the instructions confirm this time of this meeting to the person, under this number.
+pub spec fn Meeting.is_confirmed_to(
+  self,
+  person: Str,
+  number: Int,
+  time: Span,
+  instructions: [Instruction],
+) -> Bool {
+  any each in instructions {
+    each.action == :confirm
+      and each.meeting == @request.id
+      and each.hold == number
+      and each.time == time
+      and each.person == person
   }
+}
+
+// Whether the hold has guests, and the instructions confirm it to them all.
+pub spec fn Meeting.confirms(self, hold: Hold, instructions: [Instruction]) -> Bool {
+  hold.guests.size > 0 and every guest in hold.guests {
+    @is_confirmed_to(guest.person, hold.number, hold.time, instructions)
+  }
+}
+
+// Whether this is `was` without this person in its slot, and they count as having declined it.
+pub spec fn Meeting.has_lost(self, was: Meeting, person: Str) -> Bool {
+  was.booking is some(before)
+    and @booking is some(slot)
+    and slot.number == before.number
+    and slot.time == before.time
+    and (every guest in slot.guests { guest.person != person and before.guests.has(guest) })
+    and (every guest in before.guests { guest.person == person or slot.guests.has(guest) })
+    and any refusal in @refusals { refusal.person == person and refusal.time == slot.time }
+}
+
+pub spec fn Meeting.remembers(self, was: Meeting) -> Bool {
+  every refusal in was.refusals { @refusals.has(refusal) }
+}
+
+// Whether the time has a length, and doesn't overlap this meeting's slot.
+pub spec fn Meeting.could_move_to(self, time: Span) -> Bool {
+  time.has_length() and (@booking is not some(slot) or not slot.time.overlaps(time))
+}
+
+// Whether none of these people has refused this time, or is booked for it already.
+pub spec fn Meeting.could_invite(self, time: Span, people: [Text]) -> Bool {
+  every person in people {
+    not @is_refused_by(person, time) and not @is_booked_at(person, time)
+  }
+}
+
+// Whether this meeting could hold these people at this time, as far as its own rules go.
+pub spec fn Meeting.could_hold(self, time: Span, people: [Text]) -> Bool {
+  time.has_length()
+    and (not @keeps(time) or (@is_short and @has_slot_at(time)))
+    and @could_invite(time, people)
 }
 
 pub spec fn Meeting.is_refused_by(self, person: Str, time: Span) -> Bool {
@@ -207,13 +287,22 @@ pub spec fn Meeting.has_no_new_acceptance(self, was: Meeting) -> Bool {
   }
 }
 
-// Whether this meeting's hold is accepted by the person who is told, and by someone for each seat.
+// Whether someone who is booked for this time is approved for the seat.
+pub spec fn Meeting.has_seated(self, seat: Seat, time: Span) -> Bool {
+  @booking is some(slot) and slot.time == time and any guest in slot.guests {
+    guest.person == seat.person or seat.delegates.has(guest.person)
+  }
+}
+
+// Whether this meeting's hold is accepted by the person who is told, and by someone for each seat
+// that's still to be filled at that time.
 pub spec fn Meeting.warrants(self, confirmation: Instruction) -> Bool {
   Instruction { meeting, hold, person, time, .. } = confirmation
   @request.id == meeting
     and @has_acceptance(hold, time, person)
     and every seat in @request.required {
-      @has_acceptance(hold, time, seat.person)
+      @has_seated(seat, time)
+        or @has_acceptance(hold, time, seat.person)
         or any delegate in seat.delegates { @has_acceptance(hold, time, delegate) }
     }
 }
@@ -221,8 +310,9 @@ pub spec fn Meeting.warrants(self, confirmation: Instruction) -> Bool {
 // Whether each seat has someone who has accepted this hold's time, on the hold or in the slot.
 pub spec fn Meeting.is_accepted(self, hold: Hold) -> Bool {
   every seat in @request.required {
-    hold.is_accepted_for([seat])
-      or (@booking is some(slot) and slot.time == hold.time and slot.is_accepted_for([seat]))
+    @has_seated(seat, hold.time) or any guest in hold.guests {
+      guest.has_accepted and (guest.person == seat.person or seat.delegates.has(guest.person))
+    }
   }
 }
 
@@ -242,11 +332,12 @@ pub fn Meeting.new(take request: Request, max_holds: HoldLimit) -> Meeting {
 pub fn Meeting.existing(take request: Request, max_holds: HoldLimit, time: Span) -> Meeting {
   proved require request.is_valid()
   claim result.request == request and result.max_holds == max_holds and result.holds.is_empty()
+  claim not result.is_short
   claim result.booking is some(slot)
     and slot.number == reported_slot
     and slot.time == time
     and every guest in slot.guests {
-      any seat in request.required { seat.person == guest.person }
+      guest.joined_under is none and any seat in request.required { seat.person == guest.person }
     }
 
   var guests = List<Guest>()
@@ -257,7 +348,9 @@ pub fn Meeting.existing(take request: Request, max_holds: HoldLimit, time: Span)
   Meeting { request, max_holds, booking: Hold { number: reported_slot, time, guests } }
 }
 
-fn Meeting.has_slot_at(self, time: Span) -> Bool { @booking is some(slot) and slot.time == time }
+pub fn Meeting.has_slot_at(self, time: Span) -> Bool {
+  @booking is some(slot) and slot.time == time
+}
 
 // Whether it wants a time for its own sake, and not only to make way for another.
 pub fn Meeting.is_pursued(self) -> Bool { @booking is none or @is_short }
@@ -317,13 +410,13 @@ pub fn Meeting.is_in_the_way_of(self, hold: Hold) -> Bool {
   @booking is some(booking) and booking.clashes(hold)
 }
 
-// Whether it's over, or no longer fits its window.
+// Whether it's over, or no longer fits its window. A short meeting becomes a request first.
 pub fn Meeting.is_finished(self, policy: ValidPolicy, now: Moment) -> Bool {
   claim if result {
     every entry: Entry { entry.time.end <= now or @copies(entry) == 0 }
   }
 
-  if not @holds.is_empty() { return false }
+  if not @holds.is_empty() or @is_short { return false }
   if @booking is some(booking) { return booking.time.end <= now }
   @request.first_time(now + policy.notice, policy.step) is none
 }
@@ -350,7 +443,7 @@ pub fn Meeting.place_hold(
 ) -> List<Instruction> {
   require @has_room()
   proved require not @uses_number(number)
-  proved require not @keeps(time) and not @is_displacing()
+  proved require @could_hold(time, people) and not @is_displacing()
   claim @has_added(old self, time, people, displaces) and @holds[old @holds.size].number == number
   claim @follows(old self, result)
   claim every each in result {
@@ -371,6 +464,8 @@ pub fn Meeting.invite(edit self, place: Int, people: [Text], now: Moment) -> Lis
   proved require every person in people {
     not @holds[place].has_guest(person) and people.count(each => each == person) == 1
   }
+
+  proved require @could_invite(@holds[place].time, people)
 
   spec was = old @holds[place]
   claim @follows(old self, result)
@@ -461,6 +556,10 @@ pub fn Meeting.set_displaced(edit self, place: Size, take ids: List<Text>) {
 
 // Remembers not to ask this person about this time again.
 pub fn Meeting.rule_out(edit self, person: Str, time: Span) {
+  proved require not @is_held_at(person, time)
+  claim @holds == old @holds
+    and any refusal in @refusals { refusal.person == person and refusal.time == time }
+
   @refusals.push(Refusal { person, time })
 }
 
@@ -471,6 +570,8 @@ pub fn Meeting.dismiss(edit self, place: Int, person: Str) -> Instruction {
   claim every hold in @holds {
     hold.number != old @holds[place].number or not hold.has_guest(person)
   }
+
+  claim @holds.size == old @holds.size and not @is_held_at(person, result.time)
 
   claim @follows(old self, [result])
 
@@ -485,7 +586,10 @@ pub fn Meeting.may_lose(self, person: Str, now: Moment) -> Bool {
 
 // Takes this person off the slot, which the others keep.
 pub fn Meeting.withdraw(edit self, person: Str) -> List<Instruction> {
-  proved require @booking is not none
+  proved require @booking is some(booked) and booked.has_guest(person)
+  claim @has_lost(old self, person) and @holds == old @holds
+  claim only_releases(result)
+  claim @follows(old self, result)
 
   var slot = @booking else panic("only a booked meeting has anyone to lose")
   releases = @release_from(slot, slot.guests.filter(guest => guest.person == person))
@@ -538,6 +642,7 @@ pub fn Meeting.dismiss_silent(
   now: Moment,
   is_making_way: Bool,
 ) -> List<Instruction> {
+  proved require not is_making_way or @booking is not none
   claim only_releases(result)
   claim @follows(old self, result)
 
@@ -551,8 +656,9 @@ pub fn Meeting.dismiss_silent(
       invariant @holds_no_more_than(old self) and @has_no_new_acceptance(old self)
 
       person = copy guest.person
-      @rule_out(person, if is_making_way { @request.window } else { @holds[place].time })
-      releases.push(@dismiss(place, person))
+      release = @dismiss(place, person)
+      @rule_out(person, if is_making_way { @request.window } else { release.time })
+      releases.push(release)
     }
   }
 
@@ -620,11 +726,7 @@ pub fn Meeting.confirm(edit self, place: Int) -> List<Instruction> {
   proved require every guest in @holds[place].guests { guest.has_accepted }
   spec agreed = old @holds[place]
 
-  claim @booking is some(booking)
-    and booking.number == agreed.number
-    and booking.time == agreed.time
-    and booking.guests == agreed.guests
-  claim tells_all(result, :confirm, agreed) and @is_confirmed_by(result)
+  claim @has_booked(old self, agreed) and @confirms(agreed, result)
   claim every each in result {
     each.action == :release or (each.hold == agreed.number and (old self).warrants(each))
   }
@@ -634,18 +736,32 @@ pub fn Meeting.confirm(edit self, place: Int) -> List<Instruction> {
   }
 
   claim @follows(old self, result)
-  claim @holds.is_empty()
   claim every other, hold in old @holds { other == place or tells_all(result, :release, hold) }
-  claim if old @booking is some(slot) { tells_all(result, :release, slot) }
+  claim if old @booking is some(slot) { slot.time == agreed.time or releases_slot(result, slot) }
 
+  if @has_slot_at(@holds[place].time) { return @seat_stand_ins() }
   chosen = @holds.remove(place)
-  if @has_slot_at(chosen.time) { return @seat_stand_ins(chosen) }
   instructions = @tell_all(:confirm, chosen) + @abandon()
   @booking = Hold { ..chosen, displaces: [] }
   instructions
 }
 
-fn Meeting.seat_stand_ins(edit self, agreed: Hold) -> List<Instruction> {
+fn Meeting.seat_stand_ins(edit self) -> List<Instruction> {
+  proved require @holds.size == 1 and @has_slot_at(@holds[0].time) and @is_accepted(@holds[0])
+  proved require every guest in @holds[0].guests { guest.has_accepted }
+  spec hold = old @holds[0]
+
+  claim @has_booked(old self, hold) and @confirms(hold, result)
+  claim every each in result {
+    each.hold == hold.number
+      and each.time == hold.time
+      and hold.has_guest(each.person)
+      and (old self).warrants(each)
+  }
+
+  claim @follows(old self, result)
+
+  agreed = @holds.remove(0)
   confirmations = @tell_all(:confirm, agreed)
   if edit @booking is some(slot) {
     slot.guests += agreed.guests.map(guest => Guest { ..guest, joined_under: agreed.number })
@@ -661,7 +777,7 @@ pub fn Meeting.abandon(edit self) -> List<Instruction> {
   claim @follows(old self, result)
   claim @holds.is_empty() and @booking is none
   claim every hold in old @holds { tells_all(result, :release, hold) }
-  claim if old @booking is some(slot) { tells_all(result, :release, slot) }
+  claim if old @booking is some(slot) { releases_slot(result, slot) }
 
   releases = @release_holds()
   releases + @give_up_slot()
@@ -674,6 +790,11 @@ pub fn Meeting.is_past_rescue(self, now: Moment) -> Bool {
 
 // Turns the meeting back into a request, which keeps any hold for another time.
 pub fn Meeting.give_up_slot(edit self) -> List<Instruction> {
+  claim only_releases(result)
+  claim @follows(old self, result)
+  claim @booking is none and every hold in @holds { (old @holds).has(hold) }
+  claim if old @booking is some(slot) { releases_slot(result, slot) }
+
   slot = copy @booking else return []
   releases = @release_where(hold => hold.time == slot.time)
   @booking = none
@@ -682,6 +803,12 @@ pub fn Meeting.give_up_slot(edit self) -> List<Instruction> {
 }
 
 fn Meeting.release_from(self, slot: Hold, guests: [Guest]) -> List<Instruction> {
+  claim only_releases(result) and if guests == slot.guests { releases_slot(result, slot) }
+  claim every entry: Entry {
+    net_effect(result, entry)
+      == if @request.id == entry.meeting { -slot.booked_copies(guests, entry) } else { 0 }
+  }
+
   guests.map(guest => {
     Instruction { ..@tell(:release, slot, guest.person), hold: slot.number_for(guest) }
   })

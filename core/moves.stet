@@ -11,7 +11,8 @@ fn Negotiator.make_room(
   edit exhausted: Set<Size>,
 ) -> List<Instruction> {
   proved require at < @meetings.size, @meetings[at].holds.is_empty() and @meetings[at].is_pursued()
-  proved require not @board(now).has_open_time(@meetings[at])
+  proved require not @board(now).has_an_offer(@meetings[at])
+  proved require not is_waited_for(@meetings[at], @meetings)
   claim @has_negotiated(old self, result)
   claim if @holds_placed == old @holds_placed {
     result.is_empty() and @meetings == old @meetings
@@ -19,11 +20,13 @@ fn Negotiator.make_room(
     gets_on(@meetings, old @meetings, at)
   }
 
-  // A hold is only taken from a meeting that matters less, as do all that wait for it to move.
+  // A hold is only taken from a meeting that matters less, and a new time only if all that wait for
+  // that meeting to move do too.
   claim every position, was in old @meetings {
     was.holds.is_empty()
       or @meetings[position] == was
       or (old self).board(now).may_bump(old @meetings[at], was)
+      or (was.booking is not none and not was.has_new_time() and was.is_below(old @meetings[at]))
   }
 
   if exhausted.has(at) { return [] }
@@ -86,27 +89,37 @@ fn Negotiator.make_room(
 fn Negotiator.bump_holds(edit self, proposal: Proposal) -> List<Instruction> {
   claim every at, was in old @meetings { @meetings[at].holds_no_more_than(was) }
   claim every at, was in old @meetings {
-    @meetings[at] == was or any person in proposal.people { was.is_held_at(person, proposal.time) }
+    @meetings[at] == was
+      or proposal.sends_away(was)
+      or any person in proposal.people { was.is_held_at(person, proposal.time) }
   }
 
   claim every at, was in old @meetings {
-    every hold in was.holds { proposal.bumps(hold) or @meetings[at].holds.has(hold) }
+    every hold in was.holds {
+      proposal.sends_away(was) or proposal.bumps(hold) or @meetings[at].holds.has(hold)
+    }
   }
 
   claim every at, was in old @meetings {
-    if every hold in was.holds { proposal.bumps(hold) } { @meetings[at].holds.is_empty() }
+    if proposal.leaves_no_hold_to(was) { @meetings[at].holds.is_empty() }
   }
 
   claim every meeting in @meetings {
     every person in proposal.people { not meeting.is_held_at(person, proposal.time) }
   }
 
+  claim every meeting in @meetings {
+    if meeting.booking is not none and proposal.displaces.has(meeting.request.id) {
+      not meeting.is_displacing()
+    }
+  }
+
   claim @has_negotiated(old self, result)
 
   var releases = List<Instruction>()
   for edit meeting in @meetings {
-    if proposal.sends_away(meeting) { releases += meeting.release_holds() }
-    releases += meeting.release_where(hold => proposal.bumps(hold))
+    is_sent_away = proposal.sends_away(meeting)
+    releases += meeting.release_where(hold => is_sent_away or proposal.bumps(hold))
   }
 
   releases
@@ -165,14 +178,17 @@ fn Negotiator.tend_moves(edit self, at: Size, now: Moment) -> List<Instruction> 
   claim @has_negotiated(old self, result) and are_moves_needed(@meetings)
   claim gets_on(@meetings, old @meetings, at)
 
-  proof stalls_are_listed(@meetings, at)
+  proof the_stalled_are_in_nobodys_way(@meetings, at)
   var instructions = List<Instruction>()
 
   // They pick in the same order as in a plan.
   while @lost_moves(at).min_by(lost => @meetings[lost].request.window.end) is some(moving) {
     invariant @has_negotiated(old self, instructions)
     invariant every position, was in old @meetings {
-      @meetings[position] == was or (was.booking is not none and was.holds.is_empty())
+      @meetings[position] == was
+        or (was.booking is not none
+          and was.holds.is_empty()
+          and not @meetings[position].is_displacing())
     }
 
     decreases @meetings.count(meeting => meeting.holds.is_empty())
@@ -189,6 +205,8 @@ fn Negotiator.tend_moves(edit self, at: Size, now: Moment) -> List<Instruction> 
     if position != at {
       wants_of(@meetings[position], @meetings) <= wants_of(was, old @meetings)
     }
+  } by {
+    kept_moves_stall_nobody(was, @meetings, old @meetings)
   }
 
   instructions + @call_off_needless_moves()
@@ -209,6 +227,7 @@ fn Negotiator.give_up_stuck_moves(edit self, order: [Size], now: Moment) -> List
 
     if @lost_moves(at).any(moving => @board(now).best_move(@meetings[moving]) is none) {
       spec before = @meetings
+      proof the_stalled_are_in_nobodys_way(@meetings, at)
       releases += @meetings[at].release_holds()
       prove gets_on(@meetings, before, at)
       releases += @call_off_needless_moves()
@@ -222,10 +241,9 @@ fn Negotiator.give_up_stuck_moves(edit self, order: [Size], now: Moment) -> List
 // The positions of the meetings that this one waits for, and that have no new time.
 fn Negotiator.lost_moves(self, at: Size) -> List<Size> {
   proved require at < @meetings.size
+  claim every moving in result { moving < @meetings.size }
   claim every moving in result {
-    moving < @meetings.size
-      and @meetings[moving].holds.is_empty()
-      and @meetings[at].needs_the_slot_of(@meetings[moving])
+    @meetings[moving].holds.is_empty() and @meetings[at].needs_the_slot_of(@meetings[moving])
   }
 
   claim result.is_empty() != is_stalled(@meetings[at], @meetings)
@@ -273,8 +291,9 @@ fn Negotiator.all_lost_moves(self) -> Set<Size> {
 fn Negotiator.call_off_needless_moves(edit self) -> List<Instruction> {
   claim have_same_wants(@meetings, old @meetings) and are_moves_needed(@meetings)
   claim room_in(@meetings) == room_in(old @meetings)
+  claim every waiting in old @meetings { keeps_moves_for(waiting, @meetings, old @meetings) }
   claim every at, was in old @meetings {
-    @meetings[at] == was or (was.booking is not none and @meetings[at].holds.is_empty())
+    @meetings[at] == was or (not was.is_pursued() and @meetings[at].holds.is_empty())
   }
 
   claim @has_negotiated(old self, result)
@@ -283,13 +302,12 @@ fn Negotiator.call_off_needless_moves(edit self) -> List<Instruction> {
   for at in 0..@meetings.size {
     invariant room_in(@meetings) == room_in(old @meetings)
     invariant every position, was in old @meetings {
-      @meetings[position] == was
-        or (was.booking is not none and @meetings[position].holds.is_empty())
+      @meetings[position] == was or (not was.is_pursued() and @meetings[position].holds.is_empty())
     }
 
     invariant every waiting in old @meetings { keeps_moves_for(waiting, @meetings, old @meetings) }
 
-    // Only booked meetings lose holds here, so a move that was needed still is.
+    // No meeting that's pursued loses a hold here, so a move that was needed still is.
     invariant every done in 0..at {
       if @meetings[done].is_asked_to_move() {
         any other in old @meetings { other.needs_the_slot_of(@meetings[done]) }

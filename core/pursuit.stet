@@ -3,11 +3,15 @@
 part of negotiator
 
 fn Negotiator.give_up_begun_slots(edit self, now: Moment) -> List<Instruction> {
+  claim only_releases(result) and follows(@meetings, old @meetings, result)
+  claim have_given_up_begun_slots(@meetings, old @meetings, now)
+
   var releases = List<Instruction>()
   for edit meeting in @meetings {
     if meeting.is_past_rescue(now) { releases += meeting.give_up_slot() }
   }
 
+  proof leaving_keeps_holds_apart(@meetings, old @meetings)
   releases
 }
 
@@ -141,7 +145,7 @@ fn Negotiator.confirm_if_agreed(edit self, at: Size) -> List<Instruction> {
     invariant every each in instructions {
       each.action != :confirm or any earlier in 0..position {
         @meetings[earlier].request.id == each.meeting
-          and @meetings[earlier].booking?.number == each.hold
+          and @meetings[earlier].has_slot_at(each.time)
           and @meetings[earlier].holds.is_empty()
       }
     }
@@ -158,7 +162,7 @@ fn Negotiator.confirm_if_agreed(edit self, at: Size) -> List<Instruction> {
   }
 
   instructions += @meetings[at].confirm(place)
-  proof booking_keeps_holds_apart(@meetings, old @meetings, instructions)
+  proof booking_keeps_holds_apart(@meetings, old @meetings, at, hold, instructions)
   proof making_way_is_fair(@meetings, old @meetings, at, hold, instructions)
   instructions
 }
@@ -195,7 +199,7 @@ fn Negotiator.invite(
   now: Moment,
 ) -> List<Instruction> {
   proved require at < @meetings.size, place < @meetings[at].holds.size
-  proved require @may_join(@meetings[at], @meetings[at].holds[place], people, now)
+  proved require @board(now).may_join(@meetings[at], @meetings[at].holds[place], people)
   claim @has_negotiated(old self, result)
 
   invitations = @meetings[at].invite(place, people, now)
@@ -293,7 +297,9 @@ fn Negotiator.pursue(
   if @meetings[at].is_displacing() { return @stop_displacing(at, now) }
 
   var instructions = @take_open_times(at, now)
-  if @meetings[at].holds.is_empty() { instructions += @make_room(at, now, edit exhausted) }
+  if @meetings[at].holds.is_empty() and not @is_making_way(@meetings[at]) {
+    instructions += @make_room(at, now, edit exhausted)
+  }
 
   instructions
 }
@@ -317,8 +323,19 @@ fn Negotiator.stop_displacing(edit self, at: Size, now: Moment) -> List<Instruct
   instructions += @call_off_needless_moves()
 
   // A short meeting's new time stands when nobody waits for it, unless this one needs that time.
+  spec called_off = @meetings
   instructions += @bump_holds(proposal)
-  instructions + @place(at, proposal, now)
+  spec bumped = @meetings
+  spec board = (old self).board(now, calls_off_moves: true)
+  prove every position, was in old @meetings {
+    position == at
+      or bumped[position] == called_off[position]
+      or not board.stays_held(was, old @meetings[at].request.id)
+  }
+
+  instructions += @place(at, proposal, now)
+  proof calling_off_gets_on(@meetings, old @meetings, at)
+  instructions
 }
 
 fn Negotiator.take_open_times(edit self, at: Size, now: Moment) -> List<Instruction> {
@@ -338,7 +355,7 @@ fn Negotiator.take_open_times(edit self, at: Size, now: Moment) -> List<Instruct
   var invitations = List<Instruction>()
   while @meetings[at].has_room() and @board(now).best_offer(@meetings[at]) is some(proposal) {
     invariant not @meetings[at].is_displacing()
-    decreases @meetings[at].max_holds - @meetings[at].holds.size
+    decreases @meetings[at].hold_limit() - @meetings[at].holds.size
 
     invitations += @place(at, proposal, now)
   }
@@ -350,7 +367,7 @@ fn Negotiator.place(edit self, at: Size, proposal: Proposal, now: Moment) -> Lis
   proved require at < @meetings.size, @meetings[at].has_room()
   proved require proposal.spares_protected(@calendars) and may_place(@meetings, at, proposal)
   claim @holds_placed > old @holds_placed
-  claim if @meetings[at].booking is none { room_in(@meetings) < room_in(old @meetings) }
+  claim if @meetings[at].is_pursued() { room_in(@meetings) < room_in(old @meetings) }
   claim every position, was in old @meetings { position == at or @meetings[position] == was }
   claim @meetings[at].has_added(
     old @meetings[at],

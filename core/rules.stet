@@ -16,13 +16,14 @@ spec fn says_yes(event: Event, was: Meeting, number: Int, time: Span, person: St
 }
 
 // Whether the person who is told has said yes to that very hold, and so has each required person
-// or one of their delegates.
+// or one of their delegates, unless someone who stays in the slot fills their seat.
 spec fn is_agreed(confirmation: Instruction, was: Meeting, event: Event) -> Bool {
   Instruction { meeting, hold, person, time, .. } = confirmation
   was.request.id == meeting
     and says_yes(event, was, hold, time, person)
     and every seat in was.request.required {
-      says_yes(event, was, hold, time, seat.person)
+      (was.has_slot_at(time) and event.leaves_filled(was, seat))
+        or says_yes(event, was, hold, time, seat.person)
         or any delegate in seat.delegates { says_yes(event, was, hold, time, delegate) }
     }
 }
@@ -51,12 +52,16 @@ spec fn is_awaited(reply: Reply, meetings: [Meeting]) -> Bool {
 // The same, for a hold that the library has confirmed.
 spec fn is_about_a_booking(reply: Reply, meetings: [Meeting]) -> Bool {
   reply.hold != reported_slot and any meeting in meetings {
-    meeting.booking is some(slot) and slot.number == reply.hold and slot.has_guest(reply.person)
+    meeting.booking is some(slot) and any guest in slot.guests {
+      guest.person == reply.person and slot.number_for(guest) == reply.hold
+    }
   }
 }
 
 spec fn is_numbered_up_to(meeting: Meeting, last: Int) -> Bool {
   (meeting.booking?.number else reported_slot) <= last
+    and (meeting.booking is not some(slot)
+      or every guest in slot.guests { slot.number_for(guest) <= last })
     and every hold in meeting.holds { reported_slot < hold.number <= last }
 }
 
@@ -70,35 +75,51 @@ spec fn releases_the_rest(instructions: [Instruction], before: [Meeting], event:
     (if event.abandons(was) { releases_all_but(instructions, was, none) })
       and every each in instructions {
         if each.action == :confirm and each.meeting == was.request.id {
-          releases_all_but(instructions, was, each.hold)
+          releases_all_but(instructions, was, each.time)
         }
       }
   }
 }
 
-// Whether everyone is released from the meeting's slot, and from each hold but the one that's kept.
-spec fn releases_all_but(instructions: [Instruction], was: Meeting, kept: Int?) -> Bool {
-  (was.booking is not some(slot) or tells_all(instructions, :release, slot))
-    and every hold in was.holds {
-      hold.number == kept or tells_all(instructions, :release, hold)
-    }
+// Whether everyone is released from the meeting's slot and holds, apart from the time that's kept.
+spec fn releases_all_but(instructions: [Instruction], was: Meeting, kept: Span?) -> Bool {
+  (was.booking is not some(slot) or slot.time == kept or releases_slot(instructions, slot))
+    and every hold in was.holds { hold.time == kept or tells_all(instructions, :release, hold) }
 }
 
-spec fn has_same_booking(meeting: Meeting, others: [Meeting]) -> Bool {
-  any other in others {
-    other.request == meeting.request and other.booking == meeting.booking
+// Whether the meeting still has its slot, and everyone on it who doesn't withdraw in this event.
+spec fn keeps_those_who_stay(was: Meeting, meetings: [Meeting], event: Event) -> Bool {
+  was.booking is some(slot) and any meeting in meetings {
+    meeting.request == was.request
+      and meeting.has_slot_at(slot.time)
+      and every guest in slot.guests {
+        event.withdraws(was, guest.person) or meeting.books(slot, guest)
+      }
   }
 }
 
-// Whether the meeting is confirmed at another time, and a more important one at a time that clashes
-// with the slot that it had.
-spec fn is_replaced(was: Meeting, before: [Meeting], instructions: [Instruction]) -> Bool {
-  (any each in instructions { each.action == :confirm and each.meeting == was.request.id })
-    and any each in instructions {
-      each.action == :confirm and was.is_booked_at(each.person, each.time) and any other in before {
-        other.request.id == each.meeting and other.booking is none and was.is_below(other)
-      }
+// Whether the meeting is confirmed at another time than its slot's.
+spec fn is_moved(was: Meeting, instructions: [Instruction]) -> Bool {
+  any each in instructions {
+    each.action == :confirm and each.meeting == was.request.id and not was.has_slot_at(each.time)
+  }
+}
+
+// Whether the meeting is moved, and a more important one that wanted a time is confirmed at one
+// that clashes with the slot that it had.
+spec fn is_replaced(
+  was: Meeting,
+  before: [Meeting],
+  instructions: [Instruction],
+  event: Event,
+) -> Bool {
+  is_moved(was, instructions) and any each in instructions {
+    each.action == :confirm and was.is_booked_at(each.person, each.time) and any other in before {
+      other.request.id == each.meeting
+        and was.is_below(other)
+        and (other.booking is none or event.leaves_short(other))
     }
+  }
 }
 
 spec fn holds_do_not_clash(meetings: [Meeting]) -> Bool {
@@ -114,27 +135,83 @@ spec fn holds_do_not_clash(meetings: [Meeting]) -> Bool {
   }
 }
 
-spec fn has_its_slot_alone(meeting: Meeting, meetings: [Meeting]) -> Bool {
-  meeting.booking is some(slot) and every other in meetings {
-    other.request.id == meeting.request.id or not other.is_in_the_way_of(slot)
+// Whether everyone on the meeting's slot was booked for it before, or else is newly booked.
+spec fn books_fairly(
+  meeting: Meeting,
+  after: [Meeting],
+  before: [Meeting],
+  instructions: [Instruction],
+) -> Bool {
+  meeting.booking is not some(slot) or every guest in slot.guests {
+    (any was in before { was.request == meeting.request and was.books(slot, guest) })
+      or is_newly_booked(meeting, slot, guest, after, instructions)
   }
+}
+
+// Whether the guest gets a confirmation, and no other meeting has them booked at that time.
+spec fn is_newly_booked(
+  meeting: Meeting,
+  slot: Hold,
+  guest: Guest,
+  meetings: [Meeting],
+  instructions: [Instruction],
+) -> Bool {
+  meeting.is_confirmed_to(guest.person, slot.number_for(guest), slot.time, instructions)
+    and every other in meetings {
+      other.request.id == meeting.request.id or not other.is_booked_at(guest.person, slot.time)
+    }
+}
+
+spec fn lists_the_short(ids: [Text], meetings: [Meeting], now: Moment) -> Bool {
+  ids == meetings.filter(meeting => meeting.is_short).map(meeting => meeting.request.id)
+    and every meeting in meetings {
+      if meeting.is_short { meeting.booking is some(slot) and now < slot.time.start }
+    }
+}
+
+// Whether the outcome lists the meeting as short or confirms it, or else its slot has begun, and it
+// has expired or goes on as a request.
+spec fn is_still_heard_of(
+  was: Meeting,
+  meetings: [Meeting],
+  outcome: Outcome,
+  now: Moment,
+) -> Bool {
+  outcome.short.has(was.request.id)
+    or (any each in outcome.instructions {
+      each.action == :confirm and each.meeting == was.request.id
+    })
+    or (was.booking is some(slot)
+      and slot.time.start <= now
+      and (outcome.expired.has(was.request.id)
+        or any meeting in meetings { meeting.request == was.request and meeting.booking is none }))
+}
+
+// Whether the meeting has each refusal that it had, and one of its slot for whoever withdraws.
+spec fn remembers_refusals(meeting: Meeting, was: Meeting, event: Event) -> Bool {
+  meeting.remembers(was)
+    and if event is :withdraw(withdrawal) and withdrawal.meeting == was.request.id {
+      any refusal in meeting.refusals {
+        refusal.person == withdrawal.person and was.has_slot_at(refusal.time)
+      }
+    }
 }
 
 spec fn Negotiator.has_cause_to_move(self, meeting: Meeting, now: Moment) -> Bool {
   any other in @meetings {
-    other.booking is none
+    other.is_pursued()
       and (any hold in other.holds { meeting.is_in_the_way_of(hold) })
       and meeting.is_below(other)
-      and not @board(now, calls_off_moves: true).has_open_time(other)
+      and not @board(now, calls_off_moves: true).has_an_offer(other)
   }
 }
 
 // A meeting could use an open time if it has room for a hold, or has one that displaces others.
 spec fn Negotiator.misses_no_time(self, meeting: Meeting, now: Moment) -> Bool {
-  if meeting.booking is none
-      and (meeting.holds.size < @policy.max_holds
+  if meeting.is_pursued()
+      and (meeting.holds.size < (if meeting.is_short { 1 } else { @policy.max_holds })
         or any hold in meeting.holds { hold.displaces.size > 0 }) {
-    not @board(now, calls_off_moves: meeting.is_displacing()).has_open_time(meeting)
+    not @board(now, calls_off_moves: meeting.is_displacing()).has_an_offer(meeting)
   }
 }
 
@@ -198,6 +275,25 @@ spec fn have_distinct_ids(meetings: [Meeting]) -> Bool {
 
 spec fn Event.abandons(self, meeting: Meeting) -> Bool {
   self is :abandon(id) and id == meeting.request.id
+}
+
+spec fn Event.withdraws(self, meeting: Meeting, person: Str) -> Bool {
+  self is :withdraw(withdrawal)
+    and withdrawal.meeting == meeting.request.id
+    and withdrawal.person == person
+}
+
+// Whether someone who is booked for the meeting, and doesn't withdraw, is approved for the seat.
+spec fn Event.leaves_filled(self, meeting: Meeting, seat: Seat) -> Bool {
+  meeting.booking is some(slot) and any guest in slot.guests {
+    not @withdraws(meeting, guest.person)
+      and (guest.person == seat.person or seat.delegates.has(guest.person))
+  }
+}
+
+spec fn Event.leaves_short(self, meeting: Meeting) -> Bool {
+  meeting.booking is not none
+    and any seat in meeting.request.required { not @leaves_filled(meeting, seat) }
 }
 
 spec fn Event.declines(self, number: Int, person: Str) -> Bool {

@@ -65,10 +65,18 @@ pub fn Board.best_open(self, meeting: Meeting) -> Proposal? {
 
 // Returns stand-ins for a short meeting's slot, or else the best open time.
 pub fn Board.best_offer(self, meeting: Meeting) -> Proposal? {
+  claim if result is some(proposal) { proposal.spares_protected(@calendars) }
+  claim if result is some(proposal) { @is_open_to(meeting, proposal) }
+  claim (result is not none) == @has_an_offer(meeting)
+
   @cover_for_slot(meeting) else @best_open(meeting)
 }
 
 fn Board.cover_for_slot(self, meeting: Meeting) -> Proposal? {
+  claim if result is some(proposal) { proposal.spares_protected(@calendars) }
+  claim if result is some(proposal) { @is_open_to(meeting, proposal) }
+  claim (result is not none) == @has_stand_ins(meeting)
+
   slot = try meeting.booking
 
   // A slot at the very end of time has no length, so nobody would count as having declined it.
@@ -78,6 +86,15 @@ fn Board.cover_for_slot(self, meeting: Meeting) -> Proposal? {
 
 // Returns who could fill the hold's empty seats, or none if one of them can't be filled.
 pub fn Board.stand_ins(self, meeting: Meeting, hold: Hold) -> List<Text>? {
+  proved require meeting.could_move_to(hold.time)
+    or (meeting.has_slot_at(hold.time) and hold.time.has_length())
+  claim if result is some(people) { @may_join(meeting, hold, people) }
+  claim (result is not none) == every seat in meeting.request.required {
+    hold.fills(seat)
+      or meeting.has_seated(seat, hold.time)
+      or (hold.time.start >= @now + @policy.notice and @can_fill(meeting, seat, hold.time))
+  }
+
   var people = List<Text>()
   for seat in meeting.empty_seats(hold) {
     people.push_unique(try @first_open(meeting, seat, hold.time))
@@ -93,7 +110,11 @@ fn Board.first_open(self, meeting: Meeting, seat: Seat, time: Span) -> Text? {
   }
 
   claim if result is some(person) and time.has_length() {
-    @is_free(person, time, meeting.request.id)
+    @is_free(person, time, meeting.request.id) and not meeting.is_refused_by(person, time)
+  }
+
+  claim if time.has_length() {
+    (result is not none) == (time.start >= @now + @policy.notice and @can_fill(meeting, seat, time))
   }
 
   if time.start < @now + @policy.notice { return none }
@@ -120,6 +141,7 @@ fn Board.best_open_in(
       and every person in proposal.people {
         is_open_in(diaries, person, proposal.time)
           and not is_planned(planned, person, proposal.time)
+          and not meeting.is_refused_by(person, proposal.time)
       }
   }
 

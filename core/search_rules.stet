@@ -2,24 +2,27 @@
 
 part of search
 
-// Whether the time is free and not protected, and no meeting but the one with this id has the
-// person then, apart from a move that would be called off.
+// Whether the time is free and not protected, and no meeting has the person then, apart from a hold
+// of the one with this id, or a move that would be called off.
 pub spec fn Board.is_free(self, person: Str, time: Span, id: Str) -> Bool {
   @calendars.get(person) is some(calendar)
     and covers(calendar.free, time)
     and not touches(calendar.protected, time)
     and every other in @meetings {
-      other.request.id == id
-        or not ((@stays_held(other, id) and other.is_held_at(person, time))
-          or other.is_booked_at(person, time))
+      not other.is_booked_at(person, time)
+        and (other.request.id == id
+          or not (@stays_held(other, id) and other.is_held_at(person, time)))
     }
 }
 
 // Whether the other's holds count as taken, for the meeting with this id.
 pub spec fn Board.stays_held(self, other: Meeting, id: Str) -> Bool {
-  not @calls_off_moves or other.booking is none or any waiting in @meetings {
-    waiting.request.id != id and waiting.needs_the_slot_of(other)
-  }
+  not @calls_off_moves
+    or other.booking is none
+    or (any waiting in @meetings {
+      waiting.request.id != id and waiting.needs_the_slot_of(other)
+    })
+    or (other.is_short and every waiting in @meetings { not waiting.needs_the_slot_of(other) })
 }
 
 pub spec fn Board.suits(self, meeting: Meeting, time: Span) -> Bool {
@@ -44,13 +47,37 @@ pub spec fn Board.has_open_time(self, meeting: Meeting) -> Bool {
   }
 }
 
+// Whether the meeting is short, its slot gives notice, and someone could fill each empty seat.
+pub spec fn Board.has_stand_ins(self, meeting: Meeting) -> Bool {
+  opaque
+  meeting.is_short
+    and meeting.booking is some(slot)
+    and slot.time.has_length()
+    and slot.time.start >= @now + @policy.notice
+    and every seat in meeting.request.required {
+      meeting.has_seated(seat, slot.time) or @can_fill(meeting, seat, slot.time)
+    }
+}
+
+pub spec fn Board.has_an_offer(self, meeting: Meeting) -> Bool {
+  @has_stand_ins(meeting) or @has_open_time(meeting)
+}
+
 // Whether the proposal clashes with nothing, apart from a hold of the meeting's own that displaces
 // others.
 pub spec fn Board.is_open_to(self, meeting: Meeting, proposal: Proposal) -> Bool {
   proposal.displaces.is_empty()
-    and proposal.time.has_length()
-    and not meeting.keeps(proposal.time)
+    and meeting.could_hold(proposal.time, proposal.people)
     and every person in proposal.people { @is_free(person, proposal.time, meeting.request.id) }
+}
+
+pub spec fn Board.may_join(self, meeting: Meeting, hold: Hold, people: [Text]) -> Bool {
+  meeting.could_invite(hold.time, people) and every person in people {
+    is_unprotected(@calendars, person, hold.time)
+      and not hold.has_guest(person)
+      and people.count(each => each == person) == 1
+      and @is_free(person, hold.time, meeting.request.id)
+  }
 }
 
 // Whether the plan takes time only from lesser meetings, leaves each that it displaces with a new
@@ -64,7 +91,9 @@ pub spec fn Board.is_sound_plan(self, meeting: Meeting, plan: Plan) -> Bool {
 
 pub spec fn Board.has_a_new_time(self, id: Str, proposal: Proposal, moves: [Move]) -> Bool {
   (any move in moves { move.meeting == id }) or any other in @meetings {
-    other.request.id == id and any hold in other.holds { not proposal.bumps(hold) }
+    other.request.id == id
+      and other.has_new_time()
+      and every hold in other.holds { not proposal.bumps(hold) }
   }
 }
 
@@ -76,16 +105,18 @@ pub spec fn Board.may_bump(self, meeting: Meeting, other: Meeting) -> Bool {
 }
 
 pub spec fn Board.may_take(self, meeting: Meeting, proposal: Proposal) -> Bool {
-  proposal.spares_protected(@calendars) and every person in proposal.people {
-    every other in @meetings {
-      if other.request.id != meeting.request.id {
-        (if other.is_held_at(person, proposal.time) { @may_bump(meeting, other) })
-          and (if other.is_booked_at(person, proposal.time) {
-            other.is_below(meeting) and proposal.displaces.has(other.request.id)
-          })
+  proposal.spares_protected(@calendars)
+    and meeting.could_move_to(proposal.time)
+    and every person in proposal.people {
+      not meeting.is_refused_by(person, proposal.time) and every other in @meetings {
+        if other.request.id != meeting.request.id {
+          (if other.is_held_at(person, proposal.time) { @may_bump(meeting, other) })
+            and (if other.is_booked_at(person, proposal.time) {
+              other.is_below(meeting) and proposal.displaces.has(other.request.id)
+            })
+        }
       }
     }
-  }
 }
 
 pub spec fn Board.is_sound_move(self, meeting: Meeting, proposal: Proposal, move: Move) -> Bool {
@@ -98,11 +129,15 @@ pub spec fn Board.is_sound_move(self, meeting: Meeting, proposal: Proposal, move
     })
     and any other in @meetings {
       other.request.id == move.meeting
-        and other.booking is some(slot)
-        and not slot.time.overlaps(move.to.time)
-        and (every hold in other.holds { proposal.bumps(hold) })
+        and other.could_move_to(move.to.time)
+        and (every person in move.to.people { not other.is_refused_by(person, move.to.time) })
+        and proposal.leaves_no_hold_to(other)
         and @is_displaced_by(meeting, other, proposal)
     }
+}
+
+pub spec fn Proposal.leaves_no_hold_to(self, other: Meeting) -> Bool {
+  @sends_away(other) or every hold in other.holds { @bumps(hold) }
 }
 
 pub spec fn Board.is_displaced_by(
@@ -137,11 +172,14 @@ pub spec fn do_not_clash(moves: [Move]) -> Bool {
 spec fn Board.is_sound_draft(self, meeting: Meeting, draft: Draft) -> Bool {
   @may_take(meeting, draft.proposal)
     and draft.has_all_displaced()
-    and every other in draft.in_the_way { @is_displaced_by(meeting, other, draft.proposal) }
+    and every other in draft.in_the_way {
+      @is_displaced_by(meeting, other, draft.proposal)
+        and draft.proposal.displaces.has(other.request.id)
+    }
 }
 
 spec fn Board.is_sound_lineup(self, meeting: Meeting, lineup: Lineup) -> Bool {
-  every clearings in lineup.seats {
+  meeting.could_move_to(lineup.time) and every clearings in lineup.seats {
     every clearing in clearings { @is_sound_clearing(meeting, clearing, lineup.time) }
   }
 }
@@ -149,6 +187,7 @@ spec fn Board.is_sound_lineup(self, meeting: Meeting, lineup: Lineup) -> Bool {
 spec fn Board.is_sound_clearing(self, meeting: Meeting, clearing: Clearing, time: Span) -> Bool {
   opaque
   is_unprotected(@calendars, clearing.person, time)
+    and not meeting.is_refused_by(clearing.person, time)
     and (every other in clearing.in_the_way {
       @is_displaced(meeting, other, clearing.person, time)
     })
@@ -228,7 +267,9 @@ spec fn Commitment.binds(self, person: Str) -> Bool {
 spec fn Diary.lists_all(self, person: Str, meetings: [Meeting], id: Str) -> Bool {
   every each: Commitment {
     @commitments.has(each)
-      == (meetings.has(each.meeting) and each.meeting.request.id != id and each.binds(person))
+      == (meetings.has(each.meeting)
+        and (each.is_booking or each.meeting.request.id != id)
+        and each.binds(person))
   }
 }
 
@@ -250,7 +291,7 @@ spec fn Board.are_begun(self, diaries: Map<Str, Diary>) -> Bool {
   every person: Text { diaries.get(person)?.calendar == @calendars.get(person) }
 }
 
-// Whether the diaries have all that the board has, but for the meeting with this id.
+// Whether the diaries have all that the board has, but for the holds of the meeting with this id.
 spec fn Board.are_true(self, diaries: Map<Str, Diary>, id: Str) -> Bool {
   @are_begun(diaries) and every person, diary in diaries {
     diary.lists_all(person, @meetings, id) and every time: Span {

@@ -26,7 +26,13 @@ proof fn no_time_opens(
 ) {
   require after.policy == before.policy and identical(after.calendars, before.calendars)
   require take_no_less(after.meetings, before.meetings, now)
-  require meeting.request == was.request and meeting.refusals == was.refusals
+  require every each in after.meetings {
+    any other in before.meetings { takes_no_less(other, each) }
+  }
+
+  require meeting.request == was.request
+    and meeting.refusals == was.refusals
+    and meeting.booking == was.booking
   require every time: Span {
     if was.keeps(time) { meeting.keeps(time) }
   }
@@ -36,6 +42,33 @@ proof fn no_time_opens(
   spec later = after.board(now, calls_off_moves: was.is_displacing())
   spec earlier = before.board(now, calls_off_moves: was.is_displacing())
   claim if later.has_open_time(meeting) { earlier.has_open_time(was) }
+  claim if later.has_stand_ins(meeting) { earlier.has_stand_ins(was) }
+
+  prove every other in before.meetings {
+    every waiting in after.meetings {
+      if waiting.needs_the_slot_of(other) {
+        any each in before.meetings { each.needs_the_slot_of(other) }
+      }
+    }
+  } by {
+    if before.meetings.first_where(each => takes_no_less(each, waiting)) is some(each) {
+      a_need_stays(each, waiting, other)
+    }
+  }
+
+  prove every other in before.meetings {
+    every waiting in before.meetings {
+      if waiting.needs_the_slot_of(other) {
+        any each in after.meetings {
+          each.request == waiting.request and each.needs_the_slot_of(other)
+        }
+      }
+    }
+  } by {
+    if after.meetings.first_where(each => takes_no_less(each, waiting)) is some(each) {
+      a_need_stays(each, waiting, other)
+    }
+  }
 
   prove every other in before.meetings {
     every each in after.meetings {

@@ -45,16 +45,22 @@ proof fn the_rest_is_released(
   }
 
   require are_booked(instructions, after, last)
-  require every each in instructions {
-    each.action != :confirm or any was in before { is_agreed(each, was, event) }
-  }
-
   claim releases_the_rest(instructions, before, event)
 
   prove every was in before {
     if event is :abandon(id) and id == was.request.id { releases_all_but(instructions, was, none) }
   } by {
-    what_is_gone_is_released(was, none, before, after, instructions)
+    what_is_gone_is_released(was, none, before, after, instructions, last)
+  }
+
+  prove every was in before {
+    every each in instructions {
+      if each.action == :confirm and each.meeting == was.request.id {
+        releases_all_but(instructions, was, each.time)
+      }
+    }
+  } by {
+    what_is_gone_is_released(was, each.time, before, after, instructions, last)
   }
 }
 
@@ -72,22 +78,31 @@ spec fn follows_for(
 
 proof fn what_is_gone_is_released(
   was: Meeting,
-  kept: Int?,
+  kept: Span?,
   before: [Meeting],
   after: [Meeting],
   instructions: [Instruction],
+  last: Int,
 ) {
   require before.has(was) and follows_for(was.request.id, after, before, instructions)
-  require was.booking is not some(slot) or slot.number != kept
+  require is_numbered_up_to(was, last)
   require every meeting in after {
     meeting.request.id != was.request.id
-      or ((meeting.booking is not some(slot) or slot.number == kept)
-        and every hold in meeting.holds { not was.uses_number(hold.number) })
+      or ((meeting.booking is not some(slot) or slot.time == kept)
+        and every hold in meeting.holds { hold.number > last })
   }
 
   claim releases_all_but(instructions, was, kept)
 
-  if was.booking is some(slot) { hold_is_released(was, slot, before, after, instructions) }
+  if was.booking is some(slot) and slot.time != kept {
+    hold_is_released(was, slot, before, after, instructions, last)
+  }
+
+  prove every hold in was.holds {
+    if hold.time != kept { tells_all(instructions, :release, hold) }
+  } by {
+    hold_is_released(was, hold, before, after, instructions, last)
+  }
 }
 
 proof fn hold_is_released(
@@ -96,36 +111,67 @@ proof fn hold_is_released(
   before: [Meeting],
   after: [Meeting],
   instructions: [Instruction],
+  last: Int,
 ) {
   require before.has(was) and follows_for(was.request.id, after, before, instructions)
-  require was.holds.has(hold) or was.booking == hold
+  require (was.holds.has(hold) or was.booking == hold) and is_numbered_up_to(was, last)
   require every meeting in after {
-    meeting.request.id != was.request.id or not meeting.uses_number(hold.number)
+    meeting.request.id != was.request.id
+      or (not meeting.has_slot_at(hold.time) and every each in meeting.holds { each.number > last })
   }
 
-  claim tells_all(instructions, :release, hold)
+  claim releases_slot(instructions, hold)
 
   prove every guest in hold.guests {
     any each in instructions {
       each.action == :release
-        and each.hold == hold.number
+        and each.hold == hold.number_for(guest)
         and each.time == hold.time
         and each.person == guest.person
     }
   } by {
     entry = Entry {
       meeting: was.request.id,
-      hold: hold.number,
+      hold: hold.number_for(guest),
       person: guest.person,
       time: hold.time,
     }
 
-    prove hold.copies(entry) >= 1
+    prove entry.hold <= last
+    prove if was.booking == hold {
+      hold.booked_copies(hold.guests, entry) >= 1
+    } else {
+      hold.copies(entry) >= 1
+    }
+
     prove was.copies(entry) >= 1
     prove copies(before, entry) >= 1
     prove every meeting in after { meeting.copies(entry) == 0 }
     prove copies(after, entry) == 0
     prove any each in instructions { each.effect_on(entry) < 0 }
+  }
+}
+
+// Whether this is `was`, less some of its slot or holds.
+spec fn has_shrunk(meeting: Meeting, was: Meeting) -> Bool {
+  meeting.request == was.request
+    and (every hold in meeting.holds { was.holds.has(hold) })
+    and (meeting.is_pursued() or not was.is_pursued())
+    and (meeting.booking is not some(slot) or every guest in slot.guests { was.books(slot, guest) })
+}
+
+proof fn leaving_keeps_holds_apart(after: [Meeting], before: [Meeting]) {
+  require holds_do_not_clash(before) and after.size == before.size
+  require every at, was in before { has_shrunk(after[at], was) }
+  claim holds_do_not_clash(after)
+
+  prove every at, meeting in after {
+    every person: Text {
+      every time: Span {
+        (if meeting.is_held_at(person, time) { before[at].is_held_at(person, time) })
+          and (if meeting.is_booked_at(person, time) { before[at].is_booked_at(person, time) })
+      }
+    }
   }
 }
 
@@ -147,6 +193,7 @@ proof fn a_change_keeps_holds_apart(after: [Meeting], before: [Meeting], at: Int
   require holds_do_not_clash(before) and 0 <= at < before.size and after.size == before.size
   require every position, was in before { position == at or after[position] == was }
   require after[at].request == before[at].request and after[at].booking == before[at].booking
+  require before[at].is_displacing() or not after[at].is_displacing()
   require every hold in after[at].holds {
     every guest in hold.guests {
       every position, other in before {
@@ -158,12 +205,14 @@ proof fn a_change_keeps_holds_apart(after: [Meeting], before: [Meeting], at: Int
   claim holds_do_not_clash(after)
 }
 
-// Whether one of the holds that the meeting had is now its slot, and is confirmed.
-spec fn has_booked_a_hold(meeting: Meeting, was: Meeting, instructions: [Instruction]) -> Bool {
-  meeting.request == was.request
-    and meeting.is_confirmed_by(instructions)
-    and meeting.booking is some(slot)
-    and any hold in was.holds { hold.time == slot.time and hold.guests == slot.guests }
+// Whether the meeting has booked this one of its holds, and confirmed it.
+spec fn has_confirmed(
+  meeting: Meeting,
+  was: Meeting,
+  hold: Hold,
+  instructions: [Instruction],
+) -> Bool {
+  was.holds.has(hold) and meeting.has_booked(was, hold) and was.confirms(hold, instructions)
 }
 
 spec fn has_made_way(
@@ -173,10 +222,72 @@ spec fn has_made_way(
   instructions: [Instruction],
 ) -> Bool {
   if was.is_in_the_way_of(hold) {
-    has_booked_a_hold(meeting, was, instructions)
+    was.has_new_time() and has_confirmed(meeting, was, was.holds[0], instructions)
   } else {
     meeting == was
   }
+}
+
+// Whether the meeting at this position has booked the hold, and each in its way has moved.
+spec fn has_taken_its_place(
+  after: [Meeting],
+  before: [Meeting],
+  at: Int,
+  hold: Hold,
+  instructions: [Instruction],
+) -> Bool {
+  after.size == before.size
+    and 0 <= at < before.size
+    and has_confirmed(after[at], before[at], hold, instructions)
+    and every position, was in before {
+      position == at or has_made_way(after[position], was, hold, instructions)
+    }
+}
+
+// A meeting that books a hold only has the people of that hold, and those who stay in its slot.
+proof fn booking_adds_a_hold(meeting: Meeting, was: Meeting, hold: Hold) {
+  require meeting.has_booked(was, hold)
+  claim every person: Text {
+    every time: Span {
+      if meeting.is_booked_at(person, time) {
+        hold.takes(person, time) or (was.has_slot_at(hold.time) and was.is_booked_at(person, time))
+      }
+    }
+  }
+}
+
+proof fn a_booked_hold_is_alone(
+  after: [Meeting],
+  before: [Meeting],
+  at: Int,
+  hold: Hold,
+  instructions: [Instruction],
+  position: Int,
+  booked: Hold,
+) {
+  require holds_do_not_clash(before) and has_taken_its_place(after, before, at, hold, instructions)
+  require 0 <= position < before.size
+    and has_confirmed(after[position], before[position], booked, instructions)
+  require if position == at { booked == hold } else { booked.displaces.is_empty() }
+  claim is_confirmed(after[position], before[position], after, instructions)
+
+  prove every elsewhere, other in after {
+    if elsewhere != position { not other.is_in_the_way_of(booked) }
+  } by {
+    holds_are_apart(before, position, elsewhere)
+    if elsewhere == at {
+      booking_adds_a_hold(other, before[at], hold)
+    } else if before[elsewhere].is_in_the_way_of(hold) {
+      booking_adds_a_hold(other, before[elsewhere], before[elsewhere].holds[0])
+    }
+  }
+
+  prove before[position].is_confirmed_to(
+    booked.guests[0].person,
+    booked.number,
+    booked.time,
+    instructions,
+  )
 }
 
 proof fn making_way_is_fair(
@@ -186,35 +297,20 @@ proof fn making_way_is_fair(
   hold: Hold,
   instructions: [Instruction],
 ) {
-  require after.size == before.size
-    and 0 <= at < before.size
-    and holds_do_not_clash(before)
-    and have_distinct_ids(before)
-  require before[at].booking is none
-    and before[at].holds.has(hold)
-    and after[at].request == before[at].request
-  require after[at].is_confirmed_by(instructions)
-    and after[at].booking is some(slot)
-    and slot.time == hold.time
-    and slot.guests == hold.guests
-  require every position, was in before {
-    position == at or has_made_way(after[position], was, hold, instructions)
-  }
-
+  require holds_do_not_clash(before) and has_taken_its_place(after, before, at, hold, instructions)
+  require before[at].is_pursued()
   claim are_fairly_booked(after, before, instructions)
 
-  prove every position, meeting in after {
-    meeting == before[position] or has_booked_a_hold(meeting, before[position], instructions)
-  }
-
-  prove every position, meeting in after {
-    every elsewhere, other in after {
-      if meeting != before[position] and elsewhere != position {
-        meeting.booking is some(slot) and not other.is_in_the_way_of(slot)
-      }
+  a_booked_hold_is_alone(after, before, at, hold, instructions, at, hold)
+  prove may_change(after[at], before[at], before, instructions)
+  prove every position, was in before {
+    if position != at and was.is_in_the_way_of(hold) {
+      is_confirmed(after[position], was, after, instructions)
+        and may_change(after[position], was, before, instructions)
     }
   } by {
-    holds_are_apart(before, position, elsewhere)
+    a_booked_hold_is_alone(after, before, at, hold, instructions, position, was.holds[0])
+    holds_are_apart(before, at, position)
   }
 }
 
@@ -229,8 +325,9 @@ proof fn holds_are_apart(meetings: [Meeting], at: Int, position: Int) {
 
   claim every hold in meetings[at].holds {
     if meetings[position].is_in_the_way_of(hold) {
-      meetings[at].booking is none
+      meetings[at].is_pursued()
         and meetings[position].is_below(meetings[at])
+        and not meetings[position].is_displacing()
         and hold.displaces.has(meetings[position].request.id)
     }
   }
@@ -248,45 +345,36 @@ proof fn fair_bookings_add_up(
   claim are_fairly_booked(last, first, earlier + later)
 }
 
-proof fn a_slot_is_kept_or_replaced(
-  was: Meeting,
-  before: [Meeting],
-  applied: [Meeting],
-  after: [Meeting],
-  instructions: [Instruction],
-  event: Event,
-) {
-  require was.booking is not none
-    and has_same_booking(was, applied)
-    and keeps_bookings(applied, before, event)
-  require are_fairly_booked(after, applied, instructions)
-  require every each in instructions {
-    each.action != :confirm or any other in before { other.request.id == each.meeting }
-  }
-
-  claim has_same_booking(was, after) or is_replaced(was, before, instructions)
-
-  prove every meeting in after {
-    if meeting.is_confirmed_by(instructions) {
-      any each in instructions {
-        each.action == :confirm and each.meeting == meeting.request.id
-      }
-    }
-  }
-}
-
 proof fn booking_keeps_holds_apart(
   after: [Meeting],
   before: [Meeting],
+  at: Int,
+  hold: Hold,
   instructions: [Instruction],
 ) {
-  require holds_do_not_clash(before) and after.size == before.size
-  require every at, was in before {
-    after[at] == was
-      or (after[at].holds.is_empty() and has_booked_a_hold(after[at], was, instructions))
+  require holds_do_not_clash(before) and has_taken_its_place(after, before, at, hold, instructions)
+  claim holds_do_not_clash(after)
+
+  prove every position, meeting in after {
+    every person: Text {
+      every time: Span {
+        if meeting.is_booked_at(person, time) {
+          before[position].is_booked_at(person, time) or before[position].is_held_at(person, time)
+        }
+      }
+    }
+  } by {
+    if position == at {
+      booking_adds_a_hold(meeting, before[at], hold)
+    } else if before[position].is_in_the_way_of(hold) {
+      booking_adds_a_hold(meeting, before[position], before[position].holds[0])
+    }
   }
 
-  claim holds_do_not_clash(after)
+  prove every position, meeting in after {
+    meeting == before[position]
+      or (meeting.holds.is_empty() and meeting.request == before[position].request)
+  }
 }
 
 proof fn forgetting_keeps_holds_apart(after: [Meeting], before: [Meeting]) {
@@ -294,26 +382,6 @@ proof fn forgetting_keeps_holds_apart(after: [Meeting], before: [Meeting]) {
     and have_distinct_ids(after)
     and every meeting in after { before.has(meeting) }
   claim holds_do_not_clash(after)
-}
-
-proof fn no_request_is_lost(
-  applied: [Meeting],
-  advanced: [Meeting],
-  after: [Meeting],
-  outcome: Outcome,
-) {
-  require are_fairly_booked(advanced, applied, outcome.instructions)
-  require every meeting in advanced {
-    if meeting.booking is none {
-      after.has(meeting) or outcome.expired.has(meeting.request.id)
-    }
-  }
-
-  claim every at, was in applied {
-    if was.booking is none { is_accounted_for(was.request, after, outcome) }
-  } by {
-    prove advanced[at].booking is none or advanced[at].is_confirmed_by(outcome.instructions)
-  }
 }
 
 proof fn bumping_clears_a_move(
@@ -324,10 +392,10 @@ proof fn bumping_clears_a_move(
   move: Move,
 ) {
   require 0 <= at < board.meetings.size and have_distinct_ids(board.meetings)
-  require board.meetings[at].holds.is_empty() and board.meetings[at].booking is none
+  require board.meetings[at].holds.is_empty()
   require not board.calls_off_moves and board.is_sound_move(board.meetings[at], proposal, move)
   require hold_no_more(bumped, board.meetings) and every position, was in board.meetings {
-    if every hold in was.holds { proposal.bumps(hold) } { bumped[position].holds.is_empty() }
+    if proposal.leaves_no_hold_to(was) { bumped[position].holds.is_empty() }
   }
 
   claim is_clear_of(bumped, move.to)

@@ -20,7 +20,7 @@ spec fn stall_nothing(ids: [Text], meeting: Meeting, meetings: [Meeting]) -> Boo
 spec fn wants_of(meeting: Meeting, meetings: [Meeting]) -> Int {
   claim 0 <= result <= 3
 
-  if meeting.booking is not none { return 0 }
+  if not meeting.is_pursued() { return 0 }
   if meeting.holds.is_empty() { return 2 }
   if not meeting.is_displacing() { return 0 }
   if is_stalled(meeting, meetings) { 3 } else { 1 }
@@ -67,12 +67,12 @@ spec fn unrest(meetings: [Meeting], order: [Size]) -> Int {
   value_of(wants_in(meetings, order))
 }
 
-// How many more holds the meetings that aren't booked could have.
+// How many more holds the meetings that are pursued could have.
 spec fn room_in(meetings: [Meeting]) -> Int {
   claim result >= 0
 
-  meetings.sum(meeting => if meeting.booking is none {
-    meeting.max_holds - meeting.holds.size
+  meetings.sum(meeting => if meeting.is_pursued() {
+    meeting.hold_limit() - meeting.holds.size
   } else {
     0
   })
@@ -106,5 +106,53 @@ proof fn stalls_are_listed(meetings: [Meeting], at: Int) {
     }
   } by {
     holds_are_apart(meetings, at, position)
+  }
+}
+
+// So it stalls no other meeting by giving up its hold.
+proof fn the_stalled_are_in_nobodys_way(meetings: [Meeting], at: Int) {
+  require holds_do_not_clash(meetings) and 0 <= at < meetings.size
+  require is_stalled(meetings[at], meetings)
+  claim meetings[at].is_displacing() and not is_waited_for(meetings[at], meetings)
+
+  stalls_are_listed(meetings, at)
+  prove meetings[at].is_displacing()
+  prove every position, other in meetings { not other.needs_the_slot_of(meetings[at]) } by {
+    if position != at { holds_are_apart(meetings, position, at) }
+  }
+}
+
+// Whether the meeting has a hold only for the sake of the one at this position, if of any.
+spec fn moves_only_for(meeting: Meeting, meetings: [Meeting], at: Int) -> Bool {
+  meeting.booking is not none
+    and 0 <= at < meetings.size
+    and (not meeting.is_short or meetings[at].needs_the_slot_of(meeting))
+    and every position, waiting in meetings {
+      position == at or not waiting.needs_the_slot_of(meeting)
+    }
+}
+
+proof fn calling_off_gets_on(after: [Meeting], before: [Meeting], at: Int) {
+  require holds_do_not_clash(before) and 0 <= at < before.size and after.size == before.size
+  require before[at].is_pursued() and before[at].is_displacing()
+  require not after[at].holds.is_empty() and not after[at].is_displacing()
+  require every position, was in before {
+    after[position].booking == was.booking and after[position].is_short == was.is_short
+  }
+
+  require every position, was in before {
+    position == at or after[position] == was or moves_only_for(was, before, at)
+  }
+
+  claim gets_on(after, before, at)
+
+  prove every position, was in before {
+    if position != at and not was.is_below(before[at]) {
+      wants_of(after[position], after) <= wants_of(was, before)
+    }
+  } by {
+    holds_are_apart(before, at, position)
+    prove keeps_moves_for(was, after, before)
+    kept_moves_stall_nobody(was, after, before)
   }
 }

@@ -39,14 +39,42 @@ spec fn hold_no_more(after: [Meeting], before: [Meeting]) -> Bool {
   }
 }
 
-// Whether the event has left each booking alone, but for a meeting that it adds or abandons.
+// Whether this is `was` after the event, with the same booking but for whoever withdraws.
+spec fn has_taken_in(meeting: Meeting, was: Meeting, event: Event) -> Bool {
+  meeting.request == was.request
+    and meeting.remembers(was)
+    and if event is :withdraw(withdrawal) and withdrawal.meeting == was.request.id {
+      meeting.has_lost(was, withdrawal.person)
+    } else {
+      meeting.booking == was.booking
+    }
+}
+
+// Whether that goes for each meeting, but for one that the event adds or abandons.
 spec fn keeps_bookings(after: [Meeting], before: [Meeting], event: Event) -> Bool {
-  (every was in before { event.abandons(was) or has_same_booking(was, after) })
+  (every was in before {
+    event.abandons(was) or any meeting in after { has_taken_in(meeting, was, event) }
+  })
     and every meeting in after {
-      has_same_booking(meeting, before)
+      (any was in before { has_taken_in(meeting, was, event) })
         or ((meeting.booking is none or event.vouches_for(meeting.request.id))
+          and not meeting.is_short
           and every was in before { was.request.id != meeting.request.id })
     }
+}
+
+// Whether each short meeting whose slot has begun is now a request, and the rest are left alone.
+spec fn have_given_up_begun_slots(after: [Meeting], before: [Meeting], now: Moment) -> Bool {
+  after.size == before.size and every at, was in before {
+    if was.is_past_rescue(now) {
+      after[at].request == was.request
+        and after[at].booking is none
+        and after[at].refusals == was.refusals
+        and every hold in after[at].holds { was.holds.has(hold) }
+    } else {
+      after[at] == was
+    }
+  }
 }
 
 spec fn are_warranted(instructions: [Instruction], meetings: [Meeting]) -> Bool {
@@ -61,14 +89,15 @@ spec fn are_booked(instructions: [Instruction], meetings: [Meeting], last: Int) 
   every each in instructions {
     each.action != :confirm or any meeting in meetings {
       meeting.request.id == each.meeting
-        and meeting.booking?.number == each.hold
+        and meeting.has_slot_at(each.time)
         and every hold in meeting.holds { hold.number > last }
     }
   }
 }
 
-// Whether each new booking is confirmed to its people and clashes with no other, and a meeting has
-// only left its slot to a more important one that's now confirmed there.
+// Whether each booking that has changed is confirmed, and clashes with no other for those who are
+// new to it. A meeting has only left its slot if it was short, or for one that's now confirmed
+// there.
 spec fn are_fairly_booked(
   after: [Meeting],
   before: [Meeting],
@@ -77,24 +106,52 @@ spec fn are_fairly_booked(
   after.size == before.size and every at, meeting in after {
     meeting.request == before[at].request
       and if meeting.booking != before[at].booking {
-        meeting.is_confirmed_by(instructions)
-          and has_its_slot_alone(meeting, after)
-          and if before[at].booking is some(slot) {
-            any position, other in after {
-              before[position].booking is none
-                and meeting.is_below(other)
-                and other.is_in_the_way_of(slot)
-            }
-          }
+        is_confirmed(meeting, before[at], after, instructions)
+          and may_change(meeting, before[at], before, instructions)
       }
+  }
+}
+
+spec fn is_confirmed(
+  meeting: Meeting,
+  was: Meeting,
+  after: [Meeting],
+  instructions: [Instruction],
+) -> Bool {
+  not meeting.is_short
+    and meeting.booking is some(slot)
+    and (any each in instructions {
+      each.action == :confirm and each.meeting == meeting.request.id and each.time == slot.time
+    })
+    and every guest in slot.guests {
+      was.books(slot, guest) or is_newly_booked(meeting, slot, guest, after, instructions)
+    }
+}
+
+spec fn may_change(
+  meeting: Meeting,
+  was: Meeting,
+  before: [Meeting],
+  instructions: [Instruction],
+) -> Bool {
+  slot = was.booking else return true
+  if meeting.has_slot_at(slot.time) {
+    return every guest in slot.guests { meeting.books(slot, guest) }
+  }
+
+  was.is_short or any each in instructions {
+    each.action == :confirm and was.is_booked_at(each.person, each.time) and any other in before {
+      other.request.id == each.meeting and was.is_below(other) and other.is_pursued()
+    }
   }
 }
 
 // Whether placing the proposal for the meeting at this position would clash with nothing.
 spec fn may_place(meetings: [Meeting], at: Int, proposal: Proposal) -> Bool {
   0 <= at < meetings.size
-    and not meetings[at].keeps(proposal.time)
+    and meetings[at].could_hold(proposal.time, proposal.people)
     and not meetings[at].is_displacing()
+    and (proposal.displaces.is_empty() or not is_waited_for(meetings[at], meetings))
     and every person in proposal.people {
       every position, other in meetings {
         position == at or meetings[at].may_hold(person, proposal.time, proposal.displaces, other)
@@ -102,26 +159,15 @@ spec fn may_place(meetings: [Meeting], at: Int, proposal: Proposal) -> Bool {
     }
 }
 
+spec fn is_waited_for(meeting: Meeting, meetings: [Meeting]) -> Bool {
+  any other in meetings { other.needs_the_slot_of(meeting) }
+}
+
 spec fn is_clear_of(meetings: [Meeting], proposal: Proposal) -> Bool {
   every person in proposal.people {
     every other in meetings {
       not other.is_held_at(person, proposal.time) and not other.is_booked_at(person, proposal.time)
     }
-  }
-}
-
-spec fn Negotiator.may_join(
-  self,
-  meeting: Meeting,
-  hold: Hold,
-  people: [Text],
-  now: Moment,
-) -> Bool {
-  every person in people {
-    is_unprotected(@calendars, person, hold.time)
-      and not hold.has_guest(person)
-      and people.count(each => each == person) == 1
-      and if hold.time.has_length() { @board(now).is_free(person, hold.time, meeting.request.id) }
   }
 }
 

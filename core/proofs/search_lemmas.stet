@@ -113,7 +113,7 @@ proof fn a_seated_time_is_open(
 proof fn a_diary_lists_everything(board: Board, diary: Diary, person: Str, id: Str) {
   require diary.lists_all(person, board.meetings, id)
   claim every other in board.meetings {
-    if other.request.id != id and other.booking is some(slot) and slot.has_guest(person) {
+    if other.booking is some(slot) and slot.has_guest(person) {
       diary.commitments.has(Commitment { time: slot.time, meeting: other, is_booking: true })
     }
   }
