@@ -345,7 +345,6 @@ fn Board.plan(
     }
 
     to = @new_time(diaries, meeting, planned, edit effort) else return :stuck(meeting)
-    prove every each in planned { not each.clashes(to) }
     prove @is_sound_move(wanted, draft.proposal, Move { meeting: meeting.request.id, to })
     planned.push(to)
     moves.push(Move { meeting: meeting.request.id, to })

@@ -137,8 +137,6 @@ fn Negotiator.update_displaced(edit self, at: Size) {
   claim follows(@meetings, old @meetings, [])
 
   for place in 0..@meetings[at].holds.size {
-    invariant @meetings.size == old @meetings.size
-      and @meetings[at].holds.size == old @meetings[at].holds.size
     invariant holds_do_not_clash(@meetings)
 
     hold = @meetings[at].holds[place]
@@ -220,10 +218,8 @@ fn Negotiator.give_up_stuck_moves(edit self, order: [Size], now: Moment) -> List
   claim not is_calmer(old @meetings, @meetings, order)
 
   var releases = @call_off_needless_moves()
-  proof same_wants_keep_unrest(@meetings, old @meetings, order)
   for turn, at in reverse order {
     invariant @has_negotiated(old self, releases) and are_moves_needed(@meetings)
-    invariant is_by_priority(order, @meetings) and not is_calmer(old @meetings, @meetings, order)
 
     if @lost_moves(at).any(moving => @board(now).best_move(@meetings[moving]) is none) {
       spec before = @meetings

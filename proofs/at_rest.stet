@@ -64,10 +64,6 @@ proof fn no_time_opens(
         }
       }
     }
-  } by {
-    if after.meetings.first_where(each => takes_no_less(each, waiting)) is some(each) {
-      a_need_stays(each, waiting, other)
-    }
   }
 
   prove every other in before.meetings {
@@ -119,7 +115,5 @@ proof fn reminding_changes_nothing(after: Negotiator, before: Negotiator, now: M
     every other in before.meetings {
       if was.needs_the_slot_of(other) { after.meetings[at].needs_the_slot_of(other) }
     }
-  } by {
-    a_need_stays(after.meetings[at], was, other)
   }
 }

@@ -73,13 +73,7 @@ proof fn a_warrant_is_an_agreement(
       if meeting.warrants(each) and was.request == meeting.request { is_agreed(each, was, event) }
     }
   } by {
-    prove has_taken_in(meeting, was, event)
     an_event_leaves_seats_filled(meeting, was, event)
-    prove every hold in meeting.holds {
-      every guest in hold.guests {
-        if guest.has_accepted { says_yes(event, was, hold.number, hold.time, guest.person) }
-      }
-    }
   }
 }
 
@@ -132,7 +126,6 @@ proof fn the_pursued_wanted_a_time(call: Call) {
       }
     }
   } by {
-    prove has_taken_in(call.applied[at], was, call.event)
     an_event_leaves_seats_filled(call.applied[at], was, call.event)
   }
 }
@@ -187,6 +180,5 @@ proof fn refusals_are_remembered(call: Call) {
     }
   } by {
     prove has_taken_in(call.applied[at], was, call.event)
-    prove meeting.remembers(call.applied[at])
   }
 }

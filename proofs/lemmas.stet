@@ -137,18 +137,7 @@ proof fn hold_is_released(
       time: hold.time,
     }
 
-    prove entry.hold <= last
-    prove if was.booking == hold {
-      hold.booked_copies(hold.guests, entry) >= 1
-    } else {
-      hold.copies(entry) >= 1
-    }
-
-    prove was.copies(entry) >= 1
-    prove copies(before, entry) >= 1
     prove every meeting in after { meeting.copies(entry) == 0 }
-    prove copies(after, entry) == 0
-    prove any each in instructions { each.effect_on(entry) < 0 }
   }
 }
 
@@ -302,7 +291,6 @@ proof fn making_way_is_fair(
   claim are_fairly_booked(after, before, instructions)
 
   a_booked_hold_is_alone(after, before, at, hold, instructions, at, hold)
-  prove may_change(after[at], before[at], before, instructions)
   prove every position, was in before {
     if position != at and was.is_in_the_way_of(hold) {
       is_confirmed(after[position], was, after, instructions)
@@ -362,12 +350,6 @@ proof fn booking_keeps_holds_apart(
           before[position].is_booked_at(person, time) or before[position].is_held_at(person, time)
         }
       }
-    }
-  } by {
-    if position == at {
-      booking_adds_a_hold(meeting, before[at], hold)
-    } else if before[position].is_in_the_way_of(hold) {
-      booking_adds_a_hold(meeting, before[position], before[position].holds[0])
     }
   }
 

@@ -116,7 +116,6 @@ proof fn the_stalled_are_in_nobodys_way(meetings: [Meeting], at: Int) {
   claim meetings[at].is_displacing() and not is_waited_for(meetings[at], meetings)
 
   stalls_are_listed(meetings, at)
-  prove meetings[at].is_displacing()
   prove every position, other in meetings { not other.needs_the_slot_of(meetings[at]) } by {
     if position != at { holds_are_apart(meetings, position, at) }
   }
@@ -151,8 +150,6 @@ proof fn calling_off_gets_on(after: [Meeting], before: [Meeting], at: Int) {
       wants_of(after[position], after) <= wants_of(was, before)
     }
   } by {
-    holds_are_apart(before, at, position)
     prove keeps_moves_for(was, after, before)
-    kept_moves_stall_nobody(was, after, before)
   }
 }
