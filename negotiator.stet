@@ -220,8 +220,8 @@ export fn Negotiator.report(edit self, now: Moment, event: Event) -> Outcome fai
     }
   }
 
-  // Whoever withdraws has refused the slot's time, for as long as the meeting is known.
-  // By the claim on `Meeting`, they're then never on a hold that overlaps it.
+  // Whoever withdraws is off the slot, and has refused its time for as long as the meeting is
+  // known. By the claim on `Meeting`, they're then never on a hold that overlaps it.
   claim if succeeds {
     every was in old @meetings {
       every meeting in @meetings {

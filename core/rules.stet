@@ -187,13 +187,16 @@ spec fn is_still_heard_of(
         or any meeting in meetings { meeting.request == was.request and meeting.booking is none }))
 }
 
-// Whether the meeting has each refusal that it had, and one of its slot for whoever withdraws.
+// Whether the meeting has each refusal that it had, and whoever withdraws is off its slot, and has
+// refused that time.
 spec fn remembers_refusals(meeting: Meeting, was: Meeting, event: Event) -> Bool {
   meeting.remembers(was)
     and if event is :withdraw(withdrawal) and withdrawal.meeting == was.request.id {
-      any refusal in meeting.refusals {
-        refusal.person == withdrawal.person and was.has_slot_at(refusal.time)
-      }
+      was.booking is some(slot)
+        and not meeting.is_booked_at(withdrawal.person, slot.time)
+        and any refusal in meeting.refusals {
+          refusal.person == withdrawal.person and refusal.time == slot.time
+        }
     }
 }
 

@@ -124,7 +124,9 @@ spec fn is_confirmed(
       each.action == :confirm and each.meeting == meeting.request.id and each.time == slot.time
     })
     and every guest in slot.guests {
-      was.books(slot, guest) or is_newly_booked(meeting, slot, guest, after, instructions)
+      was.books(slot, guest)
+        or (was.is_holding(slot.time, guest.person)
+          and is_newly_booked(meeting, slot, guest, after, instructions))
     }
 }
 
