@@ -2,7 +2,7 @@
 
 ## Open questions about the spec
 - **Does a short meeting keep a new time that it was asked to move to, once nobody waits for its slot?** The ticket says so of one from before it became short. It's taken that any such hold stands, as a hold for an open time does, so its answers aren't lost. By rule 7, the one meeting that waits for it may still take that time for itself.
-- **Does ignoring a request to move still count once the meeting has become a request again?** It's taken that it does, so that person isn't asked for any time in its window. Without a delegate the meeting then expires, unless it's abandoned and requested afresh.
+- **Does ignoring a request to move count against a later rescue?** It's taken that it does: that person isn't asked for any time in the meeting's window, whether as a stand-in, for a new time, or once it's a request again. Without a delegate the meeting may then expire, unless it's abandoned and requested afresh.
 
 ## Rules that must always hold
 1. A meeting is confirmed only when every required person, or a delegate approved for them, has accepted that same time. Those who stay in a short meeting's slot have accepted it already.
@@ -49,7 +49,7 @@
 - New times are picked for one meeting after another, earliest window's end first, and then in the order of the seats that they free. So a way to move several at once may be missed.
 - Someone who ignores a request to move isn't asked again to move that meeting.
 - A move that loses its new time picks again in the turn of the most important meeting that waits for it, and only if that meeting still has no open time. The holds that wait for it keep their numbers and answers. If it has nowhere to go, they're released before any meeting picks again.
-- A move is called off when an open time appears for the more important meeting, when that meeting's hold falls, or when the meeting that was to move begins. A time that's open anyway is taken before one that a move was holding.
+- A move is called off when an open time appears for the more important meeting, when that meeting's hold falls, or when the meeting that was to move begins. A short meeting keeps its new time, unless the other takes it. A time that's open anyway is taken before one that a move was holding.
 - A move isn't called off just because a way appears that disturbs less, unless that's an open time.
 - If a meeting's search for room reaches its limit with nothing found, it only searches again in that call once the others have nothing left to do. It still takes open times in its own turn.
 
@@ -60,7 +60,7 @@
 - Stand-ins are only asked if each empty seat has one and the slot gives notice. They're chosen and replaced as on any hold, so they take nobody's hold and move nothing. A further withdrawal adds a seat for them to fill.
 - Only the stand-ins are invited and confirmed, under one new number and without `MovesFrom`. Later instructions and replies carry the number that each person was booked under.
 - A new time has `MovesFrom`, and everyone answers afresh, as for a request. It may be offered even when the slot is too near to give notice. It's confirmed, and the slot released, once it's agreed along with any moves that it needs.
-- A hold that displaces nothing stands even if a stand-in becomes free. One that displaces others gives way to stand-ins or an open time.
+- A hold that displaces nothing stands even if a stand-in becomes free. One that displaces others gives way to stand-ins or an open time, and what's open anyway is taken before what its moves were holding.
 - A meeting that a rescue moves can't have the slot's people at the slot's time, since they keep it until the end.
 - A more important meeting may take a short meeting's hold, as any other, or ask it to move if it has or holds an open time.
 - While one waits for its slot, a short meeting is an ordinary move. It loses a hold for stand-ins or one that displaces others, and whoever ignores its new time has ignored a request to move. But it's confirmed as soon as its new time is agreed.

@@ -2,6 +2,7 @@
 
 part of negotiator
 
+// This comes before any confirming, so an acceptance can't save a slot that has begun.
 fn Negotiator.give_up_begun_slots(edit self, now: Moment) -> List<Instruction> {
   claim only_releases(result) and follows(@meetings, old @meetings, result)
   claim have_given_up_begun_slots(@meetings, old @meetings, now)
@@ -297,6 +298,8 @@ fn Negotiator.pursue(
   if @meetings[at].is_displacing() { return @stop_displacing(at, now) }
 
   var instructions = @take_open_times(at, now)
+
+  // A move never displaces another in turn, even if it's short.
   if @meetings[at].holds.is_empty() and not @is_making_way(@meetings[at]) {
     instructions += @make_room(at, now, edit exhausted)
   }

@@ -90,7 +90,7 @@ const (
 type Instruction struct {
 	Action  Action
 	Meeting string
-	Hold    int64 // A reply has to quote this. It's 0 for the slot of an Existing meeting.
+	Hold    int64 // A reply has to quote this. It's 0 for those who came with an Existing meeting's slot.
 	Person  string
 	Time    Span
 	// Displaces lists the lesser meetings that are being asked to move out of this time.
