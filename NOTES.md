@@ -1,8 +1,9 @@
 # Notes
 
 ## Open questions about the spec
-- **Does a short meeting keep a new time that it was asked to move to, once nobody waits for its slot?** The ticket says so of one from before it became short. It's taken that any such hold stands, as a hold for an open time does, so its answers aren't lost. By rule 7, the one meeting that waits for it may still take that time for itself.
-- **Does ignoring a request to move count against a later rescue?** It's taken that it does: that person isn't asked for any time in the meeting's window, whether as a stand-in, for a new time, or once it's a request again. Without a delegate the meeting may then expire, unless it's abandoned and requested afresh.
+- **What becomes of a move under way, if a change of priority leaves the meeting that waits no more important than the one that's moving?** The ticket says that a meeting keeps its holds, but rules 7 and 9 forbid that move, and they win. Those who are booked for the other meeting are released from the waiting hold, which falls unless they can be replaced. The move is called off, unless a more important meeting still waits for it.
+- **Does a further withdrawal from a meeting that's already short forgive a move that was ignored in between?** It's taken that it does, since that withdrawal leaves the meeting short too.
+- **Is silence forgiven if the withdrawal's own call is the first to find that it has run out?** It's taken that it is, since the silence came first. So it doesn't matter whether a tick got there sooner.
 
 ## Rules that must always hold
 1. A meeting is confirmed only when every required person, or a delegate approved for them, has accepted that same time. Those who stay in a short meeting's slot have accepted it already.
@@ -18,6 +19,8 @@
 11. A meeting that someone left is never lost without a word. It stays in `Short` until each seat has someone who accepted its time, it's abandoned, or it becomes a request.
 12. Those who stay keep the slot until a new time is agreed, the slot begins, or the meeting is abandoned.
 13. Whoever withdraws is never asked back to that meeting at an overlapping time.
+14. From the call that changes its priority on, a meeting picks its times by its latest priority. The rules above go by that too.
+15. A change of priority never makes anyone count as having accepted, and never forgets who declined or withdrew.
 
 ## Other rules
 **Choosing times**
@@ -47,7 +50,7 @@
 - Other meetings' holds count as taken, so a move may be proposed while an equal or more important meeting still holds time that it will later release.
 - A meeting is only asked to move if it has an open time in its window, apart from its present slot, and doesn't start within the notice period. It's offered one new time at once, and never displaces another in turn.
 - New times are picked for one meeting after another, earliest window's end first, and then in the order of the seats that they free. So a way to move several at once may be missed.
-- Someone who ignores a request to move isn't asked again to move that meeting.
+- Someone who ignores a request to move isn't asked for any time in that meeting's window, until a withdrawal leaves it short. From then on they've only ignored the time that they were offered.
 - A move that loses its new time picks again in the turn of the most important meeting that waits for it, and only if that meeting still has no open time. The holds that wait for it keep their numbers and answers. If it has nowhere to go, they're released before any meeting picks again.
 - A move is called off when an open time appears for the more important meeting, when that meeting's hold falls, or when the meeting that was to move begins. A short meeting keeps its new time, unless the other takes it. A time that's open anyway is taken before one that a move was holding.
 - A move isn't called off just because a way appears that disturbs less, unless that's an open time.
@@ -65,6 +68,12 @@
 - A more important meeting may take a short meeting's hold, as any other, or ask it to move if it has or holds an open time.
 - While one waits for its slot, a short meeting is an ordinary move. It loses a hold for stand-ins or one that displaces others, and whoever ignores its new time has ignored a request to move. But it's confirmed as soon as its new time is agreed.
 - If the slot begins while it's short, the next call releases the slot and any stand-ins, however late that is. The meeting goes on as a request. A hold for a new time keeps its number and answers.
+
+**Changing a priority**
+- Any known meeting's priority may change, even once it has begun. Nobody is told of the change itself.
+- The meeting keeps its slot, its holds with their numbers, answers and reminder times, what people have declined, and its place in the order reported. The one exception is in the first question above.
+- The call goes on to do all that's due, by the new priority. Giving the same priority again is just a tick.
+- Someone who is released because of the change hasn't declined, and may be asked for that time again.
 
 **Time passing**
 - A hold is released when its time begins. A meeting with no holds expires once its window has no time left that gives notice.
