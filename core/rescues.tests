@@ -1,17 +1,11 @@
 // What follows when someone drops out. The hours are Thursday's, and each event comes on the Monday
 // before, at 9, unless a test gives another hour.
 
-import /negotiator { Event, Negotiator, Outcome, Withdrawal }
+import /negotiator { Event, Negotiator }
 import ./policy { Policy }
-import ./samples { booked, free, no, said, wants, yes }
+import ./samples { booked, free, leaves, lines, monday, no, tell, wants, yes }
 import ./span { Span }
 import ./times { at, hours }
-
-const monday = 9 - 3 * 24
-
-fn leaves(person: Str, meeting: Str = "board") -> Event {
-  :withdraw(Withdrawal { meeting, person })
-}
 
 fn crisis(people: Str, window: Span = hours(10, 11)) -> Event { wants("crisis", people, window, 9) }
 
@@ -24,29 +18,6 @@ fn office(window: Span = hours(9, 17), seats: Str = "ann/dee/eve bob") -> Negoti
 
   expect tell(edit desk, booked("board", seats, 10, window, 5)) == []
   desk
-}
-
-// Also checks that a restart before the call would change nothing.
-fn tell(edit desk: Negotiator, event: Event, hour: Int = monday) -> List<Text> {
-  var restarted = Negotiator.restore(desk.snapshot())
-  outcome = desk.report(at(hour), event)
-  expect restarted.report(at(hour), event) == outcome and restarted == desk
-  lines(outcome)
-}
-
-// A line is like "invite board 11 ann bob #1 from 10 over sync", or "short board".
-fn lines(outcome: Outcome) -> List<Text> {
-  var all = List<Text>()
-  for run in outcome.instructions.chunks_by(each => (each.action, each.hold, "{each.meeting}")) {
-    expect run[0].time.start == run[0].time.start.round_down(1h)
-    var line = "{said(run)} #{run[0].hold}"
-    if run[0].moves_from is some(slot) { line += " from {(slot.start - at(0)) / 1h}" }
-    for id in run[0].displaces { line += " over {id}" }
-
-    all.push(line)
-  }
-
-  all + outcome.expired.map(id => "expired {id}") + outcome.short.map(id => "short {id}")
 }
 
 test "a meeting isn't short if those who remain are approved for every seat" {
