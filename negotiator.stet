@@ -34,6 +34,9 @@ pub data Reply { hold: Int, person: Text, answer: Answer }
 // Someone who is booked for the meeting with this id, and drops out of it.
 pub data Withdrawal { meeting: Text, person: Text }
 
+// A new priority for the meeting with this id.
+pub data PriorityChange { meeting: Text, priority: Int }
+
 pub type Event =
   // Replaces what was last reported of this person.
   | availability(Availability)
@@ -41,6 +44,7 @@ pub type Event =
   | existing(Existing)
   | reply(Reply)
   | withdraw(Withdrawal)
+  | reprioritize(PriorityChange)
   // Gives up the meeting with this id, whether or not it's confirmed.
   | abandon(Text)
   // Only time has passed.

@@ -54,6 +54,7 @@ fn Negotiator.apply(edit self, event: Event, now: Moment) -> List<Instruction> f
     :existing(existing) => @add_existing(existing)
     :reply(reply) => @record_reply(reply)
     :withdraw(withdrawal) => @withdraw(withdrawal, now)
+    :reprioritize(change) => @reprioritize(change)
     :abandon(id) => @abandon(id)
     :tick => []
   }
@@ -185,6 +186,12 @@ fn Negotiator.withdraw(edit self, withdrawal: Withdrawal, now: Moment) -> List<I
   releases = @meetings[at].withdraw(withdrawal.person)
   proof leaving_keeps_holds_apart(@meetings, old @meetings)
   releases
+}
+
+fn Negotiator.reprioritize(edit self, change: PriorityChange) -> List<Instruction> fails Problem {
+  at = @find_meeting(change.meeting) else fail :unknown_meeting
+  @meetings[at].set_priority(change.priority)
+  []
 }
 
 fn Negotiator.abandon(edit self, id: Str) -> List<Instruction> fails Problem {

@@ -554,6 +554,8 @@ pub fn Meeting.set_displaced(edit self, place: Size, take ids: List<Text>) {
   @holds[place].displaces = ids
 }
 
+pub fn Meeting.set_priority(edit self, priority: Int) { @request.priority = priority }
+
 // Remembers not to ask this person about this time again.
 pub fn Meeting.rule_out(edit self, person: Str, time: Span) {
   proved require not @is_held_at(person, time)

@@ -259,6 +259,7 @@ spec fn Event.is_well_formed(self, meetings: [Meeting], now: Moment) -> Bool {
         and slot.has_guest(withdrawal.person)
         and now < slot.time.start
     }
+    :reprioritize(change) => any meeting in meetings { meeting.request.id == change.meeting }
     :abandon(id) => any meeting in meetings { meeting.request.id == id }
     :reply(_) | :tick => true
   }

@@ -145,6 +145,7 @@ fn Service.record(edit self, event: Event) {
       @entries[at].is_accepted = reply.answer == :accept
       if reply.answer == :decline { @refused.push(@entries[at]) }
     }
+    :reprioritize(change) => @requests[change.meeting].priority = change.priority
     :abandon(id) => {
       @forget(id)
       @refused.retain(entry => entry.meeting != id)
