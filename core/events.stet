@@ -102,11 +102,12 @@ fn Negotiator.add_existing(edit self, existing: Existing) -> List<Instruction> f
   @check_new(request)
 
   slot = Span { start, end: start + request.length }
+  people = request.required.map(seat => seat.person)
   var releases = List<Instruction>()
   for edit meeting in @meetings {
     invariant follows(@meetings, old @meetings, releases)
 
-    releases += meeting.give_way_to(request.required, slot)
+    releases += meeting.give_way_to(people, slot)
   }
 
   proof less_keeps_holds_apart(@meetings, old @meetings)
@@ -188,10 +189,19 @@ fn Negotiator.withdraw(edit self, withdrawal: Withdrawal, now: Moment) -> List<I
   releases
 }
 
+// A hold may only lie over a lesser meeting's slot, so it gives way where that's no longer true.
 fn Negotiator.reprioritize(edit self, change: PriorityChange) -> List<Instruction> fails Problem {
   at = @find_meeting(change.meeting) else fail :unknown_meeting
-  @meetings[at].set_priority(change.priority)
-  []
+  var changed = copy @meetings[at], releases = List<Instruction>()
+  changed.set_priority(change.priority)
+  for position, edit other in @meetings {
+    if position == at { continue }
+    releases += changed.defer_to(other)
+    releases += other.defer_to(changed)
+  }
+
+  @meetings[at] = changed
+  releases
 }
 
 fn Negotiator.abandon(edit self, id: Str) -> List<Instruction> fails Problem {

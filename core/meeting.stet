@@ -622,18 +622,26 @@ pub fn Meeting.dismiss_where_busy(
   releases
 }
 
-// Takes these seats' required people off each hold that overlaps the time.
-pub fn Meeting.give_way_to(edit self, seats: [Seat], time: Span) -> List<Instruction> {
-  claim every seat in seats { not @is_held_at(seat.person, time) }
+// Takes these people off each hold that overlaps the time.
+pub fn Meeting.give_way_to(edit self, people: [Text], time: Span) -> List<Instruction> {
+  claim every person in people { not @is_held_at(person, time) }
   claim only_releases(result)
   claim @follows(old self, result)
 
   var releases = List<Instruction>()
-  for seat in seats {
-    releases += @dismiss_where_busy(seat.person, held => held.overlaps(time))
+  for person in people {
+    releases += @dismiss_where_busy(person, held => held.overlaps(time))
   }
 
   releases
+}
+
+// Takes those who are booked for the other meeting off each hold at that time, unless this one is
+// the more important.
+pub fn Meeting.defer_to(edit self, other: Meeting) -> List<Instruction> {
+  if @request.priority > other.request.priority or not @needs_the_slot_of(other) { return [] }
+  slot = other.booking else return []
+  @give_way_to(slot.guests.map(guest => guest.person), slot.time)
 }
 
 // Treats each guest who has ignored their last reminder as having declined. Whoever ignores a

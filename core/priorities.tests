@@ -104,3 +104,85 @@ test "only a known meeting's priority can change, but it may have begun" {
   expect lines(desk.report(at(10) + 30m, ranks("sync", 9))) == []
   expect desk != before and Negotiator.restore(desk.snapshot()) == desk
 }
+
+// The board holds 10 under number 1, and the sync is asked to move to 9 under number 2.
+fn office_with_a_move() -> Negotiator {
+  office([booked("sync", "bob cyd", 10, priority: 3), wants("board", "ann bob", hours(10, 11), 5)])
+}
+
+test "a move is called off once the meeting that waits is no more important, and nobody declined" {
+  var desk = office_with_a_move()
+  for reply in [yes(1, "ann"), yes(1, "bob"), yes(2, "bob")] { _ = tell(edit desk, reply) }
+  change = each(ranks("board", 3), ranks("board", 0), ranks("sync", 5), ranks("sync", 8))
+  expect tell(edit desk, change)
+    == ["release board 10 bob ann #1 over sync", "release sync 9 bob cyd #2 from 10"]
+
+  expect tell(edit desk, yes(2, "cyd")) fails :not_invited
+  expect tell(edit desk, ranks("board", 9))
+    == ["invite board 10 ann bob #3 over sync", "invite sync 9 bob cyd #4 from 10"]
+}
+
+test "a move goes on, with its answers, while the meeting that waits is still more important" {
+  var desk = office_with_a_move()
+  for reply in [yes(1, "ann"), yes(1, "bob"), yes(2, "bob")] { _ = tell(edit desk, reply) }
+  expect tell(edit desk, ranks(each("board", "sync"), 4)) == []
+  expect tell(edit desk, yes(2, "cyd")) == [
+    "confirm sync 9 bob cyd #2 from 10",
+    "release sync 10 bob cyd #0",
+    "confirm board 10 ann bob #1 over sync",
+  ]
+}
+
+test "a move goes on for the one of two waiting meetings that's still more important" {
+  var desk = office_with_a_move()
+  _ = tell(edit desk, wants("crisis", "cyd", hours(10, 11), 9))
+  expect tell(edit desk, ranks("sync", 7)) == ["release board 10 bob ann #1 over sync"]
+}
+
+test "a move's new time ranks with the latest priority of the meeting that waits for it" {
+  var desk = office_with_a_move()
+  expect tell(edit desk, wants("audit", "cyd", hours(9, 10), 5)) == []
+  expect tell(edit desk, ranks("board", 4)) == [
+    "release sync 9 bob cyd #2 from 10",
+    "invite audit 9 cyd #3",
+    "invite sync 11 bob cyd #4 from 10",
+  ]
+}
+
+test "a hold keeps its other answers and moves, if a delegate can replace whoever it gives up" {
+  var desk = office([
+    booked("chat", "ann", 10),
+    booked("sync", "bob", 10),
+    wants("board", "ann bob/dee", hours(10, 11), 5),
+    free("dee", hours(9, 17)),
+    yes(1, "ann"),
+    yes(2, "ann"),
+  ])
+  expect tell(edit desk, ranks("sync", 5)) == [
+    "release board 10 bob #1 over chat over sync",
+    "invite board 10 dee #1 over chat",
+    "release sync 9 bob #3 from 10",
+  ]
+
+  expect tell(edit desk, yes(1, "dee")).last() == "confirm board 10 ann dee #1 over chat"
+}
+
+test "a short meeting keeps its new time when it's raised above the one that waited" {
+  var desk = office_with_a_move()
+  _ = tell(edit desk, leaves("cyd", "sync"))
+  expect tell(edit desk, ranks("sync", 9))
+    == ["release board 10 bob ann #1 over sync", "short sync"]
+}
+
+test "a rescue that's lowered stops making room, and keeps its slot" {
+  var desk = office([
+    booked("board", "ann bob", 10, hours(10, 12), 5),
+    booked("sync", "bob cyd", 11),
+    leaves("bob"),
+  ])
+  expect tell(edit desk, ranks("board", 1)) == [
+    "release board 11 bob ann #1 from 10 over sync",
+    "release sync 9 bob cyd #2 from 11",
+    "short board",
+  ]
+}
