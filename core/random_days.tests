@@ -1,7 +1,7 @@
 // Runs crowded, random days through the library, with the stand-in service checking each outcome.
 
 import random
-import /negotiator { Availability, Event, Existing, Negotiator, Reply, Withdrawal }
+import /negotiator { Availability, Event, Existing, Negotiator, PriorityChange, Reply, Withdrawal }
 import ./policy { Policy }
 import ./request { Request, Seat }
 import ./service { Ending, Service }
@@ -112,11 +112,23 @@ fn some_fickle_event(edit rng: random.Rng, service: Service, turn: Int) -> Event
   :existing(Existing { request, start: window.start + rng.below(3) * 20m })
 }
 
+// Mostly names a meeting that has a hold, since that may be part of a move.
+fn some_priority_change(edit rng: random.Rng, service: Service) -> Event {
+  holding = service.entries.filter(entry => not entry.is_firm).map(entry => entry.meeting)
+  ids = holding + service.reported + ["nothing"]
+  :reprioritize(PriorityChange { meeting: ids[rng.below(ids.size)], priority: rng.below(7) - 1 })
+}
+
 // Nobody lapses on a lenient day or a hectic one, and on a quiet one some people are away.
 type Day = lenient | strict | quiet | hectic
 
 // Returns the service as it is at the end of the day.
-fn run_day(seed: Int, day: Day, has_withdrawals: Bool = false) -> Service {
+fn run_day(
+  seed: Int,
+  day: Day,
+  has_withdrawals: Bool = false,
+  has_new_priorities: Bool = false,
+) -> Service {
   var rng = random.new(seed)
   max_reminders = if day is :lenient | :hectic { Int.max_value() } else { rng.below(3) }
   patience = if day == :quiet { (10 + rng.below(60)) * 1m } else { 30m }
@@ -128,6 +140,8 @@ fn run_day(seed: Int, day: Day, has_withdrawals: Bool = false) -> Service {
     if turn % 50 == 49 { negotiator = Negotiator.restore(negotiator.snapshot()) }
     event = if has_withdrawals and rng.below(4) == 0 {
       some_fickle_event(edit rng, service, turn)
+    } else if has_new_priorities and rng.below(5) == 0 {
+      some_priority_change(edit rng, service)
     } else if day == :hectic {
       some_hectic_event(edit rng, service, turn)
     } else {
@@ -138,6 +152,12 @@ fn run_day(seed: Int, day: Day, has_withdrawals: Bool = false) -> Service {
     outcome = negotiator.report(service.now, event) catch _ {
       expect negotiator == before
       continue
+    }
+
+    if event is :reprioritize(change)
+        and change.priority == service.requests[change.meeting].priority {
+      var ticked = copy before
+      expect ticked.report(service.now, :tick) == outcome and ticked == negotiator
     }
 
     service.follow(event, outcome)
@@ -197,4 +217,15 @@ test "they hold on rare days when a rescue's own release opens a time" {
   (seed, day) =
     each((3, Day.strict), (41, :hectic), (647, :strict), (1502, :quiet), (2779, :hectic))
   _ = run_day(seed, day, has_withdrawals: true)
+}
+
+test "the rules hold on days when priorities change" (seed: Int, day: Day, has_withdrawals: Bool) {
+  set_time_limit(120s)
+  _ = run_day(seed, day, has_withdrawals, has_new_priorities: true)
+}
+
+test "on those days, holds have to give way to meetings that they were displacing" {
+  set_time_limit(120s)
+  days = List.filled_by(40, seed => run_day(seed, Day.all[seed % 4], has_new_priorities: true))
+  expect days.sum(day => day.outranked) >= 30
 }

@@ -33,6 +33,8 @@ pub data Service {
   refused: List<Entry> = [],
   moves: Int = 0,
   lapses: Int = 0,
+  // How many guests a change of priority has taken off holds.
+  outranked: Int = 0,
   endings: List<Ending> = [],
 }
 
@@ -208,6 +210,7 @@ fn Service.drop_outs(edit self, event: Event) -> List<Entry> {
   }
 
   for entry in @entries.filter(entry => not entry.is_firm) {
+    if event is :reprioritize(_) and @is_void(entry, event) { @outranked += 1 }
     if @is_void(entry, event) or @has_begun(entry) {
       dropped.push(entry)
     } else if @is_overdue(entry) and entry.reminders == @policy.max_reminders {
@@ -243,6 +246,9 @@ fn Service.is_void(self, entry: Entry, event: Event) -> Bool {
     or @entries.any(slot => {
       event is :existing(existing) and existing.request.id == slot.meeting and clash(slot, entry)
     })
+    or (event is :reprioritize(_) and @entries.any(slot => {
+      slot.is_firm and clash(slot, entry) and not @outranks(entry.meeting, slot.meeting)
+    }))
 }
 
 fn Service.has_begun(self, entry: Entry) -> Bool {
