@@ -158,6 +158,11 @@ func (w Withdraw) encode(e *encoder) cEvent {
 	return newEvent(C.negotiator_Event_withdraw, withdrawal)
 }
 
+func (r Reprioritize) encode(e *encoder) cEvent {
+	change := C.negotiator_PriorityChange{meeting: e.text(r.Meeting), priority: C.int64_t(r.Priority)}
+	return newEvent(C.negotiator_Event_reprioritize, change)
+}
+
 func (e *encoder) reply(to Accept, answer C.negotiator_Answer) cEvent {
 	reply := C.negotiator_Reply{hold: C.int64_t(to.Hold), person: e.text(to.Person), answer: answer}
 	return newEvent(C.negotiator_Event_reply, reply)

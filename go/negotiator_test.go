@@ -3,6 +3,7 @@ package negotiator
 import (
 	"errors"
 	"fmt"
+	"math"
 	"reflect"
 	"slices"
 	"strings"
@@ -110,6 +111,20 @@ func TestAWithdrawalLeavesAMeetingShort(t *testing.T) {
 		Short:        []string{"board"},
 	})
 	expectEqual(t, len(expect(t, n, 0, Abandon{"board"}, "release board 9 ann").Short), 0)
+}
+
+func TestAPriorityChanges(t *testing.T) {
+	n := office(t, 1)
+	expect(t, n, 0, ask("review", 3, hours(10, 11), bob), "invite review 10 bob")
+	expect(t, n, 0, ask("audit", 1, hours(10, 11), bob), "")
+	expect(t, n, 0, Reprioritize{"audit", 3}, "")
+	expect(t, n, 0, Reprioritize{"audit", math.MaxInt}, "release review 10 bob, invite audit 10 bob")
+	expect(t, n, 0, Reprioritize{"audit", math.MinInt}, "release audit 10 bob, invite review 10 bob")
+
+	_, err := n.Report(at(0), Reprioritize{"nothing", 1})
+	expectEqual(t, err, ErrUnknownMeeting)
+	_, err = n.Report(at(0), Reprioritize{"\xff", 1})
+	expectEqual(t, err, ErrInvalidText)
 }
 
 func TestAMeetingExpires(t *testing.T) {

@@ -133,3 +133,21 @@ func TestAWeekOfWithdrawalsStallsNobody(t *testing.T) {
 	}
 	expectEqual(t, len(invitations), 4*week)
 }
+
+// A board of 12 seats needs many moves in a packed quarter. They're called off when it's lowered,
+// and asked for again when it's raised.
+func TestAChangeOfPriorityStallsNobody(t *testing.T) {
+	const days = 65
+	n, board := solid{
+		policy: DefaultPolicy(), seed: 1, days: days, seats: 12, group: 4, length: 2,
+		open:      hours(days*24, days*24+8),
+		windowEnd: func(*rand.Rand) int { return (days + 1) * 24 },
+	}.load(t)
+	invitations := promptly(t, n, board)
+	if len(invitations) == 0 {
+		t.Fatal("the board got no time")
+	}
+	expectEqual(t, len(promptly(t, n, Reprioritize{board.ID, 9})), 0)
+	expectEqual(t, len(promptly(t, n, Reprioritize{board.ID, 0})), len(invitations))
+	expectEqual(t, len(promptly(t, n, Reprioritize{board.ID, 5})), len(invitations))
+}

@@ -70,6 +70,14 @@ type Decline Accept
 // begins. If that leaves a seat empty, the library looks for stand-ins or a new time.
 type Withdraw struct{ Meeting, Person string }
 
+// Reprioritize is an Event that gives any known meeting a new priority, which counts from that call
+// on. The meeting keeps its slot, holds and answers, but none goes on displacing a meeting that's
+// now at least as important.
+type Reprioritize struct {
+	Meeting  string
+	Priority int
+}
+
 // Abandon is an Event that gives a meeting up, whether or not it's confirmed.
 type Abandon struct{ Meeting string }
 
