@@ -299,7 +299,7 @@ export fn Negotiator.report(edit self, now: Moment, event: Event) -> Outcome fai
   spec applied = @meetings
   instructions += @give_up_begun_slots(now)
   spec started = @meetings
-  instructions += @advance(now)
+  instructions += @advance(event, now)
   prove every at, meeting in @meetings { has_true_acceptances(meeting, old @meetings, event) } by {
     acceptances_stay_true(started[at], applied[at], old @meetings, event)
     acceptances_stay_true(meeting, started[at], old @meetings, event)

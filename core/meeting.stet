@@ -15,7 +15,13 @@ import ./span { Span, touches }
 pub type HoldLimit = Int where it >= 1
 
 // A time that someone has turned down.
-pub data Refusal { person: Text, time: Span }
+pub data Refusal {
+  person: Text,
+  time: Span,
+  // Whether this is only presumed, because they ignored a request to move to another time. It's
+  // dropped when a withdrawal leaves the meeting short.
+  is_presumed: Bool = false,
+}
 
 pub type Meeting {
   pub readonly request: Request,
@@ -557,12 +563,12 @@ pub fn Meeting.set_displaced(edit self, place: Size, take ids: List<Text>) {
 pub fn Meeting.set_priority(edit self, priority: Int) { @request.priority = priority }
 
 // Remembers not to ask this person about this time again.
-pub fn Meeting.rule_out(edit self, person: Str, time: Span) {
+pub fn Meeting.rule_out(edit self, person: Str, time: Span, is_presumed: Bool = false) {
   proved require not @is_held_at(person, time)
   claim @holds == old @holds
     and any refusal in @refusals { refusal.person == person and refusal.time == time }
 
-  @refusals.push(Refusal { person, time })
+  @refusals.push(Refusal { person, time, is_presumed })
 }
 
 // Takes one guest off a hold. The other guests' answers stand.
@@ -599,6 +605,7 @@ pub fn Meeting.withdraw(edit self, person: Str) -> List<Instruction> {
   slot.guests.retain(guest => guest.person != person)
   @is_short = @request.required.any(seat => not slot.fills(seat))
   @booking = slot
+  if @is_short { @refusals.retain(refusal => not refusal.is_presumed) }
   releases
 }
 
@@ -667,7 +674,8 @@ pub fn Meeting.dismiss_silent(
 
       person = copy guest.person
       release = @dismiss(place, person)
-      @rule_out(person, if is_making_way { @request.window } else { release.time })
+      @rule_out(person, release.time)
+      if is_making_way { @rule_out(person, @request.window, is_presumed: true) }
       releases.push(release)
     }
   }

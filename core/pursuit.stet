@@ -17,7 +17,7 @@ fn Negotiator.give_up_begun_slots(edit self, now: Moment) -> List<Instruction> {
 }
 
 // Whatever frees time comes before whatever takes it.
-fn Negotiator.advance(edit self, now: Moment) -> List<Instruction> {
+fn Negotiator.advance(edit self, event: Event, now: Moment) -> List<Instruction> {
   claim @is_at_rest(now)
   claim spares_protected(result, @calendars)
   claim follows(@meetings, old @meetings, result)
@@ -25,18 +25,20 @@ fn Negotiator.advance(edit self, now: Moment) -> List<Instruction> {
   claim are_booked(result, @meetings, old @holds_placed)
   claim are_fairly_booked(@meetings, old @meetings, result)
 
-  var instructions = @drop_what_is_late(now)
+  var instructions = @drop_what_is_late(event, now)
   order = @most_important_first()
   @update_all_displaced()
   instructions += @confirm_all(order)
   instructions + @negotiate(order, now)
 }
 
-fn Negotiator.drop_what_is_late(edit self, now: Moment) -> List<Instruction> {
+fn Negotiator.drop_what_is_late(edit self, event: Event, now: Moment) -> List<Instruction> {
   claim @has_negotiated(old self, result)
 
-  // This comes first, since the hold that waits for a move may lapse in the same call.
-  making_way = @meetings.map(meeting => @is_making_way(meeting))
+  // This comes first, since the hold that waits for a move may lapse in the same call. Silence
+  // that has run out by now came before the event, so it mustn't sink a rescue that this starts.
+  making_way =
+    @meetings.map(meeting => @is_making_way(meeting) and not event.has_left_short(meeting))
   var releases = List<Instruction>()
   for at, edit meeting in @meetings {
     releases += meeting.release_begun_holds(now)
@@ -45,6 +47,10 @@ fn Negotiator.drop_what_is_late(edit self, now: Moment) -> List<Instruction> {
 
   proof less_keeps_holds_apart(@meetings, old @meetings)
   releases
+}
+
+fn Event.has_left_short(self, meeting: Meeting) -> Bool {
+  meeting.is_short and self is :withdraw(withdrawal) and withdrawal.meeting == meeting.request.id
 }
 
 fn Negotiator.confirm_all(edit self, order: [Size]) -> List<Instruction> {

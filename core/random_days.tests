@@ -229,3 +229,9 @@ test "on those days, holds have to give way to meetings that they were displacin
   days = List.filled_by(40, seed => run_day(seed, Day.all[seed % 4], has_new_priorities: true))
   expect days.sum(day => day.outranked) >= 30
 }
+
+test "on quiet days with withdrawals, some who ignored a move are forgiven" {
+  set_time_limit(120s)
+  expect List.filled_by(60, seed => run_day(seed, :quiet, has_withdrawals: true).forgiven).sum()
+    >= 10
+}

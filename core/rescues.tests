@@ -386,3 +386,70 @@ test "a crisis takes a short meeting's new time sooner than have it move" {
     "short board",
   ]
 }
+
+// Monday at 6, so that silence from then on runs out on Thursday at 6.
+const dawn = monday - 3
+
+// A crisis asks the board to move to 9, under number 2. Ann has had her last reminder of that.
+fn office_with_ann_silent(seats: Str = "ann bob", others: Str = "bob") -> Negotiator {
+  var desk = office(seats: seats)
+  expect tell(edit desk, crisis("bob"), dawn)
+    == ["invite crisis 10 bob #1 over board", "invite board 9 ann {others} #2 from 10"]
+  _ = tell(edit desk, yes(1, "bob"), dawn)
+  for person in others.words() { _ = tell(edit desk, yes(2, person), dawn) }
+  for day in 1..=2 {
+    expect tell(edit desk, :tick, dawn + 24 * day) == ["remind board 9 ann #2 from 10"]
+  }
+
+  desk
+}
+
+test "once a meeting is short, whoever ignored its move has only ignored that time" {
+  var desk = office_with_ann_silent()
+  expect tell(edit desk, :tick, 6)
+    == ["release board 9 ann bob #2 from 10", "release crisis 10 bob #1 over board"]
+  expect tell(edit desk, :abandon("crisis"), 6) == []
+  expect tell(edit desk, leaves("bob"), 6)
+    == ["release board 10 bob #0", "invite board 11 ann bob #3 from 10", "short board"]
+}
+
+test "a withdrawal that leaves every seat filled forgives no ignored move" {
+  var desk = office_with_ann_silent("ann bob cyd/bob", "bob cyd")
+  _ = tell(edit desk, :tick, 6)
+  expect tell(edit desk, leaves("cyd"), 6) == ["release board 10 cyd #0"]
+}
+
+test "silence that has run out by the withdrawal is forgiven, with or without a tick between" {
+  var desk = office_with_ann_silent("ann bob cyd", "bob cyd")
+  if each(false, true) { _ = tell(edit desk, :tick, 6) }
+  expect tell(edit desk, leaves("cyd"), 6)
+    .any(line => line.starts_with("invite board 11 ann bob cyd"))
+}
+
+test "a move that's ignored after a withdrawal counts for every time, until the next withdrawal" {
+  var desk = office_with_ann_silent("ann bob cyd", "bob cyd")
+  _ = tell(edit desk, leaves("cyd"), 5)
+  expect tell(edit desk, :tick, 6) == [
+    "release board 9 ann bob cyd #2 from 10",
+    "release crisis 10 bob #1 over board",
+    "short board",
+  ]
+  expect tell(edit desk, :abandon("crisis"), 6) == ["short board"]
+  expect tell(edit desk, leaves("bob"), 6)
+    == ["release board 10 bob #0", "invite board 11 ann bob cyd #3 from 10", "short board"]
+}
+
+test "a withdrawal forgives nobody's decline, even of the whole window" {
+  var desk = office(hours(9, 10), "ann bob")
+  for event in [crisis("bob"), no(2, "ann"), Event.abandon("crisis")] { _ = tell(edit desk, event) }
+  expect tell(edit desk, leaves("bob")) == ["release board 10 bob #0", "short board"]
+}
+
+// The last version with fixed priorities wrote this once Ann's silence had run out.
+const snapshot_with_silence: [u8] = embed "../golden/ignored_move.snapshot"
+
+test "silence that an earlier version recorded still counts for every time" {
+  var desk = Negotiator.restore(snapshot_with_silence)
+  for event in [Event.tick, :abandon("crisis")] { expect tell(edit desk, event, 6) == [] }
+  expect tell(edit desk, leaves("bob"), 6) == ["release board 10 bob #0", "short board"]
+}

@@ -31,6 +31,10 @@ pub data Service {
   entries: List<Entry> = [],
   // The entries that were declined, ignored or withdrawn from.
   refused: List<Entry> = [],
+  // An entry for the meeting's whole window, for each who has ignored a request to move it.
+  left_alone: List<Entry> = [],
+  // How many of those a withdrawal has ended.
+  forgiven: Int = 0,
   moves: Int = 0,
   lapses: Int = 0,
   // How many guests a change of priority has taken off holds.
@@ -51,6 +55,11 @@ pub fn Service.follow(edit self, event: Event, whole: Outcome) {
   outcome = @leave_slots(event, whole)
   short = @short_meetings()
   dropped = @drop_outs(event)
+  if event is :withdraw(withdrawal) and short.has(withdrawal.meeting) {
+    @forgiven += @left_alone.count(entry => entry.meeting == withdrawal.meeting)
+    @left_alone.retain(entry => entry.meeting != withdrawal.meeting)
+  }
+
   before = copy @entries
   booked = before.filter(entry => entry.is_firm and @requests.has(entry.meeting))
   for instruction in outcome.instructions {
@@ -151,6 +160,7 @@ fn Service.record(edit self, event: Event) {
     :abandon(id) => {
       @forget(id)
       @refused.retain(entry => entry.meeting != id)
+      @left_alone.retain(entry => entry.meeting != id)
     }
     :withdraw(_) | :tick => {}
   }
@@ -224,8 +234,10 @@ fn Service.drop_outs(edit self, event: Event) -> List<Entry> {
         @is_booked(entry.meeting)
       }
 
-      time = if is_move { @requests[entry.meeting].window } else { entry.time }
-      @refused.push(Entry { ..entry, time })
+      @refused.push(entry)
+      if is_move {
+        @left_alone.push(Entry { ..entry, time: @requests[entry.meeting].window })
+      }
     }
 
     // A further withdrawal leaves a seat on the stand-ins' hold, as if one of them had dropped out.
@@ -559,6 +571,7 @@ fn Service.can_attend(self, person: Str, time: Span) -> Bool {
 
 fn Service.has_refused(self, wanted: Entry) -> Bool {
   @refused.any(entry => entry.meeting == wanted.meeting and clash(entry, wanted))
+    or @left_alone.any(entry => entry.meeting == wanted.meeting and clash(entry, wanted))
 }
 
 fn Service.is_booked(self, id: Str) -> Bool { @slots.has(id) }
