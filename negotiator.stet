@@ -103,7 +103,15 @@ pub type Negotiator {
 
   // Negotiating never leaves a booked meeting without a slot. Only the service takes it away, or
   // the meeting's end, or its start if it's short. Nor does it forget who has refused a time.
-  claim every method except [report, apply, abandon, give_up_begun_slots, forget_finished] {
+  claim every method except [
+    report,
+    apply,
+    withdraw,
+    reprioritize,
+    abandon,
+    give_up_begun_slots,
+    forget_finished,
+  ] {
     every at, was in old @meetings {
       at < @meetings.size
         and @meetings[at].request == was.request
@@ -208,7 +216,7 @@ export fn Negotiator.report(edit self, now: Moment, event: Event) -> Outcome fai
   claim if succeeds {
     every meeting in @meetings {
       event.vouches_for(meeting.request.id)
-        or books_fairly(meeting, @meetings, old @meetings, result.instructions)
+        or books_fairly(meeting, @meetings, old @meetings, result.instructions, event)
     }
   }
 
@@ -219,7 +227,7 @@ export fn Negotiator.report(edit self, now: Moment, event: Event) -> Outcome fai
   claim if succeeds {
     every was in old @meetings {
       if event.leaves_short(was) and not event.abandons(was) {
-        is_still_heard_of(was, @meetings, result, now)
+        is_still_heard_of(was, @meetings, result, event, now)
       }
     }
   }
@@ -253,7 +261,7 @@ export fn Negotiator.report(edit self, now: Moment, event: Event) -> Outcome fai
   claim every meeting in @meetings {
     every hold in meeting.holds {
       hold.number > old @holds_placed or any was in old @meetings {
-        was.request == meeting.request and was.offers(hold.number, hold.time)
+        event.request_of(was) == meeting.request and was.offers(hold.number, hold.time)
       }
     }
   }
@@ -270,6 +278,7 @@ export fn Negotiator.report(edit self, now: Moment, event: Event) -> Outcome fai
   // Any other event is refused just if there's something wrong with it.
   claim if event is not :reply(_) { succeeds == event.is_well_formed(old @meetings, now) }
 
+  claim if event is :reprioritize(_) and fails { fails :unknown_meeting }
   claim if event is :withdraw(withdrawal) and fails {
     if any was in old @meetings { was.request.id == withdrawal.meeting } {
       fails :not_attending
@@ -282,15 +291,27 @@ export fn Negotiator.report(edit self, now: Moment, event: Event) -> Outcome fai
   claim if succeeds {
     every was in old @meetings {
       if was.booking is none and not event.abandons(was) {
-        is_accounted_for(was.request, @meetings, result)
+        is_accounted_for(event.request_of(was), @meetings, result)
       }
     }
   }
 
   claim if succeeds and event is :request(request) { is_accounted_for(request, @meetings, result) }
 
-  // The rules above are about each request just as it was reported.
+  // The rules above are about each request just as it was reported, with its latest priority.
   claim every meeting in @meetings { has_a_known_request(meeting, old @meetings, event) }
+
+  // A change of priority is recorded, and neither answers for anyone nor forgets a refusal.
+  claim if succeeds and event is :reprioritize(change) {
+    every meeting in @meetings {
+      (meeting.request.id != change.meeting or meeting.request.priority == change.priority)
+        and every was in old @meetings {
+          if was.request.id == meeting.request.id {
+            meeting.has_no_new_acceptance(was) and meeting.remembers(was)
+          }
+        }
+    }
+  }
 
   // What's protected is what the service last reported.
   claim if succeeds { records_protected(@calendars, old @calendars, event) }

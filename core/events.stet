@@ -5,6 +5,7 @@ part of negotiator
 fn Negotiator.apply(edit self, event: Event, now: Moment) -> List<Instruction> fails Problem {
   claim if succeeds { only_releases(result) } else { identical(self, old self) }
   claim if event is not :reply(_) { succeeds == event.is_well_formed(old @meetings, now) }
+  claim if event is :reprioritize(_) and fails { fails :unknown_meeting }
   claim if event is :withdraw(withdrawal) and fails {
     if any was in old @meetings { was.request.id == withdrawal.meeting } {
       fails :not_attending
@@ -23,7 +24,7 @@ fn Negotiator.apply(edit self, event: Event, now: Moment) -> List<Instruction> f
   claim every meeting in @meetings {
     every hold in meeting.holds {
       any was in old @meetings {
-        was.request == meeting.request and was.offers(hold.number, hold.time)
+        event.request_of(was) == meeting.request and was.offers(hold.number, hold.time)
       }
     }
   }
@@ -87,6 +88,17 @@ fn Negotiator.add_request(edit self, request: Request) -> List<Instruction> fail
 // Real calendars have clashes, so this is taken even if it overlaps another booking. Holds give
 // way.
 fn Negotiator.add_existing(edit self, existing: Existing) -> List<Instruction> fails Problem {
+  claim succeeds == is_new_and_valid(existing.request, old @meetings)
+  claim if succeeds { only_releases(result) } else { identical(self, old self) }
+  claim if succeeds {
+    @meetings.size == old @meetings.size + 1
+      and have_no_old_number(@meetings[..old @meetings.size], old @meetings, old @holds_placed)
+      and @meetings.last() is some(added)
+      and added.request == existing.request
+      and added.holds.is_empty()
+      and not added.is_short
+  }
+
   claim every meeting in @meetings {
     has_true_acceptances(meeting, old @meetings, :existing(existing))
   }
@@ -191,16 +203,45 @@ fn Negotiator.withdraw(edit self, withdrawal: Withdrawal, now: Moment) -> List<I
 
 // A hold may only lie over a lesser meeting's slot, so it gives way where that's no longer true.
 fn Negotiator.reprioritize(edit self, change: PriorityChange) -> List<Instruction> fails Problem {
+  claim succeeds == any was in old @meetings { was.request.id == change.meeting }
+  claim if fails { fails :unknown_meeting and identical(self, old self) }
+  claim if succeeds {
+    only_releases(result)
+      and follows(@meetings, old @meetings, result)
+      and every at, was in old @meetings { has_taken_in(@meetings[at], was, :reprioritize(change)) }
+  }
+
+  // Holds stay just as they were, unless one was over a meeting that's now at least as important.
+  claim every at, was in old @meetings {
+    @meetings[at].holds == was.holds or any other in @meetings {
+      was.needs_the_slot_of(other) and not other.is_below(@meetings[at])
+    }
+  }
+
   at = @find_meeting(change.meeting) else fail :unknown_meeting
   var changed = copy @meetings[at], releases = List<Instruction>()
   changed.set_priority(change.priority)
   for position, edit other in @meetings {
+    invariant changed.holds_no_more_than(old @meetings[at])
+    invariant changed.has_no_new_acceptance(old @meetings[at])
+    invariant have_no_new_acceptance(@meetings, old @meetings)
+    invariant hold_no_more(@meetings, old @meetings) and @meetings[at] == old @meetings[at]
+    invariant every done in 0..position {
+      done == at or (respects(changed, @meetings[done]) and respects(@meetings[done], changed))
+    }
+
+    invariant every entry: Entry {
+      copies(@meetings, entry) + changed.copies(entry) - @meetings[at].copies(entry)
+        == copies(old @meetings, entry) + net_effect(releases, entry)
+    }
+
     if position == at { continue }
     releases += changed.defer_to(other)
     releases += other.defer_to(changed)
   }
 
   @meetings[at] = changed
+  proof deferring_keeps_holds_apart(@meetings, old @meetings, at)
   releases
 }
 

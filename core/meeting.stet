@@ -66,7 +66,7 @@ pub type Meeting {
     every refusal in @refusals { not hold.takes(refusal.person, refusal.time) }
   }
 
-  claim every method { @remembers(old self) }
+  claim every method except [withdraw] { @remembers(old self) }
   claim every method except [rule_out, withdraw, dismiss_silent] { @refusals == old @refusals }
 
   claim every method except [place_hold] {
@@ -75,7 +75,8 @@ pub type Meeting {
 
   claim every method except [place_hold, invite, set_displaced] { @holds_no_more_than(old self) }
 
-  claim every method { @request == old @request and @max_holds == old @max_holds }
+  claim every method except [set_priority] { @request == old @request }
+  claim every method { @max_holds == old @max_holds }
 
   // Nobody counts as having accepted a time unless they did.
   claim every method except [accept] { @has_no_new_acceptance(old self) }
@@ -235,11 +236,23 @@ pub spec fn Meeting.has_lost(self, was: Meeting, person: Str) -> Bool {
     and slot.time == before.time
     and (every guest in slot.guests { guest.person != person and before.guests.has(guest) })
     and (every guest in before.guests { guest.person == person or slot.guests.has(guest) })
-    and any refusal in @refusals { refusal.person == person and refusal.time == slot.time }
+    and @is_turned_down_by(person, slot.time)
+    and if @is_short { @remembers_answers(was) } else { @remembers(was) }
+}
+
+pub spec fn Meeting.is_turned_down_by(self, person: Str, time: Span) -> Bool {
+  any refusal in @refusals {
+    refusal.person == person and refusal.time == time and not refusal.is_presumed
+  }
 }
 
 pub spec fn Meeting.remembers(self, was: Meeting) -> Bool {
   every refusal in was.refusals { @refusals.has(refusal) }
+}
+
+// Whether it still has each time that someone declined, ignored or withdrew from.
+pub spec fn Meeting.remembers_answers(self, was: Meeting) -> Bool {
+  every refusal in was.refusals { refusal.is_presumed or @refusals.has(refusal) }
 }
 
 // Whether the time has a length, and doesn't overlap this meeting's slot.
@@ -560,13 +573,19 @@ pub fn Meeting.set_displaced(edit self, place: Size, take ids: List<Text>) {
   @holds[place].displaces = ids
 }
 
-pub fn Meeting.set_priority(edit self, priority: Int) { @request.priority = priority }
+pub fn Meeting.set_priority(edit self, priority: Int) {
+  claim @request == Request { ..old @request, priority } and @holds == old @holds
+  claim @follows(old self, [])
+
+  @request.priority = priority
+}
 
 // Remembers not to ask this person about this time again.
 pub fn Meeting.rule_out(edit self, person: Str, time: Span, is_presumed: Bool = false) {
   proved require not @is_held_at(person, time)
-  claim @holds == old @holds
-    and any refusal in @refusals { refusal.person == person and refusal.time == time }
+  claim @holds == old @holds and any refusal in @refusals {
+    refusal.person == person and refusal.time == time and refusal.is_presumed == is_presumed
+  }
 
   @refusals.push(Refusal { person, time, is_presumed })
 }
@@ -596,6 +615,10 @@ pub fn Meeting.may_lose(self, person: Str, now: Moment) -> Bool {
 pub fn Meeting.withdraw(edit self, person: Str) -> List<Instruction> {
   proved require @booking is some(booked) and booked.has_guest(person)
   claim @has_lost(old self, person) and @holds == old @holds
+  claim if @is_short {
+    every refusal in @refusals { not refusal.is_presumed }
+  }
+
   claim only_releases(result)
   claim @follows(old self, result)
 
@@ -646,6 +669,14 @@ pub fn Meeting.give_way_to(edit self, people: [Text], time: Span) -> List<Instru
 // Takes those who are booked for the other meeting off each hold at that time, unless this one is
 // the more important.
 pub fn Meeting.defer_to(edit self, other: Meeting) -> List<Instruction> {
+  claim other.is_below(self) or not @needs_the_slot_of(other)
+  claim if other.is_below(self) or not (old self).needs_the_slot_of(other) {
+    self == old self and result.is_empty()
+  }
+
+  claim only_releases(result)
+  claim @follows(old self, result)
+
   if @request.priority > other.request.priority or not @needs_the_slot_of(other) { return [] }
   slot = other.booking else return []
   @give_way_to(slot.guests.map(guest => guest.person), slot.time)

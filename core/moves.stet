@@ -127,7 +127,7 @@ fn Negotiator.bump_holds(edit self, proposal: Proposal) -> List<Instruction> {
 
 // A meeting is no longer in a hold's way once it has moved or gone, or the guests have changed.
 fn Negotiator.update_all_displaced(edit self) {
-  claim follows(@meetings, old @meetings, [])
+  claim follows(@meetings, old @meetings, []) and have_no_new_guest(@meetings, old @meetings)
 
   for at in 0..@meetings.size { @update_displaced(at) }
 }

@@ -28,12 +28,19 @@ fn Negotiator.advance(edit self, event: Event, now: Moment) -> List<Instruction>
   var instructions = @drop_what_is_late(event, now)
   order = @most_important_first()
   @update_all_displaced()
-  instructions += @confirm_all(order)
-  instructions + @negotiate(order, now)
+  spec timely = @meetings
+  confirmations = @confirm_all(order)
+  spec confirmed = @meetings
+  instructions += confirmations
+  instructions += @negotiate(order, now)
+  proof warrants_are_no_newer(confirmations, timely, old @meetings)
+  proof bookings_stand(confirmations, @meetings, confirmed, old @holds_placed)
+  proof bookings_stay_fair(@meetings, confirmed, timely, old @meetings, confirmations, instructions)
+  instructions
 }
 
 fn Negotiator.drop_what_is_late(edit self, event: Event, now: Moment) -> List<Instruction> {
-  claim @has_negotiated(old self, result)
+  claim @has_negotiated(old self, result) and have_no_new_guest(@meetings, old @meetings)
 
   // This comes first, since the hold that waits for a move may lapse in the same call. Silence
   // that has run out by now came before the event, so it mustn't sink a rescue that this starts.

@@ -34,7 +34,7 @@ spec fn has_true_acceptances(meeting: Meeting, before: [Meeting], event: Event) 
     every guest in hold.guests { not guest.has_accepted }
   })
     or any was in before {
-      was.request == meeting.request and every hold in meeting.holds {
+      event.request_of(was) == meeting.request and every hold in meeting.holds {
         every guest in hold.guests {
           if guest.has_accepted { says_yes(event, was, hold.number, hold.time, guest.person) }
         }
@@ -90,7 +90,7 @@ spec fn releases_all_but(instructions: [Instruction], was: Meeting, kept: Span?)
 // Whether the meeting still has its slot, and everyone on it who doesn't withdraw in this event.
 spec fn keeps_those_who_stay(was: Meeting, meetings: [Meeting], event: Event) -> Bool {
   was.booking is some(slot) and any meeting in meetings {
-    meeting.request == was.request
+    meeting.request == event.request_of(was)
       and meeting.has_slot_at(slot.time)
       and every guest in slot.guests {
         event.withdraws(was, guest.person) or meeting.books(slot, guest)
@@ -116,7 +116,7 @@ spec fn is_replaced(
   is_moved(was, instructions) and any each in instructions {
     each.action == :confirm and was.is_booked_at(each.person, each.time) and any other in before {
       other.request.id == each.meeting
-        and was.is_below(other)
+        and event.request_of(was).priority < event.request_of(other).priority
         and (other.booking is none or event.leaves_short(other))
     }
   }
@@ -141,10 +141,12 @@ spec fn books_fairly(
   after: [Meeting],
   before: [Meeting],
   instructions: [Instruction],
+  event: Event,
 ) -> Bool {
   meeting.booking is not some(slot) or every guest in slot.guests {
-    (any was in before { was.request == meeting.request and was.books(slot, guest) })
-      or is_newly_booked(meeting, slot, guest, after, instructions)
+    (any was in before {
+      event.request_of(was) == meeting.request and was.books(slot, guest)
+    }) or is_newly_booked(meeting, slot, guest, after, instructions)
   }
 }
 
@@ -175,6 +177,7 @@ spec fn is_still_heard_of(
   was: Meeting,
   meetings: [Meeting],
   outcome: Outcome,
+  event: Event,
   now: Moment,
 ) -> Bool {
   outcome.short.has(was.request.id)
@@ -183,21 +186,26 @@ spec fn is_still_heard_of(
     })
     or (was.booking is some(slot)
       and slot.time.start <= now
-      and (outcome.expired.has(was.request.id)
-        or any meeting in meetings { meeting.request == was.request and meeting.booking is none }))
+      and (outcome.expired.has(was.request.id) or any meeting in meetings {
+        meeting.request == event.request_of(was) and meeting.booking is none
+      }))
 }
 
 // Whether the meeting has each refusal that it had, and whoever withdraws is off its slot, and has
-// refused that time.
+// refused that time. Only a withdrawal that leaves it short may drop those that were presumed.
 spec fn remembers_refusals(meeting: Meeting, was: Meeting, event: Event) -> Bool {
-  meeting.remembers(was)
-    and if event is :withdraw(withdrawal) and withdrawal.meeting == was.request.id {
-      was.booking is some(slot)
-        and not meeting.is_booked_at(withdrawal.person, slot.time)
-        and any refusal in meeting.refusals {
-          refusal.person == withdrawal.person and refusal.time == slot.time
-        }
-    }
+  if event is :withdraw(withdrawal) and withdrawal.meeting == was.request.id {
+    was.booking is some(slot)
+      and not meeting.is_booked_at(withdrawal.person, slot.time)
+      and meeting.is_turned_down_by(withdrawal.person, slot.time)
+      and if event.leaves_short(was) {
+        meeting.remembers_answers(was)
+      } else {
+        meeting.remembers(was)
+      }
+  } else {
+    meeting.remembers(was)
+  }
 }
 
 spec fn Negotiator.has_cause_to_move(self, meeting: Meeting, now: Moment) -> Bool {
@@ -236,7 +244,7 @@ spec fn records_protected(
 spec fn has_a_known_request(meeting: Meeting, before: [Meeting], event: Event) -> Bool {
   (event is :request(request) and request == meeting.request)
     or (event is :existing(existing) and existing.request == meeting.request)
-    or any was in before { was.request == meeting.request }
+    or any was in before { event.request_of(was) == meeting.request }
 }
 
 // Whether the meeting is still known, or else the outcome confirms it or says that it has expired.
@@ -274,6 +282,15 @@ spec fn is_new_and_valid(request: Request, meetings: [Meeting]) -> Bool {
 spec fn have_distinct_ids(meetings: [Meeting]) -> Bool {
   every at, meeting in meetings {
     every earlier in 0..at { meetings[earlier].request.id != meeting.request.id }
+  }
+}
+
+// The meeting's request, with any new priority that this event gives it.
+spec fn Event.request_of(self, meeting: Meeting) -> Request {
+  if self is :reprioritize(change) and change.meeting == meeting.request.id {
+    Request { ..meeting.request, priority: change.priority }
+  } else {
+    meeting.request
   }
 }
 

@@ -70,7 +70,9 @@ proof fn a_warrant_is_an_agreement(
 
   prove every meeting in applied {
     every was in before {
-      if meeting.warrants(each) and was.request == meeting.request { is_agreed(each, was, event) }
+      if meeting.warrants(each) and event.request_of(was) == meeting.request {
+        is_agreed(each, was, event)
+      }
     }
   } by {
     an_event_leaves_seats_filled(meeting, was, event)
@@ -85,7 +87,7 @@ proof fn no_request_is_lost(call: Call) {
 
   claim every was in call.before {
     if was.booking is none and not call.event.abandons(was) {
-      is_accounted_for(was.request, call.after, call.outcome)
+      is_accounted_for(call.event.request_of(was), call.after, call.outcome)
     }
   }
 }
@@ -121,7 +123,7 @@ proof fn the_pursued_wanted_a_time(call: Call) {
   claim every at, meeting in call.started {
     every was in call.before {
       if was.request.id == meeting.request.id {
-        was.request == meeting.request
+        call.event.request_of(was) == meeting.request
           and if meeting.is_pursued() { was.booking is none or call.event.leaves_short(was) }
       }
     }
@@ -134,15 +136,16 @@ proof fn bookings_are_fair(call: Call) {
   require call.is_sound()
   claim every meeting in call.after {
     call.event.vouches_for(meeting.request.id)
-      or books_fairly(meeting, call.after, call.before, call.outcome.instructions)
+      or books_fairly(meeting, call.after, call.before, call.outcome.instructions, call.event)
   }
 
   prove every at, meeting in call.advanced {
     if meeting.booking is some(slot) and not call.event.vouches_for(meeting.request.id) {
       every guest in slot.guests {
         if call.started[at].books(slot, guest) {
-          call.applied[at].books(slot, guest)
-            and any was in call.before { was.request == meeting.request and was.books(slot, guest) }
+          call.applied[at].books(slot, guest) and any was in call.before {
+            call.event.request_of(was) == meeting.request and was.books(slot, guest)
+          }
         } else {
           is_newly_booked(meeting, slot, guest, call.after, call.outcome.instructions)
         }
@@ -156,7 +159,7 @@ proof fn no_short_meeting_is_lost(call: Call) {
   claim lists_the_short(call.outcome.short, call.after, call.now)
   claim every was in call.before {
     if call.event.leaves_short(was) and not call.event.abandons(was) {
-      is_still_heard_of(was, call.after, call.outcome, call.now)
+      is_still_heard_of(was, call.after, call.outcome, call.event, call.now)
     }
   } by {
     if call.applied.find_where(meeting => has_taken_in(meeting, was, call.event)) is some(at) {
@@ -180,5 +183,6 @@ proof fn refusals_are_remembered(call: Call) {
     }
   } by {
     prove has_taken_in(call.applied[at], was, call.event)
+    an_event_leaves_seats_filled(call.applied[at], was, call.event)
   }
 }

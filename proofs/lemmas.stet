@@ -194,6 +194,34 @@ proof fn a_change_keeps_holds_apart(after: [Meeting], before: [Meeting], at: Int
   claim holds_do_not_clash(after)
 }
 
+// Only the meeting at this position has a new priority.
+proof fn deferring_keeps_holds_apart(after: [Meeting], before: [Meeting], at: Int) {
+  require holds_do_not_clash(before) and 0 <= at < before.size and after.size == before.size
+  require every position, was in before {
+    after[position].booking == was.booking
+      and after[position].is_short == was.is_short
+      and after[position].request.id == was.request.id
+      and after[position].holds_no_more_than(was)
+  }
+
+  require every position, other in after {
+    position == at
+      or (other.request == before[position].request
+        and respects(after[at], other)
+        and respects(other, after[at]))
+  }
+
+  claim holds_do_not_clash(after)
+
+  prove every position, meeting in after {
+    every person: Text {
+      every time: Span {
+        if meeting.is_held_at(person, time) { before[position].is_held_at(person, time) }
+      }
+    }
+  }
+}
+
 // Whether the meeting has booked this one of its holds, and confirmed it.
 spec fn has_confirmed(
   meeting: Meeting,
@@ -331,6 +359,54 @@ proof fn fair_bookings_add_up(
   require are_fairly_booked(middle, first, earlier) and are_fairly_booked(last, middle, later)
   require every at, was in first { middle[at] == was or last[at] == middle[at] }
   claim are_fairly_booked(last, first, earlier + later)
+}
+
+spec fn have_same_bookings(after: [Meeting], before: [Meeting]) -> Bool {
+  after.size == before.size and every at, was in before {
+    after[at].request == was.request
+      and after[at].booking == was.booking
+      and after[at].is_short == was.is_short
+  }
+}
+
+proof fn warrants_are_no_newer(instructions: [Instruction], after: [Meeting], before: [Meeting]) {
+  require are_warranted(instructions, after)
+  require have_same_bookings(after, before) and have_no_new_acceptance(after, before)
+  claim are_warranted(instructions, before)
+}
+
+proof fn bookings_stand(
+  instructions: [Instruction],
+  after: [Meeting],
+  before: [Meeting],
+  last: Int,
+) {
+  require are_booked(instructions, before, last)
+  require have_same_bookings(after, before) and have_no_old_number(after, before, last)
+  claim are_booked(instructions, after, last)
+}
+
+// Only the step from `before` to `after` books anything, and `all` has its instructions.
+proof fn bookings_stay_fair(
+  last: [Meeting],
+  after: [Meeting],
+  before: [Meeting],
+  first: [Meeting],
+  step: [Instruction],
+  all: [Instruction],
+) {
+  require are_fairly_booked(after, before, step) and every each in step { all.has(each) }
+  require have_same_bookings(before, first) and have_same_bookings(last, after)
+  require have_no_new_guest(before, first)
+  claim are_fairly_booked(last, first, all)
+
+  prove every at, meeting in last {
+    if meeting.booking != first[at].booking { is_confirmed(meeting, first[at], last, all) }
+  }
+
+  prove every at, meeting in last {
+    if meeting.booking != first[at].booking { may_change(meeting, first[at], first, all) }
+  }
 }
 
 proof fn booking_keeps_holds_apart(

@@ -21,6 +21,14 @@ spec fn have_no_new_acceptance(after: [Meeting], before: [Meeting]) -> Bool {
     and every at, meeting in after { meeting.has_no_new_acceptance(before[at]) }
 }
 
+spec fn have_no_new_guest(after: [Meeting], before: [Meeting]) -> Bool {
+  after.size == before.size and every at, meeting in after {
+    every hold in meeting.holds {
+      every guest in hold.guests { before[at].is_holding(hold.time, guest.person) }
+    }
+  }
+}
+
 // Whether each hold was already there, or else has a number above `last`.
 spec fn have_no_old_number(after: [Meeting], before: [Meeting], last: Int) -> Bool {
   after.size == before.size and every at, meeting in after {
@@ -41,12 +49,11 @@ spec fn hold_no_more(after: [Meeting], before: [Meeting]) -> Bool {
 
 // Whether this is `was` after the event, with the same booking but for whoever withdraws.
 spec fn has_taken_in(meeting: Meeting, was: Meeting, event: Event) -> Bool {
-  meeting.request == was.request
-    and meeting.remembers(was)
+  meeting.request == event.request_of(was)
     and if event is :withdraw(withdrawal) and withdrawal.meeting == was.request.id {
       meeting.has_lost(was, withdrawal.person)
     } else {
-      meeting.booking == was.booking
+      meeting.booking == was.booking and meeting.remembers(was)
     }
 }
 
@@ -159,6 +166,11 @@ spec fn may_place(meetings: [Meeting], at: Int, proposal: Proposal) -> Bool {
         position == at or meetings[at].may_hold(person, proposal.time, proposal.displaces, other)
       }
     }
+}
+
+// Whether the meeting only waits for the other to move if that's a lesser one.
+spec fn respects(meeting: Meeting, other: Meeting) -> Bool {
+  other.is_below(meeting) or not meeting.needs_the_slot_of(other)
 }
 
 spec fn is_waited_for(meeting: Meeting, meetings: [Meeting]) -> Bool {
