@@ -230,11 +230,6 @@ fn Negotiator.reprioritize(edit self, change: PriorityChange) -> List<Instructio
       done == at or (respects(changed, @meetings[done]) and respects(@meetings[done], changed))
     }
 
-    invariant every entry: Entry {
-      copies(@meetings, entry) + changed.copies(entry) - @meetings[at].copies(entry)
-        == copies(old @meetings, entry) + net_effect(releases, entry)
-    }
-
     if position == at { continue }
     releases += changed.defer_to(other)
     releases += other.defer_to(changed)

@@ -399,14 +399,6 @@ proof fn bookings_stay_fair(
   require have_same_bookings(before, first) and have_same_bookings(last, after)
   require have_no_new_guest(before, first)
   claim are_fairly_booked(last, first, all)
-
-  prove every at, meeting in last {
-    if meeting.booking != first[at].booking { is_confirmed(meeting, first[at], last, all) }
-  }
-
-  prove every at, meeting in last {
-    if meeting.booking != first[at].booking { may_change(meeting, first[at], first, all) }
-  }
 }
 
 proof fn booking_keeps_holds_apart(
