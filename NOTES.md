@@ -1,7 +1,7 @@
 # Notes
 
 ## Open questions about the spec
-- **What becomes of a move under way, if a change of priority leaves the meeting that waits no more important than the one that's moving?** The ticket says that a meeting keeps its holds, but rules 7 and 9 forbid that move, and they win. Those who are booked for the other meeting are released from the waiting hold, which falls unless they can be replaced. The move is called off, unless a more important meeting still waits for it.
+- **What becomes of a move under way, if a change of priority leaves the meeting that waits no more important than the one that's moving?** The ticket says that a meeting keeps its holds, but rules 7 and 9 forbid that move, and they win. Those who are booked for the other meeting are released from the waiting hold, which falls unless they can be replaced. The move is called off, unless a more important meeting still waits for it. A short meeting keeps its new time.
 - **Does a further withdrawal from a meeting that's already short forgive a move that was ignored in between?** It's taken that it does, since that withdrawal leaves the meeting short too.
 - **Is silence forgiven if the withdrawal's own call is the first to find that it has run out?** It's taken that it is, since the silence came first. So it doesn't matter whether a tick got there sooner.
 

@@ -60,6 +60,7 @@ func main() {
 | `Request` | to ask for a meeting |
 | `Accept`, `Decline` | for each reply, with the invitation's hold number |
 | `Withdraw` | when someone drops out of a confirmed or existing meeting, before it begins |
+| `Reprioritize` | when a meeting becomes more or less important |
 | `Abandon` | to give up or call off a meeting |
 | `Tick` | every few minutes, so that reminders go out |
 
@@ -78,6 +79,13 @@ By default a meeting holds up to three times, which start on the half hour and a
 3. **Room made** at such a time, at the meeting's own priority.
 
 If the slot begins first, the next call releases it, and the meeting goes on as a request, which may expire.
+
+Someone who ignores a request to move a meeting isn't asked for any other time in its window. Once a withdrawal leaves it short, they've only ignored the time that they were offered. Silence that an earlier version recorded in a snapshot keeps its wider effect.
+
+## When a priority changes
+`Reprioritize` gives any known meeting a new priority, even one that has begun, and gives `ErrUnknownMeeting` for any other. Nobody hears of the change itself. The meeting keeps its slot, its holds and their answers, what people have declined, and its place in the order reported. The call then does all that's due, so a raised meeting may at once take a lesser one's hold or ask it to move.
+
+The one exception is a move that's under way, since a meeting only moves for a more important one. If the meeting that waits is no longer more important, those who are booked for the other are released from its hold, which falls unless they can be replaced. The move is called off, unless another meeting still waits for it or the one that's moving is short.
 
 ## The limit on making room
 When nothing is open, the library takes the time and people that disturb least, in the order that NOTES.md gives. **Every such search has a limit on its work, and is exact if it finishes within that.** Work is counted and not timed, so the same events give the same instructions on any machine. A unit is about one look at an item in a list, and core/effort.stet has the costs.
@@ -100,12 +108,14 @@ Proved of every call that returns, whatever came before and however soon a searc
 - Everyone who doesn't withdraw keeps a meeting's slot until it ends or is abandoned, or until the one outcome that confirms both its new time and a more important meeting in its place. If it's short, they keep it until it begins, it's abandoned or a new time is confirmed.
 - `Short` lists just the meetings whose slots have an empty seat, and none whose slot has begun. A meeting only leaves it by being confirmed or abandoned, or because its slot has begun, and then it goes on as a request or is listed in `Expired`.
 - Whoever withdraws is off the slot, and is on none of that meeting's holds that overlap it, after this call or any later one.
+- A meeting has the priority that it was last given, from that very call, and "more important" in these rules goes by that. A change of priority makes nobody count as having accepted, and forgets no refusal that the library has recorded.
+- A meeting only forgets a recorded refusal when a withdrawal leaves it short, and only one that's marked as presumed from an ignored move. A withdrawal is never marked so. That a decline isn't is only tested.
 - Nobody is held for two things at once, apart from a hold over the slot of a lesser meeting, which then displaces no other in turn. Whoever the library books has no other booking at that time. An `Existing` meeting that's reported later may still clash with it.
 - After each call, a meeting that's asked to move, and isn't short, is in the way of a more important one that has no open time. And an unbooked or short meeting has no open time left, if it has room for another hold or is waiting for a move. Stand-ins for a short meeting's slot count as an open time. "Open" goes by the free time and the refusals that the library has recorded. Other meetings' holds count as taken, apart from the new time of a move that only this meeting is waiting for.
 - Making room only takes a hold from a less important meeting, and a move's new time only if every meeting that waits for that move is less important too.
 - No meeting has more holds than the policy allows, and one with a slot has one at most.
 - A request stays until it's confirmed, abandoned or listed in `Expired`, so none is dropped without a word.
-- An event that's refused changes nothing. Apart from a reply, one is refused just if it has a backward span, a request with nobody in it or whose length doesn't fit its window, an id that's in use, no such meeting to abandon or withdraw from, or a withdrawal by someone who isn't booked or after the start. The Go wrapper also refuses invalid UTF-8 and times out of range.
+- An event that's refused changes nothing. Apart from a reply, one is refused just if it has a backward span, a request with nobody in it or whose length doesn't fit its window, an id that's in use, no such meeting to abandon, reprioritize or withdraw from, or a withdrawal by someone who isn't booked or after the start. The Go wrapper also refuses invalid UTF-8 and times out of range.
 - `Restore` refuses a snapshot from this version if any one byte has changed, it's cut short, or it has bytes added at its end.
 
 It's also proved that every call of `Report` ends, though not how soon. That's only measured, below.
@@ -116,6 +126,8 @@ Only tested, by examples and by random days against a stand-in service:
 - A more important meeting picks before a lesser one's move does, and a call leaves nothing for the next to do at the same moment.
 - A request with no hold does take a time that only lesser holds and moves have. A move that loses its time picks again, and the holds that wait for it keep their numbers and answers.
 - A rescue takes stand-ins before an open time, and asks them in the order listed. Its hold for an open time stands, and one for stand-ins is released while another meeting waits for its slot. `Short` is in the order reported.
+- A call that changes a priority keeps the meeting's place in the order, and its holds' answers and reminder times. Giving the same priority again is just a tick.
+- Whoever ignored a move is asked for other times once a withdrawal leaves the meeting short.
 - A meeting that's agreed gets confirmed, each meeting in a hold's way is offered a new time, and a hold that has no part in a move isn't released without a reason.
 - Reminders and lapses come when they're due, and no sooner. The service keeps each guest's clock, and checks that after every call.
 - The ranking of open times, which is compared with trying every step.
@@ -129,6 +141,8 @@ Nine internal assumptions are checked as the library runs. If one failed, `Repor
 The tests include a team of 20 with a fully booked quarter, 2,600 meetings and 30 requests that can't be placed. The slowest call there took about 75 ms, or 0.2 s if calendars change under many moves at once. Each call searches again for every meeting that could use another hold, and at least twice if it places one, so the time grows with the number of those. A search that reached its limit and found nothing is only repeated once the other meetings are done.
 
 A short meeting that has no hold is searched like a request. In a packed quarter, 40 that were stuck made each call take about 55 ms, and 200 about 0.35 s. A call that opened time for those 200 took up to 3 s.
+
+A change of priority costs about as much as a tick, plus any search that it sets off. In a packed quarter, calling off a 12-seat meeting's moves took 2 ms, and asking for them again about 30 ms.
 
 Making room for 12 seats with two delegates each, in a fully booked quarter, took under 0.1 s for a meeting of an hour or two, and under 0.5 s for half a day or a whole one. Requests of up to 60 seats took under 0.7 s.
 
