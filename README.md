@@ -99,31 +99,57 @@ When nothing is open, the library takes the time and people that disturb least, 
 So beyond the limit, a request may disturb more than it had to, or get no hold though there's a way to make room. It never misses an open time. It's searched again at each call, with the same result until something changes. Fewer delegates, a narrower window or a coarser `Step` leave less to try.
 
 ## What's proved, and what's only tested
-Proved of every call that returns, whatever came before and however soon a search stops:
+These rules are proved of every call that returns, whatever came before and however soon a search stops. They share two gaps:
+- They go by what the library has recorded. That it records free time, declines, silence and `Existing` slots as they happened is only tested.
+- They cover the Stet code. The Go package around it is only tested.
+
+**Confirming**
+- A meeting is only confirmed once each required person, or an approved delegate, has accepted that time. Those who stay in a short meeting's slot have accepted it already, and so has everyone in an `Existing` meeting.
+- Otherwise only a person's own `Accept`, with that hold's number, counts as accepting. Their `Decline` takes it back.
+- No two holds ever get the same number. A reply is never refused if its person is on the tentative hold that it names. Any other reply is refused, unless its person is booked under that number.
+- The outcome that confirms or abandons a meeting releases everyone from its other holds, and from any slot that it gives up.
+
+**Calendars**
 - No invitation, reminder or confirmation is for time that its person had protected, as last reported.
-- A confirmation is only issued for a hold that each required person, or an approved delegate, has accepted. Only that person's `Accept`, with that hold's number, counts as accepting, and their `Decline` takes it back. An `Existing` meeting is taken as accepted. For stand-ins, those who stay in the slot fill the other seats.
-- No number is ever given to a second hold. A reply is taken if its person is on the tentative hold that it names, and refused if they're on neither that hold nor a booking with its number.
-- The outcome that confirms or abandons a meeting releases each person from each of its other holds, and from any slot that it had at another time.
-- An outcome's invitations and releases add up to exactly the change in what the library has on each calendar, so none is lost. That leaves out times that have ended, and the `Existing` meeting that you're reporting.
-- Everyone who doesn't withdraw keeps a meeting's slot until it ends or is abandoned, or until the one outcome that confirms both its new time and a more important meeting in its place. If it's short, they keep it until it begins, it's abandoned or a new time is confirmed.
-- `Short` lists just the meetings whose slots have an empty seat, and none whose slot has begun. A meeting only leaves it by being confirmed or abandoned, or because its slot has begun, and then it goes on as a request or is listed in `Expired`.
-- Whoever withdraws is off the slot, and is on none of that meeting's holds that overlap it, after this call or any later one.
-- A meeting has the priority that it was last given, from that very call, and "more important" in these rules goes by that. A change of priority makes nobody count as having accepted, and forgets no refusal that the library has recorded.
-- A meeting only forgets a recorded refusal when a withdrawal leaves it short, and only one that's marked as presumed from an ignored move. A withdrawal is never marked so. That a decline isn't is only tested.
-- Nobody is held for two things at once, apart from a hold over the slot of a lesser meeting, which then displaces no other in turn. Whoever the library books has no other booking at that time. An `Existing` meeting that's reported later may still clash with it.
-- After each call, a meeting that's asked to move, and isn't short, is in the way of a more important one that has no open time. And an unbooked or short meeting has no open time left, if it has room for another hold or is waiting for a move. Stand-ins for a short meeting's slot count as an open time. "Open" goes by the free time and the refusals that the library has recorded. Other meetings' holds count as taken, apart from the new time of a move that only this meeting is waiting for.
-- Making room only takes a hold from a less important meeting, and a move's new time only if every meeting that waits for that move is less important too.
+- Nobody is held for two things at once, except that a hold may lie over a lesser meeting's slot. That meeting then displaces no other in turn.
+- Whoever the library books has no other booking at that time. An `Existing` meeting that's reported later may still clash with it.
 - No meeting has more holds than the policy allows, and one with a slot has one at most.
+- No invitation or release is lost: those in an outcome add up to exactly the change in what the library has on each calendar. That leaves out times that have ended, and the `Existing` meeting that you're reporting.
+
+**Open times and moves**
+- A meeting that isn't short keeps its slot until it ends or is abandoned, or until one outcome confirms both its new time and a more important meeting in its place. So does everyone in it who doesn't withdraw.
+- A meeting that isn't short is only asked to move while it's in the way of a more important one that has no open time.
+- No call leaves a request or a short meeting with an open time unused, if it has room for another hold or is waiting for a move.
+- Making room only takes a hold from a less important meeting. It only takes a move's new time if every meeting that waits for that move is less important too. That nothing else takes a hold is only tested.
+
+A time is *open* if it fits the window, the step and the notice, and each seat has someone who is free and hasn't refused it. Stand-ins for a short meeting's slot count too. Other meetings' holds count as taken, apart from the new time of a move that only this meeting waits for. **No new time is open until you've reported every required person's availability,** even if a delegate is free.
+
+**Dropping out**
+- Whoever withdraws is off the slot, and is never again held for that meeting at an overlapping time.
+- Those who stay in a short meeting keep its slot until it begins, the meeting is abandoned or a new time is confirmed.
+- `Short` lists just the meetings whose slots have an empty seat, and haven't begun. A meeting stays there until it's confirmed or abandoned, or its slot begins. In that last case it goes on as a request, or is listed in `Expired`.
+- A meeting never forgets a withdrawal. It forgets no other refusal either, except that a withdrawal which leaves it short may forgive some. That this only forgives an ignored move, and never a decline, is only tested.
+
+**Priorities**
+- A meeting has the priority that it was last given, from that very call, and "more important" in these rules goes by that. That meetings pick their times in that order is only tested.
+- A change of priority makes nobody count as having accepted, and forgets no refusal.
+
+**Requests, errors and snapshots**
 - A request stays until it's confirmed, abandoned or listed in `Expired`, so none is dropped without a word.
-- An event that's refused changes nothing. Apart from a reply, one is refused just if it has a backward span, a request with nobody in it or whose length doesn't fit its window, an id that's in use, no such meeting to abandon, reprioritize or withdraw from, or a withdrawal by someone who isn't booked or after the start. The Go wrapper also refuses invalid UTF-8 and times out of range.
+- An event that's refused changes nothing.
+- An event other than a reply is refused for these reasons, and no others. The Go package also refuses invalid UTF-8 and times out of range.
+  - A span ends before it starts.
+  - A request has nobody in it, a length that doesn't fit its window, or an id that's in use.
+  - There's no such meeting to abandon, reprioritize or withdraw from.
+  - Whoever withdraws isn't booked, or the meeting has begun.
 - `Restore` refuses a snapshot from this version if any one byte has changed, it's cut short, or it has bytes added at its end.
 
 It's also proved that every call of `Report` ends, though not how soon. That's only measured, below.
 
 Only tested, by examples and by random days against a stand-in service:
 - The order of an outcome's instructions, and their `Displaces` and `MovesFrom`.
-- Free time, refusals and `Existing` slots are recorded as reported, each hold has its meeting's length and fits its window, and each invitation gives the policy's notice.
-- A more important meeting picks before a lesser one's move does, and a call leaves nothing for the next to do at the same moment.
+- Each hold has its meeting's length and fits its window, and each invitation gives the policy's notice.
+- A more important meeting picks before a lesser one or its move does, and a call leaves nothing for the next to do at the same moment.
 - A request with no hold does take a time that only lesser holds and moves have. A move that loses its time picks again, and the holds that wait for it keep their numbers and answers.
 - A rescue takes stand-ins before an open time, and asks them in the order listed. Its hold for an open time stands, and one for stand-ins is released while another meeting waits for its slot. `Short` is in the order reported.
 - A call that changes a priority keeps the meeting's place in the order, and its holds' answers and reminder times. Giving the same priority again is just a tick.
@@ -134,7 +160,7 @@ Only tested, by examples and by random days against a stand-in service:
 - Within its limit, making room takes the choice that disturbs least. That's compared with trying every step and every choice of people: on random mornings with up to 16 seats and all kinds of times, some with rescues under way, and on 16 days of whole hours with 12 seats and two delegates for each.
 - Wherever a search stops, its plan is workable. If only the choices of people were too many, it's no worse than filling the seats one after another at the window's start or just after a required person's booking. That's tried on the mornings with small allowances, and on eight days with 40 or 60 seats.
 - A whole snapshot restores to the same state, an earlier version's still restores, and other kinds of damage are refused.
-- When a request expires, and all of the Go code.
+- When a request expires.
 
 Nine internal assumptions are checked as the library runs. If one failed, `Report` would return `ErrStopped`, and you would restore the last snapshot. `Restore` checks a snapshot against the rules on protected time, clashes, refused times, empty seats, hold numbers and the hold limit. That took about 10 ms for 2,600 meetings, and grows with the square of their number.
 
