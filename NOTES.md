@@ -1,9 +1,7 @@
 # Notes
 
 ## Open questions about the spec
-- **What becomes of a move under way, if a change of priority leaves the meeting that waits no more important than the one that's moving?** The ticket says that a meeting keeps its holds, but rules 7 and 9 forbid that move, and they win. Those who are booked for the other meeting are released from the waiting hold, which falls unless they can be replaced. The move is called off, unless a more important meeting still waits for it. A short meeting keeps its new time.
-- **Does a further withdrawal from a meeting that's already short forgive a move that was ignored in between?** It's taken that it does, since that withdrawal leaves the meeting short too.
-- **Is silence forgiven if the withdrawal's own call is the first to find that it has run out?** It's taken that it is, since the silence came first. So it doesn't matter whether a tick got there sooner.
+None.
 
 ## Rules that must always hold
 1. A meeting is confirmed only when every required person, or a delegate approved for them, has accepted that same time. Those who stay in a short meeting's slot have accepted it already.
@@ -50,7 +48,7 @@
 - Other meetings' holds count as taken, so a move may be proposed while an equal or more important meeting still holds time that it will later release.
 - A meeting is only asked to move if it has an open time in its window, apart from its present slot, and doesn't start within the notice period. It's offered one new time at once, and never displaces another in turn.
 - New times are picked for one meeting after another, earliest window's end first, and then in the order of the seats that they free. So a way to move several at once may be missed.
-- Someone who ignores a request to move isn't asked for any time in that meeting's window, until a withdrawal leaves it short. From then on they've only ignored the time that they were offered.
+- Someone who ignores a request to move isn't asked for any time in that meeting's window, until a withdrawal leaves it short. From then on they've only ignored the time that they were offered. A further withdrawal from a short meeting forgives in the same way, and so does one whose own call is the first to find that the silence has run out.
 - A move that loses its new time picks again in the turn of the most important meeting that waits for it, and only if that meeting still has no open time. The holds that wait for it keep their numbers and answers. If it has nowhere to go, they're released before any meeting picks again.
 - A move is called off when an open time appears for the more important meeting, when that meeting's hold falls, or when the meeting that was to move begins. A short meeting keeps its new time, unless the other takes it. A time that's open anyway is taken before one that a move was holding.
 - A move isn't called off just because a way appears that disturbs less, unless that's an open time.
@@ -71,7 +69,8 @@
 
 **Changing a priority**
 - Any known meeting's priority may change, even once it has begun. Nobody is told of the change itself.
-- The meeting keeps its slot, its holds with their numbers, answers and reminder times, what people have declined, and its place in the order reported. The one exception is in the first question above.
+- The meeting keeps its slot, its holds with their numbers, answers and reminder times, what people have declined, and its place in the order reported. The next rule is the one exception.
+- If the change leaves a meeting that waits no more important than the one that's moving, those who are booked for that one are released from the waiting hold, which falls unless they can be replaced. The move is called off, unless a more important meeting still waits for it. A short meeting keeps its new time.
 - The call goes on to do all that's due, by the new priority. Giving the same priority again is just a tick.
 - Someone who is released because of the change hasn't declined, and may be asked for that time again.
 
