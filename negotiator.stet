@@ -12,8 +12,8 @@ import ./core/calendar { Calendar, is_unprotected }
 import ./core/digits { an_earlier_digit_falls, are_digits, no_digit_rises, value_of }
 import ./core/effort { Budget }
 import ./core/hold {
-  Entry, Guest, Hold, Instruction, net_effect, only_releases, releases_slot, reported_slot,
-  spares_protected, tells_all, without_fleeting_invitations,
+  Entry, Guest, Hold, Instruction, invites_ahead, net_effect, only_releases, releases_slot,
+  reported_slot, spares_protected, tells_all, without_fleeting_invitations,
 }
 import ./core/meeting { Meeting }
 import ./core/policy { Policy, ValidPolicy }
@@ -168,6 +168,7 @@ export fn Negotiator.new(policy: Policy) -> Negotiator fails Problem {
 // Takes in one event, and does all that's due. An event that's refused changes nothing.
 export fn Negotiator.report(edit self, now: Moment, event: Event) -> Outcome fails Problem {
   claim if succeeds { spares_protected(result.instructions, @calendars) }
+  claim if succeeds { invites_ahead(result.instructions, now) }
   claim if fails { identical(self, old self) }
   claim terminates
 

@@ -226,6 +226,11 @@ pub spec fn spares_protected(instructions: [Instruction], calendars: Map<Text, C
   }
 }
 
+// Whether nobody is invited to a time that has begun.
+pub spec fn invites_ahead(instructions: [Instruction], now: Moment) -> Bool {
+  every each in instructions { each.action != :invite or now < each.time.start }
+}
+
 pub spec fn only_releases(instructions: [Instruction]) -> Bool {
   every each in instructions { each.action == :release }
 }

@@ -128,11 +128,12 @@ fn run_day(
   day: Day,
   has_withdrawals: Bool = false,
   has_new_priorities: Bool = false,
+  notice: Duration = 30m,
 ) -> Service {
   var rng = random.new(seed)
   max_reminders = if day is :lenient | :hectic { Int.max_value() } else { rng.below(3) }
   patience = if day == :quiet { (10 + rng.below(60)) * 1m } else { 30m }
-  policy = Policy { max_holds: 1 + rng.below(3), notice: 30m, patience, max_reminders }
+  policy = Policy { max_holds: 1 + rng.below(3), notice, patience, max_reminders }
   var negotiator = Negotiator.new(policy), service = Service { policy, now: at(0) }
   away = people[..if day == :quiet { 1 + rng.below(3) } else { 0 }]
   for turn in 0..150 {
@@ -234,4 +235,10 @@ test "on quiet days with withdrawals, some who ignored a move are forgiven" {
   set_time_limit(120s)
   expect List.filled_by(60, seed => run_day(seed, :quiet, has_withdrawals: true).forgiven).sum()
     >= 10
+}
+
+// About one call in thirty comes just as a time begins.
+test "the rules hold on days with zero notice" (seed: Int, day: Day, has_withdrawals: Bool) {
+  set_time_limit(120s)
+  _ = run_day(seed, day, has_withdrawals, notice: 0s)
 }

@@ -322,7 +322,7 @@ fn Service.carry_out(edit self, instruction: Instruction, before: [Entry], outco
     }
 
     expect time.end - time.start == request.length and not @has_refused(named)
-    expect time.start >= @now + @policy.notice
+    expect @gives_notice(time.start)
     if not (before + @entries).any(entry => entry.hold == hold) {
       @check_need_to_move(instruction, before, outcome)
     }
@@ -527,7 +527,7 @@ fn Service.open_times(self, request: Request) -> List<Span> {
   var times = List<Span>()
   slot = @slots.get(request.id)
   if slot is some(time)
-      and time.start >= @now + @policy.notice
+      and @gives_notice(time.start)
       and @can_fill(request.id, @empty_seats(request.id), time) {
     times.push(time)
   }
@@ -555,11 +555,15 @@ fn Service.is_open(self, meeting: Str, person: Str, time: Span) -> Bool {
 fn Service.times_left(self, request: Request) -> List<Span> {
   var times = List<Span>(), start = request.window.start
   while start + request.length <= request.window.end {
-    if start >= @now + @policy.notice { times.push(Span { start, end: start + request.length }) }
+    if @gives_notice(start) { times.push(Span { start, end: start + request.length }) }
     start += @policy.step
   }
 
   times
+}
+
+fn Service.gives_notice(self, start: Moment) -> Bool {
+  start > @now and start - @now >= @policy.notice
 }
 
 // The tests report free spans that don't touch.
