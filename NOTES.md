@@ -19,6 +19,7 @@ None.
 13. Whoever withdraws is never asked back to that meeting at an overlapping time.
 14. From the call that changes its priority on, a meeting picks its times by its latest priority. The rules above go by that too.
 15. A change of priority never makes anyone count as having accepted, and never forgets who declined or withdrew.
+16. Nobody is invited to a time that has begun.
 
 ## Other rules
 **Choosing times**
@@ -27,6 +28,7 @@ None.
 - No time is picked until each required person's availability has been reported, even if it's empty. Stand-ins for a slot don't wait for that. A delegate with none reported isn't asked.
 - One person may fill two seats, if the request approves them for both. That includes a required person who is also someone's delegate.
 - Starts are multiples of the step in UTC. The library knows no time zones or working hours, so those go in the free time.
+- A time gives notice if it starts at least the policy's notice after the call. With a notice of 0, it still has to start after the call.
 - Names and meeting ids are compared exactly.
 
 **Replies**
@@ -46,7 +48,7 @@ None.
 - It may take the time from a lesser meeting's tentative hold, or from a move if it's more important than every meeting that waits for that move. Either counts as moving nothing. A move takes nobody's hold.
 - If it takes both a meeting's slot and its new time, the choice is only workable if that meeting gets another. That meeting may use what's left of the time that it loses. Any other hold that the choice would release still counts as taken, for every move in a plan.
 - Other meetings' holds count as taken, so a move may be proposed while an equal or more important meeting still holds time that it will later release.
-- A meeting is only asked to move if it has an open time in its window, apart from its present slot, and doesn't start within the notice period. It's offered one new time at once, and never displaces another in turn.
+- A meeting is only asked to move if it has an open time in its window, apart from its present slot, and that slot gives notice. It's offered one new time at once, and never displaces another in turn.
 - New times are picked for one meeting after another, earliest window's end first, and then in the order of the seats that they free. So a way to move several at once may be missed.
 - Someone who ignores a request to move isn't asked for any time in that meeting's window, until a withdrawal leaves it short. From then on they've only ignored the time that they were offered. A further withdrawal from a short meeting forgives in the same way, and so does one whose own call is the first to find that the silence has run out.
 - A move that loses its new time picks again in the turn of the most important meeting that waits for it, and only if that meeting still has no open time. The holds that wait for it keep their numbers and answers. If it has nowhere to go, they're released before any meeting picks again.

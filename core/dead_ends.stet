@@ -29,7 +29,7 @@ fn Board.starts_by(
   spend_on_benches(edit effort, benches, meeting.refusals.size)
   request = meeting.request
   var starts = request.starts_in([
-    Span { start: max(@now + @policy.notice, request.window.start), end: request.window.end },
+    Span { start: max(@soonest(), request.window.start), end: request.window.end },
   ])
   for bench in benches {
     open = bench.candidates.flat_map(candidate => request.starts_in(candidate.open))

@@ -142,7 +142,7 @@ pub fn Board.best_move(self, meeting: Meeting) -> Proposal? {
 
 // People get as much notice of a move as of a new meeting.
 fn Board.can_still_move(self, meeting: Meeting) -> Bool {
-  meeting.booking is some(booking) and booking.time.start >= @now + @policy.notice
+  meeting.booking is some(booking) and booking.time.start >= @soonest()
 }
 
 fn all_edges(benches: [Bench]) -> List<Moment> {

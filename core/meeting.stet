@@ -437,7 +437,7 @@ pub fn Meeting.is_finished(self, policy: ValidPolicy, now: Moment) -> Bool {
 
   if not @holds.is_empty() or @is_short { return false }
   if @booking is some(booking) { return booking.time.end <= now }
-  @request.first_time(now + policy.notice, policy.step) is none
+  @request.first_time(policy.soonest(now), policy.step) is none
 }
 
 // Whether this meeting wants a time of its own, and has a hold that the other is in the way of.

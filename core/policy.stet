@@ -5,7 +5,7 @@ pub data Policy {
   max_holds: Int = 3,
   // Meetings are offered to start at a multiple of this, counted from midnight on 1970-01-01, UTC.
   step: Duration = 30m,
-  // No time is offered that starts sooner than this.
+  // No time is offered that starts sooner than this, or that has begun.
   notice: Duration = 1h,
   // How long to wait for an answer after an invitation or a reminder.
   patience: Duration = 24h,
@@ -16,5 +16,8 @@ pub data Policy {
 pub fn Policy.is_valid(self) -> Bool {
   @max_holds >= 1 and @step > 0s and @notice >= 0s and @patience > 0s and @max_reminders >= 0
 }
+
+// The earliest start that may be offered. Even with no notice, a time mustn't have begun.
+pub fn Policy.soonest(self, now: Moment) -> Moment { now + max(@notice, 1us) }
 
 pub type ValidPolicy = Policy where it.is_valid()

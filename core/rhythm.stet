@@ -12,7 +12,7 @@ data Rhythm { period: Duration, offsets: List<Duration> } where period > 0s
 
 fn Board.rhythm(self, diaries: Map<Str, Diary>) -> Rhythm {
   step = @policy.step
-  var period = 0s, fixed: List<Span> = [Span { start: @now, end: @now + @policy.notice }]
+  var period = 0s, fixed: List<Span> = [Span { start: @now, end: @soonest() }]
   for _, diary in diaries { fixed.extend(diary.open) }
 
   for meeting in @meetings {

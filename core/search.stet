@@ -21,6 +21,8 @@ pub data Board {
   calls_off_moves: Bool = false,
 }
 
+fn Board.soonest(self) -> Moment { @policy.soonest(@now) }
+
 pub data Proposal {
   time: Span,
   people: List<Text> = [],
@@ -92,7 +94,7 @@ pub fn Board.stand_ins(self, meeting: Meeting, hold: Hold) -> List<Text>? {
   claim (result is not none) == every seat in meeting.request.required {
     hold.fills(seat)
       or meeting.has_seated(seat, hold.time)
-      or (hold.time.start >= @now + @policy.notice and @can_fill(meeting, seat, hold.time))
+      or (hold.time.start >= @soonest() and @can_fill(meeting, seat, hold.time))
   }
 
   var people = List<Text>()
@@ -114,10 +116,10 @@ fn Board.first_open(self, meeting: Meeting, seat: Seat, time: Span) -> Text? {
   }
 
   claim if time.has_length() {
-    (result is not none) == (time.start >= @now + @policy.notice and @can_fill(meeting, seat, time))
+    (result is not none) == (time.start >= @soonest() and @can_fill(meeting, seat, time))
   }
 
-  if time.start < @now + @policy.notice { return none }
+  if time.start < @soonest() { return none }
   diaries = @diaries(meeting)
   bench = bench_for(diaries, meeting, seat, [], [])
   candidate = try bench.candidates.first_where(candidate => @is_open(candidate, time))
@@ -195,7 +197,7 @@ fn Board.times_from(self, take edges: List<Moment>, meeting: Meeting) -> List<Sp
   claim @has_the_first_from_each(result, old edges, meeting)
 
   edges.sort_by_int(edge => edge.micros())
-  soonest = @now + @policy.notice
+  soonest = @soonest()
   var times = edges.filter_map(edge => meeting.request.first_time(max(edge, soonest), @policy.step))
 
   prove @has_the_first_from_each(times, edges, meeting)

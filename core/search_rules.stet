@@ -26,7 +26,7 @@ pub spec fn Board.stays_held(self, other: Meeting, id: Str) -> Bool {
 }
 
 pub spec fn Board.suits(self, meeting: Meeting, time: Span) -> Bool {
-  meeting.request.suits(time, @now + @policy.notice, @policy.step)
+  meeting.request.suits(time, @soonest(), @policy.step)
 }
 
 pub spec fn Board.can_fill(self, meeting: Meeting, seat: Seat, time: Span) -> Bool {
@@ -53,7 +53,7 @@ pub spec fn Board.has_stand_ins(self, meeting: Meeting) -> Bool {
   meeting.is_short
     and meeting.booking is some(slot)
     and slot.time.has_length()
-    and slot.time.start >= @now + @policy.notice
+    and slot.time.start >= @soonest()
     and every seat in meeting.request.required {
       meeting.has_seated(seat, slot.time) or @can_fill(meeting, seat, slot.time)
     }

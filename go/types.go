@@ -9,7 +9,7 @@ import (
 type Policy struct {
 	MaxHolds     int           // The most times that one meeting may hold at once.
 	Step         time.Duration // Offers start at a multiple of this, counted from the Unix epoch.
-	Notice       time.Duration // No time is offered that starts sooner than this.
+	Notice       time.Duration // No time is offered that starts sooner than this, or that has begun.
 	Patience     time.Duration // How long to wait for an answer after an invitation or a reminder.
 	MaxReminders int           // Silence after this many reminders counts as declining.
 }
