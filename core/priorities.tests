@@ -186,3 +186,33 @@ test "a rescue that's lowered stops making room, and keeps its slot" {
     "short board",
   ]
 }
+
+test "a crisis takes a coffee's hold and not a board's, though that's later or needs a delegate" {
+  var desk =
+    office([free("dee", hours(9, 17)), wants("board", "ann bob", hours(10, 11), 8), yes(1, "ann")])
+  (seat, person, hour) = each(("ann", "ann", 11), ("ann/dee", "dee", 10))
+  _ = tell(edit desk, wants("coffee", person, hours(hour, hour + 1), 0))
+  expect tell(edit desk, wants("crisis", seat, hours(10, hour + 1), 9))
+    == ["release coffee {hour} {person} #2", "invite crisis {hour} {person} #3"]
+  expect tell(edit desk, yes(1, "bob")) == ["confirm board 10 ann bob #1"]
+}
+
+test "a move's new time weighs as much as the meeting that waits for it" {
+  var desk = office([
+    booked("sync", "ann bob", 9, hours(9, 11)),
+    wants("board", "bob", hours(9, 10), 8),
+    wants("audit", "ann", hours(11, 12), 3),
+  ])
+  expect tell(edit desk, wants("crisis", "ann", hours(10, 12), 9))
+    == ["release audit 11 ann #3", "invite crisis 11 ann #4"]
+}
+
+test "taking no hold beats taking one of the lowest priority there is" {
+  var desk = office([
+    booked("first", "ann", 10),
+    booked("second", "ann", 11),
+    wants("coffee", "bob", hours(10, 11), Int.min_value()),
+  ])
+  expect tell(edit desk, wants("crisis", "ann bob", hours(10, 12), 9))
+    == ["invite crisis 11 ann bob #2 over second", "invite second 9 ann #3 from 11"]
+}
