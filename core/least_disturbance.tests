@@ -81,15 +81,19 @@ fn waits_for(meeting: Meeting, moving: Meeting) -> Bool {
   })
 }
 
-fn gives_way(board: Board, other: Meeting, meeting: Meeting, person: Str, time: Span) -> Bool {
-  var at_stake = List<Int>()
-  if is_held(other, person, time) {
-    at_stake.push(other.request.priority)
-    for each in board.meetings {
-      if waits_for(each, other) { at_stake.push(each.request.priority) }
-    }
+// The priorities of the meeting, if it holds this person then, and of all that wait for its move.
+fn held_for(board: Board, other: Meeting, person: Str, time: Span) -> List<Int> {
+  if not is_held(other, person, time) { return [] }
+  var priorities: List<Int> = [other.request.priority]
+  for each in board.meetings {
+    if waits_for(each, other) { priorities.push(each.request.priority) }
   }
 
+  priorities
+}
+
+fn gives_way(board: Board, other: Meeting, meeting: Meeting, person: Str, time: Span) -> Bool {
+  var at_stake = held_for(board, other, person, time)
   if other.booking is some(slot) and is_on(slot, person, time) {
     if slot.time.start < board.now + board.policy.notice { return false }
     at_stake.push(other.request.priority)
@@ -146,15 +150,37 @@ fn in_the_way(board: Board, cast: [Text], time: Span) -> List<Meeting> {
   displaced
 }
 
+// The mornings have no priority below 0, so -1 stands for none.
+data Disturbance { moved: Int, top_moved: Int = -1, top_taken: Int = -1, stand_ins: Int = 0 }
+Disturbance is Ordered
+
+const no_plan = Disturbance { moved: Int.max_value() }
+
+fn top_taken(board: Board, cast: [Text], time: Span) -> Int {
+  var priorities = List<Int>()
+  for other in board.meetings {
+    if other.holds.is_empty() { continue }
+    for person in cast { priorities += held_for(board, other, person, time) }
+  }
+
+  priorities.max() else -1
+}
+
 // A time and a cast, which may not be workable.
-data Option { proposal: Proposal, displaced: List<Meeting>, disturbance: (Int, Int, Int) }
+data Option { proposal: Proposal, displaced: List<Meeting>, disturbance: Disturbance }
 
 fn Option.new(board: Board, meeting: Meeting, time: Span, cast: [Text]) -> Option {
   var proposal = proposal_for(meeting.request, time, cast)
   displaced = in_the_way(board, cast, time)
   proposal.displaces = displaced.map(other => other.request.id)
-  top_priority = displaced.map(other => other.request.priority).max() else 0
-  Option { disturbance: (displaced.size, top_priority, proposal.stand_ins), proposal, displaced }
+  disturbance = Disturbance {
+    moved: displaced.size,
+    top_moved: displaced.map(other => other.request.priority).max() else -1,
+    top_taken: top_taken(board, cast, time),
+    stand_ins: proposal.stand_ins,
+  }
+
+  Option { proposal, displaced, disturbance }
 }
 
 fn Option.plan(self, board: Board) -> Plan? { with_moves(board, @proposal, @displaced) }
@@ -165,7 +191,7 @@ fn every_option(board: Board, meeting: Meeting, time: Span) -> List<Option> {
 }
 
 fn best_by_trying_all(board: Board, meeting: Meeting) -> Plan? {
-  var best: Plan? = none, least = (Int.max_value(), 0, 0)
+  var best: Plan? = none, least = no_plan
   for time in every_step(board, meeting.request) {
     for option in every_option(board, meeting, time) {
       if option.disturbance < least and option.plan(board) is some(plan) {
@@ -178,8 +204,8 @@ fn best_by_trying_all(board: Board, meeting: Meeting) -> Plan? {
   best
 }
 
-// Gives each seat in turn to whoever adds the fewest moves, of those whose meetings could each
-// move.
+// Gives each seat in turn to whoever adds the fewest moves, and then takes the least important
+// hold, of those whose meetings could each move.
 fn seat_by_seat(board: Board, meeting: Meeting, time: Span) -> Option? {
   var cast = List<Text>()
   for seat in meeting.request.required {
@@ -189,7 +215,9 @@ fn seat_by_seat(board: Board, meeting: Meeting, time: Span) -> Option? {
       })
     })
 
-    cast.push(try people.min_by(person => in_the_way(board, cast + [person], time).size))
+    cast.push(try people.min_by(person => {
+      (in_the_way(board, cast + [person], time).size, top_taken(board, [person], time))
+    }))
   }
 
   Option(board, meeting, time, cast)
@@ -441,8 +469,8 @@ test "that holds with many rescues under way, and when a rescue needs the room" 
 }
 
 // Checks that it's one of the workable plans, down to each new time. Having none is worst.
-fn Morning.disturbance_of(self, found: Plan?) -> (Int, Int, Int) {
-  plan = found else return (Int.max_value(), 0, 0)
+fn Morning.disturbance_of(self, found: Plan?) -> Disturbance {
+  plan = found else return no_plan
   board = @board()
   expect every_step(board, @wanted().request).has(plan.proposal.time)
   option = every_option(board, @wanted(), plan.proposal.time)
