@@ -42,8 +42,9 @@ None.
 
 **Making room**
 - An open time beats making room, even if it needs a delegate.
-- A meeting with no holds and no open time takes the time and people that together disturb least: fewest meetings moved, then the lowest priority for the most important one moved, then fewest delegates, then the earliest. A tie that's left goes, seat by seat in the request's order, to the person listed first. It gets just that one hold until another time opens.
+- A meeting with no holds and no open time takes the time and people that together disturb least: fewest meetings moved, then the lowest priority for the most important one moved, then the lowest priority for the most important hold taken, with none being best, then fewest delegates, then the earliest. A tie that's left goes, seat by seat in the request's order, to the person listed first. It gets just that one hold until another time opens.
 - A meeting that's moved counts once, however many people it frees, and even if it has already been asked to move for another.
+- A hold is taken if it has one of the chosen people at an overlapping time. A move's new time counts as the most important meeting that waits for it. A hold that a short meeting only loses because it's asked to move doesn't count.
 - A choice is workable if each meeting in its way gets a new time, by the rules below.
 - It may take the time from a lesser meeting's tentative hold, or from a move if it's more important than every meeting that waits for that move. Either counts as moving nothing. A move takes nobody's hold.
 - If it takes both a meeting's slot and its new time, the choice is only workable if that meeting gets another. That meeting may use what's left of the time that it loses. Any other hold that the choice would release still counts as taken, for every move in a plan.

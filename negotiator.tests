@@ -522,12 +522,11 @@ test "a delegate comes if that moves a less important meeting" {
   expect desk.asks_for_board(["chat"]) == "invite board 10 ann dee; invite chat 9 dee"
 }
 
-test "a lesser meeting's hold is no reason to send a delegate, once room has to be made" {
+test "a delegate comes if that spares a lesser meeting's hold" {
   var desk = thursday_with([booked("sync", "ann cyd", 10)])
   expect desk.hears(wants("chat", "bob", hours(10, 17)), monday)
     == "invite chat 10 bob; invite chat 11 bob; invite chat 12 bob"
-  expect desk.asks_for_board(["sync"])
-    == "release chat 10 bob; invite board 10 ann bob; invite sync 9 ann cyd; invite chat 13 bob"
+  expect desk.asks_for_board(["sync"]) == "invite board 10 ann dee; invite sync 9 ann cyd"
 }
 
 test "a meeting that frees two people counts once against a later time" {

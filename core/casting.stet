@@ -6,14 +6,25 @@ import ./digits { an_earlier_digit_falls, are_digits, value_of }
 import ./effort { Effort }
 import ./meeting { Meeting }
 
+// The priority that a hold counts as. It's wide, so that `no_hold` is below every priority.
+pub type Weight = i128
+pub const no_hold: Weight = i128.min_value()
+
 // What would have to give way for one person to attend.
-pub data Clearing { person: Str, is_delegate: Bool, in_the_way: List<read Meeting> = [] }
+pub data Clearing {
+  person: Str,
+  is_delegate: Bool,
+  in_the_way: List<read Meeting> = [],
+  top_taken: Weight = no_hold,
+}
 
 // How much a choice of time and people disturbs. Lower is better, and the fields count in order.
 pub data Rank {
   moved: Int,
   // The priority of the most important meeting that's moved.
   top_priority: Int,
+  // The weight of the most important hold that's taken.
+  top_taken: Weight,
   stand_ins: Int,
   start: Moment,
   // For each seat, the position of its person among those who could attend.
@@ -50,6 +61,7 @@ fn Obstacle.update_share(edit self) {
 data Choice {
   is_delegate: Bool,
   top_priority: Int,
+  top_taken: Weight,
   obstacles: List<Size>,
   share: F64 = 0.0,
   is_ruled_out: Bool = false,
@@ -154,6 +166,7 @@ pub fn Casting.new(start: Moment, seats: [List<Clearing>]) -> Casting {
       role.choices.push(Choice {
         is_delegate: clearing.is_delegate,
         top_priority: top_priority(clearing.in_the_way),
+        top_taken: clearing.top_taken,
         obstacles,
       })
     }
@@ -257,13 +270,14 @@ fn Casting.might_beat(self, best: Rank, spare: F64) -> Bool {
   var hope = Rank {
     moved: @quota,
     top_priority: Int.min_value(),
+    top_taken: no_hold,
     stand_ins: 0,
     start: @start,
     picks: [],
   }
 
   for role in @roles {
-    var lowest = Int.max_value(), first: Size? = none
+    var lowest = Int.max_value(), lightest = i128.max_value(), first: Size? = none
     for at, choice in role.choices {
       is_left = if role.pick is some(pick) {
         at == pick
@@ -273,14 +287,20 @@ fn Casting.might_beat(self, best: Rank, spare: F64) -> Bool {
 
       if not is_left or choice.top_priority > best.top_priority { continue }
       lowest = min(lowest, choice.top_priority)
+
+      // A choice that takes a weightier hold can only win by what it moves.
+      if choice.top_taken > best.top_taken { continue }
+      lightest = min(lightest, choice.top_taken)
       if first is none {
         first = at
         if choice.is_delegate { hope.stand_ins += 1 }
       }
     }
 
-    hope.picks.push(first else return false)
+    if lowest > best.top_priority { return false }
     hope.top_priority = max(hope.top_priority, lowest)
+    hope.top_taken = max(hope.top_taken, lightest)
+    if first is some(pick) { hope.picks.push(pick) }
   }
 
   hope < best

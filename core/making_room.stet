@@ -12,8 +12,8 @@ pub data Plan { proposal: Proposal, moves: List<Move> = [] }
 // Who could take each seat at one time, in the request's order.
 data Lineup { time: Span, seats: List<List<Clearing>> = [] }
 
-// A proposal, and the meetings that are in its way.
-data Draft { proposal: Proposal, in_the_way: List<read Meeting> = [] }
+// A proposal, and what's in its way.
+data Draft { proposal: Proposal, in_the_way: List<read Meeting> = [], top_taken: Weight = no_hold }
 
 // The search at one time.
 data Trial { lineup: Lineup, casting: Casting, was_stuck: Bool }
@@ -238,6 +238,7 @@ fn Draft.add(edit self, clearing: Clearing) {
   }
 
   @proposal.fill(clearing.person, clearing.is_delegate)
+  @top_taken = max(@top_taken, clearing.top_taken)
   for other in clearing.in_the_way {
     if not @proposal.displaces.has(other.request.id) {
       @proposal.displaces.push(other.request.id)
@@ -250,6 +251,7 @@ fn Draft.rank(self, picks: [Size]) -> Rank {
   Rank {
     moved: @in_the_way.size,
     top_priority: top_priority(@in_the_way),
+    top_taken: @top_taken,
     stand_ins: @proposal.stand_ins,
     start: @proposal.time.start,
     picks,
@@ -294,9 +296,10 @@ fn Board.clearing(
     if commitment.is_booking {
       if not @can_still_move(other) { return none }
       clearing.in_the_way.push(other)
-    } else if other.booking is not none {
-      effort.spend(:glance, @meetings.size)
-      if @is_moving_for_no_less_than(other, meeting) { return none }
+    } else {
+      weight = @weight_of_holds(other, edit effort)
+      if weight >= meeting.request.priority { return none }
+      clearing.top_taken = max(clearing.top_taken, weight)
     }
   }
 
@@ -305,10 +308,21 @@ fn Board.clearing(
 }
 
 // A move's new time ranks with the most important meeting that waits for it.
-fn Board.is_moving_for_no_less_than(self, other: Meeting, meeting: Meeting) -> Bool {
-  @meetings.any(waiting => {
-    waiting.request.priority >= meeting.request.priority and waiting.needs_the_slot_of(other)
-  })
+fn Board.weight_of_holds(self, other: Meeting, edit effort: Effort) -> Int {
+  claim other.request.priority <= result and every waiting in @meetings {
+    if waiting.needs_the_slot_of(other) { waiting.request.priority <= result }
+  }
+
+  var weight = other.request.priority
+  if other.booking is none { return weight }
+  effort.spend(:glance, @meetings.size)
+  for waiting in @meetings {
+    if waiting.request.priority > weight and waiting.needs_the_slot_of(other) {
+      weight = waiting.request.priority
+    }
+  }
+
+  weight
 }
 
 type Attempt = ready(Plan) | stuck(read Meeting)

@@ -3,7 +3,7 @@
 part making_room, dead_ends, rhythm, settling, search_rules, proofs/search_lemmas
 
 import ./calendar { Calendar, is_unprotected }
-import ./casting { Casting, Clearing, Pick, Rank, top_priority }
+import ./casting { Casting, Clearing, Pick, Rank, Weight, no_hold, top_priority }
 import ./effort { Budget, Effort }
 import ./hold { Hold }
 import ./meeting { Meeting }

@@ -42,7 +42,8 @@ fn Board.settle(
   best?.plan
 }
 
-// Gives each seat to whoever adds the fewest moves, and moves no meeting whose id is pinned.
+// Gives each seat to whoever adds the fewest moves, and then takes the least important hold. It
+// moves no meeting whose id is pinned.
 fn Lineup.quick_picks(self, pinned: Set<Text>) -> List<Size>? {
   var picks = List<Size>(), moved = Set<Text>()
   for clearings in @seats {
@@ -50,6 +51,7 @@ fn Lineup.quick_picks(self, pinned: Set<Text>) -> List<Size>? {
       (
         clearing.in_the_way.any(other => pinned.has(other.request.id)),
         clearing.in_the_way.count(other => not moved.has(other.request.id)),
+        clearing.top_taken,
       )
     })
 
