@@ -4,7 +4,7 @@ import random
 import /negotiator { Availability, Event, Existing, Negotiator, PriorityChange, Reply, Withdrawal }
 import ./policy { Policy }
 import ./request { Request, Seat }
-import ./service { Ending, Service }
+import ./service { Ending, Service, WaitEnding }
 import ./span { Span }
 import ./times { at, hours }
 
@@ -241,4 +241,14 @@ test "on quiet days with withdrawals, some who ignored a move are forgiven" {
 test "the rules hold on days with zero notice" (seed: Int, day: Day, has_withdrawals: Bool) {
   set_time_limit(120s)
   _ = run_day(seed, day, has_withdrawals, notice: 0s)
+}
+
+test "on quiet days, waits that outlast a hold end in every way" {
+  set_time_limit(120s)
+  var endings = List<WaitEnding>()
+  for seed in 0..60 {
+    endings += run_day(seed, :quiet, has_withdrawals: seed % 2 == 0, notice: 5m).wait_endings
+  }
+
+  for ending in WaitEnding.all { expect endings.count(each => each == ending) >= 10 }
 }

@@ -17,6 +17,8 @@ pub data Entry {
   // When the invitation or the latest reminder went out.
   last_asked: Moment? = none,
   reminders: Int = 0,
+  // The call in which the wait for an answer began.
+  first_call: Int = 0,
 }
 
 pub data Service {
@@ -29,6 +31,12 @@ pub data Service {
   // The time of each meeting that's booked, even if everyone has left it.
   slots: Map<Text, Span> = Map(),
   entries: List<Entry> = [],
+  calls: Int = 0,
+  // The latest call in which each person answered, by meeting and person.
+  answers: Map<(Text, Text), Int> = Map(),
+  // The waits that went on when a hold began, by meeting and person.
+  waits: Map<(Text, Text), Entry> = Map(),
+  wait_endings: List<WaitEnding> = [],
   // The entries that were declined, ignored or withdrawn from.
   refused: List<Entry> = [],
   // An entry for the meeting's whole window, for each who has ignored a request to move it.
@@ -45,16 +53,25 @@ pub data Service {
 // How a meeting stopped being short.
 pub type Ending = stand_ins | open_time | made_room | slot_began
 
+// How a wait that went on came to an end.
+pub type WaitEnding = answered | uninvited | ignored | ignored_move
+
+fn Entry.key(self) -> (Text, Text) { (@meeting, @person) }
+
 fn overlap(a: Span, b: Span) -> Bool { a.start < b.end and b.start < a.end }
 
 fn clash(a: Entry, b: Entry) -> Bool { a.person == b.person and overlap(a.time, b.time) }
 
 // Takes in an event that the library accepted, and carries out its outcome.
 pub fn Service.follow(edit self, event: Event, whole: Outcome) {
+  @calls += 1
+  @hear_answer(event)
+  @carry_waits()
+  was_a_move = event is :withdraw(left) and @is_move(left.meeting)
   @record(event)
   outcome = @leave_slots(event, whole)
   short = @short_meetings()
-  dropped = @drop_outs(event)
+  dropped = @drop_outs(event, was_a_move)
   if event is :withdraw(withdrawal) and short.has(withdrawal.meeting) {
     @forgiven += @left_alone.count(entry => entry.meeting == withdrawal.meeting)
     @left_alone.retain(entry => entry.meeting != withdrawal.meeting)
@@ -74,6 +91,7 @@ pub fn Service.follow(edit self, event: Event, whole: Outcome) {
   // Whoever drops out is released at once, and no reminder or lapse is left for a later call.
   expect not @entries.any(entry => dropped.any(gone => is_same(entry, gone)))
   expect not @entries.any(entry => @is_overdue(entry))
+  @tend_waits()
   for was in before {
     if not was.is_firm and not @entries.any(entry => is_same(entry, was)) {
       expect @may_release(was, dropped, before, outcome)
@@ -128,6 +146,55 @@ pub fn Service.follow(edit self, event: Event, whole: Outcome) {
     @check_turn(request, before, outcome)
     @check_right_of_way(request)
   }
+}
+
+// Any answer ends a wait that went on, and the person's other invitations then wait afresh.
+fn Service.hear_answer(edit self, event: Event) {
+  :reply(reply) = event else return
+  answered = copy @entries.first_where(
+    each => each.hold == reply.hold and each.person == reply.person
+  ) else return
+  if answered.is_accepted and reply.answer == :accept { return }
+  @answers[answered.key()] = @calls
+  if @waits.swap_remove(answered.key()) is none { return }
+  @wait_endings.push(:answered)
+  for edit entry in @entries {
+    if entry.key() == answered.key() and not entry.is_firm {
+      entry = Entry { ..entry, last_asked: @now, reminders: 0, first_call: @calls }
+    }
+  }
+}
+
+// When a hold begins, the oldest wait of each who is silent goes on, and covers their invitations.
+fn Service.carry_waits(edit self) {
+  for begun in @entries.filter(entry => not entry.is_firm and entry.time.start <= @now) {
+    own = @invitations(begun.key())
+    if own.any(entry => entry.is_accepted) { continue }
+    if @answers.get(begun.key()) is some(call) and call > begun.first_call { continue }
+    _ = @waits.get_or_insert(begun.key(), own.sorted_by(entry => entry.first_call)[0])
+  }
+
+  for edit entry in @entries {
+    if not entry.is_firm and @waits.get(entry.key()) is some(wait) {
+      entry = Entry { ..entry, last_asked: wait.last_asked, reminders: wait.reminders }
+    }
+  }
+}
+
+// A reminder that was due has gone out by now, or else an invitation has served as one.
+fn Service.tend_waits(edit self) {
+  for key, wait in copy @waits {
+    if @invitations(key).is_empty() {
+      @waits.swap_remove(key)
+      @wait_endings.push(:uninvited)
+    } else if @is_overdue(wait) {
+      @waits[key] = Entry { ..wait, last_asked: @now, reminders: wait.reminders + 1 }
+    }
+  }
+}
+
+fn Service.invitations(self, key: (Text, Text)) -> List<Entry> {
+  @entries.filter(entry => not entry.is_firm and entry.key() == key)
 }
 
 fn Service.record(edit self, event: Event) {
@@ -212,7 +279,8 @@ fn entry_for(instruction: Instruction) -> Entry {
 }
 
 // Returns the held entries that can't stand, and remembers those that fall for silence alone.
-fn Service.drop_outs(edit self, event: Event) -> List<Entry> {
+// `was_a_move` is about a meeting that someone withdraws from, before they did.
+fn Service.drop_outs(edit self, event: Event, was_a_move: Bool) -> List<Entry> {
   var dropped = List<Entry>()
   standing = Service {
     ..self,
@@ -228,14 +296,8 @@ fn Service.drop_outs(edit self, event: Event) -> List<Entry> {
       @lapses += 1
 
       // Someone who ignores a request to move isn't asked again, for any time.
-      is_move = if @is_short(entry.meeting) {
-        not standing.waiting_for(entry.meeting).is_empty()
-      } else {
-        @is_booked(entry.meeting)
-      }
-
       @refused.push(entry)
-      if is_move {
+      if standing.is_move(entry.meeting) {
         @left_alone.push(Entry { ..entry, time: @requests[entry.meeting].window })
       }
     }
@@ -248,7 +310,28 @@ fn Service.drop_outs(edit self, event: Event) -> List<Entry> {
     }
   }
 
+  for key, wait in copy @waits {
+    id = wait.meeting
+    if not @requests.has(id) or not @is_overdue(wait) or wait.reminders < @policy.max_reminders {
+      continue
+    }
+
+    @waits.swap_remove(key)
+    if standing.is_move(id) or (was_a_move and event is :withdraw(left) and left.meeting == id) {
+      @left_alone.push(Entry { ..wait, time: @requests[id].window })
+      @wait_endings.push(:ignored_move)
+    } else {
+      end = @now + (@policy.max_reminders + 1) * @policy.patience
+      @refused.push(Entry { ..wait, time: Span { start: @now, end } })
+      @wait_endings.push(:ignored)
+    }
+  }
+
   dropped
+}
+
+fn Service.is_move(self, id: Str) -> Bool {
+  if @is_short(id) { not @waiting_for(id).is_empty() } else { @is_booked(id) }
 }
 
 fn Service.is_void(self, entry: Entry, event: Event) -> Bool {

@@ -3,7 +3,7 @@
 import /negotiator { Availability, Event, Negotiator }
 import ./hold { Instruction }
 import ./policy { Policy }
-import ./samples { booked, leaves, no, wants, yes }
+import ./samples { booked, free, leaves, no, wants, yes }
 import ./times { at, hours }
 
 // The hour at which each day starts. Monday's is 0.
@@ -161,4 +161,28 @@ test "another meeting is asked once a move has been ignored, though each new tim
   ]
   expect office.reminded == ["Tue 9:15", "Wed 9:15"]
   expect office.invitations.last_where(each => each.meeting == "crisis")?.displaces == ["chat"]
+}
+
+type Few = Int where 0 <= it <= 3
+
+test "under any policy, someone who is silent is replaced after just one whole wait" (
+  more_holds: Few,
+  notice: Few,
+  more_patience: Few,
+  max_reminders: Few,
+) {
+  patience = (5 + more_patience) * 25m
+  policy = Policy { max_holds: 1 + more_holds, notice: notice * 20m, patience, max_reminders }
+  always = hours(0, fri)
+  var office = Office([free("ann", always), free("dee", always), review("ann/dee")], policy)
+  end = at(9) + (max_reminders + 1) * patience
+  _ = office.waits_until(end - 5m)
+  expect office.invitations.all(each => each.person == "ann")
+
+  to_ann = replace(edit office.invitations, [])
+  _ = office.waits_until(end)
+  expect office.invitations.map(each => each.person) == List.filled(policy.max_holds, "dee")
+  for each in to_ann {
+    expect office.hears(yes(each.hold, "ann")) fails :not_invited
+  }
 }
