@@ -20,6 +20,7 @@ None.
 14. From the call that changes its priority on, a meeting picks its times by its latest priority. The rules above go by that too.
 15. A change of priority never makes anyone count as having accepted, and never forgets who declined or withdrew.
 16. Nobody is invited to a time that has begun.
+17. Holds that begin one after another never restart the wait of someone who stays silent.
 
 ## Other rules
 **Choosing times**
@@ -39,6 +40,13 @@ None.
 - A person can decline after accepting, until the meeting is confirmed. A repeated acceptance does nothing.
 - A confirmed meeting stays if someone declines it or protects its time, and the decline is refused with an error. Only `Withdraw` takes them out of it.
 - Only someone who was invited to a hold can answer it, and everyone who is on it has to accept. The first hold to be agreed wins, even if it has more delegates than another.
+
+**Silence while holds begin**
+- Each invitation has its own wait, until a hold begins. Then take anyone on it who has accepted none of that meeting's present holds, and has answered none since their wait on it began. Their oldest wait for the meeting goes on, even if that call's event takes them off the hold.
+- It covers all their invitations to that meeting, including later ones, until a call leaves them with none.
+- An invitation that's sent as a reminder falls due serves as its own reminder.
+- Any answer ends it, and their unanswered invitations wait afresh from then. A withdrawal, a repeated acceptance and a reply that's refused aren't answers.
+- If it runs out, even in the call in which the hold begins, they've ignored the invitations that they still have, and all time from that call until a whole wait later. That's the patience, times one more than the reminders. For a move, they've ignored the request to move instead.
 
 **Making room**
 - An open time beats making room, even if it needs a delegate.

@@ -1,7 +1,7 @@
 // Pursues a meeting time across busy calendars. The service reports each event with the time, and
 // carries out the instructions that come back. Nothing here reads a clock or sends anything.
 
-part core/events, core/pursuit, core/moves, core/rules
+part core/events, core/pursuit, core/moves, core/waits, core/rules
 part proofs/steps, proofs/lemmas, proofs/rounds, proofs/at_rest, proofs/calls
 
 // A panic would cost the service every negotiation that's under way.
@@ -317,11 +317,12 @@ export fn Negotiator.report(edit self, now: Moment, event: Event) -> Outcome fai
   // What's protected is what the service last reported.
   claim if succeeds { records_protected(@calendars, old @calendars, event) }
 
+  silences = @silences(event, now)
   var instructions = @apply(event, now)
   spec applied = @meetings
   instructions += @give_up_begun_slots(now)
   spec started = @meetings
-  instructions += @advance(event, now)
+  instructions += @advance(event, silences, now)
   prove every at, meeting in @meetings { has_true_acceptances(meeting, old @meetings, event) } by {
     acceptances_stay_true(started[at], applied[at], old @meetings, event)
     acceptances_stay_true(meeting, started[at], old @meetings, event)

@@ -53,7 +53,7 @@ fn Negotiator.apply(edit self, event: Event, now: Moment) -> List<Instruction> f
     :availability(availability) => @set_availability(availability)
     :request(request) => @add_request(request)
     :existing(existing) => @add_existing(existing)
-    :reply(reply) => @record_reply(reply)
+    :reply(reply) => @record_reply(reply, now)
     :withdraw(withdrawal) => @withdraw(withdrawal, now)
     :reprioritize(change) => @reprioritize(change)
     :abandon(id) => @abandon(id)
@@ -132,7 +132,8 @@ fn Negotiator.check_new(self, request: Request) fails Problem {
   if @find_meeting(request.id) is not none { fail :duplicate_meeting }
 }
 
-fn Negotiator.record_reply(edit self, reply: Reply) -> List<Instruction> fails Problem {
+fn Negotiator.record_reply(edit self, reply: Reply, now: Moment) -> List<Instruction>
+    fails Problem {
   claim if is_awaited(reply, old @meetings) {
     succeeds
   } else if not is_about_a_booking(reply, old @meetings) {
@@ -165,6 +166,9 @@ fn Negotiator.record_reply(edit self, reply: Reply) -> List<Instruction> fails P
     if reply.answer == :accept { return [] }
     fail :already_confirmed
   }
+
+  is_repeated = reply.answer == :accept and @meetings[at].holds[place].is_accepted_by(reply.person)
+  if not is_repeated { @meetings[at].hear_from(reply.person, now) }
 
   var releases = List<Instruction>()
   match reply.answer {

@@ -5,6 +5,15 @@ import ./policy { Policy }
 import ./request { Seat }
 import ./span { Span }
 
+// What becomes of the wait for a guest's answer when their hold begins.
+pub type Wait =
+  // Their oldest wait for the meeting will go on, unless they've accepted another of its holds.
+  | unbroken
+  // It will end, as they've answered another of the meeting's holds since it began.
+  | broken
+  // It has already outlasted a hold, and covers all their invitations to the meeting.
+  | going_on
+
 pub data Guest {
   person: Text,
   last_asked: Moment,
@@ -12,6 +21,7 @@ pub data Guest {
   has_accepted: Bool = false,
   // For a stand-in who joined a booking later, the number of the hold that they accepted.
   joined_under: Int? = none,
+  wait: Wait = :unbroken,
 }
 
 // The number of an existing meeting's slot, which the library never offered.
@@ -45,12 +55,46 @@ fn Guest.is_late(self, policy: Policy, now: Moment) -> Bool {
   not @has_accepted and now - @last_asked >= policy.patience
 }
 
-pub fn Guest.needs_reminder(self, policy: Policy, now: Moment) -> Bool {
+fn Guest.needs_reminder(self, policy: Policy, now: Moment) -> Bool {
   @is_late(policy, now) and @reminders < policy.max_reminders
 }
 
 pub fn Guest.has_lapsed(self, policy: Policy, now: Moment) -> Bool {
   @is_late(policy, now) and @reminders >= policy.max_reminders
+}
+
+// `waits` are those that go on. An invitation that's sent as a reminder falls due serves as one.
+pub fn Guest.is_to_be_reminded(self, policy: Policy, waits: [Guest], now: Moment) -> Bool {
+  wait = waits.first_where(each => each.person == @person) else return @needs_reminder(policy, now)
+  wait.needs_reminder(policy, now) and @last_asked != now
+}
+
+pub fn Guest.count_reminder(edit self, policy: Policy, waits: [Guest], now: Moment) {
+  if waits.first_where(each => each.person == @person) is some(wait) {
+    @last_asked = wait.last_asked
+    @reminders = wait.reminders
+    @wait = :going_on
+  }
+
+  if @needs_reminder(policy, now) {
+    @reminders += 1
+    @last_asked = now
+  }
+}
+
+// They've answered one of the meeting's holds.
+pub fn Guest.break_silence(edit self, now: Moment) {
+  if @wait == :going_on {
+    @last_asked = now
+    @reminders = 0
+    @wait = :unbroken
+  } else {
+    @wait = :broken
+  }
+}
+
+pub fn Hold.is_accepted_by(self, person: Str) -> Bool {
+  @guests.any(guest => guest.person == person and guest.has_accepted)
 }
 
 pub fn Hold.has_guest(self, person: Str) -> Bool {

@@ -67,7 +67,9 @@ pub type Meeting {
   }
 
   claim every method except [withdraw] { @remembers(old self) }
-  claim every method except [rule_out, withdraw, dismiss_silent] { @refusals == old @refusals }
+  claim every method except [rule_out, withdraw, dismiss_silent, dismiss_for_ignoring] {
+    @refusals == old @refusals
+  }
 
   claim every method except [place_hold] {
     every hold in @holds { (old self).offers(hold.number, hold.time) }
@@ -508,8 +510,50 @@ pub fn Meeting.invite(edit self, place: Int, people: [Text], now: Moment) -> Lis
   invitations
 }
 
-// Each reminder starts a new wait, so after a long gap between calls nobody gets several at once.
-pub fn Meeting.remind(edit self, policy: Policy, now: Moment) -> List<Instruction> {
+// Returns the invitation with the oldest wait, for each person whose wait outlasts a hold.
+pub fn Meeting.waits_that_go_on(self, now: Moment) -> List<Guest> {
+  var waits = List<Guest>()
+  for hold in @holds {
+    for guest in hold.guests {
+      goes_on = match guest.wait {
+        :unbroken =>
+          hold.time.start <= now and not @holds.any(each => each.is_accepted_by(guest.person))
+        :broken => false
+        :going_on => true
+      }
+
+      if goes_on and not waits.any(wait => wait.person == guest.person) {
+        waits.push(@oldest_wait(guest))
+      }
+    }
+  }
+
+  waits
+}
+
+// An older wait has had more reminders, or else had its last one sooner.
+fn Meeting.oldest_wait(self, take oldest: Guest) -> Guest {
+  for hold in @holds {
+    guest = hold.guests.first_where(each => each.person == oldest.person) else continue
+    if (-guest.reminders, guest.last_asked) < (-oldest.reminders, oldest.last_asked) {
+      oldest = guest
+    }
+  }
+
+  oldest
+}
+
+pub fn Meeting.hear_from(edit self, person: Str, now: Moment) {
+  for edit hold in @holds {
+    for edit guest in hold.guests {
+      if guest.person == person { guest.break_silence(now) }
+    }
+  }
+}
+
+// Patience counts from each reminder, so after a long gap between calls nobody gets several at
+// once. Each of `waits` covers all of its person's invitations.
+pub fn Meeting.remind(edit self, policy: Policy, waits: [Guest], now: Moment) -> List<Instruction> {
   claim @holds.size == old @holds.size
     and (old self).holds_no_more_than(self)
     and @refusals == old @refusals
@@ -522,17 +566,14 @@ pub fn Meeting.remind(edit self, policy: Policy, now: Moment) -> List<Instructio
   var reminders = List<Instruction>()
   for hold in @holds {
     for guest in hold.guests {
-      if guest.needs_reminder(policy, now) { reminders.push(@tell(:remind, hold, guest.person)) }
+      if guest.is_to_be_reminded(policy, waits, now) {
+        reminders.push(@tell(:remind, hold, guest.person))
+      }
     }
   }
 
   for edit hold in @holds {
-    for edit guest in hold.guests {
-      if guest.needs_reminder(policy, now) {
-        guest.reminders += 1
-        guest.last_asked = now
-      }
-    }
+    for edit guest in hold.guests { guest.count_reminder(policy, waits, now) }
   }
 
   reminders
@@ -710,6 +751,18 @@ pub fn Meeting.dismiss_silent(
       releases.push(release)
     }
   }
+
+  releases
+}
+
+// Takes a person off every hold, and treats them as having declined those times.
+pub fn Meeting.dismiss_for_ignoring(edit self, person: Str) -> List<Instruction> {
+  claim every hold in @holds { not hold.has_guest(person) }
+  claim only_releases(result)
+  claim @follows(old self, result)
+
+  releases = @dismiss_where_busy(person, _ => true)
+  for release in releases { @rule_out(person, release.time) }
 
   releases
 }

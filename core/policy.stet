@@ -20,4 +20,7 @@ pub fn Policy.is_valid(self) -> Bool {
 // The earliest start that may be offered. Even with no notice, a time mustn't have begun.
 pub fn Policy.soonest(self, now: Moment) -> Moment { now + max(@notice, 1us) }
 
+// How long it takes for silence to run out, if every reminder goes out when it's due.
+pub fn Policy.whole_wait(self) -> Duration { @patience * @max_reminders + @patience }
+
 pub type ValidPolicy = Policy where it.is_valid()

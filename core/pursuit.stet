@@ -17,7 +17,12 @@ fn Negotiator.give_up_begun_slots(edit self, now: Moment) -> List<Instruction> {
 }
 
 // Whatever frees time comes before whatever takes it.
-fn Negotiator.advance(edit self, event: Event, now: Moment) -> List<Instruction> {
+fn Negotiator.advance(
+  edit self,
+  event: Event,
+  silences: Silences,
+  now: Moment,
+) -> List<Instruction> {
   claim @is_at_rest(now)
   claim spares_protected(result, @calendars)
   claim follows(@meetings, old @meetings, result)
@@ -25,21 +30,26 @@ fn Negotiator.advance(edit self, event: Event, now: Moment) -> List<Instruction>
   claim are_booked(result, @meetings, old @holds_placed)
   claim are_fairly_booked(@meetings, old @meetings, result)
 
-  var instructions = @drop_what_is_late(event, now)
+  var instructions = @drop_what_is_late(event, silences, now)
   order = @most_important_first()
   @update_all_displaced()
   spec timely = @meetings
   confirmations = @confirm_all(order)
   spec confirmed = @meetings
   instructions += confirmations
-  instructions += @negotiate(order, now)
+  instructions += @negotiate(order, silences, now)
   proof warrants_are_no_newer(confirmations, timely, old @meetings)
   proof bookings_stand(confirmations, @meetings, confirmed, old @holds_placed)
   proof bookings_stay_fair(@meetings, confirmed, timely, old @meetings, confirmations, instructions)
   instructions
 }
 
-fn Negotiator.drop_what_is_late(edit self, event: Event, now: Moment) -> List<Instruction> {
+fn Negotiator.drop_what_is_late(
+  edit self,
+  event: Event,
+  silences: Silences,
+  now: Moment,
+) -> List<Instruction> {
   claim @has_negotiated(old self, result) and have_no_new_guest(@meetings, old @meetings)
 
   // This comes first, since the hold that waits for a move may lapse in the same call. Silence
@@ -49,6 +59,10 @@ fn Negotiator.drop_what_is_late(edit self, event: Event, now: Moment) -> List<In
   var releases = List<Instruction>()
   for at, edit meeting in @meetings {
     releases += meeting.release_begun_holds(now)
+    if silences.get(meeting.request.id) is some(silence) {
+      releases += silence.give_up(edit meeting, event, @policy, now, making_way[at])
+    }
+
     releases += meeting.dismiss_silent(@policy, now, making_way[at])
   }
 
@@ -85,7 +99,12 @@ fn Negotiator.confirm_all(edit self, order: [Size]) -> List<Instruction> {
 }
 
 // Fills empty seats, places new holds, and chases answers.
-fn Negotiator.negotiate(edit self, order: [Size], now: Moment) -> List<Instruction> {
+fn Negotiator.negotiate(
+  edit self,
+  order: [Size],
+  silences: Silences,
+  now: Moment,
+) -> List<Instruction> {
   proved require is_by_priority(order, @meetings)
   claim @has_negotiated(old self, result) and @is_at_rest(now)
 
@@ -93,15 +112,19 @@ fn Negotiator.negotiate(edit self, order: [Size], now: Moment) -> List<Instructi
   @update_all_displaced()
   for at in order { instructions += @mend_holds(at, now) }
   instructions += @pursue_all(order, now)
-  instructions + @remind_all(now)
+  instructions + @remind_all(silences, now)
 }
 
-fn Negotiator.remind_all(edit self, now: Moment) -> List<Instruction> {
+fn Negotiator.remind_all(edit self, silences: Silences, now: Moment) -> List<Instruction> {
   proved require @is_at_rest(now)
   claim @has_negotiated(old self, result) and @is_at_rest(now)
 
   var reminders = List<Instruction>()
-  for edit meeting in @meetings { reminders += meeting.remind(@policy, now) }
+  for edit meeting in @meetings {
+    waits =
+      silences.get(meeting.request.id)?.waits.filter(wait => not wait.has_lapsed(@policy, now))
+    reminders += meeting.remind(@policy, waits else [], now)
+  }
 
   proof less_keeps_holds_apart(@meetings, old @meetings)
   proof reminding_changes_nothing(self, old self, now)

@@ -96,6 +96,26 @@ fn some_hectic_event(edit rng: random.Rng, service: Service, turn: Int) -> Event
   }
 }
 
+// Windows start at once, and some requests can only have a booked meeting's slot.
+fn some_sleepy_event(edit rng: random.Rng, service: Service, turn: Int) -> Event {
+  start = service.now.round_down(30m)
+  window = Span { start, end: start + 8h }
+  match rng.below(20) {
+    0 => :request(some_request(edit rng, "new {turn}", rng.below(3), window))
+    1 => {
+      request = some_request(edit rng, "old {turn}", 0, window)
+      :existing(Existing { request, start: start + 6h })
+    }
+    2 if rng.choice(service.entries.filter(entry => entry.is_firm)) is some(slot) => {
+      first = slot.time.start.round_down(30m)
+      request = some_request(edit rng, "new {turn}", 5, Span { start: first, end: first + 80m })
+      :request(Request { ..request, required: [Seat { person: slot.person }] })
+    }
+    3..=9 => some_event(edit rng, service, turn, [])
+    else => :tick
+  }
+}
+
 // Books a meeting that has many delegates, or has someone leave one. Those who are only invited may
 // try to leave too.
 fn some_fickle_event(edit rng: random.Rng, service: Service, turn: Int) -> Event {
@@ -119,8 +139,9 @@ fn some_priority_change(edit rng: random.Rng, service: Service) -> Event {
   :reprioritize(PriorityChange { meeting: ids[rng.below(ids.size)], priority: rng.below(7) - 1 })
 }
 
-// Nobody lapses on a lenient day or a hectic one, and on a quiet one some people are away.
-type Day = lenient | strict | quiet | hectic
+// Nobody lapses on a lenient day or a hectic one, and on a quiet one some people are away. On
+// a sleepy one, holds often begin before anyone answers.
+type Day = lenient | strict | quiet | hectic | sleepy
 
 // Returns the service as it is at the end of the day.
 fn run_day(
@@ -132,7 +153,7 @@ fn run_day(
 ) -> Service {
   var rng = random.new(seed)
   max_reminders = if day is :lenient | :hectic { Int.max_value() } else { rng.below(3) }
-  patience = if day == :quiet { (10 + rng.below(60)) * 1m } else { 30m }
+  patience = if day is :quiet | :sleepy { (10 + rng.below(60)) * 1m } else { 30m }
   policy = Policy { max_holds: 1 + rng.below(3), notice, patience, max_reminders }
   var negotiator = Negotiator.new(policy), service = Service { policy, now: at(0) }
   away = people[..if day == :quiet { 1 + rng.below(3) } else { 0 }]
@@ -143,6 +164,8 @@ fn run_day(
       some_fickle_event(edit rng, service, turn)
     } else if has_new_priorities and rng.below(5) == 0 {
       some_priority_change(edit rng, service)
+    } else if day == :sleepy {
+      some_sleepy_event(edit rng, service, turn)
     } else if day == :hectic {
       some_hectic_event(edit rng, service, turn)
     } else {
@@ -243,11 +266,11 @@ test "the rules hold on days with zero notice" (seed: Int, day: Day, has_withdra
   _ = run_day(seed, day, has_withdrawals, notice: 0s)
 }
 
-test "on quiet days, waits that outlast a hold end in every way" {
+test "on sleepy days, waits that outlast a hold end in every way" {
   set_time_limit(120s)
   var endings = List<WaitEnding>()
-  for seed in 0..60 {
-    endings += run_day(seed, :quiet, has_withdrawals: seed % 2 == 0, notice: 5m).wait_endings
+  for seed in 0..120 {
+    endings += run_day(seed, :sleepy, has_withdrawals: seed % 2 == 0, notice: 5m).wait_endings
   }
 
   for ending in WaitEnding.all { expect endings.count(each => each == ending) >= 10 }

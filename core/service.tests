@@ -170,7 +170,12 @@ fn Service.carry_waits(edit self) {
   for begun in @entries.filter(entry => not entry.is_firm and entry.time.start <= @now) {
     own = @invitations(begun.key())
     if own.any(entry => entry.is_accepted) { continue }
-    if @answers.get(begun.key()) is some(call) and call > begun.first_call { continue }
+
+    // A wait that this call's answer starts afresh is newer than the hold's beginning.
+    if @answers.get(begun.key()) is some(call) and (call > begun.first_call or call == @calls) {
+      continue
+    }
+
     _ = @waits.get_or_insert(begun.key(), own.sorted_by(entry => entry.first_call)[0])
   }
 
@@ -415,7 +420,7 @@ fn Service.carry_out(edit self, instruction: Instruction, before: [Entry], outco
       expect instruction.displaces.has(other.meeting)
     }
 
-    @entries.push(Entry { ..named, last_asked: @now })
+    @entries.push(Entry { ..named, last_asked: @now, first_call: @calls })
     return
   }
 

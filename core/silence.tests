@@ -163,9 +163,68 @@ test "another meeting is asked once a move has been ignored, though each new tim
   expect office.invitations.last_where(each => each.meeting == "crisis")?.displaces == ["chat"]
 }
 
+test "a withdrawal forgives a move that was ignored in that way, with or without a tick between" {
+  var office = office_with_a_move("ann bob dee")
+  _ = office.waits_until(at(thu + 9) + 10m)
+  office.now += 5m
+  if each(false, true) { _ = office.hears(:tick) }
+  expect office.hears(leaves("bob", "sync")).any(line => line.starts_with("invite sync Thu 11:"))
+}
+
+test "no wait goes on for someone who has answered since it began, or accepted another hold" {
+  var office = Office([review("ann cyd")])
+  _ = office.hears_at(at(9) + 30m, each(no(3, "ann"), yes(3, "ann")))
+
+  // Cyd's wait goes on from 9:00. Ann's only does from her first invitation after that answer.
+  lines = office.waits_until(at(tue + 9))
+  expect lines.filter(line => line.starts_with("remind"))
+    == ["remind review Tue 10:00 cyd", "remind review Tue 11:00 cyd"]
+}
+
+test "the oldest wait goes on, even if a newer invitation is the one that begins" {
+  var office = Office([free("ann", hours(fri + 9, fri + 10)), review()], Policy { max_holds: 2 })
+  expect office.hears_at(at(12), works("ann")) == ["invite review Mon 13:00 ann"]
+  expect office.waits_until(at(tue + 9)).last() == "remind review Fri 9:00 ann"
+  expect office.waits_until(at(thu + 9)).last() == "invite review Mon 10:00 ann"
+}
+
+test "a wait ends once a call leaves its person with no invitation" {
+  var office = Office([review()])
+  expect office.waits_until(at(11), free("ann", hours(0, 0))) == three("release review", at(11))
+  _ = office.hears(works("ann"))
+  _ = office.waits_until(at(wed))
+  expect office.reminded == ["Tue 11:00"]
+}
+
+test "a wait goes on though each report of free time leaves out the holds that have begun" {
+  var office = Office([review("ann/dee", fri)])
+  for day in [tue, wed, thu] { _ = office.hears_at(at(day + 9), works("ann", at(day + 9))) }
+
+  expect office.invitations.last()?.person == "dee"
+}
+
+test "a stand-in's wait goes on when the slot begins" {
+  var office = Office([
+    free("ann", hours(0, 0)),
+    booked("board", "ann/dee", 14, hours(9, fri + 17)),
+    leaves("ann"),
+  ])
+  _ = office.waits_until(at(wed))
+  expect office.reminded == ["Tue 9:00"]
+}
+
+// The last version whose waits ended with their holds wrote this, just after Monday's request.
+const snapshot_with_no_answers: [u8] = embed "../golden/unanswered.snapshot"
+
+test "a wait that began in an earlier version goes on" {
+  var office = Office { desk: Negotiator.restore(snapshot_with_no_answers) }
+  expect office.waits_until(at(thu + 9)).last() == "invite review Thu 12:00 dee"
+  expect office.reminded == ["Tue 9:00", "Wed 9:00"]
+}
+
 type Few = Int where 0 <= it <= 3
 
-test "under any policy, someone who is silent is replaced after just one whole wait" (
+test "under any policy, silence runs out after just one whole wait" (
   more_holds: Few,
   notice: Few,
   more_patience: Few,
@@ -173,16 +232,17 @@ test "under any policy, someone who is silent is replaced after just one whole w
 ) {
   patience = (5 + more_patience) * 25m
   policy = Policy { max_holds: 1 + more_holds, notice: notice * 20m, patience, max_reminders }
-  always = hours(0, fri)
-  var office = Office([free("ann", always), free("dee", always), review("ann/dee")], policy)
-  end = at(9) + (max_reminders + 1) * patience
+  var office = Office([free("ann", hours(0, fri)), review()], policy)
+  whole_wait = (max_reminders + 1) * patience
+  end = at(9) + whole_wait
   _ = office.waits_until(end - 5m)
-  expect office.invitations.all(each => each.person == "ann")
 
-  to_ann = replace(edit office.invitations, [])
+  ignored = replace(edit office.invitations, [])
+  first = max(end + whole_wait, ignored[ignored.size - 1].time.end).round_up(30m)
   _ = office.waits_until(end)
-  expect office.invitations.map(each => each.person) == List.filled(policy.max_holds, "dee")
-  for each in to_ann {
+  expect office.invitations.map(each => each.time.start)
+    == List.filled_by(policy.max_holds, hour => first + hour * 1h)
+  for each in ignored {
     expect office.hears(yes(each.hold, "ann")) fails :not_invited
   }
 }
