@@ -100,12 +100,9 @@ func TestNoMixOfSeatsAndStepStallsAnybody(t *testing.T) {
 func TestACallWithManyRoundsStallsNobody(t *testing.T) {
 	const chats = 24
 	n, board := tightWeek(8).load(t)
-	promptly(t, n, Availability{Person: "bob", Free: []Span{hours(1, chats+1)}})
-	for priority := range chats {
-		promptly(t, n, ask(fmt.Sprint("chat ", priority), priority-chats, hours(priority, priority+2), bob))
-	}
+	urgent := lineUpChats(t, n, chats)
 	expectEqual(t, len(promptly(t, n, board)), 0)
-	expectEqual(t, len(promptly(t, n, ask("urgent", 0, hours(chats, chats+1), bob))), 2*chats)
+	expectEqual(t, len(promptly(t, n, urgent)), 2*chats)
 }
 
 // Someone leaves a week of meetings in a packed quarter. Nothing is open and nothing can move, so
