@@ -179,3 +179,40 @@ func TestBystandersAddLittleToAnUrgentRequest(t *testing.T) {
 	n, board := quarter.load(t)
 	expectNoStall(t, n, []Event{board}, lineUpChats(t, n, 24), 48)
 }
+
+// Every kind of call that takes many rounds, beside every kind of meeting that has to search.
+func TestBystandersOfAnyKindAddLittleToAnyCall(t *testing.T) {
+	const days = 12
+	stuck := team{30 * time.Minute, days, []Span{hours(days*24+9, days*24+10)}, 0}
+	roomy := team{30 * time.Minute, days, workdays(days, 2*days), 0}
+	for _, priority := range []int{5, 2} { // Bob's requests come after them, and then before.
+		var short, withBob []Event
+		for _, event := range stuck.requests(20, priority, 0, days) {
+			request := event.(Request)
+			short = append(short, Existing{request, at(20)}, Withdraw{request.ID, request.Required[0].Person})
+		}
+		for _, event := range stuck.requests(20, priority, 1, days) {
+			request := event.(Request)
+			request.Required[0].Delegates[0], request.Window = "bob", hours(5*24, 10*24)
+			withBob = append(withBob, request)
+		}
+		for kind, c := range map[string]struct {
+			team       team
+			bystanders []Event
+		}{
+			"stuck":                   {stuck, stuck.requests(20, priority, 2, days)},
+			"waiting":                 {roomy, roomy.requests(40, priority, 0, days)},
+			"short":                   {stuck, short},
+			"with Bob at other times": {stuck, withBob},
+		} {
+			t.Run(fmt.Sprint(kind, " at ", priority), func(t *testing.T) {
+				crowded := c.team.load(t)
+				chatty := clone(t, crowded)
+				crowdBob(t, crowded)
+				expectNoStall(t, crowded, c.bystanders, bobIsFree(workdays(10, 35)), 200) // Time opens.
+				expectNoStall(t, crowded, c.bystanders, bobIsFree(workdays(35, 40)), 80)  // Moves pick again.
+				expectNoStall(t, chatty, c.bystanders, lineUpChats(t, chatty, 24), 48)    // Holds are taken.
+			})
+		}
+	}
+}
