@@ -286,6 +286,21 @@ test "a move keeps its new time if another meeting is waiting for it too" {
     == "release review 9 cy; release board 9 ann bob; release sync 10 ann cy; invite board 10 ann bob"
 }
 
+test "a meeting takes its move's new time in the very call in which a lesser one stops waiting" {
+  var desk = office(1)
+  for event in [
+    free("bob", hours(9, 10)),
+    booked("sync", "ann cy", 9),
+    wants("board", "ann bob", priority: 3),
+    wants("review", "cy/zoe", hours(9, 10), 2),
+    free("bob", hours(9, 11)),
+  ] {
+    _ = desk.hears(event)
+  }
+
+  expect desk.hears(free("zoe", hours(9, 10))).ends_with("invite board 10 ann bob")
+}
+
 test "a move that loses its time doesn't take one that has opened for the more important meeting" {
   var desk = office(1)
   _ = desk.hears(free("ann", hours(9, 13), [hours(10, 12)]))

@@ -449,6 +449,21 @@ pub fn Meeting.needs_the_slot_of(self, other: Meeting) -> Bool {
   @is_pursued() and @holds.any(hold => other.is_in_the_way_of(hold))
 }
 
+// Whether the hold has one of this meeting's people, at some time in its window or its slot.
+pub fn Meeting.could_use(self, hold: Hold) -> Bool {
+  (@request.window.overlaps(hold.time)
+      or (@booking is some(slot) and slot.time.overlaps(hold.time)))
+    and @request.required.any(seat => hold.fills(seat))
+}
+
+// Whether a search for room might try moving the other meeting.
+pub fn Meeting.might_displace(self, other: Meeting) -> Bool {
+  @holds.is_empty()
+    and other.request.priority < @request.priority
+    and other.booking is some(slot)
+    and @could_use(slot)
+}
+
 // The hold is one of this meeting's, or its slot.
 pub fn Meeting.empty_seats(self, hold: Hold) -> List<Seat> {
   @request.required.filter(seat => not @is_filled(seat, hold))

@@ -218,10 +218,12 @@ fn Negotiator.give_up_stuck_moves(edit self, order: [Size], now: Moment) -> List
   claim not is_calmer(old @meetings, @meetings, order)
 
   var releases = @call_off_needless_moves()
+  stalled = @all_stalled()
   for turn, at in reverse order {
     invariant @has_negotiated(old self, releases) and are_moves_needed(@meetings)
 
-    if @lost_moves(at).any(moving => @board(now).best_move(@meetings[moving]) is none) {
+    if stalled.has(at)
+        and @lost_moves(at).any(moving => @board(now).best_move(@meetings[moving]) is none) {
       spec before = @meetings
       proof the_stalled_are_in_nobodys_way(@meetings, at)
       releases += @meetings[at].release_holds()
@@ -277,9 +279,27 @@ fn Negotiator.is_making_way(self, meeting: Meeting) -> Bool {
   @meetings.any(other => other.needs_the_slot_of(meeting))
 }
 
+// The positions of the meetings that have lost moves. Each round asks this, so it only looks for
+// those of a meeting that displaces one with no hold.
+fn Negotiator.all_stalled(self) -> Set<Size> {
+  var holding = Set<Str>(), stalled = Set<Size>()
+  for meeting in @meetings {
+    if not meeting.holds.is_empty() { holding.add(meeting.request.id) }
+  }
+
+  for at, meeting in @meetings {
+    if meeting.holds.any(hold => hold.displaces.any(id => not holding.has(id)))
+        and not @lost_moves(at).is_empty() {
+      stalled.add(at)
+    }
+  }
+
+  stalled
+}
+
 fn Negotiator.all_lost_moves(self) -> Set<Size> {
   var lost = Set<Size>()
-  for at in 0..@meetings.size { lost.extend(@lost_moves(at)) }
+  for at in @all_stalled() { lost.extend(@lost_moves(at)) }
 
   lost
 }
@@ -294,6 +314,7 @@ fn Negotiator.call_off_needless_moves(edit self) -> List<Instruction> {
 
   claim @has_negotiated(old self, result)
 
+  needless = @needless_moves()
   var releases = List<Instruction>()
   for at in 0..@meetings.size {
     invariant room_in(@meetings) == room_in(old @meetings)
@@ -310,11 +331,20 @@ fn Negotiator.call_off_needless_moves(edit self) -> List<Instruction> {
       }
     }
 
-    if @meetings[at].is_asked_to_move()
-        and not @meetings.any(other => other.needs_the_slot_of(@meetings[at])) {
-      releases += @meetings[at].release_holds()
-    }
+    if needless[at] { releases += @meetings[at].release_holds() }
   }
 
   releases
+}
+
+// For each meeting, whether it's asked to move though no other waits for its slot.
+fn Negotiator.needless_moves(self) -> List<Bool> {
+  var waiting = List<read Meeting>()
+  for other in @meetings {
+    if other.is_pursued() and not other.holds.is_empty() { waiting.push(other) }
+  }
+
+  @meetings.map(meeting => {
+    meeting.is_asked_to_move() and not waiting.any(other => other.needs_the_slot_of(meeting))
+  })
 }

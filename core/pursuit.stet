@@ -254,7 +254,7 @@ fn Negotiator.pursue_all(edit self, order: [Size], now: Moment) -> List<Instruct
   var instructions = @give_up_stuck_moves(order, now)
 
   // A search that runs out would hold up every round, so it's only repeated once the rest are done.
-  var exhausted = Set<Size>()
+  var exhausted = Set<Size>(), lull = @lull()
   loop {
     invariant is_by_priority(order, @meetings) and are_moves_needed(@meetings)
     invariant @has_negotiated(old self, instructions)
@@ -262,12 +262,13 @@ fn Negotiator.pursue_all(edit self, order: [Size], now: Moment) -> List<Instruct
 
     // A move that has lost its time picks again in the turn of the meeting that waits for it, so
     // the rounds go no further until it has.
-    stalled = order.find_where(at => not @lost_moves(at).is_empty())
+    all_stalled = @all_stalled()
+    stalled = order.find_where(at => all_stalled.has(at))
     count = if stalled is some(turn) { turn + 1 } else { order.size }
     placed = @holds_placed
     lost = @all_lost_moves()
     skips_nobody = exhausted.is_empty()
-    instructions += @pursue_until_release(count, order, now, edit exhausted)
+    instructions += @pursue_until_release(count, order, now, edit exhausted, edit lull)
     spec pursued = @meetings
     if @holds_placed != placed {
       has_bumped_a_move = not lost.has_all(@all_lost_moves())
@@ -291,8 +292,10 @@ fn Negotiator.pursue_until_release(
   order: [Size],
   now: Moment,
   edit exhausted: Set<Size>,
+  edit lull: Lull,
 ) -> List<Instruction> {
   proved require is_by_priority(order, @meetings) and count <= order.size
+  proved require lull.holds.size == @meetings.size
   claim @has_negotiated(old self, result)
   claim if @holds_placed == old @holds_placed {
     @meetings == old @meetings and @have_had_their_turn(order[..count], now)
@@ -300,16 +303,24 @@ fn Negotiator.pursue_until_release(
     is_calmer(@meetings, old @meetings, order)
   }
 
+  @wake(edit lull)
   var instructions = List<Instruction>()
   for turn, at in order[..count] {
     invariant is_by_priority(order, @meetings)
 
+    if not @meetings[at].is_pursued() or lull.resting.has(at) { continue }
     spec before = @meetings
+    placed = @holds_placed
     step = @pursue(at, now, edit exhausted)
     proof progress_lowers_unrest(@meetings, before, order, turn)
     has_released = step.any(instruction => instruction.action == :release)
     instructions += step
     if has_released { break }
+    if @holds_placed != placed {
+      @wake(edit lull)
+    } else if not exhausted.has(at) {
+      lull.resting.add(at)
+    }
   }
 
   instructions
@@ -321,7 +332,7 @@ fn Negotiator.pursue(
   now: Moment,
   edit exhausted: Set<Size>,
 ) -> List<Instruction> {
-  proved require at < @meetings.size
+  proved require at < @meetings.size, @meetings[at].is_pursued()
   claim @has_negotiated(old self, result)
   claim if @holds_placed == old @holds_placed {
     result.is_empty() and @meetings == old @meetings and @misses_no_time(@meetings[at], now)
@@ -330,7 +341,6 @@ fn Negotiator.pursue(
       or (have_same_wants(@meetings, old @meetings) and room_in(@meetings) < room_in(old @meetings))
   }
 
-  if not @meetings[at].is_pursued() { return [] }
   if @meetings[at].is_displacing() { return @stop_displacing(at, now) }
 
   var instructions = @take_open_times(at, now)

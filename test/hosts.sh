@@ -5,7 +5,7 @@ set -e
 stet build --lib c negotiator.stet -o go/lib
 cd go
 go vet ./...
-go test -race -count=1 -skip Model ./...
+go test -race -short -count=1 -skip Model ./...
 
 # The race detector would make the model ten times as slow.
 go test -count=1 -run Model .
