@@ -7,13 +7,15 @@ import (
 	"time"
 )
 
-// workdays is 09:00 to 17:00 on each day from first up to end.
-func workdays(first, end int) (free []Span) {
+// daily is the same hours on each day from first up to end.
+func daily(first, end, from, to int) (spans []Span) {
 	for day := first; day < end; day++ {
-		free = append(free, hours(day*24+9, day*24+17))
+		spans = append(spans, hours(day*24+from, day*24+to))
 	}
-	return free
+	return spans
 }
+
+func workdays(first, end int) []Span { return daily(first, end, 9, 17) }
 
 func clone(t *testing.T, n *Negotiator) *Negotiator {
 	snapshot, err := n.Snapshot()

@@ -17,6 +17,7 @@ type solid struct {
 	open               Span                   // What everyone has open, after those days.
 	windowEnd          func(r *rand.Rand) int // Draws the hour at which a booking's window ends.
 	shortBy            time.Duration          // How much less than an hour the first booking lasts.
+	later, protected   []Span                 // More time that everyone has free, and what they protect.
 }
 
 // load reports the bookings and the calendars, and returns the board's request.
@@ -29,7 +30,7 @@ func (s solid) load(t *testing.T) (*Negotiator, Request) {
 	name := func(number int) string { return fmt.Sprint("person ", number, "@example.com") }
 
 	random := rand.New(rand.NewSource(s.seed))
-	free := []Span{s.open}
+	free := append([]Span{s.open}, s.later...)
 	for day := range s.days {
 		free = append(free, hours(day*24+9, day*24+17))
 		for hour := day*24 + 9; hour < day*24+17; hour++ {
@@ -54,7 +55,7 @@ func (s solid) load(t *testing.T) (*Negotiator, Request) {
 	for first := 0; first < 3*s.seats; first += 3 {
 		board.Required = append(board.Required, Seat{name(first), []string{name(first + 1), name(first + 2)}})
 		for number := first; number < first+3; number++ {
-			promptly(t, n, Availability{Person: name(number), Free: free})
+			promptly(t, n, Availability{Person: name(number), Free: free, Protected: s.protected})
 		}
 	}
 	return n, board
