@@ -9,7 +9,7 @@ import ./meeting { Meeting }
 import ./policy { Policy }
 import ./request { Request, Seat }
 import ./search { Board, Move, Plan, Proposal }
-import ./span { Span }
+import ./span { Span, without }
 import ./times { at, hours }
 
 fn overlap(a: Span, b: Span) -> Bool { a.start < b.end and b.start < a.end }
@@ -542,4 +542,42 @@ test "wherever a search stops its plan works, and it's the best unless the budge
   }
 
   expect finished >= 50 and cut_short >= 50
+}
+
+// Adds free and protected time outside the window and slot of each meeting that names its person.
+fn Morning.add_useless_time(edit self, seed: Int) {
+  var rng = random.new(seed)
+  @calendars["stranger"] = Calendar.new([], [])
+  for person, edit calendar in @calendars {
+    var useful = List<Span>()
+    for meeting in @meetings {
+      if not meeting.request.required.any(seat => seat.admits(person)) { continue }
+      useful.push(meeting.request.window)
+      if meeting.booking is some(slot) { useful.push(slot.time) }
+    }
+
+    more = List.filled_by(40, _ => {
+      start = at(-4) + rng.below(24 * 60) * 1m
+      without([Span { start, end: start + rng.below(90) * 1m }], useful)
+    })
+
+    calendar =
+      Calendar.new(calendar.free + more[..20].join([]), calendar.protected + more[20..].join([]))
+  }
+}
+
+// Any work that it did cost could make a larger search reach its limit.
+test "calendar time that no meeting could use changes no plan, and costs no work" (
+  seed: Int,
+  scale: Scale,
+) {
+  var morning = Morning(seed, scale)
+  if seed % 2 == 0 { morning.start_moves(seed) } else { morning.start_rescues(seed) }
+  var longer = copy morning
+  longer.add_useless_time(seed)
+
+  var budget = Budget {}, longer_budget = Budget {}
+  expect longer.board().best_plan(longer.wanted(), edit longer_budget)
+    == morning.board().best_plan(morning.wanted(), edit budget)
+  expect longer_budget == budget
 }
