@@ -21,6 +21,7 @@ None.
 15. A change of priority never makes anyone count as having accepted, and never forgets who declined or withdrew.
 16. Nobody is invited to a time that has begun.
 17. Holds that begin one after another never restart the wait of someone who stays silent.
+18. Calendar time that no meeting could use never changes an instruction.
 
 ## Other rules
 **Choosing times**

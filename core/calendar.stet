@@ -1,7 +1,7 @@
 // What the service has said about one person's time.
 
 import bytes { Bytes }
-import ./span { Span, merged }
+import ./span { Span, covers, merged, runs_near, without }
 
 pub type Calendar { pub readonly free: List<Span>, pub readonly protected: List<Span> }
 pub Calendar is Bytes
@@ -18,6 +18,25 @@ pub fn Calendar.allows(self, time: Span) -> Bool {
   claim if result { not @protects(time) }
 
   @free.any(span => span.contains(time)) and not @protected.any(span => span.overlaps(time))
+}
+
+// Returns the time that the person may be offered within these spans, which may be in any order.
+pub fn Calendar.allowed_within(self, spans: [Span]) -> List<Span> {
+  claim every time: Span {
+    if time.has_length() and (covers(result, time) or covers(spans, time)) {
+      covers(result, time) == @allows(time)
+    }
+  }
+
+  runs = merged(spans.filter(span => span.start < span.end))
+  var free = List<Span>()
+  for span in @free {
+    for run in runs_near(runs, span) {
+      free.push(Span { start: max(span.start, run.start), end: min(span.end, run.end) })
+    }
+  }
+
+  without(free, @protected.filter(span => not runs_near(runs, span).is_empty()))
 }
 
 // Whether any part of this time is protected.

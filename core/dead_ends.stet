@@ -16,7 +16,7 @@ fn Board.starts_for(
 ) -> List<Span> {
   if not meeting.is_displacing() { return @starts_by(diaries, meeting, edit effort) }
   spend_on_diaries(edit effort, diaries)
-  @starts_by(@diaries(meeting), meeting, edit effort)
+  @starts_by(@own_diaries(meeting), meeting, edit effort)
 }
 
 fn Board.starts_by(
@@ -28,9 +28,7 @@ fn Board.starts_by(
   benches = benches_for(diaries, meeting, []) else return []
   spend_on_benches(edit effort, benches, meeting.refusals.size)
   request = meeting.request
-  var starts = request.starts_in([
-    Span { start: max(@soonest(), request.window.start), end: request.window.end },
-  ])
+  var starts = request.starts_in([@time_left(meeting)])
   for bench in benches {
     open = bench.candidates.flat_map(candidate => request.starts_in(candidate.open))
     starts = without(starts, without(starts, open))

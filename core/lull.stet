@@ -31,7 +31,7 @@ fn Negotiator.wake(self, edit lull: Lull) {
   for at, meeting in @meetings {
     if lull.resting.has(at)
         and (stirred.any(hold => meeting.could_use(hold))
-          or movers.any(other => meeting.might_displace(other))) {
+          or (meeting.holds.is_empty() and movers.any(other => meeting.might_displace(other)))) {
       lull.resting.swap_remove(at)
     }
   }

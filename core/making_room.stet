@@ -25,7 +25,7 @@ data Best { plan: Plan, rank: Rank }
 pub fn Board.best_plan(self, meeting: Meeting, edit budget: Budget) -> Plan? {
   claim if result is some(plan) { @is_sound_plan(meeting, plan) }
 
-  diaries = @diaries(meeting)
+  diaries = @diaries_for_room(meeting)
   benches = try benches_for(diaries, meeting, [])
   var starts = Starts(), seen = Set<Moment>(), trials = List<Trial>()
   for time in @times_from(all_edges(benches), meeting) {
@@ -149,8 +149,7 @@ fn all_edges(benches: [Bench]) -> List<Moment> {
   var edges = List<Moment>()
   for bench in benches {
     for candidate in bench.candidates {
-      for span in candidate.diary.calendar.free { edges.push(span.start) }
-      for span in candidate.diary.calendar.protected { edges.push(span.end) }
+      for span in candidate.diary.allowed { edges.push(span.start) }
       for span in candidate.closed { edges.push(span.end) }
       for commitment in candidate.diary.commitments { edges.push(commitment.time.end) }
     }
@@ -267,6 +266,10 @@ fn Board.clearing(
   edit effort: Effort,
 ) -> Clearing? {
   proved require candidate.diary.lists_all(candidate.person, @meetings, meeting.request.id)
+  proved require if covers(candidate.diary.allowed, time) {
+    is_unprotected(@calendars, candidate.person, time)
+  }
+
   proved require if meeting.is_refused_by(candidate.person, time) or meeting.keeps(time) {
     touches(candidate.closed, time)
   }
@@ -277,7 +280,7 @@ fn Board.clearing(
 
   candidate.spend_on_reading(edit effort)
   effort.spend(:glance, candidate.diary.commitments.size)
-  if not @allows(candidate.person, time) { return none }
+  if not candidate.diary.allowed.any(span => span.contains(time)) { return none }
   if candidate.closed.any(span => span.overlaps(time)) { return none }
 
   var clearing = Clearing { person: candidate.person, is_delegate: candidate.person != seat.person }
@@ -376,14 +379,11 @@ fn Board.new_time(
   edit effort: Effort,
 ) -> Proposal? {
   claim if result is some(to) {
-    to.spares_protected(@calendars)
-      and to.displaces.is_empty()
-      and meeting.could_move_to(to.time)
-      and every person in to.people {
-        (is_open_in(diaries, person, to.time) or @is_free(person, to.time, meeting.request.id))
-          and not is_planned(planned, person, to.time)
-          and not meeting.is_refused_by(person, to.time)
-      }
+    to.displaces.is_empty() and meeting.could_move_to(to.time) and every person in to.people {
+      (is_open_in(diaries, person, to.time) or @is_free(person, to.time, meeting.request.id))
+        and not is_planned(planned, person, to.time)
+        and not meeting.is_refused_by(person, to.time)
+    }
   }
 
   if not meeting.has_new_time() and not meeting.is_displacing() {
@@ -393,7 +393,7 @@ fn Board.new_time(
   var bumped = copy meeting
   _ = bumped.release_holds()
   spend_on_diaries(edit effort, diaries)
-  @best_open_in(@diaries(bumped), bumped, planned, edit effort)
+  @best_open_in(@own_diaries(bumped), bumped, planned, edit effort)
 }
 
 // Pays for making diaries like these.

@@ -458,10 +458,7 @@ pub fn Meeting.could_use(self, hold: Hold) -> Bool {
 
 // Whether a search for room might try moving the other meeting.
 pub fn Meeting.might_displace(self, other: Meeting) -> Bool {
-  @holds.is_empty()
-    and other.request.priority < @request.priority
-    and other.booking is some(slot)
-    and @could_use(slot)
+  other.request.priority < @request.priority and other.booking is some(slot) and @could_use(slot)
 }
 
 // The hold is one of this meeting's, or its slot.

@@ -1,6 +1,6 @@
 // Ranks the times at which a meeting could be held. Nothing here changes anything.
 
-part making_room, dead_ends, rhythm, settling, search_rules, proofs/search_lemmas
+part scope, making_room, dead_ends, rhythm, settling, search_rules, proofs/search_lemmas
 
 import ./calendar { Calendar, is_unprotected }
 import ./casting { Casting, Clearing, Pick, Rank, Weight, no_hold, top_priority }
@@ -46,7 +46,13 @@ pub fn Proposal.sends_away(self, meeting: Meeting) -> Bool {
 }
 
 // One person's time. It's worked out once for a search, and serves for the meetings that it moves.
-data Diary { calendar: read Calendar, commitments: List<Commitment> = [], open: List<Span> = [] }
+data Diary {
+  // What's free and not protected, within the search's scope.
+  allowed: List<Span>,
+  commitments: List<Commitment> = [],
+  open: List<Span> = [],
+}
+
 data Commitment { time: Span, meeting: read Meeting, is_booking: Bool }
 
 // Someone who could fill a seat, and the times that this meeting has closed and left open to them.
@@ -62,7 +68,7 @@ pub fn Board.best_open(self, meeting: Meeting) -> Proposal? {
   claim (result is not none) == @has_open_time(meeting)
 
   var uncounted = Effort.up_to(0)
-  @best_open_in(@diaries(meeting), meeting, [], edit uncounted)
+  @best_open_in(@own_diaries(meeting), meeting, [], edit uncounted)
 }
 
 // Returns stand-ins for a short meeting's slot, or else the best open time.
@@ -120,9 +126,9 @@ fn Board.first_open(self, meeting: Meeting, seat: Seat, time: Span) -> Text? {
   }
 
   if time.start < @soonest() { return none }
-  diaries = @diaries(meeting)
+  diaries = @diaries(meeting, scope_at(meeting.request, time))
   bench = bench_for(diaries, meeting, seat, [], [])
-  candidate = try bench.candidates.first_where(candidate => @is_open(candidate, time))
+  candidate = try bench.candidates.first_where(candidate => candidate.is_open(time))
   candidate.person
 }
 
@@ -135,7 +141,6 @@ fn Board.best_open_in(
   planned: [Proposal],
   edit effort: Effort,
 ) -> Proposal? {
-  claim if result is some(proposal) { proposal.spares_protected(@calendars) }
   claim if result is some(proposal) {
     proposal.displaces.is_empty()
       and proposal.time.has_length()
@@ -147,7 +152,7 @@ fn Board.best_open_in(
       }
   }
 
-  claim if planned.is_empty() and @are_true(diaries, meeting.request.id) {
+  claim if planned.is_empty() and @are_enough_for(diaries, meeting) {
     (result is not none) == @has_open_time(meeting)
   }
 
@@ -157,20 +162,18 @@ fn Board.best_open_in(
   open_spans = edges.size
   spec tried_edges = edges
   times = @times_from(edges, meeting)
-  proof if planned.is_empty()
-      and @are_true(diaries, meeting.request.id)
-      and @has_open_time(meeting) {
+  proof if planned.is_empty() and @are_enough_for(diaries, meeting) and @has_open_time(meeting) {
     an_open_time_is_tried(self, diaries, meeting, benches, tried_edges, times)
   }
 
   var best: Proposal? = none
   for done, time in times {
     invariant if best is none {
-      every tried in times[..done] { not @can_seat(benches, tried) }
+      every tried in times[..done] { not can_seat(benches, tried) }
     }
 
     effort.spend(:glance, open_spans)
-    proposal = @propose_open(benches, time) else continue
+    proposal = propose_open(benches, time) else continue
     proof a_seated_time_is_open(self, diaries, meeting, benches, planned, time)
     if proposal.stand_ins == 0 { return proposal }
     if best is not some(other) or proposal.stand_ins < other.stand_ins { best = proposal }
@@ -207,14 +210,18 @@ fn Board.times_from(self, take edges: List<Moment>, meeting: Meeting) -> List<Sp
 
 // Leaves out the searching meeting's own holds, since it may give one up for the time it finds. Its
 // slot stays in, since the meetings that it moves can't have that.
-fn Board.diaries(self, searching: Meeting) -> Map<Str, Diary> {
-  claim @are_true(result, searching.request.id)
+fn Board.diaries(self, searching: Meeting, scope: Scope) -> Map<Str, Diary> {
+  from self
+  claim @are_true(result, searching.request.id) and @have_all_of(result, scope)
 
   var diaries = Map<Str, Diary>()
-  for person, calendar in @calendars { diaries[person] = Diary { calendar } }
+  for person, calendar in @calendars {
+    spans = scope.get(person) else continue
+    diaries[person] = Diary { allowed: calendar.allowed_within(spans) }
+  }
 
   for done, meeting in @meetings {
-    invariant @are_begun(diaries)
+    invariant @are_begun(diaries) and @have_all_of(diaries, scope)
     invariant every person, diary in diaries {
       diary.lists_all(person, @meetings[..done], searching.request.id)
     }
@@ -229,7 +236,8 @@ fn Board.diaries(self, searching: Meeting) -> Map<Str, Diary> {
   prove every person, diary in diaries {
     every time: Span {
       if time.has_length() {
-        covers(diary.open, time) == @is_free(person, time, searching.request.id)
+        covers(diary.open, time)
+          == (covers(diary.allowed, time) and @is_free(person, time, searching.request.id))
       }
     }
   } by {
@@ -247,7 +255,7 @@ fn Board.open_time(self, diary: Diary, id: Str) -> List<Span> {
   taken = diary.commitments
     .filter(commitment => commitment.is_booking or not @would_call_off(commitment.meeting, id))
     .map(commitment => commitment.time)
-  without(diary.calendar.free, taken + diary.calendar.protected)
+  without(diary.allowed, taken)
 }
 
 fn Board.would_call_off(self, other: Meeting, id: Str) -> Bool {
@@ -339,7 +347,7 @@ fn spend_on_benches(edit effort: Effort, benches: [Bench], names: Size) {
 
 fn Candidate.spend_on_reading(self, edit effort: Effort) {
   effort.spend(:lookup)
-  effort.spend(:glance, @diary.calendar.free.size + @diary.calendar.protected.size + @closed.size)
+  effort.spend(:glance, @diary.allowed.size + @closed.size)
 }
 
 // A delegate whose calendar hasn't been reported is left out.
@@ -396,20 +404,10 @@ fn closed_times(
   closed
 }
 
-// `open` already leaves out protected time, but the calendar has the last word on that.
-fn Board.is_open(self, candidate: Candidate, time: Span) -> Bool {
-  candidate.open.any(span => span.contains(time)) and @allows(candidate.person, time)
-}
+fn Candidate.is_open(self, time: Span) -> Bool { @open.any(span => span.contains(time)) }
 
-fn Board.allows(self, person: Str, time: Span) -> Bool {
-  claim if result { is_unprotected(@calendars, person, time) }
-
-  @calendars.get(person) is some(calendar) and calendar.allows(time)
-}
-
-fn Board.propose_open(self, benches: [Bench], time: Span) -> Proposal? {
-  claim if result is some(proposal) { proposal.spares_protected(@calendars) }
-  claim (result is not none) == @can_seat(benches, time)
+fn propose_open(benches: [Bench], time: Span) -> Proposal? {
+  claim (result is not none) == can_seat(benches, time)
   claim if result is some(proposal) {
     proposal.time == time and proposal.displaces.is_empty() and every person in proposal.people {
       any bench in benches {
@@ -422,7 +420,7 @@ fn Board.propose_open(self, benches: [Bench], time: Span) -> Proposal? {
 
   var proposal = Proposal { time }
   for bench in benches {
-    candidate = try bench.candidates.first_where(candidate => @is_open(candidate, time))
+    candidate = try bench.candidates.first_where(candidate => candidate.is_open(time))
     proposal.fill(candidate.person, candidate.person != bench.seat.person)
   }
 

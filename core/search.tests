@@ -89,7 +89,7 @@ fn settled_for(bookings: [(Str, Int)]) -> List<Text>? {
 
   meeting = Meeting.new(Request { ..ask("board", "ann bob/dee", hours(9, 11), 5), length: 2h }, 1)
   board = Board { policy: Policy {}, calendars, meetings, now: at(0) }
-  diaries = board.diaries(meeting)
+  diaries = board.diaries_for_room(meeting)
   benches = try benches_for(diaries, meeting, [])
   var starts = Starts(), budget = Budget {}
   lineup = try board.lineup(diaries, meeting, benches, hours(9, 11), edit starts, edit budget.times)

@@ -274,28 +274,58 @@ spec fn Diary.lists_all(self, person: Str, meetings: [Meeting], id: Str) -> Bool
 }
 
 spec fn Board.leaves_open(self, diary: Diary, time: Span, id: Str) -> Bool {
-  covers(diary.calendar.free, time)
-    and not touches(diary.calendar.protected, time)
-    and every each in diary.commitments {
-      if each.is_booking or @stays_held(each.meeting, id) { not each.time.overlaps(time) }
-    }
-}
-
-spec fn have_same_calendars(diaries: Map<Str, Diary>, others: Map<Str, Diary>) -> Bool {
-  every person: Text {
-    diaries.get(person)?.calendar == others.get(person)?.calendar
+  covers(diary.allowed, time) and every each in diary.commitments {
+    if each.is_booking or @stays_held(each.meeting, id) { not each.time.overlaps(time) }
   }
 }
 
-spec fn Board.are_begun(self, diaries: Map<Str, Diary>) -> Bool {
-  every person: Text { diaries.get(person)?.calendar == @calendars.get(person) }
+spec fn have_same_calendars(diaries: Map<Str, Diary>, others: Map<Str, Diary>) -> Bool {
+  every person: Text { diaries.get(person)?.allowed == others.get(person)?.allowed }
 }
 
-// Whether the diaries have all that the board has, but for the holds of the meeting with this id.
+// Whether each diary only allows what its person's calendar does.
+spec fn Board.are_begun(self, diaries: Map<Str, Diary>) -> Bool {
+  every person, diary in diaries {
+    @calendars.get(person) is some(calendar) and every time: Span {
+      if time.has_length() and covers(diary.allowed, time) { calendar.allows(time) }
+    }
+  }
+}
+
+// Whether the diaries have all that the person's calendar allows within the span.
+spec fn Board.have_all_in(self, diaries: Map<Str, Diary>, person: Str, span: Span) -> Bool {
+  if @calendars.get(person) is some(calendar) {
+    diaries.get(person) is some(diary) and every time: Span {
+      if time.has_length() and span.contains(time) and calendar.allows(time) {
+        covers(diary.allowed, time)
+      }
+    }
+  }
+}
+
+spec fn Board.have_all_of(self, diaries: Map<Str, Diary>, scope: Scope) -> Bool {
+  every person, spans in scope {
+    every span in spans { @have_all_in(diaries, person, span) }
+  }
+}
+
+// Whether the diaries are true, and have all the time that could be open to the meeting.
+spec fn Board.are_enough_for(self, diaries: Map<Str, Diary>, meeting: Meeting) -> Bool {
+  @are_true(diaries, meeting.request.id) and every seat in meeting.request.required {
+    every person: Text {
+      if seat.admits(person) { @have_all_in(diaries, person, @time_left(meeting)) }
+    }
+  }
+}
+
+// Whether each diary has all its person's commitments, but for the holds of the meeting with this
+// id, and leaves the rest of its time open.
 spec fn Board.are_true(self, diaries: Map<Str, Diary>, id: Str) -> Bool {
   @are_begun(diaries) and every person, diary in diaries {
     diary.lists_all(person, @meetings, id) and every time: Span {
-      if time.has_length() { covers(diary.open, time) == @is_free(person, time, id) }
+      if time.has_length() {
+        covers(diary.open, time) == (covers(diary.allowed, time) and @is_free(person, time, id))
+      }
     }
   }
 }
@@ -342,9 +372,9 @@ spec fn Bench.opens_only_at(self, edges: [Moment]) -> Bool {
   }
 }
 
-spec fn Board.can_seat(self, benches: [Bench], time: Span) -> Bool {
+spec fn can_seat(benches: [Bench], time: Span) -> Bool {
   every bench in benches {
-    any candidate in bench.candidates { @is_open(candidate, time) }
+    any candidate in bench.candidates { candidate.is_open(time) }
   }
 }
 

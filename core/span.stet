@@ -60,6 +60,18 @@ pub fn merged(spans: [Span]) -> List<Span> {
   runs
 }
 
+// Returns those of `runs`, which come from `merged`, that the span may overlap.
+pub fn runs_near(runs: [Span], span: Span) -> [Span] {
+  proved require are_apart(runs)
+  claim every run in result { runs.has(run) }
+  claim every run in runs {
+    if run.overlaps(span) { result.has(run) }
+  }
+
+  later = runs[runs.partition_point(run => run.end <= span.start)..]
+  later[..later.partition_point(run => run.start < span.end)]
+}
+
 // Returns what's left of `runs`, which come from `merged`, once the cuts are taken out.
 pub fn without(runs: [Span], cuts: [Span]) -> List<Span> {
   claim every time: Span {

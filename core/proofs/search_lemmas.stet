@@ -3,9 +3,13 @@
 part of search
 
 proof fn open_means_free(board: Board, diary: Diary, person: Str, time: Span, id: Str) {
-  require board.calendars.get(person) == diary.calendar
-    and diary.lists_all(person, board.meetings, id)
-  claim board.leaves_open(diary, time, id) == board.is_free(person, time, id)
+  require diary.lists_all(person, board.meetings, id)
+  require if covers(diary.allowed, time) {
+    board.calendars.get(person) is some(calendar) and calendar.allows(time)
+  }
+
+  claim board.leaves_open(diary, time, id)
+    == (covers(diary.allowed, time) and board.is_free(person, time, id))
 
   a_diary_lists_everything(board, diary, person, id)
 }
@@ -38,17 +42,17 @@ proof fn an_open_time_is_tried(
   edges: [Moment],
   times: [Span],
 ) {
-  require board.are_true(diaries, meeting.request.id) and are_benches(benches, diaries, meeting, [])
+  require board.are_enough_for(diaries, meeting) and are_benches(benches, diaries, meeting, [])
   require every bench in benches { bench.opens_only_at(edges) }
   require every time in times { board.suits(meeting, time) }
   require board.has_the_first_from_each(times, edges, meeting) and board.has_open_time(meeting)
-  claim any first in times { board.can_seat(benches, first) }
+  claim any first in times { can_seat(benches, first) }
 
   prove every time: Span {
     if board.suits(meeting, time)
         and not meeting.keeps(time)
         and every seat in meeting.request.required { board.can_fill(meeting, seat, time) } {
-      any first in times { board.can_seat(benches, first) }
+      any first in times { can_seat(benches, first) }
     }
   } by {
     last_edge(benches, edges, time)
@@ -56,33 +60,9 @@ proof fn an_open_time_is_tried(
     prove every first in times {
       if first.has_length()
           and every bench in benches { bench.is_open_between(first.start, first.end) } {
-        board.can_seat(benches, first)
+        can_seat(benches, first)
       }
-    } by {
-      open_benches_can_seat(board, diaries, meeting, benches, first)
     }
-  }
-}
-
-proof fn open_benches_can_seat(
-  board: Board,
-  diaries: Map<Str, Diary>,
-  meeting: Meeting,
-  benches: [Bench],
-  time: Span,
-) {
-  require board.are_true(diaries, meeting.request.id) and are_benches(benches, diaries, meeting, [])
-  require time.has_length()
-    and every bench in benches { bench.is_open_between(time.start, time.end) }
-  claim board.can_seat(benches, time)
-
-  prove every at, bench in benches {
-    every candidate in bench.candidates {
-      if covers(candidate.open, time) { board.is_open(candidate, time) }
-    }
-  } by {
-    prove bench.is_for(meeting.request.required[at], diaries)
-    prove is_open_in(diaries, candidate.person, time)
   }
 }
 
@@ -96,7 +76,7 @@ proof fn a_seated_time_is_open(
 ) {
   require are_benches(benches, diaries, meeting, planned)
     and board.suits(meeting, time)
-    and board.can_seat(benches, time)
+    and can_seat(benches, time)
   require every seat in meeting.request.required { diaries.has(seat.person) }
   claim if board.are_true(diaries, meeting.request.id) { board.has_open_time(meeting) }
 
