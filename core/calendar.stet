@@ -1,7 +1,7 @@
 // What the service has said about one person's time.
 
 import bytes { Bytes }
-import ./span { Span, covers, merged, runs_near, without }
+import ./span { Span, clipped, covers, merged, without }
 
 pub type Calendar { pub readonly free: List<Span>, pub readonly protected: List<Span> }
 pub Calendar is Bytes
@@ -29,14 +29,7 @@ pub fn Calendar.allowed_within(self, spans: [Span]) -> List<Span> {
   }
 
   runs = merged(spans.filter(span => span.start < span.end))
-  var free = List<Span>()
-  for span in @free {
-    for run in runs_near(runs, span) {
-      free.push(Span { start: max(span.start, run.start), end: min(span.end, run.end) })
-    }
-  }
-
-  without(free, @protected.filter(span => not runs_near(runs, span).is_empty()))
+  without(clipped(@free, runs), clipped(@protected, runs))
 }
 
 // Whether any part of this time is protected.

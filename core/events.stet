@@ -167,17 +167,10 @@ fn Negotiator.record_reply(edit self, reply: Reply, now: Moment) -> List<Instruc
     fail :already_confirmed
   }
 
-  is_repeated = reply.answer == :accept and @meetings[at].holds[place].is_accepted_by(reply.person)
-  if not is_repeated { @meetings[at].hear_from(reply.person, now) }
-
   var releases = List<Instruction>()
   match reply.answer {
-    :accept => @meetings[at].accept(place, reply.person)
-    :decline => {
-      release = @meetings[at].dismiss(place, reply.person)
-      @meetings[at].rule_out(reply.person, release.time)
-      releases.push(release)
-    }
+    :accept => @meetings[at].accept(place, reply.person, now)
+    :decline => releases.push(@meetings[at].decline(place, reply.person, now))
   }
 
   proof less_keeps_holds_apart(@meetings, old @meetings)

@@ -146,6 +146,16 @@ pub spec fn Hold.has_invited(self, was: Hold, people: [Text]) -> Bool {
     }
 }
 
+// Whether this is `was`, apart from how long its guests have been waited for.
+pub spec fn Hold.has_the_answers_of(self, was: Hold) -> Bool {
+  @number == was.number
+    and @time == was.time
+    and @guests.size == was.guests.size
+    and every at, guest in @guests {
+      guest.person == was.guests[at].person and guest.has_accepted == was.guests[at].has_accepted
+    }
+}
+
 pub fn Hold.fills(self, seat: Seat) -> Bool { @guests.any(guest => seat.admits(guest.person)) }
 
 // Whether each required person, or one of their delegates, has accepted this hold.

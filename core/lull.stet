@@ -8,45 +8,85 @@ data Lull {
   resting: Set<Size> = Set(),
   // Each meeting's holds, as they were when that was last checked.
   holds: List<List<Hold>>,
+  seen: ProofOnly<Negotiator>,
 }
 
-fn Negotiator.lull(self) -> Lull { Lull { holds: @meetings.map(meeting => meeting.holds) } }
+fn Negotiator.lull(self) -> Lull {
+  Lull { holds: @meetings.map(meeting => meeting.holds), seen: proof_only(self) }
+}
 
 // Ends the rest of each meeting that the latest changes may have given something to do.
-fn Negotiator.wake(self, edit lull: Lull) {
-  proved require lull.holds.size == @meetings.size
+fn Negotiator.wake(self, edit lull: Lull, now: ProofOnly<Moment>) {
+  proved require @has_only_changed_holds(lull.seen) and lull.is_true(now)
+  claim identical(lull.seen, self) and lull.is_true(now)
 
-  var changed = List<Hold>()
-  for at, meeting in @meetings {
-    if lull.holds[at] == meeting.holds { continue }
-    changed += replace(edit lull.holds[at], meeting.holds) + meeting.holds
-    lull.resting.swap_remove(at)
-  }
-
-  if changed.is_empty() or lull.resting.is_empty() { return }
-
-  // Who may have a move's new time depends on the holds that wait for that move.
-  stirred = changed + @holds_in_the_way_of(changed)
+  spec before = lull.seen
+  changed = lull.catch_up(@meetings)
+  lull.seen = proof_only(self)
+  if lull.resting.is_empty() { return }
+  stirred = @stirred_by(changed)
   movers = @bookings_that_could_use(stirred)
+  spec rested = lull.resting
   for at, meeting in @meetings {
+    invariant every each in lull.resting {
+      rested.has(each)
+        and if each < at {
+          every hold in stirred { not @meetings[each].could_use(hold) }
+        }
+    }
+
     if lull.resting.has(at)
         and (stirred.any(hold => meeting.could_use(hold))
           or (meeting.holds.is_empty() and movers.any(other => meeting.might_displace(other)))) {
       lull.resting.swap_remove(at)
     }
   }
+
+  prove every at in lull.resting { @misses_no_time(@meetings[at], now) } by {
+    a_rest_goes_on(self, before, at, changed, stirred, now)
+  }
 }
 
-// The holds of the meetings whose slots are in the way of any of these.
-fn Negotiator.holds_in_the_way_of(self, holds: [Hold]) -> List<Hold> {
-  var theirs = List<Hold>()
-  for other in @meetings {
-    if not other.holds.is_empty() and holds.any(hold => other.is_in_the_way_of(hold)) {
-      theirs += other.holds
+// Wakes each meeting whose own holds have changed, and returns both its old holds and its new ones.
+fn Lull.catch_up(edit self, meetings: [Meeting]) -> List<Hold> {
+  proved require @holds.size == meetings.size
+  claim @holds.size == meetings.size and every at, meeting in meetings {
+    @holds[at] == meeting.holds
+      and (old @holds[at] == meeting.holds or every hold in old @holds[at] { result.has(hold) })
+  }
+
+  claim every at in @resting {
+    (old @resting).has(at) and (old @holds).get(at) == @holds.get(at)
+  }
+
+  var changed = List<Hold>()
+  for at, meeting in meetings {
+    if @holds[at] == meeting.holds { continue }
+    changed += replace(edit @holds[at], meeting.holds) + meeting.holds
+    @resting.swap_remove(at)
+  }
+
+  changed
+}
+
+// These holds, and the new time of each meeting in their way. Who may have that time depends on who
+// waits for the move.
+fn Negotiator.stirred_by(self, holds: [Hold]) -> List<Hold> {
+  claim every hold in holds { result.has(hold) }
+  claim every other in @meetings {
+    if any hold in holds { other.is_in_the_way_of(hold) } {
+      every hold in other.holds { result.has(hold) }
     }
   }
 
-  theirs
+  var stirred = copy holds
+  for other in @meetings {
+    if not other.holds.is_empty() and holds.any(hold => other.is_in_the_way_of(hold)) {
+      stirred += other.holds
+    }
+  }
+
+  stirred
 }
 
 // These may have gained or lost a time to move to.

@@ -170,7 +170,7 @@ fn Board.lineup(
 ) -> Lineup? {
   proved require @are_true(diaries, meeting.request.id)
     and are_benches(benches, diaries, meeting, [])
-  proved require time.has_length()
+  proved require time.has_length() and @now < time.start
   claim if result is some(lineup) { @is_sound_lineup(meeting, lineup) }
 
   effort.spend(:lineup)
@@ -379,11 +379,14 @@ fn Board.new_time(
   edit effort: Effort,
 ) -> Proposal? {
   claim if result is some(to) {
-    to.displaces.is_empty() and meeting.could_move_to(to.time) and every person in to.people {
-      (is_open_in(diaries, person, to.time) or @is_free(person, to.time, meeting.request.id))
-        and not is_planned(planned, person, to.time)
-        and not meeting.is_refused_by(person, to.time)
-    }
+    to.displaces.is_empty()
+      and @now < to.time.start
+      and meeting.could_move_to(to.time)
+      and every person in to.people {
+        (is_open_in(diaries, person, to.time) or @is_free(person, to.time, meeting.request.id))
+          and not is_planned(planned, person, to.time)
+          and not meeting.is_refused_by(person, to.time)
+      }
   }
 
   if not meeting.has_new_time() and not meeting.is_displacing() {

@@ -23,6 +23,13 @@ pub data Refusal {
   is_presumed: Bool = false,
 }
 
+// What a meeting's guests were asked, which says what their silence counts as.
+pub type Question =
+  | time
+  | move
+  // A request to move, in the call in which a withdrawal leaves the meeting short.
+  | forgiven_move
+
 pub type Meeting {
   pub readonly request: Request,
   pub readonly max_holds: HoldLimit,
@@ -67,7 +74,7 @@ pub type Meeting {
   }
 
   claim every method except [withdraw] { @remembers(old self) }
-  claim every method except [rule_out, withdraw, dismiss_silent, dismiss_for_ignoring] {
+  claim every method except [rule_out, decline, withdraw, dismiss_silent, give_up_waiting] {
     @refusals == old @refusals
   }
 
@@ -555,7 +562,11 @@ fn Meeting.oldest_wait(self, take oldest: Guest) -> Guest {
   oldest
 }
 
-pub fn Meeting.hear_from(edit self, person: Str, now: Moment) {
+fn Meeting.hear_from(edit self, person: Str, now: Moment) {
+  claim @follows(old self, [])
+  claim @holds.size == old @holds.size
+    and every place, was in old @holds { @holds[place].has_the_answers_of(was) }
+
   for edit hold in @holds {
     for edit guest in hold.guests {
       if guest.person == person { guest.break_silence(now) }
@@ -591,7 +602,7 @@ pub fn Meeting.remind(edit self, policy: Policy, waits: [Guest], now: Moment) ->
   reminders
 }
 
-pub fn Meeting.accept(edit self, place: Int, person: Str) {
+pub fn Meeting.accept(edit self, place: Int, person: Str, now: Moment) {
   require 0 <= place < @holds.size
   spec number = old @holds[place].number
   spec time = old @holds[place].time
@@ -615,7 +626,24 @@ pub fn Meeting.accept(edit self, place: Int, person: Str) {
     }
   }
 
+  // Mail may deliver an acceptance twice, and that's no new answer.
+  if not @holds[place].is_accepted_by(person) { @hear_from(person, now) }
   @holds[place].mark_accepted(person)
+}
+
+pub fn Meeting.decline(edit self, place: Int, person: Str, now: Moment) -> Instruction {
+  require 0 <= place < @holds.size
+  proved require @holds[place].has_guest(person)
+  claim every hold in @holds {
+    hold.number != old @holds[place].number or not hold.has_guest(person)
+  }
+
+  claim result.action == :release and @follows(old self, [result])
+
+  @hear_from(person, now)
+  release = @dismiss(place, person)
+  @rule_out(person, release.time)
+  release
 }
 
 pub fn Meeting.set_displaced(edit self, place: Size, take ids: List<Text>) {
@@ -740,14 +768,15 @@ pub fn Meeting.defer_to(edit self, other: Meeting) -> List<Instruction> {
 pub fn Meeting.dismiss_silent(
   edit self,
   policy: Policy,
+  waits: [Guest],
   now: Moment,
-  is_making_way: Bool,
+  question: Question,
 ) -> List<Instruction> {
-  proved require not is_making_way or @booking is not none
+  proved require question != :move or @booking is not none
   claim only_releases(result)
   claim @follows(old self, result)
 
-  var releases = List<Instruction>()
+  var releases = @give_up_waiting(policy, waits, now, question)
   for place in 0..@holds.size {
     // Saying this in both loops saves a long search for the proof.
     invariant @holds_no_more_than(old self) and @has_no_new_acceptance(old self)
@@ -759,7 +788,7 @@ pub fn Meeting.dismiss_silent(
       person = copy guest.person
       release = @dismiss(place, person)
       @rule_out(person, release.time)
-      if is_making_way { @rule_out(person, @request.window, is_presumed: true) }
+      if question == :move { @rule_out(person, @request.window, is_presumed: true) }
       releases.push(release)
     }
   }
@@ -767,14 +796,35 @@ pub fn Meeting.dismiss_silent(
   releases
 }
 
-// Takes a person off every hold, and treats them as having declined those times.
-pub fn Meeting.dismiss_for_ignoring(edit self, person: Str) -> List<Instruction> {
-  claim every hold in @holds { not hold.has_guest(person) }
+// If a wait that went on has run out, its person has ignored all their invitations. Near times
+// would only begin unanswered again, so they've ignored those too.
+fn Meeting.give_up_waiting(
+  edit self,
+  policy: Policy,
+  waits: [Guest],
+  now: Moment,
+  question: Question,
+) -> List<Instruction> {
   claim only_releases(result)
   claim @follows(old self, result)
 
-  releases = @dismiss_where_busy(person, _ => true)
-  for release in releases { @rule_out(person, release.time) }
+  var releases = List<Instruction>()
+  for wait in waits {
+    invariant @holds_no_more_than(old self) and @has_no_new_acceptance(old self)
+    invariant @follows(old self, releases)
+
+    if not wait.has_lapsed(policy, now) { continue }
+    ignored = @dismiss_where_busy(wait.person, _ => true)
+    for release in ignored { @rule_out(wait.person, release.time) }
+
+    match question {
+      :time => @rule_out(wait.person, Span { start: now, end: now + policy.whole_wait() })
+      :move => @rule_out(wait.person, @request.window, is_presumed: true)
+      :forgiven_move => {}
+    }
+
+    releases += ignored
+  }
 
   releases
 }
@@ -849,7 +899,7 @@ pub fn Meeting.confirm(edit self, place: Int) -> List<Instruction> {
     each.action == :release or (each.time == agreed.time and agreed.has_guest(each.person))
   }
 
-  claim @follows(old self, result)
+  claim @follows(old self, result) and every each in result { each.action != :invite }
   claim every other, hold in old @holds { other == place or tells_all(result, :release, hold) }
   claim if old @booking is some(slot) { slot.time == agreed.time or releases_slot(result, slot) }
 
@@ -873,7 +923,7 @@ fn Meeting.seat_stand_ins(edit self) -> List<Instruction> {
       and (old self).warrants(each)
   }
 
-  claim @follows(old self, result)
+  claim @follows(old self, result) and every each in result { each.action != :invite }
 
   agreed = @holds.remove(0)
   confirmations = @tell_all(:confirm, agreed)

@@ -12,15 +12,15 @@ fn held_twice() -> Meeting {
 
 test "acceptances of different times don't add up" {
   var meeting = held_twice()
-  meeting.accept(0, "ann")
-  meeting.accept(1, "bob")
+  meeting.accept(0, "ann", at(0))
+  meeting.accept(1, "bob", at(0))
   expect meeting.find_agreed_hold() is none
 }
 
 test "a delegate's acceptance counts, and confirming releases the other holds" {
   var meeting = held_twice()
-  meeting.accept(1, "dee")
-  meeting.accept(1, "bob")
+  meeting.accept(1, "dee", at(0))
+  meeting.accept(1, "bob", at(0))
   expect meeting.find_agreed_hold() == 1
   expect said(meeting.confirm(1)) == "confirm board 10 dee bob; release board 9 ann bob"
   expect said(meeting.abandon()) == "release board 10 dee bob"
@@ -28,7 +28,7 @@ test "a delegate's acceptance counts, and confirming releases the other holds" {
 
 test "a hold with an empty seat isn't agreed, though all its guests have accepted" {
   var meeting = held_twice()
-  meeting.accept(0, "bob")
+  meeting.accept(0, "bob", at(0))
   expect said([meeting.dismiss(0, "ann")]) == "release board 9 ann"
   expect meeting.find_agreed_hold() is none
 }

@@ -13,7 +13,7 @@ fn Negotiator.make_room(
   proved require at < @meetings.size, @meetings[at].holds.is_empty() and @meetings[at].is_pursued()
   proved require not @board(now).has_an_offer(@meetings[at])
   proved require not is_waited_for(@meetings[at], @meetings)
-  claim @has_negotiated(old self, result)
+  claim @has_negotiated(old self, result, now)
   claim if @holds_placed == old @holds_placed {
     result.is_empty() and @meetings == old @meetings
   } else {
@@ -45,7 +45,7 @@ fn Negotiator.make_room(
   instructions += @place(at, plan.proposal, now)
   spec placed = @meetings[at]
   for done, move in plan.moves {
-    invariant @has_negotiated(old self, instructions)
+    invariant @has_negotiated(old self, instructions, now)
     invariant every later in plan.moves[done..] { is_clear_of(@meetings, later.to) }
     invariant not @meetings[at].holds.is_empty() and @meetings[at] == placed
     invariant @holds_placed > old @holds_placed
@@ -114,7 +114,7 @@ fn Negotiator.bump_holds(edit self, proposal: Proposal) -> List<Instruction> {
     }
   }
 
-  claim @has_negotiated(old self, result)
+  claim only_releases(result) and follows(@meetings, old @meetings, result)
 
   var releases = List<Instruction>()
   for edit meeting in @meetings {
@@ -173,7 +173,7 @@ fn Negotiator.tend_moves(edit self, at: Size, now: Moment) -> List<Instruction> 
     if @meetings[at].is_below(other) { @misses_no_time(other, now) }
   }
 
-  claim @has_negotiated(old self, result) and are_moves_needed(@meetings)
+  claim @has_negotiated(old self, result, now) and are_moves_needed(@meetings)
   claim gets_on(@meetings, old @meetings, at)
 
   proof the_stalled_are_in_nobodys_way(@meetings, at)
@@ -181,7 +181,7 @@ fn Negotiator.tend_moves(edit self, at: Size, now: Moment) -> List<Instruction> 
 
   // They pick in the same order as in a plan.
   while @lost_moves(at).min_by(lost => @meetings[lost].request.window.end) is some(moving) {
-    invariant @has_negotiated(old self, instructions)
+    invariant @has_negotiated(old self, instructions, now)
     invariant every position, was in old @meetings {
       @meetings[position] == was
         or (was.booking is not none
@@ -214,13 +214,13 @@ fn Negotiator.tend_moves(edit self, at: Size, now: Moment) -> List<Instruction> 
 // first, since what it frees may save another.
 fn Negotiator.give_up_stuck_moves(edit self, order: [Size], now: Moment) -> List<Instruction> {
   proved require is_by_priority(order, @meetings)
-  claim @has_negotiated(old self, result) and are_moves_needed(@meetings)
+  claim @has_negotiated(old self, result, now) and are_moves_needed(@meetings)
   claim not is_calmer(old @meetings, @meetings, order)
 
   var releases = @call_off_needless_moves()
   stalled = @all_stalled()
   for turn, at in reverse order {
-    invariant @has_negotiated(old self, releases) and are_moves_needed(@meetings)
+    invariant @has_negotiated(old self, releases, now) and are_moves_needed(@meetings)
 
     if stalled.has(at)
         and @lost_moves(at).any(moving => @board(now).best_move(@meetings[moving]) is none) {
@@ -282,12 +282,23 @@ fn Negotiator.is_making_way(self, meeting: Meeting) -> Bool {
 // The positions of the meetings that have lost moves. Each round asks this, so it only looks for
 // those of a meeting that displaces one with no hold.
 fn Negotiator.all_stalled(self) -> Set<Size> {
+  claim every at in result { at < @meetings.size }
+  claim every at, meeting in @meetings { result.has(at) == is_stalled(meeting, @meetings) }
+
   var holding = Set<Str>(), stalled = Set<Size>()
   for meeting in @meetings {
+    invariant every other in @meetings {
+      if other.holds.is_empty() { not holding.has(other.request.id) }
+    }
+
     if not meeting.holds.is_empty() { holding.add(meeting.request.id) }
   }
 
   for at, meeting in @meetings {
+    invariant every each in stalled { each < at }
+    invariant every done in 0..at { stalled.has(done) == is_stalled(@meetings[done], @meetings) }
+
+    proof stalls_are_listed(@meetings, at)
     if meeting.holds.any(hold => hold.displaces.any(id => not holding.has(id)))
         and not @lost_moves(at).is_empty() {
       stalled.add(at)
@@ -312,7 +323,7 @@ fn Negotiator.call_off_needless_moves(edit self) -> List<Instruction> {
     @meetings[at] == was or (not was.is_pursued() and @meetings[at].holds.is_empty())
   }
 
-  claim @has_negotiated(old self, result)
+  claim only_releases(result) and follows(@meetings, old @meetings, result)
 
   needless = @needless_moves()
   var releases = List<Instruction>()
@@ -339,8 +350,17 @@ fn Negotiator.call_off_needless_moves(edit self) -> List<Instruction> {
 
 // For each meeting, whether it's asked to move though no other waits for its slot.
 fn Negotiator.needless_moves(self) -> List<Bool> {
+  claim result.size == @meetings.size and every at, meeting in @meetings {
+    result[at] == (meeting.is_asked_to_move() and not is_waited_for(meeting, @meetings))
+  }
+
   var waiting = List<read Meeting>()
-  for other in @meetings {
+  for done, other in @meetings {
+    invariant every each in waiting { @meetings.has(each) }
+    invariant every each in @meetings[..done] {
+      if each.is_pursued() and not each.holds.is_empty() { waiting.has(each) }
+    }
+
     if other.is_pursued() and not other.holds.is_empty() { waiting.push(other) }
   }
 

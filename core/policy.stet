@@ -18,7 +18,16 @@ pub fn Policy.is_valid(self) -> Bool {
 }
 
 // The earliest start that may be offered. Even with no notice, a time mustn't have begun.
-pub fn Policy.soonest(self, now: Moment) -> Moment { now + max(@notice, 1us) }
+pub fn Policy.soonest(self, now: Moment) -> Moment {
+  // Nothing can start at the very end of time.
+  claim every start: Moment {
+    if start < start + 1us {
+      (result <= start) == (now < start and now + @notice <= start)
+    }
+  }
+
+  now + max(@notice, 1us)
+}
 
 // How long it takes for silence to run out, if every reminder goes out when it's due.
 pub fn Policy.whole_wait(self) -> Duration { @patience * @max_reminders + @patience }

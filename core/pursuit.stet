@@ -24,7 +24,7 @@ fn Negotiator.advance(
   now: Moment,
 ) -> List<Instruction> {
   claim @is_at_rest(now)
-  claim spares_protected(result, @calendars)
+  claim spares_protected(result, @calendars) and invites_ahead(result, now)
   claim follows(@meetings, old @meetings, result)
   claim are_warranted(result, old @meetings)
   claim are_booked(result, @meetings, old @holds_placed)
@@ -50,33 +50,24 @@ fn Negotiator.drop_what_is_late(
   silences: Silences,
   now: Moment,
 ) -> List<Instruction> {
-  claim @has_negotiated(old self, result) and have_no_new_guest(@meetings, old @meetings)
+  claim @has_negotiated(old self, result, now) and have_no_new_guest(@meetings, old @meetings)
 
-  // This comes first, since the hold that waits for a move may lapse in the same call. Silence
-  // that has run out by now came before the event, so it mustn't sink a rescue that this starts.
-  making_way =
-    @meetings.map(meeting => @is_making_way(meeting) and not event.has_left_short(meeting))
+  // This comes first, since the hold that waits for a move may lapse in the same call.
+  questions = @meetings.map(meeting => @question_of(meeting, event, silences))
   var releases = List<Instruction>()
   for at, edit meeting in @meetings {
+    waits = waits_for(silences, meeting)
     releases += meeting.release_begun_holds(now)
-    if silences.get(meeting.request.id) is some(silence) {
-      releases += silence.give_up(edit meeting, event, @policy, now, making_way[at])
-    }
-
-    releases += meeting.dismiss_silent(@policy, now, making_way[at])
+    releases += meeting.dismiss_silent(@policy, waits, now, questions[at])
   }
 
   proof less_keeps_holds_apart(@meetings, old @meetings)
   releases
 }
 
-fn Event.has_left_short(self, meeting: Meeting) -> Bool {
-  meeting.is_short and self is :withdraw(withdrawal) and withdrawal.meeting == meeting.request.id
-}
-
 fn Negotiator.confirm_all(edit self, order: [Size]) -> List<Instruction> {
   proved require every at in order { at < @meetings.size }
-  claim spares_protected(result, @calendars)
+  claim spares_protected(result, @calendars) and every each in result { each.action != :invite }
   claim follows(@meetings, old @meetings, result)
   claim are_warranted(result, old @meetings)
   claim are_booked(result, @meetings, old @holds_placed)
@@ -106,7 +97,7 @@ fn Negotiator.negotiate(
   now: Moment,
 ) -> List<Instruction> {
   proved require is_by_priority(order, @meetings)
-  claim @has_negotiated(old self, result) and @is_at_rest(now)
+  claim @has_negotiated(old self, result, now) and @is_at_rest(now)
 
   var instructions = List<Instruction>()
   @update_all_displaced()
@@ -117,13 +108,12 @@ fn Negotiator.negotiate(
 
 fn Negotiator.remind_all(edit self, silences: Silences, now: Moment) -> List<Instruction> {
   proved require @is_at_rest(now)
-  claim @has_negotiated(old self, result) and @is_at_rest(now)
+  claim @has_negotiated(old self, result, now) and @is_at_rest(now)
 
   var reminders = List<Instruction>()
   for edit meeting in @meetings {
-    waits =
-      silences.get(meeting.request.id)?.waits.filter(wait => not wait.has_lapsed(@policy, now))
-    reminders += meeting.remind(@policy, waits else [], now)
+    waits = waits_for(silences, meeting).filter(wait => not wait.has_lapsed(@policy, now))
+    reminders += meeting.remind(@policy, waits, now)
   }
 
   proof less_keeps_holds_apart(@meetings, old @meetings)
@@ -151,7 +141,7 @@ fn Negotiator.priority_at(self, at: Int) -> Int {
 // A short one needn't wait, since it has to leave its slot anyway.
 fn Negotiator.confirm_if_agreed(edit self, at: Size) -> List<Instruction> {
   proved require at < @meetings.size
-  claim spares_protected(result, @calendars)
+  claim spares_protected(result, @calendars) and every each in result { each.action != :invite }
   claim follows(@meetings, old @meetings, result)
   claim are_warranted(result, old @meetings)
   claim are_booked(result, @meetings, old @holds_placed)
@@ -208,12 +198,12 @@ fn Negotiator.confirm_if_agreed(edit self, at: Size) -> List<Instruction> {
 // aren't wasted. Releases the hold if there's none.
 fn Negotiator.mend_holds(edit self, at: Size, now: Moment) -> List<Instruction> {
   proved require at < @meetings.size
-  claim @has_negotiated(old self, result)
+  claim @has_negotiated(old self, result, now)
 
   var instructions = List<Instruction>()
   var place: Size = 0
   while place < @meetings[at].holds.size {
-    invariant @has_negotiated(old self, instructions) and holds_do_not_clash(@meetings)
+    invariant @has_negotiated(old self, instructions, now) and holds_do_not_clash(@meetings)
 
     if @board(now).stand_ins(@meetings[at], @meetings[at].holds[place]) is some(people) {
       instructions += @invite(at, place, people, now)
@@ -237,7 +227,7 @@ fn Negotiator.invite(
 ) -> List<Instruction> {
   proved require at < @meetings.size, place < @meetings[at].holds.size
   proved require @board(now).may_join(@meetings[at], @meetings[at].holds[place], people)
-  claim @has_negotiated(old self, result)
+  claim @has_negotiated(old self, result, now)
 
   invitations = @meetings[at].invite(place, people, now)
   proof a_change_keeps_holds_apart(@meetings, old @meetings, at)
@@ -249,7 +239,7 @@ fn Negotiator.invite(
 // in that one's way would pick.
 fn Negotiator.pursue_all(edit self, order: [Size], now: Moment) -> List<Instruction> {
   proved require is_by_priority(order, @meetings)
-  claim @has_negotiated(old self, result) and @is_at_rest(now)
+  claim @has_negotiated(old self, result, now) and @is_at_rest(now)
 
   var instructions = @give_up_stuck_moves(order, now)
 
@@ -257,7 +247,8 @@ fn Negotiator.pursue_all(edit self, order: [Size], now: Moment) -> List<Instruct
   var exhausted = Set<Size>(), lull = @lull()
   loop {
     invariant is_by_priority(order, @meetings) and are_moves_needed(@meetings)
-    invariant @has_negotiated(old self, instructions)
+    invariant @has_negotiated(old self, instructions, now)
+    invariant @has_only_changed_holds(lull.seen) and lull.is_true(now)
     decreases (unrest(@meetings, order), room_in(@meetings), exhausted.size)
 
     // A move that has lost its time picks again in the turn of the meeting that waits for it, so
@@ -295,18 +286,27 @@ fn Negotiator.pursue_until_release(
   edit lull: Lull,
 ) -> List<Instruction> {
   proved require is_by_priority(order, @meetings) and count <= order.size
-  proved require lull.holds.size == @meetings.size
-  claim @has_negotiated(old self, result)
+  proved require @has_only_changed_holds(lull.seen) and lull.is_true(now)
+  claim @has_only_changed_holds(lull.seen) and lull.is_true(now)
+  claim @has_negotiated(old self, result, now)
   claim if @holds_placed == old @holds_placed {
     @meetings == old @meetings and @have_had_their_turn(order[..count], now)
   } else {
     is_calmer(@meetings, old @meetings, order)
   }
 
-  @wake(edit lull)
+  @wake(edit lull, proof_only(now))
   var instructions = List<Instruction>()
   for turn, at in order[..count] {
     invariant is_by_priority(order, @meetings)
+    invariant identical(lull.seen, self) and lull.is_true(now)
+    invariant @holds_placed >= old @holds_placed
+    invariant if @holds_placed == old @holds_placed { identical(self, old self) }
+    invariant if @holds_placed == old @holds_placed {
+      (old self).have_had_their_turn(order[..turn], now)
+    }
+
+    invariant if @holds_placed != old @holds_placed { is_calmer(@meetings, old @meetings, order) }
 
     if not @meetings[at].is_pursued() or lull.resting.has(at) { continue }
     spec before = @meetings
@@ -317,7 +317,7 @@ fn Negotiator.pursue_until_release(
     instructions += step
     if has_released { break }
     if @holds_placed != placed {
-      @wake(edit lull)
+      @wake(edit lull, proof_only(now))
     } else if not exhausted.has(at) {
       lull.resting.add(at)
     }
@@ -333,7 +333,7 @@ fn Negotiator.pursue(
   edit exhausted: Set<Size>,
 ) -> List<Instruction> {
   proved require at < @meetings.size, @meetings[at].is_pursued()
-  claim @has_negotiated(old self, result)
+  claim @has_negotiated(old self, result, now)
   claim if @holds_placed == old @holds_placed {
     result.is_empty() and @meetings == old @meetings and @misses_no_time(@meetings[at], now)
   } else {
@@ -357,7 +357,7 @@ fn Negotiator.pursue(
 // That may be the very time that a meeting was to move to.
 fn Negotiator.stop_displacing(edit self, at: Size, now: Moment) -> List<Instruction> {
   proved require at < @meetings.size, @meetings[at].is_pursued() and @meetings[at].is_displacing()
-  claim @has_negotiated(old self, result)
+  claim @has_negotiated(old self, result, now)
   claim if @holds_placed == old @holds_placed {
     result.is_empty() and @meetings == old @meetings and @misses_no_time(@meetings[at], now)
   } else {
@@ -390,7 +390,7 @@ fn Negotiator.stop_displacing(edit self, at: Size, now: Moment) -> List<Instruct
 fn Negotiator.take_open_times(edit self, at: Size, now: Moment) -> List<Instruction> {
   proved require at < @meetings.size,
     @meetings[at].is_pursued() and not @meetings[at].is_displacing()
-  claim @has_negotiated(old self, result)
+  claim @has_negotiated(old self, result, now)
   claim if @holds_placed == old @holds_placed {
     result.is_empty() and @meetings == old @meetings
   } else {
@@ -413,7 +413,7 @@ fn Negotiator.take_open_times(edit self, at: Size, now: Moment) -> List<Instruct
 }
 
 fn Negotiator.place(edit self, at: Size, proposal: Proposal, now: Moment) -> List<Instruction> {
-  proved require at < @meetings.size, @meetings[at].has_room()
+  proved require at < @meetings.size, @meetings[at].has_room() and now < proposal.time.start
   proved require proposal.spares_protected(@calendars) and may_place(@meetings, at, proposal)
   claim @holds_placed > old @holds_placed
   claim if @meetings[at].is_pursued() { room_in(@meetings) < room_in(old @meetings) }
@@ -424,7 +424,7 @@ fn Negotiator.place(edit self, at: Size, proposal: Proposal, now: Moment) -> Lis
     proposal.people,
     proposal.displaces,
   )
-  claim @has_negotiated(old self, result)
+  claim @has_negotiated(old self, result, now)
 
   @holds_placed += 1
   @meetings[at].place_hold(@holds_placed, proposal.time, proposal.people, now, proposal.displaces)

@@ -113,17 +113,15 @@ pub fn Board.stand_ins(self, meeting: Meeting, hold: Hold) -> List<Text>? {
 
 // Returns the first person who could take this seat at this time, if that still gives them notice.
 fn Board.first_open(self, meeting: Meeting, seat: Seat, time: Span) -> Text? {
+  proved require meeting.request.required.has(seat) and time.has_length()
   claim if result is some(person) {
-    is_unprotected(@calendars, person, time) and seat.admits(person)
+    is_unprotected(@calendars, person, time)
+      and seat.admits(person)
+      and @is_free(person, time, meeting.request.id)
+      and not meeting.is_refused_by(person, time)
   }
 
-  claim if result is some(person) and time.has_length() {
-    @is_free(person, time, meeting.request.id) and not meeting.is_refused_by(person, time)
-  }
-
-  claim if time.has_length() {
-    (result is not none) == (time.start >= @soonest() and @can_fill(meeting, seat, time))
-  }
+  claim (result is not none) == (time.start >= @soonest() and @can_fill(meeting, seat, time))
 
   if time.start < @soonest() { return none }
   diaries = @diaries(meeting, scope_at(meeting.request, time))
@@ -144,6 +142,7 @@ fn Board.best_open_in(
   claim if result is some(proposal) {
     proposal.displaces.is_empty()
       and proposal.time.has_length()
+      and @now < proposal.time.start
       and not meeting.keeps(proposal.time)
       and every person in proposal.people {
         is_open_in(diaries, person, proposal.time)
@@ -216,6 +215,10 @@ fn Board.diaries(self, searching: Meeting, scope: Scope) -> Map<Str, Diary> {
 
   var diaries = Map<Str, Diary>()
   for person, calendar in @calendars {
+    invariant every each, spans in scope {
+      _rest.has(each) or every span in spans { @have_all_in(diaries, each, span) }
+    }
+
     spans = scope.get(person) else continue
     diaries[person] = Diary { allowed: calendar.allowed_within(spans) }
   }

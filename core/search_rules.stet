@@ -67,6 +67,7 @@ pub spec fn Board.has_an_offer(self, meeting: Meeting) -> Bool {
 // others.
 pub spec fn Board.is_open_to(self, meeting: Meeting, proposal: Proposal) -> Bool {
   proposal.displaces.is_empty()
+    and @now < proposal.time.start
     and meeting.could_hold(proposal.time, proposal.people)
     and every person in proposal.people { @is_free(person, proposal.time, meeting.request.id) }
 }
@@ -74,6 +75,7 @@ pub spec fn Board.is_open_to(self, meeting: Meeting, proposal: Proposal) -> Bool
 pub spec fn Board.may_join(self, meeting: Meeting, hold: Hold, people: [Text]) -> Bool {
   meeting.could_invite(hold.time, people) and every person in people {
     is_unprotected(@calendars, person, hold.time)
+      and @now < hold.time.start
       and not hold.has_guest(person)
       and people.count(each => each == person) == 1
       and @is_free(person, hold.time, meeting.request.id)
@@ -106,6 +108,7 @@ pub spec fn Board.may_bump(self, meeting: Meeting, other: Meeting) -> Bool {
 
 pub spec fn Board.may_take(self, meeting: Meeting, proposal: Proposal) -> Bool {
   proposal.spares_protected(@calendars)
+    and @now < proposal.time.start
     and meeting.could_move_to(proposal.time)
     and every person in proposal.people {
       not meeting.is_refused_by(person, proposal.time) and every other in @meetings {
@@ -121,6 +124,7 @@ pub spec fn Board.may_take(self, meeting: Meeting, proposal: Proposal) -> Bool {
 
 pub spec fn Board.is_sound_move(self, meeting: Meeting, proposal: Proposal, move: Move) -> Bool {
   move.to.spares_protected(@calendars)
+    and @now < move.to.time.start
     and move.to.displaces.is_empty()
     and not proposal.clashes(move.to)
     and (every person in move.to.people {
@@ -179,9 +183,11 @@ spec fn Board.is_sound_draft(self, meeting: Meeting, draft: Draft) -> Bool {
 }
 
 spec fn Board.is_sound_lineup(self, meeting: Meeting, lineup: Lineup) -> Bool {
-  meeting.could_move_to(lineup.time) and every clearings in lineup.seats {
-    every clearing in clearings { @is_sound_clearing(meeting, clearing, lineup.time) }
-  }
+  @now < lineup.time.start
+    and meeting.could_move_to(lineup.time)
+    and every clearings in lineup.seats {
+      every clearing in clearings { @is_sound_clearing(meeting, clearing, lineup.time) }
+    }
 }
 
 spec fn Board.is_sound_clearing(self, meeting: Meeting, clearing: Clearing, time: Span) -> Bool {
@@ -299,6 +305,14 @@ spec fn Board.have_all_in(self, diaries: Map<Str, Diary>, person: Str, span: Spa
       if time.has_length() and span.contains(time) and calendar.allows(time) {
         covers(diary.allowed, time)
       }
+    }
+  }
+}
+
+spec fn is_in_scope(scope: Scope, request: Request, span: Span) -> Bool {
+  every seat in request.required {
+    every person: Text {
+      if seat.admits(person) { scope.get(person) is some(spans) and spans.has(span) }
     }
   }
 }

@@ -39,12 +39,14 @@ spec fn are_apart(spans: [Span]) -> Bool {
 // Returns the same time as spans that are in order, and that neither overlap nor touch.
 pub fn merged(spans: [Span]) -> List<Span> {
   claim every time: Span { touches(result, time) == touches(spans, time) }
+  claim every span in spans { covers(result, span) }
   claim if every span in spans { span.has_length() } { are_apart(result) }
 
   var runs = List<Span>()
   sorted = spans.sorted_by(span => span.start)
   for done, span in sorted {
     invariant every time: Span { touches(runs, time) == touches(sorted[..done], time) }
+    invariant every each in sorted[..done] { covers(runs, each) }
     invariant if every each in spans { each.has_length() } { are_apart(runs) }
     invariant every run in runs {
       every later in sorted[done..] { run.start <= later.start }
@@ -60,8 +62,33 @@ pub fn merged(spans: [Span]) -> List<Span> {
   runs
 }
 
-// Returns those of `runs`, which come from `merged`, that the span may overlap.
-pub fn runs_near(runs: [Span], span: Span) -> [Span] {
+// Returns the parts of the spans that lie within `runs`, which come from `merged`.
+pub fn clipped(spans: [Span], runs: [Span]) -> List<Span> {
+  proved require are_apart(runs)
+  claim every time: Span { is_clipped_at(result, spans, runs, time) }
+
+  var parts = List<Span>()
+  for done, span in spans {
+    invariant every time: Span { is_clipped_at(parts, spans[..done], runs, time) }
+
+    parts += runs_near(runs, span).map(run => {
+      Span { start: max(span.start, run.start), end: min(span.end, run.end) }
+    })
+  }
+
+  parts
+}
+
+// Whether the parts say the same as the spans of a time within the runs, and cover no other.
+pub spec fn is_clipped_at(parts: [Span], spans: [Span], runs: [Span], time: Span) -> Bool {
+  if time.has_length() {
+    covers(parts, time) == (covers(spans, time) and covers(runs, time))
+      and if covers(runs, time) { touches(parts, time) == touches(spans, time) }
+  }
+}
+
+// Returns the runs that the span may overlap.
+fn runs_near(runs: [Span], span: Span) -> [Span] {
   proved require are_apart(runs)
   claim every run in result { runs.has(run) }
   claim every run in runs {

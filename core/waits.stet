@@ -30,26 +30,25 @@ fn Negotiator.silences(self, event: Event, now: Moment) -> Silences {
   silences
 }
 
-// Deals with each wait that has run out.
-fn Silence.give_up(
+fn waits_for(silences: Silences, meeting: Meeting) -> List<Guest> {
+  silences.get(meeting.request.id)?.waits else []
+}
+
+// Silence that has run out by now came before the event, so it mustn't sink a rescue that this
+// starts.
+fn Negotiator.question_of(
   self,
-  edit meeting: Meeting,
+  meeting: Meeting,
   event: Event,
-  policy: Policy,
-  now: Moment,
-  is_making_way: Bool,
-) -> List<Instruction> {
-  is_forgiven = @was_making_way and event.has_left_short(meeting)
-  var releases = List<Instruction>()
-  for wait in @waits {
-    if not wait.has_lapsed(policy, now) { continue }
-    releases += meeting.dismiss_for_ignoring(wait.person)
-    if is_making_way {
-      meeting.rule_out(wait.person, meeting.request.window, is_presumed: true)
-    } else if not is_forgiven {
-      meeting.rule_out(wait.person, Span { start: now, end: now + policy.whole_wait() })
-    }
+  silences: Silences,
+) -> meeting.Question {
+  if not event.has_left_short(meeting) {
+    return if @is_making_way(meeting) { :move } else { :time }
   }
 
-  releases
+  if silences.get(meeting.request.id)?.was_making_way == true { :forgiven_move } else { :time }
+}
+
+fn Event.has_left_short(self, meeting: Meeting) -> Bool {
+  meeting.is_short and self is :withdraw(withdrawal) and withdrawal.meeting == meeting.request.id
 }

@@ -117,3 +117,89 @@ proof fn reminding_changes_nothing(after: Negotiator, before: Negotiator, now: M
     }
   }
 }
+
+spec fn Negotiator.has_only_changed_holds(self, was: Negotiator) -> Bool {
+  @policy == was.policy
+    and identical(@calendars, was.calendars)
+    and have_same_bookings(@meetings, was.meetings)
+    and every at, meeting in @meetings { meeting.remembers(was.meetings[at]) }
+}
+
+// Whether it has the holds that it last saw, and no meeting that rests was missing a time then.
+spec fn Lull.is_true(self, now: Moment) -> Bool {
+  opaque
+  @holds.size == @seen.meetings.size
+    and (every at, was in @seen.meetings { @holds[at] == was.holds })
+    and every at in @resting {
+      at < @seen.meetings.size and @seen.misses_no_time(@seen.meetings[at], now)
+    }
+}
+
+// No time opens for a meeting that could use none of the holds that were stirred.
+proof fn a_rest_goes_on(
+  after: Negotiator,
+  before: Negotiator,
+  at: Int,
+  changed: [Hold],
+  stirred: [Hold],
+  now: Moment,
+) {
+  require after.has_only_changed_holds(before) and 0 <= at < after.meetings.size
+
+  spec meeting = after.meetings[at]
+  spec was = before.meetings[at]
+
+  require meeting.holds == was.holds and before.misses_no_time(was, now)
+  require every position, other in before.meetings {
+    after.meetings[position].holds == other.holds or every hold in other.holds { changed.has(hold) }
+  }
+
+  require every hold in changed { stirred.has(hold) }
+  require every other in after.meetings {
+    if any hold in changed { other.is_in_the_way_of(hold) } {
+      every hold in other.holds { stirred.has(hold) }
+    }
+  }
+
+  require every hold in stirred { not meeting.could_use(hold) }
+
+  claim after.misses_no_time(meeting, now)
+
+  id = was.request.id
+  later = after.board(now, calls_off_moves: was.is_displacing())
+  earlier = before.board(now, calls_off_moves: was.is_displacing())
+  prove every position, other in before.meetings {
+    if any hold in other.holds { meeting.could_use(hold) } {
+      after.meetings[position].holds == other.holds
+        and if earlier.stays_held(other, id) { later.stays_held(after.meetings[position], id) }
+    }
+  } by {
+    prove after.meetings[position].holds == other.holds
+    prove every each, waiting in before.meetings {
+      if waiting.needs_the_slot_of(other) {
+        after.meetings[each].needs_the_slot_of(after.meetings[position])
+      }
+    }
+  }
+
+  prove every time: Span {
+    every seat in was.request.required {
+      every person: Text {
+        if (was.request.window.contains(time) or was.has_slot_at(time))
+            and seat.admits(person)
+            and later.is_free(person, time, id) {
+          earlier.is_free(person, time, id)
+        }
+      }
+    }
+  } by {
+    prove every other in before.meetings {
+      every hold in other.holds {
+        if hold.takes(person, time) { meeting.could_use(hold) }
+      }
+    }
+  }
+
+  prove if later.has_open_time(meeting) { earlier.has_open_time(was) }
+  prove if later.has_stand_ins(meeting) { earlier.has_stand_ins(was) }
+}

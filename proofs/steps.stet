@@ -3,8 +3,14 @@
 part of negotiator
 
 // What each step promises, if it neither takes in an event nor confirms anything.
-spec fn Negotiator.has_negotiated(self, was: Negotiator, instructions: [Instruction]) -> Bool {
+spec fn Negotiator.has_negotiated(
+  self,
+  was: Negotiator,
+  instructions: [Instruction],
+  now: Moment,
+) -> Bool {
   spares_protected(instructions, @calendars)
+    and invites_ahead(instructions, now)
     and follows(@meetings, was.meetings, instructions)
     and every each in instructions { each.action != :confirm }
 }
