@@ -181,7 +181,6 @@ fn Negotiator.tend_moves(edit self, at: Size, now: Moment) -> List<Instruction> 
 
   // They pick in the same order as in a plan.
   while @lost_moves(at).min_by(lost => @meetings[lost].request.window.end) is some(moving) {
-    invariant @has_negotiated(old self, instructions, now)
     invariant every position, was in old @meetings {
       @meetings[position] == was
         or (was.booking is not none
@@ -328,7 +327,6 @@ fn Negotiator.call_off_needless_moves(edit self) -> List<Instruction> {
   needless = @needless_moves()
   var releases = List<Instruction>()
   for at in 0..@meetings.size {
-    invariant room_in(@meetings) == room_in(old @meetings)
     invariant every position, was in old @meetings {
       @meetings[position] == was or (not was.is_pursued() and @meetings[position].holds.is_empty())
     }

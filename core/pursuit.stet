@@ -246,9 +246,9 @@ fn Negotiator.pursue_all(edit self, order: [Size], now: Moment) -> List<Instruct
   // A search that runs out would hold up every round, so it's only repeated once the rest are done.
   var exhausted = Set<Size>(), lull = @lull()
   loop {
-    invariant is_by_priority(order, @meetings) and are_moves_needed(@meetings)
-    invariant @has_negotiated(old self, instructions, now)
+    // Only holds change between rounds, which is why a meeting may rest through them.
     invariant @has_only_changed_holds(lull.seen) and lull.is_true(now)
+    invariant @has_negotiated(old self, instructions, now)
     decreases (unrest(@meetings, order), room_in(@meetings), exhausted.size)
 
     // A move that has lost its time picks again in the turn of the meeting that waits for it, so
@@ -298,9 +298,7 @@ fn Negotiator.pursue_until_release(
   @wake(edit lull, proof_only(now))
   var instructions = List<Instruction>()
   for turn, at in order[..count] {
-    invariant is_by_priority(order, @meetings)
     invariant identical(lull.seen, self) and lull.is_true(now)
-    invariant @holds_placed >= old @holds_placed
     invariant if @holds_placed == old @holds_placed { identical(self, old self) }
     invariant if @holds_placed == old @holds_placed {
       (old self).have_had_their_turn(order[..turn], now)

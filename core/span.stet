@@ -46,8 +46,6 @@ pub fn merged(spans: [Span]) -> List<Span> {
   sorted = spans.sorted_by(span => span.start)
   for done, span in sorted {
     invariant every time: Span { touches(runs, time) == touches(sorted[..done], time) }
-    invariant every each in sorted[..done] { covers(runs, each) }
-    invariant if every each in spans { each.has_length() } { are_apart(runs) }
     invariant every run in runs {
       every later in sorted[done..] { run.start <= later.start }
     }

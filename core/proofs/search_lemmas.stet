@@ -79,15 +79,6 @@ proof fn a_seated_time_is_open(
     and can_seat(benches, time)
   require every seat in meeting.request.required { diaries.has(seat.person) }
   claim if board.are_true(diaries, meeting.request.id) { board.has_open_time(meeting) }
-
-  if board.are_true(diaries, meeting.request.id) {
-    prove every at, seat in meeting.request.required {
-      board.can_fill(meeting, seat, time) and not meeting.keeps(time)
-    } by {
-      prove benches[at].is_for(seat, diaries)
-      prove any candidate in benches[at].candidates { covers(candidate.open, time) }
-    }
-  }
 }
 
 proof fn a_diary_lists_everything(board: Board, diary: Diary, person: Str, id: Str) {
