@@ -742,6 +742,29 @@ test "a last seat whose meetings are stuck together doesn't hold up the search" 
     .contains("invite board 9 a0 a1 a2 a3 a4 a5 a6 a7 a8 a9 a10 z;")
 }
 
+// There are far too many choices to try, so this needs the search to skip weightier holds.
+test "a meeting of thirty seats takes the least important holds, and then the fewest delegates" {
+  var desk = Negotiator.new(Policy {}), required = "", expected = List<Text>()
+  for seat in 0..30 {
+    for (person, priority) in [
+      ("a{seat}", 8 - seat % 8),
+      ("b{seat}", 2 + seat % 2),
+      ("c{seat}", seat % 3),
+    ] {
+      _ = desk.hears(free(person, hours(9, 10)))
+      _ = desk.hears(wants(person, person, hours(9, 10), priority))
+    }
+
+    required += " a{seat}/b{seat}/c{seat}"
+    expected.push(
+      if seat % 8 >= 6 { "a{seat}" } else if seat % 2 == 0 { "b{seat}" } else { "c{seat}" }
+    )
+  }
+
+  told = desk.report(at(0), wants("board", required, hours(9, 10), 9)).instructions
+  expect told.filter(each => each.action == :invite).map(each => each.person) == expected
+}
+
 test "a restored negotiator carries on where it left off" {
   var desk = office_with_a_move()
   for reply in [yes(1, "ann"), yes(1, "bob"), no(2, "cy"), yes(3, "ann")] { _ = desk.hears(reply) }

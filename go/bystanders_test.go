@@ -181,8 +181,10 @@ func TestBystandersAddLittleToACalendarReport(t *testing.T) {
 func TestBystandersAddLittleToAnUrgentRequest(t *testing.T) {
 	quarter := fineQuarter(15 * time.Minute)
 	quarter.shortBy = 15 * time.Minute
-	n, board := quarter.load(t)
-	expectNoStall(t, n, []Event{board}, lineUpChats(t, n, 24), 48)
+	for _, s := range []solid{quarter, tightWeek(8)} { // The second board's search reaches its limit.
+		n, board := s.load(t)
+		expectNoStall(t, n, []Event{board}, lineUpChats(t, n, 24), 48)
+	}
 }
 
 // Every kind of call that takes many rounds, beside every kind of meeting that has to search.
