@@ -356,10 +356,16 @@ fn Negotiator.needless_moves(self) -> List<Bool> {
   for done, other in @meetings {
     invariant every each in waiting { @meetings.has(each) }
     invariant every each in @meetings[..done] {
-      if each.is_pursued() and not each.holds.is_empty() { waiting.has(each) }
+      if each.is_displacing() { waiting.has(each) }
     }
 
-    if other.is_pursued() and not other.holds.is_empty() { waiting.push(other) }
+    if other.is_displacing() { waiting.push(other) }
+  }
+
+  prove every at, other in @meetings {
+    other.is_displacing() or every meeting in @meetings { not other.needs_the_slot_of(meeting) }
+  } by {
+    stalls_are_listed(@meetings, at)
   }
 
   @meetings.map(meeting => {
