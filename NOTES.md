@@ -1,7 +1,8 @@
 # Notes
 
 ## Open questions about the spec
-None.
+- **Is a withdrawal an answer, which ends the wait of someone who is silent?** It's taken that it isn't, since it answers no hold.
+- **If a late call finds that a wait has run out, does the ignored time count from that call?** It's taken that it does, as reminders count from the call that sends them.
 
 ## Rules that must always hold
 1. A meeting is confirmed only when every required person, or a delegate approved for them, has accepted that same time. Those who stay in a short meeting's slot have accepted it already.

@@ -72,6 +72,11 @@ func main() {
 
 By default a meeting holds up to three times, which start on the half hour and at least an hour ahead. Someone who hasn't answered is reminded twice, a day apart, and a day later counts as having declined. `Policy` changes those numbers. go/types.go documents each field, and NOTES.md has the finer rules.
 
+## When someone stays silent
+Near times often begin before a reminder is due. So if a hold begins while someone is silent, their wait goes on, and covers their later invitations to that meeting until they answer or have none. If it runs out, they've ignored those invitations, and all time until a whole wait later, which is three days by default. Their holds go to a delegate if there's one, and they may still be asked for later times. If it was a request to move, they've ignored that instead.
+
+Earlier versions' snapshots don't say when someone last answered. So a wait that's under way in one counts as silent, unless its person has accepted one of the meeting's holds.
+
 ## When someone drops out
 `Withdraw` releases one person, and the others keep the slot. It gives `ErrNotAttending` if that person isn't booked for the meeting, or it has begun. If a seat is left empty, the meeting is *short*, and every outcome lists it in `Short` while the library tries these in turn:
 1. **Stand-ins for the slot.** Only they are invited and confirmed.
@@ -98,6 +103,8 @@ When nothing is open, the library takes the time and people that disturb least, 
 
 So beyond the limit, a request may disturb more than it had to, or get no hold though there's a way to make room. It never misses an open time. It's searched again at each call, with the same result until something changes. Fewer delegates, a narrower window or a coarser `Step` leave less to try.
 
+Report calendars as far ahead as you like. A search only counts a person's time that's still ahead, and within the window of its own meeting or of one that it might move. So those windows, if they're very wide, do use up more of the limit.
+
 ## What's proved, and what's only tested
 These rules are proved of every call that returns, whatever came before and however soon a search stops. They share two gaps:
 - They go by what the library has recorded. That it records free time, declines, silence and `Existing` slots as they happened is only tested.
@@ -111,6 +118,7 @@ These rules are proved of every call that returns, whatever came before and howe
 
 **Calendars**
 - No invitation, reminder or confirmation is for time that its person had protected, as last reported.
+- Nobody is invited to a time that has begun, even with a `Notice` of 0.
 - Nobody is held for two things at once, except that a hold may lie over a lesser meeting's slot. That meeting then displaces no other in turn.
 - Whoever the library books has no other booking at that time. An `Existing` meeting that's reported later may still clash with it.
 - No meeting has more holds than the policy allows, and one with a slot has one at most.
@@ -148,23 +156,26 @@ It's also proved that every call of `Report` ends, though not how soon. That's o
 
 Only tested, by examples and by random days against a stand-in service:
 - The order of an outcome's instructions, and their `Displaces` and `MovesFrom`.
-- Each hold has its meeting's length and fits its window, and each invitation gives the policy's notice.
+- Each hold has its meeting's length and fits its window, each invitation gives the policy's notice, and no meeting that has begun is asked to move.
 - A more important meeting picks before a lesser one or its move does, and a call leaves nothing for the next to do at the same moment.
 - A request with no hold does take a time that only lesser holds and moves have. A move that loses its time picks again, and the holds that wait for it keep their numbers and answers.
 - A rescue takes stand-ins before an open time, and asks them in the order listed. Its hold for an open time stands, and one for stand-ins is released while another meeting waits for its slot. `Short` is in the order reported.
 - A call that changes a priority keeps the meeting's place in the order, and its holds' answers and reminder times. Giving the same priority again is just a tick.
 - Whoever ignored a move is asked for other times once a withdrawal leaves the meeting short.
 - A meeting that's agreed gets confirmed, each meeting in a hold's way is offered a new time, and a hold that has no part in a move isn't released without a reason.
-- Reminders and lapses come when they're due, and no sooner. The service keeps each guest's clock, and checks that after every call.
+- Reminders and lapses come when they're due, and no sooner, and holds that begin never restart the wait of someone who stays silent. The service keeps each guest's clock, and checks that after every call.
 - The ranking of open times, which is compared with trying every step.
 - Within its limit, making room takes the choice that disturbs least. That's compared with trying every step and every choice of people: on random mornings with up to 16 seats and all kinds of times, some with rescues under way, and on 16 days of whole hours with 12 seats and two delegates for each.
 - Wherever a search stops, its plan is workable. If only the choices of people were too many, it's no worse than filling the seats one after another at the window's start or just after a required person's booking. That's tried on the mornings with small allowances, and on eight days with 40 or 60 seats.
+- Calendar time outside the windows and slots of a person's meetings changes no instruction. On random mornings, it's checked to cost a search no work at all.
 - A whole snapshot restores to the same state, an earlier version's still restores, and other kinds of damage are refused.
 - When a request expires.
 
 Nine internal assumptions are checked as the library runs. If one failed, `Report` would return `ErrStopped`, and you would restore the last snapshot. `Restore` checks a snapshot against the rules on protected time, clashes, refused times, empty seats, hold numbers and the hold limit. That took about 10 ms for 2,600 meetings, and grows with the square of their number.
 
-The tests include a team of 20 with a fully booked quarter, 2,600 meetings and 30 requests that can't be placed. The slowest call there took about 75 ms, or 0.2 s if calendars change under many moves at once. Each call searches again for every meeting that could use another hold, and at least twice if it places one, so the time grows with the number of those. A search that reached its limit and found nothing is only repeated once the other meetings are done.
+The tests include a team of 20 with a fully booked quarter, 2,600 meetings and 30 requests that can't be placed. The slowest call there took about 50 ms. Each call searches once for every meeting that could use another hold, so the time grows with the number of those.
+
+A call only searches again for a meeting if a hold changes for its people and times, or for those of a lesser meeting that it might move. A search that reached its limit and found nothing is only repeated once the other meetings are done. So meetings that a call doesn't affect add about one tick's time to it, or two if their searches reach the limit. A calendar report that called off 40 moves took 0.4 s beside 30 stuck requests, and 0.15 s beside 100 that waited for moves. Those 100 also add about half a millisecond for each meeting whose holds the call changes, so a call that changes several hundred can pass three ticks.
 
 A short meeting that has no hold is searched like a request. In a packed quarter, 40 that were stuck made each call take about 55 ms, and 200 about 0.35 s. A call that opened time for those 200 took up to 3 s.
 
