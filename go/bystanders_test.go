@@ -157,7 +157,7 @@ func lineUpChats(t *testing.T, n *Negotiator, chats int) Request {
 
 func TestBystandersAddLittleToACalendarReport(t *testing.T) {
 	if testing.Short() {
-		t.Skip("loading these takes about a minute, so slow/bystanders.sh runs them")
+		t.Skip("loading these takes about a minute, so slow/largest.sh runs them")
 	}
 	oneHour := []Span{hours(65*24+9, 65*24+10)}
 	for _, c := range []struct {

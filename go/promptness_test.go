@@ -87,6 +87,9 @@ func TestNoMixOfSeatsAndStepStallsAnybody(t *testing.T) {
 		random := rand.New(rand.NewSource(seed))
 		s := tightWeek(2 + random.Intn(7))
 		s.seed, s.seats, s.group = seed, []int{2, 12, 40, 300}[seed/4], []int{2, 3, 6}[random.Intn(3)]
+		if s.seats == 300 && testing.Short() {
+			continue // These take half a minute to load, so slow/largest.sh runs them.
+		}
 		s.open.End = s.open.End.Add(time.Duration(random.Intn(3)-1) * time.Hour)
 
 		// One length is as fine as the step, so every step might matter.
