@@ -1,6 +1,7 @@
 import random
-import ./core/samples { ask, booked, free, no, said, tell, wants, yes }
+import ./core/samples { ask, booked, free, no, said, wants, yes }
 import ./core/times { at, hours }
+import ./tests/office { Office }
 
 // Everyone is free from 9 to 17.
 fn office(max_holds: Int = 2, patience: Duration = 24h) -> Negotiator {
@@ -679,30 +680,24 @@ test "a move whose time is taken picks again in the turn of the meeting that wai
     == "release sync 10 ann cyd; invite crisis 10 zoe ann; {rest}"
 }
 
-fn office_without_notice() -> Negotiator {
-  var desk = Negotiator.new(Policy { notice: 0s })
-  for person in ["ann", "bob", "cyd"] { _ = tell(edit desk, free(person, hours(9, 17))) }
-
-  _ = tell(edit desk, booked("sync", "bob cyd", 10))
-  desk
+fn office_without_notice() -> Office {
+  Office([booked("sync", "bob cyd", 10)], Policy { notice: 0s })
 }
 
 test "with zero notice, a time that has just begun isn't offered" {
-  var desk = office_without_notice()
-  expect tell(edit desk, wants("crisis", "bob", hours(10, 11), 9), 10) == ["expired crisis"]
-
-  told = desk.report(at(10), wants("review", "ann", hours(10, 12))).instructions
-  expect told.map(each => each.time.start) == [at(10) + 30m]
-  expect tell(edit desk, :tick, 10) == []
-  expect desk.hears(yes(1, "ann"), 10) == "confirm review 10 ann"
+  var office = office_without_notice()
+  expect office.hears_at(at(10), wants("crisis", "bob", hours(10, 11), 9)) == ["expired crisis"]
+  expect office.hears(wants("review", "ann", hours(10, 12))) == ["invite review 10:30 ann #1"]
+  expect office.hears(:tick) == []
+  expect office.hears(yes(1, "ann")) == ["confirm review 10:30 ann #1"]
 }
 
 test "with zero notice, a meeting may be asked to move until the moment that it begins" {
-  var desk = office_without_notice()
-  (now, expected) =
-    each((at(10) - 1us, "invite crisis 10 bob; invite sync 11 bob cyd"), (at(10), ""))
-  window = Span { start: at(10) + 30m, end: at(11) + 30m }
-  expect said(desk.report(now, wants("crisis", "bob", window, 9)).instructions) == expected
+  var in_time = office_without_notice(), too_late = office_without_notice()
+  request = wants("crisis", "bob", Span { start: at(10) + 30m, end: at(11) + 30m }, 9)
+  expect in_time.hears_at(at(10) - 1us, request)
+    == ["invite crisis 10:30 bob #1 over sync", "invite sync 11:30 bob cyd #2 from 10:00"]
+  expect too_late.hears_at(at(10), request) == []
 }
 
 // Seat n is "an/bn/cn". All of them have a meeting of their own at each hour from 9 to 17, and

@@ -1,13 +1,10 @@
 // Short ways for tests to write events and to read instructions.
 
-import /negotiator { Availability, Event, Existing, Negotiator, Outcome, Reply, Withdrawal }
+import /negotiator { Availability, Event, Existing, PriorityChange, Reply, Withdrawal }
 import ./hold { Instruction }
 import ./request { Request, Seat }
 import ./span { Span }
-import ./times { at, hours }
-
-// Monday at 9, for tests whose hours are Thursday's.
-pub const monday = 9 - 3 * 24
+import ./times { at, clock, hours }
 
 // Asks for one hour. `people` is like "ann/dee bob", where dee is ann's delegate.
 pub fn ask(id: Str, people: Str, window: Span, priority: Int = 1) -> Request {
@@ -27,6 +24,10 @@ pub fn wants(id: Str, people: Str, window: Span = hours(9, 17), priority: Int = 
   :request(ask(id, people, window, priority))
 }
 
+pub fn crisis(people: Str, window: Span = hours(10, 11), priority: Int = 9) -> Event {
+  wants("crisis", people, window, priority)
+}
+
 pub fn booked(
   id: Str,
   people: Str,
@@ -44,6 +45,10 @@ pub fn leaves(person: Str, meeting: Str = "board") -> Event {
   :withdraw(Withdrawal { meeting, person })
 }
 
+pub fn ranks(meeting: Str, priority: Int) -> Event {
+  :reprioritize(PriorityChange { meeting, priority })
+}
+
 // Lists instructions as in "invite board 9 ann bob; release sync 10 cy", with each one's hour.
 pub fn said(instructions: [Instruction]) -> Text {
   var text = ""
@@ -56,25 +61,19 @@ pub fn said(instructions: [Instruction]) -> Text {
   text
 }
 
-// Also checks that a restart before the call would change nothing.
-pub fn tell(edit desk: Negotiator, event: Event, hour: Int = monday) -> List<Text> {
-  var restarted = Negotiator.restore(desk.snapshot())
-  outcome = desk.report(at(hour), event)
-  expect restarted.report(at(hour), event) == outcome and restarted == desk
-  lines(outcome)
-}
-
-// A line is like "invite board 11 ann bob #1 from 10 over sync", or "short board".
-pub fn lines(outcome: Outcome) -> List<Text> {
+// A line is like "invite board 11:00 ann bob #1 from 10:00 over sync". That's hold 1, which would
+// replace the board's slot at 10:00, and displaces the sync.
+pub fn lines(instructions: [Instruction]) -> List<Text> {
   var all = List<Text>()
-  for run in outcome.instructions.chunks_by(each => (each.action, each.hold, "{each.meeting}")) {
-    expect run[0].time.start == run[0].time.start.round_down(1h)
-    var line = "{said(run)} #{run[0].hold}"
-    if run[0].moves_from is some(slot) { line += " from {(slot.start - at(0)) / 1h}" }
-    for id in run[0].displaces { line += " over {id}" }
+  for run in instructions.chunks_by(each => (each.action, each.hold, "{each.meeting}")) {
+    Instruction { action, meeting, hold, time, displaces, moves_from, .. } = run[0]
+    people = run.map(each => each.person).join(" ")
+    var line = "{action} {meeting} {clock(time.start)} {people} #{hold}"
+    if moves_from is some(slot) { line += " from {clock(slot.start)}" }
+    for id in displaces { line += " over {id}" }
 
     all.push(line)
   }
 
-  all + outcome.expired.map(id => "expired {id}") + outcome.short.map(id => "short {id}")
+  all
 }

@@ -1,0 +1,87 @@
+// The kit for every example: a negotiator, some people and a clock. core/samples.tests has the
+// events.
+
+import /core/hold { Instruction }
+import /core/policy { Policy }
+import /core/samples { lines, yes }
+import /core/span { Span }
+import /core/times { at, fri, hours, week }
+import /negotiator { Availability, Event, Negotiator, Outcome }
+
+// Most examples arrange Monday from 9:00 on the Friday before, which is one whole wait ahead.
+pub const friday_before = fri + 9 - week
+
+pub data Office {
+  desk: Negotiator,
+  now: Moment = at(friday_before),
+  // These people accept each invitation at once. Nobody else answers, unless a test says so.
+  eager: List<Text> = [],
+  // Every invitation so far.
+  invitations: List<Instruction> = [],
+  // The time of each call that sent any reminder.
+  reminded: List<Moment> = [],
+}
+
+// Five people are free, and then the events come. Anyone else, such as zoe, has no calendar.
+pub fn Office.new(
+  events: [Event] = [],
+  policy: Policy = Policy {},
+  now: Moment = at(friday_before),
+  free: [Span] = [hours(9, 17)],
+) -> Office {
+  var office = Office { desk: Negotiator.new(policy), now }
+  for person in ["ann", "bob", "cyd", "dee", "eve"] {
+    expect office.hears(:availability(Availability { person, free })) == []
+  }
+
+  office.hears_all(events)
+  office
+}
+
+// It's Monday at 9:00, so the first holds begin long before a reminder is due.
+pub fn office_for_two_weeks(events: [Event], policy: Policy = Policy {}) -> Office {
+  Office(events, policy, at(9), two_weeks())
+}
+
+// From 9:00 to 17:00 on each weekday.
+pub fn two_weeks() -> List<Span> {
+  [0, 1, 2, 3, 4, 7, 8, 9, 10, 11].map(day => hours(day * 24 + 9, day * 24 + 17))
+}
+
+// Also checks that a restart before the call would change nothing.
+pub fn Office.report(edit self, event: Event) -> Outcome {
+  var restarted = Negotiator.restore(@desk.snapshot())
+  outcome = @desk.report(@now, event)
+  expect restarted.report(@now, event) == outcome and restarted == @desk
+
+  if outcome.instructions.any(each => each.action == :remind) { @reminded.push(@now) }
+  for each in outcome.instructions.filter(each => each.action == :invite) {
+    @invitations.push(each)
+    if @eager.has(each.person) { _ = @desk.report(@now, yes(each.hold, each.person)) }
+  }
+
+  outcome
+}
+
+// Returns the instructions' lines, and then any like "expired chat" or "short board".
+pub fn Office.hears(edit self, event: Event) -> List<Text> {
+  Outcome { instructions, expired, short } = @report(event)
+  lines(instructions) + expired.map(id => "expired {id}") + short.map(id => "short {id}")
+}
+
+pub fn Office.hears_all(edit self, events: [Event]) {
+  for event in events { _ = @report(event) }
+}
+
+// Sets the clock, with no tick on the way. It stays there for the calls that follow.
+pub fn Office.hears_at(edit self, now: Moment, event: Event = :tick) -> List<Text> {
+  @now = now
+  @hears(event)
+}
+
+// Ticks every five minutes, and the event comes in place of the last tick.
+pub fn Office.waits_until(edit self, end: Moment, event: Event = :tick) -> List<Text> {
+  while @now + 5m < end { _ = @hears_at(@now + 5m) }
+
+  @hears_at(end, event)
+}
