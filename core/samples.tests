@@ -49,18 +49,6 @@ pub fn ranks(meeting: Str, priority: Int) -> Event {
   :reprioritize(PriorityChange { meeting, priority })
 }
 
-// Lists instructions as in "invite board 9 ann bob; release sync 10 cy", with each one's hour.
-pub fn said(instructions: [Instruction]) -> Text {
-  var text = ""
-  for run in instructions.chunks_by(each => (each.action, each.hold)) {
-    if not text.is_empty() { text += "; " }
-    text += "{run[0].action} {run[0].meeting} {(run[0].time.start - at(0)) / 1h}"
-    for each in run { text += " {each.person}" }
-  }
-
-  text
-}
-
 // A line is like "invite board 11:00 ann bob #1 from 10:00 over sync". That's hold 1, which would
 // replace the board's slot at 10:00, and displaces the sync.
 pub fn lines(instructions: [Instruction]) -> List<Text> {

@@ -38,6 +38,11 @@ pub fn Office.new(
   office
 }
 
+// It's midnight as Monday begins, and meetings start on the hour.
+pub fn hourly_office(max_holds: Int = 2, patience: Duration = 24h) -> Office {
+  Office([], Policy { max_holds, step: 1h, patience }, at(0))
+}
+
 // It's Monday at 9:00, so the first holds begin long before a reminder is due.
 pub fn office_for_two_weeks(events: [Event], policy: Policy = Policy {}) -> Office {
   Office(events, policy, at(9), two_weeks())
