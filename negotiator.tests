@@ -1,7 +1,7 @@
 import random
 import ./core/samples { ask, booked, crisis, free, no, lines, wants, yes }
 import ./core/times { at, hours }
-import ./tests/office { Office, hourly_office }
+import ./tests/office { Office, hourly_office, office_with_a_move }
 
 test "the first time that everyone accepts is confirmed, and the other is released" {
   var office = hourly_office()
@@ -181,17 +181,8 @@ test "a policy that can't work is refused" {
   expect Negotiator.new(policy) fails :invalid_policy
 }
 
-// The board can only meet at 9, when ann has a lesser meeting with cyd.
-fn office_with_a_move() -> Office {
-  var office = hourly_office()
-  _ = office.hears(booked("sync", "ann cyd", 9, hours(9, 12)))
-  expect office.hears(wants("board", "ann/zoe bob", hours(9, 10), 2))
-    == ["invite board 9:00 ann bob #1 over sync", "invite sync 10:00 ann cyd #2 from 9:00"]
-  office
-}
-
 test "a meeting keeps its slot until both times are agreed, whoever answers last" {
-  var office = office_with_a_move()
+  var office = office_with_a_move(sync_until: 12)
   var replies: List<Event> = [yes(1, "ann"), yes(1, "bob"), yes(2, "ann"), yes(2, "cyd")]
   last = replies.remove(each(0..4))
   for reply in replies { expect office.hears(reply) == [] }
@@ -204,7 +195,7 @@ test "a meeting keeps its slot until both times are agreed, whoever answers last
 }
 
 test "a meeting that declines every new time stays where it is" {
-  var office = office_with_a_move()
+  var office = office_with_a_move(sync_until: 12)
   expect office.hears(no(2, "cyd"))
     == ["release sync 10:00 cyd ann #2 from 9:00", "invite sync 11:00 ann cyd #3 from 9:00"]
   expect office.hears(no(3, "cyd"))
@@ -215,7 +206,7 @@ test "a meeting that declines every new time stays where it is" {
 }
 
 test "an agreed move is called off once it's no longer needed" {
-  var office = office_with_a_move()
+  var office = office_with_a_move(sync_until: 12)
   _ = office.hears(yes(2, "ann"))
   _ = office.hears(yes(2, "cyd"))
   (event, released, rest) = each<(Event, Str, List<Text>)>(
@@ -230,7 +221,7 @@ test "an agreed move is called off once it's no longer needed" {
 }
 
 test "a meeting that's abandoned is no longer waited for" {
-  var office = office_with_a_move()
+  var office = office_with_a_move(sync_until: 12)
   _ = office.hears(yes(1, "ann"))
   _ = office.hears(yes(1, "bob"))
   expect office.hears(:abandon("sync")) == [
@@ -540,10 +531,10 @@ test "a lesser meeting's hold is bumped before a booking is moved" {
 }
 
 test "a more important meeting takes over a move that's under way" {
-  var office = office_with_a_move()
+  var office = office_with_a_move(sync_until: 12)
   _ = office.hears(yes(2, "ann"))
   _ = office.hears(yes(2, "cyd"))
-  expect office.hears(wants("crisis", "ann", hours(9, 10), 3))
+  expect office.hears(crisis("ann", hours(9, 10), 6))
     == ["release board 9:00 ann bob #1 over sync", "invite crisis 9:00 ann #3 over sync"]
   expect office.hears(yes(3, "ann")) == [
     "confirm sync 10:00 ann cyd #2 from 9:00",
@@ -641,15 +632,6 @@ test "a tiny step is searched at once, and to the step" {
   expect invitations.map(each => each.time.start) == [opening + 1h, opening]
 }
 
-// The board has hold 1, at 9, and ann has accepted it. The sync is offered hold 2, at 10.
-fn thursday_with_a_move(sync_until: Int = 17) -> Office {
-  var office = Office([booked("sync", "ann cyd", 9, hours(9, sync_until))])
-  expect office.hears(wants("board", "ann bob", hours(9, 10), 5))
-    == ["invite board 9:00 ann bob #1 over sync", "invite sync 10:00 ann cyd #2 from 9:00"]
-  expect office.hears(yes(1, "ann")) == []
-  office
-}
-
 // It needs both the sync's slot and its new time.
 fn long_crisis(length: Duration) -> Event {
   window = Span { start: at(9), end: at(9) + length }
@@ -666,7 +648,7 @@ fn crisis_takes_ten(hold: Int) -> List<Text> {
 }
 
 test "a crisis takes the new time of a move for a lesser meeting, whose answers stand" {
-  var office = thursday_with_a_move()
+  var office = office_with_a_move([yes(1, "ann")])
   expect office.hears(crisis("cyd")) == crisis_takes_ten(3)
 
   for reply in [yes(4, "ann"), yes(4, "cyd")] { expect office.hears(reply) == [] }
@@ -678,12 +660,12 @@ test "a crisis takes the new time of a move for a lesser meeting, whose answers 
 }
 
 test "a move keeps its new time from a meeting that matters no more than the one that waits" {
-  var office = thursday_with_a_move()
+  var office = office_with_a_move([yes(1, "ann")])
   expect office.hears(crisis("cyd", priority: each(5, 3))) == []
 }
 
 test "a hold falls if a crisis takes the last time that its move could have" {
-  var office = thursday_with_a_move(sync_until: 11)
+  var office = office_with_a_move([yes(1, "ann")], sync_until: 11)
   expect office.hears(crisis("cyd")) == [
     "release sync 10:00 ann cyd #2 from 9:00",
     "invite crisis 10:00 cyd #3",
@@ -699,12 +681,12 @@ test "a hold falls if a crisis takes the last time that its move could have" {
 }
 
 test "a crisis that has an open time leaves a move alone" {
-  var office = thursday_with_a_move()
+  var office = office_with_a_move([yes(1, "ann")])
   expect office.hears(crisis("cyd", hours(10, 12))) == ["invite crisis 11:00 cyd #3"]
 }
 
 test "a move ranks with the most important meeting that waits for it" {
-  var office = thursday_with_a_move()
+  var office = office_with_a_move([yes(1, "ann")])
   expect office.hears(wants("audit", "cyd", hours(9, 10), 9))
     == ["invite audit 9:00 cyd #3 over sync"]
   if each(false, true) {
@@ -717,19 +699,19 @@ test "a move ranks with the most important meeting that waits for it" {
 }
 
 test "a crisis only takes a meeting's slot and its new time if that meeting gets another" {
-  var office = thursday_with_a_move()
+  var office = office_with_a_move([yes(1, "ann")])
   expect office.hears(long_crisis(2h)) == [
     "release sync 10:00 ann cyd #2 from 9:00",
     "invite crisis 9:00 cyd #3 over sync",
     "invite sync 11:00 ann cyd #4 from 9:00",
   ]
 
-  office = thursday_with_a_move(sync_until: 11)
+  office = office_with_a_move([yes(1, "ann")], sync_until: 11)
   expect office.hears(long_crisis(2h)) == []
 }
 
 test "a move may pick what a crisis leaves of the time that it had" {
-  var office = thursday_with_a_move()
+  var office = office_with_a_move([yes(1, "ann")])
   expect office.hears(long_crisis(90m)) == [
     "release sync 10:00 ann cyd #2 from 9:00",
     "invite crisis 9:00 cyd #3 over sync",
@@ -841,7 +823,7 @@ test "a meeting of thirty seats takes the least important holds, and then the fe
 }
 
 test "a restored negotiator carries on where it left off" {
-  var office = office_with_a_move()
+  var office = office_with_a_move(sync_until: 12)
   office.hears_all([yes(1, "ann"), yes(1, "bob"), no(2, "cyd"), yes(3, "ann")])
 
   snapshot = office.desk.snapshot()
@@ -886,7 +868,7 @@ test "a snapshot that would reuse a number, or holds someone twice, is refused" 
 }
 
 test "a snapshot is refused if any bit is flipped, it's cut short or a byte is added" {
-  whole = thursday_with_a_move().desk.snapshot()
+  whole = office_with_a_move([yes(1, "ann")]).desk.snapshot()
   for position in 0..whole.size {
     expect Negotiator.restore(whole[..position]) fails :invalid_snapshot
     for bit in 0..8 {
@@ -901,11 +883,12 @@ test "a snapshot is refused if any bit is flipped, it's cut short or a byte is a
   }
 }
 
-// The last version without a checksum wrote this of the same morning, but with no calendar for dee.
+// The last version without a checksum wrote this of the same move, once ann had accepted the board.
 const snapshot_without_checksum: [u8] = embed "golden/without_checksum.snapshot"
 
 test "a whole snapshot goes on waiting for the same answers, with or without a checksum" {
-  snapshot = each(thursday_with_a_move().desk.snapshot(), copy snapshot_without_checksum)
+  snapshot =
+    each(office_with_a_move([yes(1, "ann")]).desk.snapshot(), copy snapshot_without_checksum)
   var office = Office { desk: Negotiator.restore(snapshot) }
   for reply in [yes(2, "ann"), yes(2, "cyd")] { expect office.hears(reply) == [] }
   expect office.hears(yes(1, "bob")) == [
@@ -932,7 +915,7 @@ fn Damage.done_to(self, whole: [u8], start: Int, end: Int) -> List<u8> {
 }
 
 test "a snapshot restores just if it's as it was written" (seed: Int, damage: Damage) {
-  var office = thursday_with_a_move(), rng = random.new(seed)
+  var office = office_with_a_move([yes(1, "ann")]), rng = random.new(seed)
   for event in [yes(1, "bob"), yes(2, "cyd"), crisis("cyd"), Event.abandon("board")] {
     if rng.below(2) == 0 { _ = office.hears(event) }
   }

@@ -1,8 +1,8 @@
 // What follows when a priority changes.
 
 import /negotiator { Event, Negotiator }
-import /tests/office { Office, friday_before }
-import ./samples { booked, free, leaves, no, ranks, wants, yes }
+import /tests/office { Office, friday_before, office_with_a_move }
+import ./samples { booked, crisis, free, leaves, no, ranks, wants, yes }
 import ./times { at, hours }
 
 test "a meeting takes another's hold as soon as it's the more important" {
@@ -97,47 +97,40 @@ test "only a known meeting's priority can change, but it may have begun" {
   expect office.desk != before and Negotiator.restore(office.desk.snapshot()) == office.desk
 }
 
-// The board holds 10 under number 1, and the sync is asked to move to 9 under number 2.
-fn office_with_a_move() -> Office {
-  Office([booked("sync", "bob cyd", 10, priority: 3), wants("board", "ann bob", hours(10, 11), 5)])
-}
-
 test "a move is called off once the meeting that waits is no more important, and nobody declined" {
-  var office = office_with_a_move()
-  office.hears_all([yes(1, "ann"), yes(1, "bob"), yes(2, "bob")])
+  var office = office_with_a_move([yes(1, "ann"), yes(1, "bob"), yes(2, "ann")], sync_priority: 3)
   change = each(ranks("board", 3), ranks("board", 0), ranks("sync", 5), ranks("sync", 8))
   expect office.hears(change)
-    == ["release board 10:00 bob ann #1 over sync", "release sync 9:00 bob cyd #2 from 10:00"]
+    == ["release board 9:00 ann bob #1 over sync", "release sync 10:00 ann cyd #2 from 9:00"]
 
   expect office.hears(yes(2, "cyd")) fails :not_invited
   expect office.hears(ranks("board", 9))
-    == ["invite board 10:00 ann bob #3 over sync", "invite sync 9:00 bob cyd #4 from 10:00"]
+    == ["invite board 9:00 ann bob #3 over sync", "invite sync 10:00 ann cyd #4 from 9:00"]
 }
 
 test "a move goes on, with its answers, while the meeting that waits is still more important" {
-  var office = office_with_a_move()
-  office.hears_all([yes(1, "ann"), yes(1, "bob"), yes(2, "bob")])
+  var office = office_with_a_move([yes(1, "ann"), yes(1, "bob"), yes(2, "ann")], sync_priority: 3)
   expect office.hears(ranks(each("board", "sync"), 4)) == []
   expect office.hears(yes(2, "cyd")) == [
-    "confirm sync 9:00 bob cyd #2 from 10:00",
-    "release sync 10:00 bob cyd #0",
-    "confirm board 10:00 ann bob #1 over sync",
+    "confirm sync 10:00 ann cyd #2 from 9:00",
+    "release sync 9:00 ann cyd #0",
+    "confirm board 9:00 ann bob #1 over sync",
   ]
 }
 
 test "a move goes on for the one of two waiting meetings that's still more important" {
-  var office = office_with_a_move()
-  _ = office.hears(wants("crisis", "cyd", hours(10, 11), 9))
-  expect office.hears(ranks("sync", 7)) == ["release board 10:00 bob ann #1 over sync"]
+  var office = office_with_a_move(sync_priority: 3)
+  _ = office.hears(crisis("cyd", hours(9, 10)))
+  expect office.hears(ranks("sync", 7)) == ["release board 9:00 ann bob #1 over sync"]
 }
 
 test "a move's new time ranks with the latest priority of the meeting that waits for it" {
-  var office = office_with_a_move()
-  expect office.hears(wants("audit", "cyd", hours(9, 10), 5)) == []
+  var office = office_with_a_move(sync_priority: 3)
+  expect office.hears(wants("audit", "cyd", hours(10, 11), 5)) == []
   expect office.hears(ranks("board", 4)) == [
-    "release sync 9:00 bob cyd #2 from 10:00",
-    "invite audit 9:00 cyd #3",
-    "invite sync 11:00 bob cyd #4 from 10:00",
+    "release sync 10:00 ann cyd #2 from 9:00",
+    "invite audit 10:00 cyd #3",
+    "invite sync 11:00 ann cyd #4 from 9:00",
   ]
 }
 
@@ -160,10 +153,9 @@ test "a hold keeps its other answers and moves, if a delegate can replace whoeve
 }
 
 test "a short meeting keeps its new time when it's raised above the one that waited" {
-  var office = office_with_a_move()
+  var office = office_with_a_move(sync_priority: 3)
   _ = office.hears(leaves("cyd", "sync"))
-  expect office.hears(ranks("sync", 9))
-    == ["release board 10:00 bob ann #1 over sync", "short sync"]
+  expect office.hears(ranks("sync", 9)) == ["release board 9:00 ann bob #1 over sync", "short sync"]
 }
 
 test "a rescue that's lowered stops making room, and keeps its slot" {

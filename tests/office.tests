@@ -3,7 +3,7 @@
 
 import /core/hold { Instruction }
 import /core/policy { Policy }
-import /core/samples { lines, yes }
+import /core/samples { booked, lines, wants, yes }
 import /core/span { Span }
 import /core/times { at, fri, hours, week }
 import /negotiator { Availability, Event, Negotiator, Outcome }
@@ -41,6 +41,20 @@ pub fn Office.new(
 // It's midnight as Monday begins, and meetings start on the hour.
 pub fn hourly_office(max_holds: Int = 2, patience: Duration = 24h) -> Office {
   Office([], Policy { max_holds, step: 1h, patience }, at(0))
+}
+
+// The board, of priority 5, can only meet at 9:00. So a sync has been asked to move.
+pub fn office_with_a_move(
+  replies: [Event] = [],
+  sync_until: Int = 17,
+  sync_priority: Int = 1,
+) -> Office {
+  var office = Office([booked("sync", "ann cyd", 9, hours(9, sync_until), sync_priority)])
+  expect office.hears(wants("board", "ann/zoe bob", hours(9, 10), 5))
+    == ["invite board 9:00 ann bob #1 over sync", "invite sync 10:00 ann cyd #2 from 9:00"]
+  for reply in replies { expect office.hears(reply) == [] }
+
+  office
 }
 
 // It's Monday at 9:00, so the first holds begin long before a reminder is due.
