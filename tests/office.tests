@@ -43,6 +43,13 @@ pub fn hourly_office(max_holds: Int = 2, patience: Duration = 24h) -> Office {
   Office([], Policy { max_holds, step: 1h, patience }, at(0))
 }
 
+// The board, of priority 5, is booked at 10:00.
+pub fn office_with_a_board(window: Span = hours(9, 17), seats: Str = "ann/dee/eve bob") -> Office {
+  var office = Office()
+  expect office.hears(booked("board", seats, 10, window, 5)) == []
+  office
+}
+
 // The board, of priority 5, can only meet at 9:00. So a sync has been asked to move.
 pub fn office_with_a_move(
   replies: [Event] = [],

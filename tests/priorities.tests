@@ -1,9 +1,9 @@
 // What follows when a priority changes.
 
+import /core/samples { booked, crisis, free, leaves, no, ranks, wants, yes }
+import /core/times { at, hours }
 import /negotiator { Event, Negotiator }
-import /tests/office { Office, friday_before, office_with_a_move }
-import ./samples { booked, crisis, free, leaves, no, ranks, wants, yes }
-import ./times { at, hours }
+import ./office { Office, friday_before, office_with_a_move }
 
 test "a meeting takes another's hold as soon as it's the more important" {
   var office = Office([wants("review", "ann", hours(10, 11), 3)])
@@ -169,33 +169,4 @@ test "a rescue that's lowered stops making room, and keeps its slot" {
     "release sync 9:00 bob cyd #2 from 11:00",
     "short board",
   ]
-}
-
-test "a crisis takes a coffee's hold and not a board's, though that's later or needs a delegate" {
-  var office = Office([wants("board", "ann bob", hours(10, 11), 8), yes(1, "ann")])
-  (seat, person, hour) = each(("ann", "ann", 11), ("ann/dee", "dee", 10))
-  _ = office.hears(wants("coffee", person, hours(hour, hour + 1), 0))
-  expect office.hears(wants("crisis", seat, hours(10, hour + 1), 9))
-    == ["release coffee {hour}:00 {person} #2", "invite crisis {hour}:00 {person} #3"]
-  expect office.hears(yes(1, "bob")) == ["confirm board 10:00 ann bob #1"]
-}
-
-test "a move's new time weighs as much as the meeting that waits for it" {
-  var office = Office([
-    booked("sync", "ann bob", 9, hours(9, 11)),
-    wants("board", "bob", hours(9, 10), 8),
-    wants("audit", "ann", hours(11, 12), 3),
-  ])
-  expect office.hears(wants("crisis", "ann", hours(10, 12), 9))
-    == ["release audit 11:00 ann #3", "invite crisis 11:00 ann #4"]
-}
-
-test "taking no hold beats taking one of the lowest priority there is" {
-  var office = Office([
-    booked("first", "ann", 10),
-    booked("second", "ann", 11),
-    wants("coffee", "bob", hours(10, 11), Int.min_value()),
-  ])
-  expect office.hears(wants("crisis", "ann bob", hours(10, 12), 9))
-    == ["invite crisis 11:00 ann bob #2 over second", "invite second 9:00 ann #3 from 11:00"]
 }

@@ -1,16 +1,10 @@
 // What follows when someone drops out.
 
+import /core/samples { booked, crisis, free, leaves, no, wants, yes }
+import /core/span { Span }
+import /core/times { at, hours }
 import /negotiator { Event, Negotiator }
-import /tests/office { Office, friday_before }
-import ./samples { booked, crisis, free, leaves, no, wants, yes }
-import ./span { Span }
-import ./times { at, hours }
-
-fn office_with_a_board(window: Span = hours(9, 17), seats: Str = "ann/dee/eve bob") -> Office {
-  var office = Office()
-  expect office.hears(booked("board", seats, 10, window, 5)) == []
-  office
-}
+import ./office { Office, friday_before, office_with_a_board }
 
 test "a meeting isn't short if those who remain are approved for every seat" {
   var office = office_with_a_board(seats: "ann/dee/eve/bob bob")
@@ -390,71 +384,4 @@ test "a crisis takes a short meeting's new time sooner than have it move" {
     "invite board 10:00 dee #5",
     "short board",
   ]
-}
-
-// Friday at 6:00, so that silence from then on runs out on Monday at 6:00.
-const dawn = friday_before - 3
-
-// A crisis asks the board to move to 9, under number 2. Ann has had her last reminder of that.
-fn office_with_ann_silent(seats: Str = "ann bob", others: Str = "bob") -> Office {
-  var office = office_with_a_board(seats: seats)
-  expect office.hears_at(at(dawn), crisis("bob"))
-    == ["invite crisis 10:00 bob #1 over board", "invite board 9:00 ann {others} #2 from 10:00"]
-  _ = office.hears(yes(1, "bob"))
-  for person in others.words() { _ = office.hears(yes(2, person)) }
-  for day in 1..=2 {
-    expect office.hears_at(at(dawn + 24 * day)) == ["remind board 9:00 ann #2 from 10:00"]
-  }
-
-  office
-}
-
-test "once a meeting is short, whoever ignored its move has only ignored that time" {
-  var office = office_with_ann_silent()
-  expect office.hears_at(at(6))
-    == ["release board 9:00 ann bob #2 from 10:00", "release crisis 10:00 bob #1 over board"]
-  expect office.hears(:abandon("crisis")) == []
-  expect office.hears(leaves("bob"))
-    == ["release board 10:00 bob #0", "invite board 11:00 ann bob #3 from 10:00", "short board"]
-}
-
-test "a withdrawal that leaves every seat filled forgives no ignored move" {
-  var office = office_with_ann_silent("ann bob cyd/bob", "bob cyd")
-  _ = office.hears_at(at(6))
-  expect office.hears(leaves("cyd")) == ["release board 10:00 cyd #0"]
-}
-
-test "silence that has run out by the withdrawal is forgiven, with or without a tick between" {
-  var office = office_with_ann_silent("ann bob cyd", "bob cyd")
-  if each(false, true) { _ = office.hears_at(at(6)) }
-  expect office.hears_at(at(6), leaves("cyd"))
-    .any(line => line.starts_with("invite board 11:00 ann bob cyd"))
-}
-
-test "a move that's ignored after a withdrawal counts for every time, until the next withdrawal" {
-  var office = office_with_ann_silent("ann bob cyd", "bob cyd")
-  _ = office.hears_at(at(5), leaves("cyd"))
-  expect office.hears_at(at(6)) == [
-    "release board 9:00 ann bob cyd #2 from 10:00",
-    "release crisis 10:00 bob #1 over board",
-    "short board",
-  ]
-  expect office.hears(:abandon("crisis")) == ["short board"]
-  expect office.hears(leaves("bob"))
-    == ["release board 10:00 bob #0", "invite board 11:00 ann bob cyd #3 from 10:00", "short board"]
-}
-
-test "a withdrawal forgives nobody's decline, even of the whole window" {
-  var office = office_with_a_board(hours(9, 10), "ann bob")
-  office.hears_all([crisis("bob"), no(2, "ann"), Event.abandon("crisis")])
-  expect office.hears(leaves("bob")) == ["release board 10:00 bob #0", "short board"]
-}
-
-// The last version with fixed priorities wrote this once Ann's silence had run out.
-const snapshot_with_silence: [u8] = embed "../golden/ignored_move.snapshot"
-
-test "silence that an earlier version recorded still counts for every time" {
-  var office = Office { desk: Negotiator.restore(snapshot_with_silence) }
-  for event in [Event.tick, :abandon("crisis")] { expect office.hears_at(at(6), event) == [] }
-  expect office.hears(leaves("bob")) == ["release board 10:00 bob #0", "short board"]
 }

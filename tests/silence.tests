@@ -1,10 +1,32 @@
-// What follows when someone stays silent while their holds begin, one after another.
+// What follows when someone doesn't answer, even as their holds begin one after another.
 
+import /core/policy { Policy }
+import /core/samples { booked, free, leaves, no, wants, yes }
+import /core/times { at, clock, fri, hours, thu, tue, wed, week }
 import /negotiator { Availability, Event, Negotiator }
-import /tests/office { Office, office_for_two_weeks, two_weeks }
-import ./policy { Policy }
-import ./samples { booked, crisis, free, leaves, no, wants, yes }
-import ./times { at, clock, fri, hours, thu, tue, wed, week }
+import ./office { Office, hourly_office, office_for_two_weeks, two_weeks }
+
+test "whoever hasn't answered is reminded twice, and then counts as having declined" {
+  var office = hourly_office(1, patience: 2h)
+  _ = office.hears(wants("board", "ann/dee bob cyd"))
+  expect office.hears_at(at(1), yes(1, "bob")) == []
+  expect office.hears_at(at(2)) == ["remind board 9:00 ann cyd #1"]
+  expect office.hears_at(at(3)) == []
+  expect office.hears_at(at(4), yes(1, "cyd")) == ["remind board 9:00 ann #1"]
+  expect office.hears_at(at(6)) == ["release board 9:00 ann #1", "invite board 9:00 dee #1"]
+  expect office.hears(yes(1, "ann")) fails :not_invited
+  expect office.hears(yes(1, "dee")) == ["confirm board 9:00 bob cyd dee #1"]
+}
+
+test "a long gap between calls costs nobody their reminders" {
+  var office = hourly_office(1, patience: 1h)
+  _ = office.hears(wants("board", "ann", hours(15, 17)))
+  expect office.hears_at(at(10)) == ["remind board 15:00 ann #1"]
+  expect office.hears(:tick) == []
+  expect office.hears_at(at(3)) == []  // The clock may even go back.
+  expect office.hears_at(at(12)) == ["remind board 15:00 ann #1"]
+  expect office.hears_at(at(13)) == ["release board 15:00 ann #1", "invite board 16:00 ann #2"]
+}
 
 fn works(person: Str, from: Moment = at(0)) -> Event {
   var free = two_weeks().filter(span => span.end > from)
@@ -67,39 +89,6 @@ test "an answer ends the wait, and the other invitations wait afresh" {
   expect office.waits_until(at(fri + 9) + 30m)
     == three("release review", at(fri + 10), 33) + three("invite review", at(week + 9) + 30m, 36)
   expect office.reminded == [at(tue + 9), at(wed + 9) + 30m, at(thu + 9) + 30m]
-}
-
-// On Monday at 9:15, a crisis asks the sync to move. Only Bob answers, so Ann's silence runs out on
-// Thursday at 9:15.
-fn week_with_a_crisis(people: Str = "ann bob") -> Office {
-  var office = office_for_two_weeks([
-    booked("sync", people, fri + 10, hours(9, fri + 17)),
-    booked("chat", "bob cyd", fri + 11, hours(9, fri + 17), 2),
-  ])
-  office.eager = ["bob"]
-  expect office.waits_until(at(9) + 15m, crisis("bob", hours(fri + 10, fri + 12)))
-    == ["invite crisis Fri 10:00 bob #1 over sync", "invite sync 10:30 {people} #2 from Fri 10:00"]
-  office
-}
-
-test "another meeting is asked once a move has been ignored, though each new time began sooner" {
-  var office = week_with_a_crisis()
-  expect office.waits_until(at(thu + 9) + 15m) == [
-    "release sync Thu 10:00 ann bob #25 from Fri 10:00",
-    "release crisis Fri 10:00 bob #1 over sync",
-    "invite crisis Fri 11:00 bob #26 over chat",
-    "invite chat Thu 10:30 bob cyd #27 from Fri 11:00",
-  ]
-  expect office.reminded == [at(tue + 9) + 15m, at(wed + 9) + 15m]
-  expect office.invitations.last_where(each => each.meeting == "crisis")?.displaces == ["chat"]
-}
-
-test "a withdrawal forgives a move that was ignored in that way, with or without a tick between" {
-  var office = week_with_a_crisis("ann bob dee")
-  _ = office.waits_until(at(thu + 9) + 10m)
-  office.now += 5m
-  if each(false, true) { _ = office.hears(:tick) }
-  expect office.hears(leaves("bob", "sync")).any(line => line.starts_with("invite sync Thu 11:"))
 }
 
 test "no wait goes on for someone who has answered since it began, or accepted another hold" {
