@@ -2,11 +2,11 @@
 
 import /core/policy { Policy }
 import /core/request { Request }
-import /core/samples { ask, booked, free, no, wants, yes }
+import /core/samples { ask, booked, crisis, free, no, wants, yes }
 import /core/span { Span }
-import /core/times { at, hours }
+import /core/times { at, hours, thu }
 import /negotiator { Event, Existing }
-import ./office { Office, hourly_office }
+import ./office { Office, hourly_office, office_for_two_weeks, works }
 
 test "a meeting isn't asked to move if it's as important, has nowhere to go or is about to start" {
   var office = hourly_office()
@@ -24,6 +24,16 @@ test "a meeting isn't asked to move if it's as important, has nowhere to go or i
 
   _ = office.hears(existing)
   expect office.hears_at(at(hour), wants("board", "ann", hours(9, 10), 2)) == []
+}
+
+test "a meeting with an outside guest isn't asked to move until that very name has a calendar" {
+  var office = office_for_two_weeks([booked("sync", "ann zed", thu + 10, hours(thu + 9, thu + 17))])
+  expect office.hears(crisis("ann", hours(thu + 10, thu + 11))) == []
+  expect office.hears(works("Zed")) == []
+  expect office.hears(works("zed")) == [
+    "invite crisis Thu 10:00 ann #1 over sync",
+    "invite sync Thu 9:00 ann zed #2 from Thu 10:00",
+  ]
 }
 
 test "two meetings aren't sent to the same new time" {

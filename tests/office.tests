@@ -69,8 +69,15 @@ pub fn office_for_two_weeks(events: [Event], policy: Policy = Policy {}) -> Offi
   Office(events, policy, at(9), two_weeks())
 }
 
+// Reports those two weeks as free, from this moment on.
+pub fn works(person: Str, from: Moment = at(0)) -> Event {
+  var free = two_weeks().filter(span => span.end > from)
+  free[0].start = max(free[0].start, from)
+  :availability(Availability { person, free })
+}
+
 // From 9:00 to 17:00 on each weekday.
-pub fn two_weeks() -> List<Span> {
+fn two_weeks() -> List<Span> {
   [0, 1, 2, 3, 4, 7, 8, 9, 10, 11].map(day => hours(day * 24 + 9, day * 24 + 17))
 }
 

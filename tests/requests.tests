@@ -4,9 +4,9 @@ import /core/policy { Policy }
 import /core/request { Request }
 import /core/samples { ask, booked, crisis, free, wants, yes }
 import /core/span { Span }
-import /core/times { at, hours }
+import /core/times { at, hours, thu }
 import /negotiator { Negotiator }
-import ./office { Office, hourly_office }
+import ./office { Office, hourly_office, office_for_two_weeks }
 
 test "nothing is offered until each required person's calendar is in" {
   var office = hourly_office(1)
@@ -75,6 +75,12 @@ test "a meeting that's over keeps its id until a call succeeds" {
   expect office.hears_at(at(10), wants("board", "ann")) fails :duplicate_meeting
   expect office.hears(:tick) == []
   expect office.hears(wants("board", "ann")) == ["invite board 11:00 ann #2"]
+}
+
+test "one call with a clock that's far ahead forgets a booking" {
+  var office = office_for_two_weeks([booked("sync", "ann", thu + 10, hours(thu + 10, thu + 11))])
+  expect office.hears_at(at(365 * 24 + 9)) == []
+  expect office.hears_at(at(9) + 5m, :abandon("sync")) fails :unknown_meeting
 }
 
 test "bad reports are refused" {

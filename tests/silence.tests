@@ -1,10 +1,10 @@
 // What follows when someone doesn't answer, even as their holds begin one after another.
 
 import /core/policy { Policy }
-import /core/samples { booked, free, leaves, no, wants, yes }
+import /core/samples { booked, crisis, free, leaves, no, wants, yes }
 import /core/times { at, clock, fri, hours, thu, tue, wed, week }
-import /negotiator { Availability, Event, Negotiator }
-import ./office { Office, hourly_office, office_for_two_weeks, two_weeks }
+import /negotiator { Event, Negotiator }
+import ./office { Office, hourly_office, office_for_two_weeks, works }
 
 test "whoever hasn't answered is reminded twice, and then counts as having declined" {
   var office = hourly_office(1, patience: 2h)
@@ -26,12 +26,6 @@ test "a long gap between calls costs nobody their reminders" {
   expect office.hears_at(at(3)) == []  // The clock may even go back.
   expect office.hears_at(at(12)) == ["remind board 15:00 ann #1"]
   expect office.hears_at(at(13)) == ["release board 15:00 ann #1", "invite board 16:00 ann #2"]
-}
-
-fn works(person: Str, from: Moment = at(0)) -> Event {
-  var free = two_weeks().filter(span => span.end > from)
-  free[0].start = max(free[0].start, from)
-  :availability(Availability { person, free })
 }
 
 fn review(people: Str = "ann", until: Int = week + fri) -> Event {
@@ -78,6 +72,14 @@ test "someone with no delegate is asked for a time a whole wait later, and waite
   expect office.reminded == [at(tue + 9), at(wed + 9), at(fri + 9)]
 }
 
+test "the time that's ignored counts from the call that finds the wait has run out, however late" {
+  var office = office_for_two_weeks([review()])
+  for day in [tue, wed] { _ = office.hears_at(at(day + 9)) }
+
+  expect office.hears_at(at(fri + 12))
+    == three("release review", at(wed + 10), 7) + three("invite review", at(week + 12), 10)
+}
+
 test "an answer ends the wait, and the other invitations wait afresh" {
   var office = office_for_two_weeks([review()])
   _ = office.waits_until(at(tue + 9) + 30m)
@@ -89,6 +91,24 @@ test "an answer ends the wait, and the other invitations wait afresh" {
   expect office.waits_until(at(fri + 9) + 30m)
     == three("release review", at(fri + 10), 33) + three("invite review", at(week + 9) + 30m, 36)
   expect office.reminded == [at(tue + 9), at(wed + 9) + 30m, at(thu + 9) + 30m]
+}
+
+test "a reply that's refused isn't an answer" {
+  var office = office_for_two_weeks([review()])
+  expect office.waits_until(at(10) + 30m, yes(1, "ann")) fails :not_invited
+  expect office.waits_until(at(tue + 9)).filter(line => line.starts_with("remind"))
+    == ["remind review Tue 10:00 ann #9", "remind review Tue 11:00 ann #10"]
+  expect office.reminded == [at(tue + 9)]
+}
+
+test "a withdrawal isn't an answer" {
+  var office = office_for_two_weeks([booked("sync", "ann bob", fri + 10, hours(9, fri + 17))])
+  _ = office.waits_until(at(9) + 15m, crisis("bob", hours(fri + 10, fri + 11)))
+  _ = office.waits_until(at(15) + 20m, leaves("ann", "sync"))
+  expect office.waits_until(at(tue + 9) + 15m)
+    .has("remind sync Tue 10:00 ann bob #9 from Fri 10:00")
+  _ = office.waits_until(at(wed))
+  expect office.reminded == [at(tue + 9) + 15m]
 }
 
 test "no wait goes on for someone who has answered since it began, or accepted another hold" {
