@@ -1,7 +1,7 @@
 // Pursues a meeting time across busy calendars. The service reports each event with the time, and
 // carries out the instructions that come back. Nothing here reads a clock or sends anything.
 
-part core/events, core/pursuit, core/lull, core/moves, core/waits, core/rules
+part core/events, core/pursuit, core/lull, core/moves, core/rules
 part proofs/steps, proofs/lemmas, proofs/rounds, proofs/at_rest, proofs/calls
 
 // A panic would cost the service every negotiation that's under way.
@@ -15,7 +15,7 @@ import ./core/hold {
   Entry, Guest, Hold, Instruction, invites_ahead, net_effect, only_releases, releases_slot,
   reported_slot, spares_protected, tells_all, without_fleeting_invitations,
 }
-import ./core/meeting { Meeting }
+import ./core/meeting { Meeting, Silence }
 import ./core/policy { Policy, ValidPolicy }
 import ./core/request { Request, Seat }
 import ./core/sealing { is_damaged, is_sealed, seal, unseal }
@@ -322,7 +322,7 @@ export fn Negotiator.report(edit self, now: Moment, event: Event) -> Outcome fai
   spec applied = @meetings
   instructions += @give_up_begun_slots(now)
   spec started = @meetings
-  instructions += @advance(event, silences, now)
+  instructions += @advance(silences, now)
   prove every at, meeting in @meetings { has_true_acceptances(meeting, old @meetings, event) } by {
     acceptances_stay_true(started[at], applied[at], old @meetings, event)
     acceptances_stay_true(meeting, started[at], old @meetings, event)

@@ -59,7 +59,15 @@ pub fn Meeting.may_lose(self, person: Str, now: Moment) -> Bool {
   @booking is some(slot) and slot.has_guest(person) and now < slot.time.start
 }
 
-// Takes this person off the slot, which the others keep.
+pub fn Meeting.is_short_without(self, person: Str) -> Bool {
+  slot = @booking else return false
+  @request.required.any(seat => {
+    not slot.guests.any(guest => guest.person != person and seat.admits(guest.person))
+  })
+}
+
+// Takes this person off the slot, which the others keep. If that leaves the meeting short, ignored
+// moves are forgiven, or they would sink its rescue.
 pub fn Meeting.withdraw(edit self, person: Str) -> List<Instruction> {
   proved require @booking is some(booked) and booked.has_guest(person)
   claim @has_lost(old self, person) and @holds == old @holds
@@ -74,7 +82,7 @@ pub fn Meeting.withdraw(edit self, person: Str) -> List<Instruction> {
   releases = @release_from(slot, slot.guests.filter(guest => guest.person == person))
   @rule_out(person, slot.time)
   slot.guests.retain(guest => guest.person != person)
-  @is_short = @request.required.any(seat => not slot.fills(seat))
+  @is_short = @is_short_without(person)
   @booking = slot
   if @is_short { @refusals.retain(refusal => not refusal.is_presumed) }
   releases

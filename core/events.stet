@@ -2,6 +2,37 @@
 
 part of negotiator
 
+// By the meeting's id. Most meetings have nothing to note, and are left out.
+type Silences = Map<Text, Silence>
+
+// This comes before the event is applied, since that may take someone off a hold that had begun.
+fn Negotiator.silences(self, event: Event, now: Moment) -> Silences {
+  var silences = Silences()
+  for meeting in @meetings {
+    if meeting.holds.is_empty() { continue }
+    var silence = Silence { carried: meeting.carried_waits(now) }
+    match event {
+      :reply(reply) if meeting.holds.any(hold => is_reply_to(reply, hold)) =>
+        silence.carried.retain((person, _) => person != reply.person)
+      :withdraw(withdrawal) if withdrawal.meeting == meeting.request.id => silence.is_forgiven =
+        @is_making_way(meeting) and meeting.is_short_without(withdrawal.person)
+      else => {}
+    }
+
+    if silence != no_silence { silences[meeting.request.id] = silence }
+  }
+
+  silences
+}
+
+const no_silence = Silence {}
+
+fn silence_in(silences: Silences, id: Str) -> read Silence {
+  from silences
+
+  silences.get(id) else no_silence
+}
+
 fn Negotiator.apply(edit self, event: Event, now: Moment) -> List<Instruction> fails Problem {
   claim if succeeds { only_releases(result) } else { identical(self, old self) }
   claim if event is not :reply(_) { succeeds == event.is_well_formed(old @meetings, now) }

@@ -1,27 +1,39 @@
 // A time that's on people's calendars, and the instructions that put it there and take it off.
 
+import bytes { Bytes }
 import ./calendar { Calendar, is_unprotected }
-import ./policy { Policy }
 import ./request { Seat }
 import ./span { Span }
+import ./wait { Wait }
 
-// What becomes of the wait for a guest's answer when their hold begins.
-pub type Wait =
-  // Their oldest wait for the meeting will go on, unless they've accepted another of its holds.
+// Whether a guest has been silent since their wait began. silence.stet says what follows from that.
+pub type SilenceState =
   | unbroken
-  // It will end, as they've answered another of the meeting's holds since it began.
+  // They've answered one of the meeting's holds.
   | broken
-  // It has already outlasted a hold, and covers all their invitations to the meeting.
-  | going_on
+  // The wait has outlasted a hold, and covers all their invitations to the meeting.
+  | carried
 
 pub data Guest {
   person: Text,
+  // These two are the guest's `Wait`, laid out as snapshots have it.
   last_asked: Moment,
   reminders: Size = 0,
   has_accepted: Bool = false,
   // For a stand-in who joined a booking later, the number of the hold that they accepted.
   joined_under: Int? = none,
-  wait: Wait = :unbroken,
+  silence: SilenceState = :unbroken,
+}
+
+// Snapshots keep the names that these were first saved under.
+pub SilenceState is Bytes { carried as "going_on" }
+pub Guest is Bytes { silence as "wait" }
+
+pub fn Guest.wait(self) -> Wait { Wait { last_asked: @last_asked, reminders: @reminders } }
+
+pub fn Guest.set_wait(edit self, wait: Wait) {
+  @last_asked = wait.last_asked
+  @reminders = wait.reminders
 }
 
 // The number of an existing meeting's slot, which the library never offered.
@@ -49,48 +61,6 @@ pub data Instruction {
   displaces: List<Text>,
   // If this time would replace the meeting's present slot, that slot.
   moves_from: Span?,
-}
-
-fn Guest.is_late(self, policy: Policy, now: Moment) -> Bool {
-  not @has_accepted and now - @last_asked >= policy.patience
-}
-
-fn Guest.needs_reminder(self, policy: Policy, now: Moment) -> Bool {
-  @is_late(policy, now) and @reminders < policy.max_reminders
-}
-
-pub fn Guest.has_lapsed(self, policy: Policy, now: Moment) -> Bool {
-  @is_late(policy, now) and @reminders >= policy.max_reminders
-}
-
-// `waits` are those that go on. An invitation that's sent as a reminder falls due serves as one.
-pub fn Guest.is_to_be_reminded(self, policy: Policy, waits: [Guest], now: Moment) -> Bool {
-  wait = waits.first_where(each => each.person == @person) else return @needs_reminder(policy, now)
-  wait.needs_reminder(policy, now) and @last_asked != now
-}
-
-pub fn Guest.count_reminder(edit self, policy: Policy, waits: [Guest], now: Moment) {
-  if waits.first_where(each => each.person == @person) is some(wait) {
-    @last_asked = wait.last_asked
-    @reminders = wait.reminders
-    @wait = :going_on
-  }
-
-  if @needs_reminder(policy, now) {
-    @reminders += 1
-    @last_asked = now
-  }
-}
-
-// They've answered one of the meeting's holds.
-pub fn Guest.break_silence(edit self, now: Moment) {
-  if @wait == :going_on {
-    @last_asked = now
-    @reminders = 0
-    @wait = :unbroken
-  } else {
-    @wait = :broken
-  }
 }
 
 pub fn Hold.is_accepted_by(self, person: Str) -> Bool {

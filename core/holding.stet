@@ -143,6 +143,7 @@ pub fn Meeting.dismiss_where_busy(
   is_busy: fn(Span) -> Bool,
 ) -> List<Instruction> {
   claim every hold in @holds { not (hold.has_guest(person) and is_busy(hold.time)) }
+  claim every each in result { not @is_held_at(person, each.time) }
   claim only_releases(result)
   claim @follows(old self, result)
 

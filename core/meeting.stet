@@ -13,6 +13,7 @@ import ./hold {
 import ./policy { Policy, ValidPolicy }
 import ./request { Request, Seat }
 import ./span { Span, touches }
+import ./wait { Wait }
 
 pub type HoldLimit = Int where it >= 1
 
@@ -24,13 +25,6 @@ pub data Refusal {
   // dropped when a withdrawal leaves the meeting short.
   is_presumed: Bool = false,
 }
-
-// What a meeting's guests were asked, which says what their silence counts as.
-pub type Question =
-  | time
-  | move
-  // A request to move, in the call in which a withdrawal leaves the meeting short.
-  | forgiven_move
 
 pub type Meeting {
   pub readonly request: Request,
@@ -76,7 +70,7 @@ pub type Meeting {
   }
 
   claim every method except [withdraw] { @remembers(old self) }
-  claim every method except [rule_out, decline, withdraw, dismiss_silent, give_up_waiting] {
+  claim every method except [rule_out, decline, withdraw, dismiss_silent] {
     @refusals == old @refusals
   }
 

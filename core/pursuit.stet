@@ -17,12 +17,7 @@ fn Negotiator.give_up_begun_slots(edit self, now: Moment) -> List<Instruction> {
 }
 
 // Whatever frees time comes before whatever takes it.
-fn Negotiator.advance(
-  edit self,
-  event: Event,
-  silences: Silences,
-  now: Moment,
-) -> List<Instruction> {
+fn Negotiator.advance(edit self, take silences: Silences, now: Moment) -> List<Instruction> {
   claim @is_at_rest(now)
   claim spares_protected(result, @calendars) and invites_ahead(result, now)
   claim follows(@meetings, old @meetings, result)
@@ -30,7 +25,7 @@ fn Negotiator.advance(
   claim are_booked(result, @meetings, old @holds_placed)
   claim are_fairly_booked(@meetings, old @meetings, result)
 
-  var instructions = @drop_what_is_late(event, silences, now)
+  var instructions = @drop_what_is_late(edit silences, now)
   order = @most_important_first()
   @update_all_displaced()
   spec timely = @meetings
@@ -46,20 +41,21 @@ fn Negotiator.advance(
 
 fn Negotiator.drop_what_is_late(
   edit self,
-  event: Event,
-  silences: Silences,
+  edit silences: Silences,
   now: Moment,
 ) -> List<Instruction> {
   claim @has_negotiated(old self, result, now) and have_no_new_guest(@meetings, old @meetings)
 
   // This comes first, since the hold that waits for a move may lapse in the same call.
-  questions = @meetings.map(meeting => @question_of(meeting, event, silences))
+  are_moves = @meetings.map(meeting => @is_making_way(meeting))
   var releases = List<Instruction>()
   for at, edit meeting in @meetings {
-    waits = waits_for(silences, meeting)
+    silence = silence_in(silences, meeting.request.id)
     releases += meeting.release_begun_holds(now)
-    releases += meeting.dismiss_silent(@policy, waits, now, questions[at])
+    releases += meeting.dismiss_silent(silence, are_moves[at], @policy, now)
   }
+
+  for _, edit silence in silences { silence.forget_lapsed(@policy, now) }
 
   proof less_keeps_holds_apart(@meetings, old @meetings)
   releases
@@ -112,8 +108,7 @@ fn Negotiator.remind_all(edit self, silences: Silences, now: Moment) -> List<Ins
 
   var reminders = List<Instruction>()
   for edit meeting in @meetings {
-    waits = waits_for(silences, meeting).filter(wait => not wait.has_lapsed(@policy, now))
-    reminders += meeting.remind(@policy, waits, now)
+    reminders += meeting.remind(silence_in(silences, meeting.request.id), @policy, now)
   }
 
   proof less_keeps_holds_apart(@meetings, old @meetings)

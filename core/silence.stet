@@ -1,40 +1,58 @@
-// Chases the guests who don't answer.
+// Follows the wait for an answer, from the invitation to its lapse. Each invitation starts a
+// `Wait`, which its `Guest` keeps between calls. Every call then takes these steps:
+//
+// 1. If a hold has begun while someone is silent, their oldest wait is carried over to all their
+//    invitations, including those that this call sends.
+// 2. If the event is an answer, that ends a carried wait.
+// 3. A wait that has had all its reminders lapses, and counts as declining.
+// 4. Once new holds are placed, reminders go out, and each guest keeps the wait that applies. So a
+//    carried wait ends if its person is left with no invitation.
 
 part of meeting
 
-// Returns the invitation with the oldest wait, for each person whose wait outlasts a hold.
-pub fn Meeting.waits_that_go_on(self, now: Moment) -> List<Guest> {
-  var waits = List<Guest>()
+// What one call knows about a meeting's silent guests, from before it changed anything.
+pub data Silence {
+  // The waits that are carried over, by person.
+  carried: Map<Text, Wait> = Map(),
+  // Whether the event forgives an ignored move. That covers one which only lapses in this call.
+  is_forgiven: Bool = false,
+}
+
+fn Silence.wait_for(self, guest: Guest) -> Wait { @carried.get(guest.person) else guest.wait() }
+
+pub fn Meeting.carried_waits(self, now: Moment) -> Map<Text, Wait> {
+  var carried = Map<Text, Wait>()
   for hold in @holds {
     for guest in hold.guests {
-      goes_on = match guest.wait {
-        :unbroken =>
-          hold.time.start <= now and not @holds.any(each => each.is_accepted_by(guest.person))
-        :broken => false
-        :going_on => true
-      }
-
-      if goes_on and not waits.any(wait => wait.person == guest.person) {
-        waits.push(@oldest_wait(guest))
+      if @carries_wait(guest, hold, now) and not carried.has(guest.person) {
+        carried[guest.person] = @oldest_wait(guest)
       }
     }
   }
 
-  waits
+  carried
 }
 
-// An older wait has had more reminders, or else had its last one sooner.
-fn Meeting.oldest_wait(self, take oldest: Guest) -> Guest {
+fn Meeting.carries_wait(self, guest: Guest, hold: Hold, now: Moment) -> Bool {
+  match guest.silence {
+    :unbroken =>
+      hold.time.start <= now and not @holds.any(each => each.is_accepted_by(guest.person))
+    :broken => false
+    :carried => true
+  }
+}
+
+fn Meeting.oldest_wait(self, guest: Guest) -> Wait {
+  var oldest = guest.wait()
   for hold in @holds {
-    guest = hold.guests.first_where(each => each.person == oldest.person) else continue
-    if (-guest.reminders, guest.last_asked) < (-oldest.reminders, oldest.last_asked) {
-      oldest = guest
-    }
+    same = hold.guests.first_where(each => each.person == guest.person) else continue
+    if same.wait().is_older_than(oldest) { oldest = same.wait() }
   }
 
   oldest
 }
 
+// This person has answered one of the meeting's holds.
 fn Meeting.hear_from(edit self, person: Str, now: Moment) {
   claim @follows(old self, [])
   claim @holds.size == old @holds.size
@@ -42,14 +60,87 @@ fn Meeting.hear_from(edit self, person: Str, now: Moment) {
 
   for edit hold in @holds {
     for edit guest in hold.guests {
-      if guest.person == person { guest.break_silence(now) }
+      if guest.person == person { break_silence(edit guest, now) }
     }
   }
 }
 
-// Patience counts from each reminder, so after a long gap between calls nobody gets several at
-// once. Each of `waits` covers all of its person's invitations.
-pub fn Meeting.remind(edit self, policy: Policy, waits: [Guest], now: Moment) -> List<Instruction> {
+fn break_silence(edit guest: Guest, now: Moment) {
+  if guest.silence == :carried {
+    guest.set_wait(Wait { last_asked: now, reminders: 0 })
+    guest.silence = :unbroken
+  } else {
+    guest.silence = :broken
+  }
+}
+
+// A wait that has run out. `time` is its invitation's, or none if it was carried to them all.
+data Lapse { person: Text, time: Span? }
+
+fn Meeting.lapses(self, silence: Silence, policy: Policy, now: Moment) -> List<Lapse> {
+  var lapses = List<Lapse>()
+  for person, wait in silence.carried {
+    if wait.has_lapsed(policy, now) { lapses.push(Lapse { person, time: none }) }
+  }
+
+  for hold in @holds {
+    for guest in hold.guests {
+      if not guest.has_accepted
+          and guest.wait().has_lapsed(policy, now)
+          and not silence.carried.has(guest.person) {
+        lapses.push(Lapse { person: guest.person, time: hold.time })
+      }
+    }
+  }
+
+  lapses
+}
+
+// Releases whoever has ignored their last reminder, and decides what their silence rules out.
+pub fn Meeting.dismiss_silent(
+  edit self,
+  silence: Silence,
+  is_move: Bool,
+  policy: Policy,
+  now: Moment,
+) -> List<Instruction> {
+  claim only_releases(result)
+  claim @follows(old self, result)
+
+  var releases = List<Instruction>()
+  for lapse in @lapses(silence, policy, now) {
+    invariant @holds_no_more_than(old self) and @has_no_new_acceptance(old self)
+    invariant @follows(old self, releases)
+
+    is_carried = lapse.time is none
+    ignored = @dismiss_where_busy(lapse.person, time => is_move or is_carried or lapse.time == time)
+    for release in ignored { @rule_out(lapse.person, release.time) }
+
+    releases += ignored
+    if silence.is_forgiven { continue }
+    if is_move {
+      // If they were asked again, they could keep a more important meeting waiting for good.
+      @rule_out(lapse.person, @request.window, is_presumed: true)
+    } else if is_carried {
+      // Near times would only begin unanswered again.
+      @rule_out(lapse.person, Span { start: now, end: now + policy.whole_wait() })
+    }
+  }
+
+  releases
+}
+
+// Whoever is invited again after a lapse is waited for afresh.
+pub fn Silence.forget_lapsed(edit self, policy: Policy, now: Moment) {
+  @carried.retain((_, wait) => not wait.has_lapsed(policy, now))
+}
+
+pub fn Meeting.remind(
+  edit self,
+  silence: Silence,
+  policy: Policy,
+  now: Moment,
+) -> List<Instruction> {
   claim @holds.size == old @holds.size
     and (old self).holds_no_more_than(self)
     and @refusals == old @refusals
@@ -62,81 +153,23 @@ pub fn Meeting.remind(edit self, policy: Policy, waits: [Guest], now: Moment) ->
   var reminders = List<Instruction>()
   for hold in @holds {
     for guest in hold.guests {
-      if guest.is_to_be_reminded(policy, waits, now) {
+      // An invitation that's sent as a reminder falls due serves as one.
+      if guest.has_accepted or guest.last_asked == now { continue }
+      if silence.wait_for(guest).needs_reminder(policy, now) {
         reminders.push(@tell(:remind, hold, guest.person))
       }
     }
   }
 
   for edit hold in @holds {
-    for edit guest in hold.guests { guest.count_reminder(policy, waits, now) }
+    for edit guest in hold.guests { silence.keep_waiting(edit guest, policy, now) }
   }
 
   reminders
 }
 
-// Treats each guest who has ignored their last reminder as having declined. Whoever ignores a
-// request to move isn't asked again, or they could keep a more important meeting waiting for good.
-pub fn Meeting.dismiss_silent(
-  edit self,
-  policy: Policy,
-  waits: [Guest],
-  now: Moment,
-  question: Question,
-) -> List<Instruction> {
-  proved require question != :move or @booking is not none
-  claim only_releases(result)
-  claim @follows(old self, result)
-
-  var releases = @give_up_waiting(policy, waits, now, question)
-  for place in 0..@holds.size {
-    // Saying this in both loops saves a long search for the proof.
-    invariant @holds_no_more_than(old self) and @has_no_new_acceptance(old self)
-
-    while @holds[place].guests.first_where(guest => guest.has_lapsed(policy, now)) is some(guest) {
-      invariant place < @holds.size and @follows(old self, releases)
-      invariant @holds_no_more_than(old self) and @has_no_new_acceptance(old self)
-
-      person = copy guest.person
-      release = @dismiss(place, person)
-      @rule_out(person, release.time)
-      if question == :move { @rule_out(person, @request.window, is_presumed: true) }
-      releases.push(release)
-    }
-  }
-
-  releases
-}
-
-// If a wait that went on has run out, its person has ignored all their invitations. Near times
-// would only begin unanswered again, so they've ignored those too.
-fn Meeting.give_up_waiting(
-  edit self,
-  policy: Policy,
-  waits: [Guest],
-  now: Moment,
-  question: Question,
-) -> List<Instruction> {
-  claim only_releases(result)
-  claim @follows(old self, result)
-
-  var releases = List<Instruction>()
-  for wait in waits {
-    invariant @holds_no_more_than(old self) and @has_no_new_acceptance(old self)
-    invariant @follows(old self, releases)
-
-    if not wait.has_lapsed(policy, now) { continue }
-    ignored = @dismiss_where_busy(wait.person, _ => true)
-    for release in ignored { @rule_out(wait.person, release.time) }
-
-    match question {
-      :time => @rule_out(wait.person, Span { start: now, end: now + policy.whole_wait() })
-      :move => @rule_out(wait.person, @request.window, is_presumed: true)
-      :forgiven_move => {}
-    }
-
-    releases += ignored
-  }
-
-  releases
+fn Silence.keep_waiting(self, edit guest: Guest, policy: Policy, now: Moment) {
+  if guest.has_accepted { return }
+  guest.set_wait(@wait_for(guest).reminded(policy, now))
+  if @carried.has(guest.person) { guest.silence = :carried }
 }
