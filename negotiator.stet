@@ -1,7 +1,7 @@
 // Pursues a meeting time across busy calendars. The service reports each event with the time, and
 // carries out the instructions that come back. Nothing here reads a clock or sends anything.
 
-part core/events, core/pursuit, core/lull, core/moves, core/rules
+part core/events, core/pursuit, core/rounds, core/lull, core/moves, core/rules
 part proofs/steps, proofs/lemmas, proofs/rounds, proofs/at_rest, proofs/calls
 
 // A panic would cost the service every negotiation that's under way.

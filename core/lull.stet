@@ -1,11 +1,14 @@
-// Spares a meeting its turn in a round, if it had nothing to do in its last one and nothing that it
-// depends on has changed. Between the rounds of one call, only holds change.
+// Records what the rounds of one call may skip. Between those rounds, only holds change.
 
 part of negotiator
 
 data Lull {
-  // The positions of the meetings that need no turn.
+  // The positions of the meetings that need no turn. Each had nothing to do in its last one, and
+  // nothing that it depends on has changed.
   resting: Set<Size> = Set(),
+  // Those whose search for room reached its limit with nothing found. It would hold up every round,
+  // so they only take open times until the others are done. They never rest meanwhile.
+  put_off: Set<Size> = Set(),
   // Each meeting's holds, as they were when that was last checked.
   holds: List<List<Hold>>,
   seen: ProofOnly<Negotiator>,
@@ -14,6 +17,16 @@ data Lull {
 fn Negotiator.lull(self) -> Lull {
   Lull { holds: @meetings.map(meeting => meeting.holds), seen: proof_only(self) }
 }
+
+fn Lull.let_rest(edit self, at: Size) {
+  if @may_search(at) { @resting.add(at) }
+}
+
+fn Lull.may_search(self, at: Size) -> Bool { not @put_off.has(at) }
+
+fn Lull.put_off_search(edit self, at: Size) { @put_off.add(at) }
+
+fn Lull.resume_searches(edit self) { @put_off.clear() }
 
 // Ends the rest of each meeting that the latest changes may have given something to do.
 fn Negotiator.wake(self, edit lull: Lull, now: ProofOnly<Moment>) {

@@ -3,12 +3,12 @@
 
 part of negotiator
 
-// `exhausted` has the positions of the meetings whose searches have run out with nothing found.
+// Carries out the best plan that the search finds within the budget, if there's one.
 fn Negotiator.make_room(
   edit self,
   at: Size,
   now: Moment,
-  edit exhausted: Set<Size>,
+  edit budget: Budget,
 ) -> List<Instruction> {
   proved require at < @meetings.size, @meetings[at].holds.is_empty() and @meetings[at].is_pursued()
   proved require not @board(now).has_an_offer(@meetings[at])
@@ -29,13 +29,7 @@ fn Negotiator.make_room(
       or (was.booking is not none and not was.has_new_time() and was.is_below(old @meetings[at]))
   }
 
-  if exhausted.has(at) { return [] }
-  var budget = Budget(@meetings[at].request)
-  plan = @board(now).best_plan(@meetings[at], edit budget) else {
-    if budget.has_run_out() { exhausted.add(at) }
-    return []
-  }
-
+  plan = @board(now).best_plan(@meetings[at], edit budget) else return []
   var instructions = @bump_holds(plan.proposal)
   spec bumped = @meetings
   prove every move in plan.moves { is_clear_of(bumped, move.to) } by {
@@ -305,6 +299,12 @@ fn Negotiator.all_stalled(self) -> Set<Size> {
   }
 
   stalled
+}
+
+// The first turn whose meeting has a lost move.
+fn Negotiator.first_stalled(self, order: [Size]) -> Int? {
+  stalled = @all_stalled()
+  order.find_where(at => stalled.has(at))
 }
 
 fn Negotiator.all_lost_moves(self) -> Set<Size> {

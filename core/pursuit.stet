@@ -229,200 +229,6 @@ fn Negotiator.invite(
   invitations
 }
 
-// Pursues the meetings in order, until a round places no hold. Time that one releases may suit a
-// more important one. Even time that it takes may help, by changing the new times that the meetings
-// in that one's way would pick.
-fn Negotiator.pursue_all(edit self, order: [Size], now: Moment) -> List<Instruction> {
-  proved require is_by_priority(order, @meetings)
-  claim @has_negotiated(old self, result, now) and @is_at_rest(now)
-
-  var instructions = @give_up_stuck_moves(order, now)
-
-  // A search that runs out would hold up every round, so it's only repeated once the rest are done.
-  var exhausted = Set<Size>(), lull = @lull()
-  loop {
-    // Only holds change between rounds, which is why a meeting may rest through them.
-    invariant @has_only_changed_holds(lull.seen) and lull.is_true(now)
-    invariant @has_negotiated(old self, instructions, now)
-    decreases (unrest(@meetings, order), room_in(@meetings), exhausted.size)
-
-    // A move that has lost its time picks again in the turn of the meeting that waits for it, so
-    // the rounds go no further until it has.
-    all_stalled = @all_stalled()
-    stalled = order.find_where(at => all_stalled.has(at))
-    count = if stalled is some(turn) { turn + 1 } else { order.size }
-    placed = @holds_placed
-    lost = @all_lost_moves()
-    skips_nobody = exhausted.is_empty()
-    instructions += @pursue_until_release(count, order, now, edit exhausted, edit lull)
-    spec pursued = @meetings
-    if @holds_placed != placed {
-      has_bumped_a_move = not lost.has_all(@all_lost_moves())
-      instructions += @call_off_needless_moves()
-      proof same_wants_keep_unrest(@meetings, pursued, order)
-      if has_bumped_a_move { instructions += @give_up_stuck_moves(order, now) }
-    } else if stalled is some(turn) {
-      instructions += @tend_moves(order[turn], now)
-      proof progress_lowers_unrest(@meetings, pursued, order, turn)
-    } else if skips_nobody {
-      return instructions
-    } else {
-      exhausted.clear()
-    }
-  }
-}
-
-fn Negotiator.pursue_until_release(
-  edit self,
-  count: Size,
-  order: [Size],
-  now: Moment,
-  edit exhausted: Set<Size>,
-  edit lull: Lull,
-) -> List<Instruction> {
-  proved require is_by_priority(order, @meetings) and count <= order.size
-  proved require @has_only_changed_holds(lull.seen) and lull.is_true(now)
-  claim @has_only_changed_holds(lull.seen) and lull.is_true(now)
-  claim @has_negotiated(old self, result, now)
-  claim if @holds_placed == old @holds_placed {
-    @meetings == old @meetings and @have_had_their_turn(order[..count], now)
-  } else {
-    is_calmer(@meetings, old @meetings, order)
-  }
-
-  @wake(edit lull, proof_only(now))
-  var instructions = List<Instruction>()
-  for turn, at in order[..count] {
-    invariant identical(lull.seen, self) and lull.is_true(now)
-    invariant if @holds_placed == old @holds_placed { identical(self, old self) }
-    invariant if @holds_placed == old @holds_placed {
-      (old self).have_had_their_turn(order[..turn], now)
-    }
-
-    invariant if @holds_placed != old @holds_placed { is_calmer(@meetings, old @meetings, order) }
-
-    if not @meetings[at].is_pursued() or lull.resting.has(at) { continue }
-    spec before = @meetings
-    placed = @holds_placed
-    step = @pursue(at, now, edit exhausted)
-    proof progress_lowers_unrest(@meetings, before, order, turn)
-    has_released = step.any(instruction => instruction.action == :release)
-    instructions += step
-    if has_released { break }
-    if @holds_placed != placed {
-      @wake(edit lull, proof_only(now))
-    } else if not exhausted.has(at) {
-      lull.resting.add(at)
-    }
-  }
-
-  instructions
-}
-
-fn Negotiator.pursue(
-  edit self,
-  at: Size,
-  now: Moment,
-  edit exhausted: Set<Size>,
-) -> List<Instruction> {
-  proved require at < @meetings.size, @meetings[at].is_pursued()
-  claim @has_negotiated(old self, result, now)
-  claim if @holds_placed == old @holds_placed {
-    result.is_empty() and @meetings == old @meetings and @misses_no_time(@meetings[at], now)
-  } else {
-    gets_on(@meetings, old @meetings, at)
-      or (have_same_wants(@meetings, old @meetings) and room_in(@meetings) < room_in(old @meetings))
-  }
-
-  if @meetings[at].is_displacing() { return @stop_displacing(at, now) }
-
-  var instructions = @take_open_times(at, now)
-
-  // A move never displaces another in turn, even if it's short.
-  if @meetings[at].holds.is_empty() and not @is_making_way(@meetings[at]) {
-    instructions += @make_room(at, now, edit exhausted)
-  }
-
-  instructions
-}
-
-// As soon as there's an open time, or stand-ins for a short meeting's slot, nobody needs to move.
-// That may be the very time that a meeting was to move to.
-fn Negotiator.stop_displacing(edit self, at: Size, now: Moment) -> List<Instruction> {
-  proved require at < @meetings.size, @meetings[at].is_pursued() and @meetings[at].is_displacing()
-  claim @has_negotiated(old self, result, now)
-  claim if @holds_placed == old @holds_placed {
-    result.is_empty() and @meetings == old @meetings and @misses_no_time(@meetings[at], now)
-  } else {
-    gets_on(@meetings, old @meetings, at)
-  }
-
-  freed = @board(now, calls_off_moves: true).best_offer(@meetings[at]) else return []
-
-  // A time that's open as things stand leaves the moves' times to more important meetings.
-  proposal = @board(now).best_offer(@meetings[at]) else freed
-  var instructions = @meetings[at].release_holds()
-  instructions += @call_off_needless_moves()
-
-  // A short meeting's new time stands when nobody waits for it, unless this one needs that time.
-  spec called_off = @meetings
-  instructions += @bump_holds(proposal)
-  spec bumped = @meetings
-  spec board = (old self).board(now, calls_off_moves: true)
-  prove every position, was in old @meetings {
-    position == at
-      or bumped[position] == called_off[position]
-      or not board.stays_held(was, old @meetings[at].request.id)
-  }
-
-  instructions += @place(at, proposal, now)
-  proof calling_off_gets_on(@meetings, old @meetings, at)
-  instructions
-}
-
-fn Negotiator.take_open_times(edit self, at: Size, now: Moment) -> List<Instruction> {
-  proved require at < @meetings.size,
-    @meetings[at].is_pursued() and not @meetings[at].is_displacing()
-  claim @has_negotiated(old self, result, now)
-  claim if @holds_placed == old @holds_placed {
-    result.is_empty() and @meetings == old @meetings
-  } else {
-    @meetings[at].holds.size > old @meetings[at].holds.size
-      and room_in(@meetings) < room_in(old @meetings)
-  }
-
-  claim every position, was in old @meetings { position == at or @meetings[position] == was }
-  claim not @meetings[at].is_displacing() and @misses_no_time(@meetings[at], now)
-
-  var invitations = List<Instruction>()
-  while @meetings[at].has_room() and @board(now).best_offer(@meetings[at]) is some(proposal) {
-    invariant not @meetings[at].is_displacing()
-    decreases @meetings[at].hold_limit() - @meetings[at].holds.size
-
-    invitations += @place(at, proposal, now)
-  }
-
-  invitations
-}
-
-fn Negotiator.place(edit self, at: Size, proposal: Proposal, now: Moment) -> List<Instruction> {
-  proved require at < @meetings.size, @meetings[at].has_room() and now < proposal.time.start
-  proved require proposal.spares_protected(@calendars) and may_place(@meetings, at, proposal)
-  claim @holds_placed > old @holds_placed
-  claim if @meetings[at].is_pursued() { room_in(@meetings) < room_in(old @meetings) }
-  claim every position, was in old @meetings { position == at or @meetings[position] == was }
-  claim @meetings[at].has_added(
-    old @meetings[at],
-    proposal.time,
-    proposal.people,
-    proposal.displaces,
-  )
-  claim @has_negotiated(old self, result, now)
-
-  @holds_placed += 1
-  @meetings[at].place_hold(@holds_placed, proposal.time, proposal.people, now, proposal.displaces)
-}
-
 // Drops the meetings that are over or no longer fit their windows, and returns the latter's ids.
 fn Negotiator.forget_finished(edit self, now: Moment) -> List<Text> {
   proved require @is_at_rest(now)
