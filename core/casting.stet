@@ -25,7 +25,7 @@ pub data Rank {
   top_priority: Int,
   // The weight of the most important hold that's taken.
   top_taken: Weight,
-  stand_ins: Int,
+  delegate_count: Int,
   start: Moment,
   // For each seat, the position of its person among those who could attend.
   picks: List<Size>,
@@ -271,7 +271,7 @@ fn Casting.might_beat(self, best: Rank, spare: F64) -> Bool {
     moved: @quota,
     top_priority: Int.min_value(),
     top_taken: no_hold,
-    stand_ins: 0,
+    delegate_count: 0,
     start: @start,
     picks: [],
   }
@@ -293,7 +293,7 @@ fn Casting.might_beat(self, best: Rank, spare: F64) -> Bool {
       lightest = min(lightest, choice.top_taken)
       if first is none {
         first = at
-        if choice.is_delegate { hope.stand_ins += 1 }
+        if choice.is_delegate { hope.delegate_count += 1 }
       }
     }
 

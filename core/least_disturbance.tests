@@ -54,7 +54,7 @@ fn proposal_for(request: Request, time: Span, cast: [Text]) -> Proposal {
   var proposal = Proposal { time }
   for seat, person in cast {
     proposal.people.push_unique(person)
-    if person != request.required[seat].person { proposal.stand_ins += 1 }
+    if person != request.required[seat].person { proposal.delegate_count += 1 }
   }
 
   proposal
@@ -118,7 +118,7 @@ fn new_time(board: Board, meeting: Meeting, planned: [Proposal]) -> Proposal? {
     if casts.first() is some(cast) { options.push(proposal_for(meeting.request, time, cast)) }
   }
 
-  options.min_by(option => option.stand_ins)
+  options.min_by(option => option.delegate_count)
 }
 
 fn with_moves(board: Board, proposal: Proposal, displaced: [Meeting]) -> Plan? {
@@ -151,7 +151,7 @@ fn in_the_way(board: Board, cast: [Text], time: Span) -> List<Meeting> {
 }
 
 // The mornings have no priority below 0, so -1 stands for none.
-data Disturbance { moved: Int, top_moved: Int = -1, top_taken: Int = -1, stand_ins: Int = 0 }
+data Disturbance { moved: Int, top_moved: Int = -1, top_taken: Int = -1, delegate_count: Int = 0 }
 Disturbance is Ordered
 
 const no_plan = Disturbance { moved: Int.max_value() }
@@ -177,7 +177,7 @@ fn Option.new(board: Board, meeting: Meeting, time: Span, cast: [Text]) -> Optio
     moved: displaced.size,
     top_moved: displaced.map(other => other.request.priority).max() else -1,
     top_taken: top_taken(board, cast, time),
-    stand_ins: proposal.stand_ins,
+    delegate_count: proposal.delegate_count,
   }
 
   Option { proposal, displaced, disturbance }

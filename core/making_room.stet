@@ -1,5 +1,5 @@
 // Finds a time for a meeting that has none open, by bumping lesser meetings' holds or by moving
-// their bookings.
+// their bookings. The top of search.stet says how these types fit together.
 
 part of search
 
@@ -251,7 +251,7 @@ fn Draft.rank(self, picks: [Size]) -> Rank {
     moved: @in_the_way.size,
     top_priority: top_priority(@in_the_way),
     top_taken: @top_taken,
-    stand_ins: @proposal.stand_ins,
+    delegate_count: @proposal.delegate_count,
     start: @proposal.time.start,
     picks,
   }

@@ -200,7 +200,7 @@ fn Negotiator.mend_holds(edit self, at: Size, now: Moment) -> List<Instruction> 
   while place < @meetings[at].holds.size {
     invariant @has_negotiated(old self, instructions, now) and holds_do_not_clash(@meetings)
 
-    if @board(now).stand_ins(@meetings[at], @meetings[at].holds[place]) is some(people) {
+    if @board(now).find_stand_ins(@meetings[at], @meetings[at].holds[place]) is some(people) {
       instructions += @invite(at, place, people, now)
       place += 1
     } else {

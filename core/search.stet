@@ -1,4 +1,14 @@
 // Ranks the times at which a meeting could be held. Nothing here changes anything.
+//
+// A search looks at a `Board`, which has every calendar and meeting. From that it works out a
+// `Diary` for each person, and then a `Bench` for each seat, with the people who could fill it. A
+// time is open if each bench has someone who is free then.
+//
+// If no time is open, making_room.stet goes on from the same benches. For each start, a `Lineup`
+// lists who could take each seat if lesser meetings gave way, and a `Casting` goes through the ways
+// to pick one person for each. The two together are a `Trial`. One such set of picks makes a
+// `Draft`, which becomes a `Plan` if every meeting in its way finds a new time. The plan with the
+// lowest `Rank` wins.
 
 part scope, making_room, dead_ends, rhythm, settling, search_rules, proofs/search_lemmas
 
@@ -27,7 +37,7 @@ pub data Proposal {
   time: Span,
   people: List<Text> = [],
   // How many seats a delegate fills.
-  stand_ins: Int = 0,
+  delegate_count: Int = 0,
   // The ids of the meetings that would have to move.
   displaces: List<Text> = [],
 }
@@ -89,11 +99,11 @@ fn Board.cover_for_slot(self, meeting: Meeting) -> Proposal? {
 
   // A slot at the very end of time has no length, so nobody would count as having declined it.
   if not meeting.is_short or slot.time.end <= slot.time.start { return none }
-  Proposal { time: slot.time, people: try @stand_ins(meeting, slot) }
+  Proposal { time: slot.time, people: try @find_stand_ins(meeting, slot) }
 }
 
 // Returns who could fill the hold's empty seats, or none if one of them can't be filled.
-pub fn Board.stand_ins(self, meeting: Meeting, hold: Hold) -> List<Text>? {
+pub fn Board.find_stand_ins(self, meeting: Meeting, hold: Hold) -> List<Text>? {
   proved require meeting.could_move_to(hold.time)
     or (meeting.has_slot_at(hold.time) and hold.time.has_length())
   claim if result is some(people) { @may_join(meeting, hold, people) }
@@ -174,8 +184,8 @@ fn Board.best_open_in(
     effort.spend(:glance, open_spans)
     proposal = propose_open(benches, time) else continue
     proof a_seated_time_is_open(self, diaries, meeting, benches, planned, time)
-    if proposal.stand_ins == 0 { return proposal }
-    if best is not some(other) or proposal.stand_ins < other.stand_ins { best = proposal }
+    if proposal.delegate_count == 0 { return proposal }
+    if best is not some(other) or proposal.delegate_count < other.delegate_count { best = proposal }
   }
 
   best
@@ -224,7 +234,7 @@ fn Board.diaries(self, searching: Meeting, scope: Scope) -> Map<Str, Diary> {
   }
 
   for done, meeting in @meetings {
-    invariant @are_begun(diaries) and @have_all_of(diaries, scope)
+    invariant @are_within_calendars(diaries) and @have_all_of(diaries, scope)
     invariant every person, diary in diaries {
       diary.lists_all(person, @meetings[..done], searching.request.id)
     }
@@ -272,7 +282,7 @@ fn Board.would_call_off(self, other: Meeting, id: Str) -> Bool {
 
 fn enter_holds(edit diaries: Map<Str, Diary>, meeting: read Meeting) {
   from meeting
-  claim have_same_calendars(diaries, old diaries)
+  claim allow_the_same_time(diaries, old diaries)
   claim every person, diary in diaries {
     every each: Commitment {
       diary.commitments.has(each)
@@ -300,7 +310,7 @@ fn enter_holds(edit diaries: Map<Str, Diary>, meeting: read Meeting) {
 
 fn enter(edit diaries: Map<Str, Diary>, meeting: read Meeting, hold: Hold, is_booking: Bool) {
   from meeting
-  claim have_same_calendars(diaries, old diaries)
+  claim allow_the_same_time(diaries, old diaries)
   claim every person, diary in diaries {
     every each: Commitment {
       diary.commitments.has(each)
@@ -311,7 +321,7 @@ fn enter(edit diaries: Map<Str, Diary>, meeting: read Meeting, hold: Hold, is_bo
   }
 
   for done, guest in hold.guests {
-    invariant have_same_calendars(diaries, old diaries)
+    invariant allow_the_same_time(diaries, old diaries)
     invariant every person, diary in diaries {
       every each: Commitment {
         diary.commitments.has(each)
@@ -432,5 +442,5 @@ fn propose_open(benches: [Bench], time: Span) -> Proposal? {
 
 fn Proposal.fill(edit self, person: Str, is_delegate: Bool) {
   @people.push_unique(person)
-  if is_delegate { @stand_ins += 1 }
+  if is_delegate { @delegate_count += 1 }
 }

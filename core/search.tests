@@ -12,7 +12,7 @@ test "a later time that the required person can make beats an earlier one with a
   expect best(meeting, [("ann", hours(14, 17)), ("dee", hours(9, 17)), ("bob", hours(9, 17))])
     == Proposal { time: hours(14, 15), people: ["ann", "bob"] }
   expect best(meeting, [("ann", hours(14, 17)), ("dee", hours(9, 17)), ("bob", hours(9, 12))])
-    == Proposal { time: hours(9, 10), people: ["dee", "bob"], stand_ins: 1 }
+    == Proposal { time: hours(9, 10), people: ["dee", "bob"], delegate_count: 1 }
 }
 
 test "a time gives notice, starts on a step and fits the window" {
@@ -76,7 +76,7 @@ test "the search agrees with trying every step" (gaps: List<Gap>) {
   }
 
   board = Board { policy: Policy {}, calendars, meetings: [meeting, other], now: at(0) }
-  found = board.best_open(meeting).map(proposal => (proposal.time.start, proposal.stand_ins))
+  found = board.best_open(meeting).map(proposal => (proposal.time.start, proposal.delegate_count))
   expect found == best_by_trying_all(gaps)
 }
 

@@ -285,12 +285,12 @@ spec fn Board.leaves_open(self, diary: Diary, time: Span, id: Str) -> Bool {
   }
 }
 
-spec fn have_same_calendars(diaries: Map<Str, Diary>, others: Map<Str, Diary>) -> Bool {
+spec fn allow_the_same_time(diaries: Map<Str, Diary>, others: Map<Str, Diary>) -> Bool {
   every person: Text { diaries.get(person)?.allowed == others.get(person)?.allowed }
 }
 
 // Whether each diary only allows what its person's calendar does.
-spec fn Board.are_begun(self, diaries: Map<Str, Diary>) -> Bool {
+spec fn Board.are_within_calendars(self, diaries: Map<Str, Diary>) -> Bool {
   every person, diary in diaries {
     @calendars.get(person) is some(calendar) and every time: Span {
       if time.has_length() and covers(diary.allowed, time) { calendar.allows(time) }
@@ -335,7 +335,7 @@ spec fn Board.are_enough_for(self, diaries: Map<Str, Diary>, meeting: Meeting) -
 // Whether each diary has all its person's commitments, but for the holds of the meeting with this
 // id, and leaves the rest of its time open.
 spec fn Board.are_true(self, diaries: Map<Str, Diary>, id: Str) -> Bool {
-  @are_begun(diaries) and every person, diary in diaries {
+  @are_within_calendars(diaries) and every person, diary in diaries {
     diary.lists_all(person, @meetings, id) and every time: Span {
       if time.has_length() {
         covers(diary.open, time) == (covers(diary.allowed, time) and @is_free(person, time, id))

@@ -71,7 +71,7 @@ type plan struct {
 
 // disturbance returns what counts against a choice, most important first, and the bookings it moves.
 func (d *day) disturbance(start int, cast, moved []int) ([4]int, []int) {
-	top, standIns := -1, 0
+	top, delegates := -1, 0
 	moved = moved[:0]
 	for _, person := range cast {
 		for _, b := range d.booked[person][start : start+d.length] {
@@ -80,10 +80,10 @@ func (d *day) disturbance(start int, cast, moved []int) ([4]int, []int) {
 			}
 		}
 		if person%3 != 0 {
-			standIns++
+			delegates++
 		}
 	}
-	return [4]int{len(moved), top, standIns, start}, moved
+	return [4]int{len(moved), top, delegates, start}, moved
 }
 
 // work gives each booking in the way its earliest open hour, or returns nil if one has none.
