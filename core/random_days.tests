@@ -203,14 +203,14 @@ test "the rules hold all day" (seed: Int, day: Day) {
 test "those days are crowded enough for meetings to move" {
   var moves = 0
   for seed in 0..20 {
-    moves += run_day(seed, if seed % 2 == 0 { :strict } else { :lenient }).moves
+    moves += run_day(seed, if seed % 2 == 0 { :strict } else { :lenient }).tally.moves
   }
 
   expect moves >= 10
 }
 
 test "the quiet ones are quiet enough for guests to lapse" {
-  expect List.filled_by(20, seed => run_day(seed, :quiet).lapses).sum() >= 100
+  expect List.filled_by(20, seed => run_day(seed, :quiet).tally.lapses).sum() >= 100
 }
 
 test "the rules hold on fixed hectic days" {
@@ -231,7 +231,7 @@ test "on those days, rescues end in every way" {
   set_time_limit(120s)
   var endings = List<Ending>()
   for seed in 0..60 {
-    endings += run_day(seed, Day.all[seed % 4], has_withdrawals: true).endings
+    endings += run_day(seed, Day.all[seed % 4], has_withdrawals: true).tally.endings
   }
 
   for ending in Ending.all { expect endings.count(each => each == ending) >= 3 }
@@ -251,12 +251,14 @@ test "the rules hold on days when priorities change" (seed: Int, day: Day, has_w
 test "on those days, holds have to give way to meetings that they were displacing" {
   set_time_limit(120s)
   days = List.filled_by(40, seed => run_day(seed, Day.all[seed % 4], has_new_priorities: true))
-  expect days.sum(day => day.outranked) >= 30
+  expect days.sum(day => day.tally.outranked) >= 30
 }
 
 test "on quiet days with withdrawals, some who ignored a move are forgiven" {
   set_time_limit(120s)
-  expect List.filled_by(60, seed => run_day(seed, :quiet, has_withdrawals: true).forgiven).sum()
+  expect List
+      .filled_by(60, seed => run_day(seed, :quiet, has_withdrawals: true).tally.forgiven)
+      .sum()
     >= 10
 }
 
@@ -270,7 +272,7 @@ test "on sleepy days, waits that outlast a hold end in every way" {
   set_time_limit(120s)
   var endings = List<WaitEnding>()
   for seed in 0..120 {
-    endings += run_day(seed, :sleepy, has_withdrawals: seed % 2 == 0, notice: 5m).wait_endings
+    endings += run_day(seed, :sleepy, has_withdrawals: seed % 2 == 0, notice: 5m).tally.wait_endings
   }
 
   for ending in WaitEnding.all { expect endings.count(each => each == ending) >= 10 }

@@ -1,5 +1,8 @@
 // A stand-in for the calendar service. It knows only what it reported and what it was told to do,
 // and checks the rules in NOTES.md from that. It calls none of the library's code.
+//
+// After `follow` come its bookkeeping, a `check_` function for each rule, and the questions that
+// both of those ask.
 
 import /negotiator { Availability, Event, Outcome }
 import ./hold { Instruction }
@@ -36,18 +39,25 @@ pub data Service {
   answers: Map<(Text, Text), Int> = Map(),
   // The waits that went on when a hold began, by meeting and person.
   waits: Map<(Text, Text), Entry> = Map(),
-  wait_endings: List<WaitEnding> = [],
   // The entries that were declined, ignored or withdrawn from.
   refused: List<Entry> = [],
   // An entry for the meeting's whole window, for each who has ignored a request to move it.
   left_alone: List<Entry> = [],
-  // How many of those a withdrawal has ended.
-  forgiven: Int = 0,
+  tally: Tally = Tally {},
+}
+
+// How often the rarer things happened, so that tests can show that their days reach them. No check
+// reads this.
+pub data Tally {
+  // How many guests have left a slot for a more important meeting.
   moves: Int = 0,
   lapses: Int = 0,
+  // How many ignored moves a withdrawal has forgiven.
+  forgiven: Int = 0,
   // How many guests a change of priority has taken off holds.
   outranked: Int = 0,
   endings: List<Ending> = [],
+  wait_endings: List<WaitEnding> = [],
 }
 
 // How a meeting stopped being short.
@@ -62,90 +72,65 @@ fn overlap(a: Span, b: Span) -> Bool { a.start < b.end and b.start < a.end }
 
 fn clash(a: Entry, b: Entry) -> Bool { a.person == b.person and overlap(a.time, b.time) }
 
-// Takes in an event that the library accepted, and carries out its outcome.
-pub fn Service.follow(edit self, event: Event, whole: Outcome) {
+// How things stood in one call, after its event and before its outcome was carried out.
+data Call {
+  // This leaves out the releases that `leave_slots` has dealt with.
+  outcome: Outcome,
+  before: List<Entry>,
+  // The firm entries, apart from an abandoned meeting's.
+  booked: List<Entry>,
+  short: List<Text>,
+  // The held entries that can't stand.
+  dropped: List<Entry>,
+}
+
+// Takes in an event that the library accepted, carries out its outcome, and checks every rule.
+pub fn Service.follow(edit self, event: Event, outcome: Outcome) {
+  call = @take_in(event, outcome)
+  for instruction in call.outcome.instructions {
+    @check_instruction(instruction, call)
+    @carry_out(instruction)
+    @check_every_slot_has_someone(call)
+  }
+
+  for instruction in call.outcome.instructions { @check_displaced(instruction, call.booked) }
+
+  @check_nothing_is_left_for_later(call)
+  @check_releases_have_reasons(call)
+  @check_slots_are_only_left_for_a_reason(call)
+  @check_expired(outcome.expired)
+  @count_moves_and_rescues(call)
+
+  @tend_waits()
+  @forget_finished(outcome.expired)
+  @check_no_meeting_is_lost(outcome)
+  for _, request in @requests {
+    @check_holds(request)
+    @check_moves_are_needed(request)
+    @check_has_not_expired(request)
+    @check_turn(request, call.before, call.outcome)
+    @check_right_of_way(request)
+  }
+}
+
+// Records the event, and all that follows from it and the clock.
+fn Service.take_in(edit self, event: Event, whole: Outcome) -> Call {
   @calls += 1
   @hear_answer(event)
   @carry_waits()
   was_a_move = event is :withdraw(left) and @is_move(left.meeting)
   @record(event)
   outcome = @leave_slots(event, whole)
-  short = @short_meetings()
-  dropped = @drop_outs(event, was_a_move)
-  if event is :withdraw(withdrawal) and short.has(withdrawal.meeting) {
-    @forgiven += @left_alone.count(entry => entry.meeting == withdrawal.meeting)
-    @left_alone.retain(entry => entry.meeting != withdrawal.meeting)
-  }
+  dropped = @drop_outs(event)
 
-  before = copy @entries
-  booked = before.filter(entry => entry.is_firm and @requests.has(entry.meeting))
-  for instruction in outcome.instructions {
-    @carry_out(instruction, before, outcome)
+  standing = @without_void_holds(event)
+  if event is :reprioritize(_) { @tally.outranked += @entries.size - standing.entries.size }
+  @record_lapses(standing)
+  @end_lapsed_waits(standing, event, was_a_move)
+  if event is :withdraw(left) and @is_short(left.meeting) { @forgive(left.meeting) }
 
-    // A meeting is never without a slot, even between two instructions.
-    expect booked.all(was => not @slot_entries(was.meeting).is_empty())
-  }
-
-  for instruction in outcome.instructions { @check_displaced(instruction, booked) }
-
-  // Whoever drops out is released at once, and no reminder or lapse is left for a later call.
-  expect not @entries.any(entry => dropped.any(gone => is_same(entry, gone)))
-  expect not @entries.any(entry => @is_overdue(entry))
-  @tend_waits()
-  for was in before {
-    if not was.is_firm and not @entries.any(entry => is_same(entry, was)) {
-      expect @may_release(was, dropped, before, outcome)
-    }
-  }
-
-  for was in booked {
-    if @entries.has(was) { continue }
-    if short.has(was.meeting) {
-      expect @slots[was.meeting] != was.time and not @is_short(was.meeting)
-      continue
-    }
-
-    // It only moved because a more important meeting has been confirmed in its place.
-    expect booked.any(
-      slot => slot.meeting == was.meeting and @entries.any(entry => {
-        entry.is_firm and clash(entry, slot) and @outranks(entry.meeting, was.meeting)
-      })
-    )
-
-    @moves += 1
-  }
-
-  for id in outcome.expired {
-    expect not @is_booked(id) and @times_left(@requests[id]).is_empty()
-    @forget(id)
-  }
-
-  for entry in @entries.filter(entry => entry.is_firm and entry.time.end <= @now) {
-    @forget(entry.meeting)
-  }
-
-  expect outcome.short == @short_meetings()
-  for id in short {
-    told = outcome.instructions.first_where(each => each.meeting == id and each.action == :confirm)
-      else continue
-    @endings.push(
-      if told.moves_from is none {
-        :stand_ins
-      } else if told.displaces.is_empty() {
-        :open_time
-      } else {
-        :made_room
-      }
-    )
-  }
-
-  @entries.retain(entry => not entry.is_firm or entry.time.end > @now)
-  expect @entries.all(entry => @requests.has(entry.meeting))
-  for _, request in @requests {
-    @check_meeting(request)
-    @check_turn(request, before, outcome)
-    @check_right_of_way(request)
-  }
+  booked = @entries.filter(entry => entry.is_firm and @requests.has(entry.meeting))
+  Call { outcome, before: @entries, booked, short: @short_meetings(), dropped }
 }
 
 // Any answer ends a wait that went on, and the person's other invitations then wait afresh.
@@ -157,7 +142,7 @@ fn Service.hear_answer(edit self, event: Event) {
   if answered.is_accepted and reply.answer == :accept { return }
   @answers[answered.key()] = @calls
   if @waits.swap_remove(answered.key()) is none { return }
-  @wait_endings.push(:answered)
+  @tally.wait_endings.push(:answered)
   for edit entry in @entries {
     if entry.key() == answered.key() and not entry.is_firm {
       entry = Entry { ..entry, last_asked: @now, reminders: 0, first_call: @calls }
@@ -191,7 +176,7 @@ fn Service.tend_waits(edit self) {
   for key, wait in copy @waits {
     if @invitations(key).is_empty() {
       @waits.swap_remove(key)
-      @wait_endings.push(:uninvited)
+      @tally.wait_endings.push(:uninvited)
     } else if @is_overdue(wait) {
       @waits[key] = Entry { ..wait, last_asked: @now, reminders: wait.reminders + 1 }
     }
@@ -249,6 +234,13 @@ fn Service.forget(edit self, id: Str) {
   @slots.swap_remove(id)
 }
 
+fn Service.forget_finished(edit self, expired: [Text]) {
+  ended = @entries.filter(entry => entry.is_firm and entry.time.end <= @now)
+  for id in expired + ended.map(entry => entry.meeting) { @forget(id) }
+
+  @entries.retain(entry => not ended.has(entry))
+}
+
 // Releases whoever withdraws, and everyone whose slot has begun while it's short. The outcome has
 // to do that before it takes any time, and the rest of it is returned.
 fn Service.leave_slots(edit self, event: Event, outcome: Outcome) -> Outcome {
@@ -265,7 +257,7 @@ fn Service.leave_slots(edit self, event: Event, outcome: Outcome) -> Outcome {
     leaving += @slot_entries(id)
     @entries.retain(entry => not leaving.has(entry))
     @slots.swap_remove(id)
-    @endings.push(:slot_began)
+    @tally.endings.push(:slot_began)
   }
 
   for entry in leaving {
@@ -283,29 +275,11 @@ fn entry_for(instruction: Instruction) -> Entry {
   Entry { meeting, hold, person, time }
 }
 
-// Returns the held entries that can't stand, and remembers those that fall for silence alone.
-// `was_a_move` is about a meeting that someone withdraws from, before they did.
-fn Service.drop_outs(edit self, event: Event, was_a_move: Bool) -> List<Entry> {
+// Returns the held entries that can't stand.
+fn Service.drop_outs(self, event: Event) -> List<Entry> {
   var dropped = List<Entry>()
-  standing = Service {
-    ..self,
-    entries: @entries.filter(entry => entry.is_firm or not @is_void(entry, event)),
-  }
-
   for entry in @entries.filter(entry => not entry.is_firm) {
-    if event is :reprioritize(_) and @is_void(entry, event) { @outranked += 1 }
-    if @is_void(entry, event) or @has_begun(entry) {
-      dropped.push(entry)
-    } else if @is_overdue(entry) and entry.reminders == @policy.max_reminders {
-      dropped.push(entry)
-      @lapses += 1
-
-      // Someone who ignores a request to move isn't asked again, for any time.
-      @refused.push(entry)
-      if standing.is_move(entry.meeting) {
-        @left_alone.push(Entry { ..entry, time: @requests[entry.meeting].window })
-      }
-    }
+    if @is_void(entry, event) or @has_begun(entry) or @has_lapsed(entry) { dropped.push(entry) }
 
     // A further withdrawal leaves a seat on the stand-ins' hold, as if one of them had dropped out.
     if event is :withdraw(withdrawal)
@@ -315,58 +289,165 @@ fn Service.drop_outs(edit self, event: Event, was_a_move: Bool) -> List<Entry> {
     }
   }
 
-  for key, wait in copy @waits {
-    id = wait.meeting
-    if not @requests.has(id) or not @is_overdue(wait) or wait.reminders < @policy.max_reminders {
-      continue
-    }
-
-    @waits.swap_remove(key)
-    if standing.is_move(id) or (was_a_move and event is :withdraw(left) and left.meeting == id) {
-      @left_alone.push(Entry { ..wait, time: @requests[id].window })
-      @wait_endings.push(:ignored_move)
-    } else {
-      end = @now + (@policy.max_reminders + 1) * @policy.patience
-      @refused.push(Entry { ..wait, time: Span { start: @now, end } })
-      @wait_endings.push(:ignored)
-    }
-  }
-
   dropped
 }
 
-fn Service.is_move(self, id: Str) -> Bool {
-  if @is_short(id) { not @waiting_for(id).is_empty() } else { @is_booked(id) }
+fn Service.without_void_holds(self, event: Event) -> Service {
+  Service { ..self, entries: @entries.filter(entry => entry.is_firm or not @is_void(entry, event)) }
 }
 
-fn Service.is_void(self, entry: Entry, event: Event) -> Bool {
-  not @requests.has(entry.meeting)
-    or @has_refused(entry)
-    or not @can_attend(entry.person, entry.time)
-    or @entries.any(slot => {
-      event is :existing(existing) and existing.request.id == slot.meeting and clash(slot, entry)
-    })
-    or (event is :reprioritize(_) and @entries.any(slot => {
-      slot.is_firm and clash(slot, entry) and not @outranks(entry.meeting, slot.meeting)
-    }))
+// Remembers the invitations that fall for silence alone.
+fn Service.record_lapses(edit self, standing: Service) {
+  for entry in standing.entries {
+    if entry.is_firm or @has_begun(entry) or not @has_lapsed(entry) { continue }
+    @refused.push(entry)
+    if standing.is_move(entry.meeting) { @leave_alone(entry) }
+    @tally.lapses += 1
+  }
 }
 
-fn Service.has_begun(self, entry: Entry) -> Bool {
-  entry.time.start <= @now or (@slots.get(entry.meeting) is some(slot) and slot.start <= @now)
+// `was_a_move` is about a meeting that someone withdraws from, before they did.
+fn Service.end_lapsed_waits(edit self, standing: Service, event: Event, was_a_move: Bool) {
+  for key, wait in copy @waits {
+    id = wait.meeting
+    if not @requests.has(id) or not @has_lapsed(wait) { continue }
+    @waits.swap_remove(key)
+    if standing.is_move(id) or (was_a_move and event is :withdraw(left) and left.meeting == id) {
+      @leave_alone(wait)
+      @tally.wait_endings.push(:ignored_move)
+    } else {
+      end = @now + (@policy.max_reminders + 1) * @policy.patience
+      @refused.push(Entry { ..wait, time: Span { start: @now, end } })
+      @tally.wait_endings.push(:ignored)
+    }
+  }
 }
 
-fn Service.is_overdue(self, entry: Entry) -> Bool {
-  not entry.is_accepted and entry.last_asked is some(asked) and asked + @policy.patience <= @now
+// Someone who ignores a request to move isn't asked again, for any time.
+fn Service.leave_alone(edit self, entry: Entry) {
+  @left_alone.push(Entry { ..entry, time: @requests[entry.meeting].window })
+}
+
+fn Service.forgive(edit self, id: Str) {
+  @tally.forgiven += @left_alone.count(entry => entry.meeting == id)
+  @left_alone.retain(entry => entry.meeting != id)
+}
+
+fn Service.carry_out(edit self, instruction: Instruction) {
+  named = entry_for(instruction)
+  match instruction.action {
+    :invite => @entries.push(Entry { ..named, last_asked: @now, first_call: @calls })
+    :remind => {
+      at = @position_of(named)
+      @entries[at].last_asked = @now
+      @entries[at].reminders += 1
+    }
+    :confirm => {
+      @entries[@position_of(named)].is_firm = true
+      @slots[named.meeting] = named.time
+    }
+    :release => _ = @entries.remove(@position_of(named))
+  }
+}
+
+fn Service.count_moves_and_rescues(edit self, call: Call) {
+  @tally.moves += call.booked.count(
+    was => not @entries.has(was) and not call.short.has(was.meeting)
+  )
+  for id in call.short {
+    told = call.outcome.instructions.first_where(
+      each => each.meeting == id and each.action == :confirm
+    ) else continue
+    @tally.endings.push(ending_of(told))
+  }
+}
+
+fn ending_of(confirmation: Instruction) -> Ending {
+  if confirmation.moves_from is none { return :stand_ins }
+  if confirmation.displaces.is_empty() { :open_time } else { :made_room }
+}
+
+fn Service.check_instruction(self, instruction: Instruction, call: Call) {
+  Instruction { action, meeting, person, time, .. } = instruction
+  named = entry_for(instruction)
+
+  // Nobody is offered time that they have protected, or that has begun.
+  if action != :release { expect @can_attend(person, time) and time.start > @now }
+
+  // Nobody hears of an invitation and its end at once.
+  if action != :invite { expect call.before.any(entry => is_same(entry, named)) }
+
+  slot = @slots.get(meeting)
+  if action is :invite | :remind {
+    expect instruction.moves_from == if slot == time { none } else { slot }
+  }
+
+  match action {
+    :invite => @check_invitation(instruction, call)
+    :remind => @check_reminder_is_due(@entries[@position_of(named)])
+    :confirm => @check_confirmation(@entries[@position_of(named)])
+    :release => {}  // Its reason may come later in the outcome.
+  }
+}
+
+// An invitation suits the request, and only clashes with lesser meetings that it displaces.
+fn Service.check_invitation(self, instruction: Instruction, call: Call) {
+  Instruction { meeting, hold, person, time, .. } = instruction
+  named = entry_for(instruction)
+  slot = @slots.get(meeting)
+  request = @requests[meeting]
+  expect request.required.any(seat => admits(seat, person))
+  if slot == time {
+    expect @empty_seats(meeting).any(seat => admits(seat, person)) and instruction.displaces == []
+  } else {
+    expect request.window.start <= time.start and time.end <= request.window.end
+    expect slot is not some(own) or not overlap(own, time)
+  }
+
+  expect time.end - time.start == request.length and not @has_refused(named)
+  expect @gives_notice(time.start)
+  if not (call.before + @entries).any(entry => entry.hold == hold) {
+    @check_need_to_move(instruction, call.before, call.outcome)
+  }
+
+  for other in @entries.filter(other => clash(other, named)) {
+    expect other.is_firm and @outranks(meeting, other.meeting)
+    expect instruction.displaces.has(other.meeting)
+  }
+}
+
+fn Service.check_reminder_is_due(self, entry: Entry) {
+  expect @is_overdue(entry) and entry.reminders < @policy.max_reminders
+}
+
+// Only someone who has accepted is confirmed, and never for two things at once.
+fn Service.check_confirmation(self, entry: Entry) {
+  expect entry.is_accepted and not entry.is_firm
+  expect not @entries.any(other => other.is_firm and clash(other, entry))
+}
+
+// A meeting is never without a slot, even between two instructions.
+fn Service.check_every_slot_has_someone(self, call: Call) {
+  expect call.booked.all(was => not @slot_entries(was.meeting).is_empty())
+}
+
+// Whoever drops out is released at once, and no reminder or lapse is left for a later call.
+fn Service.check_nothing_is_left_for_later(self, call: Call) {
+  expect not @entries.any(entry => call.dropped.any(gone => is_same(entry, gone)))
+  expect not @entries.any(entry => @is_overdue(entry))
 }
 
 // Nobody loses a hold for nothing, as they would if their silence counted too soon.
-fn Service.may_release(
-  self,
-  entry: Entry,
-  dropped: [Entry],
-  before: [Entry],
-  outcome: Outcome,
-) -> Bool {
+fn Service.check_releases_have_reasons(self, call: Call) {
+  for was in call.before {
+    if not was.is_firm and not @entries.any(entry => is_same(entry, was)) {
+      expect @may_release(was, call)
+    }
+  }
+}
+
+fn Service.may_release(self, entry: Entry, call: Call) -> Bool {
+  Call { dropped, before, outcome, .. } = call
   if dropped.has(entry) { return true }
 
   // Otherwise the whole hold has to fall.
@@ -390,57 +471,34 @@ fn Service.invites_above(self, id: Str, outcome: Outcome) -> Bool {
   outcome.instructions.any(each => each.action == :invite and @outranks(each.meeting, id))
 }
 
-fn Service.carry_out(edit self, instruction: Instruction, before: [Entry], outcome: Outcome) {
-  Instruction { action, meeting, hold, person, time, .. } = instruction
-  named = entry_for(instruction)
-  if action != :release { expect @can_attend(person, time) and time.start > @now }
-  slot = @slots.get(meeting)
-  if action is :invite | :remind {
-    expect instruction.moves_from == if slot == time { none } else { slot }
-  }
-
-  if action == :invite {
-    request = @requests[meeting]
-    expect request.required.any(seat => admits(seat, person))
-    if slot == time {
-      expect @empty_seats(meeting).any(seat => admits(seat, person)) and instruction.displaces == []
+// A short meeting only leaves its slot for a new time that fills every seat. Any other only does
+// because a more important meeting has been confirmed in its place.
+fn Service.check_slots_are_only_left_for_a_reason(self, call: Call) {
+  for was in call.booked.filter(was => not @entries.has(was)) {
+    if call.short.has(was.meeting) {
+      expect @slots[was.meeting] != was.time and not @is_short(was.meeting)
     } else {
-      expect request.window.start <= time.start and time.end <= request.window.end
-      expect slot is not some(own) or not overlap(own, time)
+      expect call.booked.any(
+        slot => slot.meeting == was.meeting and @entries.any(entry => {
+          entry.is_firm and clash(entry, slot) and @outranks(entry.meeting, was.meeting)
+        })
+      )
     }
-
-    expect time.end - time.start == request.length and not @has_refused(named)
-    expect @gives_notice(time.start)
-    if not (before + @entries).any(entry => entry.hold == hold) {
-      @check_need_to_move(instruction, before, outcome)
-    }
-
-    for other in @entries.filter(other => clash(other, named)) {
-      expect other.is_firm and @outranks(meeting, other.meeting)
-      expect instruction.displaces.has(other.meeting)
-    }
-
-    @entries.push(Entry { ..named, last_asked: @now, first_call: @calls })
-    return
   }
+}
 
-  // Nobody hears of an invitation and its end at once.
-  expect before.any(entry => is_same(entry, named))
-  at = @entries.find_where(entry => is_same(entry, named)) else panic("there's no such entry")
-  match action {
-    :invite | :remind => {
-      expect @is_overdue(@entries[at]) and @entries[at].reminders < @policy.max_reminders
-      @entries[at].last_asked = @now
-      @entries[at].reminders += 1
-    }
-    :confirm => {
-      expect @entries[at].is_accepted and not @entries[at].is_firm
-      expect not @entries.any(other => other.is_firm and clash(other, named))
-      @entries[at].is_firm = true
-      @slots[meeting] = time
-    }
-    :release => _ = @entries.remove(at)
+// A request expires once, and only when its window has no time left.
+fn Service.check_expired(self, ids: [Text]) {
+  expect Set.of(ids).size == ids.size
+  for id in ids {
+    expect not @is_booked(id) and @times_left(@requests[id]).is_empty()
   }
+}
+
+// Every short meeting is listed, and a meeting that's gone leaves nothing on anyone's calendar.
+fn Service.check_no_meeting_is_lost(self, outcome: Outcome) {
+  expect outcome.short == @short_meetings()
+  expect @entries.all(entry => @requests.has(entry.meeting))
 }
 
 // An instruction lists just the meetings in its hold's way. A confirmation's have moved by now, so
@@ -496,7 +554,8 @@ fn is_same(a: Entry, b: Entry) -> Bool {
   a.meeting == b.meeting and a.hold == b.hold and a.person == b.person and a.time == b.time
 }
 
-fn Service.check_meeting(self, request: Request) {
+// A meeting keeps to its limit on holds, and each of those could still be confirmed.
+fn Service.check_holds(self, request: Request) {
   own = @entries.filter(entry => entry.meeting == request.id)
   holds = Set.of(own.filter(entry => not entry.is_firm).map(entry => entry.hold))
   expect holds.size <= @hold_limit(request.id)
@@ -520,16 +579,25 @@ fn Service.check_meeting(self, request: Request) {
       expect @is_displacing(request.id)
     }
   }
+}
 
+// A meeting is asked to move just while another waits for its slot.
+fn Service.check_moves_are_needed(self, request: Request) {
+  own = @entries.filter(entry => entry.meeting == request.id)
   is_waited_for = not @waiting_for(request.id).is_empty()
   if is_waited_for {
     // Short or not, it holds an open time to move to.
     expect own.any(entry => entry.time != @slots[request.id]) and not @is_displacing(request.id)
   } else if not @is_pursued(request.id) {
-    expect holds.is_empty()
-  } else if not @is_booked(request.id) {
-    expect not holds.is_empty() or not @times_left(request).is_empty()
+    expect own.all(entry => entry.is_firm)
   }
+}
+
+// A request with no hold and no time left isn't kept.
+fn Service.check_has_not_expired(self, request: Request) {
+  if @is_booked(request.id) { return }
+  expect @entries.any(entry => entry.meeting == request.id and not entry.is_firm)
+    or not @times_left(request).is_empty()
 }
 
 // A move picks in the turn of the most important meeting that waits for it, and a rescue in its
@@ -579,6 +647,38 @@ fn Service.check_right_of_way(self, request: Request) {
   // Stand-ins take nobody's hold.
   expect Service { ..self, entries }.missed_times(request)
     .all(time => time == @slots.get(request.id))
+}
+
+fn Service.position_of(self, named: Entry) -> Int {
+  @entries.find_where(entry => is_same(entry, named)) else panic("there's no such entry")
+}
+
+fn Service.is_move(self, id: Str) -> Bool {
+  if @is_short(id) { not @waiting_for(id).is_empty() } else { @is_booked(id) }
+}
+
+fn Service.is_void(self, entry: Entry, event: Event) -> Bool {
+  not @requests.has(entry.meeting)
+    or @has_refused(entry)
+    or not @can_attend(entry.person, entry.time)
+    or @entries.any(slot => {
+      event is :existing(existing) and existing.request.id == slot.meeting and clash(slot, entry)
+    })
+    or (event is :reprioritize(_) and @entries.any(slot => {
+      slot.is_firm and clash(slot, entry) and not @outranks(entry.meeting, slot.meeting)
+    }))
+}
+
+fn Service.has_begun(self, entry: Entry) -> Bool {
+  entry.time.start <= @now or (@slots.get(entry.meeting) is some(slot) and slot.start <= @now)
+}
+
+fn Service.is_overdue(self, entry: Entry) -> Bool {
+  not entry.is_accepted and entry.last_asked is some(asked) and asked + @policy.patience <= @now
+}
+
+fn Service.has_lapsed(self, entry: Entry) -> Bool {
+  @is_overdue(entry) and entry.reminders == @policy.max_reminders
 }
 
 // The ids of the meetings that have a hold over this one's slot.
