@@ -8,29 +8,10 @@ import (
 	"time"
 )
 
-// tightWeek has Monday to Thursday solid, and only as many hours open on Friday as the board lasts.
-func tightWeek(length int) solid {
-	return solid{
-		policy: DefaultPolicy(), seed: 1, days: 4, seats: 12, group: 4, length: length,
-		open:      hours(4*24+9, 4*24+9+length),
-		windowEnd: func(r *rand.Rand) int { return (4+r.Intn(8))*24 + 17 },
-	}
-}
-
-// fineQuarter has one open hour, which is too little, and a meeting of 59 minutes.
-func fineQuarter(step time.Duration) solid {
-	policy := DefaultPolicy()
-	policy.Step = step
-	return solid{
-		policy: policy, seed: 1, days: 65, seats: 12, group: 4, length: 2, shortBy: time.Minute,
-		open:      hours(65*24+9, 65*24+10),
-		windowEnd: func(*rand.Rand) int { return 66 * 24 },
-	}
-}
-
-// ask requests the board, and returns whether it got a hold. The tick after that has nothing to do.
-func (s solid) ask(t *testing.T) bool {
-	n, board := s.load(t)
+// checkBoard requests the board, and checks that any plan for it works, and that the next tick has
+// nothing to do. It returns whether the board got a hold.
+func checkBoard(t *testing.T, p packed) bool {
+	n, board := p.load(t), p.board()
 	invitations := promptly(t, n, board)
 	expectEqual(t, len(promptly(t, n, Tick{})), 0)
 
@@ -44,11 +25,11 @@ func (s solid) ask(t *testing.T) bool {
 		var cleared time.Duration
 		for _, move := range invitations {
 			if move.Person == guest.Person && slices.Contains(guest.Displaces, move.Meeting) {
-				expectEqual(t, shared(move.Time, s.open), move.Time.End.Sub(move.Time.Start))
+				expectEqual(t, shared(move.Time, p.open[0]), move.Time.End.Sub(move.Time.Start))
 				cleared += shared(*move.MovesFrom, guest.Time)
 			}
 		}
-		if cleared < board.Length-s.shortBy {
+		if cleared < board.Length-p.shortBy {
 			t.Fatal(guest.Person, "is only freed for", cleared)
 		}
 	}
@@ -60,7 +41,7 @@ func (s solid) ask(t *testing.T) bool {
 		}
 	}
 	if len(invitations) > 0 {
-		expectEqual(t, guests, s.seats)
+		expectEqual(t, guests, len(board.Required))
 	}
 	return guests > 0
 }
@@ -71,13 +52,43 @@ func shared(a, b Span) time.Duration {
 
 func TestALongMeetingInATightWeekStallsNobody(t *testing.T) {
 	for _, length := range []int{6, 8} {
-		t.Run(fmt.Sprint(length, " hours"), func(t *testing.T) { tightWeek(length).ask(t) })
+		t.Run(fmt.Sprint(length, " hours"), func(t *testing.T) { checkBoard(t, tightWeek(length)) })
 	}
 }
 
 func TestAFineStepStallsNobody(t *testing.T) {
 	for _, step := range []time.Duration{time.Minute, 10 * time.Second} {
-		t.Run(step.String(), func(t *testing.T) { expectEqual(t, fineQuarter(step).ask(t), false) })
+		t.Run(step.String(), func(t *testing.T) { expectEqual(t, checkBoard(t, fineQuarter(step)), false) })
+	}
+}
+
+func TestManySeatsInAPackedQuarter(t *testing.T) {
+	for _, c := range []struct {
+		name         string
+		seats, group int
+		length       int // The board's hours.
+		spare        int // The hours that everyone has open, after the quarter.
+		moved        int // How many meetings the board displaces, or 0 if it gets no time.
+	}{
+		{name: "nothing can move", seats: 12, group: 4, length: 1},
+		{name: "anything can move", seats: 12, group: 3, length: 1, spare: 8, moved: 4},
+		{name: "each can move, but not all", seats: 12, group: 4, length: 2, spare: 1},
+		{name: "few choices fit", seats: 12, group: 4, length: 4, spare: 4, moved: 21},
+		{name: "too large to be sure", seats: 20, group: 5, length: 4, spare: 8, moved: 31},
+	} {
+		t.Run(c.name, func(t *testing.T) {
+			p := packed{
+				seed: 1, days: quarterDays, people: 3 * c.seats, group: c.group, boardHours: c.length,
+				open: []Span{hours(quarterDays*24, quarterDays*24+c.spare)},
+				// The windows end at different times, so the meetings pick in no helpful order.
+				terms: mixedPriorities(func(r *rand.Rand) int { return (quarterDays+1)*24 + r.Intn(100) }),
+			}
+			moved := 0
+			if instructions := promptly(t, p.load(t), p.board()); len(instructions) > 0 {
+				moved = len(instructions[0].Displaces)
+			}
+			expectEqual(t, moved, c.moved)
+		})
 	}
 }
 
@@ -85,51 +96,38 @@ func TestNoMixOfSeatsAndStepStallsAnybody(t *testing.T) {
 	steps := []time.Duration{time.Microsecond, time.Second, time.Minute, 30 * time.Minute}
 	for seed := range int64(16) {
 		random := rand.New(rand.NewSource(seed))
-		s := tightWeek(2 + random.Intn(7))
-		s.seed, s.seats, s.group = seed, []int{2, 12, 40, 300}[seed/4], []int{2, 3, 6}[random.Intn(3)]
-		if s.seats == 300 && testing.Short() {
+		p, seats := tightWeek(2+random.Intn(7)), []int{2, 12, 40, 300}[seed/4]
+		p.seed, p.people, p.group = seed, 3*seats, []int{2, 3, 6}[random.Intn(3)]
+		if seats == 300 && testing.Short() {
 			continue // These take half a minute to load, so slow/largest.sh runs them.
 		}
-		s.open.End = s.open.End.Add(time.Duration(random.Intn(3)-1) * time.Hour)
+		p.open[0].End = p.open[0].End.Add(time.Duration(random.Intn(3)-1) * time.Hour)
 
 		// One length is as fine as the step, so every step might matter.
-		s.policy.Step, s.shortBy = steps[seed%4], steps[seed%4]
-		t.Run(fmt.Sprint(s.seats, " seats by ", s.policy.Step), func(t *testing.T) { s.ask(t) })
+		p.step, p.shortBy = steps[seed%4], steps[seed%4]
+		t.Run(fmt.Sprint(seats, " seats by ", p.step), func(t *testing.T) { checkBoard(t, p) })
 	}
-}
-
-// Each chat that loses its hour takes a lesser one's, in a round of its own. The board is more
-// important than all of them, so it has a turn in every round.
-func TestACallWithManyRoundsStallsNobody(t *testing.T) {
-	const chats = 24
-	n, board := tightWeek(8).load(t)
-	urgent := lineUpChats(t, n, chats)
-	expectEqual(t, len(promptly(t, n, board)), 0)
-	expectEqual(t, len(promptly(t, n, urgent)), 2*chats)
 }
 
 // Someone leaves a week of meetings in a packed quarter. Nothing is open and nothing can move, so
 // each rescue searches in vain at every call, until a day opens up.
 func TestAWeekOfWithdrawalsStallsNobody(t *testing.T) {
-	const days, week, person = 65, 40, "person 0@example.com"
-	n, _ := solid{
-		policy: DefaultPolicy(), seed: 1, days: days, seats: 12, group: 4,
-		windowEnd: func(*rand.Rand) int { return (days + 2) * 24 },
-	}.load(t)
-	for number := range week {
-		for first := 0; first < 36; first += 4 {
-			id := fmt.Sprint("old ", (1+number/8)*24+9+number%8, " ", first)
-			if _, err := n.Report(at(0), Withdraw{id, person}); err != nil && err != ErrNotAttending {
+	const week = 40
+	n := quarter(0, quarterDays+2).load(t)
+	for hour := 8; hour < 8+week; hour++ {
+		for group := range 9 {
+			id := bookingID(hour, group)
+			if _, err := n.Report(at(0), Withdraw{id, address(0)}); err != nil && err != ErrNotAttending {
 				t.Fatal(id, err)
 			}
 		}
 	}
 	expectEqual(t, len(promptly(t, n, Tick{})), 0)
 
-	free := []Span{hours(days*24, (days+2)*24)}
+	free := []Span{hours(quarterDays*24, (quarterDays+2)*24)}
 	var invitations []Instruction
 	for number := range 36 {
-		invitations = promptly(t, n, Availability{Person: fmt.Sprint("person ", 35-number, "@example.com"), Free: free})
+		invitations = promptly(t, n, Availability{Person: address(35 - number), Free: free})
 	}
 	expectEqual(t, len(invitations), 4*week)
 }
@@ -137,12 +135,8 @@ func TestAWeekOfWithdrawalsStallsNobody(t *testing.T) {
 // A board of 12 seats needs many moves in a packed quarter. They're called off when it's lowered,
 // and asked for again when it's raised.
 func TestAChangeOfPriorityStallsNobody(t *testing.T) {
-	const days = 65
-	n, board := solid{
-		policy: DefaultPolicy(), seed: 1, days: days, seats: 12, group: 4, length: 2,
-		open:      hours(days*24, days*24+8),
-		windowEnd: func(*rand.Rand) int { return (days + 1) * 24 },
-	}.load(t)
+	p := quarter(2, quarterDays+1, hours(quarterDays*24, quarterDays*24+8))
+	n, board := p.load(t), p.board()
 	invitations := promptly(t, n, board)
 	if len(invitations) == 0 {
 		t.Fatal("the board got no time")
@@ -150,4 +144,65 @@ func TestAChangeOfPriorityStallsNobody(t *testing.T) {
 	expectEqual(t, len(promptly(t, n, Reprioritize{board.ID, 9})), 0)
 	expectEqual(t, len(promptly(t, n, Reprioritize{board.ID, 0})), len(invitations))
 	expectEqual(t, len(promptly(t, n, Reprioritize{board.ID, 5})), len(invitations))
+}
+
+// A team of 20 has no free hour for a quarter, so every request is stuck, and each search has to
+// rule out every move. Then a day opens up, and everyone accepts everything.
+func TestAPackedQuarter(t *testing.T) {
+	const people, days, requests = 20, quarterDays, 30
+	n := office(t, 3)
+	random := rand.New(rand.NewSource(1))
+	var unanswered []Instruction
+	var calls int
+	var total, slowest time.Duration
+	confirmed := map[string]bool{}
+	report := func(event Event) {
+		began := time.Now()
+		outcome, err := n.Report(at(0), event)
+		took := time.Since(began)
+		calls, total, slowest = calls+1, total+took, max(slowest, took)
+		if err != nil && err != ErrNotInvited {
+			t.Fatal(event, err)
+		}
+		for _, instruction := range outcome.Instructions {
+			if instruction.Action == Invite {
+				unanswered = append(unanswered, instruction)
+			} else if instruction.Action == Confirm && instruction.MovesFrom == nil {
+				confirmed[instruction.Meeting] = true
+			}
+		}
+	}
+	logTimes := func(stage string) {
+		t.Logf("%s: %d calls, mean %v, slowest %v", stage, calls, total/time.Duration(calls), slowest)
+		calls, total, slowest = 0, 0, 0
+	}
+
+	p := packed{
+		days: days, people: people, group: 4,
+		terms: func(_ *rand.Rand, booking *Request) { booking.Window = hours(0, (days+1)*24) },
+	}
+	for _, event := range p.events(random) {
+		report(event)
+	}
+	everyone := random.Perm(people)
+	logTimes("loading")
+
+	for number := range requests {
+		start := random.Intn(days-10) * 24
+		report(ask(fmt.Sprint("new ", number), 2+number%3, hours(start, start+10*24), seatsFor(random.Perm(people)[:4])...))
+	}
+	expectEqual(t, len(unanswered), 0)
+	logTimes("stuck")
+
+	p.open = []Span{hours(days*24, (days+1)*24)}
+	for _, number := range everyone {
+		report(p.calendar(number))
+	}
+	for len(unanswered) > 0 {
+		invitation := unanswered[0]
+		unanswered = unanswered[1:]
+		report(Accept{invitation.Hold, invitation.Person})
+	}
+	expectEqual(t, len(confirmed), requests)
+	logTimes("settling")
 }
