@@ -49,7 +49,7 @@ A meeting's *slot* is the time that it's booked for. A meeting is *short* if a w
 - An open time beats making room, even if it needs a delegate.
 - A meeting with no holds and no open time takes the time and people that together disturb least: fewest meetings moved, then the lowest priority for the most important one moved, then the lowest priority for the most important hold taken, with none being best, then fewest delegates, then the earliest. A tie that's left goes, seat by seat in the request's order, to the person listed first. It gets just that one hold until another time opens.
 - A meeting that's moved counts once, however many people it frees, and even if it has already been asked to move for another.
-- A hold is taken if it has one of the chosen people at an overlapping time, and that counts as moving nothing. A move's new time counts as the most important meeting that waits for it. A hold that a short meeting only loses because it's asked to move doesn't count.
+- A meeting may take a lesser meeting's hold, which counts as moving nothing. A hold is taken if it has one of the chosen people at an overlapping time. A move's new time counts as the most important meeting that waits for it. A hold that a short meeting only loses because it's asked to move doesn't count.
 - A choice is workable if each meeting in its way gets a new time, by the rules under "Moves". One that loses both its slot and its new time has to get another, and may use what's left of the time that it loses. Any other hold that the choice would release still counts as taken, for every move in a plan.
 - Other meetings' holds aren't open time, so a move may be proposed while an equal or more important meeting still holds time that it will later release.
 - A search first tries the starts just after someone becomes free, from the earliest on, and then the steps between them. If it reaches its limit with nothing found, it only searches again in that call once the other meetings have nothing left to do. Its meeting still takes open times in its own turn.
@@ -82,8 +82,11 @@ A meeting's *slot* is the time that it's booked for. A meeting is *short* if a w
 **Time passing**
 - A hold is released when its time begins. A meeting with no holds expires once its window has no time left that gives notice.
 - A meeting is forgotten when it's abandoned, or by the first call that succeeds once it has ended or expired. Its id can be used again after that call.
-- Each call uses the time that it's given, even one that's earlier than the last.
+- Each call uses the time that it's given, even one that's earlier than the last. It does all that's due, and leaves nothing for another call at the same moment.
 
 **Existing meetings**
 - One is accepted even if it clashes with another booking or with protected time. Holds that clash with it give way.
 - If a meeting is moved by hand, report it as existing under a new id, and abandon the old one.
+
+**Events that are refused**
+- An event other than a reply is refused only if a span ends before it starts, a request has nobody in it, its length doesn't fit its window, its id is in use, there's no such meeting, or whoever withdraws isn't booked for a meeting that's yet to begin. The Go package also refuses invalid UTF-8 and times out of range.

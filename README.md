@@ -116,7 +116,7 @@ These times are for fully booked calendars:
 - With 20 people, 2,600 meetings and 30 requests that couldn't be placed, a call took up to 50 ms. Every call searches again for each request or short meeting that could use a hold, so 200 stuck ones took about 0.35 s.
 - Making room for 12 seats with two delegates each took under 0.1 s for a meeting of an hour or two.
 - A search that reaches its limit took up to 0.7 s. If it finds nothing, every call pays that again, and several such requests add up.
-- A call that changes the holds of hundreds of meetings at once took up to 3 s.
+- Meetings that a call doesn't affect add at most three ticks' time to it, unless it changes the holds of hundreds of others. A call that opened time for 200 short meetings took up to 3 s.
 - Restoring 2,600 meetings took about 10 ms, which grows with the square of their number.
 
 ## What's proved
@@ -127,14 +127,13 @@ These rules are proved of every call that returns, however soon a search stops. 
 - **Clashes.** The library never holds or books anyone for two things at once, except that a hold may lie over a lesser meeting that it displaces. An `Existing` meeting that you report may still clash with a booking.
 - **Open times.** No call leaves a request or a short meeting with an open time unused, if it has room for another hold or is waiting for a move. A time is *open* if it fits the window, the step and the notice, every required person has a calendar, and each seat has someone who is free and hasn't refused it.
 - **Moves.** A meeting that isn't short is only asked to move for a more important one that has no open time. It keeps its time until it ends or is abandoned, or both are confirmed in one outcome. Making room only takes holds from less important meetings.
-- **Dropping out.** Whoever withdraws is never again held for that meeting at an overlapping time. Those who stay in a short meeting keep its time until that begins, the meeting is abandoned or a new time is confirmed.
+- **Dropping out.** Whoever withdraws is never again held for that meeting at an overlapping time. `Short` lists just the short meetings. Those who stay in one keep its time until that begins, the meeting is abandoned or a new time is confirmed.
 - **Priorities.** These rules go by each meeting's latest priority. Changing it accepts nothing for anyone, and forgets no refusal.
 - **Nothing is lost.** An outcome's invitations and releases add up to exactly the change in what the library has on each calendar, apart from times that have ended and an `Existing` meeting that you're reporting. A request or a short meeting stays until it's confirmed, abandoned or listed in `Expired`.
 - **Errors.** A valid event is never refused, nor is a reply from someone who is on the tentative hold that it names. An event that's refused changes nothing. Every call of `Report` ends, though how soon is only measured.
 - **Snapshots.** `Restore` refuses a snapshot from this version if any one byte has changed, it's cut short, or it has bytes added at its end.
 
 ## What's only tested
-The rest of NOTES.md is tested, and not proved. That includes the following:
 - The Go package passes events and outcomes along correctly, and a whole snapshot restores to the same state.
 - Free time, declines, silence and `Existing` meetings are recorded as they happened.
 - Reminders, lapses and expiries come when they're due, and a meeting that's agreed does get confirmed.
