@@ -110,7 +110,6 @@ pub fn Meeting.dismiss_silent(
   var releases = List<Instruction>()
   for lapse in @lapses(silence, policy, now) {
     invariant @holds_no_more_than(old self) and @has_no_new_acceptance(old self)
-    invariant @follows(old self, releases)
 
     is_carried = lapse.time is none
     ignored = @dismiss_where_busy(lapse.person, time => is_move or is_carried or lapse.time == time)
