@@ -14,8 +14,10 @@ fn Negotiator.silences(self, event: Event, now: Moment) -> Silences {
     match event {
       :reply(reply) if meeting.holds.any(hold => is_reply_to(reply, hold)) =>
         silence.carried.retain((person, _) => person != reply.person)
-      :withdraw(withdrawal) if withdrawal.meeting == meeting.request.id => silence.is_forgiven =
-        @is_making_way(meeting) and meeting.is_short_without(withdrawal.person)
+      :withdraw(withdrawal) if withdrawal.meeting == meeting.request.id => {
+        leaves_it_short = meeting.is_short_without(withdrawal.person)
+        silence.is_forgiven = leaves_it_short and @is_making_way(meeting)
+      }
       else => {}
     }
 

@@ -3,14 +3,15 @@
 //
 // 1. If a hold has begun while someone is silent, their oldest wait is carried over to all their
 //    invitations, including those that this call sends.
-// 2. If the event is an answer, that ends a carried wait.
+// 2. If the event is an answer, that ends a carried wait. If it's a withdrawal that leaves the
+//    meeting short, that forgives an ignored request to move.
 // 3. A wait that has had all its reminders lapses, and counts as declining.
 // 4. Once new holds are placed, reminders go out, and each guest keeps the wait that applies. So a
 //    carried wait ends if its person is left with no invitation.
 
 part of meeting
 
-// What one call knows about a meeting's silent guests, from before it changed anything.
+// What one call knows about a meeting's silent guests. `Negotiator.silences` notes it first of all.
 pub data Silence {
   // The waits that are carried over, by person.
   carried: Map<Text, Wait> = Map(),
